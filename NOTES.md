@@ -1,0 +1,39 @@
+# Notes
+
+## Open questions
+- **Does a doubtful score of zero stop certification?** The brief says that no *points* may be doubtful, and such a score has none, so it doesn't. Its department is still asked to look again.
+- **What if drawings arrive after certification?** The brief doesn't say. A certified proposal is locked, and a planner has to reopen it, with a reason that the applicant can read.
+- **Is there one planner to a case?** The brief speaks of "the case planner". Here any planner may act on any proposal, so that they can cover for each other, and the history says who did.
+
+## Rules that always hold
+### Who may see and do what
+| Person | Sees | Does |
+|-|-|-|
+| Visitor | The sign-in form | Joins, as an applicant |
+| Applicant | The points schedule, and their own proposals with their scores, drawings and history | Nothing to a proposal |
+| Reviewer | Every proposal, the staff notes, the worklist and the hearing display | Scores their own department's criteria, and writes staff notes |
+| Planner | The same, and the list of people | Opens, edits, certifies, reopens and archives proposals, records resubmissions, writes staff notes, and invites and disables applicants |
+| Admin | The same as a planner | All that a planner does. Also gives out roles and departments, and loads the sample cases |
+
+### Scores
+1. Only a reviewer in a criterion's department can give, change or withdraw its score, and only in their own name. The sample cases alone arrive with scores, and only an admin can load them, on an empty board.
+2. Every score is a step of the points schedule, and cites at least one sheet.
+3. A score that cites a superseded sheet is refused, and the board stays as it was.
+4. A score is firm while every sheet that it cites is current. Otherwise it's doubtful.
+5. A resubmission puts in doubt the scores that cite a sheet it revises or withdraws, and no others.
+6. A doubtful score never turns firm by itself. Its department has to score it again.
+
+### Certification
+7. A planner can certify a proposal exactly when its firm points reach the target and none are doubtful.
+8. While a proposal is certified, nobody can change its scores, drawings, address, floor area or target.
+
+### Privacy and the record
+9. An applicant sees only their own proposals.
+10. An applicant never sees a staff note, and can't tell that there is one. Nor does the hearing display show one.
+11. Every change to a proposal is in its history, under the name of whoever made it. No proposal, history entry or staff note is ever removed, and no entry or note is rewritten.
+
+## Other rules that you'd notice
+- Unreviewed points are the most that the criteria with no score could still earn. They don't stop certification.
+- A sheet's revision is the number of the submission that last changed it, so it can go from 1 to 3.
+- Nobody overwrites a score, records a resubmission or certifies from a screen that's out of date. They're told, and can try again.
+- A hearing date that has passed is flagged, and stops nothing.
