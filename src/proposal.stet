@@ -1,5 +1,6 @@
 // A building proposal, as it's saved. Nothing here knows who is asking, which is access.stet's job.
 import time
+import ../share/schedule { Bonus }
 
 // A form shows the message that follows each `where`.
 pub type Line = Text
@@ -17,6 +18,7 @@ pub data Details {
   summary: Remark,
   applicant_id: Text,
   floor_area: FloorArea,
+  bonus: Bonus,
   hearing: time.Date,
 }
 

@@ -14,7 +14,7 @@ pub fn Town.new() -> Town {
   Town { pat, ann, ann_id, id }
 }
 
-// A scene starts on March 1, so this hearing is 16 days away.
+// Its target is 40 points. A scene starts on March 1, so its hearing is 16 days away.
 pub fn mill_yard(applicant_id: Str) -> Details {
   Details {
     name: "Mill Yard",
@@ -22,6 +22,7 @@ pub fn mill_yard(applicant_id: Str) -> Details {
     summary: "Sixty homes around a yard.",
     applicant_id,
     floor_area: 50_005,
+    bonus: :small,
     hearing: day("2027-03-17"),
   }
 }

@@ -2,11 +2,12 @@
 // import that file here.
 import calls { CallError }
 import site
-import ./layout { Lobby }
 import ./account_screen
 import ./board_screen
+import ./layout { Lobby }
 import ./people_screen
 import ./reset_screens
+import ./schedule_screen
 import ./sign_in { SignInForm }
 
 const config = site.Config {}

@@ -28,6 +28,9 @@ pub view Shell(children: view()) in Layout {
       <a class="brand" href="/"><Icon name={icons.landmark}/>"Wrenfield Points"</a>
       <nav>
         <a href="/" aria-current={current_if("")}><Icon name={icons.chart_bar}/>"Board"</a>
+        <a href="/schedule" aria-current={current_if("schedule")}>
+          <Icon name={icons.list_checks}/>"Schedule"
+        </a>
         if @me.powers.may_plan {
           <a href="/people" aria-current={current_if("people")}>
             <Icon name={icons.users}/>"People"
