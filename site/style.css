@@ -13,6 +13,7 @@ h2 { font-size: 1.3rem }
 h3 { font-family: var(--font-sans) }
 
 .me { display: flex; align-items: center; gap: .5rem; color: inherit; text-decoration: none }
+.me small { display: block; line-height: 1.1; color: var(--muted-foreground) }
 .department { display: inline-flex; align-items: center; gap: .4em; white-space: nowrap }
 h2 .department svg { color: var(--primary-text) }
 

@@ -3,14 +3,25 @@
 part of state
 
 // What the page offers someone. The server asks the same questions when they act.
-pub data Powers { is_staff: Bool, may_plan: Bool, is_admin: Bool }
+pub data Powers { is_staff: Bool, may_plan: Bool, is_admin: Bool, department: Department? }
 
-pub fn powers_of(user: User) -> Powers {
+pub fn State.powers_of(self, user: User) -> Powers {
   Powers {
     is_staff: roles.is_at_least(user.role, :reviewer),
     may_plan: roles.is_at_least(user.role, :planner),
     is_admin: roles.is_at_least(user.role, :admin),
+    department: @scoring_department(user.id, user.role),
   }
+}
+
+// The department whose criteria someone may score. Planners and admins have none.
+fn State.scoring_department(self, user_id: Str, rank: Int) -> Department? {
+  // The rules and the code both call this, so only this claim would notice a mistake in it.
+  claim if result is some(own) {
+    rank == Role.reviewer.rank() and @departments.get(user_id) == own
+  }
+
+  if rank == Role.reviewer.rank() { @departments.get(user_id) } else { none }
 }
 
 pub fn check_may_plan(user: User) { roles.check_at_least(user.role, :planner) }

@@ -11,7 +11,7 @@ pub type UserName = state.UserName
 pub data Me { name: Text, role: Role, powers: Powers }
 
 export query me(user: User, db: State) -> Me {
-  Me { name: db.name_of(user.id), role: roles.with_rank(user.role), powers: state.powers_of(user) }
+  Me { name: db.name_of(user.id), role: roles.with_rank(user.role), powers: db.powers_of(user) }
 }
 
 // The page calls this twice: the first call mails a code, and the second brings it. Without that, a

@@ -4,9 +4,11 @@
 // Nothing here sets a password or an address, since whoever can do that can sign in as anyone, and
 // read what's private to them. People choose their own passwords, by a link that's mailed to them.
 import calls
-import server/backend { After, Staff, Tx }
+import fields
+import server/backend { After, Staff, Tx, User }
 import server/members
 import server/password_reset
+import ../share/schedule { Department }
 import ./account { UserName }
 import ./account_mail
 import ./roles { Role }
@@ -29,10 +31,13 @@ pub data Person {
   name: Text,
   email: Text,
   role: Role,
+  department: Department?,
   is_invited: Bool,
   is_disabled: Bool,
   may_change: Bool,
 }
+
+pub Person is fields.Fields
 
 export query list(staff: Staff) -> List<Person> {
   roles.check_at_least(staff.role, :planner)
@@ -41,6 +46,7 @@ export query list(staff: Staff) -> List<Person> {
     name: database.state().name_of(member.id),
     email: member.name,
     role: roles.with_rank(member.role),
+    department: database.state().departments.get(member.id),
     is_invited: member.invited,
     is_disabled: member.disabled,
     may_change: member.id != staff.id and roles.is_at_least(staff.role, keeper_of(member.role)),
@@ -61,19 +67,25 @@ fn check_may_change(staff: Staff, tx: Tx, id: Str) {
 // Adds a member, and mails them a link. Until they've used it, inviting them again sends a new one.
 // Checking the mail settings needs a port, which a transaction can't use. So this returns `After`,
 // and Invitation's `save` is the transaction.
-export mutation invite(_: Staff, name: UserName, email: Text, role: Role) -> After<Invitation, ()> {
+export mutation invite(
+  _: Staff,
+  name: UserName,
+  email: Text,
+  role: Role,
+  department: Department? = none,
+) -> After<Invitation, ()> {
   account_mail.check_can_send()
-  After(Invitation { name, email, role })
+  After(Invitation { name, email, role, department })
 }
 
-data Invitation { name: UserName, email: Text, role: Role }
+data Invitation { name: UserName, email: Text, role: Role, department: Department? }
 
 Invitation is backend.Change {
   fn save(self, staff: Staff, edit db: State, edit tx: Tx) {
     roles.check_at_least(staff.role, keeper_of(@role.rank()))
     member = password_reset.invite(edit tx, @email, members.as_staff(staff), database)
     check_may_change(staff, tx, member.id)  // They may have been invited before, to a higher role.
-    members.set_role(edit tx, member.id, @role.rank(), members.as_staff(staff), database)
+    appoint(staff, edit db, edit tx, member.id, @role, @department)
     db.names.put(member.id, @name)
   }
 }
@@ -81,13 +93,39 @@ Invitation is backend.Change {
 // Removes someone who hasn't accepted, which ends their link and frees their address.
 export mutation withdraw(staff: Staff, edit db: State, edit tx: Tx, id: Text) {
   check_may_change(staff, tx, id)
+  if db.proposals_for(User.of_staff(staff)).any(row => row.1.details.applicant_id == id) {
+    fail calls.invalid("They're a proposal's applicant. Give that proposal to someone else first.")
+  }
+
   members.withdraw_invitation(edit tx, id, members.as_staff(staff), database)
   db.names.remove(id)
 }
 
-export mutation set_role(staff: Staff, edit _db: State, edit tx: Tx, id: Text, role: Role) {
+export mutation set_role(
+  staff: Staff,
+  edit db: State,
+  edit tx: Tx,
+  id: Text,
+  role: Role,
+  department: Department? = none,
+) {
   roles.check_at_least(staff.role, :admin)
+  appoint(staff, edit db, edit tx, id, role, department)
+}
+
+// A reviewer has exactly one department, and nobody else has any.
+fn appoint(
+  staff: Staff,
+  edit db: State,
+  edit tx: Tx,
+  id: Str,
+  role: Role,
+  department: Department?,
+) {
   members.set_role(edit tx, id, role.rank(), members.as_staff(staff), database)
+  if role is not :reviewer { return db.departments.remove(id) }
+  chosen = department else fail calls.invalid("A reviewer needs a department.", field: "department")
+  db.departments.put(id, chosen)
 }
 
 // For someone who has left. They're signed out and can't sign in, and their rows stay.

@@ -1,15 +1,22 @@
-import test_tabs { open_tab }
+import test_tabs { css, open_tab }
 import server/scenarios { TestClient, anonymous, checkpoint }
 import ./account { mailed_code, signed_in }
 import ./main { play }
 import ./people
+import ./planning
 import ./reset
 import ./roles { Role }
+import ./town { mill_yard }
 
-// Returns someone whom the admin has invited, and their account's id.
-pub fn invited(name: Str, role: Role = :applicant) -> (TestClient, Text) {
+// Returns someone whom the admin has invited, and their account's id. Only a reviewer gets the
+// department.
+pub fn invited(
+  name: Str,
+  role: Role = :applicant,
+  department: Department = :parks,
+) -> (TestClient, Text) {
   (admin, since) = (signed_in("admin"), checkpoint())
-  admin.send(Server.people.invite(name, "{name}@example.com", role))
+  admin.send(Server.people.invite(name, "{name}@example.com", role, department))
   anonymous().send(Server.reset.set_password(mailed_code(name, since), "a-password"))
   (signed_in(name), id_of(admin, name))
 }
@@ -24,6 +31,7 @@ test "an admin invites someone as a planner, demotes them, and disables them"
   play(() => {
     (office, since) = (signed_in("admin").open_tab("/account"), checkpoint())
     office.click("People")
+    office.click("Invite someone")
     office.type("Their name", "ann")
     office.type("Their email", "ann@example.com")
     office.type("Their role", "planner")
@@ -32,9 +40,11 @@ test "an admin invites someone as a planner, demotes them, and disables them"
 
     ann = signed_in("ann")
     expect ann.send(Server.people.list()).size == 2
-    office.click("Make ann@example.com applicant")
+    office.click("Change ann@example.com")
+    office.click("Applicant")
     expect ann.send(Server.people.list()) fails e and e.kind is :forbidden
-    office.click("Disable ann@example.com")
+    office.click("Change ann@example.com")
+    office.click("Disable")
     expect ann.send(Server.people.list()) fails e and e.kind is :signed_out
   })
 }
@@ -56,5 +66,50 @@ test "an admin can disable another, even the first, but not themselves" with sce
     ann.send(Server.people.set_disabled(id_of(ann, "admin"), true))
     expect first.send(Server.people.list()) fails e and e.kind is :signed_out
     expect ann.send(Server.people.set_disabled(ann_id, true)) fails e and e.kind is :forbidden
+  })
+}
+
+test "a reviewer has one department, which only an admin can change" with scenarios, test_tabs {
+  play(() => {
+    ((rae, rae_id), (pat, _)) = (invited("rae", :reviewer, :parks), invited("pat", :planner))
+    expect rae.open_tab("/").texts(css(".me small")) == ["Parks reviewer"]
+    moving = Server.people.set_role(rae_id, :reviewer, :housing)
+    expect rae.send(moving) fails e and e.message == "Only an admin can do that."
+    expect pat.send(moving) fails e and e.message == "Only an admin can do that."
+
+    admin = signed_in("admin")
+    expect admin.send(Server.people.set_role(rae_id, :reviewer)) fails e
+      and e.message == "A reviewer needs a department."
+    office = admin.open_tab("/people")
+    office.click("Change rae@example.com")
+    office.click("Housing reviewer")
+    expect rae.send(Server.account.me()).powers.department == :housing
+
+    admin.send(Server.people.set_role(rae_id, :planner, :housing))
+    expect admin.send(Server.people.list()).all(person => person.department is none)
+  })
+}
+
+test "a planner can't undo an admin's invitation by sending their own" with scenarios {
+  play(() => {
+    (admin, (pat, _)) = (signed_in("admin"), invited("pat", :planner))
+    admin.send(Server.people.invite("Rae", "rae@example.com", :reviewer, :parks))
+    expect pat.send(Server.people.invite("Rae", "rae@example.com", :applicant)) fails e
+      and e.kind is :forbidden
+    expect pat.send(Server.people.withdraw(id_of(pat, "rae"))) fails e and e.kind is :forbidden
+  })
+}
+
+test "an invitation can be withdrawn, unless a proposal would lose its applicant" with scenarios {
+  play(() => {
+    (pat, _) = invited("pat", :planner)
+    for name in ["ann", "bo"] {
+      pat.send(Server.people.invite(name, "{name}@example.com", :applicant))
+    }
+
+    _ = pat.send(Server.planning.open(mill_yard(id_of(pat, "ann"))))
+    pat.send(Server.people.withdraw(id_of(pat, "bo")))
+    expect pat.send(Server.people.withdraw(id_of(pat, "ann"))) fails e
+      and e.message.contains("a proposal's applicant")
   })
 }

@@ -7,6 +7,10 @@ fn names_set_rightly(before: State, after: State, tx: Tx) -> Bool {
     or after.names.all_changes(before.names, (id, _, _) => id == tx.user_id)
 }
 
+fn departments_set_by_admin(before: State, after: State, tx: Tx) -> Bool {
+  after.departments.all_changes(before.departments, (_, _, _) => roles.is_at_least(tx.role, :admin))
+}
+
 fn no_proposal_removed(before: State, after: State) -> Bool {
   after.proposals.all_changes(before.proposals, (_, _, now) => now is not none)
 }

@@ -7,8 +7,8 @@ import server/backend { Tx, User }
 import server/members
 import server/saved_state
 import server/store
+import ../share/schedule { Department }
 import ./proposal { Proposal }
-import ./roles
 import ./roles { Role }
 
 pub type UserName = Text
@@ -18,7 +18,8 @@ pub type UserName = Text
 pub type State {
   // By user id. These are shown to others, and email addresses aren't.
   pub names: store.Table<Text, UserName> = store.Table(),
-  proposals: store.Table<Text, Proposal> = store.Table(),  // by case number
+  pub departments: store.Table<Text, Department> = store.Table(),  // by a reviewer's user id
+  proposals: store.Table<Text, Proposal> = store.Table(),          // by case number
 }
 
 pub State is store.Tables
@@ -43,9 +44,10 @@ pub State is saved_state.Stored {
   // nothing is saved. A rule with `proved require` is also proved for every mutation.
   fn rules(before: State, after: State, edit tx: saved_state.Tx) {
     // A new table won't compile until it's listed here, as a reminder to give it rules.
-    State { names: _, proposals: _ } = after
+    State { names: _, departments: _, proposals: _ } = after
 
     tx.guard_rule("only a planner sets someone else's name", names_set_rightly(before, after, tx))
+    tx.guard_rule("only an admin sets a department", departments_set_by_admin(before, after, tx))
 
     kept_proposals =
       tx.keeps_rule("no proposal is ever removed", no_proposal_removed(before, after))

@@ -24,6 +24,12 @@ test "only a planner can set someone else's name" {
   expect broken_rule("rae", :reviewer, db => db.names.put("ann", "Ann")).contains("name")
 }
 
+test "only an admin sets a department" {
+  expect broken_rule("al", :admin, db => db.departments.put("rae", :housing)) == ""
+  expect broken_rule("rae", each(:reviewer, :planner), db => db.departments.put("rae", :housing))
+    .contains("department")
+}
+
 test "no proposal is ever removed" {
   expect broken_rule("al", :admin, db => db.proposals.remove("1")).contains("ever removed")
 }

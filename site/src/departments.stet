@@ -1,6 +1,7 @@
 // How a department is shown, which is the same on every screen.
 import icons { Icon }
 import ../../share/schedule { Department }
+import ../../src/roles { Role }
 
 pub view DepartmentName(department: Department) {
   <span class="department">
@@ -13,4 +14,13 @@ pub view DepartmentName(department: Department) {
     }
     {department.title}
   </span>
+}
+
+pub fn job_title(role: Role, department: Department?) -> Text {
+  match role {
+    :applicant => "Applicant"
+    :reviewer => if department is some(own) { "{own.title} reviewer" } else { "Reviewer" }
+    :planner => "Planner"
+    :admin => "Admin"
+  }
 }

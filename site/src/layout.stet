@@ -2,7 +2,10 @@
 import avatar { Avatar }
 import icons { Icon }
 import router
+import widgets/dialog
+import widgets/toasts
 import ../../src/account
+import ./departments { job_title }
 import ./sign_in { SignInAgain }
 
 // Goes around every screen.
@@ -40,13 +43,17 @@ pub view Shell(children: view()) in Layout {
       <div class="row">
         <a class="me" href="/account" aria-label="Your account">
           <Avatar name={@me.name}/>
-          <span class="wide-only">{@me.name}</span>
+          <span class="wide-only">
+            {@me.name}<small>{job_title(@me.role, @me.powers.department)}</small>
+          </span>
         </a>
         <button class="ghost small" on.click={Server.sign_out("/")}>"Sign out"</button>
       </div>
     </header>
     <main class="flow">children()</main>
   </div>
+  <dialog.ConfirmDialog/>
+  <toasts.ToastList/>
 }
 
 // Goes around the screens that a visitor can open.
@@ -59,3 +66,10 @@ fn current_if(section: Str) -> Literal? {
 // An input and its label. If what's typed is refused, Stet puts the reason after the label, inside
 // the div.
 pub view Field(label: Str, ...input) {<div><label>{label} <input .../></label></div>}
+
+pub view FormButtons(submit: Str, on.cancel) {
+  <footer>
+    <button type="button" on.click={on.cancel()}>"Cancel"</button>
+    <button class="primary">{submit}</button>
+  </footer>
+}

@@ -1,77 +1,82 @@
-// The staff's list of accounts. For anyone else the query is refused, and they get the error page.
+// The list of accounts, for planners and admins. Anyone else's query is refused.
+import icons { Icon }
+import extra/data_table
+import widgets/menus
+import ../../share/schedule { Department }
 import ../../src/account
 import ../../src/people { Person }
 import ../../src/roles { Role }
-import ./layout { Field, Shell }
+import ./departments { job_title }
+import ./invitation_form { InvitationForm }
+import ./layout { Shell }
 
 view PeopleScreen() at "/people" in Shell {
   live everyone = await Server.people.list()
   live me = await Server.account.me()
-  live is_admin = @me.powers.is_admin
+  live columns = [
+    data_table.column("name", "Name"),
+    data_table.column("email", "Email"),
+    data_table.column("role", "Role", also_shows: ["department"]),
+    data_table.actions_column("Changes"),
+  ]
+  live table = data_table.table(@everyone, person => person.id, @columns, default_sort: "-role")
+  var is_inviting = false
 
   <title>"People"</title>
-  <h1>"People"</h1>
-  <ul class="list">
-    for person in @everyone { <PersonRow person={person} is_admin={@is_admin}/> }
-  </ul>
-  <h2>"Invite someone"</h2>
-  <form
-    class="card"
-    on.submit={
-      await Server.people.invite(form)
-      form.reset()
-    }
-  >
-    <Field label="Their name" name="name" required autocomplete="off"/>
-    <Field label="Their email" name="email" type="email" required autocomplete="off"/>
-    <label>
-      "Their role"
-      <select name="role">
-        for role in Role.all.filter(it => @is_admin or it is :applicant) key role {
-          <option value={role}>{role.name}</option>
+  <header>
+    <hgroup>
+      <h1>"People"</h1><p>"Anyone can join as an applicant. An admin gives out the other roles."</p>
+    </hgroup>
+    <button class="primary" on.click={@is_inviting = true}>"Invite someone"</button>
+  </header>
+  <data_table.DataTable table={@table} label="People">
+    view cell(person, field) {
+      match field {
+        "role" => {
+          {job_title(person.role, person.department)}
+          if person.is_invited { " " <span class="badge">"Invited"</span> }
+          if person.is_disabled { " " <span class="badge danger">"Disabled"</span> }
         }
-      </select>
-    </label>
-    if @is_admin {
-      <p class="muted">"An admin can demote or disable any other admin, including you."</p>
+        "actions" => if person.may_change {
+          <PersonMenu person={person} is_admin={@me.powers.is_admin}/>
+        }
+        else => "{@table.cell_text(person, field)}"
+      }
     }
-    <button class="primary">"Invite"</button>
-  </form>
+  </data_table.DataTable>
+  if @is_inviting {
+    <InvitationForm is_admin={@me.powers.is_admin} on.close={@is_inviting = false}/>
+  }
 }
 
-view PersonRow(person: Person, is_admin: Bool) {
-  <li tabindex="-1">
-    <div>
-      "{person.name} ({person.email})"
-      <small>
-        {person.role.name}
-        if person.is_invited { ", invited" }
-      </small>
-    </div>
-    if person.may_change {
-      for role in Role.all.filter(it => is_admin and it != person.role) key role {
-        <button
-          aria-label="Make {person.email} {role.name}"
-          on.click={await Server.people.set_role(person.id, role)}
-        >
-          "Make {role.name}"
-        </button>
+view PersonMenu(person: Person, is_admin: Bool) {
+  <menus.Menu class="ghost icon small" aria-label="Change {person.email}">
+    view label() { <Icon name={icons.ellipsis}/> }
+    if is_admin {
+      <RoleItem person={person} role={:applicant}/>
+      for department in Department.all {
+        <RoleItem person={person} role={:reviewer} department={department}/>
       }
-      verb = if person.is_disabled { "Enable" } else { "Disable" }
-      <button
-        aria-label="{verb} {person.email}"
-        on.click={await Server.people.set_disabled(person.id, not person.is_disabled)}
-      >
-        {verb}
-      </button>
-      if person.is_invited {
-        <button
-          aria-label="Delete {person.email}"
-          on.click={await Server.people.withdraw(person.id)}
-        >
-          "Delete"
-        </button>
-      }
+      <RoleItem person={person} role={:planner}/>
+      <RoleItem person={person} role={:admin}/>
+      <hr/>
     }
-  </li>
+    <menus.MenuItem on.click={Server.people.set_disabled(person.id, not person.is_disabled)}>
+      if person.is_disabled { "Enable" } else { "Disable" }
+    </menus.MenuItem>
+    if person.is_invited {
+      <menus.MenuItem on.click={Server.people.withdraw(person.id)}>
+        "Withdraw invitation"
+      </menus.MenuItem>
+    }
+  </menus.Menu>
+}
+
+view RoleItem(person: Person, role: Role, department: Department? = none) {
+  <menus.RadioItem
+    checked={person.role == role and person.department == department}
+    on.click={Server.people.set_role(person.id, role, department)}
+  >
+    {job_title(role, department)}
+  </menus.RadioItem>
 }
