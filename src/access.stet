@@ -40,3 +40,18 @@ pub fn State.proposals_for(self, user: User) -> List<(Text, Proposal)> {
 
   @proposals.all().to_list().filter(row => may_see(user, row.1))
 }
+
+// Someone else's proposal gets the same answer as one that doesn't exist.
+pub fn State.proposal_for(self, user: User, id: Str) -> Proposal {
+  claim if succeeds and user.role == Role.applicant.rank() {
+    result.details.applicant_id == user.id
+  }
+
+  if @proposals.get(id) is some(proposal) and may_see(user, proposal) { return proposal }
+  fail calls.not_found("There's no such proposal on your board.")
+}
+
+pub fn State.proposal_to_plan(self, user: User, id: Str) -> Proposal {
+  check_may_plan(user)
+  @proposal_for(user, id)
+}

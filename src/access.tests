@@ -6,7 +6,7 @@ import ./main { play }
 import ./people { invited }
 import ./planning
 import ./proposal { Details }
-import ./town { mill_yard }
+import ./town { mill_yard, sheets }
 
 // This fails if a user can see or change what's another's, or use what's only for staff. It finds
 // each export by itself.
@@ -46,7 +46,9 @@ fn set_up_users(name: Str) -> Customer {
   expect signed_out.post("/_calls/sign_out", "").status() == 204
   ((planner, _), (leaver, leaver_id)) =
     (invited("planner-{name}", :planner), invited("left-{name}", :planner))
-  _ = planner.send(Server.planning.open(Details { ..mill_yard(user_id), name: "{name} Yard" }))
+  _ = planner.send(
+    Server.planning.open(Details { ..mill_yard(user_id), name: "{name} Yard" }, sheets)
+  )
   Customer {
     people: [user],
     staff: [copy admin, copy planner],  // They may see every user's data.

@@ -6,7 +6,7 @@ import ./people
 import ./planning
 import ./reset
 import ./roles { Role }
-import ./town { mill_yard }
+import ./town { mill_yard, sheets }
 
 // Returns someone whom the admin has invited, and their account's id. Only a reviewer gets the
 // department.
@@ -107,7 +107,7 @@ test "an invitation can be withdrawn, unless a proposal would lose its applicant
       pat.send(Server.people.invite(name, "{name}@example.com", :applicant))
     }
 
-    _ = pat.send(Server.planning.open(mill_yard(id_of(pat, "ann"))))
+    _ = pat.send(Server.planning.open(mill_yard(id_of(pat, "ann")), sheets))
     pat.send(Server.people.withdraw(id_of(pat, "bo")))
     expect pat.send(Server.people.withdraw(id_of(pat, "ann"))) fails e
       and e.message.contains("a proposal's applicant")

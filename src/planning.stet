@@ -1,17 +1,48 @@
 // What a planner does to a proposal.
-import calls
+import calls { Edit }
 import server/backend { Tx, User }
+import ./drawings { Drawings }
 import ./proposal { Details, Proposal }
 import ./roles { Role }
+import ./sheet_index
 import ./state { State }
 
-// Returns the new proposal's case number.
-export mutation open(user: User, edit db: State, edit tx: Tx, details: Details) -> Text {
+// `sheets` has a line for each sheet. Returns the new proposal's case number.
+export mutation open(
+  user: User,
+  edit db: State,
+  edit tx: Tx,
+  details: Details,
+  sheets: Text,
+) -> Text {
   state.check_may_plan(user)
   check_applicant(tx, details.applicant_id)
+  titles = sheet_index.parse(sheets, "sheets")
+  if titles.size == 0 {
+    fail calls.invalid("List at least one sheet.", field: "sheets")
+  }
+
   id = db.next_case_number()
-  db.add_proposal(id, Proposal { details })
+  db.add_proposal(id, Proposal { details, drawings: Drawings(titles) })
   id
+}
+
+export mutation amend(
+  user: User,
+  edit db: State,
+  edit tx: Tx,
+  id: Text,
+  change: Edit<Details>,
+) -> Details {
+  var proposal = db.proposal_to_plan(user, id)
+  details = change.over(proposal.details)
+  if details.applicant_id != proposal.details.applicant_id {
+    check_applicant(tx, details.applicant_id)
+  }
+
+  proposal.details = details
+  db.save_proposal(id, proposal)
+  details
 }
 
 fn check_applicant(tx: Tx, id: Str) {

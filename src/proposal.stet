@@ -1,6 +1,7 @@
 // A building proposal, as it's saved. Nothing here knows who is asking, which is access.stet's job.
 import time
 import ../share/schedule { Bonus }
+import ./drawings { Drawings }
 
 // A form shows the message that follows each `where`.
 pub type Line = Text
@@ -22,4 +23,4 @@ pub data Details {
   hearing: time.Date,
 }
 
-pub data Proposal { details: Details }
+pub data Proposal { details: Details, drawings: Drawings }

@@ -4,6 +4,7 @@ import server/http
 import ./account
 import ./account_mail
 import ./board
+import ./case_file
 import ./people
 import ./planning
 import ./reset
@@ -19,6 +20,7 @@ pub fn config() -> http.Config {
 pub fn add(edit router: backend.Router) {
   account.add_routes(edit router)
   board.add_routes(edit router)
+  case_file.add_routes(edit router)
   people.add_routes(edit router)
   planning.add_routes(edit router)
   reset.add_routes(edit router)

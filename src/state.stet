@@ -3,6 +3,7 @@
 part access
 part rules
 
+import calls
 import server/backend { Tx, User }
 import server/members
 import server/saved_state
@@ -68,4 +69,8 @@ pub fn State.next_case_number(self) -> Text { "DP-{(@proposals.size() + 1).zero_
 
 pub fn State.add_proposal(edit self, id: Str, take proposal: Proposal) {
   @proposals.insert(id, proposal)
+}
+
+pub fn State.save_proposal(edit self, id: Str, take proposal: Proposal) {
+  @proposals.put(id, proposal)
 }

@@ -1,11 +1,11 @@
 // These tests break each rule in rules.stet on purpose. The mutations never do, so nothing else
 // would notice if a rule were weakened or removed.
-import ./town { mill_yard }
+import ./town { new_proposal }
 
 // Ann has one proposal, whose case number is "1".
 fn one_proposal() -> State {
   var db = State {}
-  db.proposals.insert("1", Proposal { details: mill_yard("ann") })
+  db.proposals.insert("1", new_proposal())
   db
 }
 
@@ -35,7 +35,7 @@ test "no proposal is ever removed" {
 }
 
 test "only a planner opens or changes a proposal" {
-  (id, bos) = (each("1", "2"), Proposal { details: mill_yard("bo") })
+  (id, bos) = (each("1", "2"), new_proposal("bo"))
   expect broken_rule("pat", :planner, db => db.proposals.put(id, bos)) == ""
   expect broken_rule("bo", each(:applicant, :reviewer), db => db.proposals.put(id, bos))
     .contains("only a planner")

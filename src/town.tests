@@ -1,16 +1,19 @@
 // The people and the proposal that most scenes begin with.
 import time
 import server/scenarios { TestClient }
+import ./case_file { CaseFile }
+import ./drawings { Drawings }
 import ./people { invited }
 import ./planning
-import ./proposal { Details }
+import ./proposal { Details, Proposal }
+import ./sheet_index
 
 // Pat is a planner, and Ann has applied to build Mill Yard, whose case number is `id`.
 pub data Town { pat: TestClient, ann: TestClient, ann_id: Text, id: Text }
 
 pub fn Town.new() -> Town {
   ((pat, _), (ann, ann_id)) = (invited("pat", :planner), invited("ann"))
-  id = pat.send(Server.planning.open(mill_yard(ann_id)))
+  id = pat.send(Server.planning.open(mill_yard(ann_id), sheets))
   Town { pat, ann, ann_id, id }
 }
 
@@ -25,6 +28,15 @@ pub fn mill_yard(applicant_id: Str) -> Details {
     bonus: :small,
     hearing: day("2027-03-17"),
   }
+}
+
+pub const sheets = "L-101 Planting\nA-101 Site plan\nA-201 Homes\nC-101 Drainage"
+
+pub fn Town.file(self) -> CaseFile { @pat.send(Server.case_file.get(@id)) }
+
+// Mill Yard as it's first saved, for the tests that need no server.
+pub fn new_proposal(applicant_id: Str = "ann") -> Proposal {
+  Proposal { details: mill_yard(applicant_id), drawings: Drawings(sheet_index.parse(sheets, "")) }
 }
 
 pub fn day(text: Str) -> time.Date { time.Date.parse(text) else panic("that isn't a date") }

@@ -1,0 +1,49 @@
+// Reads a list of sheets as it's pasted from a drawing set's index, such as "A-101 Ground floor".
+import calls
+import unicode
+
+pub const max_sheets = 500
+
+const max_number_size = 12
+const max_title_size = 100
+
+// Returns each sheet's title, by its number. A mistake is reported at the form's field `field`.
+pub fn parse(index: Str, field: Str) -> Map<Text, Text> {
+  var titles = Map<Text, Text>()
+  for i, line in index.lines() {
+    if unicode.trim(line).is_empty() { continue }
+    (number, title) = parse_line(line) else fail calls.invalid(
+      "Line {i + 1} needs a sheet number and then a short title, as in “A-101 Ground floor”.",
+      field: field,
+    )
+
+    if titles.has(number) {
+      fail calls.invalid("{number} is listed twice.", field: field)
+    }
+
+    if titles.size == max_sheets { fail too_many_sheets(field) }
+    titles[number] = title
+  }
+
+  titles
+}
+
+pub fn too_many_sheets(field: Str) -> calls.CallError {
+  calls.invalid("A drawing set can have up to {max_sheets} sheets.", field: field)
+}
+
+fn parse_line(line: Str) -> (Text, Text)? {
+  // A spreadsheet puts a tab after the number, and a PDF may have a no-break space.
+  spaced = line.replace("\t", " ").replace("\u{a0}", " ")
+  (first_word, rest) = unicode.trim(spaced).cut(' ')
+  (number, title) = (first_word.upper_ascii(), unicode.trim(try rest))
+  if not is_sheet_number(number) or title.char_count() > max_title_size { return none }
+  (number, Text(title))
+}
+
+// Asking for a digit keeps the first word of a title from being taken for its number.
+fn is_sheet_number(word: Str) -> Bool {
+  word.size <= max_number_size
+    and word.bytes.any(c => c.is_digit())
+    and word.bytes.all(c => c is 'A'..='Z' | '0'..='9' | '-' | '.')
+}

@@ -1,0 +1,34 @@
+test "an index is read as people paste it" {
+  titles = parse("a-101  Ground floor \r\n\n L1.02\tPlanting\nC-1\u{a0}Café terrace", "sheets")
+  expect titles.keys() == ["A-101", "L1.02", "C-1"]
+  expect titles.values() == ["Ground floor", "Planting", "Café terrace"]
+}
+
+test "a line that isn't a sheet is pointed out" {
+  line = each(
+    "Ground floor",
+    "A-102",
+    "A-102  ",
+    "A-1,A-2 Plans",
+    "A-12345678901 Plan",
+    "A-2 {"x".repeat(101)}",
+  )
+  expect parse("A-101 Plan\n\n{line}", "sheets") fails e
+    and e.message.starts_with("Line 3 needs")
+    and e.field == "sheets"
+}
+
+test "a sheet can't be listed twice, even in another case" {
+  expect parse("A-101 Plan\na-101 Roof", "sheets") fails e and e.message == "A-101 is listed twice."
+}
+
+test "a set has up to 500 sheets" {
+  index = List.filled_by(500, i => "A-{i} Plan").join("\n")
+  expect parse(index, "sheets").size == 500
+  expect parse("{index}\nB-1 Plan", "sheets") fails e and e.message.contains("up to 500")
+}
+
+test "whatever is pasted, each sheet that's read has a number and a title" (index: Text) {
+  titles = parse("A-1 {index}", "sheets") catch _ { return }
+  expect titles.all((number, title) => not number.is_blank() and not title.is_blank())
+}
