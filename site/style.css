@@ -17,6 +17,13 @@ h3 { font-family: var(--font-sans) }
 .department { display: inline-flex; align-items: center; gap: .4em; white-space: nowrap }
 h2 .department svg { color: var(--primary-text) }
 
+/* Forms */
+.page-form { width: 100%; max-width: 46rem; margin-inline: auto }
+.pair { display: grid; gap: 1rem; grid-template-columns: repeat(auto-fit, minmax(14rem, 1fr)) }
+.sheet-index { min-height: 6rem; max-height: 20rem }
+
+@media print { .no-print { display: none } }
+
 /* Signing in */
 .sign-in { width: 100%; max-width: 24rem; margin-inline: auto }
 .signed-out { visibility: hidden }

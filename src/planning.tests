@@ -1,3 +1,4 @@
+import test_tabs { css }
 import server/scenarios { anonymous }
 import ./case_file
 import ./main { play }
@@ -63,5 +64,39 @@ test "an edit from a form that's out of date doesn't undo another" {
     }))) fails e and e.code == "changed_elsewhere"
 
     expect town.file().details.bonus == :large
+  })
+}
+
+// ## Through the page
+
+test "a planner opens a proposal, corrects a mistake in its index, and edits it" with test_tabs {
+  play(() => {
+    tab = Town().pat.open_tab("/")
+    tab.click("New proposal")
+    tab.type("Name", "Kiln Court")
+    tab.type("Site address", "9 Kiln Road")
+    tab.type("Applicant", "ann (ann@example.com)")
+    tab.type("Hearing date", "2027-04-07")
+    tab.type("Base floor area (sq ft)", "31999")
+    tab.type("Extra floor area sought", "20% more, for 55 points")
+    tab.type("Drawing sheets", "A-10 Roof\nSite plan")
+    tab.click("Open proposal")
+    expect tab.has_text(css("form"), "Line 2 needs a sheet number")
+    tab.type("Drawing sheets", "A-10 Roof\na-9 Site plan")
+    tab.click("Open proposal")
+    expect tab.texts(css(".facts dd")) == [
+      "DP-0002",
+      "9 Kiln Road",
+      "ann",
+      "6,399 sq ft (20% of 31,999)",
+      "Submission 1",
+      "Apr 7, 2027",
+    ]
+    expect tab.texts(css("tbody tr > :first-child")) == ["A-9", "A-10"]
+
+    tab.click("Edit")
+    tab.type("Extra floor area sought", "30% more, for 70 points")
+    tab.click("Save")
+    expect tab.is_visible("9,599 sq ft (30% of 31,999)")
   })
 }

@@ -4,8 +4,10 @@ import calls { CallError }
 import site
 import ./account_screen
 import ./board_screen
+import ./details_forms
 import ./layout { Lobby }
 import ./people_screen
+import ./proposal_screen
 import ./reset_screens
 import ./schedule_screen
 import ./sign_in { SignInForm }

@@ -1,0 +1,3 @@
+.facts { display: flex; flex-wrap: wrap; gap: .75rem 2.5rem }
+.facts dt { font-size: .8rem; color: var(--muted-foreground) }
+.facts dd { margin: 0; font-weight: 500 }

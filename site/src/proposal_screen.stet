@@ -1,0 +1,48 @@
+// One proposal: where it stands, and then its scores, drawings and history.
+import icons { Icon }
+import locale
+import ../../src/account
+import ../../src/case_file { CaseFile }
+import ./layout { Shell }
+import ./sheet_table { SheetTable }
+
+view ProposalScreen(id: Text) at "/proposals/{id}" in Shell {
+  live file = await Server.case_file.get(id)
+  live me = await Server.account.me()
+
+  <title>{@file.details.name}</title>
+  <header>
+    <hgroup>
+      <h1>{@file.details.name}</h1>
+      <p>{@file.details.summary}</p>
+    </hgroup>
+    if @me.powers.may_plan { <PlannerButtons file={@file}/> }
+  </header>
+  <Facts file={@file}/>
+  <SheetTable file={@file}/>
+}
+
+view Facts(file: CaseFile) {
+  live details = file.details
+  live extra_area = @details.bonus.extra_area(@details.floor_area)
+
+  <dl class="facts">
+    <div><dt>"Case"</dt><dd>{file.id}</dd></div>
+    <div><dt>"Site"</dt><dd>{@details.address}</dd></div>
+    <div><dt>"Applicant"</dt><dd>{file.applicant}</dd></div>
+    <div>
+      <dt>"Extra floor area"</dt>
+      <dd>
+        "{@extra_area.with_commas()} sq ft ({@details.bonus.percent}% of {@details.floor_area.with_commas()})"
+      </dd>
+    </div>
+    <div><dt>"Drawing set"</dt><dd>"Submission {file.submission}"</dd></div>
+    <div><dt>"Hearing"</dt><dd>{locale.date(@details.hearing)}</dd></div>
+  </dl>
+}
+
+view PlannerButtons(file: CaseFile) {
+  <div class="row no-print">
+    <a class="button ghost" href="/proposals/{file.id}/edit"><Icon name={icons.pencil}/>"Edit"</a>
+  </div>
+}

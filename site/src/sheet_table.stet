@@ -1,0 +1,14 @@
+// A proposal's current sheets.
+import extra/data_table
+import ../../src/case_file { CaseFile }
+
+pub view SheetTable(file: CaseFile) {
+  live columns = [
+    data_table.column("number", "Sheet"),
+    data_table.column("title", "Title"),
+    data_table.column("revision", "Revision"),
+  ]
+  live table = data_table.table(file.sheets, sheet => sheet.number, @columns)
+
+  <data_table.DataTable table={@table} label="Current sheets"/>
+}
