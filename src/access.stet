@@ -55,3 +55,11 @@ pub fn State.proposal_to_plan(self, user: User, id: Str) -> Proposal {
   check_may_plan(user)
   @proposal_for(user, id)
 }
+
+pub fn State.proposal_to_score(self, user: User, id: Str, criterion: Criterion) -> Proposal {
+  if @scoring_department(user.id, user.role) != criterion.department {
+    fail calls.forbidden("Only reviewers in {criterion.department.title} can score that.")
+  }
+
+  @proposal_for(user, id)
+}

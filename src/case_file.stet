@@ -2,7 +2,10 @@
 import fields
 import extra/text_order
 import server/backend { User }
+import ../share/schedule { Criterion }
+import ../share/tally { Tally }
 import ./proposal { Details, Proposal }
+import ./score { Score }
 import ./state { State }
 
 pub data CaseFile {
@@ -10,7 +13,17 @@ pub data CaseFile {
   details: Details,
   applicant: Text,
   submission: Int,
+  tally: Tally,
+  scorecard: List<ScoreRow>,
   sheets: List<SheetRow>,
+}
+
+// There's a row for every criterion. `superseded` has the cited sheets that have changed since.
+pub data ScoreRow {
+  key criterion: Criterion,
+  score: Score? = none,
+  reviewer: Text = "",
+  superseded: List<Text> = [],
 }
 
 pub data SheetRow { key number: Text, title: Text, revision: Int }
@@ -27,8 +40,17 @@ pub fn CaseFile.new(db: State, id: Str, proposal: Proposal) -> CaseFile {
     details: proposal.details,
     applicant: db.name_of(proposal.details.applicant_id),
     submission: proposal.drawings.submission,
+    tally: proposal.tally(),
+    scorecard: Criterion.all.map(criterion => score_row(db, proposal, criterion)),
     sheets: sheet_rows(proposal),
   }
+}
+
+fn score_row(db: State, proposal: Proposal, criterion: Criterion) -> ScoreRow {
+  score = proposal.score_for(criterion) else return ScoreRow { criterion }
+  superseded =
+    score.citations.filter(it => not proposal.drawings.is_current(it)).map(it => it.sheet)
+  ScoreRow { criterion, reviewer: db.name_of(score.reviewer_id), score, superseded }
 }
 
 fn sheet_rows(proposal: Proposal) -> List<SheetRow> {

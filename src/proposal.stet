@@ -1,13 +1,11 @@
 // A building proposal, as it's saved. Nothing here knows who is asking, which is access.stet's job.
+import calls
 import time
-import ../share/schedule { Bonus }
+import ../share/schedule { Bonus, Criterion, Points }
+import ../share/tally { Tally }
 import ./drawings { Drawings }
-
-// A form shows the message that follows each `where`.
-pub type Line = Text
-  where not it.is_blank() and it.char_count() <= 100, "Enter up to 100 characters."
-
-pub type Remark = Text where it.char_count() <= 1_000, "Keep this to 1,000 characters."
+import ./score { Score }
+import ./texts { Line, Remark }
 
 pub type FloorArea = Int
   where 1 <= it <= 10_000_000, "Enter an area from 1 to 10,000,000 square feet."
@@ -23,4 +21,55 @@ pub data Details {
   hearing: time.Date,
 }
 
-pub data Proposal { details: Details, drawings: Drawings }
+pub data Proposal { details: Details, drawings: Drawings, scores: Map<Criterion, Score> = Map() }
+
+// ## Adding up
+
+pub fn Proposal.score_for(self, criterion: Criterion) -> Score? { @scores.get(criterion) }
+
+pub fn Proposal.tally(self) -> Tally {
+  Tally {
+    firm: Criterion.all.sum(criterion => @firm_points(criterion)),
+    doubtful: Criterion.all.sum(criterion => @doubtful_points(criterion)),
+    unreviewed: Criterion.all.sum(criterion => @unreviewed_points(criterion)),
+    target: @details.bonus.target,
+  }
+}
+
+fn Proposal.firm_points(self, criterion: Criterion) -> Int {
+  if @scores.get(criterion) is some(score) and score.is_firm(@drawings) { score.points } else { 0 }
+}
+
+fn Proposal.doubtful_points(self, criterion: Criterion) -> Int {
+  if @scores.get(criterion) is some(score) and not score.is_firm(@drawings) {
+    score.points
+  } else {
+    0
+  }
+}
+
+fn Proposal.unreviewed_points(self, criterion: Criterion) -> Int {
+  if @scores.has(criterion) { 0 } else { criterion.most() }
+}
+
+// ## Scoring
+
+pub fn Proposal.set_score(edit self, criterion: Criterion, score: Score) {
+  claim succeeds
+    == (criterion.has_step(score.points)
+      and score.citations.size > 0
+      and score.is_firm(old @drawings))
+  claim if fails { identical(self, old self) } else { @scores.get(criterion) == score }
+
+  if not criterion.has_step(score.points) {
+    fail calls.invalid("The schedule has no score of {score.points} for {criterion.title}.")
+  }
+
+  if score.citations.is_empty() { fail calls.invalid("Cite at least one sheet.") }
+  for citation in score.citations { @drawings.check_current(citation) }
+  @scores[criterion] = score
+}
+
+pub fn Proposal.withdraw_score(edit self, criterion: Criterion) {
+  _ = @scores.swap_remove(criterion) else fail calls.invalid("There's no score to withdraw.")
+}

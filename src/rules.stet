@@ -16,5 +16,37 @@ fn no_proposal_removed(before: State, after: State) -> Bool {
 }
 
 fn only_planners_plan(before: State, after: State, tx: Tx) -> Bool {
-  after.proposals.all_changes(before.proposals, (_, _, _) => roles.is_at_least(tx.role, :planner))
+  roles.is_at_least(tx.role, :planner)
+    or after.proposals.all_changes(before.proposals, (_, was, now) => {
+      was?.details == now?.details and was?.drawings == now?.drawings
+    })
+}
+
+// ## Scores
+
+fn departments_score_their_own(before: State, after: State, tx: Tx) -> Bool {
+  department = before.scoring_department(tx.user_id, tx.role)
+  all_changed_scores(before, after, (proposal, criterion) => {
+    reviewer_id = proposal.scores.get(criterion)?.reviewer_id else tx.user_id
+    department == criterion.department and reviewer_id == tx.user_id
+  })
+}
+
+fn new_scores_are_sound(before: State, after: State) -> Bool {
+  all_changed_scores(before, after, (proposal, criterion) => {
+    score = proposal.scores.get(criterion) else return true
+    criterion.has_step(score.points)
+      and score.citations.size > 0
+      and score.is_firm(proposal.drawings)
+  })
+}
+
+// Tests each score that has been given, changed or withdrawn, on its proposal as that is now.
+fn all_changed_scores(before: State, after: State, rule: fn(Proposal, Criterion) -> Bool) -> Bool {
+  after.proposals.all_changes(before.proposals, (_, was, now) => {
+    proposal = now else return true
+    Criterion.all.all(criterion => {
+      was?.score_for(criterion) == proposal.score_for(criterion) or rule(proposal, criterion)
+    })
+  })
 }

@@ -8,7 +8,7 @@ import server/backend { Tx, User }
 import server/members
 import server/saved_state
 import server/store
-import ../share/schedule { Department }
+import ../share/schedule { Criterion, Department }
 import ./proposal { Proposal }
 import ./roles { Role }
 
@@ -55,10 +55,22 @@ pub State is saved_state.Stored {
     proved require kept_proposals
 
     kept_planning = tx.keeps_rule(
-      "only a planner opens or changes a proposal",
+      "only a planner opens a proposal, or changes more than its scores",
       only_planners_plan(before, after, tx),
     )
     proved require kept_planning
+
+    kept_departments = tx.keeps_rule(
+      "reviewers score only their department's criteria, in their own name",
+      departments_score_their_own(before, after, tx),
+    )
+    proved require kept_departments
+
+    kept_sound_scores = tx.keeps_rule(
+      "a new score is on the schedule, and cites current sheets",
+      new_scores_are_sound(before, after),
+    )
+    proved require kept_sound_scores
   }
 }
 

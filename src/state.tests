@@ -1,11 +1,18 @@
 // These tests break each rule in rules.stet on purpose. The mutations never do, so nothing else
 // would notice if a rule were weakened or removed.
-import ./town { new_proposal }
+import ./drawings { Citation }
+import ./score { Score }
+import ./town { new_proposal, score_of }
 
-// Ann has one proposal, whose case number is "1".
+// Ann has one proposal, whose case number is "1". Rae, of Parks, has scored its tree cover, and Hal
+// is in Housing.
 fn one_proposal() -> State {
   var db = State {}
-  db.proposals.insert("1", new_proposal())
+  var proposal = new_proposal()
+  proposal.scores[:tree_cover] = score_of(6, ["L-101"])
+  db.proposals.insert("1", proposal)
+  db.departments.put("rae", :parks)
+  db.departments.put("hal", :housing)
   db
 }
 
@@ -16,6 +23,15 @@ fn broken_rule(user_id: Str, role: Role, make_edit: fn(edit State)) -> Text {
   make_edit(edit after)
   saved_state.run_rules(before, after, edit tx)
   if tx.broken_rule is some(rule) { "{rule.text()}" } else { "" }
+}
+
+// The same for an edit to Ann's proposal.
+fn broken_by(user_id: Str, role: Role, make_edit: fn(edit Proposal)) -> Text {
+  broken_rule(user_id, role, db => {
+    var proposal = db.proposals.get("1") else panic("Ann has a proposal")
+    make_edit(edit proposal)
+    db.proposals.put("1", proposal)
+  })
 }
 
 test "only a planner can set someone else's name" {
@@ -35,8 +51,32 @@ test "no proposal is ever removed" {
 }
 
 test "only a planner opens or changes a proposal" {
-  (id, bos) = (each("1", "2"), new_proposal("bo"))
-  expect broken_rule("pat", :planner, db => db.proposals.put(id, bos)) == ""
-  expect broken_rule("bo", each(:applicant, :reviewer), db => db.proposals.put(id, bos))
+  role = each(Role.applicant, Role.reviewer)
+  expect broken_rule("rae", role, db => db.proposals.put("2", new_proposal()))
     .contains("only a planner")
+  expect broken_by("rae", role, it => { it.details.bonus = :large }).contains("only a planner")
+  expect broken_by("rae", role, it => { it.drawings.submission = 2 }).contains("only a planner")
+  expect broken_by("pat", :planner, it => { it.details.bonus = :large }) == ""
+}
+
+test "reviewers score only their department's criteria, in their own name" {
+  rule = "their department's criteria"
+  (raes, hals) = (score_of(10, ["L-101"]), score_of(10, ["L-101"], "hal"))
+  expect broken_by("rae", :reviewer, it => { it.scores[:tree_cover] = raes }) == ""
+  expect broken_by("rae", :reviewer, it => { it.scores[:tree_cover] = hals }).contains(rule)
+  expect broken_by("rae", :admin, it => { it.scores[:tree_cover] = raes }).contains(rule)
+  expect broken_by("hal", :reviewer, it => { it.scores[:open_space] = hals }).contains(rule)
+  expect broken_by("hal", :reviewer, it => { it.scores = Map() }).contains(rule)
+}
+
+test "a new score is on the schedule, and cites current sheets" {
+  on_another_revision = Score {
+    ..score_of(10, []),
+    citations: [Citation { sheet: "L-101", revision: 2 }],
+  }
+
+  unsound =
+    each(score_of(7, ["L-101"]), score_of(10, []), score_of(10, ["Z-9"]), on_another_revision)
+  expect broken_by("rae", :reviewer, it => { it.scores[:tree_cover] = unsound })
+    .contains("cites current")
 }

@@ -1,11 +1,15 @@
 // The people and the proposal that most scenes begin with.
+import calls { Seen }
 import time
 import server/scenarios { TestClient }
+import ../share/schedule { Criterion, Department, Points }
 import ./case_file { CaseFile }
-import ./drawings { Drawings }
+import ./drawings { Citation, Drawings }
 import ./people { invited }
 import ./planning
 import ./proposal { Details, Proposal }
+import ./score { Score }
+import ./scoring { Award }
 import ./sheet_index
 
 // Pat is a planner, and Ann has applied to build Mill Yard, whose case number is `id`.
@@ -33,6 +37,53 @@ pub fn mill_yard(applicant_id: Str) -> Details {
 pub const sheets = "L-101 Planting\nA-101 Site plan\nA-201 Homes\nC-101 Drainage"
 
 pub fn Town.file(self) -> CaseFile { @pat.send(Server.case_file.get(@id)) }
+
+// Mill Yard's firm, doubtful and unreviewed points.
+pub fn Town.points(self) -> List<Int> {
+  tally = @file().tally
+  [tally.firm, tally.doubtful, tally.unreviewed]
+}
+
+// The reviewer is named after their department.
+pub fn reviewer(department: Department) -> TestClient {
+  invited(department.name, :reviewer, department).0
+}
+
+pub fn Town.seen(self, criterion: Criterion) -> Seen<Score?> {
+  Seen.of(@file().scorecard[Int(criterion)].score)
+}
+
+pub fn unscored() -> Seen<Score?> { Seen.of(none) }
+
+// Scores Mill Yard from a screen that's up to date.
+pub fn Town.score(self, scorer: TestClient, criterion: Criterion, points: Points, cited: [Text]) {
+  revisions = Map.of(@file().sheets, sheet => (sheet.number, sheet.revision))
+  citations = cited.map(sheet => Citation {
+    sheet,
+    revision: revisions.get(sheet) else panic("no such sheet"),
+  })
+
+  scorer.send(Server.scoring.score(@id, criterion, @seen(criterion), Award {
+    points,
+    citations,
+    finding: "",
+  }))
+}
+
+// This cites the sheets' first revisions.
+pub fn award(points: Points, cited: [Text]) -> Award {
+  Award { points, citations: cited.map(sheet => Citation { sheet, revision: 1 }), finding: "" }
+}
+
+pub fn score_of(points: Points, cited: [Text], reviewer_id: Str = "rae") -> Score {
+  Score {
+    points,
+    citations: award(points, cited).citations,
+    finding: "",
+    reviewer_id,
+    scored_at: Moment.epoch(),
+  }
+}
 
 // Mill Yard as it's first saved, for the tests that need no server.
 pub fn new_proposal(applicant_id: Str = "ann") -> Proposal {
