@@ -1,12 +1,13 @@
 import server/access_test { Customer }
-import server/scenarios { anonymous }
+import server/scenarios { TestClient, anonymous }
 import server/two_worlds
 import ./account { joined, signed_in }
 import ./main { play }
 import ./people { invited }
 import ./planning
 import ./proposal { Details }
-import ./town { mill_yard, sheets }
+import ./scoring
+import ./town { Town, mill_yard, sheets }
 
 // This fails if a user can see or change what's another's, or use what's only for staff. It finds
 // each export by itself.
@@ -39,21 +40,40 @@ const only_for_admins = """
   /_calls/people/set_disabled
   """
 
-// This is called for each of two users, on one server. If the test can't make an export work, it
-// prints a line to add here, and a release waits for that.
+const not_for_reviewers = "/_calls/people/* /_calls/planning/*"
+
+// This is called for each of two applicants, on one server. If the test can't make an export work,
+// it prints a line to add here, and a release waits for that.
 fn set_up_users(name: Str) -> Customer {
-  ((user, user_id), signed_out, admin) = (invited(name), joined("old-{name}"), signed_in("admin"))
+  ((applicant, applicant_id), signed_out, admin) =
+    (invited(name), joined("old-{name}"), signed_in("admin"))
   expect signed_out.post("/_calls/sign_out", "").status() == 204
-  ((planner, _), (leaver, leaver_id)) =
-    (invited("planner-{name}", :planner), invited("left-{name}", :planner))
-  _ = planner.send(
-    Server.planning.open(Details { ..mill_yard(user_id), name: "{name} Yard" }, sheets)
+  (planner, _) = invited("planner-{name}", :planner)
+  (reviewer, reviewer_id) = invited("reviewer-{name}", :reviewer, :housing)
+  admin.send(Server.people.set_role(reviewer_id, :reviewer, :parks))
+  (leaver, leaver_id) = invited("left-{name}", :planner)
+
+  id = planner.send(
+    Server.planning.open(Details { ..mill_yard(applicant_id), name: "{name} Yard" }, sheets)
   )
+  work_on(Town { pat: planner, ann: applicant, ann_id: applicant_id, id }, reviewer)
   Customer {
-    people: [user],
-    staff: [copy admin, copy planner],  // They may see every user's data.
-    staff_only: ["/_calls/people/*", "/_calls/planning/*"],
-    refused: [(signed_out, "/_calls/account/me"), (planner, only_for_admins)],
+    people: [applicant],
+    staff: [copy admin, copy planner, copy reviewer],  // They may see every applicant's data.
+    staff_only: ["/_calls/people/*", "/_calls/planning/*", "/_calls/scoring/*"],
+    refused: [
+      (signed_out, "/_calls/account/me"),
+      (reviewer, not_for_reviewers),
+      (copy planner, only_for_admins),
+      (planner, "/_calls/scoring/*"),
+    ],
     leavers: [(leaver, admin.new_call(Server.people.set_disabled(leaver_id, true)))],
   }
+}
+
+// Sends the calls whose arguments the test couldn't guess.
+fn work_on(town: Town, parks: TestClient) {
+  town.score(parks, :tree_cover, 6, ["L-101"])
+  parks.send(Server.scoring.withdraw(town.id, :tree_cover, town.seen(:tree_cover)))
+  town.revise(["C-101"])
 }

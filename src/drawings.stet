@@ -1,5 +1,6 @@
-// A proposal's drawing set.
+// A proposal's drawing set, and how a resubmission changes it.
 import calls
+import ./sheet_index
 
 // `revision` is the number of the submission that last changed the sheet.
 pub data Sheet { title: Text, revision: Int }
@@ -9,11 +10,13 @@ pub data Citation { sheet: Text, revision: Int }
 
 // The current sheets, by number. `submission` counts from 1.
 pub data Drawings { submission: Int, sheets: Map<Text, Sheet> }
+  where sheets.all((_, sheet) => sheet.revision <= submission)
+
+// The sheets that a resubmission changes. `added` has each new sheet's title, by its number.
+pub data Changes { revised: Set<Text>, withdrawn: Set<Text>, added: Map<Text, Text> }
 
 pub fn Drawings.new(titles: Map<Text, Text>) -> Drawings {
-  var sheets = Map<Text, Sheet>()
-  for number, title in titles { sheets[number] = Sheet { title, revision: 1 } }
-  Drawings { submission: 1, sheets }
+  Drawings { submission: 1, sheets: first_issued(titles, 1) }
 }
 
 pub fn Drawings.is_current(self, citation: Citation) -> Bool {
@@ -23,12 +26,90 @@ pub fn Drawings.is_current(self, citation: Citation) -> Bool {
 pub fn Drawings.check_current(self, citation: Citation) {
   claim succeeds == @is_current(citation)
 
-  sheet = @sheets.get(citation.sheet) else fail calls.invalid(
-    "{citation.sheet} isn't in the current drawing set, so nothing was saved."
-  )
+  sheet = @sheets.get(citation.sheet) else fail not_in_set(citation.sheet)
   if sheet.revision != citation.revision {
     fail calls.invalid(
       "{citation.sheet} is now at revision {sheet.revision}, so nothing was saved. Check that revision, and cite it instead."
     )
   }
+}
+
+// Returns the set as a resubmission leaves it.
+pub fn Drawings.after(self, changes: Changes) -> Drawings {
+  claim if succeeds { result.submission == @submission + 1 }
+
+  // Of all that could have been cited so far, just the sheets that it names are superseded.
+  claim if succeeds {
+    every citation: Citation {
+      if citation.revision <= @submission {
+        result.is_current(citation)
+          == (@is_current(citation) and not changes.supersedes(citation.sheet))
+      }
+    }
+  }
+
+  @check_fits(changes)
+  submission = @submission + 1
+  var sheets = first_issued(changes.added, submission)
+  for number, sheet in @sheets {
+    invariant every kept, copied in sheets {
+      copied.revision == submission
+        or (@sheets.get(kept) == copied and not changes.supersedes(kept))
+    }
+
+    invariant every done, original in @sheets {
+      _rest.has(done) or changes.supersedes(done) or sheets.get(done) == original
+    }
+
+    if changes.withdrawn.has(number) { continue }
+    revision = if changes.revised.has(number) { submission } else { sheet.revision }
+    sheets[number] = Sheet { title: sheet.title, revision }
+  }
+
+  if sheets.size == 0 { fail calls.invalid("At least one sheet has to be left.") }
+  if sheets.size > sheet_index.max_sheets { fail sheet_index.too_many_sheets("added") }
+  Drawings { submission, sheets }
+}
+
+pub spec fn Changes.supersedes(self, number: Text) -> Bool {
+  @revised.has(number) or @withdrawn.has(number)
+}
+
+fn Drawings.check_fits(self, changes: Changes) {
+  Changes { revised, withdrawn, added } = changes
+  if revised.size + withdrawn.size + added.size == 0 {
+    fail calls.invalid("Name at least one sheet that has changed.")
+  }
+
+  for number in revised {
+    if not @sheets.has(number) { fail not_in_set(number) }
+    if withdrawn.has(number) {
+      fail calls.invalid("{number} can't be both revised and withdrawn.")
+    }
+  }
+
+  for number in withdrawn {
+    if not @sheets.has(number) { fail not_in_set(number) }
+  }
+
+  for number, _ in added {
+    if @sheets.has(number) {
+      fail calls.invalid(
+        "{number} is already in the set. Name it as revised instead.",
+        field: "added",
+      )
+    }
+  }
+}
+
+fn first_issued(titles: Map<Text, Text>, revision: Int) -> Map<Text, Sheet> {
+  claim every _, sheet in result { sheet.revision == revision }
+
+  var sheets = Map<Text, Sheet>()
+  for number, title in titles { sheets[number] = Sheet { title, revision } }
+  sheets
+}
+
+fn not_in_set(number: Str) -> calls.CallError {
+  calls.invalid("{number} isn't in the current drawing set, so nothing was saved.")
 }

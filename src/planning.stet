@@ -1,7 +1,7 @@
 // What a planner does to a proposal.
-import calls { Edit }
+import calls { Edit, Seen }
 import server/backend { Tx, User }
-import ./drawings { Drawings }
+import ./drawings { Changes, Drawings }
 import ./proposal { Details, Proposal }
 import ./roles { Role }
 import ./sheet_index
@@ -43,6 +43,33 @@ export mutation amend(
   proposal.details = details
   db.save_proposal(id, proposal)
   details
+}
+
+// What a planner enters from an architect's transmittal. `added` has a line for each new sheet.
+pub data Transmittal { revised: List<Text> = [], withdrawn: List<Text> = [], added: Text = "" }
+
+// Without `seen_submission`, two planners could each record the same drawings, and the second would
+// undo the reviews made in between.
+export mutation resubmit(
+  user: User,
+  edit db: State,
+  id: Text,
+  seen_submission: Seen<Int>,
+  transmittal: Transmittal,
+) {
+  var proposal = db.proposal_to_plan(user, id)
+  seen_submission.check_unchanged(
+    proposal.drawings.submission,
+    message: "Another resubmission has just been recorded. Check that this isn't the same one.",
+  )
+  changes = Changes {
+    revised: Set.of(transmittal.revised),
+    withdrawn: Set.of(transmittal.withdrawn),
+    added: sheet_index.parse(transmittal.added, "added"),
+  }
+
+  proposal.resubmit(changes)
+  db.save_proposal(id, proposal)
 }
 
 fn check_applicant(tx: Tx, id: Str) {

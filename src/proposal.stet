@@ -3,7 +3,7 @@ import calls
 import time
 import ../share/schedule { Bonus, Criterion, Points }
 import ../share/tally { Tally }
-import ./drawings { Drawings }
+import ./drawings { Changes, Drawings }
 import ./score { Score }
 import ./texts { Line, Remark }
 
@@ -22,6 +22,8 @@ pub data Details {
 }
 
 pub data Proposal { details: Details, drawings: Drawings, scores: Map<Criterion, Score> = Map() }
+  // No score cites a revision that's still to come, or it would turn firm when that arrived.
+  where scores.all((_, score) => score.citations.all(it => it.revision <= drawings.submission))
 
 // ## Adding up
 
@@ -72,4 +74,19 @@ pub fn Proposal.set_score(edit self, criterion: Criterion, score: Score) {
 
 pub fn Proposal.withdraw_score(edit self, criterion: Criterion) {
   _ = @scores.swap_remove(criterion) else fail calls.invalid("There's no score to withdraw.")
+}
+
+// ## Resubmitting
+
+pub fn Proposal.resubmit(edit self, changes: Changes) {
+  claim identical(@scores, old @scores)
+  claim if succeeds {
+    every _, score in @scores {
+      score.is_firm(@drawings)
+        == (score.is_firm(old @drawings)
+          and (every cited in score.citations { not changes.supersedes(cited.sheet) }))
+    }
+  }
+
+  @drawings = @drawings.after(changes)
 }

@@ -41,6 +41,15 @@ fn new_scores_are_sound(before: State, after: State) -> Bool {
   })
 }
 
+fn doubts_last(before: State, after: State) -> Bool {
+  after.proposals.all_changes(before.proposals, (_, was, now) => {
+    (some(earlier), some(later)) = (was, now) else return true
+    earlier.scores.all(
+      (_, score) => score.is_firm(earlier.drawings) or not score.is_firm(later.drawings)
+    )
+  })
+}
+
 // Tests each score that has been given, changed or withdrawn, on its proposal as that is now.
 fn all_changed_scores(before: State, after: State, rule: fn(Proposal, Criterion) -> Bool) -> Bool {
   after.proposals.all_changes(before.proposals, (_, was, now) => {

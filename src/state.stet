@@ -71,6 +71,10 @@ pub State is saved_state.Stored {
       new_scores_are_sound(before, after),
     )
     proved require kept_sound_scores
+
+    kept_doubts =
+      tx.keeps_rule("a doubtful score never turns firm by itself", doubts_last(before, after))
+    proved require kept_doubts
   }
 }
 

@@ -1,15 +1,16 @@
 // These tests break each rule in rules.stet on purpose. The mutations never do, so nothing else
 // would notice if a rule were weakened or removed.
-import ./drawings { Citation }
-import ./score { Score }
-import ./town { new_proposal, score_of }
+import ./drawings { Citation, Sheet }
+import ./town { changes_to, new_proposal, score_of }
 
-// Ann has one proposal, whose case number is "1". Rae, of Parks, has scored its tree cover, and Hal
-// is in Housing.
+// Ann has one proposal, whose case number is "1", and whose sheet C-101 has been revised. Rae, of
+// Parks, has scored its tree cover. Hal, of Housing, has a doubtful score on a withdrawn sheet.
 fn one_proposal() -> State {
   var db = State {}
   var proposal = new_proposal()
+  proposal.resubmit(changes_to(["C-101"]))
   proposal.scores[:tree_cover] = score_of(6, ["L-101"])
+  proposal.scores[:family_homes] = score_of(4, ["A-9"], "hal")
   db.proposals.insert("1", proposal)
   db.departments.put("rae", :parks)
   db.departments.put("hal", :housing)
@@ -55,7 +56,7 @@ test "only a planner opens or changes a proposal" {
   expect broken_rule("rae", role, db => db.proposals.put("2", new_proposal()))
     .contains("only a planner")
   expect broken_by("rae", role, it => { it.details.bonus = :large }).contains("only a planner")
-  expect broken_by("rae", role, it => { it.drawings.submission = 2 }).contains("only a planner")
+  expect broken_by("rae", role, it => { it.drawings.submission = 3 }).contains("only a planner")
   expect broken_by("pat", :planner, it => { it.details.bonus = :large }) == ""
 }
 
@@ -70,13 +71,14 @@ test "reviewers score only their department's criteria, in their own name" {
 }
 
 test "a new score is on the schedule, and cites current sheets" {
-  on_another_revision = Score {
-    ..score_of(10, []),
-    citations: [Citation { sheet: "L-101", revision: 2 }],
-  }
-
   unsound =
-    each(score_of(7, ["L-101"]), score_of(10, []), score_of(10, ["Z-9"]), on_another_revision)
+    each(score_of(7, ["L-101"]), score_of(10, []), score_of(10, ["Z-9"]), score_of(10, ["C-101"]))
   expect broken_by("rae", :reviewer, it => { it.scores[:tree_cover] = unsound })
     .contains("cites current")
+}
+
+test "a doubtful score never turns firm by itself" {
+  restored = Sheet { title: "Homes", revision: 1 }
+  expect broken_by("pat", :planner, it => { it.drawings.sheets["A-9"] = restored })
+    .contains("never turns firm")
 }

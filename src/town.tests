@@ -4,9 +4,9 @@ import time
 import server/scenarios { TestClient }
 import ../share/schedule { Criterion, Department, Points }
 import ./case_file { CaseFile }
-import ./drawings { Citation, Drawings }
+import ./drawings { Changes, Citation, Drawings }
 import ./people { invited }
-import ./planning
+import ./planning { Transmittal }
 import ./proposal { Details, Proposal }
 import ./score { Score }
 import ./scoring { Award }
@@ -70,6 +70,14 @@ pub fn Town.score(self, scorer: TestClient, criterion: Criterion, points: Points
   }))
 }
 
+pub fn Town.resubmit(self, transmittal: Transmittal) {
+  @pat.send(Server.planning.resubmit(@id, Seen.of(@file().submission), transmittal))
+}
+
+pub fn Town.revise(self, numbers: List<Text>) { @resubmit(revising(numbers)) }
+
+pub fn revising(numbers: List<Text>) -> Transmittal { Transmittal { revised: numbers } }
+
 // This cites the sheets' first revisions.
 pub fn award(points: Points, cited: [Text]) -> Award {
   Award { points, citations: cited.map(sheet => Citation { sheet, revision: 1 }), finding: "" }
@@ -91,3 +99,7 @@ pub fn new_proposal(applicant_id: Str = "ann") -> Proposal {
 }
 
 pub fn day(text: Str) -> time.Date { time.Date.parse(text) else panic("that isn't a date") }
+
+pub fn changes_to(numbers: [Text]) -> Changes {
+  Changes { revised: Set.of(numbers), withdrawn: Set(), added: Map() }
+}

@@ -1,0 +1,105 @@
+// Scenes in which the architect sends revised drawings.
+import calls { Seen }
+import server/scenarios
+import ./main { play }
+import ./planning { Transmittal }
+import ./scoring
+import ./town { Town, award, reviewer, revising, unscored }
+
+with scenarios
+
+test "only the points that rest on a changed sheet become doubtful, until they're scored again" {
+  play(() => {
+    (town, parks) = (Town(), reviewer(:parks))
+    town.score(parks, :tree_cover, 6, ["A-101", "L-101"])
+    town.score(parks, :open_space, 15, ["A-101"])
+    town.revise(["C-101"])
+    expect town.points() == [21, 0, 75]
+    town.revise(["L-101"])
+    expect town.points() == [15, 6, 75]
+    town.revise(["A-201"])
+    expect town.points() == [15, 6, 75]
+    town.score(parks, :tree_cover, 3, ["L-101"])
+    expect town.points() == [18, 0, 75]
+  })
+}
+
+test "a score on a superseded sheet is refused, and nothing changes" {
+  play(() => {
+    (town, parks) = (Town(), reviewer(:parks))
+    town.score(parks, :tree_cover, 6, ["A-101"])
+    town.revise(["L-101"])
+    before = town.file()
+    scoring = Server.scoring.score(
+      town.id,
+      :tree_cover,
+      town.seen(:tree_cover),
+      award(10, ["A-101", "L-101"]),
+    )
+    expect parks.send(scoring) fails e and e.message.starts_with("L-101 is now at revision 2")
+    expect town.file() == before
+  })
+}
+
+test "a sheet that's withdrawn and then sent again doesn't restore its old scores" {
+  play(() => {
+    (town, parks) = (Town(), reviewer(:parks))
+    town.score(parks, :tree_cover, 6, ["L-101"])
+    town.resubmit(Transmittal { withdrawn: ["L-101"] })
+    expect town.points() == [0, 6, 90]
+    expect parks.send(
+      Server.scoring.score(town.id, :open_space, unscored(), award(5, ["L-101"]))
+    ) fails e and e.message.starts_with("L-101 isn't in the current drawing set")
+    town.resubmit(Transmittal { added: "l-101 Planting" })
+    expect town.points() == [0, 6, 90]
+    expect town.file().sheets.map(sheet => sheet.revision) == [1, 1, 1, 3]
+  })
+}
+
+test "a resubmission that makes no sense is explained" {
+  play(() => {
+    town = Town()
+    mistakes = [
+      (Transmittal {}, "Name at least one sheet that has changed."),
+      (revising(["A-101", "Z-9"]), "Z-9 isn't in the current drawing set, so nothing was saved."),
+      (
+        Transmittal { withdrawn: ["Z-9"] },
+        "Z-9 isn't in the current drawing set, so nothing was saved.",
+      ),
+      (
+        Transmittal { revised: ["A-101"], withdrawn: ["A-101"] },
+        "A-101 can't be both revised and withdrawn.",
+      ),
+      (
+        Transmittal { added: "a-101 Plan" },
+        "A-101 is already in the set. Name it as revised instead.",
+      ),
+      (
+        Transmittal { withdrawn: ["A-101", "A-201", "C-101", "L-101"] },
+        "At least one sheet has to be left.",
+      ),
+      (
+        Transmittal { added: List.filled_by(497, i => "S-{i} Beam").join("\n") },
+        "A drawing set can have up to 500 sheets.",
+      ),
+    ]
+    for (mistake, message) in mistakes {
+      expect town.resubmit(mistake) fails e and e.message == message
+    }
+
+    expect town.file().submission == 1
+  })
+}
+
+test "only a planner records a resubmission, and not one that a colleague has just recorded" {
+  play(() => {
+    town = Town()
+    recording = Server.planning.resubmit(town.id, Seen.of(1), revising(["A-101"]))
+    for other in [copy town.ann, reviewer(:parks)] {
+      expect other.send(recording) fails e and e.message == "Only a planner can do that."
+    }
+
+    town.pat.send(recording)
+    expect town.pat.send(recording) fails e and e.message.starts_with("Another resubmission")
+  })
+}
