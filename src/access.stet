@@ -51,6 +51,12 @@ pub fn State.proposal_for(self, user: User, id: Str) -> Proposal {
   fail calls.not_found("There's no such proposal on your board.")
 }
 
+// The oldest comes first.
+pub fn State.history_for(self, user: User, id: Str) -> List<Entry> {
+  _ = @proposal_for(user, id)
+  @history.all().under(id).values()
+}
+
 pub fn State.proposal_to_plan(self, user: User, id: Str) -> Proposal {
   check_may_plan(user)
   @proposal_for(user, id)

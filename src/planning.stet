@@ -23,7 +23,7 @@ export mutation open(
   }
 
   id = db.next_case_number()
-  db.add_proposal(id, Proposal { details, drawings: Drawings(titles) })
+  db.record(tx, id, Proposal { details, drawings: Drawings(titles) }, :opened(titles.size))
   id
 }
 
@@ -35,13 +35,13 @@ export mutation amend(
   change: Edit<Details>,
 ) -> Details {
   var proposal = db.proposal_to_plan(user, id)
-  details = change.over(proposal.details)
-  if details.applicant_id != proposal.details.applicant_id {
-    check_applicant(tx, details.applicant_id)
-  }
+  was = proposal.details
+  details = change.over(was)
+  if details == was { return details }
+  if details.applicant_id != was.applicant_id { check_applicant(tx, details.applicant_id) }
 
   proposal.details = details
-  db.save_proposal(id, proposal)
+  db.record(tx, id, proposal, :amended(was, details))
   details
 }
 
@@ -53,6 +53,7 @@ pub data Transmittal { revised: List<Text> = [], withdrawn: List<Text> = [], add
 export mutation resubmit(
   user: User,
   edit db: State,
+  edit tx: Tx,
   id: Text,
   seen_submission: Seen<Int>,
   transmittal: Transmittal,
@@ -68,8 +69,8 @@ export mutation resubmit(
     added: sheet_index.parse(transmittal.added, "added"),
   }
 
-  proposal.resubmit(changes)
-  db.save_proposal(id, proposal)
+  doubted = proposal.resubmit(changes)
+  db.record(tx, id, proposal, :resubmitted(proposal.drawings.submission, changes, doubted))
 }
 
 fn check_applicant(tx: Tx, id: Str) {

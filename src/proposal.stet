@@ -78,7 +78,8 @@ pub fn Proposal.withdraw_score(edit self, criterion: Criterion) {
 
 // ## Resubmitting
 
-pub fn Proposal.resubmit(edit self, changes: Changes) {
+// Returns how many firm points this puts in doubt.
+pub fn Proposal.resubmit(edit self, changes: Changes) -> Int {
   claim identical(@scores, old @scores)
   claim if succeeds {
     every _, score in @scores {
@@ -88,5 +89,7 @@ pub fn Proposal.resubmit(edit self, changes: Changes) {
     }
   }
 
+  firm_before = @tally().firm
   @drawings = @drawings.after(changes)
+  firm_before - @tally().firm
 }

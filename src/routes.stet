@@ -5,6 +5,7 @@ import ./account
 import ./account_mail
 import ./board
 import ./case_file
+import ./history
 import ./people
 import ./planning
 import ./reset
@@ -22,6 +23,7 @@ pub fn add(edit router: backend.Router) {
   account.add_routes(edit router)
   board.add_routes(edit router)
   case_file.add_routes(edit router)
+  history.add_routes(edit router)
   people.add_routes(edit router)
   planning.add_routes(edit router)
   reset.add_routes(edit router)

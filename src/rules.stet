@@ -59,3 +59,15 @@ fn all_changed_scores(before: State, after: State, rule: fn(Proposal, Criterion)
     })
   })
 }
+
+// ## The record
+
+fn changes_are_recorded(before: State, after: State, tx: Tx) -> Bool {
+  after.proposals.all_changes(before.proposals, (id, _, _) => {
+    after.history.get((id, before.history.count_under(id)))?.user_id == tx.user_id
+  })
+}
+
+fn history_is_fixed(before: State, after: State) -> Bool {
+  after.history.all_old_rows(before.history, _ => false)
+}

@@ -24,21 +24,23 @@ export mutation score(
 ) {
   var proposal = db.proposal_to_score(user, id, criterion)
   seen.check_unchanged(proposal.score_for(criterion), message: changed_meanwhile)
-  proposal.set_score(criterion, Score {
+  given = Score {
     points: award.points,
-    citations: without_repeats(award.citations),
+    citations: Set.of(award.citations).into_list(),  // A sheet counts once.
     finding: award.finding,
     reviewer_id: user.id,
     scored_at: tx.now,
-  })
+  }
 
-  db.save_proposal(id, proposal)
+  proposal.set_score(criterion, given)
+  db.record(tx, id, proposal, :scored(criterion, given))
 }
 
 // The criterion goes back to being unreviewed.
 export mutation withdraw(
   user: User,
   edit db: State,
+  edit tx: Tx,
   id: Text,
   criterion: Criterion,
   seen: Seen<Score?>,
@@ -46,9 +48,5 @@ export mutation withdraw(
   var proposal = db.proposal_to_score(user, id, criterion)
   seen.check_unchanged(proposal.score_for(criterion), message: changed_meanwhile)
   proposal.withdraw_score(criterion)
-  db.save_proposal(id, proposal)
-}
-
-fn without_repeats(citations: [Citation]) -> List<Citation> {
-  Map.of(citations, citation => (citation, true)).keys()
+  db.record(tx, id, proposal, :unscored(criterion))
 }

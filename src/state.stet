@@ -9,6 +9,7 @@ import server/members
 import server/saved_state
 import server/store
 import ../share/schedule { Criterion, Department }
+import ./event { Entry, Event }
 import ./proposal { Proposal }
 import ./roles { Role }
 
@@ -20,7 +21,8 @@ pub type State {
   // By user id. These are shown to others, and email addresses aren't.
   pub names: store.Table<Text, UserName> = store.Table(),
   pub departments: store.Table<Text, Department> = store.Table(),  // by a reviewer's user id
-  proposals: store.Table<Text, Proposal> = store.Table(),          // by case number
+  proposals: store.Table<Text, Proposal> = store.Table(),  // by case number
+  history: store.Table<(Text, Int), Entry> = store.Table(),  // by case number, and then from 0
 }
 
 pub State is store.Tables
@@ -45,7 +47,7 @@ pub State is saved_state.Stored {
   // nothing is saved. A rule with `proved require` is also proved for every mutation.
   fn rules(before: State, after: State, edit tx: saved_state.Tx) {
     // A new table won't compile until it's listed here, as a reminder to give it rules.
-    State { names: _, departments: _, proposals: _ } = after
+    State { names: _, departments: _, proposals: _, history: _ } = after
 
     tx.guard_rule("only a planner sets someone else's name", names_set_rightly(before, after, tx))
     tx.guard_rule("only an admin sets a department", departments_set_by_admin(before, after, tx))
@@ -75,6 +77,15 @@ pub State is saved_state.Stored {
     kept_doubts =
       tx.keeps_rule("a doubtful score never turns firm by itself", doubts_last(before, after))
     proved require kept_doubts
+
+    kept_recorded = tx.keeps_rule(
+      "each change to a proposal is in its history",
+      changes_are_recorded(before, after, tx),
+    )
+    proved require kept_recorded
+
+    kept_history = tx.keeps_rule("the history is never rewritten", history_is_fixed(before, after))
+    proved require kept_history
   }
 }
 
@@ -83,10 +94,12 @@ pub fn State.name_of(self, user_id: Str) -> Text { @names.get(user_id) else "" }
 // No proposal is ever removed, so this number hasn't been used.
 pub fn State.next_case_number(self) -> Text { "DP-{(@proposals.size() + 1).zero_pad(4)}" }
 
-pub fn State.add_proposal(edit self, id: Str, take proposal: Proposal) {
-  @proposals.insert(id, proposal)
+// Saves a proposal, and adds what the caller has just done to its history.
+pub fn State.record(edit self, tx: Tx, id: Str, take proposal: Proposal, take event: Event) {
+  @proposals.put(id, proposal)
+  @add_entry(id, Entry { at: tx.now, user_id: tx.user_id, event })
 }
 
-pub fn State.save_proposal(edit self, id: Str, take proposal: Proposal) {
-  @proposals.put(id, proposal)
+fn State.add_entry(edit self, id: Str, take entry: Entry) {
+  @history.insert((id, @history.count_under(id)), entry)
 }

@@ -8,14 +8,17 @@ import ./town { changes_to, new_proposal, score_of }
 fn one_proposal() -> State {
   var db = State {}
   var proposal = new_proposal()
-  proposal.resubmit(changes_to(["C-101"]))
+  _ = proposal.resubmit(changes_to(["C-101"]))
   proposal.scores[:tree_cover] = score_of(6, ["L-101"])
   proposal.scores[:family_homes] = score_of(4, ["A-9"], "hal")
   db.proposals.insert("1", proposal)
+  db.add_entry("1", entry_by("pat"))
   db.departments.put("rae", :parks)
   db.departments.put("hal", :housing)
   db
 }
+
+fn entry_by(user_id: Str) -> Entry { Entry { at: Moment.epoch(), user_id, event: :opened(4) } }
 
 // Returns the name of the first rule that the edit breaks, or "" if it's allowed.
 fn broken_rule(user_id: Str, role: Role, make_edit: fn(edit State)) -> Text {
@@ -32,6 +35,7 @@ fn broken_by(user_id: Str, role: Role, make_edit: fn(edit Proposal)) -> Text {
     var proposal = db.proposals.get("1") else panic("Ann has a proposal")
     make_edit(edit proposal)
     db.proposals.put("1", proposal)
+    db.add_entry("1", entry_by(user_id))
   })
 }
 
@@ -81,4 +85,18 @@ test "a doubtful score never turns firm by itself" {
   restored = Sheet { title: "Homes", revision: 1 }
   expect broken_by("pat", :planner, it => { it.drawings.sheets["A-9"] = restored })
     .contains("never turns firm")
+}
+
+test "each change to a proposal is in its history, under the name of whoever made it" {
+  blames_another = each(false, true)
+  expect broken_rule("pat", :planner, db => {
+    _ = db.proposals.update("1", it => { it.details.bonus = :large })
+    if blames_another { db.add_entry("1", entry_by("rae")) }
+  }).contains("in its history")
+}
+
+test "the history is never rewritten" {
+  expect broken_rule("al", :admin, db => db.history.remove(("1", 0))).contains("never rewritten")
+  expect broken_rule("al", :admin, db => db.history.put(("1", 0), entry_by("al")))
+    .contains("never rewritten")
 }

@@ -1,0 +1,14 @@
+// What a proposal's history saves.
+import ../share/schedule { Criterion }
+import ./drawings { Changes }
+import ./proposal { Details }
+import ./score { Score }
+
+pub data Entry { at: Moment, user_id: Text, event: Event }
+
+pub type Event =
+  | opened(sheet_count: Int)
+  | amended(was: Details, now: Details)
+  | scored(criterion: Criterion, score: Score)
+  | unscored(criterion: Criterion)
+  | resubmitted(submission: Int, changes: Changes, points_doubted: Int)

@@ -1,0 +1,88 @@
+// A proposal's history, in words. Its applicant may read all of this.
+import zone
+import extra/text_order
+import server/backend { User }
+import ./drawings { Changes }
+import ./event { Event }
+import ./proposal { Details }
+import ./state { State }
+
+// `action` carries on the sentence that begins with `who`.
+pub data HistoryLine { key number: Int, at: Moment, who: Text, action: Text, detail: Text }
+
+// The newest comes first.
+export query lines(user: User, db: State, id: Text) -> List<HistoryLine> {
+  var history = List<HistoryLine>()
+  for number, entry in db.history_for(user, id) {
+    history.push(HistoryLine {
+      number,
+      at: entry.at,
+      who: db.name_of(entry.user_id),
+      action: action_of(entry.event),
+      detail: detail_of(entry.event),
+    })
+  }
+
+  history.reversed()
+}
+
+fn action_of(event: Event) -> Text {
+  match event {
+    :opened(sheet_count) => "opened the proposal with {sheet_count.with_noun("sheet", "sheets")}"
+    :amended(_, _) => "edited the details"
+    :scored(criterion, score) => "gave {score.points} points for {criterion.title}"
+    :unscored(criterion) => "withdrew the score for {criterion.title}"
+    :resubmitted(submission, _, points) =>
+      "recorded submission {submission}, which put {points} points in doubt"
+  }
+}
+
+fn detail_of(event: Event) -> Text {
+  match event {
+    :amended(was, now) => amendments(was, now).join(" ")
+    :scored(_, score) => {
+      cited = score.citations.map(it => "{it.sheet} rev {it.revision}").join(", ")
+      Text("Relied on {cited}. {score.finding}".trim())
+    }
+    :resubmitted(_, changes, _) => changed_sheets(changes).join(" ")
+    else => ""
+  }
+}
+
+// An earlier applicant isn't named, since the present one reads this.
+fn amendments(was: Details, now: Details) -> List<Text> {
+  var sentences = List<Text>()
+  if was.name != now.name { sentences.push("It was called {was.name}.") }
+  if was.address != now.address { sentences.push("Its address was {was.address}.") }
+  if was.summary != now.summary { sentences.push("The summary changed.") }
+  if was.applicant_id != now.applicant_id { sentences.push("The applicant changed.") }
+  if was.floor_area != now.floor_area {
+    sentences.push(
+      "The base area went from {was.floor_area.with_commas()} to {now.floor_area.with_commas()} sq ft."
+    )
+  }
+
+  if was.bonus != now.bonus {
+    sentences.push("The target went from {was.bonus.target} to {now.bonus.target} points.")
+  }
+
+  if was.hearing != now.hearing {
+    sentences.push("The hearing moved to {zone.format("%b %-d, %Y", now.hearing.start_of_day())}.")
+  }
+
+  sentences
+}
+
+fn changed_sheets(changes: Changes) -> List<Text> {
+  [
+    sheet_list("Revised", changes.revised.keys()),
+    sheet_list("Withdrawn", changes.withdrawn.keys()),
+    sheet_list("New", changes.added.keys()),
+  ].filter_map(sentence => sentence)
+}
+
+fn sheet_list(label: Str, take numbers: List<Text>) -> Text? {
+  if numbers.is_empty() { return none }
+  text_order.sort_by(edit numbers, number => number)
+  "{label}: {numbers.join(", ")}."
+}
