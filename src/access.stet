@@ -57,6 +57,12 @@ pub fn State.history_for(self, user: User, id: Str) -> List<Entry> {
   @history.all().under(id).values()
 }
 
+// This goes up with every change to the proposal.
+pub fn State.version_for(self, user: User, id: Str) -> Int {
+  _ = @proposal_for(user, id)
+  @history.count_under(id)
+}
+
 pub fn State.proposal_to_plan(self, user: User, id: Str) -> Proposal {
   check_may_plan(user)
   @proposal_for(user, id)

@@ -40,7 +40,7 @@ const only_for_admins = """
   /_calls/people/set_disabled
   """
 
-const not_for_reviewers = "/_calls/people/* /_calls/planning/*"
+const not_for_reviewers = "/_calls/people/* /_calls/planning/* /_calls/certifying/*"
 
 // This is called for each of two applicants, on one server. If the test can't make an export work,
 // it prints a line to add here, and a release waits for that.
@@ -51,16 +51,19 @@ fn set_up_users(name: Str) -> Customer {
   (planner, _) = invited("planner-{name}", :planner)
   (reviewer, reviewer_id) = invited("reviewer-{name}", :reviewer, :housing)
   admin.send(Server.people.set_role(reviewer_id, :reviewer, :parks))
+  (housing, _) = invited("housing-{name}", :reviewer, :housing)
   (leaver, leaver_id) = invited("left-{name}", :planner)
 
   id = planner.send(
     Server.planning.open(Details { ..mill_yard(applicant_id), name: "{name} Yard" }, sheets)
   )
-  work_on(Town { pat: planner, ann: applicant, ann_id: applicant_id, id }, reviewer)
+  work_on(Town { pat: planner, ann: applicant, ann_id: applicant_id, id }, reviewer, housing)
   Customer {
     people: [applicant],
     staff: [copy admin, copy planner, copy reviewer],  // They may see every applicant's data.
-    staff_only: ["/_calls/people/*", "/_calls/planning/*", "/_calls/scoring/*"],
+    staff_only: [
+      "/_calls/people/*", "/_calls/planning/*", "/_calls/scoring/*", "/_calls/certifying/*",
+    ],
     refused: [
       (signed_out, "/_calls/account/me"),
       (reviewer, not_for_reviewers),
@@ -72,8 +75,12 @@ fn set_up_users(name: Str) -> Customer {
 }
 
 // Sends the calls whose arguments the test couldn't guess.
-fn work_on(town: Town, parks: TestClient) {
-  town.score(parks, :tree_cover, 6, ["L-101"])
-  parks.send(Server.scoring.withdraw(town.id, :tree_cover, town.seen(:tree_cover)))
+fn work_on(town: Town, parks: TestClient, housing: TestClient) {
   town.revise(["C-101"])
+  town.score(housing, :affordable_homes, 20, ["A-201"])
+  town.score(parks, :open_space, 10, ["A-101"])
+  town.score(parks, :tree_cover, 10, ["L-101"])
+  town.certify()
+  town.reopen()
+  parks.send(Server.scoring.withdraw(town.id, :tree_cover, town.seen(:tree_cover)))
 }

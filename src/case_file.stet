@@ -3,20 +3,25 @@ import fields
 import extra/text_order
 import server/backend { User }
 import ../share/schedule { Criterion }
-import ../share/tally { Tally }
+import ../share/tally { Stage, Tally }
 import ./proposal { Details, Proposal }
 import ./score { Score }
 import ./state { State }
 
 pub data CaseFile {
   key id: Text,
+  version: Int,
   details: Details,
   applicant: Text,
   submission: Int,
   tally: Tally,
+  stage: Stage,
+  certified: Certified?,
   scorecard: List<ScoreRow>,
   sheets: List<SheetRow>,
 }
+
+pub data Certified { planner: Text, at: Moment }
 
 // There's a row for every criterion. `superseded` has the cited sheets that have changed since.
 pub data ScoreRow {
@@ -30,17 +35,23 @@ pub data SheetRow { key number: Text, title: Text, revision: Int }
 
 pub SheetRow is fields.Fields
 
-export query get(user: User, db: State, id: Text) -> CaseFile {
-  CaseFile(db, id, db.proposal_for(user, id))
-}
+export query get(user: User, db: State, id: Text) -> CaseFile { CaseFile(db, user, id) }
 
-pub fn CaseFile.new(db: State, id: Str, proposal: Proposal) -> CaseFile {
+pub fn CaseFile.new(db: State, user: User, id: Str) -> CaseFile {
+  proposal = db.proposal_for(user, id)
+  tally = proposal.tally()
   CaseFile {
     id,
+    version: db.version_for(user, id),
     details: proposal.details,
     applicant: db.name_of(proposal.details.applicant_id),
     submission: proposal.drawings.submission,
-    tally: proposal.tally(),
+    tally,
+    stage: tally.stage(proposal.certificate is not none),
+    certified: proposal.certificate.map(it => Certified {
+      planner: db.name_of(it.planner_id),
+      at: it.at,
+    }),
     scorecard: Criterion.all.map(criterion => score_row(db, proposal, criterion)),
     sheets: sheet_rows(proposal),
   }

@@ -12,3 +12,5 @@ pub type Event =
   | scored(criterion: Criterion, score: Score)
   | unscored(criterion: Criterion)
   | resubmitted(submission: Int, changes: Changes, points_doubted: Int)
+  | certified(points: Int, target: Int)
+  | reopened(reason: Text)

@@ -34,6 +34,9 @@ fn action_of(event: Event) -> Text {
     :unscored(criterion) => "withdrew the score for {criterion.title}"
     :resubmitted(submission, _, points) =>
       "recorded submission {submission}, which put {points} points in doubt"
+    :certified(points, target) =>
+      "certified the proposal, with {points} points against a target of {target}"
+    :reopened(_) => "reopened the proposal"
   }
 }
 
@@ -45,6 +48,7 @@ fn detail_of(event: Event) -> Text {
       Text("Relied on {cited}. {score.finding}".trim())
     }
     :resubmitted(_, changes, _) => changed_sheets(changes).join(" ")
+    :reopened(reason) => reason
     else => ""
   }
 }

@@ -40,7 +40,7 @@ export mutation amend(
   if details == was { return details }
   if details.applicant_id != was.applicant_id { check_applicant(tx, details.applicant_id) }
 
-  proposal.details = details
+  proposal.amend(details)
   db.record(tx, id, proposal, :amended(was, details))
   details
 }

@@ -21,7 +21,19 @@ pub data Details {
   hearing: time.Date,
 }
 
-pub data Proposal { details: Details, drawings: Drawings, scores: Map<Criterion, Score> = Map() }
+// The terms are the details that a certificate vouches for.
+fn Details.has_same_terms(self, other: Details) -> Bool {
+  @address == other.address and @floor_area == other.floor_area and @bonus == other.bonus
+}
+
+pub data Certificate { planner_id: Text, at: Moment }
+
+pub data Proposal {
+  details: Details,
+  drawings: Drawings,
+  scores: Map<Criterion, Score> = Map(),
+  certificate: Certificate? = none,
+}
   // No score cites a revision that's still to come, or it would turn firm when that arrived.
   where scores.all((_, score) => score.citations.all(it => it.revision <= drawings.submission))
 
@@ -58,11 +70,13 @@ fn Proposal.unreviewed_points(self, criterion: Criterion) -> Int {
 
 pub fn Proposal.set_score(edit self, criterion: Criterion, score: Score) {
   claim succeeds
-    == (criterion.has_step(score.points)
+    == (old @certificate is none
+      and criterion.has_step(score.points)
       and score.citations.size > 0
       and score.is_firm(old @drawings))
   claim if fails { identical(self, old self) } else { @scores.get(criterion) == score }
 
+  @check_open()
   if not criterion.has_step(score.points) {
     fail calls.invalid("The schedule has no score of {score.points} for {criterion.title}.")
   }
@@ -73,6 +87,7 @@ pub fn Proposal.set_score(edit self, criterion: Criterion, score: Score) {
 }
 
 pub fn Proposal.withdraw_score(edit self, criterion: Criterion) {
+  @check_open()
   _ = @scores.swap_remove(criterion) else fail calls.invalid("There's no score to withdraw.")
 }
 
@@ -89,7 +104,54 @@ pub fn Proposal.resubmit(edit self, changes: Changes) -> Int {
     }
   }
 
+  @check_open()
   firm_before = @tally().firm
   @drawings = @drawings.after(changes)
   firm_before - @tally().firm
+}
+
+// ## Certifying
+
+pub fn Proposal.certify(edit self, certificate: Certificate) {
+  spec points = old @tally()
+  claim succeeds
+    == (old @certificate is none and points.firm >= points.target and points.doubtful == 0)
+  claim if succeeds { @certificate == certificate }
+
+  // The town never grants floor area on the strength of a drawing that has been replaced.
+  claim if succeeds {
+    every criterion: Criterion {
+      if @scores.get(criterion) is some(score) and score.points > 0 { score.is_firm(@drawings) }
+    }
+  }
+
+  // Nor for points that no reviewer gave.
+  claim if succeeds {
+    Criterion.all.sum(criterion => Int(@scores.get(criterion)?.points else 0))
+      >= @details.bonus.target
+  }
+
+  if @certificate is not none { fail calls.invalid("This proposal is already certified.") }
+  tally = @tally()
+  if not tally.is_ready() {
+    fail calls.invalid("This can't be certified. {tally.verdict()}")
+  }
+
+  @certificate = certificate
+}
+
+pub fn Proposal.reopen(edit self) {
+  if @certificate is none { fail calls.invalid("This proposal is already open.") }
+  @certificate = none
+}
+
+pub fn Proposal.amend(edit self, details: Details) {
+  if not details.has_same_terms(@details) { @check_open() }
+  @details = details
+}
+
+fn Proposal.check_open(self) {
+  if @certificate is not none {
+    fail calls.invalid("This proposal is certified, so a planner has to reopen it first.")
+  }
 }

@@ -5,6 +5,7 @@ import ./account
 import ./account_mail
 import ./board
 import ./case_file
+import ./certifying
 import ./history
 import ./people
 import ./planning
@@ -23,6 +24,7 @@ pub fn add(edit router: backend.Router) {
   account.add_routes(edit router)
   board.add_routes(edit router)
   case_file.add_routes(edit router)
+  certifying.add_routes(edit router)
   history.add_routes(edit router)
   people.add_routes(edit router)
   planning.add_routes(edit router)

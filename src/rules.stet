@@ -18,7 +18,9 @@ fn no_proposal_removed(before: State, after: State) -> Bool {
 fn only_planners_plan(before: State, after: State, tx: Tx) -> Bool {
   roles.is_at_least(tx.role, :planner)
     or after.proposals.all_changes(before.proposals, (_, was, now) => {
-      was?.details == now?.details and was?.drawings == now?.drawings
+      was?.details == now?.details
+        and was?.drawings == now?.drawings
+        and was?.certificate == now?.certificate
     })
 }
 
@@ -42,11 +44,8 @@ fn new_scores_are_sound(before: State, after: State) -> Bool {
 }
 
 fn doubts_last(before: State, after: State) -> Bool {
-  after.proposals.all_changes(before.proposals, (_, was, now) => {
-    (some(earlier), some(later)) = (was, now) else return true
-    earlier.scores.all(
-      (_, score) => score.is_firm(earlier.drawings) or not score.is_firm(later.drawings)
-    )
+  all_edited_proposals(before, after, (was, now) => {
+    was.scores.all((_, score) => score.is_firm(was.drawings) or not score.is_firm(now.drawings))
   })
 }
 
@@ -57,6 +56,36 @@ fn all_changed_scores(before: State, after: State, rule: fn(Proposal, Criterion)
     Criterion.all.all(criterion => {
       was?.score_for(criterion) == proposal.score_for(criterion) or rule(proposal, criterion)
     })
+  })
+}
+
+// ## Certificates
+
+fn certificates_are_earned(before: State, after: State) -> Bool {
+  after.proposals.all_changes(before.proposals, (_, was, now) => {
+    proposal = now else return true
+    if proposal.certificate is none or proposal.certificate == was?.certificate { return true }
+    tally = proposal.tally()
+    tally.firm >= proposal.details.bonus.target and tally.doubtful == 0
+  })
+}
+
+fn certified_stay_put(before: State, after: State) -> Bool {
+  all_edited_proposals(before, after, (was, now) => {
+    was.certificate is none
+      or (was.scores == now.scores
+        and was.drawings == now.drawings
+        and was.details.address == now.details.address
+        and was.details.floor_area == now.details.floor_area
+        and was.details.bonus == now.details.bonus)
+  })
+}
+
+// Tests each proposal that was there before, and has changed.
+fn all_edited_proposals(before: State, after: State, rule: fn(Proposal, Proposal) -> Bool) -> Bool {
+  after.proposals.all_changes(before.proposals, (_, was, now) => {
+    (some(earlier), some(later)) = (was, now) else return true
+    rule(earlier, later)
   })
 }
 

@@ -86,6 +86,15 @@ pub State is saved_state.Stored {
 
     kept_history = tx.keeps_rule("the history is never rewritten", history_is_fixed(before, after))
     proved require kept_history
+
+    kept_earned = tx.keeps_rule(
+      "a certificate takes enough firm points, and no doubtful ones",
+      certificates_are_earned(before, after),
+    )
+    proved require kept_earned
+
+    kept_locked = tx.keeps_rule("a certified proposal is locked", certified_stay_put(before, after))
+    proved require kept_locked
   }
 }
 

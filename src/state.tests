@@ -1,16 +1,18 @@
 // These tests break each rule in rules.stet on purpose. The mutations never do, so nothing else
 // would notice if a rule were weakened or removed.
 import ./drawings { Citation, Sheet }
+import ./proposal { Certificate }
 import ./town { changes_to, new_proposal, score_of }
 
 // Ann has one proposal, whose case number is "1", and whose sheet C-101 has been revised. Rae, of
 // Parks, has scored its tree cover. Hal, of Housing, has a doubtful score on a withdrawn sheet.
-fn one_proposal() -> State {
+fn one_proposal(is_certified: Bool) -> State {
   var db = State {}
   var proposal = new_proposal()
   _ = proposal.resubmit(changes_to(["C-101"]))
   proposal.scores[:tree_cover] = score_of(6, ["L-101"])
   proposal.scores[:family_homes] = score_of(4, ["A-9"], "hal")
+  if is_certified { proposal.certificate = certificate() }
   db.proposals.insert("1", proposal)
   db.add_entry("1", entry_by("pat"))
   db.departments.put("rae", :parks)
@@ -18,11 +20,18 @@ fn one_proposal() -> State {
   db
 }
 
+fn certificate() -> Certificate { Certificate { planner_id: "pat", at: Moment.epoch() } }
+
 fn entry_by(user_id: Str) -> Entry { Entry { at: Moment.epoch(), user_id, event: :opened(4) } }
 
 // Returns the name of the first rule that the edit breaks, or "" if it's allowed.
-fn broken_rule(user_id: Str, role: Role, make_edit: fn(edit State)) -> Text {
-  before = one_proposal()
+fn broken_rule(
+  user_id: Str,
+  role: Role,
+  is_certified: Bool = false,
+  make_edit: fn(edit State),
+) -> Text {
+  before = one_proposal(is_certified)
   var after = copy before, tx = saved_state.fake_tx(user_id, Moment.epoch(), role.rank())
   make_edit(edit after)
   saved_state.run_rules(before, after, edit tx)
@@ -30,8 +39,13 @@ fn broken_rule(user_id: Str, role: Role, make_edit: fn(edit State)) -> Text {
 }
 
 // The same for an edit to Ann's proposal.
-fn broken_by(user_id: Str, role: Role, make_edit: fn(edit Proposal)) -> Text {
-  broken_rule(user_id, role, db => {
+fn broken_by(
+  user_id: Str,
+  role: Role,
+  is_certified: Bool = false,
+  make_edit: fn(edit Proposal),
+) -> Text {
+  broken_rule(user_id, role, is_certified, db => {
     var proposal = db.proposals.get("1") else panic("Ann has a proposal")
     make_edit(edit proposal)
     db.proposals.put("1", proposal)
@@ -61,6 +75,8 @@ test "only a planner opens or changes a proposal" {
     .contains("only a planner")
   expect broken_by("rae", role, it => { it.details.bonus = :large }).contains("only a planner")
   expect broken_by("rae", role, it => { it.drawings.submission = 3 }).contains("only a planner")
+  expect broken_by("rae", role, is_certified: true, it => { it.certificate = none })
+    .contains("only a planner")
   expect broken_by("pat", :planner, it => { it.details.bonus = :large }) == ""
 }
 
@@ -99,4 +115,31 @@ test "the history is never rewritten" {
   expect broken_rule("al", :admin, db => db.history.remove(("1", 0))).contains("never rewritten")
   expect broken_rule("al", :admin, db => db.history.put(("1", 0), entry_by("al")))
     .contains("never rewritten")
+}
+
+test "a certificate takes enough firm points, and no doubtful ones" {
+  expect broken_by("pat", :planner, it => { it.certificate = certificate() })
+    .contains("enough firm")
+
+  (firm, doubtful) = (each(39, 40), each(0, 1))
+  var proposal = Proposal { ..new_proposal(), certificate: certificate() }, after = State {}
+  proposal.scores[:tree_cover] = score_of(firm, ["L-101"])
+  proposal.scores[:energy] = score_of(doubtful, ["A-9"])
+  after.proposals.put("1", proposal)
+  expect certificates_are_earned(State {}, after) == ((firm, doubtful) == (40, 0))
+}
+
+test "a certified proposal is locked" {
+  rule = "is locked"
+  raes = score_of(10, ["L-101"])
+  expect broken_by("rae", :reviewer, is_certified: true, it => { it.scores[:tree_cover] = raes })
+    .contains(rule)
+  expect broken_by("pat", :planner, is_certified: true, it => match each(0..4) {
+    0 => it.drawings.submission = 3
+    1 => it.details.address = "Elsewhere"
+    2 => it.details.floor_area = 9
+    else => it.details.bonus = :large
+  }).contains(rule)
+
+  expect broken_by("pat", :planner, is_certified: true, it => { it.details.name = "Mill" }) == ""
 }

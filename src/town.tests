@@ -4,6 +4,7 @@ import time
 import server/scenarios { TestClient }
 import ../share/schedule { Criterion, Department, Points }
 import ./case_file { CaseFile }
+import ./certifying
 import ./drawings { Changes, Citation, Drawings }
 import ./people { invited }
 import ./planning { Transmittal }
@@ -77,6 +78,23 @@ pub fn Town.resubmit(self, transmittal: Transmittal) {
 pub fn Town.revise(self, numbers: List<Text>) { @resubmit(revising(numbers)) }
 
 pub fn revising(numbers: List<Text>) -> Transmittal { Transmittal { revised: numbers } }
+
+// Gives Mill Yard exactly 40 points, none of which rest on C-101. Returns the Parks reviewer.
+pub fn Town.reach_target(self) -> TestClient {
+  parks = reviewer(:parks)
+  @score(reviewer(:housing), :affordable_homes, 20, ["A-201"])
+  @score(parks, :open_space, 10, ["A-101"])
+  @score(parks, :tree_cover, 10, ["L-101"])
+  parks
+}
+
+pub fn Town.version(self) -> Seen<Int> { Seen.of(@file().version) }
+
+pub fn Town.certify(self) { @pat.send(Server.certifying.certify(@id, @version())) }
+
+pub fn Town.reopen(self) {
+  @pat.send(Server.certifying.reopen(@id, @version(), "New drawings came."))
+}
 
 // This cites the sheets' first revisions.
 pub fn award(points: Points, cited: [Text]) -> Award {

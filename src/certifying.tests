@@ -1,0 +1,116 @@
+import calls { Edit }
+import server/scenarios { wait }
+import ./account { signed_in }
+import ./history
+import ./main { play }
+import ./planning
+import ./proposal { Details }
+import ./scoring
+import ./town { Town, day, reviewer }
+
+with scenarios
+
+test "one point short isn't enough, and the target itself is, even with criteria unreviewed" {
+  play(() => {
+    (town, housing, parks) = (Town(), reviewer(:housing), reviewer(:parks))
+    town.score(housing, :affordable_homes, 14, ["A-201"])
+    town.score(parks, :open_space, 15, ["A-101"])
+    town.score(parks, :tree_cover, 10, ["L-101"])
+    expect town.certify() fails e
+      and e.message == "This can't be certified. It needs 1 more firm point."
+
+    town.score(housing, :affordable_homes, 20, ["A-201"])
+    town.score(parks, :open_space, 10, ["A-101"])
+    expect town.points() == [40, 0, 55]
+    town.certify()
+    expect town.file().certified?.planner == "pat"
+    expect town.certify() fails e and e.message == "This proposal is already certified."
+  })
+}
+
+test "doubtful points stop certification even if they aren't needed, but a doubtful zero doesn't" {
+  play(() => {
+    (town, environment) = (Town(), reviewer(:environment))
+    _ = town.reach_target()
+    town.score(environment, :stormwater, 5, ["C-101"])
+    town.revise(["C-101"])
+    expect town.certify() fails e and e.message.ends_with("but 5 points are still doubtful.")
+
+    town.score(environment, :stormwater, 0, ["C-101"])
+    town.revise(["C-101"])
+    town.certify()
+  })
+}
+
+test "only a planner certifies or reopens, and only what they've seen" {
+  play(() => {
+    town = Town()
+    parks = town.reach_target()
+    outdated = town.version()
+    town.revise(["C-101"])
+    expect town.pat.send(Server.certifying.certify(town.id, outdated)) fails e
+      and e.message == changed_meanwhile
+    others = [copy town.ann, parks]
+    for other in others {
+      expect other.send(Server.certifying.certify(town.id, town.version())) fails e
+        and e.kind is :forbidden
+    }
+
+    town.certify()
+    expect town.pat.send(Server.certifying.reopen(town.id, outdated, "Why")) fails e
+      and e.message == changed_meanwhile
+    for other in others {
+      expect other.send(Server.certifying.reopen(town.id, town.version(), "Why")) fails e
+        and e.kind is :forbidden
+    }
+  })
+}
+
+test "a certified proposal is locked until it's reopened, though its hearing can move" {
+  play(() => {
+    town = Town()
+    parks = town.reach_target()
+    town.certify()
+    locked = "This proposal is certified, so a planner has to reopen it first."
+    expect town.score(parks, :tree_cover, 3, ["L-101"]) fails e and e.message == locked
+    expect parks.send(Server.scoring.withdraw(town.id, :tree_cover, town.seen(:tree_cover))) fails e
+      and e.message == locked
+    expect town.revise(["C-101"]) fails e and e.message == locked
+    was = town.file().details
+    for now in [
+      Details { ..was, bonus: :large },
+      Details { ..was, floor_area: 90_000 },
+      Details { ..was, address: "Elsewhere" },
+    ] {
+      expect town.pat.send(Server.planning.amend(town.id, Edit.of(was, now))) fails e
+        and e.message == locked
+    }
+
+    _ = town.pat.send(Server.planning.amend(town.id, Edit.of(was, Details {
+      ..was,
+      hearing: day("2027-05-05"),
+    })))
+
+    town.reopen()
+    expect town.ann.send(Server.history.lines(town.id))[0].detail == "New drawings came."
+    expect town.reopen() fails e and e.message == "This proposal is already open."
+    town.revise(["L-101"])
+    expect town.points() == [30, 10, 55]
+  })
+}
+
+test "a hearing date that has passed stops neither scoring nor certification" {
+  play(() => {
+    var town = Town()
+    was = town.file().details
+    _ = town.pat.send(Server.planning.amend(town.id, Edit.of(was, Details {
+      ..was,
+      hearing: day("2027-03-02"),
+    })))
+
+    wait(72h)
+    town.pat = signed_in("pat")
+    _ = town.reach_target()
+    town.certify()
+  })
+}
