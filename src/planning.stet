@@ -2,6 +2,7 @@
 import calls { Edit, Seen }
 import server/backend { Tx, User }
 import ./drawings { Changes, Drawings }
+import ./event { Entry }
 import ./proposal { Details, Proposal }
 import ./roles { Role }
 import ./sheet_index
@@ -22,9 +23,8 @@ export mutation open(
     fail calls.invalid("List at least one sheet.", field: "sheets")
   }
 
-  id = db.next_case_number()
-  db.record(tx, id, Proposal { details, drawings: Drawings(titles) }, :opened(titles.size))
-  id
+  opening = Entry { at: tx.now, user_id: tx.user_id, event: :opened(titles.size) }
+  db.add_proposal(Proposal { details, drawings: Drawings(titles) }, opening)
 }
 
 export mutation amend(

@@ -100,8 +100,13 @@ pub State is saved_state.Stored {
 
 pub fn State.name_of(self, user_id: Str) -> Text { @names.get(user_id) else "" }
 
-// No proposal is ever removed, so this number hasn't been used.
-pub fn State.next_case_number(self) -> Text { "DP-{(@proposals.size() + 1).zero_pad(4)}" }
+// Returns its case number. No proposal is ever removed, so that number hasn't been used.
+pub fn State.add_proposal(edit self, take proposal: Proposal, take opening: Entry) -> Text {
+  id: Text = "DP-{(@proposals.size() + 1).zero_pad(4)}"
+  @proposals.insert(id, proposal)
+  @add_entry(id, opening)
+  id
+}
 
 // Saves a proposal, and adds what the caller has just done to its history.
 pub fn State.record(edit self, tx: Tx, id: Str, take proposal: Proposal, take event: Event) {
