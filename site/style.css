@@ -6,6 +6,11 @@
 :root {
   --font-size: 15px;
   --font-heading: "Iowan Old Style", Charter, "Bitstream Charter", Georgia, serif;
+  --firm: light-dark(#2e7d5b, #4cc38a);
+  --doubtful: light-dark(#e09112, #f2ae3d);
+  --doubtful-pale: light-dark(#fbe3b4, #6b4a12);
+  --doubtful-text: light-dark(#8a5200, #f2ae3d);
+  --unreviewed: light-dark(#c5ced8, #4d5866);
 }
 
 h1 { font-size: 2rem }

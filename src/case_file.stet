@@ -31,7 +31,7 @@ pub data ScoreRow {
   superseded: List<Text> = [],
 }
 
-pub data SheetRow { key number: Text, title: Text, revision: Int }
+pub data SheetRow { key number: Text, title: Text, revision: Int, cited_for: Text }
 
 pub SheetRow is fields.Fields
 
@@ -69,8 +69,15 @@ fn sheet_rows(proposal: Proposal) -> List<SheetRow> {
     number,
     title: sheet.title,
     revision: sheet.revision,
+    cited_for: criteria_citing(proposal, number).map(it => Text(it.title)).join(", "),
   })
 
   text_order.sort_by(edit rows, row => row.number)
   rows
+}
+
+fn criteria_citing(proposal: Proposal, number: Str) -> List<Criterion> {
+  Criterion.all.filter(criterion => {
+    proposal.scores.get(criterion) is some(score) and score.citations.any(it => it.sheet == number)
+  })
 }

@@ -92,6 +92,7 @@ test "a planner opens a proposal, corrects a mistake in its index, and edits it"
       "Submission 1",
       "Apr 7, 2027",
     ]
+    tab.click("Drawings")
     expect tab.texts(css("tbody tr > :first-child")) == ["A-9", "A-10"]
 
     tab.click("Edit")

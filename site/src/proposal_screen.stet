@@ -1,12 +1,20 @@
 // One proposal: where it stands, and then its scores, drawings and history.
 import icons { Icon }
 import locale
+import widgets/tabs
 import ../../src/account
 import ../../src/case_file { CaseFile }
 import ./layout { Shell }
+import ./scorecard { Scorecard }
 import ./sheet_table { SheetTable }
+import ./standing { Standing }
 
-view ProposalScreen(id: Text) at "/proposals/{id}" in Shell {
+table Tab  | label: Str {
+  scores   | "Scores"
+  drawings | "Drawings"
+}
+
+view ProposalScreen(id: Text, edit tab: Tab = :scores) at "/proposals/{id}" in Shell {
   live file = await Server.case_file.get(id)
   live me = await Server.account.me()
 
@@ -19,7 +27,25 @@ view ProposalScreen(id: Text) at "/proposals/{id}" in Shell {
     if @me.powers.may_plan { <PlannerButtons file={@file}/> }
   </header>
   <Facts file={@file}/>
-  <SheetTable file={@file}/>
+  <Standing file={@file}/>
+  <div>
+    <tabs.Tabs
+      id="file"
+      aria-label="Case file"
+      class="no-print"
+      items={Tab.all}
+      selected={@tab}
+      on.select={@tab = value}
+    >
+      view label(item) { {item.label} }
+    </tabs.Tabs>
+    <tabs.Panel id="file">
+      match @tab {
+        :scores => <Scorecard file={@file}/>
+        :drawings => <SheetTable file={@file}/>
+      }
+    </tabs.Panel>
+  </div>
 }
 
 view Facts(file: CaseFile) {

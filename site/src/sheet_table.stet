@@ -1,4 +1,4 @@
-// A proposal's current sheets.
+// A proposal's current sheets, and the criteria whose scores rest on each.
 import extra/data_table
 import ../../src/case_file { CaseFile }
 
@@ -6,7 +6,8 @@ pub view SheetTable(file: CaseFile) {
   live columns = [
     data_table.column("number", "Sheet"),
     data_table.column("title", "Title"),
-    data_table.column("revision", "Revision"),
+    data_table.column("revision", "Revision", width: 120, cell_class: "revision"),
+    data_table.column("cited_for", "Cited for", cell_class: "wrap"),
   ]
   live table = data_table.table(file.sheets, sheet => sheet.number, @columns)
 
