@@ -25,6 +25,8 @@ h2 .department svg { color: var(--primary-text) }
 /* Forms */
 .page-form { width: 100%; max-width: 46rem; margin-inline: auto }
 .pair { display: grid; gap: 1rem; grid-template-columns: repeat(auto-fit, minmax(14rem, 1fr)) }
+dialog.roomy { width: 38rem }
+.sheet-picker { display: grid; gap: .4rem }
 .sheet-index { min-height: 6rem; max-height: 20rem }
 
 @media print { .no-print { display: none } }

@@ -1,8 +1,9 @@
-import server/scenarios { anonymous }
+import test_tabs { BrowserTab, css }
+import server/scenarios { anonymous, wait }
 import ./account { signed_in }
 import ./main { play }
 import ./people { invited }
-import ./town { Town, award, reviewer, unscored }
+import ./town { Town, award, pick_sheet, reviewer, unscored }
 
 with scenarios
 
@@ -82,5 +83,84 @@ test "a colleague's score can't be replaced or withdrawn unread" {
     }
 
     town.score(rae, :tree_cover, 10, ["L-101"])
+  })
+}
+
+// ## Through the page
+
+fn fill_in_tree_cover(tab: BrowserTab) {
+  tab.click("Score: Tree cover")
+  tab.click("Grown trees will shade 25% of the site 6 points")
+  pick_sheet(tab, "Sheets you relied on", "L-101 Planting")
+  tab.type("Finding, which the applicant can read", "Twelve oaks.")
+}
+
+test "a reviewer is offered only their own criteria, and the applicant sees the score arrive"
+    with test_tabs {
+  play(() => {
+    town = Town()
+    (tab, anns) =
+      (reviewer(:parks).open_tab("/proposals/{town.id}"), town.ann.open_tab("/proposals/{town.id}"))
+    expect tab.texts(css(".criterion button")) == ["Score", "Score"]
+    expect anns.count(css(".criterion button")) == 0
+
+    fill_in_tree_cover(tab)
+    tab.click("Save score")
+    wait(5s)
+    expect anns.texts(css(".figures dd")) == ["6", "0", "90"]
+    expect anns.is_visible("Grown trees will shade 25% of the site. Twelve oaks.")
+    expect anns.is_visible("parks, Mar 1, 2027")
+
+    tab.click("Withdraw: Tree cover")
+    tab.click("Withdraw it")
+    expect tab.texts(css(".figures dd")) == ["0", "0", "100"]
+  })
+}
+
+test "a sheet that's revised while the form is open isn't cited until it's been checked"
+    with test_tabs {
+  play(() => {
+    town = Town()
+    tab = reviewer(:parks).open_tab("/proposals/{town.id}")
+    fill_in_tree_cover(tab)
+    town.revise(["L-101"])
+    wait(5s)
+    pick_sheet(tab, "Sheets you relied on", "A-101 Site plan")
+    tab.click("Save score")
+    expect tab.has_text(css("dialog"), "L-101 is now at revision 2, so nothing was saved.")
+    expect town.points() == [0, 0, 100]
+
+    tab.click("I've checked L-101 rev 2")
+    tab.click("Save score")
+    expect town.points() == [6, 0, 90] and tab.is_visible("Twelve oaks.")
+  })
+}
+
+test "looking again starts from the old score" with test_tabs {
+  play(() => {
+    (town, parks) = (Town(), reviewer(:parks))
+    town.score(parks, :tree_cover, 3, ["A-101", "L-101"])
+    town.revise(["L-101"])
+    tab = parks.open_tab("/proposals/{town.id}")
+    tab.click("Look again: Tree cover")
+    tab.click("I've checked L-101 rev 2")
+    tab.click("Save score")
+    expect town.points() == [3, 0, 90]
+    expect tab.texts(css(".sheet-tag")) == ["A-101 rev 1", "L-101 rev 2"]
+  })
+}
+
+test "an open form doesn't overwrite a colleague's score without saying so" with test_tabs {
+  play(() => {
+    town = Town()
+    tab = reviewer(:parks).open_tab("/proposals/{town.id}")
+    fill_in_tree_cover(tab)
+    town.score(invited("rae", :reviewer, :parks).0, :tree_cover, 10, ["L-101"])
+    wait(5s)
+    tab.click("Save score")
+    expect tab.has_text(css("dialog"), "has changed since") and town.points() == [10, 0, 90]
+    expect tab.has_text(css("dialog"), "rae gave 10 points")
+    tab.click("Save score")
+    expect town.points() == [6, 0, 90]
   })
 }

@@ -1,5 +1,6 @@
 // The people and the proposal that most scenes begin with.
 import calls { Seen }
+import test_tabs { BrowserTab, role }
 import time
 import server/scenarios { TestClient }
 import ../share/schedule { Criterion, Department, Points }
@@ -120,4 +121,10 @@ pub fn day(text: Str) -> time.Date { time.Date.parse(text) else panic("that isn'
 
 pub fn changes_to(numbers: [Text]) -> Changes {
   Changes { revised: Set.of(numbers), withdrawn: Set(), added: Map() }
+}
+
+// `sheet` is a number and a title.
+pub fn pick_sheet(tab: BrowserTab, field: Str, sheet: Str) {
+  tab.type(field, sheet)
+  tab.click(role(:option, sheet))
 }

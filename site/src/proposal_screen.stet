@@ -41,7 +41,7 @@ view ProposalScreen(id: Text, edit tab: Tab = :scores) at "/proposals/{id}" in S
     </tabs.Tabs>
     <tabs.Panel id="file">
       match @tab {
-        :scores => <Scorecard file={@file}/>
+        :scores => <Scorecard file={@file} own_department={@me.powers.department}/>
         :drawings => <SheetTable file={@file}/>
       }
     </tabs.Panel>

@@ -13,17 +13,5 @@ h4 { font: 600 1rem/1.5 var(--font-sans) }
 h4 .badge { margin-left: .35rem }
 .cited { display: flex; flex-wrap: wrap; gap: .35rem; align-items: baseline }
 
-.sheet-tag {
-  padding: .1em .5em;
-  border: 1px solid var(--border);
-  border-radius: 3px;
-  background: var(--card);
-  font-size: .8em;
-  white-space: nowrap;
-  color: var(--muted-foreground);
-}
-.sheet-tag b { font-weight: 600; color: var(--foreground) }
-.superseded { border: 1px dashed var(--doubtful-text); color: var(--doubtful-text) }
-
 @media (max-width: 50rem) { .department-scores { grid-template-columns: 1fr } }
 @media print { .criterion { break-inside: avoid } }

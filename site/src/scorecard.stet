@@ -2,23 +2,25 @@
 import locale
 import ../../share/schedule { Department }
 import ../../src/case_file { CaseFile, ScoreRow }
-import ../../src/drawings { Citation }
 import ./departments { DepartmentName }
+import ./score_form { ScoreButtons }
+import ./sheet_tag { SheetTag }
 
-pub view Scorecard(file: CaseFile) {
+// `own_department` is the reader's, if they're a reviewer.
+pub view Scorecard(file: CaseFile, own_department: Department?) {
   for department in Department.all {
     <div class="department-scores">
       <h3><DepartmentName department={department}/></h3>
       <ul>
         for row in file.scorecard if row.criterion.department == department {
-          <CriterionRow file={file} row={row}/>
+          <CriterionRow file={file} row={row} may_score={own_department == department}/>
         }
       </ul>
     </div>
   }
 }
 
-view CriterionRow(file: CaseFile, row: ScoreRow) {
+view CriterionRow(file: CaseFile, row: ScoreRow, may_score: Bool) {
   live is_doubtful = not row.superseded.is_empty()
 
   <li class="criterion" class.is-doubtful={@is_doubtful}>
@@ -42,6 +44,7 @@ view CriterionRow(file: CaseFile, row: ScoreRow) {
       </h4>
       <Grounds file={file} row={row}/>
     </div>
+    if may_score { <ScoreButtons file={file} row={row}/> }
   </li>
 }
 
@@ -55,21 +58,4 @@ view Grounds(file: CaseFile, row: ScoreRow) {
     }
     <small class="muted">"{row.reviewer}, {locale.moment_date(score.scored_at)}"</small>
   </div>
-}
-
-pub view SheetTag(file: CaseFile, citation: Citation) {
-  live current = file.sheets.first_where(sheet => sheet.number == citation.sheet)
-
-  <span
-    class="sheet-tag"
-    class.superseded={@current?.revision != citation.revision}
-    data-tip={@current?.title}
-  >
-    <b>{citation.sheet}</b>
-    match @current?.revision {
-      none => " withdrawn"
-      some(revision) if revision != citation.revision => " rev {citation.revision} → {revision}"
-      else => " rev {citation.revision}"
-    }
-  </span>
 }

@@ -1,0 +1,154 @@
+// A reviewer's buttons for one criterion, and the form that they open.
+import calls
+import widgets/dialog
+import widgets/toasts
+import ../../share/schedule { Points }
+import ../../src/case_file { CaseFile, ScoreRow }
+import ../../src/drawings { Citation }
+import ../../src/scoring { Award }
+import ../../src/texts { Remark }
+import ./layout { FormButtons }
+import ./sheet_picker { SheetPicker }
+import ./sheet_tag { SheetTag, current_citation }
+
+pub view ScoreButtons(file: CaseFile, row: ScoreRow) {
+  live decision = calls.deciding_on(row.score)
+  live is_doubtful = not row.superseded.is_empty()
+  live verb = if row.score is none {
+    "Score"
+  } else if @is_doubtful {
+    "Look again"
+  } else {
+    "Change"
+  }
+
+  var is_scoring = false
+
+  // The form stays if the proposal is certified meanwhile, so that the server can say so.
+  if file.certified is none {
+    <div class="row no-print">
+      if row.score is not none {
+        <button
+          class="ghost small"
+          aria-label="Withdraw: {row.criterion.title}"
+          on.click={
+            question = "Withdraw the score for {row.criterion.title}?"
+            if await dialog.confirm(question, accept: "Withdraw it", is_destructive: true) {
+              await Server.scoring.withdraw(file.id, row.criterion, @decision.seen)
+            }
+          }
+        >
+          "Withdraw"
+        </button>
+      }
+      <button
+        class="small"
+        class.primary={@is_doubtful}
+        aria-label="{@verb}: {row.criterion.title}"
+        on.click={@is_scoring = true}
+      >
+        {@verb}
+      </button>
+    </div>
+  }
+  if @is_scoring {
+    <dialog.Dialog
+      class="roomy"
+      aria-label="Scoring {row.criterion.title}"
+      on.close={@is_scoring = false}
+    >
+      <ScoreForm
+        file={file}
+        row={row}
+        on.cancel={@is_scoring = false}
+        on.save={
+          await Server.scoring.score(file.id, row.criterion, @decision.seen, value)
+          @is_scoring = false
+          toasts.show("Your score is on the board.", kind: :success)
+        }
+      />
+    </dialog.Dialog>
+  }
+}
+
+view ScoreForm(file: CaseFile, row: ScoreRow, on.save: Award, on.cancel) {
+  // Each citation keeps the revision that was current when it was picked. If it followed the
+  // drawings, a reviewer could vouch for a sheet that arrived while this was open.
+  var citations: List<Citation> = row.score?.citations else []
+
+  fn save(points: Points, finding: Remark) {
+    await on.save(Award { points, citations: @citations, finding })
+  }
+
+  <form on.submit={await save(form)}>
+    <hgroup>
+      <h2>{row.criterion.title}</h2>
+      <p>
+        {file.details.name}
+        if row.score is some(score) { " · {row.reviewer} gave {score.points} points" }
+      </p>
+    </hgroup>
+    <fieldset name="points" class="choices">
+      <legend>"What do the drawings show?"</legend>
+      for step in row.criterion.steps().reversed() key step.points {
+        <label>
+          <input
+            type="radio"
+            name="points"
+            value="{step.points}"
+            checked={row.score?.points == step.points}
+            required
+          />
+          <span>"{step.standard} "</span>
+          <b>"{step.points} points"</b>
+        </label>
+      }
+    </fieldset>
+    <CitationsField file={file} citations={edit @citations}/>
+    <div>
+      <label>
+        "Finding, which the applicant can read"
+        <textarea name="finding" value={row.score?.finding else ""}></textarea>
+      </label>
+    </div>
+    <FormButtons submit="Save score" on.cancel={on.cancel()}/>
+  </form>
+}
+
+view CitationsField(file: CaseFile, edit citations: List<Citation>) {
+  fn choose(numbers: List<Text>) {
+    @citations = numbers.filter_map(number => {
+      if @citations.first_where(it => it.sheet == number) is some(cited) { return some(copy cited) }
+      current_citation(file, number)
+    })
+  }
+
+  <SheetPicker
+    id="cited"
+    label="Sheets you relied on"
+    sheets={file.sheets}
+    chosen={@citations.map(it => it.sheet)}
+    on.change={choose(value)}
+  >
+    view tag(number) {
+      if @citations.first_where(it => it.sheet == number) is some(cited) {
+        <SheetTag file={file} citation={cited}/>
+      }
+    }
+  </SheetPicker>
+  for i, cited in @citations key cited.sheet {
+    match current_citation(file, cited.sheet) {
+      none => <p class="alert warning">
+        "{cited.sheet} has been withdrawn, so take it off the list."
+      </p>
+      some(current) => if current != cited {
+        <div class="alert warning row">
+          <span>"{cited.sheet} has been revised since it was cited."</span>
+          <button type="button" class="small end" on.click={@citations[i] = current}>
+            "I've checked {current.sheet} rev {current.revision}"
+          </button>
+        </div>
+      }
+    }
+  }
+}

@@ -1,0 +1,26 @@
+// A cited sheet, and whether it's still current.
+import ../../src/case_file { CaseFile }
+import ../../src/drawings { Citation }
+
+pub view SheetTag(file: CaseFile, citation: Citation) {
+  live current = file.sheets.first_where(sheet => sheet.number == citation.sheet)
+
+  <span
+    class="sheet-tag"
+    class.superseded={@current?.revision != citation.revision}
+    data-tip={@current?.title}
+  >
+    <b>{citation.sheet}</b>
+    match @current?.revision {
+      none => " withdrawn"
+      some(revision) if revision != citation.revision => " rev {citation.revision} → {revision}"
+      else => " rev {citation.revision}"
+    }
+  </span>
+}
+
+// Returns none if the sheet isn't in the set.
+pub fn current_citation(file: CaseFile, number: Str) -> Citation? {
+  sheet = try file.sheets.first_where(it => it.number == number)
+  Citation { sheet: number, revision: sheet.revision }
+}
