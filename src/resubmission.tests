@@ -1,10 +1,11 @@
 // Scenes in which the architect sends revised drawings.
 import calls { Seen }
-import server/scenarios
+import test_tabs { css }
+import server/scenarios { wait }
 import ./main { play }
 import ./planning { Transmittal }
 import ./scoring
-import ./town { Town, award, reviewer, revising, unscored }
+import ./town { Town, award, pick_sheet, reviewer, revising, unscored }
 
 with scenarios
 
@@ -101,5 +102,62 @@ test "only a planner records a resubmission, and not one that a colleague has ju
 
     town.pat.send(recording)
     expect town.pat.send(recording) fails e and e.message.starts_with("Another resubmission")
+  })
+}
+
+// ## Through the page
+
+test "the form foretells just what the resubmission then does" with test_tabs {
+  play(() => {
+    town = Town()
+    _ = town.reach_target()
+    town.score(reviewer(:environment), :stormwater, 5, ["C-101"])
+    town.revise(["A-101"])
+    tab = town.pat.open_tab("/proposals/{town.id}")
+    tab.click("Record resubmission")
+    tab.click("Record it")
+    expect tab.is_visible("Name at least one sheet that has changed.")
+
+    pick_sheet(tab, "Revised sheets", "A-101 Site plan")
+    expect tab.is_visible("No firm score rests on the sheets named so far.")
+    pick_sheet(tab, "Revised sheets", "A-201 Homes")
+    pick_sheet(tab, "Withdrawn sheets", "C-101 Drainage")
+    tab.type("New sheets, one to a line", "C-102 Pond")
+    expect tab.is_visible("This puts 25 firm points in doubt.")
+    expect tab.texts(css(".impact li")) == [
+      "Affordable homes: 20 points, from housing in Housing",
+      "Stormwater: 5 points, from environment in Environment",
+    ]
+
+    tab.click("Record it")
+    expect tab.texts(css(".figures dd")) == ["10", "35", "46"]
+    expect town.file().sheets.map(it => it.number) == ["A-101", "A-201", "C-102", "L-101"]
+  })
+}
+
+test "a planner is stopped if a colleague records a resubmission while their form is open"
+    with test_tabs {
+  play(() => {
+    town = Town()
+    tab = town.pat.open_tab("/proposals/{town.id}")
+    tab.click("Record resubmission")
+    pick_sheet(tab, "Revised sheets", "A-201 Homes")
+    town.revise(["A-201"])
+    wait(5s)
+    tab.click("Record it")
+    expect tab.has_text(css("dialog"), "has changed since") and town.file().submission == 2
+  })
+}
+
+test "a resubmission is recorded once, whatever the network does" with test_tabs {
+  play(() => {
+    town = Town()
+    tab = town.pat.open_tab("/proposals/{town.id}")
+    tab.click("Record resubmission")
+    pick_sheet(tab, "Revised sheets", "A-201 Homes")
+    tab.set_network(each(:lost_request(1), :lost_reply(1), :repeat(5s)))
+    tab.click("Record it")
+    wait(45s)
+    expect town.file().submission == 2 and not tab.is_visible("Record it")
   })
 }

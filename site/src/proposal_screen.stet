@@ -5,6 +5,7 @@ import widgets/tabs
 import ../../src/account
 import ../../src/case_file { CaseFile }
 import ./layout { Shell }
+import ./resubmission_form { ResubmissionButton }
 import ./scorecard { Scorecard }
 import ./sheet_table { SheetTable }
 import ./standing { Standing }
@@ -70,5 +71,6 @@ view Facts(file: CaseFile) {
 view PlannerButtons(file: CaseFile) {
   <div class="row no-print">
     <a class="button ghost" href="/proposals/{file.id}/edit"><Icon name={icons.pencil}/>"Edit"</a>
+    <ResubmissionButton file={file}/>
   </div>
 }

@@ -1,0 +1,94 @@
+// The planner names the sheets that have changed, and sees what that will do before saving it.
+import calls
+import icons { Icon }
+import widgets/dialog
+import widgets/toasts
+import ../../src/case_file { CaseFile }
+import ../../src/planning { Transmittal }
+import ./layout { FormButtons }
+import ./sheet_picker { SheetPicker }
+
+pub view ResubmissionButton(file: CaseFile) {
+  live decision = calls.deciding_on(file.submission)
+  var is_open = false
+
+  if file.certified is none {
+    <button on.click={@is_open = true}><Icon name={icons.file_stack}/>"Record resubmission"</button>
+  }
+  if @is_open {
+    <dialog.Dialog class="roomy" aria-label="Resubmission" on.close={@is_open = false}>
+      <ResubmissionForm
+        file={file}
+        on.cancel={@is_open = false}
+        on.save={
+          await Server.planning.resubmit(file.id, @decision.seen, value)
+          @is_open = false
+          toasts.show("The resubmission is recorded.", kind: :success)
+        }
+      />
+    </dialog.Dialog>
+  }
+}
+
+view ResubmissionForm(file: CaseFile, on.save: Transmittal, on.cancel) {
+  var revised: List<Text> = []
+  var withdrawn: List<Text> = []
+
+  fn save(added: Text) {
+    await on.save(Transmittal { revised: @revised, withdrawn: @withdrawn, added })
+  }
+
+  <form on.submit={await save(form)}>
+    <hgroup>
+      <h2>"Submission {file.submission + 1}"</h2>
+      <p>"Name the sheets that the architect has changed. This can't be undone."</p>
+    </hgroup>
+    <SheetPicker
+      id="revised"
+      label="Revised sheets"
+      sheets={file.sheets.filter(it => not @withdrawn.has(it.number))}
+      chosen={@revised}
+      on.change={@revised = value}
+    />
+    <SheetPicker
+      id="withdrawn"
+      label="Withdrawn sheets"
+      sheets={file.sheets.filter(it => not @revised.has(it.number))}
+      chosen={@withdrawn}
+      on.change={@withdrawn = value}
+    />
+    <div>
+      <label>
+        "New sheets, one to a line"
+        <textarea name="added" placeholder="A-205 Roof terrace"></textarea>
+      </label>
+    </div>
+    <Impact file={file} changed={@revised + @withdrawn}/>
+    <FormButtons submit="Record it" on.cancel={on.cancel()}/>
+  </form>
+}
+
+view Impact(file: CaseFile, changed: List<Text>) {
+  live affected = file.scorecard.filter(row => {
+    row.superseded.is_empty()
+      and row.score is some(score)
+      and score.citations.any(it => changed.has(it.sheet))
+  })
+
+  live points = @affected.sum(row => Int(row.score?.points else 0))
+
+  <div class="alert impact" class.warning={not @affected.is_empty()} role="status">
+    if @affected.is_empty() {
+      <p>"No firm score rests on the sheets named so far."</p>
+    } else {
+      <strong>"This puts {@points} firm points in doubt."</strong>
+      <ul>
+        for row in @affected {
+          <li>
+            "{row.criterion.title}: {row.score?.points else 0} points, from {row.reviewer} in {row.criterion.department.title}"
+          </li>
+        }
+      </ul>
+    }
+  </div>
+}
