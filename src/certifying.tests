@@ -1,4 +1,5 @@
 import calls { Edit }
+import test_tabs { css }
 import server/scenarios { wait }
 import ./account { signed_in }
 import ./history
@@ -112,5 +113,48 @@ test "a hearing date that has passed stops neither scoring nor certification" {
     town.pat = signed_in("pat")
     _ = town.reach_target()
     town.certify()
+  })
+}
+
+// ## Through the page
+
+test "Certify is offered once the target is reached, and the history shows what followed"
+    with test_tabs {
+  play(() => {
+    town = Town()
+    tab = town.pat.open_tab("/proposals/{town.id}")
+    expect tab.is_disabled("Certify")
+    _ = town.reach_target()
+    tab.reload()
+    tab.click("Certify")
+    tab.click("Certify it")
+    anns = town.ann.open_tab("/proposals/{town.id}")
+    expect anns.is_visible("pat certified it on Mar 1, 2027, for 5,000 sq ft of extra floor area.")
+    expect not anns.is_visible("Reopen") and not tab.is_visible("Record resubmission")
+
+    tab.click("Reopen")
+    tab.type("Reason, which the applicant can read", "The roof has changed.")
+    tab.click("Reopen it")
+    tab.click("History")
+    expect tab.texts(css(".history p"))[..2] == [
+      "pat reopened the proposal",
+      "pat certified the proposal, with 40 points against a target of 40",
+    ]
+    expect tab.is_visible("The roof has changed.") and tab.is_enabled("Certify")
+  })
+}
+
+test "a resubmission that overtakes a certification stops it" with test_tabs {
+  play(() => {
+    town = Town()
+    _ = town.reach_target()
+    tab = town.pat.open_tab("/proposals/{town.id}")
+    tab.click("Certify")
+    tab.set_network(:late_request(2s))
+    tab.click("Certify it")
+    town.revise(["L-101"])
+    wait(10s)
+    expect tab.has_text(css("body"), "This can't be certified. It needs 10 more firm points")
+    expect town.file().certified is none and tab.is_disabled("Certify")
   })
 }

@@ -4,6 +4,9 @@ import locale
 import widgets/tabs
 import ../../src/account
 import ../../src/case_file { CaseFile }
+import ../../src/history
+import ./certify_buttons { CertifyButtons }
+import ./history_list { HistoryList }
 import ./layout { Shell }
 import ./resubmission_form { ResubmissionButton }
 import ./scorecard { Scorecard }
@@ -13,10 +16,12 @@ import ./standing { Standing }
 table Tab  | label: Str {
   scores   | "Scores"
   drawings | "Drawings"
+  history  | "History"
 }
 
 view ProposalScreen(id: Text, edit tab: Tab = :scores) at "/proposals/{id}" in Shell {
   live file = await Server.case_file.get(id)
+  live lines = await Server.history.lines(id)
   live me = await Server.account.me()
 
   <title>{@file.details.name}</title>
@@ -28,7 +33,9 @@ view ProposalScreen(id: Text, edit tab: Tab = :scores) at "/proposals/{id}" in S
     if @me.powers.may_plan { <PlannerButtons file={@file}/> }
   </header>
   <Facts file={@file}/>
-  <Standing file={@file}/>
+  <Standing file={@file}>
+    if @me.powers.may_plan { <CertifyButtons file={@file}/> }
+  </Standing>
   <div>
     <tabs.Tabs
       id="file"
@@ -44,6 +51,7 @@ view ProposalScreen(id: Text, edit tab: Tab = :scores) at "/proposals/{id}" in S
       match @tab {
         :scores => <Scorecard file={@file} own_department={@me.powers.department}/>
         :drawings => <SheetTable file={@file}/>
+        :history => <HistoryList lines={@lines}/>
       }
     </tabs.Panel>
   </div>

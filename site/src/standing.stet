@@ -3,7 +3,7 @@ import locale
 import ../../src/case_file { CaseFile }
 import ./points { Figures, PointsBar, StageBadge }
 
-pub view Standing(file: CaseFile) {
+pub view Standing(file: CaseFile, children: view()) {
   <div class="card standing">
     <div class="measure">
       <Figures tally={file.tally}/>
@@ -12,6 +12,7 @@ pub view Standing(file: CaseFile) {
     <div class="row verdict">
       <StageBadge stage={file.stage}/>
       <p role="status">{verdict(file)}</p>
+      children()
     </div>
   </div>
 }
