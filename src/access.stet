@@ -75,3 +75,24 @@ pub fn State.proposal_to_score(self, user: User, id: Str, criterion: Criterion) 
 
   @proposal_for(user, id)
 }
+
+// ## Staff notes
+
+pub fn State.check_may_use_notes(self, user: User, id: Str) {
+  roles.check_at_least(user.role, :reviewer)
+  _ = @proposal_for(user, id)
+}
+
+// The oldest comes first.
+pub fn State.notes_for(self, user: User, id: Str) -> List<Note> {
+  @check_may_use_notes(user, id)
+  @notes.all().under(id).values().filter_map(stored => open_note(user, stored))
+}
+
+// A claim in main.stet makes this the only way to look inside a saved note.
+pub fn open_note(user: User, stored: Private<Note>) -> Note? {
+  claim if user.role == Role.applicant.rank() { result is none }
+
+  if not roles.is_at_least(user.role, :reviewer) { return none }
+  stored.read(private_rows.read_as(notes_owner)).map(note => copy note)
+}

@@ -3,6 +3,7 @@ import server/scenarios { TestClient, anonymous }
 import server/two_worlds
 import ./account { joined, signed_in }
 import ./main { play }
+import ./notes
 import ./people { invited }
 import ./planning
 import ./proposal { Details }
@@ -19,8 +20,8 @@ test "each route keeps users apart" with scenarios {
   ])
 }
 
-// The test above lets a `:shared` route send anything. This one plays a scene twice, changing only
-// a secret, and fails if any route then sends an outsider something different.
+// The test above lets a `:shared` route send anything. The next ones play a scene twice, changing
+// only a secret, and fail if any route then sends an outsider something different.
 test "only staff can tell what a member's email address is" with scenarios {
   set_time_limit(5m)
   two_worlds.run(play, worlds => {
@@ -30,6 +31,32 @@ test "only staff can tell what a member's email address is" with scenarios {
       outsiders: [bo, anonymous()],
       () => admin.post_call(Server.people.invite("Ann", "ann@example.com", :applicant)),
       () => admin.post_call(Server.people.invite("Ann", "amy@example.com", :applicant)),
+    )
+  })
+}
+
+test "an applicant can't tell that their proposal has a staff note" with scenarios {
+  set_time_limit(5m)
+  two_worlds.run(play, worlds => {
+    town = Town()
+    _ = worlds.secretly(
+      owner: town.pat,
+      outsiders: [copy town.ann, anonymous()],
+      () => town.pat.post_call(Server.notes.add(town.id, "Counsel has doubts.")),
+    )
+    town.revise(["L-101"])  // A later change mustn't leave a gap that shows.
+  })
+}
+
+test "an applicant can't tell that someone else has a proposal" with scenarios {
+  set_time_limit(5m)
+  two_worlds.run(play, worlds => {
+    (town, (_, bo_id)) = (Town(), invited("bo"))
+    kiln_court = Details { ..mill_yard(bo_id), name: "Kiln Court" }
+    _ = worlds.secretly(
+      owner: town.pat,
+      outsiders: [copy town.ann, anonymous()],
+      () => town.pat.post_call(Server.planning.open(kiln_court, sheets)),
     )
   })
 }
@@ -63,6 +90,7 @@ fn set_up_users(name: Str) -> Customer {
     staff: [copy admin, copy planner, copy reviewer],  // They may see every applicant's data.
     staff_only: [
       "/_calls/people/*", "/_calls/planning/*", "/_calls/scoring/*", "/_calls/certifying/*",
+      "/_calls/notes/*",
     ],
     refused: [
       (signed_out, "/_calls/account/me"),

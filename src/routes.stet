@@ -7,6 +7,7 @@ import ./board
 import ./case_file
 import ./certifying
 import ./history
+import ./notes
 import ./people
 import ./planning
 import ./reset
@@ -26,6 +27,7 @@ pub fn add(edit router: backend.Router) {
   case_file.add_routes(edit router)
   certifying.add_routes(edit router)
   history.add_routes(edit router)
+  notes.add_routes(edit router)
   people.add_routes(edit router)
   planning.add_routes(edit router)
   reset.add_routes(edit router)

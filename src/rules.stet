@@ -100,3 +100,10 @@ fn changes_are_recorded(before: State, after: State, tx: Tx) -> Bool {
 fn history_is_fixed(before: State, after: State) -> Bool {
   after.history.all_old_rows(before.history, _ => false)
 }
+
+fn notes_are_added_by_staff(before: State, after: State, tx: Tx) -> Bool {
+  after.notes.all_changes(
+    before.notes,
+    (_, was, _) => was is none and roles.is_at_least(tx.role, :reviewer),
+  )
+}

@@ -6,15 +6,22 @@ part rules
 import calls
 import server/backend { Tx, User }
 import server/members
+import server/private_rows { Private }
 import server/saved_state
 import server/store
 import ../share/schedule { Criterion, Department }
 import ./event { Entry, Event }
 import ./proposal { Proposal }
 import ./roles { Role }
+import ./texts { Message }
 
 pub type UserName = Text
   where not it.is_blank() and it.char_count() <= 100, "Enter a name of up to 100 characters."
+
+pub data Note { author_id: Text, at: Moment, text: Message }
+
+// The staff own every note together.
+const notes_owner = "staff"
 
 // Other modules can read the tables that aren't `pub` only through access.stet.
 pub type State {
@@ -23,6 +30,7 @@ pub type State {
   pub departments: store.Table<Text, Department> = store.Table(),  // by a reviewer's user id
   proposals: store.Table<Text, Proposal> = store.Table(),  // by case number
   history: store.Table<(Text, Int), Entry> = store.Table(),  // by case number, and then from 0
+  notes: store.Table<(Text, Int), Private<Note>> = store.Table(),  // likewise
 }
 
 pub State is store.Tables
@@ -47,7 +55,7 @@ pub State is saved_state.Stored {
   // nothing is saved. A rule with `proved require` is also proved for every mutation.
   fn rules(before: State, after: State, edit tx: saved_state.Tx) {
     // A new table won't compile until it's listed here, as a reminder to give it rules.
-    State { names: _, departments: _, proposals: _, history: _ } = after
+    State { names: _, departments: _, proposals: _, history: _, notes: _ } = after
 
     tx.guard_rule("only a planner sets someone else's name", names_set_rightly(before, after, tx))
     tx.guard_rule("only an admin sets a department", departments_set_by_admin(before, after, tx))
@@ -95,6 +103,12 @@ pub State is saved_state.Stored {
 
     kept_locked = tx.keeps_rule("a certified proposal is locked", certified_stay_put(before, after))
     proved require kept_locked
+
+    kept_notes = tx.keeps_rule(
+      "only the staff add notes, and nobody rewrites one",
+      notes_are_added_by_staff(before, after, tx),
+    )
+    proved require kept_notes
   }
 }
 
@@ -116,4 +130,8 @@ pub fn State.record(edit self, tx: Tx, id: Str, take proposal: Proposal, take ev
 
 fn State.add_entry(edit self, id: Str, take entry: Entry) {
   @history.insert((id, @history.count_under(id)), entry)
+}
+
+pub fn State.add_note(edit self, id: Str, take note: Note) {
+  @notes.insert((id, @notes.count_under(id)), Private(notes_owner, note))
 }

@@ -15,12 +15,17 @@ fn one_proposal(is_certified: Bool) -> State {
   if is_certified { proposal.certificate = certificate() }
   db.proposals.insert("1", proposal)
   db.add_entry("1", entry_by("pat"))
+  db.add_note("1", note())
   db.departments.put("rae", :parks)
   db.departments.put("hal", :housing)
   db
 }
 
 fn certificate() -> Certificate { Certificate { planner_id: "pat", at: Moment.epoch() } }
+
+fn note() -> Note {
+  Note { author_id: "rae", at: Moment.epoch(), text: "Ask counsel." }
+}
 
 fn entry_by(user_id: Str) -> Entry { Entry { at: Moment.epoch(), user_id, event: :opened(4) } }
 
@@ -142,4 +147,10 @@ test "a certified proposal is locked" {
   }).contains(rule)
 
   expect broken_by("pat", :planner, is_certified: true, it => { it.details.name = "Mill" }) == ""
+}
+
+test "only the staff add notes, and nobody rewrites one" {
+  expect broken_rule("rae", :reviewer, db => db.add_note("1", note())) == ""
+  expect broken_rule("ann", :applicant, db => db.add_note("1", note())).contains("notes")
+  expect broken_rule("al", :admin, db => db.notes.remove(("1", 0))).contains("notes")
 }

@@ -11,18 +11,22 @@ import ./layout { Shell }
 import ./resubmission_form { ResubmissionButton }
 import ./scorecard { Scorecard }
 import ./sheet_table { SheetTable }
+import ./staff_notes { NoteCount, StaffNotes }
 import ./standing { Standing }
 
 table Tab  | label: Str {
   scores   | "Scores"
   drawings | "Drawings"
   history  | "History"
+  notes    | "Staff notes"
 }
 
 view ProposalScreen(id: Text, edit tab: Tab = :scores) at "/proposals/{id}" in Shell {
   live file = await Server.case_file.get(id)
   live lines = await Server.history.lines(id)
   live me = await Server.account.me()
+  live offered = Tab.all.filter(it => it is not :notes or @me.powers.is_staff)
+  live shown = if @offered.has(@tab) { @tab } else { Tab.scores }
 
   <title>{@file.details.name}</title>
   <header>
@@ -41,17 +45,21 @@ view ProposalScreen(id: Text, edit tab: Tab = :scores) at "/proposals/{id}" in S
       id="file"
       aria-label="Case file"
       class="no-print"
-      items={Tab.all}
-      selected={@tab}
+      items={@offered}
+      selected={@shown}
       on.select={@tab = value}
     >
-      view label(item) { {item.label} }
+      view label(item) {
+        {item.label}
+        if item is :notes { <NoteCount id={id}/> }
+      }
     </tabs.Tabs>
     <tabs.Panel id="file">
-      match @tab {
+      match @shown {
         :scores => <Scorecard file={@file} own_department={@me.powers.department}/>
         :drawings => <SheetTable file={@file}/>
         :history => <HistoryList lines={@lines}/>
+        :notes => <StaffNotes id={id}/>
       }
     </tabs.Panel>
   </div>

@@ -1,0 +1,37 @@
+import test_tabs { css }
+import server/scenarios { wait }
+import ./main { play }
+import ./town { Town, mill_yard, reviewer, sheets }
+import ./planning
+
+with scenarios
+
+test "the staff share a proposal's notes, and its applicant's page never gets one" with test_tabs {
+  play(() => {
+    town = Town()
+    other_id = town.pat.send(Server.planning.open(mill_yard(town.ann_id), sheets))
+    town.pat.send(Server.notes.add(other_id, "About another case."))
+    town.pat.send(Server.notes.add(town.id, "Counsel has doubts."))
+    anns = town.ann.open_tab("/proposals/{town.id}?tab=notes")
+    tab = reviewer(:parks).open_tab("/proposals/{town.id}")
+    tab.click("Staff notes 1")
+    tab.type("Note for the staff", "The survey looks old.")
+    tab.click("Add note")
+    expect tab.texts(css(".notes p")) == ["The survey looks old.", "Counsel has doubts."]
+    expect tab.texts(css(".notes b")) == ["parks", "pat"] and tab.is_visible("Staff notes 2")
+
+    wait(5s)
+    expect anns.texts(css("[role=tab]")) == ["Scores", "Drawings", "History"]
+    expect not anns.received_text().contains("Counsel")
+  })
+}
+
+test "an applicant can neither read nor write notes, even on their own proposal" {
+  play(() => {
+    town = Town()
+    refusal = "Only the town's staff can do that."
+    expect town.ann.send(Server.notes.list(town.id)) fails e and e.message == refusal
+    expect town.ann.send(Server.notes.add(town.id, "Hello")) fails e and e.message == refusal
+    expect town.pat.send(Server.notes.add("DP-0002", "Too soon")) fails e and e.kind is :not_found
+  })
+}
