@@ -26,6 +26,13 @@ fn State.scoring_department(self, user_id: Str, rank: Int) -> Department? {
 
 pub fn check_may_plan(user: User) { roles.check_at_least(user.role, :planner) }
 
+pub fn State.check_may_load_samples(self, user: User) {
+  roles.check_at_least(user.role, :admin)
+  if @proposals.size() > 0 {
+    fail calls.invalid("The samples can only be loaded on an empty board.")
+  }
+}
+
 // ## Proposals
 
 fn may_see(user: User, proposal: Proposal) -> Bool {

@@ -17,6 +17,8 @@ test "each route keeps users apart" with scenarios {
   access_test.run(play, set_up_users, [
     :shared("/_calls/account/join"),
     :shared("/_calls/reset/*"),
+    // This only works on an empty board, so sample_data.tests tries it instead.
+    :untested("/_calls/sample_data/load"),
   ])
 }
 

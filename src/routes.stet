@@ -11,6 +11,7 @@ import ./notes
 import ./people
 import ./planning
 import ./reset
+import ./sample_data
 import ./scoring
 import ./state { database }
 
@@ -31,6 +32,7 @@ pub fn add(edit router: backend.Router) {
   people.add_routes(edit router)
   planning.add_routes(edit router)
   reset.add_routes(edit router)
+  sample_data.add_routes(edit router)
   scoring.add_routes(edit router)
   backend.add_sign_out(edit router, database)
   router.background(() => account_mail.send_codes(database))

@@ -18,24 +18,32 @@ fn no_proposal_removed(before: State, after: State) -> Bool {
 fn only_planners_plan(before: State, after: State, tx: Tx) -> Bool {
   roles.is_at_least(tx.role, :planner)
     or after.proposals.all_changes(before.proposals, (_, was, now) => {
-      was?.details == now?.details
-        and was?.drawings == now?.drawings
-        and was?.certificate == now?.certificate
+      was.map(without_scores) == now.map(without_scores)
     })
+}
+
+fn without_scores(proposal: Proposal) -> Proposal { Proposal { ..proposal, scores: Map() } }
+
+// This is the one exception to the rules about who scores, what they cite and who is named in the
+// history. Once a sample has arrived, it's like any other proposal.
+fn is_sample_arriving(before: State, tx: Tx, proposal: Proposal?) -> Bool {
+  proposal?.is_sample == true
+    and before.proposals.size() == 0
+    and roles.is_at_least(tx.role, :admin)
 }
 
 // ## Scores
 
 fn departments_score_their_own(before: State, after: State, tx: Tx) -> Bool {
   department = before.scoring_department(tx.user_id, tx.role)
-  all_changed_scores(before, after, (proposal, criterion) => {
+  all_changed_scores(before, after, tx, (proposal, criterion) => {
     reviewer_id = proposal.scores.get(criterion)?.reviewer_id else tx.user_id
     department == criterion.department and reviewer_id == tx.user_id
   })
 }
 
-fn new_scores_are_sound(before: State, after: State) -> Bool {
-  all_changed_scores(before, after, (proposal, criterion) => {
+fn new_scores_are_sound(before: State, after: State, tx: Tx) -> Bool {
+  all_changed_scores(before, after, tx, (proposal, criterion) => {
     score = proposal.scores.get(criterion) else return true
     criterion.has_step(score.points)
       and score.citations.size > 0
@@ -50,9 +58,15 @@ fn doubts_last(before: State, after: State) -> Bool {
 }
 
 // Tests each score that has been given, changed or withdrawn, on its proposal as that is now.
-fn all_changed_scores(before: State, after: State, rule: fn(Proposal, Criterion) -> Bool) -> Bool {
+fn all_changed_scores(
+  before: State,
+  after: State,
+  tx: Tx,
+  rule: fn(Proposal, Criterion) -> Bool,
+) -> Bool {
   after.proposals.all_changes(before.proposals, (_, was, now) => {
     proposal = now else return true
+    if is_sample_arriving(before, tx, now) { return true }
     Criterion.all.all(criterion => {
       was?.score_for(criterion) == proposal.score_for(criterion) or rule(proposal, criterion)
     })
@@ -92,8 +106,9 @@ fn all_edited_proposals(before: State, after: State, rule: fn(Proposal, Proposal
 // ## The record
 
 fn changes_are_recorded(before: State, after: State, tx: Tx) -> Bool {
-  after.proposals.all_changes(before.proposals, (id, _, _) => {
-    after.history.get((id, before.history.count_under(id)))?.user_id == tx.user_id
+  after.proposals.all_changes(before.proposals, (id, _, now) => {
+    is_sample_arriving(before, tx, now)
+      or after.history.get((id, before.history.count_under(id)))?.user_id == tx.user_id
   })
 }
 

@@ -78,7 +78,7 @@ pub State is saved_state.Stored {
 
     kept_sound_scores = tx.keeps_rule(
       "a new score is on the schedule, and cites current sheets",
-      new_scores_are_sound(before, after),
+      new_scores_are_sound(before, after, tx),
     )
     proved require kept_sound_scores
 
@@ -134,4 +134,14 @@ fn State.add_entry(edit self, id: Str, take entry: Entry) {
 
 pub fn State.add_note(edit self, id: Str, take note: Note) {
   @notes.insert((id, @notes.count_under(id)), Private(notes_owner, note))
+}
+
+// A sample case comes with its past, which is in other people's names.
+pub fn State.add_sample(edit self, proposal: Proposal, history: [Entry], notes: [Note]) {
+  require proposal.is_sample and history.size > 0
+  require proposal.certificate is none or proposal.tally().is_ready()
+
+  id = @add_proposal(proposal, history[0])
+  for entry in history[1..] { @add_entry(id, entry) }
+  for note in notes { @add_note(id, note) }
 }

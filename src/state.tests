@@ -154,3 +154,15 @@ test "only the staff add notes, and nobody rewrites one" {
   expect broken_rule("ann", :applicant, db => db.add_note("1", note())).contains("notes")
   expect broken_rule("al", :admin, db => db.notes.remove(("1", 0))).contains("notes")
 }
+
+test "only a sample can arrive with scores, and only from an admin, on an empty board" {
+  (is_sample, role, is_empty) =
+    (each(true, false), each(Role.admin, Role.planner), each(true, false))
+  before = if is_empty { State {} } else { one_proposal(false) }
+  var proposal = Proposal { ..new_proposal(), is_sample }
+  proposal.scores[:tree_cover] = score_of(6, ["L-101"])
+  var after = copy before, tx = saved_state.fake_tx("al", Moment.epoch(), role.rank())
+  _ = after.add_proposal(proposal, entry_by("al"))
+  saved_state.run_rules(before, after, edit tx)
+  expect (tx.broken_rule is none) == (is_sample and role == :admin and is_empty)
+}

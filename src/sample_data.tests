@@ -1,0 +1,36 @@
+import server/scenarios
+import ./account { signed_in }
+import ./board
+import ./case_file
+import ./main { play }
+import ./people { invited }
+import ./town { Town, day }
+
+with scenarios
+
+test "only an admin loads the samples, and only once" {
+  play(() => {
+    (admin, (pat, _)) = (signed_in("admin"), invited("pat", :planner))
+    expect pat.send(Server.sample_data.load()) fails e and e.message == "Only an admin can do that."
+    admin.send(Server.sample_data.load())
+    expect admin.send(Server.sample_data.load()) fails e and e.message.contains("empty board")
+    stages = pat.send(Server.board.rows()).map(row => pat.send(Server.case_file.get(row.id)).stage)
+    expect stages == [:in_doubt, :ready, :certified, :in_doubt, :short, :in_review]
+  })
+}
+
+test "the samples can't be mixed in with a real proposal" {
+  play(() => {
+    _ = Town()
+    expect signed_in("admin").send(Server.sample_data.load()) fails e
+      and e.message.contains("empty board")
+  })
+}
+
+test "on any day of the week, the samples' histories are past and their hearings are to come" {
+  today = day("2027-03-0{each(1..8)}")
+  for sample in cases.all(today) {
+    expect sample.history.all(entry => entry.at < today.start_of_day())
+    expect sample.proposal.details.hearing > today
+  }
+}

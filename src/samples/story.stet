@@ -1,0 +1,90 @@
+// Builds a sample case by the same steps that a real one goes through, so that it's one that could
+// have happened.
+import time
+import ../../share/schedule { Criterion, Department, Points }
+import ../drawings { Changes, Citation, Drawings }
+import ../event { Entry, Event }
+import ../proposal { Certificate, Details, Proposal }
+import ../score { Score }
+import ../sheet_index
+import ../state { Note, UserName }
+import ../texts { Message, Remark }
+
+// These people have names, but no accounts.
+pub table Cast   | full_name: Str {
+  planner        | "Marta Okafor"
+  housing        | "Dev Raman"
+  parks          | "June Halloran"
+  transportation | "Theo Brandt"
+  environment    | "Amara Sesay"
+  design         | "Lucía Ferrer"
+  millrace       | "Millrace Partners"
+  land_trust     | "Wrenfield Land Trust"
+  alder          | "Alder & Finch"
+}
+
+pub fn Cast.id(self) -> Text { "sample-{@name}" }
+
+table reviewer_in(department: Department) -> Cast {
+  :housing        => :housing
+  :parks          => :parks
+  :transportation => :transportation
+  :environment    => :environment
+  :design         => :design
+}
+
+pub type Story {
+  pub readonly proposal: Proposal,
+  pub readonly history: List<Entry> = [],
+  pub readonly notes: List<Note> = [],
+  clock: Moment,
+}
+
+pub fn Story.new(opened: time.Date, details: Details, sheets: Str) -> Story {
+  titles = sheet_index.parse(sheets, "")
+  proposal = Proposal { details, drawings: Drawings(titles), is_sample: true }
+  var story = Story { proposal, clock: opened.start_of_day() + 15h }
+  story.log(:planner, :opened(titles.size))
+  story
+}
+
+pub fn Story.score(
+  edit self,
+  criterion: Criterion,
+  points: Points,
+  cited: [Text],
+  finding: Remark,
+) {
+  reviewer = reviewer_in(criterion.department)
+  citations = cited.map(sheet => Citation {
+    sheet,
+    revision: @proposal.drawings.sheets.get(sheet)?.revision
+      else panic("a sample cites its own sheets"),
+  })
+
+  given = Score { points, citations, finding, reviewer_id: reviewer.id(), scored_at: @clock }
+  @proposal.set_score(criterion, given)
+  @log(reviewer, :scored(criterion, given))
+}
+
+pub fn Story.revise(edit self, numbers: [Text]) {
+  changes = Changes { revised: Set.of(numbers), withdrawn: Set(), added: Map() }
+  doubted = @proposal.resubmit(changes)
+  @log(:planner, :resubmitted(@proposal.drawings.submission, changes, doubted))
+}
+
+pub fn Story.certify(edit self) {
+  @proposal.certify(Certificate { planner_id: Cast.planner.id(), at: @clock })
+  tally = @proposal.tally()
+  @log(:planner, :certified(tally.firm, tally.target))
+}
+
+pub fn Story.note(edit self, author: Cast, text: Message) {
+  @notes.push(Note { author_id: author.id(), at: @clock, text })
+}
+
+// Each step takes about a day.
+fn Story.log(edit self, who: Cast, take event: Event) {
+  @history.push(Entry { at: @clock, user_id: who.id(), event })
+  @clock += 24h + 17m
+}
