@@ -22,6 +22,14 @@ h3 { font-family: var(--font-sans) }
 .department { display: inline-flex; align-items: center; gap: .4em; white-space: nowrap }
 h2 .department svg { color: var(--primary-text) }
 
+.in-doubt { color: var(--doubtful-text); white-space: nowrap }
+
+/* Tables */
+.two-lines { display: inline-grid; padding-block: .3rem }
+.two-lines small:not(.danger) { font-weight: 400; color: var(--muted-foreground) }
+.row-link { font-weight: 600 }
+td.bar-cell { min-width: 14rem }
+
 /* Forms */
 .page-form { width: 100%; max-width: 46rem; margin-inline: auto }
 .pair { display: grid; gap: 1rem; grid-template-columns: repeat(auto-fit, minmax(14rem, 1fr)) }

@@ -3,13 +3,20 @@
 part of state
 
 // What the page offers someone. The server asks the same questions when they act.
-pub data Powers { is_staff: Bool, may_plan: Bool, is_admin: Bool, department: Department? }
+pub data Powers {
+  is_staff: Bool,
+  may_plan: Bool,
+  is_admin: Bool,
+  may_load_samples: Bool,
+  department: Department?,
+}
 
 pub fn State.powers_of(self, user: User) -> Powers {
   Powers {
     is_staff: roles.is_at_least(user.role, :reviewer),
     may_plan: roles.is_at_least(user.role, :planner),
     is_admin: roles.is_at_least(user.role, :admin),
+    may_load_samples: roles.is_at_least(user.role, :admin) and @proposals.size() == 0,
     department: @scoring_department(user.id, user.role),
   }
 }

@@ -1,8 +1,10 @@
 import test_tabs { css }
-import server/scenarios
-import ./account { joined }
+import server/scenarios { wait }
+import ./account { joined, signed_in }
 import ./main { play }
-import ./town { Town }
+import ./planning
+import ./proposal { Details }
+import ./town { Town, day, mill_yard, reviewer, sheets }
 
 with scenarios
 
@@ -12,6 +14,74 @@ test "an applicant's board has only their own proposals" with test_tabs {
     expect pat.open_tab("/").texts(css(".row-link")) == ["Mill Yard"]
     expect ann.open_tab("/").texts(css(".row-link")) == ["Mill Yard"]
     expect joined("bo").open_tab("/").count(css(".row-link")) == 0
+  })
+}
+
+test "the board adds up the sample cases, and says who needs to look again" with test_tabs {
+  play(() => {
+    tab = signed_in("admin").open_tab("/")
+    tab.click("Load six sample cases")
+    expect tab.texts(css(".stats dd")) == ["5", "1", "44", "Mar 10"]
+    expect tab.texts(css(".row-link")) == [
+      "Tannery Yard",
+      "Orchard Commons",
+      "Corn Exchange Lofts",
+      "Ferry Landing",
+      "Signal House",
+      "Quarry Terraces",
+    ]
+
+    // These are each row's firm, doubtful and unreviewed points, and its target.
+    expect tab.texts(css(".count")).chunks(4).map(row => row.join(" "))
+      == ["38 21 15 55", "62 0 32 55", "43 0 51 40", "24 23 50 70", "23 0 22 55", "8 0 92 40"]
+    expect tab.texts(css(".stage")) == [
+      "Points in doubt", "Ready to certify", "Certified", "Points in doubt", "Short of target",
+      "In review",
+    ]
+    expect tab.texts(css(".second-looks h3"))
+      == ["Housing", "Parks", "Transportation", "Environment"]
+    expect tab.texts(css(".second-looks a > span")) == [
+      "Affordable homes 20 points",
+      "Public open space 10 points",
+      "Tree cover 6 points",
+      "Bicycle parking 3 points",
+      "Stormwater 5 points",
+    ]
+    expect tab.texts(css(".second-looks small"))[..2]
+      == ["Ferry Landing, hearing in 23 days", "Dev Raman relied on A-102"]
+  })
+}
+
+test "an open board follows a resubmission, and the second look that settles it" with test_tabs {
+  play(() => {
+    town = Town()
+    (parks, tab) = (town.reach_target(), town.ann.open_tab("/"))
+    town.revise(["L-101"])
+    wait(5s)
+    expect tab.texts(css(".count")) == ["30", "10", "55", "40"]
+    expect tab.texts(css(".second-looks h3")) == ["Parks"]
+    town.score(parks, :tree_cover, 6, ["L-101"])
+    wait(5s)
+    expect tab.texts(css(".count")) == ["36", "0", "55", "40"]
+    expect tab.is_visible("Nobody. No score is waiting for a second look.")
+  })
+}
+
+test "a hearing that has passed is flagged, and isn't taken for the next" with test_tabs {
+  play(() => {
+    town = Town()
+    _ = town.pat.send(
+      Server.planning.open(Details { ..mill_yard(town.ann_id), hearing: day("2027-03-01") }, sheets)
+    )
+    tab = town.pat.open_tab("/")
+    expect tab.texts(css(".hearing-date small")) == ["today", "in 16 days"]
+    expect tab.count(css(".hearing-date .danger")) == 0
+      and tab.texts(css(".stats dd"))[3] == "Mar 1"
+    tab.hide()
+    wait(16h)
+    tab.show()
+    expect tab.texts(css(".hearing-date .danger")) == ["yesterday"]
+    expect tab.texts(css(".stats dd"))[3] == "Mar 17"
   })
 }
 

@@ -52,9 +52,13 @@ pub fn CaseFile.new(db: State, user: User, id: Str) -> CaseFile {
       planner: db.name_of(it.planner_id),
       at: it.at,
     }),
-    scorecard: Criterion.all.map(criterion => score_row(db, proposal, criterion)),
+    scorecard: scorecard(db, proposal),
     sheets: sheet_rows(proposal),
   }
+}
+
+pub fn scorecard(db: State, proposal: Proposal) -> List<ScoreRow> {
+  Criterion.all.map(criterion => score_row(db, proposal, criterion))
 }
 
 fn score_row(db: State, proposal: Proposal, criterion: Criterion) -> ScoreRow {
