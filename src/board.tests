@@ -4,6 +4,7 @@ import ./account { joined, signed_in }
 import ./main { play }
 import ./planning
 import ./proposal { Details }
+import ./sample_data
 import ./town { Town, day, mill_yard, reviewer, sheets }
 
 with scenarios
@@ -82,6 +83,27 @@ test "a hearing that has passed is flagged, and isn't taken for the next" with t
     tab.show()
     expect tab.texts(css(".hearing-date .danger")) == ["yesterday"]
     expect tab.texts(css(".stats dd"))[3] == "Mar 17"
+  })
+}
+
+test "the worklist opens at a reviewer's department, and leaves out what's certified"
+    with test_tabs {
+  play(() => {
+    tab = reviewer(:transportation).open_tab("/worklist")
+    expect tab.is_visible("This department is up to date.")
+    signed_in("admin").send(Server.sample_data.load())
+    wait(5s)
+    expect tab.texts(css("[role=tab] .badge")) == ["3", "5", "7", "7", "7"]
+    expect tab.texts(css(".row-link")) == [
+      "Ferry Landing", "Tannery Yard", "Orchard Commons", "Ferry Landing", "Signal House",
+      "Quarry Terraces", "Quarry Terraces",
+    ]
+    expect tab.texts(css("tbody tr > :nth-child(3)"))[..2]
+      == ["Second look A-100 changed", "First look"]
+    expect tab.texts(css("tbody tr > :last-child")) == ["3", "6", "9", "9", "6", "9", "6"]
+    tab.click("Housing 3")
+    expect tab.texts(css("tbody tr > :nth-child(2)"))
+      == ["Affordable homes", "Family-sized homes", "Affordable homes"]
   })
 }
 

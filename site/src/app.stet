@@ -11,6 +11,7 @@ import ./proposal_screen
 import ./reset_screens
 import ./schedule_screen
 import ./sign_in { SignInForm }
+import ./worklist_screen
 
 const config = site.Config {}
 

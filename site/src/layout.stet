@@ -32,6 +32,11 @@ pub view Shell(children: view()) in Layout {
       <a class="brand" href="/"><Icon name={icons.landmark}/>"Wrenfield Points"</a>
       <nav>
         <a href="/" aria-current={current_if("")}><Icon name={icons.chart_bar}/>"Board"</a>
+        if @me.powers.is_staff {
+          <a href="/worklist" aria-current={current_if("worklist")}>
+            <Icon name={icons.inbox}/>"Worklist"
+          </a>
+        }
         <a href="/schedule" aria-current={current_if("schedule")}>
           <Icon name={icons.list_checks}/>"Schedule"
         </a>
