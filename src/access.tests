@@ -92,7 +92,7 @@ fn set_up_users(name: Str) -> Customer {
     staff: [copy admin, copy planner, copy reviewer],  // They may see every applicant's data.
     staff_only: [
       "/_calls/people/*", "/_calls/planning/*", "/_calls/scoring/*", "/_calls/certifying/*",
-      "/_calls/notes/*",
+      "/_calls/notes/*", "/_calls/hearing/*",
     ],
     refused: [
       (signed_out, "/_calls/account/me"),

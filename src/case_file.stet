@@ -15,6 +15,7 @@ pub data CaseFile {
   applicant: Text,
   submission: Int,
   tally: Tally,
+  is_sample: Bool,
   stage: Stage,
   certified: Certified?,
   scorecard: List<ScoreRow>,
@@ -47,6 +48,7 @@ pub fn CaseFile.new(db: State, user: User, id: Str) -> CaseFile {
     applicant: db.name_of(proposal.details.applicant_id),
     submission: proposal.drawings.submission,
     tally,
+    is_sample: proposal.is_sample,
     stage: tally.stage(proposal.certificate is not none),
     certified: proposal.certificate.map(it => Certified {
       planner: db.name_of(it.planner_id),

@@ -6,6 +6,7 @@ import ./account_mail
 import ./board
 import ./case_file
 import ./certifying
+import ./hearing
 import ./history
 import ./notes
 import ./people
@@ -27,6 +28,7 @@ pub fn add(edit router: backend.Router) {
   board.add_routes(edit router)
   case_file.add_routes(edit router)
   certifying.add_routes(edit router)
+  hearing.add_routes(edit router)
   history.add_routes(edit router)
   notes.add_routes(edit router)
   people.add_routes(edit router)

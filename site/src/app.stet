@@ -5,6 +5,8 @@ import site
 import ./account_screen
 import ./board_screen
 import ./details_forms
+import ./hearing_display
+import ./hearings_screen
 import ./layout { Lobby }
 import ./people_screen
 import ./proposal_screen

@@ -36,6 +36,9 @@ pub view Shell(children: view()) in Layout {
           <a href="/worklist" aria-current={current_if("worklist")}>
             <Icon name={icons.inbox}/>"Worklist"
           </a>
+          <a href="/hearings" aria-current={current_if("hearings")}>
+            <Icon name={icons.presentation}/>"Hearings"
+          </a>
         }
         <a href="/schedule" aria-current={current_if("schedule")}>
           <Icon name={icons.list_checks}/>"Schedule"

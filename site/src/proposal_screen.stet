@@ -70,7 +70,12 @@ view Facts(file: CaseFile) {
   live extra_area = @details.bonus.extra_area(@details.floor_area)
 
   <dl class="facts">
-    <div><dt>"Case"</dt><dd>{file.id}</dd></div>
+    <div>
+      <dt>"Case"</dt>
+      <dd>
+        {file.id} if file.is_sample { " (sample)" }
+      </dd>
+    </div>
     <div><dt>"Site"</dt><dd>{@details.address}</dd></div>
     <div><dt>"Applicant"</dt><dd>{file.applicant}</dd></div>
     <div>
