@@ -15,6 +15,7 @@ pub data BoardRow {
   applicant: Text,
   hearing: time.Date,
   is_sample: Bool,
+  is_archived: Bool,
   tally: Tally,
   stage: Stage,
   reviews: List<Review>,
@@ -33,8 +34,9 @@ pub data Review {
 }
 
 // The nearest hearing comes first.
-export query rows(user: User, db: State) -> List<BoardRow> {
+export query rows(user: User, db: State, are_archived: Bool = false) -> List<BoardRow> {
   db.proposals_for(user)
+    .filter(((_, proposal)) => proposal.is_archived == are_archived)
     .map(((id, proposal)) => board_row(db, id, proposal))
     .sorted_by(row => row.hearing)
 }
@@ -49,6 +51,7 @@ fn board_row(db: State, id: Str, proposal: Proposal) -> BoardRow {
     applicant: db.name_of(details.applicant_id),
     hearing: details.hearing,
     is_sample: proposal.is_sample,
+    is_archived: proposal.is_archived,
     tally,
     stage: tally.stage(is_certified),
     reviews: if is_certified {

@@ -16,6 +16,7 @@ pub data CaseFile {
   submission: Int,
   tally: Tally,
   is_sample: Bool,
+  is_archived: Bool,
   stage: Stage,
   certified: Certified?,
   scorecard: List<ScoreRow>,
@@ -49,6 +50,7 @@ pub fn CaseFile.new(db: State, user: User, id: Str) -> CaseFile {
     submission: proposal.drawings.submission,
     tally,
     is_sample: proposal.is_sample,
+    is_archived: proposal.is_archived,
     stage: tally.stage(proposal.certificate is not none),
     certified: proposal.certificate.map(it => Certified {
       planner: db.name_of(it.planner_id),

@@ -14,3 +14,5 @@ pub type Event =
   | resubmitted(submission: Int, changes: Changes, points_doubted: Int)
   | certified(points: Int, target: Int)
   | reopened(reason: Text)
+  | archived
+  | restored

@@ -8,6 +8,6 @@ import ./state { State }
 export query agenda(staff: Staff, db: State, day: time.Date) -> List<CaseFile> {
   user = User.of_staff(staff)
   db.proposals_for(user)
-    .filter(((_, proposal)) => proposal.details.hearing == day)
+    .filter(((_, proposal)) => proposal.details.hearing == day and not proposal.is_archived)
     .map(((id, _)) => CaseFile(db, user, id))
 }

@@ -37,6 +37,8 @@ fn action_of(event: Event) -> Text {
     :certified(points, target) =>
       "certified the proposal, with {points} points against a target of {target}"
     :reopened(_) => "reopened the proposal"
+    :archived => "archived the proposal"
+    :restored => "put the proposal back on the board"
   }
 }
 

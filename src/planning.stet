@@ -73,6 +73,23 @@ export mutation resubmit(
   db.record(tx, id, proposal, :resubmitted(proposal.drawings.submission, changes, doubted))
 }
 
+// This only moves a proposal off the board, or back onto it. It changes nothing that can be done to
+// it.
+export mutation set_archived(
+  user: User,
+  edit db: State,
+  edit tx: Tx,
+  id: Text,
+  seen_version: Seen<Int>,
+  is_archived: Bool,
+) {
+  var proposal = db.proposal_to_plan(user, id)
+  if proposal.is_archived == is_archived { return }
+  seen_version.check_unchanged(db.version_for(user, id))
+  proposal.is_archived = is_archived
+  db.record(tx, id, proposal, if is_archived { :archived } else { :restored })
+}
+
 fn check_applicant(tx: Tx, id: Str) {
   if tx.members.get(id)?.role != Role.applicant.rank() {
     fail calls.invalid("Choose an applicant from the list.", field: "applicant_id")

@@ -1,9 +1,11 @@
 import test_tabs { css }
 import server/scenarios { anonymous }
+import ./board
 import ./case_file
+import ./hearing
 import ./main { play }
 import ./people { invited }
-import ./town { Town, mill_yard, sheets }
+import ./town { Town, day, mill_yard, sheets }
 
 with scenarios
 
@@ -99,5 +101,27 @@ test "a planner opens a proposal, corrects a mistake in its index, and edits it"
     tab.type("Extra floor area sought", "30% more, for 70 points")
     tab.click("Save")
     expect tab.is_visible("9,599 sq ft (30% of 31,999)")
+  })
+}
+
+test "only a planner archives a proposal, which takes it off the board and the agenda"
+    with test_tabs {
+  play(() => {
+    town = Town()
+    archiving = Server.planning.set_archived(town.id, town.version(), true)
+    for other in [copy town.ann, invited("rae", :reviewer).0] {
+      expect other.send(archiving) fails e and e.kind is :forbidden
+    }
+
+    tab = town.pat.open_tab("/proposals/{town.id}")
+    tab.click("Archive")
+    expect town.pat.send(Server.board.rows()).is_empty()
+    expect town.pat.send(Server.hearing.agenda(day("2027-03-17"))).is_empty()
+    expect town.ann.open_tab("/archive").texts(css(".row-link")) == ["Mill Yard"]
+    expect invited("bo").0.send(Server.board.rows(true)).is_empty()
+
+    tab.click("Put back on the board")
+    expect town.pat.send(archiving) fails e and e.code == "changed_elsewhere"
+    expect town.pat.send(Server.board.rows()).size == 1
   })
 }

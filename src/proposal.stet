@@ -33,6 +33,7 @@ pub data Proposal {
   drawings: Drawings,
   scores: Map<Criterion, Score> = Map(),
   certificate: Certificate? = none,
+  is_archived: Bool = false,
   is_sample: Bool = false,
 }
   // No score cites a revision that's still to come, or it would turn firm when that arrived.

@@ -1,4 +1,5 @@
 // The first screen: where each proposal stands, and who needs to look again.
+import icons { Icon }
 import locale
 import ../../src/account
 import ../../src/board { BoardRow }
@@ -21,6 +22,7 @@ view BoardScreen() at "/" in Shell {
         "Points are firm while the sheets that they cite are current, and doubtful once one has changed."
       </p>
     </hgroup>
+    <a class="button ghost" href="/archive"><Icon name={icons.archive}/>"Archived"</a>
     if @me.powers.may_plan { <a class="button primary" href="/new">"New proposal"</a> }
   </header>
   if @rows.is_empty() {
@@ -29,6 +31,23 @@ view BoardScreen() at "/" in Shell {
     <Summary rows={@rows}/>
     <BoardTable rows={@rows}/>
     <SecondLooks rows={@rows}/>
+  }
+}
+
+view ArchiveScreen() at "/archive" in Shell {
+  live rows = await Server.board.rows(true)
+
+  <title>"Archived proposals"</title>
+  <header>
+    <hgroup>
+      <h1>"Archived proposals"</h1>
+      <p>"A planner archives a proposal once it has been heard or abandoned."</p>
+    </hgroup>
+  </header>
+  if @rows.is_empty() {
+    <p class="empty">"Nothing has been archived."</p>
+  } else {
+    <BoardTable rows={@rows}/>
   }
 }
 

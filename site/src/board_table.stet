@@ -28,7 +28,10 @@ pub view BoardTable(rows: List<BoardRow>) {
             if row.is_sample { "Sample" } else { {row.id} } " · {row.address}"
           </small>
         </span>
-        "hearing" => <HearingDate day={row.hearing} is_settled={row.stage is :certified}/>
+        "hearing" => <HearingDate
+          day={row.hearing}
+          is_settled={row.is_archived or row.stage is :certified}
+        />
         "bar" => <PointsBar tally={row.tally}/>
         "stage" => <StageBadge stage={row.stage}/>
         "tally.firm" => <b class="count">"{row.tally.firm}"</b>

@@ -1,10 +1,12 @@
 // One proposal: where it stands, and then its scores, drawings and history.
+import calls
 import icons { Icon }
 import locale
 import widgets/tabs
 import ../../src/account
 import ../../src/case_file { CaseFile }
 import ../../src/history
+import ../../src/planning
 import ./certify_buttons { CertifyButtons }
 import ./history_list { HistoryList }
 import ./layout { Shell }
@@ -36,6 +38,9 @@ view ProposalScreen(id: Text, edit tab: Tab = :scores) at "/proposals/{id}" in S
     </hgroup>
     if @me.powers.may_plan { <PlannerButtons file={@file}/> }
   </header>
+  if @file.is_archived {
+    <p class="alert">"This proposal is archived, so it's on no board, worklist or agenda."</p>
+  }
   <Facts file={@file}/>
   <Standing file={@file}>
     if @me.powers.may_plan { <CertifyButtons file={@file}/> }
@@ -90,7 +95,16 @@ view Facts(file: CaseFile) {
 }
 
 view PlannerButtons(file: CaseFile) {
+  live decision = calls.deciding_on(file.version)
+
   <div class="row no-print">
+    <button
+      class="ghost"
+      on.click={await Server.planning.set_archived(file.id, @decision.seen, not file.is_archived)}
+    >
+      <Icon name={icons.archive}/>
+      if file.is_archived { "Put back on the board" } else { "Archive" }
+    </button>
     <a class="button ghost" href="/proposals/{file.id}/edit"><Icon name={icons.pencil}/>"Edit"</a>
     <ResubmissionButton file={file}/>
   </div>
