@@ -17,6 +17,9 @@ h1 { font-size: 2rem }
 h2 { font-size: 1.3rem }
 h3 { font-family: var(--font-sans) }
 
+[role=tabpanel] { padding-top: 1rem }
+.stats, .facts { margin-bottom: 1.75rem }
+
 .me { display: flex; align-items: center; gap: .5rem; color: inherit; text-decoration: none }
 .me small { display: block; line-height: 1.1; color: var(--muted-foreground) }
 .department { display: inline-flex; align-items: center; gap: .4em; white-space: nowrap }
@@ -25,16 +28,18 @@ h2 .department svg { color: var(--primary-text) }
 .in-doubt { color: var(--doubtful-text); white-space: nowrap }
 
 /* Tables */
-.two-lines { display: inline-grid; padding-block: .3rem }
+.two-lines { display: inline-grid }
 .two-lines small:not(.danger) { font-weight: 400; color: var(--muted-foreground) }
 .row-link { font-weight: 600 }
-td.bar-cell { min-width: 14rem }
+@media (min-width: 75rem) { td.bar-cell { min-width: 16rem } }
 
 /* Forms */
 .page-form { width: 100%; max-width: 46rem; margin-inline: auto }
+.page-form h1 { margin-bottom: 0 }
 .pair { display: grid; gap: 1rem; grid-template-columns: repeat(auto-fit, minmax(14rem, 1fr)) }
 dialog.roomy { width: 38rem }
 .sheet-picker { display: grid; gap: .4rem }
+.chip .sheet-tag { padding: 0; border: 0; background: none; font-size: 1em }
 .sheet-index { min-height: 6rem; max-height: 20rem }
 
 @media print { .no-print { display: none } }

@@ -7,24 +7,26 @@ import ./board_screen
 import ./details_forms
 import ./hearing_display
 import ./hearings_screen
-import ./layout { Lobby }
+import ./layout { Layout }
 import ./people_screen
 import ./proposal_screen
 import ./reset_screens
 import ./schedule_screen
-import ./sign_in { SignInForm }
+import ./welcome { Welcome }
 import ./worklist_screen
 
 const config = site.Config {}
 
 // This takes a screen's place if there's no such address, or if a query that the screen awaits is
 // refused.
-view ErrorPage(error: CallError) at else in Lobby {
+view ErrorPage(error: CallError) at else in Layout {
   // If a session has just ended, the layout is already offering a sign-in.
   if error.kind is :signed_out and not Server.session_ended {
-    <SignInForm/>
+    <Welcome/>
   } else {
-    <h1>{error.message}</h1>
-    <a href="/">"Go to the board"</a>
+    <main class="flow narrow">
+      <h1>{error.message}</h1>
+      <a href="/">"Go to the board"</a>
+    </main>
   }
 }

@@ -2,6 +2,7 @@
 import extra/data_table
 import ../../src/board { BoardRow }
 import ./dates { HearingDate }
+import ./paging { Paging }
 import ./points { PointsBar, StageBadge }
 
 pub view BoardTable(rows: List<BoardRow>) {
@@ -19,27 +20,31 @@ pub view BoardTable(rows: List<BoardRow>) {
   ]
   live table = data_table.table(rows, row => row.id, @columns, default_sort: "hearing")
 
-  <data_table.DataTable table={@table} label="Proposals">
-    view cell(row, field) {
-      match field {
-        "name" => <span class="two-lines">
-          <a class="row-link" href="/proposals/{row.id}">{row.name}</a>
-          <small>
-            if row.is_sample { "Sample" } else { {row.id} } " · {row.address}"
-          </small>
-        </span>
-        "hearing" => <HearingDate
-          day={row.hearing}
-          is_settled={row.is_archived or row.stage is :certified}
-        />
-        "bar" => <PointsBar tally={row.tally}/>
-        "stage" => <StageBadge stage={row.stage}/>
-        "tally.firm" => <b class="count">"{row.tally.firm}"</b>
-        "tally.doubtful" if row.tally.doubtful > 0 => <b class="count in-doubt">
-          "{row.tally.doubtful}"
-        </b>
-        else => <span class="count">{@table.cell_text(row, field)}</span>
+  <div class="stack">
+    if rows.size > 5 { <div class="row"><data_table.Search table={@table}/></div> }
+    <data_table.Table table={@table} label="Proposals">
+      view cell(row, field) {
+        match field {
+          "name" => <span class="two-lines">
+            <a class="row-link" href="/proposals/{row.id}">{row.name}</a>
+            <small>
+              if row.is_sample { "Sample" } else { {row.id} } " · {row.address}"
+            </small>
+          </span>
+          "hearing" => <HearingDate
+            day={row.hearing}
+            is_settled={row.is_archived or row.stage is :certified}
+          />
+          "bar" => <PointsBar tally={row.tally}/>
+          "stage" => <StageBadge stage={row.stage}/>
+          "tally.firm" => <b class="count">"{row.tally.firm}"</b>
+          "tally.doubtful" if row.tally.doubtful > 0 => <b class="count in-doubt">
+            "{row.tally.doubtful}"
+          </b>
+          else => <span class="count">{@table.cell_text(row, field)}</span>
+        }
       }
-    }
-  </data_table.DataTable>
+    </data_table.Table>
+    <Paging table={@table}/>
+  </div>
 }

@@ -35,10 +35,10 @@ h2 { font-size: 1em; color: var(--muted-foreground) }
 .is-doubtful { border-color: var(--doubtful); background: color-mix(in srgb, var(--doubtful) 14%, var(--card)) }
 h3 { font-size: 1em }
 .tile p { color: var(--muted-foreground) }
-.tile p b { font: 600 2.2em/1.15 var(--font-heading) }
+.tile p b { font: 600 2.6em/1.15 var(--font-heading) }
 .tile em { margin-left: .4em; font-style: normal }
 .is-firm p b { color: var(--foreground) }
 .is-doubtful p :is(b, em) { color: var(--doubtful-text) }
-.tile div { display: flex; flex-wrap: wrap; gap: .25em; font-size: .85em }
+.tile div { display: flex; flex-wrap: wrap; gap: .25em }
 
 @media (max-width: 50rem) { .departments { grid-auto-flow: row; grid-template: none / 1fr } }

@@ -5,7 +5,7 @@ li {
   gap: .6rem 2rem;
   align-items: center;
   margin: 0;
-  padding-block: .4rem;
+  padding-block: .7rem;
   border-top: 1px solid var(--border);
 }
 li a { font-weight: 600; color: inherit; text-decoration: none }

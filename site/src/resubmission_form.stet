@@ -38,6 +38,7 @@ view ResubmissionForm(file: CaseFile, on.save: Transmittal, on.cancel) {
     await on.save(Transmittal { revised: @revised, withdrawn: @withdrawn, added })
   }
 
+  // allow(unchecked-edit): no field here starts from a saved value.
   <form on.submit={await save(form)}>
     <hgroup>
       <h2>"Submission {file.submission + 1}"</h2>

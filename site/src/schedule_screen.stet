@@ -9,7 +9,7 @@ view ScheduleScreen() at "/schedule" in Shell {
     <hgroup>
       <h1>"Points schedule"</h1>
       <p>
-        "A proposal can earn up to {total_points} points. Its target depends on how much extra floor area it asks for."
+        "A proposal can earn up to {total_points} points. Each share below is a minimum. The target depends on how much extra floor area it asks for."
       </p>
     </hgroup>
   </header>

@@ -80,6 +80,7 @@ view ScoreForm(file: CaseFile, row: ScoreRow, on.save: Award, on.cancel) {
     await on.save(Award { points, citations: @citations, finding })
   }
 
+  // allow(unchecked-edit): the save brings the score that was seen, and fails if that has changed.
   <form on.submit={await save(form)}>
     <hgroup>
       <h2>{row.criterion.title}</h2>

@@ -5,6 +5,7 @@ ul { display: grid; gap: .25rem; margin: 0; padding: 0; list-style: none }
 
 .criterion { display: flex; flex-wrap: wrap; gap: .5rem 1.25rem; align-items: start; padding: .75rem; border-radius: var(--radius) }
 .is-doubtful { background: color-mix(in srgb, var(--doubtful) 11%, transparent) }
+.is-doubtful .badge { box-shadow: inset 0 0 0 1px var(--doubtful) }
 .score { flex: 0 0 4.25rem; margin: 0; text-align: end; white-space: nowrap; color: var(--muted-foreground) }
 .score b { font: 600 1.6rem/1 var(--font-heading); color: var(--foreground) }
 .grounds { display: grid; flex: 1 1 12rem; gap: .3rem; overflow-wrap: anywhere }

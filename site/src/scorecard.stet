@@ -6,9 +6,9 @@ import ./departments { DepartmentName }
 import ./score_form { ScoreButtons }
 import ./sheet_tag { SheetTag }
 
-// `own_department` is the reader's, if they're a reviewer.
+// `own_department` is the reader's, if they're a reviewer, and comes first.
 pub view Scorecard(file: CaseFile, own_department: Department?) {
-  for department in Department.all {
+  for department in Department.all.sorted_by(it => it != own_department) {
     <div class="department-scores">
       <h3><DepartmentName department={department}/></h3>
       <ul>
