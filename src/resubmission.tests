@@ -135,6 +135,20 @@ test "the form foretells just what the resubmission then does" with test_tabs {
   })
 }
 
+test "sheet numbers count whether they're pasted or left typed in the field" with test_tabs {
+  play(() => {
+    town = Town()
+    tab = town.pat.open_tab("/proposals/{town.id}")
+    tab.click("Record resubmission")
+    tab.paste("Revised sheets", "a-101, A-101, C-101")
+    tab.type("Revised sheets", "L-101")
+    if each(true, false) { tab.press("enter") }
+    expect town.file().submission == 1
+    tab.click("Record it")
+    expect town.file().sheets.map(sheet => sheet.revision) == [2, 1, 2, 2]
+  })
+}
+
 test "a planner is stopped if a colleague records a resubmission while their form is open"
     with test_tabs {
   play(() => {

@@ -136,6 +136,18 @@ test "a sheet that's revised while the form is open isn't cited until it's been 
   })
 }
 
+test "a mistyped sheet number is pointed out, and not dropped" with test_tabs {
+  play(() => {
+    town = Town()
+    tab = reviewer(:parks).open_tab("/proposals/{town.id}")
+    fill_in_tree_cover(tab)
+    tab.type("Sheets you relied on", "a-110")
+    tab.click("Save score")
+    expect tab.is_visible("A-110 unknown") and town.points() == [0, 0, 100]
+    expect tab.is_visible("A-110 isn't in the current drawing set, so nothing was saved.")
+  })
+}
+
 test "looking again starts from the old score" with test_tabs {
   play(() => {
     (town, parks) = (Town(), reviewer(:parks))

@@ -9,7 +9,7 @@ import ../../src/scoring { Award }
 import ../../src/texts { Remark }
 import ./layout { FormButtons }
 import ./sheet_picker { SheetPicker }
-import ./sheet_tag { SheetTag, current_citation }
+import ./sheet_tag { SheetTag, current_citation, never_issued }
 
 pub view ScoreButtons(file: CaseFile, row: ScoreRow) {
   live decision = calls.deciding_on(row.score)
@@ -118,9 +118,9 @@ view ScoreForm(file: CaseFile, row: ScoreRow, on.save: Award, on.cancel) {
 
 view CitationsField(file: CaseFile, edit citations: List<Citation>) {
   fn choose(numbers: List<Text>) {
-    @citations = numbers.filter_map(number => {
-      if @citations.first_where(it => it.sheet == number) is some(cited) { return some(copy cited) }
-      current_citation(file, number)
+    @citations = numbers.map(number => {
+      if @citations.first_where(it => it.sheet == number) is some(cited) { return copy cited }
+      current_citation(file, number) else Citation { sheet: number, revision: never_issued }
     })
   }
 
@@ -140,7 +140,7 @@ view CitationsField(file: CaseFile, edit citations: List<Citation>) {
   for i, cited in @citations key cited.sheet {
     match current_citation(file, cited.sheet) {
       none => <p class="alert warning">
-        "{cited.sheet} has been withdrawn, so take it off the list."
+        "{cited.sheet} isn't in the current set, so take it off the list."
       </p>
       some(current) => if current != cited {
         <div class="alert warning row">

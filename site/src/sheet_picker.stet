@@ -1,4 +1,5 @@
-// A field for choosing several of a proposal's sheets, by number or by title.
+// A field for choosing several of a proposal's sheets. A number that's typed or pasted counts
+// without being picked, so none is left out unnoticed, and the server refuses one that's wrong.
 import text_search
 import widgets/combobox { Option }
 import ../../src/case_file { SheetRow }
@@ -21,14 +22,19 @@ pub view SheetPicker(
     <label for={id}>{label}</label>
     <combobox.MultiSelect
       id={id}
-      placeholder="Find a sheet"
+      placeholder="Find a sheet, or paste numbers"
+      allows_custom={true}
       no_options="No sheet matches."
       options={@options}
       chosen={chosen.map(number => Option { value: number, label: number })}
       on.search={@search = value}
-      on.change={on.change(value.map(option => option.value))}
+      on.change={on.change(sheet_numbers(value))}
     >
       view chip(option) { tag(option.value) }
     </combobox.MultiSelect>
   </div>
+}
+
+fn sheet_numbers(options: [Option]) -> List<Text> {
+  Set.of(options.map(option => option.value.trim().upper_ascii())).into_list()
 }

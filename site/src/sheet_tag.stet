@@ -2,6 +2,9 @@
 import ../../src/case_file { CaseFile }
 import ../../src/drawings { Citation }
 
+// The revision that a form gives to a mistyped sheet number. The server refuses it.
+pub const never_issued = 0
+
 pub view SheetTag(file: CaseFile, citation: Citation) {
   live current = file.sheets.first_where(sheet => sheet.number == citation.sheet)
 
@@ -12,6 +15,7 @@ pub view SheetTag(file: CaseFile, citation: Citation) {
   >
     <b>{citation.sheet}</b>
     match @current?.revision {
+      none if citation.revision == never_issued => " unknown"
       none => " withdrawn"
       some(revision) if revision != citation.revision => " rev {citation.revision} → {revision}"
       else => " rev {citation.revision}"
