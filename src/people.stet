@@ -93,12 +93,15 @@ Invitation is backend.Change {
 // Removes someone who hasn't accepted, which ends their link and frees their address.
 export mutation withdraw(staff: Staff, edit db: State, edit tx: Tx, id: Text) {
   check_may_change(staff, tx, id)
+  check_has_no_proposal(staff, db, id)
+  members.withdraw_invitation(edit tx, id, members.as_staff(staff), database)
+  db.names.remove(id)
+}
+
+fn check_has_no_proposal(staff: Staff, db: State, id: Str) {
   if db.proposals_for(User.of_staff(staff)).any(row => row.1.details.applicant_id == id) {
     fail calls.invalid("They're a proposal's applicant. Give that proposal to someone else first.")
   }
-
-  members.withdraw_invitation(edit tx, id, members.as_staff(staff), database)
-  db.names.remove(id)
 }
 
 export mutation set_role(
@@ -122,6 +125,8 @@ fn appoint(
   role: Role,
   department: Department?,
 ) {
+  // On the staff, an applicant could score their own proposal, and read the notes on it.
+  if role is not :applicant { check_has_no_proposal(staff, db, id) }
   members.set_role(edit tx, id, role.rank(), members.as_staff(staff), database)
   if role is not :reviewer { return db.departments.remove(id) }
   chosen = department else fail calls.invalid("A reviewer needs a department.", field: "department")

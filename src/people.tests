@@ -6,7 +6,7 @@ import ./people
 import ./planning
 import ./reset
 import ./roles { Role }
-import ./town { mill_yard, sheets }
+import ./town { Town, mill_yard, sheets }
 
 // Returns someone whom the admin has invited, and their account's id. Only a reviewer gets the
 // department.
@@ -111,5 +111,12 @@ test "an invitation can be withdrawn, unless a proposal would lose its applicant
     pat.send(Server.people.withdraw(id_of(pat, "bo")))
     expect pat.send(Server.people.withdraw(id_of(pat, "ann"))) fails e
       and e.message.contains("a proposal's applicant")
+  })
+}
+
+test "a proposal's applicant can't be put on the staff" with scenarios {
+  play(() => {
+    hiring = Server.people.set_role(Town().ann_id, each(:reviewer, :planner), :parks)
+    expect signed_in("admin").send(hiring) fails e and e.message.contains("a proposal's applicant")
   })
 }
