@@ -2,6 +2,7 @@
 // and each change is synced to a log on disk before the reply is sent.
 part access
 part rules
+part sample_rows
 
 import calls
 import server/backend { Tx, User }
@@ -114,9 +115,12 @@ pub State is saved_state.Stored {
 
 pub fn State.name_of(self, user_id: Str) -> Text { @names.get(user_id) else "" }
 
-// Returns its case number. No proposal is ever removed, so that number hasn't been used.
+// No proposal is ever removed, so this number hasn't been used.
+fn State.next_case_number(self) -> Text { "DP-{(@proposals.size() + 1).zero_pad(4)}" }
+
+// Returns its case number.
 pub fn State.add_proposal(edit self, take proposal: Proposal, take opening: Entry) -> Text {
-  id: Text = "DP-{(@proposals.size() + 1).zero_pad(4)}"
+  id = @next_case_number()
   @proposals.insert(id, proposal)
   @add_entry(id, opening)
   id
@@ -134,14 +138,4 @@ fn State.add_entry(edit self, id: Str, take entry: Entry) {
 
 pub fn State.add_note(edit self, id: Str, take note: Note) {
   @notes.insert((id, @notes.count_under(id)), Private(notes_owner, note))
-}
-
-// A sample case comes with its past, which is in other people's names.
-pub fn State.add_sample(edit self, proposal: Proposal, history: [Entry], notes: [Note]) {
-  require proposal.is_sample and history.size > 0
-  require proposal.certificate is none or proposal.tally().is_ready()
-
-  id = @add_proposal(proposal, history[0])
-  for entry in history[1..] { @add_entry(id, entry) }
-  for note in notes { @add_note(id, note) }
 }

@@ -1,9 +1,10 @@
 // Six invented proposals, which between them are at every stage.
 import time { Date }
 import ../proposal { Details }
+import ../state { Sample }
 import ./story { Cast, Story }
 
-pub fn all(today: Date) -> List<Story> {
+pub fn all(today: Date) -> List<Sample> {
   // The planning board meets on Wednesdays.
   hearing = shifted(today.monday(), 9)
   [
@@ -13,7 +14,7 @@ pub fn all(today: Date) -> List<Story> {
     ferry_landing(hearing),
     signal_house(hearing),
     quarry_terraces(hearing),
-  ]
+  ].map(story => story.sample())
 }
 
 fn shifted(day: Date, days: Int) -> Date { day.plus_days(days) else panic("the clock is far out") }

@@ -7,7 +7,7 @@ import ../event { Entry, Event }
 import ../proposal { Certificate, Details, Proposal }
 import ../score { Score }
 import ../sheet_index
-import ../state { Note, UserName }
+import ../state { Note, Sample, UserName }
 import ../texts { Message, Remark }
 
 // These people have names, but no accounts.
@@ -34,9 +34,9 @@ table reviewer_in(department: Department) -> Cast {
 }
 
 pub type Story {
-  pub readonly proposal: Proposal,
-  pub readonly history: List<Entry> = [],
-  pub readonly notes: List<Note> = [],
+  proposal: Proposal,
+  history: List<Entry> = [],
+  notes: List<Note> = [],
   clock: Moment,
 }
 
@@ -81,6 +81,10 @@ pub fn Story.certify(edit self) {
 
 pub fn Story.note(edit self, author: Cast, text: Message) {
   @notes.push(Note { author_id: author.id(), at: @clock, text })
+}
+
+pub fn Story.sample(self) -> Sample {
+  Sample { proposal: @proposal, history: @history, notes: @notes }
 }
 
 // Each step takes about a day.
