@@ -1,0 +1,93 @@
+// Scenes in which several people act at once, or the server fails under them.
+import calls { Seen }
+import tasks
+import server/scenarios { kill, start }
+import ./certifying
+import ./history
+import ./main { play }
+import ./notes
+import ./people { invited }
+import ./planning
+import ./scoring
+import ./town { Town, award, mill_yard, reviewer, revising, sheets, unscored }
+
+with scenarios
+
+test "of two colleagues who score at once one wins, and another department isn't held up" {
+  play(() => {
+    town = Town()
+    scorers = [reviewer(:parks), invited("rae", :reviewer, :parks).0, reviewer(:housing)]
+    scorings = [
+      Server.scoring.score(town.id, :tree_cover, unscored(), award(3, ["L-101"])),
+      Server.scoring.score(town.id, :tree_cover, unscored(), award(10, ["L-101"])),
+      Server.scoring.score(town.id, :affordable_homes, unscored(), award(20, ["A-201"])),
+    ]
+    simulate(only: [], () => {
+      saved = tasks.map_index(3, i => scorers[i].post_call(scorings[i]).status() == 200)
+      expect saved[0] != saved[1] and saved[2]
+      expect town.points() == [if saved[0] { 23 } else { 30 }, 0, 70]
+    })
+  })
+}
+
+test "a score that races a resubmission is refused or doubtful, and never firm" {
+  play(() => {
+    town = Town()
+    people = [reviewer(:parks), copy town.pat]
+    racing = [
+      Server.scoring.score(town.id, :tree_cover, unscored(), award(6, ["L-101"])),
+      Server.planning.resubmit(town.id, Seen.of(1), revising(["L-101"])),
+    ]
+    simulate(only: [], () => {
+      saved = tasks.map_index(2, i => people[i].post_call(racing[i]).status() == 200)
+      expect saved[1] and town.points() == (if saved[0] { [0, 6, 90] } else { [0, 0, 100] })
+    })
+  })
+}
+
+test "of a certification and a resubmission that race, exactly one is saved" {
+  play(() => {
+    town = Town()
+    _ = town.reach_target()
+    planners = [copy town.pat, invited("max", :planner).0]
+    racing = [
+      Server.certifying.certify(town.id, town.version()),
+      Server.planning.resubmit(town.id, Seen.of(1), revising(["L-101"])),
+    ]
+    simulate(only: [], () => {
+      saved = tasks.map_index(2, i => planners[i].post_call(racing[i]).status() == 200)
+      expect saved[0] != saved[1]
+      expect town.file().stage == (if saved[0] { :certified } else { :in_doubt })
+    })
+  })
+}
+
+test "a resubmission is saved once, with its history, even if the server crashes or its disk fails" {
+  set_time_limit(2m)
+  play(() => {
+    town = Town()
+    _ = town.reach_target()
+    same_call = town.pat.with_header("idempotency-key", "second-submission")
+    recording = Server.planning.resubmit(town.id, Seen.of(1), revising(["L-101"]))
+    _ = simulate(() => same_call.post_call(recording))
+    same_call.send(recording)
+    expect town.points() == [30, 10, 55] and town.file().submission == 2
+    expect town.pat.send(Server.history.lines(town.id)).size == 5
+  })
+}
+
+test "a restart keeps everything, and case numbers carry on" {
+  play(() => {
+    town = Town()
+    _ = town.reach_target()
+    town.revise(["C-101"])
+    town.certify()
+    town.pat.send(Server.notes.add(town.id, "Tell the clerk."))
+    (file, lines) = (town.file(), town.pat.send(Server.history.lines(town.id)))
+    kill()
+    start([])
+    expect town.file() == file and town.pat.send(Server.history.lines(town.id)) == lines
+    expect town.pat.send(Server.notes.list(town.id))[0].text == "Tell the clerk."
+    expect town.pat.send(Server.planning.open(mill_yard(town.ann_id), sheets)) == "DP-0002"
+  })
+}
