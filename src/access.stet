@@ -61,6 +61,8 @@ pub fn State.proposal_for(self, user: User, id: Str) -> Proposal {
     result.details.applicant_id == user.id
   }
 
+  claim if @proposals.row(id) is some(saved) and saved.details.applicant_id == user.id { succeeds }
+
   if @proposals.get(id) is some(proposal) and may_see(user, proposal) { return proposal }
   fail calls.not_found("There's no such proposal on your board.")
 }

@@ -44,12 +44,28 @@ pub data Proposal {
 pub fn Proposal.score_for(self, criterion: Criterion) -> Score? { @scores.get(criterion) }
 
 pub fn Proposal.tally(self) -> Tally {
+  // The rules and `certify` both rely on this, so only these claims would notice a mistake in it.
+  claim result.firm == Criterion.all.sum(it => if @is_in_doubt(it) { 0 } else { @awarded(it) })
+  claim result.firm + result.doubtful == Criterion.all.sum(it => @awarded(it))
+  claim result.target == @details.bonus.target
+
   Tally {
     firm: Criterion.all.sum(criterion => @firm_points(criterion)),
     doubtful: Criterion.all.sum(criterion => @doubtful_points(criterion)),
     unreviewed: Criterion.all.sum(criterion => @unreviewed_points(criterion)),
     target: @details.bonus.target,
   }
+}
+
+spec fn Proposal.awarded(self, criterion: Criterion) -> Int {
+  @scores.get(criterion)?.points else 0
+}
+
+spec fn Proposal.is_in_doubt(self, criterion: Criterion) -> Bool {
+  @scores.get(criterion) is some(score)
+    and (any cited in score.citations {
+      @drawings.sheets.get(cited.sheet)?.revision != cited.revision
+    })
 }
 
 fn Proposal.firm_points(self, criterion: Criterion) -> Int {
@@ -122,15 +138,12 @@ pub fn Proposal.certify(edit self, certificate: Certificate) {
 
   // The town never grants floor area on the strength of a drawing that has been replaced.
   claim if succeeds {
-    every criterion: Criterion {
-      if @scores.get(criterion) is some(score) and score.points > 0 { score.is_firm(@drawings) }
-    }
+    every criterion: Criterion { @awarded(criterion) == 0 or not @is_in_doubt(criterion) }
   }
 
   // Nor for points that no reviewer gave.
   claim if succeeds {
-    Criterion.all.sum(criterion => Int(@scores.get(criterion)?.points else 0))
-      >= @details.bonus.target
+    Criterion.all.sum(it => @awarded(it)) >= @details.bonus.target
   }
 
   if @certificate is not none { fail calls.invalid("This proposal is already certified.") }
