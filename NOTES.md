@@ -37,3 +37,12 @@
 - A sheet's revision is the number of the submission that last changed it, so it can go from 1 to 3.
 - Nobody overwrites a score, records a resubmission or certifies from a screen that's out of date. They're told, and can try again.
 - A hearing date that has passed is flagged, and stops nothing.
+- A new sheet puts nothing in doubt. A sheet that's withdrawn and sent again is a new revision.
+- A resubmission can't be undone. If a sheet was named by mistake, its reviewers confirm their scores.
+- A set has 1 to 500 sheets. A sheet number has up to 12 letters, digits, hyphens and dots, with at least one digit, and is saved in capitals.
+- A reviewer has one department. If they move or leave their scores stand, and anyone in the department can change them. Planners and admins can't score.
+- The applicant can read each reviewer's name and finding.
+- A proposal has one applicant. While it's theirs, they can't be put on the staff or have their invitation withdrawn.
+- Case numbers run in order, so an applicant can tell how many proposals came before theirs.
+- "Short of target" means that full marks for all that's unreviewed wouldn't reach it.
+- A certified proposal is on no worklist. Archiving a proposal takes it off the board, the worklists and the agenda, and changes nothing else.
