@@ -33,6 +33,11 @@ h2 .department svg { color: var(--primary-text) }
 .row-link { font-weight: 600 }
 @media (min-width: 75rem) { td.bar-cell { min-width: 16rem } }
 
+/* A tablet hasn't room for the bars beside the numbers, or for all of the top bar. */
+@media (48rem < width < 64rem) {
+  .board tr > :nth-child(3), .shell > header nav svg, .me .wide-only { display: none }
+}
+
 /* Forms */
 .page-form { width: 100%; max-width: 46rem; margin-inline: auto }
 .page-form h1 { margin-bottom: 0 }

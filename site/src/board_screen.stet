@@ -22,8 +22,10 @@ view BoardScreen() at "/" in Shell {
         "Points are firm while the sheets that they cite are current, and doubtful once one has changed."
       </p>
     </hgroup>
-    <a class="button ghost" href="/archive"><Icon name={icons.archive}/>"Archived"</a>
-    if @me.powers.may_plan { <a class="button primary" href="/new">"New proposal"</a> }
+    <div class="row">
+      <a class="button ghost" href="/archive"><Icon name={icons.archive}/>"Archived"</a>
+      if @me.powers.may_plan { <a class="button primary" href="/new">"New proposal"</a> }
+    </div>
   </header>
   if @rows.is_empty() {
     <EmptyBoard me={@me}/>

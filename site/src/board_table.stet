@@ -22,7 +22,7 @@ pub view BoardTable(rows: List<BoardRow>) {
 
   <div class="stack">
     if rows.size > 5 { <div class="row"><data_table.Search table={@table}/></div> }
-    <data_table.Table table={@table} label="Proposals">
+    <data_table.Table table={@table} label="Proposals" class="board">
       view cell(row, field) {
         match field {
           "name" => <span class="two-lines">

@@ -23,8 +23,10 @@ nav button { padding: .3em .8em; border-radius: 2em; font-size: 1em; color: inhe
 nav button[aria-current] { background: var(--border); color: var(--foreground) }
 
 .heading { display: flex; flex-wrap: wrap; gap: .5em 2em; justify-content: space-between; align-items: end }
+.heading > div { flex: 1 1 20em }
 .heading p { color: var(--muted-foreground) }
 h1 { font-size: 3.2em; line-height: 1.15; overflow-wrap: anywhere }
+h1.long { font-size: 1.8em }
 .request { text-align: end }
 .request b { display: block; font: 600 2.2em/1.3 var(--font-heading); color: var(--foreground) }
 

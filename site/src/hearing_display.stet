@@ -60,7 +60,7 @@ view AgendaItem(file: CaseFile) {
 
   <div class="heading">
     <div>
-      <h1>{@details.name}</h1>
+      <h1 class.long={@details.name.char_count() > 32}>{@details.name}</h1>
       <p>
         "{file.id} · {@details.address} · {file.applicant}" if file.is_sample { " · Sample" }
       </p>
