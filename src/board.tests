@@ -68,6 +68,19 @@ test "an open board follows a resubmission, and the second look that settles it"
   })
 }
 
+test "spare doubtful points hold a proposal back, and a doubtful zero only asks for a look"
+    with test_tabs {
+  play(() => {
+    (town, (points, ready_count)) = (Town(), each((5, "0"), (0, "1")))
+    _ = town.reach_target()
+    town.score(reviewer(:environment), :stormwater, points, ["C-101"])
+    town.revise(["C-101"])
+    tab = town.pat.open_tab("/")
+    expect tab.texts(css(".stats dd"))[1] == ready_count
+    expect tab.texts(css(".second-looks a > span")) == ["Stormwater {points} points"]
+  })
+}
+
 test "a hearing that has passed is flagged, and isn't taken for the next" with test_tabs {
   play(() => {
     town = Town()

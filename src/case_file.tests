@@ -39,6 +39,20 @@ test "the screen shows each total, and which sheet put each score in doubt" {
   })
 }
 
+test "only a planner is offered the planner's buttons" {
+  play(() => {
+    town = Town()
+    for (person, is_planner) in [(town.pat, true), (town.ann, false), (reviewer(:parks), false)] {
+      tab = person.open_tab("/")
+      expect tab.is_visible("New proposal") == is_planner
+      tab.click("Mill Yard")
+      for label in ["Edit", "Archive", "Record resubmission", "Certify"] {
+        expect tab.is_visible(label) == is_planner
+      }
+    }
+  })
+}
+
 test "a stranger who has a proposal's address learns nothing" {
   play(() => {
     tab = joined("bo").open_tab("/proposals/{Town().id}")

@@ -14,6 +14,14 @@ test "the display steps through one day's agenda, and is sent no staff note" {
     tab = admin.open_tab("/hearings")
     expect tab.texts(css("h2"))
       == ["Wednesday, March 10, 2027", "Wednesday, March 24, 2027", "Wednesday, April 7, 2027"]
+    expect tab.texts(css("ol a")) == [
+      "Tannery Yard",
+      "Orchard Commons",
+      "Corn Exchange Lofts",
+      "Ferry Landing",
+      "Signal House",
+      "Quarry Terraces",
+    ]
     tab.click("Open display for Mar 10, 2027")
     expect tab.texts(css("nav button"))
       == ["1. Tannery Yard", "2. Orchard Commons", "3. Corn Exchange Lofts"]
@@ -21,6 +29,7 @@ test "the display steps through one day's agenda, and is sent no staff note" {
     expect tab.texts(css(".tile p"))[..6] == [
       "14 of 20", "4 of 8", "10 of 15 Doubtful", "6 of 10 Doubtful", "6 of 9", "– of 6 Unreviewed",
     ]
+    expect tab.count(css(".tile.is-firm")) == 5 and tab.count(css(".tile.is-doubtful")) == 3
     expect not tab.received_text().contains("fire lane")
 
     for (key, name) in [

@@ -4,7 +4,7 @@ import ./account { joined }
 import ./main { play }
 import ./planning { Transmittal }
 import ./scoring
-import ./town { Town, day, reviewer }
+import ./town { Town, day, mill_yard, reviewer }
 
 with scenarios
 
@@ -39,4 +39,23 @@ test "the history says who did what, to the applicant and to no stranger" {
       ]
     expect joined("bo").send(Server.history.lines(town.id)) fails e and e.kind is :not_found
   })
+}
+
+test "each kind of edit is put in words" {
+  was = mill_yard("ann")
+  now = Details {
+    ..mill_yard("bo"),
+    name: "Mill",
+    address: "5 Mill Lane",
+    summary: "",
+    floor_area: 60_000,
+  }
+
+  expect amendments(was, now) == [
+    "It was called Mill Yard.",
+    "Its address was 4 Mill Lane.",
+    "The summary changed.",
+    "The applicant changed.",
+    "The base area went from 50,005 to 60,000 sq ft.",
+  ]
 }
