@@ -34,8 +34,10 @@ h2 .department svg { color: var(--primary-text) }
 @media (min-width: 75rem) { td.bar-cell { min-width: 16rem } }
 
 /* A tablet hasn't room for the bars beside the numbers, or for all of the top bar. */
-@media (48rem < width < 64rem) {
+@media (48rem < width < 68rem) {
   .board tr > :nth-child(3), .shell > header nav svg, .me .wide-only { display: none }
+  .board :is(th, td) { padding-inline: .25rem }
+  .board tr > :last-child { padding-left: 1.5rem }
 }
 
 /* Forms */
