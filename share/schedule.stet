@@ -29,7 +29,11 @@ pub table Bonus | percent: Int | target: Int {
 }
 
 // Both areas are in square feet. A part of a square foot isn't granted.
-pub fn Bonus.extra_area(self, floor_area: Int) -> Int { floor_area * @percent / 100 }
+pub fn Bonus.extra_area(self, floor_area: Int) -> Int {
+  claim if floor_area >= 0 { result * 100 <= floor_area * @percent < (result + 1) * 100 }
+
+  floor_area * @percent / 100
+}
 
 pub const total_points = 100
 
@@ -101,7 +105,11 @@ fn step(points: Points, standard: Str) -> Step { Step { points, standard } }
 
 pub fn Criterion.has_step(self, points: Int) -> Bool { @steps().any(it => it.points == points) }
 
-pub fn Criterion.most(self) -> Points { @steps().last()?.points else 0 }
+pub fn Criterion.most(self) -> Points {
+  claim @has_step(result) and (every other in @steps() { other.points <= result })
+
+  @steps().last()?.points else 0
+}
 
 // What a score of this many points says about the proposal.
 pub fn Criterion.standard_for(self, points: Int) -> Text {

@@ -47,6 +47,8 @@ pub fn Proposal.tally(self) -> Tally {
   // The rules and `certify` both rely on this, so only these claims would notice a mistake in it.
   claim result.firm == Criterion.all.sum(it => if @is_in_doubt(it) { 0 } else { @awarded(it) })
   claim result.firm + result.doubtful == Criterion.all.sum(it => @awarded(it))
+  claim result.unreviewed
+    == Criterion.all.sum(it => if @scores.has(it) { 0 } else { Int(it.most()) })
   claim result.target == @details.bonus.target
 
   Tally {
