@@ -16,6 +16,9 @@ pub data Drawings { submission: Int, sheets: Map<Text, Sheet> }
 pub data Changes { revised: Set<Text>, withdrawn: Set<Text>, added: Map<Text, Text> }
 
 pub fn Drawings.new(titles: Map<Text, Text>) -> Drawings {
+  claim result.submission == 1
+  claim every number: Text { result.sheets.get(number) == issued(titles, number, 1) }
+
   Drawings { submission: 1, sheets: first_issued(titles, 1) }
 }
 
@@ -36,7 +39,19 @@ pub fn Drawings.check_current(self, citation: Citation) {
 
 // Returns the set as a resubmission leaves it.
 pub fn Drawings.after(self, changes: Changes) -> Drawings {
+  claim succeeds == @accepts(changes)
   claim if succeeds { result.submission == @submission + 1 }
+  claim if succeeds { result.sheets.size == @size_after(changes) }
+  claim if succeeds {
+    every number: Text {
+      result.sheets.get(number) == @sheet_after(changes, number, result.submission)
+    }
+  }
+
+  // No sheet leaves the set unless the planner withdrew it.
+  claim if succeeds {
+    every number, _ in @sheets { result.sheets.has(number) or changes.withdrawn.has(number) }
+  }
 
   // Of all that could have been cited so far, just the sheets that it names are superseded.
   claim if succeeds {
@@ -52,13 +67,11 @@ pub fn Drawings.after(self, changes: Changes) -> Drawings {
   submission = @submission + 1
   var sheets = first_issued(changes.added, submission)
   for number, sheet in @sheets {
-    invariant every kept, copied in sheets {
-      copied.revision == submission
-        or (@sheets.get(kept) == copied and not changes.supersedes(kept))
-    }
-
-    invariant every done, original in @sheets {
-      _rest.has(done) or changes.supersedes(done) or sheets.get(done) == original
+    invariant sheets.size + _rest.keys().count(it => not changes.withdrawn.has(it))
+      == @size_after(changes)
+    invariant every done: Text {
+      sheets.get(done)
+        == if _rest.has(done) { none } else { @sheet_after(changes, done, submission) }
     }
 
     if changes.withdrawn.has(number) { continue }
@@ -75,7 +88,38 @@ pub spec fn Changes.supersedes(self, number: Text) -> Bool {
   @revised.has(number) or @withdrawn.has(number)
 }
 
+pub spec fn Drawings.accepts(self, changes: Changes) -> Bool {
+  @fits(changes) and 1 <= @size_after(changes) <= 500
+}
+
+// A resubmission names at least one sheet. Those that it revises or withdraws are in the set, and
+// those that it adds aren't.
+spec fn Drawings.fits(self, changes: Changes) -> Bool {
+  changes.revised.size + changes.withdrawn.size + changes.added.size > 0
+    and (every number in changes.revised {
+      @sheets.has(number) and not changes.withdrawn.has(number)
+    })
+    and (every number in changes.withdrawn { @sheets.has(number) })
+    and (every number, _ in changes.added { not @sheets.has(number) })
+}
+
+spec fn Drawings.size_after(self, changes: Changes) -> Int {
+  changes.added.size + @sheets.keys().count(number => not changes.withdrawn.has(number))
+}
+
+spec fn Drawings.sheet_after(self, changes: Changes, number: Text, submission: Int) -> Sheet? {
+  sheet = @sheets.get(number) else return issued(changes.added, number, submission)
+  if changes.withdrawn.has(number) { return none }
+  if changes.revised.has(number) { Sheet { ..sheet, revision: submission } } else { sheet }
+}
+
+spec fn issued(titles: Map<Text, Text>, number: Text, revision: Int) -> Sheet? {
+  Sheet { title: try titles.get(number), revision }
+}
+
 fn Drawings.check_fits(self, changes: Changes) {
+  claim succeeds == @fits(changes)
+
   Changes { revised, withdrawn, added } = changes
   if revised.size + withdrawn.size + added.size == 0 {
     fail calls.invalid("Name at least one sheet that has changed.")
@@ -103,10 +147,19 @@ fn Drawings.check_fits(self, changes: Changes) {
 }
 
 fn first_issued(titles: Map<Text, Text>, revision: Int) -> Map<Text, Sheet> {
-  claim every _, sheet in result { sheet.revision == revision }
+  claim result.size == titles.size
+  claim every number: Text { result.get(number) == issued(titles, number, revision) }
 
   var sheets = Map<Text, Sheet>()
-  for number, title in titles { sheets[number] = Sheet { title, revision } }
+  for number, title in titles {
+    invariant sheets.size + _rest.size() == titles.size
+    invariant every done: Text {
+      sheets.get(done) == if _rest.has(done) { none } else { issued(titles, done, revision) }
+    }
+
+    sheets[number] = Sheet { title, revision }
+  }
+
   sheets
 }
 

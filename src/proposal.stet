@@ -115,7 +115,10 @@ pub fn Proposal.withdraw_score(edit self, criterion: Criterion) {
 
 // Returns how many firm points this puts in doubt.
 pub fn Proposal.resubmit(edit self, changes: Changes) -> Int {
-  claim identical(@scores, old @scores)
+  claim succeeds == (old @certificate is none and old @drawings.accepts(changes))
+  claim identical(self, Proposal { ..old self, drawings: @drawings })
+  claim if fails { identical(self, old self) }
+  claim if succeeds { result == @tally().doubtful - old @tally().doubtful }
   claim if succeeds {
     every _, score in @scores {
       score.is_firm(@drawings)
