@@ -54,11 +54,63 @@ fn board_row(db: State, id: Str, proposal: Proposal) -> BoardRow {
     is_archived: proposal.is_archived,
     tally,
     stage: tally.stage(is_certified),
-    reviews: if is_certified {
-      []
-    } else {
-      case_file.scorecard(db, proposal).filter_map(review_of)
-    },
+    reviews: if is_certified { [] } else { reviews_due(db, proposal) },
+  }
+}
+
+fn reviews_due(db: State, proposal: Proposal) -> List<Review> {
+  claim are_reviews_due(result, db, proposal)
+
+  // Every point that isn't firm is on some department's worklist, and none is there twice.
+  claim points_at_stake(result, true) == proposal.tally().doubtful
+  claim points_at_stake(result, false) == proposal.tally().unreviewed
+
+  var reviews = List<Review>()
+  for done, criterion in Criterion.all {
+    invariant every review in reviews { review.is_true_to(db, proposal) }
+    invariant every other: Criterion {
+      reviews.count(it => it.criterion == other)
+        == if Int(other) < done { looks_due(proposal, other) } else { 0 }
+    }
+
+    invariant points_at_stake(reviews, true)
+      == Criterion.all[..done].sum(it => if proposal.is_in_doubt(it) {
+        proposal.awarded(it)
+      } else {
+        0
+      })
+
+    invariant points_at_stake(reviews, false)
+      == Criterion.all[..done].sum(it => if proposal.scores.has(it) { 0 } else { Int(it.most()) })
+
+    if review_of(case_file.score_row(db, proposal, criterion)) is some(due) { reviews.push(due) }
+  }
+
+  reviews
+}
+
+spec fn are_reviews_due(reviews: [Review], db: State, proposal: Proposal) -> Bool {
+  (every criterion: Criterion {
+    reviews.count(it => it.criterion == criterion) == looks_due(proposal, criterion)
+  }) and (every review in reviews { review.is_true_to(db, proposal) })
+}
+
+// A doubtful score needs a look even if it has no points.
+spec fn looks_due(proposal: Proposal, criterion: Criterion) -> Int {
+  if proposal.is_in_doubt(criterion) or not proposal.scores.has(criterion) { 1 } else { 0 }
+}
+
+spec fn points_at_stake(reviews: [Review], in_second_looks: Bool) -> Int {
+  reviews.sum(it => if it.is_second_look == in_second_looks { it.points } else { 0 })
+}
+
+spec fn Review.is_true_to(self, db: State, proposal: Proposal) -> Bool {
+  match proposal.scores.get(@criterion) {
+    none => not @is_second_look and @points == @criterion.most()
+    some(score) => @is_second_look
+      and @points == score.points
+      and @last_reviewer == db.name_of(score.reviewer_id)
+      and @changed_sheets == case_file.score_row(db, proposal, @criterion).superseded.join(", ")
   }
 }
 

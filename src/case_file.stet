@@ -61,15 +61,34 @@ pub fn CaseFile.new(db: State, user: User, id: Str) -> CaseFile {
   }
 }
 
-pub fn scorecard(db: State, proposal: Proposal) -> List<ScoreRow> {
+fn scorecard(db: State, proposal: Proposal) -> List<ScoreRow> {
+  claim result.map(row => row.criterion) == Criterion.all
+  claim every row in result { row.is_true_to(db, proposal) }
+
   Criterion.all.map(criterion => score_row(db, proposal, criterion))
 }
 
-fn score_row(db: State, proposal: Proposal, criterion: Criterion) -> ScoreRow {
+pub fn score_row(db: State, proposal: Proposal, criterion: Criterion) -> ScoreRow {
+  claim result.criterion == criterion and result.is_true_to(db, proposal)
+
   score = proposal.score_for(criterion) else return ScoreRow { criterion }
   superseded =
     score.citations.filter(it => not proposal.drawings.is_current(it)).map(it => it.sheet)
   ScoreRow { criterion, reviewer: db.name_of(score.reviewer_id), score, superseded }
+}
+
+// The page takes a score for doubtful if `superseded` has anything in it, so that has to agree with
+// the tally.
+pub spec fn ScoreRow.is_true_to(self, db: State, proposal: Proposal) -> Bool {
+  score = proposal.scores.get(@criterion) else return self == ScoreRow { criterion: @criterion }
+  @score == score
+    and @reviewer == db.name_of(score.reviewer_id)
+    and @superseded.is_empty() != proposal.is_in_doubt(@criterion)
+    and (every number: Text {
+      @superseded.has(number) == (any cited in score.citations {
+        cited.sheet == number and proposal.drawings.sheets.get(number)?.revision != cited.revision
+      })
+    })
 }
 
 fn sheet_rows(proposal: Proposal) -> List<SheetRow> {

@@ -46,6 +46,7 @@ pub fn Proposal.score_for(self, criterion: Criterion) -> Score? { @scores.get(cr
 pub fn Proposal.tally(self) -> Tally {
   // The rules and `certify` both rely on this, so only these claims would notice a mistake in it.
   claim result.firm == Criterion.all.sum(it => if @is_in_doubt(it) { 0 } else { @awarded(it) })
+  claim result.doubtful == Criterion.all.sum(it => if @is_in_doubt(it) { @awarded(it) } else { 0 })
   claim result.firm + result.doubtful == Criterion.all.sum(it => @awarded(it))
   claim result.unreviewed
     == Criterion.all.sum(it => if @scores.has(it) { 0 } else { Int(it.most()) })
@@ -59,11 +60,11 @@ pub fn Proposal.tally(self) -> Tally {
   }
 }
 
-spec fn Proposal.awarded(self, criterion: Criterion) -> Int {
+pub spec fn Proposal.awarded(self, criterion: Criterion) -> Int {
   @scores.get(criterion)?.points else 0
 }
 
-spec fn Proposal.is_in_doubt(self, criterion: Criterion) -> Bool {
+pub spec fn Proposal.is_in_doubt(self, criterion: Criterion) -> Bool {
   @scores.get(criterion) is some(score)
     and (any cited in score.citations {
       @drawings.sheets.get(cited.sheet)?.revision != cited.revision
