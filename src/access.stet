@@ -42,6 +42,15 @@ pub fn State.check_may_load_samples(self, user: User) {
 
 // ## Proposals
 
+// A proposal as it's saved, for other modules' claims.
+pub spec fn State.saved(self, id: Str) -> Proposal? { @proposals.row(id) }
+
+// This doesn't call `may_see`, or a mistake there would change the claims along with the code.
+pub spec fn State.is_visible(self, user: User, id: Str) -> Bool {
+  @saved(id) is some(proposal)
+    and (user.role >= Role.reviewer.rank() or proposal.details.applicant_id == user.id)
+}
+
 fn may_see(user: User, proposal: Proposal) -> Bool {
   roles.is_at_least(user.role, :reviewer) or proposal.details.applicant_id == user.id
 }
@@ -50,6 +59,16 @@ fn may_see(user: User, proposal: Proposal) -> Bool {
 pub fn State.proposals_for(self, user: User) -> List<(Text, Proposal)> {
   claim if user.role == Role.applicant.rank() {
     every row in result { row.1.details.applicant_id == user.id }
+  }
+
+  claim every row in result {
+    @is_visible(user, row.0) and identical(@saved(row.0), some(row.1))
+  }
+
+  claim every id: Text {
+    if @is_visible(user, id) {
+      any row in result { row.0 == id }
+    }
   }
 
   @proposals.all().to_list().filter(row => may_see(user, row.1))
@@ -62,6 +81,8 @@ pub fn State.proposal_for(self, user: User, id: Str) -> Proposal {
   }
 
   claim if @proposals.row(id) is some(saved) and saved.details.applicant_id == user.id { succeeds }
+  claim succeeds == @is_visible(user, id)
+  claim if succeeds { identical(@saved(id), some(result)) }
 
   if @proposals.get(id) is some(proposal) and may_see(user, proposal) { return proposal }
   fail calls.not_found("There's no such proposal on your board.")
@@ -69,12 +90,16 @@ pub fn State.proposal_for(self, user: User, id: Str) -> Proposal {
 
 // The oldest comes first.
 pub fn State.history_for(self, user: User, id: Str) -> List<Entry> {
+  claim succeeds == @is_visible(user, id)
+
   _ = @proposal_for(user, id)
   @history.all().under(id).values()
 }
 
 // This goes up with every change to the proposal.
 pub fn State.version_for(self, user: User, id: Str) -> Int {
+  claim succeeds == @is_visible(user, id)
+
   _ = @proposal_for(user, id)
   @history.count_under(id)
 }
@@ -101,6 +126,8 @@ pub fn State.check_may_use_notes(self, user: User, id: Str) {
 
 // The oldest comes first.
 pub fn State.notes_for(self, user: User, id: Str) -> List<Note> {
+  claim succeeds == (user.role >= Role.reviewer.rank() and @saved(id) is not none)
+
   @check_may_use_notes(user, id)
   @notes.all().under(id).values().filter_map(stored => open_note(user, stored))
 }

@@ -12,6 +12,10 @@ pub table Role.rank(self) -> Int {
   :admin     => 5
 }
 
+// Every rule about who may do what compares ranks, and someone who has just joined has rank 0.
+claim 0 == Role.applicant.rank()
+  and Role.applicant.rank() < Role.reviewer.rank() < Role.planner.rank() < Role.admin.rank()
+
 pub fn with_rank(rank: Int) -> Role {
   Role.all.filter(role => role.rank() <= rank).max_by(role => role.rank()) else :applicant
 }
