@@ -35,6 +35,21 @@ pub data Review {
 
 // The nearest hearing comes first.
 export query rows(user: User, db: State, are_archived: Bool = false) -> List<BoardRow> {
+  claim succeeds and every row in result {
+    db.is_visible(user, row.id)
+      and row.is_archived == are_archived
+      and db.saved(row.id) is some(proposal)
+      and row.is_true_to(db, proposal)
+  }
+
+  claim succeeds and every id: Text {
+    if db.is_visible(user, id) and db.saved(id)?.is_archived == are_archived {
+      any row in result { row.id == id }
+    }
+  }
+
+  claim succeeds and every i in 1..result.size { result[i - 1].hearing <= result[i].hearing }
+
   db.proposals_for(user)
     .filter(((_, proposal)) => proposal.is_archived == are_archived)
     .map(((id, proposal)) => board_row(db, id, proposal))
@@ -42,6 +57,8 @@ export query rows(user: User, db: State, are_archived: Bool = false) -> List<Boa
 }
 
 fn board_row(db: State, id: Str, proposal: Proposal) -> BoardRow {
+  claim result.id == id and result.is_true_to(db, proposal)
+
   (details, tally) = (proposal.details, proposal.tally())
   is_certified = proposal.certificate is not none
   BoardRow {
@@ -56,6 +73,16 @@ fn board_row(db: State, id: Str, proposal: Proposal) -> BoardRow {
     stage: tally.stage(is_certified),
     reviews: if is_certified { [] } else { reviews_due(db, proposal) },
   }
+}
+
+spec fn BoardRow.is_true_to(self, db: State, proposal: Proposal) -> Bool {
+  is_certified = proposal.certificate is not none
+  @name == proposal.details.name
+    and @hearing == proposal.details.hearing
+    and @is_archived == proposal.is_archived
+    and @tally == proposal.tally()
+    and @stage == proposal.tally().stage(is_certified)
+    and (if is_certified { @reviews.is_empty() } else { are_reviews_due(@reviews, db, proposal) })
 }
 
 fn reviews_due(db: State, proposal: Proposal) -> List<Review> {

@@ -37,9 +37,17 @@ pub data SheetRow { key number: Text, title: Text, revision: Int, cited_for: Tex
 
 pub SheetRow is fields.Fields
 
-export query get(user: User, db: State, id: Text) -> CaseFile { CaseFile(db, user, id) }
+export query get(user: User, db: State, id: Text) -> CaseFile {
+  claim succeeds == db.is_visible(user, id)
+  claim if succeeds { result.id == id and result.is_true_to(db) }
+
+  CaseFile(db, user, id)
+}
 
 pub fn CaseFile.new(db: State, user: User, id: Str) -> CaseFile {
+  claim succeeds == db.is_visible(user, id)
+  claim if succeeds { result.id == id and result.is_true_to(db) }
+
   proposal = db.proposal_for(user, id)
   tally = proposal.tally()
   CaseFile {
@@ -59,6 +67,18 @@ pub fn CaseFile.new(db: State, user: User, id: Str) -> CaseFile {
     scorecard: scorecard(db, proposal),
     sheets: sheet_rows(proposal),
   }
+}
+
+pub spec fn CaseFile.is_true_to(self, db: State) -> Bool {
+  db.saved(@id) is some(proposal)
+    and @details == proposal.details
+    and @submission == proposal.drawings.submission
+    and @is_archived == proposal.is_archived
+    and @tally == proposal.tally()
+    and @stage == proposal.tally().stage(proposal.certificate is not none)
+    and (@certified is none) == (proposal.certificate is none)
+    and @scorecard.map(row => row.criterion) == Criterion.all
+    and (every row in @scorecard { row.is_true_to(db, proposal) })
 }
 
 fn scorecard(db: State, proposal: Proposal) -> List<ScoreRow> {
