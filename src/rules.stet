@@ -57,6 +57,24 @@ fn doubts_last(before: State, after: State) -> Bool {
   })
 }
 
+// The sheets that count are those in the change's own history entry, so the record can't name some
+// while the board acts on others.
+fn doubts_follow_named_sheets(before: State, after: State) -> Bool {
+  after.proposals.all_changes(before.proposals, (id, was, now) => {
+    (some(earlier), some(later)) = (was, now) else return true
+    event = new_entry(before, after, id)?.event
+    earlier.scores.all((_, score) => {
+      not score.is_firm(earlier.drawings)
+        or score.is_firm(later.drawings) != cites_named_sheet(score, event)
+    })
+  })
+}
+
+fn cites_named_sheet(score: Score, event: Event?) -> Bool {
+  event is some(:resubmitted(_, named, _))
+    and score.citations.any(it => named.revised.has(it.sheet) or named.withdrawn.has(it.sheet))
+}
+
 // Tests each score that has been given, changed or withdrawn, on its proposal as that is now.
 fn all_changed_scores(
   before: State,
@@ -107,9 +125,12 @@ fn all_edited_proposals(before: State, after: State, rule: fn(Proposal, Proposal
 
 fn changes_are_recorded(before: State, after: State, tx: Tx) -> Bool {
   after.proposals.all_changes(before.proposals, (id, _, now) => {
-    is_sample_arriving(before, tx, now)
-      or after.history.get((id, before.history.count_under(id)))?.user_id == tx.user_id
+    is_sample_arriving(before, tx, now) or new_entry(before, after, id)?.user_id == tx.user_id
   })
+}
+
+fn new_entry(before: State, after: State, id: Str) -> Entry? {
+  after.history.get((id, before.history.count_under(id)))
 }
 
 fn history_is_fixed(before: State, after: State) -> Bool {

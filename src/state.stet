@@ -14,6 +14,7 @@ import ../share/schedule { Criterion, Department }
 import ./event { Entry, Event }
 import ./proposal { Proposal }
 import ./roles { Role }
+import ./score { Score }
 import ./texts { Message }
 
 pub type UserName = Text
@@ -86,6 +87,12 @@ pub State is saved_state.Stored {
     kept_doubts =
       tx.keeps_rule("a doubtful score never turns firm by itself", doubts_last(before, after))
     proved require kept_doubts
+
+    kept_named_sheets = tx.keeps_rule(
+      "a firm score turns doubtful just when a resubmission names a sheet that it cites",
+      doubts_follow_named_sheets(before, after),
+    )
+    proved require kept_named_sheets
 
     kept_recorded = tx.keeps_rule(
       "each change to a proposal is in its history",

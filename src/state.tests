@@ -1,6 +1,6 @@
 // These tests break each rule in rules.stet on purpose. The mutations never do, so nothing else
 // would notice if a rule were weakened or removed.
-import ./drawings { Citation, Sheet }
+import ./drawings { Changes, Citation, Sheet }
 import ./proposal { Certificate }
 import ./town { changes_to, new_proposal, score_of }
 
@@ -106,6 +106,27 @@ test "a doubtful score never turns firm by itself" {
   restored = Sheet { title: "Homes", revision: 1 }
   expect broken_by("pat", :planner, it => { it.drawings.sheets["A-9"] = restored })
     .contains("never turns firm")
+}
+
+// Pat changes the drawings, and writes `event` in the history.
+fn broken_by_resubmitting(changes: Changes, event: Event) -> Text {
+  broken_rule("pat", :planner, db => {
+    var proposal = db.proposals.get("1") else panic("Ann has a proposal")
+    _ = proposal.resubmit(changes) catch _ { panic("the changes fit") }
+    db.proposals.put("1", proposal)
+    db.add_entry("1", Entry { ..entry_by("pat"), event })
+  })
+}
+
+test "a firm score turns doubtful just when a resubmission names a sheet that it cites" {
+  rule = "names a sheet"
+  uncited = changes_to(["A-101"])
+  cited = each(changes_to(["L-101"]), Changes { ..changes_to([]), withdrawn: Set.of(["L-101"]) })
+  expect broken_by_resubmitting(cited, :resubmitted(3, cited, 6)) == ""
+  expect broken_by_resubmitting(uncited, :resubmitted(3, uncited, 0)) == ""
+  expect broken_by_resubmitting(cited, :resubmitted(3, uncited, 6)).contains(rule)
+  expect broken_by_resubmitting(uncited, :resubmitted(3, cited, 0)).contains(rule)
+  expect broken_by_resubmitting(cited, :archived).contains(rule)
 }
 
 test "each change to a proposal is in its history, under the name of whoever made it" {
