@@ -128,6 +128,9 @@ fn appoint(
   // On the staff, an applicant could score their own proposal, and read the notes on it.
   if role is not :applicant { check_has_no_proposal(staff, db, id) }
   members.set_role(edit tx, id, role.rank(), members.as_staff(staff), database)
+  if role is not :reviewer and not db.departments.has(id) { return }
+
+  roles.check_at_least(staff.role, :admin)
   if role is not :reviewer { return db.departments.remove(id) }
   chosen = department else fail calls.invalid("A reviewer needs a department.", field: "department")
   db.departments.put(id, chosen)

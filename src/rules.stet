@@ -24,8 +24,8 @@ fn only_planners_plan(before: State, after: State, tx: Tx) -> Bool {
 
 fn without_scores(proposal: Proposal) -> Proposal { Proposal { ..proposal, scores: Map() } }
 
-// This is the one exception to the rules about who scores, what they cite and who is named in the
-// history. Once a sample has arrived, it's like any other proposal.
+// This is the one exception to the rules about who scores, what they cite and who is named on the
+// record. Once a sample has arrived, it's like any other proposal.
 fn is_sample_arriving(before: State, tx: Tx, proposal: Proposal?) -> Bool {
   proposal?.is_sample == true
     and before.proposals.size() == 0
@@ -102,6 +102,15 @@ fn certificates_are_earned(before: State, after: State) -> Bool {
   })
 }
 
+fn certificates_name_their_planner(before: State, after: State, tx: Tx) -> Bool {
+  after.proposals.all_changes(before.proposals, (_, was, now) => {
+    certificate = now?.certificate else return true
+    was?.certificate == certificate
+      or certificate.planner_id == tx.user_id
+      or is_sample_arriving(before, tx, now)
+  })
+}
+
 fn certified_stay_put(before: State, after: State) -> Bool {
   all_edited_proposals(before, after, (was, now) => {
     was.certificate is none
@@ -131,6 +140,13 @@ fn changes_are_recorded(before: State, after: State, tx: Tx) -> Bool {
 
 fn new_entry(before: State, after: State, id: Str) -> Entry? {
   after.history.get((id, before.history.count_under(id)))
+}
+
+fn entries_name_their_author(before: State, after: State, tx: Tx) -> Bool {
+  after.history.all_changes(before.history, (key, _, now) => {
+    entry = now else return true
+    entry.user_id == tx.user_id or is_sample_arriving(before, tx, after.proposals.get(key.0))
+  })
 }
 
 fn history_is_fixed(before: State, after: State) -> Bool {

@@ -11,10 +11,12 @@ fn is_sound_sample(proposal: Proposal) -> Bool {
 
 pub fn State.add_samples(edit self, samples: [Sample]) {
   claim only_gains_samples(old @proposals, @proposals)
+  claim only_samples_gain_entries(old @history, @history, @proposals)
   claim only_grows(old @history, @history) and only_grows(old @notes, @notes)
 
   for sample in samples {
     invariant only_gains_samples(old @proposals, @proposals)
+    invariant only_samples_gain_entries(old @history, @history, @proposals)
     invariant only_grows(old @history, @history) and only_grows(old @notes, @notes)
 
     id = @next_case_number()
@@ -30,9 +32,15 @@ fn insert_all<T: store.Row + Owned + Copy>(
   rows: [T],
 ) {
   claim only_grows(old table, table)
+  claim every key: (Text, Int) {
+    key.0 == id or identical(table.row(key), (old table).row(key))
+  }
 
   for number, row in rows {
     invariant only_grows(old table, table)
+    invariant every key: (Text, Int) {
+      key.0 == id or identical(table.row(key), (old table).row(key))
+    }
 
     table.insert((id, number), row)
   }
@@ -54,5 +62,15 @@ spec fn only_gains_samples(
   every id: Text {
     identical(after.row(id), before.row(id))
       or (before.row(id) is none and after.row(id) is some(added) and is_sound_sample(added))
+  }
+}
+
+spec fn only_samples_gain_entries(
+  before: store.Table<(Text, Int), Entry>,
+  after: store.Table<(Text, Int), Entry>,
+  proposals: store.Table<Text, Proposal>,
+) -> Bool {
+  every key: (Text, Int) {
+    identical(after.row(key), before.row(key)) or proposals.row(key.0)?.is_sample == true
   }
 }

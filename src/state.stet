@@ -59,8 +59,12 @@ pub State is saved_state.Stored {
     // A new table won't compile until it's listed here, as a reminder to give it rules.
     State { names: _, departments: _, proposals: _, history: _, notes: _ } = after
 
-    tx.guard_rule("only a planner sets someone else's name", names_set_rightly(before, after, tx))
-    tx.guard_rule("only an admin sets a department", departments_set_by_admin(before, after, tx))
+    kept_names =
+      tx.keeps_rule("only a planner sets someone else's name", names_set_rightly(before, after, tx))
+    proved require kept_names
+    kept_appointments =
+      tx.keeps_rule("only an admin sets a department", departments_set_by_admin(before, after, tx))
+    proved require kept_appointments
 
     kept_proposals =
       tx.keeps_rule("no proposal is ever removed", no_proposal_removed(before, after))
@@ -103,11 +107,23 @@ pub State is saved_state.Stored {
     kept_history = tx.keeps_rule("the history is never rewritten", history_is_fixed(before, after))
     proved require kept_history
 
+    kept_authors = tx.keeps_rule(
+      "nobody writes in the history under another's name",
+      entries_name_their_author(before, after, tx),
+    )
+    proved require kept_authors
+
     kept_earned = tx.keeps_rule(
       "a certificate takes enough firm points, and no doubtful ones",
       certificates_are_earned(before, after),
     )
     proved require kept_earned
+
+    kept_signed = tx.keeps_rule(
+      "a planner certifies in their own name",
+      certificates_name_their_planner(before, after, tx),
+    )
+    proved require kept_signed
 
     kept_locked = tx.keeps_rule("a certified proposal is locked", certified_stay_put(before, after))
     proved require kept_locked

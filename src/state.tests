@@ -143,6 +143,15 @@ test "the history is never rewritten" {
     .contains("never rewritten")
 }
 
+test "nobody writes in the history under another's name" {
+  expect broken_rule("al", :admin, db => db.add_entry("1", entry_by("al"))) == ""
+  follows_own_entry = each(false, true)
+  expect broken_rule("al", :admin, db => {
+    if follows_own_entry { db.add_entry("1", entry_by("al")) }
+    db.add_entry("1", entry_by("pat"))
+  }).contains("another's name")
+}
+
 test "a certificate takes enough firm points, and no doubtful ones" {
   expect broken_by("pat", :planner, it => { it.certificate = certificate() })
     .contains("enough firm")
@@ -153,6 +162,17 @@ test "a certificate takes enough firm points, and no doubtful ones" {
   proposal.scores[:energy] = score_of(doubtful, ["A-9"])
   after.proposals.put("1", proposal)
   expect certificates_are_earned(State {}, after) == ((firm, doubtful) == (40, 0))
+}
+
+test "a planner certifies in their own name" {
+  var before = State {}, proposal = new_proposal()
+  proposal.scores[:tree_cover] = score_of(40, ["L-101"])
+  id = before.add_proposal(proposal, entry_by("pat"))
+  (user_id, rule) = each(("pat", ""), ("max", "a planner certifies in their own name"))
+  var after = copy before, tx = saved_state.fake_tx(user_id, Moment.epoch(), Role.planner.rank())
+  after.record(tx, id, Proposal { ..proposal, certificate: certificate() }, :certified(40, 40))
+  saved_state.run_rules(before, after, edit tx)
+  expect (tx.broken_rule.map(it => "{it.text()}") else "") == rule
 }
 
 test "a certified proposal is locked" {
