@@ -31,6 +31,16 @@ fn State.scoring_department(self, user_id: Str, rank: Int) -> Department? {
   if rank == Role.reviewer.rank() { @departments.get(user_id) } else { none }
 }
 
+// These say who has each power, for the claims. They don't call the checks that the code does, or a
+// mistake there would change the claims too.
+pub spec fn is_staff(user: User) -> Bool { user.role >= Role.reviewer.rank() }
+
+pub spec fn is_planner(user: User) -> Bool { user.role >= Role.planner.rank() }
+
+pub spec fn State.is_reviewer_of(self, user: User, criterion: Criterion) -> Bool {
+  user.role == Role.reviewer.rank() and @departments.row(user.id) == criterion.department
+}
+
 pub fn check_may_plan(user: User) { roles.check_at_least(user.role, :planner) }
 
 pub fn State.check_may_load_samples(self, user: User) {
@@ -45,10 +55,10 @@ pub fn State.check_may_load_samples(self, user: User) {
 // A proposal as it's saved, for other modules' claims.
 pub spec fn State.saved(self, id: Str) -> Proposal? { @proposals.row(id) }
 
-// This doesn't call `may_see`, or a mistake there would change the claims along with the code.
+pub spec fn State.version(self, id: Text) -> Int { @history.count_in(:under(id)) }
+
 pub spec fn State.is_visible(self, user: User, id: Str) -> Bool {
-  @saved(id) is some(proposal)
-    and (user.role >= Role.reviewer.rank() or proposal.details.applicant_id == user.id)
+  @saved(id) is some(proposal) and (is_staff(user) or proposal.details.applicant_id == user.id)
 }
 
 fn may_see(user: User, proposal: Proposal) -> Bool {
@@ -126,7 +136,7 @@ pub fn State.check_may_use_notes(self, user: User, id: Str) {
 
 // The oldest comes first.
 pub fn State.notes_for(self, user: User, id: Str) -> List<Note> {
-  claim succeeds == (user.role >= Role.reviewer.rank() and @saved(id) is not none)
+  claim succeeds == (is_staff(user) and @saved(id) is not none)
 
   @check_may_use_notes(user, id)
   @notes.all().under(id).values().filter_map(stored => open_note(user, stored))

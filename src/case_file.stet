@@ -71,6 +71,7 @@ pub fn CaseFile.new(db: State, user: User, id: Str) -> CaseFile {
 
 pub spec fn CaseFile.is_true_to(self, db: State) -> Bool {
   db.saved(@id) is some(proposal)
+    and @version == db.version(@id)
     and @details == proposal.details
     and @submission == proposal.drawings.submission
     and @is_archived == proposal.is_archived

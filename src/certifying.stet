@@ -2,7 +2,7 @@
 // planner saw, so that they decide on the proposal as it is.
 import calls { Seen }
 import server/backend { Tx, User }
-import ./proposal { Certificate }
+import ./proposal { Certificate, Proposal }
 import ./state { State }
 import ./texts { Message }
 
@@ -15,6 +15,23 @@ export mutation certify(
   id: Text,
   seen_version: Seen<Int>,
 ) {
+  claim succeeds
+    == (state.is_planner(user)
+      and seen_version.value == old db.version(id)
+      and old db.saved(id) is some(was)
+      and was.certificate is none
+      and was.tally().firm >= was.details.bonus.target
+      and was.tally().doubtful == 0)
+
+  claim if succeeds and old db.saved(id) is some(was) {
+    db.has_recorded(
+      old db,
+      id,
+      Proposal { ..was, certificate: Certificate { planner_id: user.id, at: tx.now } },
+      :certified(was.tally().firm, was.details.bonus.target),
+    )
+  }
+
   var proposal = db.proposal_to_plan(user, id)
 
   // This comes first, since its refusal says more than that something has changed.
@@ -32,6 +49,15 @@ export mutation reopen(
   seen_version: Seen<Int>,
   reason: Message,
 ) {
+  claim succeeds
+    == (state.is_planner(user)
+      and seen_version.value == old db.version(id)
+      and old db.saved(id)?.certificate is not none)
+
+  claim if succeeds and old db.saved(id) is some(was) {
+    db.has_recorded(old db, id, Proposal { ..was, certificate: none }, :reopened(reason))
+  }
+
   var proposal = db.proposal_to_plan(user, id)
   proposal.reopen()
   seen_version.check_unchanged(db.version_for(user, id), message: changed_meanwhile)

@@ -1,7 +1,6 @@
 // Notes that the staff leave for each other on a proposal. They have their own table and their own
 // query, and add nothing to its history or version, so an applicant can't tell that there are any.
 import server/backend { Tx, User }
-import ./roles { Role }
 import ./state { Note, State }
 import ./texts { Message }
 
@@ -9,7 +8,7 @@ pub data ListedNote { key number: Int, author: Text, at: Moment, text: Text }
 
 // The newest comes first.
 export query list(user: User, db: State, id: Text) -> List<ListedNote> {
-  claim succeeds == (user.role >= Role.reviewer.rank() and db.saved(id) is not none)
+  claim succeeds == (state.is_staff(user) and db.saved(id) is not none)
 
   var listed = List<ListedNote>()
   for number, note in db.notes_for(user, id) {

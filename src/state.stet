@@ -155,6 +155,21 @@ pub fn State.record(edit self, tx: Tx, id: Str, take proposal: Proposal, take ev
   @add_entry(id, Entry { at: tx.now, user_id: tx.user_id, event })
 }
 
+// Since `before`, this one proposal has been saved, and its history has gained this one event.
+pub spec fn State.has_recorded(
+  self,
+  before: State,
+  id: Text,
+  proposal: Proposal,
+  event: Event,
+) -> Bool {
+  place = (id, before.history.count_in(:under(id)))
+  identical(@proposals.row(id), some(proposal))
+    and identical(@history.row(place)?.event, some(event))
+    and @proposals.differs_only_at(before.proposals, id)
+    and @history.differs_only_at(before.history, place)
+}
+
 fn State.add_entry(edit self, id: Str, take entry: Entry) {
   @history.insert((id, @history.count_under(id)), entry)
 }
