@@ -4,6 +4,7 @@ import calls { Seen }
 import server/backend { Tx, User }
 import ../share/schedule { Criterion, Points }
 import ./drawings { Citation }
+import ./proposal { Proposal }
 import ./score { Score }
 import ./state { State }
 import ./texts { Remark }
@@ -22,6 +23,24 @@ export mutation score(
   seen: Seen<Score?>,
   award: Award,
 ) {
+  claim succeeds
+    == (may_change(old db, user, id, criterion, seen.value)
+      and criterion.has_step(award.points)
+      and award.citations.size > 0
+      and old db.saved(id) is some(was)
+      and (every cited in award.citations {
+        was.drawings.sheets.get(cited.sheet)?.revision == cited.revision
+      }))
+
+  claim if fails { identical(db, old db) }
+  claim if succeeds {
+    db.saved(id) is some(now)
+      and now.scores.get(criterion) is some(saved)
+      and award.is_saved_as(saved)
+      and changes_only(old db, id, now, criterion)
+      and db.has_recorded(old db, id, now, :scored(criterion, saved))
+  }
+
   var proposal = db.proposal_to_score(user, id, criterion)
   seen.check_unchanged(proposal.score_for(criterion), message: changed_meanwhile)
   given = Score {
@@ -45,8 +64,38 @@ export mutation withdraw(
   criterion: Criterion,
   seen: Seen<Score?>,
 ) {
+  claim succeeds == (may_change(old db, user, id, criterion, seen.value) and seen.value is not none)
+  claim if succeeds {
+    db.saved(id) is some(now)
+      and not now.scores.has(criterion)
+      and changes_only(old db, id, now, criterion)
+      and db.has_recorded(old db, id, now, :unscored(criterion))
+  }
+
   var proposal = db.proposal_to_score(user, id, criterion)
   seen.check_unchanged(proposal.score_for(criterion), message: changed_meanwhile)
   proposal.withdraw_score(criterion)
   db.record(tx, id, proposal, :unscored(criterion))
+}
+
+spec fn may_change(db: State, user: User, id: Text, criterion: Criterion, seen: Score?) -> Bool {
+  db.is_reviewer_of(user, criterion)
+    and db.saved(id) is some(proposal)
+    and proposal.certificate is none
+    and proposal.score_for(criterion) == seen
+}
+
+spec fn changes_only(before: State, id: Text, now: Proposal, criterion: Criterion) -> Bool {
+  before.saved(id) is some(was)
+    and identical(now, Proposal { ..was, scores: now.scores })
+    and (every other: Criterion {
+      other == criterion or now.scores.get(other) == was.scores.get(other)
+    })
+}
+
+// A citation that was dropped would leave the score firm when its sheet changed.
+spec fn Award.is_saved_as(self, saved: Score) -> Bool {
+  saved.points == @points
+    and saved.finding == @finding
+    and (every cited: Citation { saved.citations.has(cited) == @citations.has(cited) })
 }
