@@ -109,6 +109,7 @@ pub fn State.history_for(self, user: User, id: Str) -> List<Entry> {
 // This goes up with every change to the proposal.
 pub fn State.version_for(self, user: User, id: Str) -> Int {
   claim succeeds == @is_visible(user, id)
+  claim if succeeds { result == @version(id) }
 
   _ = @proposal_for(user, id)
   @history.count_under(id)

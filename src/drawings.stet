@@ -16,7 +16,7 @@ pub data Drawings { submission: Int, sheets: Map<Text, Sheet> }
 pub data Changes { revised: Set<Text>, withdrawn: Set<Text>, added: Map<Text, Text> }
 
 pub fn Drawings.new(titles: Map<Text, Text>) -> Drawings {
-  claim result.submission == 1
+  claim result.submission == 1 and result.sheets.size == titles.size
   claim every number: Text { result.sheets.get(number) == issued(titles, number, 1) }
 
   Drawings { submission: 1, sheets: first_issued(titles, 1) }
@@ -40,13 +40,8 @@ pub fn Drawings.check_current(self, citation: Citation) {
 // Returns the set as a resubmission leaves it.
 pub fn Drawings.after(self, changes: Changes) -> Drawings {
   claim succeeds == @accepts(changes)
-  claim if succeeds { result.submission == @submission + 1 }
+  claim if succeeds { result.follow_from(self, changes) }
   claim if succeeds { result.sheets.size == @size_after(changes) }
-  claim if succeeds {
-    every number: Text {
-      result.sheets.get(number) == @sheet_after(changes, number, result.submission)
-    }
-  }
 
   // No sheet leaves the set unless the planner withdrew it.
   claim if succeeds {
@@ -105,6 +100,13 @@ spec fn Drawings.fits(self, changes: Changes) -> Bool {
 
 spec fn Drawings.size_after(self, changes: Changes) -> Int {
   changes.added.size + @sheets.keys().count(number => not changes.withdrawn.has(number))
+}
+
+pub spec fn Drawings.follow_from(self, before: Drawings, changes: Changes) -> Bool {
+  @submission == before.submission + 1
+    and (every number: Text {
+      @sheets.get(number) == before.sheet_after(changes, number, @submission)
+    })
 }
 
 spec fn Drawings.sheet_after(self, changes: Changes, number: Text, submission: Int) -> Sheet? {

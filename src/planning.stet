@@ -16,6 +16,13 @@ export mutation open(
   details: Details,
   sheets: Text,
 ) -> Text {
+  claim if succeeds {
+    old db.saved(result) is none
+      and db.saved(result) is some(opened)
+      and opened == Proposal { details, drawings: opened.drawings }
+      and 1 <= opened.drawings.sheets.size <= 500
+  }
+
   state.check_may_plan(user)
   check_applicant(tx, details.applicant_id)
   titles = sheet_index.parse(sheets, "sheets")
@@ -34,6 +41,19 @@ export mutation amend(
   id: Text,
   change: Edit<Details>,
 ) -> Details {
+  claim if succeeds and old db.saved(id) is some(saved) {
+    if result == saved.details {
+      identical(db, old db)
+    } else {
+      db.has_recorded(
+        old db,
+        id,
+        Proposal { ..saved, details: result },
+        :amended(saved.details, result),
+      )
+    }
+  }
+
   var proposal = db.proposal_to_plan(user, id)
   was = proposal.details
   details = change.over(was)
@@ -48,6 +68,26 @@ export mutation amend(
 // What a planner enters from an architect's transmittal. `added` has a line for each new sheet.
 pub data Transmittal { revised: List<Text> = [], withdrawn: List<Text> = [], added: Text = "" }
 
+fn Transmittal.changes(self) -> Changes {
+  claim if succeeds {
+    every number: Text {
+      result.revised.has(number) == @revised.has(number)
+        and result.withdrawn.has(number) == @withdrawn.has(number)
+    }
+  }
+
+  Changes {
+    revised: Set.of(@revised),
+    withdrawn: Set.of(@withdrawn),
+    added: sheet_index.parse(@added, "added"),
+  }
+}
+
+// This is none if the list of new sheets can't be read.
+spec fn Transmittal.as_read(self) -> Changes? {
+  @changes() catch _ { return none }
+}
+
 // Without `seen_submission`, two planners could each record the same drawings, and the second would
 // undo the reviews made in between.
 export mutation resubmit(
@@ -58,17 +98,31 @@ export mutation resubmit(
   seen_submission: Seen<Int>,
   transmittal: Transmittal,
 ) {
+  claim succeeds
+    == (state.is_planner(user)
+      and old db.saved(id) is some(was)
+      and was.certificate is none
+      and was.drawings.submission == seen_submission.value
+      and transmittal.as_read() is some(named)
+      and was.drawings.accepts(named))
+
+  claim if succeeds and old db.saved(id) is some(was) and transmittal.as_read() is some(named) {
+    db.saved(id) is some(now)
+      and now.drawings.follow_from(was.drawings, named)
+      and db.has_recorded(
+        old db,
+        id,
+        Proposal { ..was, drawings: now.drawings },
+        :resubmitted(now.drawings.submission, named, now.tally().doubtful - was.tally().doubtful),
+      )
+  }
+
   var proposal = db.proposal_to_plan(user, id)
   seen_submission.check_unchanged(
     proposal.drawings.submission,
     message: "Another resubmission has just been recorded. Check that this isn't the same one.",
   )
-  changes = Changes {
-    revised: Set.of(transmittal.revised),
-    withdrawn: Set.of(transmittal.withdrawn),
-    added: sheet_index.parse(transmittal.added, "added"),
-  }
-
+  changes = transmittal.changes()
   doubted = proposal.resubmit(changes)
   db.record(tx, id, proposal, :resubmitted(proposal.drawings.submission, changes, doubted))
 }
@@ -83,6 +137,24 @@ export mutation set_archived(
   seen_version: Seen<Int>,
   is_archived: Bool,
 ) {
+  claim succeeds
+    == (state.is_planner(user)
+      and old db.saved(id) is some(was)
+      and (was.is_archived == is_archived or seen_version.value == old db.version(id)))
+
+  claim if succeeds and old db.saved(id) is some(was) {
+    if was.is_archived == is_archived {
+      identical(db, old db)
+    } else {
+      db.has_recorded(
+        old db,
+        id,
+        Proposal { ..was, is_archived },
+        if is_archived { :archived } else { :restored },
+      )
+    }
+  }
+
   var proposal = db.proposal_to_plan(user, id)
   if proposal.is_archived == is_archived { return }
   seen_version.check_unchanged(db.version_for(user, id))

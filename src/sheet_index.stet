@@ -9,6 +9,8 @@ const max_title_size = 100
 
 // Returns each sheet's title, by its number. A mistake is reported at the form's field `field`.
 pub fn parse(index: Str, field: Str) -> Map<Text, Text> {
+  claim if succeeds { result.size <= max_sheets }
+
   var titles = Map<Text, Text>()
   for i, line in index.lines() {
     if unicode.trim(line).is_empty() { continue }
