@@ -1,14 +1,17 @@
+import calls { Seen }
 import server/access_test { Customer }
 import server/scenarios { TestClient, anonymous }
 import server/two_worlds
+import ../share/schedule { Criterion, Department }
 import ./account { joined, signed_in }
+import ./certifying
 import ./main { play }
 import ./notes
 import ./people { invited }
 import ./planning
 import ./proposal { Details }
 import ./scoring
-import ./town { Town, mill_yard, sheets }
+import ./town { Town, award, mill_yard, sheets, unscored }
 
 // This fails if a user can see or change what's another's, or use what's only for staff. It finds
 // each export by itself.
@@ -17,8 +20,6 @@ test "each route keeps users apart" with scenarios {
   access_test.run(play, set_up_users, [
     :shared("/_calls/account/join"),
     :shared("/_calls/reset/*"),
-    // This only works on an empty board, so sample_data.tests tries it instead.
-    :untested("/_calls/sample_data/load"),
   ])
 }
 
@@ -27,13 +28,14 @@ test "each route keeps users apart" with scenarios {
 test "only staff can tell what a member's email address is" with scenarios {
   set_time_limit(5m)
   two_worlds.run(play, worlds => {
-    (admin, (bo, _)) = (signed_in("admin"), invited("bo"))
+    (admin, (bo, bo_id)) = (signed_in("admin"), invited("bo"))
     _ = worlds.secretly_either(
       owner: admin,
       outsiders: [bo, anonymous()],
       () => admin.post_call(Server.people.invite("Ann", "ann@example.com", :applicant)),
       () => admin.post_call(Server.people.invite("Ann", "amy@example.com", :applicant)),
     )
+    try_planning(bo, bo_id, "DP-0001")
   })
 }
 
@@ -47,6 +49,7 @@ test "an applicant can't tell that their proposal has a staff note" with scenari
       () => town.pat.post_call(Server.notes.add(town.id, "Counsel has doubts.")),
     )
     town.revise(["L-101"])  // A later change mustn't leave a gap that shows.
+    try_planning(town.ann, town.ann_id, town.id)
   })
 }
 
@@ -60,16 +63,27 @@ test "an applicant can't tell that someone else has a proposal" with scenarios {
       outsiders: [copy town.ann, anonymous()],
       () => town.pat.post_call(Server.planning.open(kiln_court, sheets)),
     )
+    try_planning(town.ann, bo_id, "DP-0002")
   })
+}
+
+// The outsiders send the calls that two_worlds can't make up arguments for.
+fn try_planning(applicant: TestClient, applicant_id: Str, id: Str) {
+  for outsider in [copy applicant, anonymous()] {
+    _ = outsider.post_call(Server.planning.open(mill_yard(applicant_id), sheets))
+    _ = outsider.post_call(Server.certifying.certify(id, Seen.of(1)))
+    _ = outsider.post_call(Server.certifying.reopen(id, Seen.of(1), "Why not?"))
+  }
 }
 
 // List what a lower role may use after `except`, so that a route that's added later is refused too.
 const only_for_admins = """
-  /_calls/people/* except /_calls/people/list /_calls/people/invite /_calls/people/withdraw
-  /_calls/people/set_disabled
+  /_calls/sample_data/* /_calls/people/* except /_calls/people/list /_calls/people/invite
+  /_calls/people/withdraw /_calls/people/set_disabled
   """
 
-const not_for_reviewers = "/_calls/people/* /_calls/planning/* /_calls/certifying/*"
+const not_for_reviewers =
+  "/_calls/people/* /_calls/planning/* /_calls/certifying/* /_calls/sample_data/*"
 
 // This is called for each of two applicants, on one server. If the test can't make an export work,
 // it prints a line to add here, and a release waits for that.
@@ -80,19 +94,20 @@ fn set_up_users(name: Str) -> Customer {
   (planner, _) = invited("planner-{name}", :planner)
   (reviewer, reviewer_id) = invited("reviewer-{name}", :reviewer, :housing)
   admin.send(Server.people.set_role(reviewer_id, :reviewer, :parks))
-  (housing, _) = invited("housing-{name}", :reviewer, :housing)
+  scorers = Department.all.map(it => invited("{it.name}-{name}", :reviewer, it).0)
+  (pat, _) = invited("pat-{name}", :planner)
   (leaver, leaver_id) = invited("left-{name}", :planner)
 
-  id = planner.send(
+  id = pat.send(
     Server.planning.open(Details { ..mill_yard(applicant_id), name: "{name} Yard" }, sheets)
   )
-  work_on(Town { pat: planner, ann: applicant, ann_id: applicant_id, id }, reviewer, housing)
+  work_on(Town { pat, ann: applicant, ann_id: applicant_id, id }, scorers)
   Customer {
     people: [applicant],
     staff: [copy admin, copy planner, copy reviewer],  // They may see every applicant's data.
     staff_only: [
       "/_calls/people/*", "/_calls/planning/*", "/_calls/scoring/*", "/_calls/certifying/*",
-      "/_calls/notes/*", "/_calls/hearing/*",
+      "/_calls/notes/*", "/_calls/hearing/*", "/_calls/sample_data/*",
     ],
     refused: [
       (signed_out, "/_calls/account/me"),
@@ -104,13 +119,25 @@ fn set_up_users(name: Str) -> Customer {
   }
 }
 
-// Sends the calls whose arguments the test couldn't guess.
-fn work_on(town: Town, parks: TestClient, housing: TestClient) {
+// Sends the calls whose arguments the test couldn't guess. Each works only once, so the test has
+// the others try it first. It only has the applicant do that after the last read of their case
+// file.
+fn work_on(town: Town, scorers: [TestClient]) {
+  parks = scorers[Int(Department.parks)]
   town.revise(["C-101"])
-  town.score(housing, :affordable_homes, 20, ["A-201"])
-  town.score(parks, :open_space, 10, ["A-101"])
   town.score(parks, :tree_cover, 10, ["L-101"])
-  town.certify()
-  town.reopen()
-  parks.send(Server.scoring.withdraw(town.id, :tree_cover, town.seen(:tree_cover)))
+  (version, seen) = (town.file().version, town.seen(:tree_cover))
+
+  parks.send(Server.scoring.withdraw(town.id, :tree_cover, seen))
+  for criterion in Criterion.all {
+    scoring =
+      Server.scoring.score(town.id, criterion, unscored(), award(criterion.most(), ["A-101"]))
+    scorers[Int(criterion.department)].send(scoring)
+  }
+
+  scored_version = version + 1 + Criterion.all.size
+  town.pat.send(Server.certifying.certify(town.id, Seen.of(scored_version)))
+  town.pat.send(
+    Server.certifying.reopen(town.id, Seen.of(scored_version + 1), "New drawings came.")
+  )
 }
