@@ -1,7 +1,10 @@
 // Scenes in which several people act at once, or the server fails under them.
 import calls { Seen }
+import random
+import sim
 import tasks
-import server/scenarios { kill, start }
+import server/scenarios { Reply, kill, start, wait }
+import ./account { signed_in }
 import ./certifying
 import ./history
 import ./main { play }
@@ -13,7 +16,25 @@ import ./town { Town, award, mill_yard, reviewer, revising, sheets, unscored }
 
 with scenarios
 
-test "of two colleagues who score at once one wins, and another department isn't held up" {
+// A simulation tries only a few orders of a scene this long. So each race is run for many seeds,
+// which choose how late each of its calls starts. Returns which of them were saved.
+fn race(seed: sim.Seed, count: Int, send: concurrent fn(Int) -> Reply) -> List<Bool> {
+  var dice = random.new(seed)
+  delays = List.filled_by(count, _ => 1ms * dice.below(4))
+  simulate(only: [], () => {
+    statuses = tasks.map_index(count, i => {
+      wait(delays[i])
+      send(i).status()
+    })
+
+    expect statuses.all(status => status < 500)  // A broken rule gets a 500, and not a refusal.
+    statuses.map(status => status == 200)
+  })
+}
+
+test "of two colleagues who score at once one wins, and another department isn't held up" (
+  seed: sim.Seed,
+) {
   play(() => {
     town = Town()
     scorers = [reviewer(:parks), invited("rae", :reviewer, :parks).0, reviewer(:housing)]
@@ -22,15 +43,13 @@ test "of two colleagues who score at once one wins, and another department isn't
       Server.scoring.score(town.id, :tree_cover, unscored(), award(10, ["L-101"])),
       Server.scoring.score(town.id, :affordable_homes, unscored(), award(20, ["A-201"])),
     ]
-    simulate(only: [], () => {
-      saved = tasks.map_index(3, i => scorers[i].post_call(scorings[i]).status() == 200)
-      expect saved[0] != saved[1] and saved[2]
-      expect town.points() == [if saved[0] { 23 } else { 30 }, 0, 70]
-    })
+    saved = race(seed, 3, i => scorers[i].post_call(scorings[i]))
+    expect saved[0] != saved[1] and saved[2]
+    expect town.points() == [if saved[0] { 23 } else { 30 }, 0, 70]
   })
 }
 
-test "a score that races a resubmission is refused or doubtful, and never firm" {
+test "a score that races a resubmission is refused or doubtful, and never firm" (seed: sim.Seed) {
   play(() => {
     town = Town()
     people = [reviewer(:parks), copy town.pat]
@@ -38,14 +57,13 @@ test "a score that races a resubmission is refused or doubtful, and never firm" 
       Server.scoring.score(town.id, :tree_cover, unscored(), award(6, ["L-101"])),
       Server.planning.resubmit(town.id, Seen.of(1), revising(["L-101"])),
     ]
-    simulate(only: [], () => {
-      saved = tasks.map_index(2, i => people[i].post_call(racing[i]).status() == 200)
-      expect saved[1] and town.points() == (if saved[0] { [0, 6, 90] } else { [0, 0, 100] })
-    })
+    saved = race(seed, 2, i => people[i].post_call(racing[i]))
+    expect saved[1]
+    if saved[0] { expect town.points() == [0, 6, 90] } else { expect town.points() == [0, 0, 100] }
   })
 }
 
-test "of a certification and a resubmission that race, exactly one is saved" {
+test "of a certification and a resubmission that race, exactly one is saved" (seed: sim.Seed) {
   play(() => {
     town = Town()
     _ = town.reach_target()
@@ -54,11 +72,26 @@ test "of a certification and a resubmission that race, exactly one is saved" {
       Server.certifying.certify(town.id, town.version()),
       Server.planning.resubmit(town.id, Seen.of(1), revising(["L-101"])),
     ]
-    simulate(only: [], () => {
-      saved = tasks.map_index(2, i => planners[i].post_call(racing[i]).status() == 200)
-      expect saved[0] != saved[1]
-      expect town.file().stage == (if saved[0] { :certified } else { :in_doubt })
+    saved = race(seed, 2, i => planners[i].post_call(racing[i]))
+    expect saved[0] != saved[1]
+    if saved[0] {
+      expect town.file().stage == :certified
+    } else {
+      expect town.file().stage == :in_doubt
+    }
+  })
+}
+
+test "nobody is put on the staff and given a proposal at once" (seed: sim.Seed) {
+  play(() => {
+    (admin, (_, bo_id)) = (signed_in("admin"), invited("bo"))
+    saved = race(seed, 2, i => if i == 0 {
+      admin.post_call(Server.people.set_role(bo_id, :reviewer, :parks))
+    } else {
+      admin.post_call(Server.planning.open(mill_yard(bo_id), sheets))
     })
+
+    expect saved[0] != saved[1]
   })
 }
 
