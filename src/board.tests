@@ -2,10 +2,12 @@ import test_tabs { css }
 import server/scenarios { wait }
 import ./account { joined, signed_in }
 import ./main { play }
-import ./planning
+import ./people { invited }
+import ./planning { Transmittal }
 import ./proposal { Details }
+import ./roles { Role }
 import ./sample_data
-import ./town { Town, day, mill_yard, reviewer, sheets }
+import ./town { Town, admin_with_samples, day, mill_yard, reviewer, sheets }
 
 with scenarios
 
@@ -50,6 +52,82 @@ test "the board adds up the sample cases, and says who needs to look again" with
     ]
     expect tab.texts(css(".second-looks small"))[..2]
       == ["Ferry Landing, hearing in 23 days", "Dev Raman relied on A-102"]
+  })
+}
+
+test "each figure on the board is under its own heading, and each bar says the same"
+    with test_tabs {
+  play(() => {
+    tab = admin_with_samples().open_tab("/")
+    expect tab.texts(css("thead th"))
+      == ["Proposal", "Hearing", "Points", "Firm", "Doubtful", "Unreviewed", "Target", "Status"]
+    expect tab.texts(css("tbody tr"))[3]
+      == "Ferry Landing Sample · 1 Wharf Lane Mar 24, 2027 in 23 days 24 23 50 70 Points in doubt"
+    expect tab.attribute(css("tbody tr:nth-child(4) .points-bar"), "aria-label")
+      == "24 firm, 23 doubtful and 50 unreviewed points, against a target of 70"
+    expect tab.texts(css(".stats dt"))
+      == ["Awaiting certification", "Ready to certify", "Doubtful points", "Next hearing"]
+    expect tab.texts(css(".stage.success")) == ["Ready to certify"]
+    expect tab.texts(css(".stage.danger")) == ["Short of target"]
+  })
+}
+
+test "every list of proposals links to the one that it names" with test_tabs {
+  play(() => {
+    tab = admin_with_samples().open_tab("/")
+    for (screen, link, name) in [
+      ("/", "tbody tr:last-child .row-link", "Quarry Terraces"),
+      ("/", ".second-looks .card:first-child a", "Ferry Landing"),
+      ("/worklist", "tbody tr:last-child .row-link", "Quarry Terraces"),
+      ("/hearings", "ol li:nth-child(3) a", "Corn Exchange Lofts"),
+    ] {
+      tab.visit(screen)
+      tab.click(css(link))
+      expect tab.texts(css("h1")) == [name]
+    }
+  })
+}
+
+test "a department's second looks come in the order of their hearings, with each changed sheet"
+    with test_tabs {
+  play(() => {
+    (town, parks) = (Town(), reviewer(:parks))
+    sooner = town.with_proposal("Kiln Court", day("2027-03-02"))
+    for case in [copy town, copy sooner] {
+      case.score(parks, :tree_cover, 6, ["A-101", "A-201", "L-101"])
+    }
+
+    town.revise(["A-201"])
+    sooner.resubmit(Transmittal { revised: ["A-101"], withdrawn: ["L-101"] })
+
+    tab = parks.open_tab("/")
+    expect tab.texts(css(".row-link + small")) == ["DP-0002 · 4 Mill Lane", "DP-0001 · 4 Mill Lane"]
+    expect tab.texts(css(".second-looks small")) == [
+      "Kiln Court, hearing tomorrow", "parks relied on A-101, L-101",
+      "Mill Yard, hearing in 16 days", "parks relied on A-201",
+    ]
+    tab.click("Worklist")
+    expect tab.texts(css("tbody tr")) == [
+      "Kiln Court Tree cover Second look A-101, L-101 changed Mar 2, 2027 tomorrow 6",
+      "Mill Yard Tree cover Second look A-201 changed Mar 17, 2027 in 16 days 6",
+      "Kiln Court Public open space First look Mar 2, 2027 tomorrow 15",
+      "Mill Yard Public open space First look Mar 17, 2027 in 16 days 15",
+    ]
+  })
+}
+
+test "each role is offered its own screens, and only an admin the samples" with test_tabs {
+  play(() => {
+    for (role, heading, screens) in [
+      (Role.applicant, "Your proposals", "Board Schedule"),
+      (Role.reviewer, "Proposals", "Board Worklist Hearings Schedule"),
+      (Role.planner, "Proposals", "Board Worklist Hearings Schedule People"),
+      (Role.admin, "Proposals", "Board Worklist Hearings Schedule People"),
+    ] {
+      tab = invited("new-{role.name}", role).0.open_tab("/")
+      expect tab.texts(css("h1")) == [heading] and tab.texts(css("nav a")).join(" ") == screens
+      expect tab.is_visible("Load six sample cases") == (role is :admin)
+    }
   })
 }
 
@@ -99,6 +177,18 @@ test "a hearing that has passed is flagged, and isn't taken for the next" with t
   })
 }
 
+test "a hearing that has passed isn't flagged once its proposal is certified" with test_tabs {
+  play(() => {
+    heard = Town().with_proposal("Kiln Court", day("2027-02-26"))
+    tab = heard.pat.open_tab("/")
+    expect tab.texts(css(".hearing-date .danger")) == ["3 days ago"]
+    _ = heard.reach_target()
+    heard.certify()
+    wait(5s)
+    expect tab.is_visible("3 days ago") and tab.count(css(".hearing-date .danger")) == 0
+  })
+}
+
 test "the worklist opens at a reviewer's department, and leaves out what's certified"
     with test_tabs {
   play(() => {
@@ -125,6 +215,8 @@ test "anyone who has joined can read the points schedule" with test_tabs {
     tab = joined("bo").open_tab("/")
     tab.click("Schedule")
     expect tab.texts(css(".stats dd")) == ["40 points", "55 points", "70 points"]
+    expect tab.texts(css(".stats dt"))
+      == ["For 10% more floor area", "For 20% more floor area", "For 30% more floor area"]
     expect tab.texts(css(".steps dt"))[..4] == ["20", "14", "8", "0"]
     expect tab.texts(css(".steps dd"))[0] == "25% of homes are affordable"
   })

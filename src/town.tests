@@ -4,15 +4,18 @@ import test_tabs { BrowserTab, role }
 import time
 import server/scenarios { TestClient }
 import ../share/schedule { Criterion, Department, Points }
+import ./account { signed_in }
 import ./case_file { CaseFile }
 import ./certifying
 import ./drawings { Changes, Citation, Drawings }
 import ./people { invited }
 import ./planning { Transmittal }
 import ./proposal { Details, Proposal }
+import ./sample_data
 import ./score { Score }
 import ./scoring { Award }
 import ./sheet_index
+import ./texts { Line }
 
 // Pat is a planner, and Ann has applied to build Mill Yard, whose case number is `id`.
 pub data Town { pat: TestClient, ann: TestClient, ann_id: Text, id: Text }
@@ -21,6 +24,18 @@ pub fn Town.new() -> Town {
   ((pat, _), (ann, ann_id)) = (invited("pat", :planner), invited("ann"))
   id = pat.send(Server.planning.open(mill_yard(ann_id), sheets))
   Town { pat, ann, ann_id, id }
+}
+
+// The same people, with `id` for another proposal of Ann's.
+pub fn Town.with_proposal(self, name: Line, hearing: time.Date) -> Town {
+  details = Details { ..mill_yard(@ann_id), name, hearing }
+  Town { ..self, id: @pat.send(Server.planning.open(details, sheets)) }
+}
+
+pub fn admin_with_samples() -> TestClient {
+  admin = signed_in("admin")
+  admin.send(Server.sample_data.load())
+  admin
 }
 
 // Its target is 40 points. A scene starts on March 1, so its hearing is 16 days away.
