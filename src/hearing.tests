@@ -3,7 +3,7 @@ import server/scenarios { wait }
 import ./account { signed_in }
 import ./main { play }
 import ./sample_data
-import ./town { Town, day }
+import ./town { Town, admin_with_samples, day }
 
 with scenarios, test_tabs
 
@@ -22,6 +22,7 @@ test "the display steps through one day's agenda, and is sent no staff note" {
       "Signal House",
       "Quarry Terraces",
     ]
+    expect tab.texts(css(".stage"))[..3] == ["Points in doubt", "Ready to certify", "Certified"]
     tab.click("Open display for Mar 10, 2027")
     expect tab.texts(css("nav button"))
       == ["1. Tannery Yard", "2. Orchard Commons", "3. Corn Exchange Lofts"]
@@ -44,6 +45,49 @@ test "the display steps through one day's agenda, and is sent no staff note" {
 
     tab.reload()
     expect tab.is_visible("Certified")
+  })
+}
+
+test "the display says who is asking for what, and which sheets each score rests on" {
+  play(() => {
+    tab = admin_with_samples().open_tab("/hearings/2027-03-24")
+    expect tab.is_visible("DP-0004 · 1 Wharf Lane · Millrace Partners · Sample")
+    expect tab.is_visible("73,500 sq ft")
+      and tab.has_text(css(".request"), "30% extra floor area sought")
+    expect tab.texts(css(".figures dt")) == ["Firm", "Doubtful", "Unreviewed"]
+    expect tab.texts(css(".figures dd")) == ["24", "23", "50"]
+    expect tab.texts(css(".tile.is-doubtful h3")) == ["Affordable homes", "Bicycle parking"]
+    expect tab.texts(css(".sheet-tag")) == [
+      "G-002 rev 1", "A-102 rev 1 → 2", "L-101 rev 1", "A-100 rev 1 → 2", "C-101 rev 1",
+      "A-105 rev 1",
+    ]
+  })
+}
+
+test "a clicker moves one item at a time, and the agenda's buttons go straight to theirs" {
+  play(() => {
+    tab = admin_with_samples().open_tab("/hearings/2027-03-10")
+    for (key, item) in [
+      ("pagedown", "2. Orchard Commons"),
+      ("pagedown", "3. Corn Exchange Lofts"),
+      ("pageup", "2. Orchard Commons"),
+    ] {
+      tab.press(key)
+      expect tab.texts(css("nav [aria-current=step]")) == [item]
+    }
+
+    tab.click("1. Tannery Yard")
+    expect tab.texts(css("h1")) == ["Tannery Yard"]
+  })
+}
+
+test "today's hearing is listed first, and one that has passed last" {
+  play(() => {
+    town = Town()
+    _ = town.with_proposal("Kiln Court", day("2027-02-28"))
+    _ = town.with_proposal("Rope Walk", day("2027-03-01"))
+    expect town.pat.open_tab("/hearings").texts(css("ol a"))
+      == ["Rope Walk", "Mill Yard", "Kiln Court"]
   })
 }
 
