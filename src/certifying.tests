@@ -144,6 +144,54 @@ test "Certify is offered once the target is reached, and the history shows what 
   })
 }
 
+test "Certify waits for spare points that are in doubt, and a planner can think better of it"
+    with test_tabs {
+  play(() => {
+    (town, environment) = (Town(), reviewer(:environment))
+    _ = town.reach_target()
+    town.score(environment, :stormwater, 5, ["C-101"])
+    town.revise(["C-101"])
+    tab = town.pat.open_tab("/proposals/{town.id}")
+    expect tab.is_disabled("Certify")
+    expect tab.is_visible("Its firm points reach the target, but 5 points are still doubtful.")
+
+    town.score(environment, :stormwater, 5, ["C-101"])
+    wait(5s)
+    expect tab.is_visible("Its firm points reach the target, and none are doubtful.")
+    tab.click("Certify")
+    expect tab.has_text(css("dialog"), "It has 45 firm points against a target of 40.")
+    tab.click("Cancel")
+    expect town.file().certified is none
+  })
+}
+
+test "a score that changes while a planner is confirming isn't certified unseen" with test_tabs {
+  play(() => {
+    town = Town()
+    parks = town.reach_target()
+    tab = town.pat.open_tab("/proposals/{town.id}")
+    tab.click("Certify")
+    town.score(parks, :open_space, 15, ["A-101"])
+    wait(5s)
+    tab.click("Certify it")
+    expect tab.has_text(css("body"), "has changed since") and town.file().certified is none
+  })
+}
+
+test "the certificate and each line of the history have their own dates" with test_tabs {
+  play(() => {
+    var town = Town()
+    _ = town.reach_target()
+    wait(48h)
+    town.pat = signed_in("pat")
+    town.certify()
+    tab = town.pat.open_tab("/proposals/{town.id}?tab=history")
+    expect tab.has_text(css(".verdict"), "pat certified it on Mar 3, 2027")
+    expect tab.texts(css(".history time")).map(it => Text(it.cut(',').0))
+      == ["Mar 3", "Mar 1", "Mar 1", "Mar 1", "Mar 1"]
+  })
+}
+
 test "a resubmission that overtakes a certification stops it" with test_tabs {
   play(() => {
     town = Town()

@@ -115,6 +115,7 @@ test "only a planner archives a proposal, which takes it off the board and the a
 
     tab = town.pat.open_tab("/proposals/{town.id}")
     tab.click("Archive")
+    expect tab.is_visible("This proposal is archived, so it's on no board, worklist or agenda.")
     expect town.pat.send(Server.board.rows()).is_empty()
     expect town.pat.send(Server.hearing.agenda(day("2027-03-17"))).is_empty()
     expect town.ann.open_tab("/archive").texts(css(".row-link")) == ["Mill Yard"]

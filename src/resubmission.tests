@@ -117,6 +117,7 @@ test "the form foretells just what the resubmission then does" with test_tabs {
     tab.click("Record resubmission")
     tab.click("Record it")
     expect tab.is_visible("Name at least one sheet that has changed.")
+    expect tab.texts(css("dialog h2")) == ["Submission 3"]
 
     pick_sheet(tab, "Revised sheets", "A-101 Site plan")
     expect tab.is_visible("No firm score rests on the sheets named so far.")
@@ -131,6 +132,7 @@ test "the form foretells just what the resubmission then does" with test_tabs {
 
     tab.click("Record it")
     expect tab.texts(css(".figures dd")) == ["10", "35", "46"]
+    expect tab.texts(css(".facts dd"))[4] == "Submission 3"
     expect town.file().sheets.map(it => it.number) == ["A-101", "A-201", "C-102", "L-101"]
   })
 }

@@ -3,6 +3,7 @@ import server/scenarios { anonymous, wait }
 import ./account { signed_in }
 import ./main { play }
 import ./people { invited }
+import ./planning { Transmittal }
 import ./town { Town, award, pick_sheet, reviewer, unscored }
 
 with scenarios
@@ -103,6 +104,7 @@ test "a reviewer is offered only their own criteria, and the applicant sees the 
       (reviewer(:parks).open_tab("/proposals/{town.id}"), town.ann.open_tab("/proposals/{town.id}"))
     expect tab.texts(css(".criterion button")) == ["Score", "Score"]
     expect anns.count(css(".criterion button")) == 0
+    expect tab.texts(css(".department-scores h3"))[..2] == ["Parks", "Housing"]
 
     fill_in_tree_cover(tab)
     tab.click("Save score")
@@ -159,6 +161,35 @@ test "looking again starts from the old score" with test_tabs {
     tab.click("Save score")
     expect town.points() == [3, 0, 90]
     expect tab.texts(css(".sheet-tag")) == ["A-101 rev 1", "L-101 rev 2"]
+  })
+}
+
+test "changing a score keeps its finding, and points out a sheet that has been withdrawn"
+    with test_tabs {
+  play(() => {
+    town = Town()
+    tab = reviewer(:parks).open_tab("/proposals/{town.id}")
+    fill_in_tree_cover(tab)
+    tab.click("Save score")
+    town.resubmit(Transmittal { withdrawn: ["L-101"] })
+    wait(5s)
+    tab.click("Look again: Tree cover")
+    expect tab.value("Finding, which the applicant can read") == "Twelve oaks."
+    expect tab.is_visible("L-101 isn't in the current set, so take it off the list.")
+  })
+}
+
+test "a withdrawal can be called off, and a certified proposal offers a reviewer nothing"
+    with test_tabs {
+  play(() => {
+    town = Town()
+    tab = town.reach_target().open_tab("/proposals/{town.id}")
+    tab.click("Withdraw: Tree cover")
+    tab.click("Cancel")
+    expect town.points() == [40, 0, 55] and tab.count(css(".criterion button")) == 4
+    town.certify()
+    wait(5s)
+    expect tab.count(css(".criterion button")) == 0
   })
 }
 
