@@ -1,6 +1,8 @@
 import test_tabs { css }
 import server/scenarios { wait }
+import ./account { signed_in }
 import ./main { play }
+import ./people { invited }
 import ./town { Town, mill_yard, reviewer, sheets }
 import ./planning
 
@@ -17,6 +19,7 @@ test "the staff share a proposal's notes, and its applicant's page never gets on
     tab.click("Staff notes 1")
     tab.type("Note for the staff", "The survey looks old.")
     tab.click("Add note")
+    expect tab.value("Note for the staff") == ""  // A note that was sent twice couldn't be removed.
     expect tab.texts(css(".notes p")) == ["The survey looks old.", "Counsel has doubts."]
     expect tab.texts(css(".notes b")) == ["parks", "pat"] and tab.is_visible("Staff notes 2")
 
@@ -33,5 +36,23 @@ test "an applicant can neither read nor write notes, even on their own proposal"
     expect town.ann.send(Server.notes.list(town.id)) fails e and e.message == refusal
     expect town.ann.send(Server.notes.add(town.id, "Hello")) fails e and e.message == refusal
     expect town.pat.send(Server.notes.add("DP-0002", "Too soon")) fails e and e.kind is :not_found
+  })
+}
+
+test "a reviewer's open page is sent no more notes once they've left the staff" with test_tabs {
+  play(() => {
+    (town, admin, (rae, rae_id)) = (Town(), signed_in("admin"), invited("rae", :reviewer))
+    tab = rae.open_tab("/proposals/{town.id}?tab=notes")
+    town.pat.send(Server.notes.add(town.id, "The survey looks old."))
+    wait(5s)
+    expect tab.received_text().contains("The survey")
+
+    admin.send(
+      each(Server.people.set_role(rae_id, :applicant), Server.people.set_disabled(rae_id, true))
+    )
+    town.pat.send(Server.notes.add(town.id, "Counsel has doubts."))
+    wait(5s)
+    expect not tab.received_text().contains("Counsel")
+    expect not tab.is_visible("The survey looks old.")
   })
 }

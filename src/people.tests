@@ -120,3 +120,16 @@ test "a proposal's applicant can't be put on the staff" with scenarios {
     expect signed_in("admin").send(hiring) fails e and e.message.contains("a proposal's applicant")
   })
 }
+
+test "a planner can disable an applicant and enable them again, but is offered no roles"
+    with scenarios, test_tabs {
+  play(() => {
+    tab = Town().pat.open_tab("/people")
+    for (choice, is_disabled) in [("Disable", true), ("Enable", false)] {
+      tab.click("Change ann@example.com")
+      expect tab.count(css("[role=menuitemradio]")) == 0
+      tab.click(choice)
+      expect tab.is_visible("Disabled") == is_disabled
+    }
+  })
+}

@@ -51,6 +51,17 @@ test "a proposal that's given to another applicant is hidden from the first" {
   })
 }
 
+test "a proposal can't be handed to someone on the staff, or to nobody" {
+  play(() => {
+    (town, (_, rae_id)) = (Town(), invited("rae", :reviewer))
+    for wrong_id in [rae_id, "nobody"] {
+      handing_over = Edit.of(mill_yard(town.ann_id), mill_yard(wrong_id))
+      expect town.pat.send(Server.planning.amend(town.id, handing_over)) fails e
+        and e.message == "Choose an applicant from the list."
+    }
+  })
+}
+
 test "an edit from a form that's out of date doesn't undo another" {
   play(() => {
     town = Town()
@@ -101,6 +112,20 @@ test "a planner opens a proposal, corrects a mistake in its index, and edits it"
     tab.type("Extra floor area sought", "30% more, for 70 points")
     tab.click("Save")
     expect tab.is_visible("9,599 sq ft (30% of 31,999)")
+  })
+}
+
+test "a disabled applicant keeps their proposal, and isn't offered for a new one" with test_tabs {
+  play(() => {
+    (town, _) = (Town(), invited("bo"))
+    town.pat.send(Server.people.set_disabled(town.ann_id, true))
+    tab = town.pat.open_tab("/new")
+    expect tab.texts(css("option"))[..3] == ["Choose…", "bo (bo@example.com)", "Choose…"]
+    tab.visit("/proposals/{town.id}/edit")
+    expect tab.texts(css("option"))[..3] == ["Choose…", "bo (bo@example.com)", "ann"]
+    tab.type("Name", "Mill Court")
+    tab.click("Save")
+    expect town.file().details == Details { ..mill_yard(town.ann_id), name: "Mill Court" }
   })
 }
 
