@@ -101,6 +101,7 @@ pub fn State.proposal_for(self, user: User, id: Str) -> Proposal {
 // The oldest comes first.
 pub fn State.history_for(self, user: User, id: Str) -> List<Entry> {
   claim succeeds == @is_visible(user, id)
+  claim if succeeds { result.size == @version(id) }
 
   _ = @proposal_for(user, id)
   @history.all().under(id).values()

@@ -13,6 +13,7 @@ pub data HistoryLine { key number: Int, at: Moment, who: Text, action: Text, det
 // The newest comes first.
 export query lines(user: User, db: State, id: Text) -> List<HistoryLine> {
   claim succeeds == db.is_visible(user, id)
+  claim if succeeds { result.size == db.version(id) }
 
   var history = List<HistoryLine>()
   for number, entry in db.history_for(user, id) {

@@ -24,6 +24,8 @@ export query list(user: User, db: State, id: Text) -> List<ListedNote> {
 }
 
 export mutation add(user: User, edit db: State, edit tx: Tx, id: Text, text: Message) {
+  claim succeeds == (state.is_staff(user) and old db.saved(id) is not none)
+
   db.check_may_use_notes(user, id)
   db.add_note(id, Note { author_id: user.id, at: tx.now, text })
 }

@@ -5,7 +5,7 @@ import ./case_file
 import ./hearing
 import ./main { play }
 import ./people { invited }
-import ./town { Town, day, mill_yard, sheets }
+import ./town { Town, day, mill_yard, reviewer, sheets }
 
 with scenarios
 
@@ -80,7 +80,34 @@ test "an edit from a form that's out of date doesn't undo another" {
   })
 }
 
+test "the largest drawing set can be opened, cited and revised whole" {
+  set_time_limit(2m)
+  play(() => {
+    var town = Town()
+    numbers = List.filled_by(500, i => Text("S-{i.zero_pad(10)}"))
+    index = numbers.map(number => Text("{number} {"🌳".repeat(100)}")).join("\n")
+    town.id = town.pat.send(Server.planning.open(mill_yard(town.ann_id), index))
+    town.score(reviewer(:parks), :tree_cover, 10, numbers)
+    town.revise(numbers)
+    expect town.points() == [0, 10, 90] and town.file().sheets.count(it => it.revision == 2) == 500
+  })
+}
+
 // ## Through the page
+
+test "a hearing in a mistyped year breaks no screen" with test_tabs {
+  play(() => {
+    (town, hearing) = (Town(), day(each("0001-01-01", "9999-12-31")))
+    was = town.file().details
+    _ = town.pat.send(Server.planning.amend(town.id, Edit.of(was, Details { ..was, hearing })))
+    tab = town.pat.open_tab("/proposals/{town.id}?tab=history")
+    expect tab.is_visible("pat edited the details")
+    for screen in ["/", "/worklist", "/hearings", "/hearings/{hearing}"] {
+      tab.visit(screen)
+      expect tab.is_visible("Mill Yard")
+    }
+  })
+}
 
 test "a planner opens a proposal, corrects a mistake in its index, and edits it" with test_tabs {
   play(() => {
