@@ -156,7 +156,9 @@ test "Certify waits for spare points that are in doubt, and a planner can think 
     expect tab.is_visible("Its firm points reach the target, but 5 points are still doubtful.")
 
     town.score(environment, :stormwater, 5, ["C-101"])
-    wait(5s)
+
+    // A change that arrived by itself would stop the next press, with or without Cancel.
+    tab.reload()
     expect tab.is_visible("Its firm points reach the target, and none are doubtful.")
     tab.click("Certify")
     expect tab.has_text(css("dialog"), "It has 45 firm points against a target of 40.")

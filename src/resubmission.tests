@@ -111,7 +111,7 @@ test "the form foretells just what the resubmission then does" with test_tabs {
   play(() => {
     town = Town()
     _ = town.reach_target()
-    town.score(reviewer(:environment), :stormwater, 5, ["C-101"])
+    town.score(reviewer(:environment), :stormwater, 5, ["C-101", "L-101"])
     town.revise(["A-101"])
     tab = town.pat.open_tab("/proposals/{town.id}")
     tab.click("Record resubmission")
