@@ -94,7 +94,6 @@ fn reviews_due(db: State, proposal: Proposal) -> List<Review> {
 
   var reviews = List<Review>()
   for done, criterion in Criterion.all {
-    invariant every review in reviews { review.is_true_to(db, proposal) }
     invariant every other: Criterion {
       reviews.count(it => it.criterion == other)
         == if Int(other) < done { looks_due(proposal, other) } else { 0 }

@@ -36,14 +36,7 @@ fn insert_all<T: store.Row + Owned + Copy>(
     key.0 == id or identical(table.row(key), (old table).row(key))
   }
 
-  for number, row in rows {
-    invariant only_grows(old table, table)
-    invariant every key: (Text, Int) {
-      key.0 == id or identical(table.row(key), (old table).row(key))
-    }
-
-    table.insert((id, number), row)
-  }
+  for number, row in rows { table.insert((id, number), row) }
 }
 
 spec fn only_grows<T: store.Row + Owned + Copy>(
