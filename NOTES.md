@@ -20,7 +20,7 @@
 2. Every score is a step of the points schedule, and cites at least one sheet.
 3. A score that cites a superseded sheet is refused, and the board stays as it was.
 4. A score is firm while every sheet that it cites is current. Otherwise it's doubtful.
-5. A resubmission puts in doubt the scores that cite a sheet it revises or withdraws, and no others.
+5. A resubmission puts in doubt the scores that cite a sheet it revises or withdraws, and no others. Nothing else puts a score in doubt.
 6. A doubtful score never turns firm by itself. Its department has to score it again.
 
 ### Certification
@@ -30,7 +30,7 @@
 ### Privacy and the record
 9. An applicant sees only their own proposals.
 10. An applicant never sees a staff note, and can't tell that there is one. Nor does the hearing display show one.
-11. Every change to a proposal is in its history, under the name of whoever made it. No proposal, history entry or staff note is ever removed, and no entry or note is rewritten.
+11. Every change to a proposal is in its history, under the name of whoever made it, and a certificate is in the name of whoever gave it. No proposal, history entry or staff note is ever removed, and no entry or note is rewritten.
 
 ## Other rules that you'd notice
 - Unreviewed points are the most that the criteria with no score could still earn. They don't stop certification.
@@ -44,5 +44,5 @@
 - The applicant can read each reviewer's name and finding.
 - A proposal has one applicant. While it's theirs, they can't be put on the staff or have their invitation withdrawn.
 - Case numbers run in order, so an applicant can tell how many proposals came before theirs.
-- "Short of target" means that full marks for all that's unreviewed wouldn't reach it.
+- "Short of target" means that full marks for all that's unreviewed wouldn't reach it. While any points are doubtful, the status is "Points in doubt" instead.
 - A certified proposal is on no worklist. Archiving a proposal takes it off the board, the worklists and the agenda, and changes nothing else.

@@ -19,31 +19,40 @@ Anyone can join as an applicant, and sees no proposal until a planner opens one 
     stet prove --thorough
     stet test --thorough --scripts
 
-**Proved for every change that the server can make,** and checked again as each is saved:
+The proofs are about calls that return, so they don't rule out a panic. They take Stet's word for how rows are stored, and for who is signed in.
+
+**Proved for every change that the server can make,** and checked again as each is saved (src/state.stet):
 - Only a reviewer in a criterion's department changes its score, and in their own name. A new score is on the schedule, and cites one or more sheets, all of them current.
-- Only a planner or an admin changes anything else about a proposal.
-- A doubtful score never turns firm without being replaced.
-- No proposal is certified with too few firm points, or with any that are doubtful. While it's certified, its scores, drawings, address, floor area and target don't change.
-- Each change to a proposal adds a history entry in the caller's name. What the entry says is only tested.
+- Only a planner or an admin changes anything else about a proposal, or sets someone else's name. Only an admin sets a department.
+- A firm score turns doubtful just when a resubmission revises or withdraws a sheet that it cites, and the history names that sheet. A doubtful score never turns firm without being replaced.
+- No proposal is certified with too few firm points, with any that are doubtful, or in another planner's name. While it's certified, its scores, drawings, address, floor area and target don't change.
+- Each change to a proposal adds a history entry, and every new entry is in the caller's name.
 - No proposal, history entry or note is removed, no entry or note is rewritten, and only the staff add notes.
 
-Loading the samples is exempt from the rules about who scores, what they cite and who is named in the history. That a sample has earned its certificate is checked each time they're loaded.
+Loading the samples is exempt from the rules about who scores, what they cite, and who is named in the history or on a certificate. That a sample has earned its certificate is checked each time they're loaded.
 
-**Proved of the functions that decide.** That the routes pass them the right things, and save or send their answers, is only tested.
-- A proposal's firm points are those of the scores whose sheets are all current, and the rest of what's been awarded is doubtful.
-- A resubmission puts in doubt the scores that cite a sheet it revises or withdraws, and no others. Which resubmissions are accepted is only tested.
-- An uncertified proposal takes any score that's on the schedule and cites current sheets. A refused score leaves it as it was.
-- An uncertified proposal can be certified exactly when its firm points reach the target and none are doubtful.
-- Fetching or listing proposals never gives an applicant someone else's, and they can always fetch their own.
+**Proved of today's mutations,** by the claims on each. A new one needs its own.
+- A score is accepted exactly when a reviewer in its department gives it, having seen the score that it replaces, the proposal is uncertified, and it's on the schedule and cites one or more sheets, all current. Its points, sheets and finding are saved as entered, and nothing else on the board changes. A refused score changes nothing. Such a reviewer can withdraw a score too, and only that one goes.
+- A planner who has seen the latest submission can record any resubmission of an uncertified proposal that makes sense, and no other. That's one that names some sheet, revises or withdraws only sheets in the set, doesn't do both to one, adds only new ones, and leaves 1 to 500. Its revised and new sheets get the new revision, its withdrawn ones go, and the rest stay as they were.
+- A planner whose screen is up to date can certify an uncertified proposal exactly when its firm points reach the target and none are doubtful. They can reopen any that's certified, and archive any or put it back.
+- Each of those changes, and an edit of the details, touches only its own part of one proposal, and saves one history entry that's true of it.
+- Opening a proposal never replaces another, and starts it with no scores and 1 to 500 sheets.
+
+**Proved of what today's queries send:**
+- The staff's board has every proposal, and an applicant's has all of their own and no others. Those that are archived are in the archive instead. The same people, and nobody else, get a proposal's case file and history. An agenda has just that day's proposals that aren't archived.
+- Firm points are those of the scores whose sheets are all current, and the rest of what's been awarded is doubtful. Unreviewed points are the top steps of the criteria with no score. Each of the five statuses is sent just when those figures and the certificate call for it.
+- An uncertified proposal asks for one second look at each doubtful score, with its reviewer and changed sheets, one first look at each criterion with no score, and nothing else. Their points add up to its doubtful and its unreviewed points. A certified one asks for none. A case file marks the same scores as doubtful.
+- Adding a staff note makes no difference to a board, a case file, a history, an agenda or what someone is told of their account. An applicant who asks for notes gets the same refusal whatever is saved, and someone else's case file or history is refused just as a missing one is (src/privacy.stet). This says nothing of how long a reply takes.
 - Only one function can look inside a saved staff note, and it never does for an applicant.
 
-**Checked on every change, and tested:** only an admin sets a department, and only a planner or an admin sets someone else's name.
-
 **Only tested:**
-- Everything on the page, including its figures and bars, who needs to look again, and the hearing display.
-- Unreviewed points, the schedule's own numbers, the roles' ranks, and reading a pasted sheet index.
-- That no reply to an applicant changes when a staff note or someone else's proposal is added.
-- Screens that are out of date, people acting at once, lost replies, crashes and restarts.
+- Everything that the page does with those answers, including its figures and bars, grouping the looks by department, its buttons and the hearing display.
+- The words of the history and of each refusal, people's names, the table of sheets, and a note's text and author.
+- The schedule's own numbers, and which department has each criterion.
+- Reading a pasted sheet index, which new proposals and edits are accepted, and that their sheets and edited details are saved as entered.
+- That a staff note shows in no mutation's reply to an applicant, and that someone else's proposal changes nothing else that they're sent.
+- That a proposal's applicant is never on the staff.
+- People acting at once, lost replies, crashes and restarts.
 - Accounts and invitations.
 
 ## Stet's parts
