@@ -207,3 +207,20 @@ test "an open form doesn't overwrite a colleague's score without saying so" with
     expect town.points() == [6, 0, 90]
   })
 }
+
+test "a sheet that's revised before it's picked isn't cited until it's been checked"
+    with test_tabs {
+  play(() => {
+    town = Town()
+    tab = reviewer(:parks).open_tab("/proposals/{town.id}")
+    tab.click("Score: Tree cover")
+    tab.click("Grown trees will shade 25% of the site 6 points")
+    town.revise(["L-101"])
+    wait(5s)
+    pick_sheet(tab, "Sheets you relied on", "L-101 Planting")
+    tab.click("Save score")
+    expect town.points() == [0, 0, 100]
+    expect tab.has_text(css("dialog"), "L-101 is now at revision 2, so nothing was saved.")
+    expect tab.is_visible("L-101 has changed since you opened this proposal.")
+  })
+}
