@@ -224,3 +224,43 @@ test "a sheet that's revised before it's picked isn't cited until it's been chec
     expect tab.is_visible("L-101 has changed since you opened this proposal.")
   })
 }
+
+// What the architect sends while a reviewer is at work, and the sheet that the reviewer then names.
+table Arrival | sheet: Str | transmittals: List<Transmittal> {
+  revised     | "L-101"    | [Transmittal { revised: ["L-101"] }]
+  sent_again  | "L-101"    | [Transmittal { withdrawn: ["L-101"] }, Transmittal { added: "L-101 Trees" }]
+  added       | "L-102"    | [Transmittal { added: "L-102 Trees" }, Transmittal { revised: ["L-102"] }]
+  unrelated   | "L-101"    | [Transmittal { revised: ["A-101"] }]
+}
+
+test "whenever a drawing reaches an open screen, no score rests on it until it's been checked"
+    with test_tabs {
+  set_time_limit(2m)
+  play(() => {
+    (town, arrival, arrives_at) = (Town(), each(Arrival.all), each(0..6))
+    tab = reviewer(:parks).open_tab("/proposals/{town.id}")
+    for step in 0..6 {
+      if step == arrives_at {
+        for transmittal in arrival.transmittals { town.resubmit(transmittal) }
+        wait(5s)
+      }
+
+      match step {
+        0 => tab.click("History")
+        1 => tab.click("Scores")
+        2 => tab.click("Score: Tree cover")
+        3 => tab.click("Grown trees will shade 25% of the site 6 points")
+        4 => tab.paste("Sheets you relied on", "{arrival.sheet}, C-101")
+        else => tab.click("Save score")
+      }
+    }
+
+    if arrival is not :unrelated {
+      expect town.points() == [0, 0, 100]
+      tab.click("I've checked {arrival.sheet} rev {town.file().submission}")
+      tab.click("Save score")
+    }
+
+    expect town.points() == [6, 0, 90]
+  })
+}
