@@ -36,6 +36,7 @@
 - Unreviewed points are the most that the criteria with no score could still earn. They don't stop certification.
 - A sheet's revision is the number of the submission that last changed it, so it can go from 1 to 3.
 - Nobody overwrites a score, records a resubmission or certifies from a screen that's out of date. They're told, and can try again.
+- A reviewer cites the drawings as they were when they opened the proposal. To cite a sheet that has changed or arrived since, they have to say that they've checked it.
 - A hearing date that has passed is flagged, and stops nothing.
 - A new sheet puts nothing in doubt. A sheet that's withdrawn and sent again is a new revision.
 - A resubmission can't be undone. If a sheet was named by mistake, its reviewers confirm their scores.

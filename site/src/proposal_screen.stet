@@ -30,6 +30,9 @@ view ProposalScreen(id: Text, edit tab: Tab = :scores) at "/proposals/{id}" in S
   live offered = Tab.all.filter(it => it is not :notes or @me.powers.is_staff)
   live shown = if @offered.has(@tab) { @tab } else { Tab.scores }
 
+  // The screen follows resubmissions, but the drawings on a reviewer's desk don't.
+  var known_submission = @file.submission
+
   <title>{@file.details.name}</title>
   <header>
     <hgroup>
@@ -61,7 +64,11 @@ view ProposalScreen(id: Text, edit tab: Tab = :scores) at "/proposals/{id}" in S
     </tabs.Tabs>
     <tabs.Panel id="file">
       match @shown {
-        :scores => <Scorecard file={@file} own_department={@me.powers.department}/>
+        :scores => <Scorecard
+          file={@file}
+          known_submission={@known_submission}
+          own_department={@me.powers.department}
+        />
         :drawings => <SheetTable file={@file}/>
         :history => <HistoryList lines={@lines}/>
         :notes => <StaffNotes id={id}/>

@@ -9,9 +9,10 @@ import ../../src/scoring { Award }
 import ../../src/texts { Remark }
 import ./layout { FormButtons }
 import ./sheet_picker { SheetPicker }
-import ./sheet_tag { SheetTag, current_citation, never_issued }
+import ./sheet_tag { SheetTag, current_citation, unchecked }
 
-pub view ScoreButtons(file: CaseFile, row: ScoreRow) {
+// `known_submission` was the latest when the reviewer opened the proposal.
+pub view ScoreButtons(file: CaseFile, row: ScoreRow, known_submission: Int) {
   live decision = calls.deciding_on(row.score)
   live is_doubtful = not row.superseded.is_empty()
   live verb = if row.score is none {
@@ -60,6 +61,7 @@ pub view ScoreButtons(file: CaseFile, row: ScoreRow) {
       <ScoreForm
         file={file}
         row={row}
+        known_submission={known_submission}
         on.cancel={@is_scoring = false}
         on.save={
           await Server.scoring.score(file.id, row.criterion, @decision.seen, value)
@@ -71,9 +73,8 @@ pub view ScoreButtons(file: CaseFile, row: ScoreRow) {
   }
 }
 
-view ScoreForm(file: CaseFile, row: ScoreRow, on.save: Award, on.cancel) {
-  // Each citation keeps the revision that was current when it was picked. If it followed the
-  // drawings, a reviewer could vouch for a sheet that arrived while this was open.
+view ScoreForm(file: CaseFile, row: ScoreRow, known_submission: Int, on.save: Award, on.cancel) {
+  // A citation only moves to a later revision when the reviewer says that they've checked it.
   var citations: List<Citation> = row.score?.citations else []
 
   fn save(points: Points, finding: Remark) {
@@ -105,7 +106,7 @@ view ScoreForm(file: CaseFile, row: ScoreRow, on.save: Award, on.cancel) {
         </label>
       }
     </fieldset>
-    <CitationsField file={file} citations={edit @citations}/>
+    <CitationsField file={file} known_submission={known_submission} citations={edit @citations}/>
     <div>
       <label>
         "Finding, which the applicant can read"
@@ -116,11 +117,14 @@ view ScoreForm(file: CaseFile, row: ScoreRow, on.save: Award, on.cancel) {
   </form>
 }
 
-view CitationsField(file: CaseFile, edit citations: List<Citation>) {
+view CitationsField(file: CaseFile, known_submission: Int, edit citations: List<Citation>) {
   fn choose(numbers: List<Text>) {
     @citations = numbers.map(number => {
       if @citations.first_where(it => it.sheet == number) is some(cited) { return copy cited }
-      current_citation(file, number) else Citation { sheet: number, revision: never_issued }
+      match current_citation(file, number) {
+        some(current) if current.revision <= known_submission => current
+        else => Citation { sheet: number, revision: unchecked }
+      }
     })
   }
 
@@ -144,7 +148,13 @@ view CitationsField(file: CaseFile, edit citations: List<Citation>) {
       </p>
       some(current) => if current != cited {
         <div class="alert warning row">
-          <span>"{cited.sheet} has been revised since it was cited."</span>
+          <span>
+            if cited.revision == unchecked {
+              "{cited.sheet} has changed since you opened this proposal."
+            } else {
+              "{cited.sheet} has been revised since it was cited."
+            }
+          </span>
           <button type="button" class="small end" on.click={@citations[i] = current}>
             "I've checked {current.sheet} rev {current.revision}"
           </button>

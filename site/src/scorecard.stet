@@ -7,20 +7,25 @@ import ./score_form { ScoreButtons }
 import ./sheet_tag { SheetTag }
 
 // `own_department` is the reader's, if they're a reviewer, and comes first.
-pub view Scorecard(file: CaseFile, own_department: Department?) {
+pub view Scorecard(file: CaseFile, known_submission: Int, own_department: Department?) {
   for department in Department.all.sorted_by(it => it != own_department) {
     <div class="department-scores">
       <h3><DepartmentName department={department}/></h3>
       <ul>
         for row in file.scorecard if row.criterion.department == department {
-          <CriterionRow file={file} row={row} may_score={own_department == department}/>
+          <CriterionRow
+            file={file}
+            row={row}
+            known_submission={known_submission}
+            may_score={own_department == department}
+          />
         }
       </ul>
     </div>
   }
 }
 
-view CriterionRow(file: CaseFile, row: ScoreRow, may_score: Bool) {
+view CriterionRow(file: CaseFile, row: ScoreRow, known_submission: Int, may_score: Bool) {
   live is_doubtful = not row.superseded.is_empty()
 
   <li class="criterion" class.is-doubtful={@is_doubtful}>
@@ -44,7 +49,9 @@ view CriterionRow(file: CaseFile, row: ScoreRow, may_score: Bool) {
       </h4>
       <Grounds file={file} row={row}/>
     </div>
-    if may_score { <ScoreButtons file={file} row={row}/> }
+    if may_score {
+      <ScoreButtons file={file} row={row} known_submission={known_submission}/>
+    }
   </li>
 }
 

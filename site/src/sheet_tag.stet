@@ -2,8 +2,9 @@
 import ../../src/case_file { CaseFile }
 import ../../src/drawings { Citation }
 
-// The revision that a form gives to a mistyped sheet number. The server refuses it.
-pub const never_issued = 0
+// The revision that a form gives to a mistyped sheet number, or to a sheet that the reviewer may
+// not have seen. No sheet has it, so the server refuses it.
+pub const unchecked = 0
 
 pub view SheetTag(file: CaseFile, citation: Citation) {
   live current = file.sheets.first_where(sheet => sheet.number == citation.sheet)
@@ -15,8 +16,9 @@ pub view SheetTag(file: CaseFile, citation: Citation) {
   >
     <b>{citation.sheet}</b>
     match @current?.revision {
-      none if citation.revision == never_issued => " unknown"
+      none if citation.revision == unchecked => " unknown"
       none => " withdrawn"
+      some(_) if citation.revision == unchecked => " unchecked"
       some(revision) if revision != citation.revision => " rev {citation.revision} → {revision}"
       else => " rev {citation.revision}"
     }
