@@ -225,6 +225,22 @@ test "a sheet that's revised before it's picked isn't cited until it's been chec
   })
 }
 
+test "a colleague's points aren't saved with the sheets of the score that they replaced"
+    with test_tabs {
+  play(() => {
+    (town, parks) = (Town(), reviewer(:parks))
+    town.score(parks, :tree_cover, 3, ["L-101"])
+    tab = parks.open_tab("/proposals/{town.id}")
+    tab.click("Change: Tree cover")
+    tab.type("Finding, which the applicant can read", "Six trees.")
+    town.score(invited("rae", :reviewer, :parks).0, :tree_cover, 10, ["A-101"])
+    wait(5s)
+    tab.click("Save score")
+    tab.click("Save score")
+    expect town.points() == [3, 0, 90] and tab.texts(css(".sheet-tag")) == ["L-101 rev 1"]
+  })
+}
+
 // What the architect sends while a reviewer is at work, and the sheet that the reviewer then names.
 table Arrival | sheet: Str | transmittals: List<Transmittal> {
   revised     | "L-101"    | [Transmittal { revised: ["L-101"] }]
