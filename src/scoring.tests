@@ -241,6 +241,46 @@ test "a colleague's points aren't saved with the sheets of the score that they r
   })
 }
 
+test "whatever a colleague does meanwhile, a form saves what its own reviewer left in it"
+    with test_tabs {
+  set_time_limit(2m)
+  play(() => {
+    (town, parks, (rae, _)) = (Town(), reviewer(:parks), invited("rae", :reviewer, :parks))
+    var own = Award { ..award(3, ["L-101"]), finding: "Six trees." }
+    parks.send(Server.scoring.score(town.id, :tree_cover, unscored(), own))
+    tab = parks.open_tab("/proposals/{town.id}")
+    tab.click("Change: Tree cover")
+    if each(false, true) {
+      tab.click("Grown trees will shade 25% of the site 6 points")
+      own.points = 6
+    }
+
+    if each(false, true) {
+      pick_sheet(tab, "Sheets you relied on", "C-101 Drainage")
+      own.citations.push(Citation { sheet: "C-101", revision: 1 })
+    }
+
+    if each(false, true) {
+      tab.type("Finding, which the applicant can read", "Nine trees.")
+      own.finding = "Nine trees."
+    }
+
+    if each(false, true) {
+      rae.send(Server.scoring.withdraw(town.id, :tree_cover, town.seen(:tree_cover)))
+    } else {
+      town.score(rae, :tree_cover, 10, ["A-101"])
+    }
+
+    wait(5s)
+    tab.click("Save score")
+    expect tab.has_text(css("dialog"), "has changed since")
+    tab.click("Save score")
+    Score { points, citations, finding, .. } =
+      town.seen(:tree_cover).value else panic("it was saved")
+    expect Award { points, citations, finding } == own
+  })
+}
+
 // What the architect sends while a reviewer is at work, and the sheet that the reviewer then names.
 table Arrival | sheet: Str | transmittals: List<Transmittal> {
   revised     | "L-101"    | [Transmittal { revised: ["L-101"] }]
