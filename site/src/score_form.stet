@@ -74,6 +74,10 @@ pub view ScoreButtons(file: CaseFile, row: ScoreRow, known_submission: Int) {
 }
 
 view ScoreForm(file: CaseFile, row: ScoreRow, known_submission: Int, on.save: Award, on.cancel) {
+  // The fields start from one score and stay with it. If they followed a colleague's change, those
+  // that hadn't been touched would be saved with those that had.
+  var original = row.score
+
   // A citation only moves to a later revision when the reviewer says that they've checked it.
   var citations: List<Citation> = row.score?.citations else []
 
@@ -98,7 +102,7 @@ view ScoreForm(file: CaseFile, row: ScoreRow, known_submission: Int, on.save: Aw
             type="radio"
             name="points"
             value="{step.points}"
-            checked={row.score?.points == step.points}
+            checked={@original?.points == step.points}
             required
           />
           <span>"{step.standard} "</span>
@@ -110,7 +114,7 @@ view ScoreForm(file: CaseFile, row: ScoreRow, known_submission: Int, on.save: Aw
     <div>
       <label>
         "Finding, which the applicant can read"
-        <textarea name="finding" value={row.score?.finding else ""}></textarea>
+        <textarea name="finding" value={@original?.finding else ""}></textarea>
       </label>
     </div>
     <FormButtons submit="Save score" on.cancel={on.cancel()}/>
