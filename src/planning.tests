@@ -1,5 +1,6 @@
 import test_tabs { css }
 import server/scenarios { anonymous }
+import ./account { joined }
 import ./board
 import ./case_file
 import ./hearing
@@ -139,6 +140,17 @@ test "a planner opens a proposal, corrects a mistake in its index, and edits it"
     tab.type("Extra floor area sought", "30% more, for 70 points")
     tab.click("Save")
     expect tab.is_visible("9,599 sq ft (30% of 31,999)")
+  })
+}
+
+test "a stranger can't pass for an applicant by putting their address in a name" with test_tabs {
+  play(() => {
+    town = Town()
+    _ = joined("eve", calls_self: "ann (ann@example.com){"\u{2003}".repeat(79)}")
+    labels = town.pat.open_tab("/new").texts(css("option"))[1..3]
+
+    // The field has room for about this much.
+    expect labels[0].first_bytes(21) != labels[1].first_bytes(21)
   })
 }
 
