@@ -1,6 +1,6 @@
 import test_tabs { css }
 import server/scenarios { anonymous }
-import ./account { joined }
+import ./account { UserName, joined }
 import ./board
 import ./case_file
 import ./hearing
@@ -151,6 +151,26 @@ test "a stranger can't pass for an applicant by putting their address in a name"
 
     // The field has room for about this much.
     expect labels[0].first_bytes(21) != labels[1].first_bytes(21)
+  })
+}
+
+// A name can hide or reorder only what comes after it.
+test "whatever someone calls themselves, a planner is shown their own address first" (
+  name: UserName,
+) with test_tabs {
+  set_time_limit(2m)
+  play(() => {
+    (town, _) = (Town(), joined("eve", calls_self: name))
+    addresses = Map.of(town.pat.send(Server.people.list()), it => (it.id, it.email))
+    tab = town.pat.open_tab("/")
+    for screen in ["/new", "/proposals/{town.id}/edit"] {
+      tab.visit(screen)
+      for id, address in addresses {
+        labels = tab.texts(css("option[value='{id}']"))
+        expect labels.size == if address is "ann@example.com" | "eve@example.com" { 1 } else { 0 }
+        expect labels.all(label => label.starts_with("{address} "))
+      }
+    }
   })
 }
 
