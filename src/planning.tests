@@ -116,7 +116,7 @@ test "a planner opens a proposal, corrects a mistake in its index, and edits it"
     tab.click("New proposal")
     tab.type("Name", "Kiln Court")
     tab.type("Site address", "9 Kiln Road")
-    tab.type("Applicant", "ann (ann@example.com)")
+    tab.type("Applicant", "ann@example.com (ann)")
     tab.type("Hearing date", "2027-04-07")
     tab.type("Base floor area (sq ft)", "31999")
     tab.type("Extra floor area sought", "20% more, for 55 points")
@@ -179,9 +179,9 @@ test "a disabled applicant keeps their proposal, and isn't offered for a new one
     (town, _) = (Town(), invited("bo"))
     town.pat.send(Server.people.set_disabled(town.ann_id, true))
     tab = town.pat.open_tab("/new")
-    expect tab.texts(css("option"))[..3] == ["Choose…", "bo (bo@example.com)", "Choose…"]
+    expect tab.texts(css("option"))[..3] == ["Choose…", "bo@example.com (bo)", "Choose…"]
     tab.visit("/proposals/{town.id}/edit")
-    expect tab.texts(css("option"))[..3] == ["Choose…", "bo (bo@example.com)", "ann"]
+    expect tab.texts(css("option"))[..3] == ["Choose…", "bo@example.com (bo)", "ann"]
     tab.type("Name", "Mill Court")
     tab.click("Save")
     expect town.file().details == Details { ..mill_yard(town.ann_id), name: "Mill Court" }

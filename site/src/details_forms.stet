@@ -65,10 +65,12 @@ view EditProposalScreen(id: Text) at "/proposals/{id}/edit" in Shell {
 
 data Applicant { key id: Text, label: Text }
 
+// The address comes first, since it's been confirmed. Anyone can join under any name, even one that
+// looks like someone else's address.
 fn applicants_among(everyone: [Person]) -> List<Applicant> {
   everyone
     .filter(person => person.role is :applicant and not person.is_disabled)
-    .map(person => Applicant { id: person.id, label: "{person.name} ({person.email})" })
+    .map(person => Applicant { id: person.id, label: "{person.email} ({person.name})" })
     .sorted_by(applicant => applicant.label.lower_ascii())
 }
 
