@@ -159,6 +159,28 @@ test "spare doubtful points hold a proposal back, and a doubtful zero only asks 
   })
 }
 
+test "a proposal isn't called short while a second look at a zero could get it there"
+    with test_tabs {
+  play(() => {
+    (town, housing, parks) = (Town(), reviewer(:housing), reviewer(:parks))
+    town.score(housing, :affordable_homes, 0, ["A-201"])
+    town.score(housing, :family_homes, 0, ["A-101"])
+    town.score(parks, :open_space, 0, ["A-101"])
+    town.score(parks, :tree_cover, 0, ["A-101"])
+    town.score(reviewer(:environment), :stormwater, 0, ["C-101"])
+    tab = town.ann.open_tab("/")
+    expect tab.texts(css(".count")) == ["0", "0", "38", "40"]
+    expect tab.texts(css(".stage")) == ["Short of target"]
+
+    town.revise(["A-201"])
+    wait(5s)
+    expect tab.texts(css(".stage")) == ["In review"]
+    town.score(housing, :affordable_homes, 0, ["A-201"])
+    wait(5s)
+    expect tab.texts(css(".stage")) == ["Short of target"]
+  })
+}
+
 test "a hearing that has passed is flagged, and isn't taken for the next" with test_tabs {
   play(() => {
     town = Town()
