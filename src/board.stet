@@ -59,7 +59,7 @@ export query rows(user: User, db: State, are_archived: Bool = false) -> List<Boa
 fn board_row(db: State, id: Str, proposal: Proposal) -> BoardRow {
   claim result.id == id and result.is_true_to(db, proposal)
 
-  (details, tally) = (proposal.details, proposal.tally())
+  details = proposal.details
   is_certified = proposal.certificate is not none
   BoardRow {
     id,
@@ -69,8 +69,8 @@ fn board_row(db: State, id: Str, proposal: Proposal) -> BoardRow {
     hearing: details.hearing,
     is_sample: proposal.is_sample,
     is_archived: proposal.is_archived,
-    tally,
-    stage: tally.stage(is_certified),
+    tally: proposal.tally(),
+    stage: proposal.stage(),
     reviews: if is_certified { [] } else { reviews_due(db, proposal) },
   }
 }
@@ -81,7 +81,7 @@ spec fn BoardRow.is_true_to(self, db: State, proposal: Proposal) -> Bool {
     and @hearing == proposal.details.hearing
     and @is_archived == proposal.is_archived
     and @tally == proposal.tally()
-    and @stage == proposal.tally().stage(is_certified)
+    and @stage == proposal.stage()
     and (if is_certified { @reviews.is_empty() } else { are_reviews_due(@reviews, db, proposal) })
 }
 

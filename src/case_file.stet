@@ -49,17 +49,16 @@ pub fn CaseFile.new(db: State, user: User, id: Str) -> CaseFile {
   claim if succeeds { result.id == id and result.is_true_to(db) }
 
   proposal = db.proposal_for(user, id)
-  tally = proposal.tally()
   CaseFile {
     id,
     version: db.version_for(user, id),
     details: proposal.details,
     applicant: db.name_of(proposal.details.applicant_id),
     submission: proposal.drawings.submission,
-    tally,
+    tally: proposal.tally(),
     is_sample: proposal.is_sample,
     is_archived: proposal.is_archived,
-    stage: tally.stage(proposal.certificate is not none),
+    stage: proposal.stage(),
     certified: proposal.certificate.map(it => Certified {
       planner: db.name_of(it.planner_id),
       at: it.at,
@@ -76,7 +75,7 @@ pub spec fn CaseFile.is_true_to(self, db: State) -> Bool {
     and @submission == proposal.drawings.submission
     and @is_archived == proposal.is_archived
     and @tally == proposal.tally()
-    and @stage == proposal.tally().stage(proposal.certificate is not none)
+    and @stage == proposal.stage()
     and (@certified is none) == (proposal.certificate is none)
     and @scorecard.map(row => row.criterion) == Criterion.all
     and (every row in @scorecard { row.is_true_to(db, proposal) })

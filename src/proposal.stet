@@ -2,7 +2,7 @@
 import calls
 import time
 import ../share/schedule { Bonus, Criterion, Points }
-import ../share/tally { Tally }
+import ../share/tally { Stage, Tally }
 import ./drawings { Changes, Drawings }
 import ./score { Score }
 import ./texts { Line, Remark }
@@ -58,6 +58,25 @@ pub fn Proposal.tally(self) -> Tally {
     unreviewed: Criterion.all.sum(criterion => @unreviewed_points(criterion)),
     target: @details.bonus.target,
   }
+}
+
+pub fn Proposal.stage(self) -> Stage {
+  spec points = @tally()
+  spec is_open = @certificate is none
+  claim (result is :certified) == not is_open
+  claim (result is :ready) == (is_open and points.firm >= points.target and points.doubtful == 0)
+  claim (result is :in_doubt) == (is_open and points.doubtful > 0)
+
+  // Nobody is told to give up on a target that's within reach, or left hoping for one that isn't.
+  // Every criterion without a firm score is due a look, which could give it full marks.
+  spec within_reach = Criterion.all.sum(it => {
+    if @scores.has(it) and not @is_in_doubt(it) { @awarded(it) } else { Int(it.most()) }
+  })
+
+  claim if result is :short { within_reach < points.target }
+  claim if result is :in_review { within_reach >= points.target }
+
+  @tally().stage(@certificate is not none)
 }
 
 pub spec fn Proposal.awarded(self, criterion: Criterion) -> Int {
