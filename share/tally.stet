@@ -13,21 +13,6 @@ pub table Stage | label: Str {
 
 pub fn Tally.is_ready(self) -> Bool { @firm >= @target and @doubtful == 0 }
 
-pub fn Tally.stage(self, is_certified: Bool) -> Stage {
-  claim (result is :certified) == is_certified
-  claim (result is :ready) == (not is_certified and @firm >= @target and @doubtful == 0)
-  claim (result is :in_doubt) == (not is_certified and @doubtful > 0)
-
-  // Nobody is told to give up on a target that's within reach, or left hoping for one that isn't.
-  claim if result is :short { @firm + @doubtful + @unreviewed < @target }
-  claim if result is :in_review { @firm + @unreviewed >= @target }
-
-  if is_certified { return :certified }
-  if @is_ready() { return :ready }
-  if @doubtful > 0 { return :in_doubt }
-  if @firm + @unreviewed < @target { :short } else { :in_review }
-}
-
 // Says whether the points are enough to certify, and if not, why.
 pub fn Tally.verdict(self) -> Text {
   missing = (@target - @firm).with_noun("more firm point", "more firm points")

@@ -68,15 +68,15 @@ pub fn Proposal.stage(self) -> Stage {
   claim (result is :in_doubt) == (is_open and points.doubtful > 0)
 
   // Nobody is told to give up on a target that's within reach, or left hoping for one that isn't.
-  // Every criterion without a firm score is due a look, which could give it full marks.
-  spec within_reach = Criterion.all.sum(it => {
-    if @scores.has(it) and not @is_in_doubt(it) { @awarded(it) } else { Int(it.most()) }
-  })
-
+  spec within_reach = Criterion.all.sum(it => @most_possible(it))
   claim if result is :short { within_reach < points.target }
   claim if result is :in_review { within_reach >= points.target }
 
-  @tally().stage(@certificate is not none)
+  tally = @tally()
+  if @certificate is not none { return :certified }
+  if tally.is_ready() { return :ready }
+  if tally.doubtful > 0 { return :in_doubt }
+  if Criterion.all.sum(it => @most_possible(it)) < tally.target { :short } else { :in_review }
 }
 
 pub spec fn Proposal.awarded(self, criterion: Criterion) -> Int {
@@ -104,6 +104,15 @@ fn Proposal.doubtful_points(self, criterion: Criterion) -> Int {
 
 fn Proposal.unreviewed_points(self, criterion: Criterion) -> Int {
   if @scores.has(criterion) { 0 } else { criterion.most() }
+}
+
+// A criterion with no firm score is due a look, which could give it full marks.
+fn Proposal.most_possible(self, criterion: Criterion) -> Int {
+  spec is_due = @is_in_doubt(criterion) or not @scores.has(criterion)
+  claim result == if is_due { Int(criterion.most()) } else { @awarded(criterion) }
+
+  score = @scores.get(criterion) else return criterion.most()
+  if score.is_firm(@drawings) { score.points } else { criterion.most() }
 }
 
 // ## Scoring

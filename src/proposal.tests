@@ -12,6 +12,31 @@ test "a score takes the place of all that its criterion could have earned" {
   expect proposal.tally() == Tally { firm: 6, doubtful: 0, unreviewed: 83, target: 40 }
 }
 
+test "the status turns at the target itself" {
+  (firm, doubtful, is_certified, stage) = each<(Points, Points?, Bool, Stage)>(
+    (30, none, false, :in_review),
+    (29, none, false, :short),
+    (30, some(0), false, :in_review),
+    (29, some(0), false, :short),
+    (50, some(3), false, :in_doubt),
+    (40, none, false, :ready),
+    (40, none, true, :certified),
+  )
+
+  // Only tree cover, which can earn 10 points, is left without a firm score.
+  var proposal = new_proposal()
+  for criterion in Criterion.all.filter(it => it is not :tree_cover) {
+    proposal.scores[criterion] = score_of(if criterion is :energy { firm } else { 0 }, ["A-101"])
+  }
+
+  if doubtful is some(points) { proposal.scores[:tree_cover] = score_of(points, ["Z-9"]) }
+  if is_certified {
+    proposal.certificate = Certificate { planner_id: "pat", at: Moment.epoch() }
+  }
+
+  expect proposal.stage() == stage
+}
+
 // ## Against a model
 // The model has no revisions. It works as a planner would on paper, by marking each score that
 // names a changed sheet. There are few sheets and topics, so that random steps often meet.
