@@ -4,7 +4,7 @@ import icons { Icon }
 import widgets/dialog
 import ../../src/case_file { CaseFile }
 import ../../src/certifying
-import ./layout { FormButtons }
+import ./layout { FormButtons, FormDialog }
 
 pub view CertifyButtons(file: CaseFile) {
   live decision = calls.deciding_on(file.version)
@@ -28,7 +28,7 @@ pub view CertifyButtons(file: CaseFile) {
     </button>
   }
   if @is_reopening {
-    <dialog.Dialog aria-label="Reopening" on.close={@is_reopening = false}>
+    <FormDialog aria-label="Reopening" on.close={@is_reopening = false}>
       <form
         on.submit={
           await Server.certifying.reopen(file.id, @decision.seen, form)
@@ -46,6 +46,6 @@ pub view CertifyButtons(file: CaseFile) {
         </div>
         <FormButtons submit="Reopen it" on.cancel={@is_reopening = false}/>
       </form>
-    </dialog.Dialog>
+    </FormDialog>
   }
 }

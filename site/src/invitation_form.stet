@@ -1,16 +1,15 @@
 // Invites someone by email. A planner can invite only applicants.
-import widgets/dialog
 import widgets/toasts
 import ../../share/schedule { Department }
 import ../../src/people
 import ../../src/roles { Role }
 import ./departments { job_title }
-import ./layout { Field, FormButtons }
+import ./layout { Field, FormButtons, FormDialog }
 
 pub view InvitationForm(is_admin: Bool, on.close) {
   var role = Role.applicant
 
-  <dialog.Dialog aria-label="Invitation" on.close={on.close()}>
+  <FormDialog aria-label="Invitation" on.close={on.close()}>
     <form
       on.submit={
         await Server.people.invite(form)
@@ -43,5 +42,5 @@ pub view InvitationForm(is_admin: Bool, on.close) {
       }
       <FormButtons submit="Invite" on.cancel={on.close()}/>
     </form>
-  </dialog.Dialog>
+  </FormDialog>
 }

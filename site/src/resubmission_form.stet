@@ -1,11 +1,10 @@
 // The planner names the sheets that have changed, and sees what that will do before saving it.
 import calls
 import icons { Icon }
-import widgets/dialog
 import widgets/toasts
 import ../../src/case_file { CaseFile }
 import ../../src/planning { Transmittal }
-import ./layout { FormButtons }
+import ./layout { FormButtons, FormDialog }
 import ./sheet_picker { SheetPicker }
 
 pub view ResubmissionButton(file: CaseFile) {
@@ -16,7 +15,7 @@ pub view ResubmissionButton(file: CaseFile) {
     <button on.click={@is_open = true}><Icon name={icons.file_stack}/>"Record resubmission"</button>
   }
   if @is_open {
-    <dialog.Dialog class="roomy" aria-label="Resubmission" on.close={@is_open = false}>
+    <FormDialog class="roomy" aria-label="Resubmission" on.close={@is_open = false}>
       <ResubmissionForm
         file={file}
         on.cancel={@is_open = false}
@@ -26,7 +25,7 @@ pub view ResubmissionButton(file: CaseFile) {
           toasts.show("The resubmission is recorded.", kind: :success)
         }
       />
-    </dialog.Dialog>
+    </FormDialog>
   }
 }
 

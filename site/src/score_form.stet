@@ -7,7 +7,7 @@ import ../../src/case_file { CaseFile, ScoreRow }
 import ../../src/drawings { Citation }
 import ../../src/scoring { Award }
 import ../../src/texts { Remark }
-import ./layout { FormButtons }
+import ./layout { FormButtons, FormDialog }
 import ./sheet_picker { SheetPicker }
 import ./sheet_tag { SheetTag, current_citation, unchecked }
 
@@ -53,7 +53,7 @@ pub view ScoreButtons(file: CaseFile, row: ScoreRow, known_submission: Int) {
     </div>
   }
   if @is_scoring {
-    <dialog.Dialog
+    <FormDialog
       class="roomy"
       aria-label="Scoring {row.criterion.title}"
       on.close={@is_scoring = false}
@@ -69,7 +69,7 @@ pub view ScoreButtons(file: CaseFile, row: ScoreRow, known_submission: Int) {
           toasts.show("Your score is on the board.", kind: :success)
         }
       />
-    </dialog.Dialog>
+    </FormDialog>
   }
 }
 
