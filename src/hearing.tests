@@ -81,6 +81,19 @@ test "a clicker moves one item at a time, and the agenda's buttons go straight t
   })
 }
 
+test "the display doesn't go back to the first item when the one that's showing is archived" {
+  play(() => {
+    town = Town()
+    heard = town.with_proposal("Kiln Court", day("2027-03-17"))
+    _ = town.with_proposal("Rope Walk", day("2027-03-17"))
+    tab = town.pat.open_tab("/hearings/2027-03-17")
+    tab.press("right")
+    heard.archive()
+    wait(5s)
+    expect tab.texts(css("h1")) == ["Rope Walk"]
+  })
+}
+
 test "today's hearing is listed first, and one that has passed last" {
   play(() => {
     town = Town()

@@ -1,5 +1,5 @@
 // The people and the proposal that most scenes begin with.
-import calls { Seen }
+import calls { Edit, Seen }
 import test_tabs { BrowserTab, role }
 import time
 import server/scenarios { TestClient }
@@ -107,6 +107,13 @@ pub fn Town.reach_target(self) -> TestClient {
 pub fn Town.version(self) -> Seen<Int> { Seen.of(@file().version) }
 
 pub fn Town.certify(self) { @pat.send(Server.certifying.certify(@id, @version())) }
+
+pub fn Town.archive(self) { @pat.send(Server.planning.set_archived(@id, @version(), true)) }
+
+pub fn Town.move_hearing(self, hearing: time.Date) {
+  was = @file().details
+  _ = @pat.send(Server.planning.amend(@id, Edit.of(was, Details { ..was, hearing })))
+}
 
 pub fn Town.reopen(self) {
   @pat.send(Server.certifying.reopen(@id, @version(), "New drawings came."))
