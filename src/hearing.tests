@@ -94,6 +94,31 @@ test "the display doesn't go back to the first item when the one that's showing 
   })
 }
 
+test "however the agenda changes, the display stays on its item, or else goes on to the next" {
+  set_time_limit(2m)
+  play(() => {
+    (town, hearing) = (Town(), day("2027-04-07"))
+    var due: List<Text> = ["Kiln Court", "Rope Walk", "Tide Mill"]
+    cases = Map.of(due, name => (name, town.with_proposal(name, hearing)))
+    tab = town.pat.open_tab("/hearings/{hearing}")
+    var place = each(0..3)
+    for _ in 0..place { tab.press("right") }
+
+    // Mill Yard has the lowest case number, so it joins at the top.
+    if each<Int?>(none, 0, 1, 2) is some(leaving) {
+      case = cases.get(due.remove(leaving)) else panic("it was due")
+      if each(true, false) { case.archive() } else { case.move_hearing(day("2027-05-05")) }
+      place = if leaving < place { place - 1 } else { min(place, due.size - 1) }
+      wait(5s)
+      expect tab.texts(css("h1")) == [due[place]]
+    }
+
+    town.move_hearing(hearing)
+    wait(5s)
+    expect tab.texts(css("nav [aria-current=step]")) == ["{place + 2}. {due[place]}"]
+  })
+}
+
 test "today's hearing is listed first, and one that has passed last" {
   play(() => {
     town = Town()
