@@ -108,7 +108,9 @@ pub fn Town.version(self) -> Seen<Int> { Seen.of(@file().version) }
 
 pub fn Town.certify(self) { @pat.send(Server.certifying.certify(@id, @version())) }
 
-pub fn Town.archive(self) { @pat.send(Server.planning.set_archived(@id, @version(), true)) }
+pub fn Town.archive(self) {
+  @pat.send(Server.planning.set_archived(@id, @version(), true))
+}
 
 pub fn Town.move_hearing(self, hearing: time.Date) {
   was = @file().details

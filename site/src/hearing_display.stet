@@ -14,9 +14,17 @@ import ./standing { Standing }
 // `item` is the case number of the proposal that's showing.
 view HearingDisplay(day: time.Date, edit item: Text = "") at "/hearings/{day}" in Layout {
   live agenda = await Server.hearing.agenda(day)
-  live position: Int = @agenda.find_where(file => file.id == @item) else 0
+
+  // The agenda is in the order of case numbers, so if an item leaves it, the next takes its place.
+  live position: Int = @agenda.find_where(file => file.id >= @item) else @agenda.size - 1
 
   task live { await Server.follow_changes() }
+
+  // Otherwise a proposal that joins the agenda could take over the screen.
+  task stay_on_item {
+    restart on @agenda
+    go_to(@position)
+  }
 
   fn go_to(wanted: Int) {
     if @agenda.get(wanted) is some(file) { @item = file.id }
