@@ -1,9 +1,10 @@
-import test_tabs { css }
+import test_tabs { BrowserTab, css }
 import server/scenarios { wait }
 import ./account { signed_in }
 import ./main { play }
+import ./planning { Transmittal }
 import ./sample_data
-import ./town { Town, admin_with_samples, day }
+import ./town { Town, admin_with_samples, day, reviewer }
 
 with scenarios, test_tabs
 
@@ -116,6 +117,25 @@ test "however the agenda changes, the display stays on its item, or else goes on
     town.move_hearing(hearing)
     wait(5s)
     expect tab.texts(css("nav [aria-current=step]")) == ["{place + 2}. {due[place]}"]
+  })
+}
+
+// Nobody in the room can scroll, and the clicker's keys move through the agenda.
+fn shows_every_score(tab: BrowserTab, width: Int, height: Int) -> Bool {
+  tab.resize(width, height)
+  boxes = tab.bounding_boxes(css(".tile p, .tile small, h1, nav [aria-current]"))
+  tab.count(css(".tile p")) == 10
+    and boxes.all(it => it.x + it.width <= F64(width) and it.y + it.height <= F64(height))
+}
+
+fn floor_plans(count: Int) -> List<Text> { List.filled_by(count, i => Text("A-{i + 300}")) }
+
+test "a score that cites every floor of a tower leaves the others on the screen" {
+  play(() => {
+    (town, plans) = (Town(), floor_plans(14))
+    town.resubmit(Transmittal { added: plans.map(it => Text("{it} Floor plan")).join("\n") })
+    town.score(reviewer(:housing), :affordable_homes, 20, plans)
+    expect shows_every_score(town.pat.open_tab("/hearings/2027-03-17"), 1920, 1080)
   })
 }
 
