@@ -1,8 +1,10 @@
+import calls { Edit }
 import test_tabs { BrowserTab, css }
 import server/scenarios { wait }
 import ./account { signed_in }
 import ./main { play }
 import ./planning { Transmittal }
+import ./proposal { Details }
 import ./sample_data
 import ./town { Town, admin_with_samples, day, reviewer }
 
@@ -136,6 +138,40 @@ test "a score that cites every floor of a tower leaves the others on the screen"
     town.resubmit(Transmittal { added: plans.map(it => Text("{it} Floor plan")).join("\n") })
     town.score(reviewer(:housing), :affordable_homes, 20, plans)
     expect shows_every_score(town.pat.open_tab("/hearings/2027-03-17"), 1920, 1080)
+  })
+}
+
+test "the longest names, agenda and lists of sheets fit on any projector" {
+  set_time_limit(3m)
+  play(() => {
+    (name, hearing) = (Text("Waterside ".repeat(10)), day("2027-04-07"))
+    (town, plans) = (Town().with_proposal(name, hearing), floor_plans(496))
+    for _ in 0..20 { _ = town.with_proposal(name, hearing) }
+    was = town.file().details
+    _ = town.pat.send(Server.planning.amend(town.id, Edit.of(was, Details {
+      ..was,
+      address: name,
+    })))
+
+    town.resubmit(Transmittal { added: plans.map(it => Text("{it} Floor plan")).join("\n") })
+    (housing, parks) = (reviewer(:housing), reviewer(:parks))
+    town.score(housing, :affordable_homes, 20, plans)
+    town.score(housing, :family_homes, 8, plans[493..])
+    town.score(parks, :open_space, 15, plans[..3])
+    town.revise(plans[494..].list())
+
+    tab = town.pat.open_tab("/hearings/{hearing}")
+    for (width, height) in [(1920, 1080), (1280, 720), (1024, 768), (3840, 2160)] {
+      expect shows_every_score(tab, width, height)
+    }
+
+    // The sheets that put a score in doubt are shown before the rest.
+    expect tab.texts(css(".tile div"))[..3] == [
+      "A-794 rev 2 → 3 A-795 rev 2 → 3",
+      "A-794 rev 2 → 3 A-795 rev 2 → 3",
+      "A-300 rev 2 A-301 rev 2",
+    ]
+    expect tab.texts(css(".tile small")) == ["496 sheets", "3 sheets", "3 sheets"]
   })
 }
 
