@@ -166,12 +166,8 @@ test "the longest names, agenda and lists of sheets fit on any projector" {
     }
 
     // The sheets that put a score in doubt are shown before the rest.
-    expect tab.texts(css(".tile div"))[..3] == [
-      "A-794 rev 2 → 3 A-795 rev 2 → 3",
-      "A-794 rev 2 → 3 A-795 rev 2 → 3",
-      "A-300 rev 2 A-301 rev 2",
-    ]
-    expect tab.texts(css(".tile small")) == ["496 sheets", "3 sheets", "3 sheets"]
+    expect tab.texts(css(".sheet-tag b")) == ["A-794", "A-795", "A-794", "A-795", "A-300", "A-301"]
+    expect tab.texts(css(".tile small")) == ["494 more", "1 more", "1 more"]
   })
 }
 

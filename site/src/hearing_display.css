@@ -7,7 +7,7 @@
   padding: 1.2em 2.2em 1.8em;
   background: #0e1b2a;
   color: var(--foreground);
-  font-size: max(14px, min(1.3vw, 2.3vh));
+  font-size: max(14px, min(1.3vw, 2.15vh));
   --card: #16283c;
   --border: #2c4159;
   --muted-foreground: #a9b9cb;
@@ -18,9 +18,9 @@ p, h1, h2, h3 { margin: 0 }
 .top { display: flex; gap: 1.5em; align-items: center; font-size: .8em; color: var(--muted-foreground) }
 .top p { display: flex; flex-wrap: wrap; gap: 0 .6em; align-items: center }
 .top a { color: inherit }
-nav { display: flex; flex: 1; flex-wrap: wrap; gap: .3em; justify-content: end }
-nav button { padding: .3em .8em; border-radius: 2em; font-size: 1em; color: inherit }
-nav button[aria-current] { background: var(--border); color: var(--foreground) }
+nav { display: flex; flex: 1; min-width: 0; gap: .3em; justify-content: end }
+nav button { display: block; flex: 0 1 auto; min-width: 0; max-width: 16em; overflow: hidden; padding: .3em .8em; border-radius: 2em; font-size: 1em; color: inherit; text-overflow: ellipsis; white-space: nowrap }
+nav button[aria-current] { flex: none; background: var(--border); color: var(--foreground) }
 
 .heading { display: flex; flex-wrap: wrap; gap: .5em 2em; justify-content: space-between; align-items: end }
 .heading > div { flex: 1 1 20em }
@@ -36,11 +36,14 @@ h2 { font-size: 1em; color: var(--muted-foreground) }
 .is-firm { border-color: var(--firm) }
 .is-doubtful { border-color: var(--doubtful); background: color-mix(in srgb, var(--doubtful) 14%, var(--card)) }
 h3 { font-size: 1em }
-.tile p { color: var(--muted-foreground) }
+.tile :is(p, small) { color: var(--muted-foreground) }
 .tile p b { font: 600 2.6em/1.15 var(--font-heading) }
 .tile em { margin-left: .4em; font-style: normal }
 .is-firm p b { color: var(--foreground) }
 .is-doubtful p :is(b, em) { color: var(--doubtful-text) }
-.tile div { display: flex; flex-wrap: wrap; gap: .25em }
+.tile div { display: flex; flex-wrap: wrap; gap: .25em; align-items: baseline }
 
-@media (max-width: 50rem) { .departments { grid-auto-flow: row; grid-template: none / 1fr } }
+@media (max-width: 50rem) {
+  nav { flex-wrap: wrap; min-width: auto }
+  .departments { grid-auto-flow: row; grid-template: none / 1fr }
+}

@@ -5,6 +5,7 @@ import locale
 import time
 import ../../share/schedule { Department }
 import ../../src/case_file { CaseFile, ScoreRow }
+import ../../src/drawings { Citation }
 import ../../src/hearing
 import ./departments { DepartmentName }
 import ./layout { Layout }
@@ -105,12 +106,23 @@ view Tile(file: CaseFile, row: ScoreRow) {
         if @is_doubtful { <em>" Doubtful"</em> }
       </p>
       <div>
-        for citation in score.citations key citation.sheet {
+        for citation in sheets_shown(score.citations, row.superseded) key citation.sheet {
           <SheetTag file={file} citation={citation}/>
+        }
+        if score.citations.size > sheets_to_a_tile {
+          <small>"{score.citations.size - sheets_to_a_tile} more"</small>
         }
       </div>
     } else {
       <p><b>"–"</b> " of {row.criterion.most()}" <em>" Unreviewed"</em></p>
     }
   </div>
+}
+
+// Any more would push the next row of tiles off the projector.
+const sheets_to_a_tile = 2
+
+fn sheets_shown(citations: [Citation], superseded: [Text]) -> List<Citation> {
+  if citations.size <= sheets_to_a_tile { return citations.list() }
+  citations.sorted_by(it => not superseded.has(it.sheet))[..sheets_to_a_tile].list()
 }
