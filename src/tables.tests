@@ -1,0 +1,44 @@
+// Searching and paging through the tables.
+import test_tabs { css }
+import server/scenarios { wait }
+import ./main { play }
+import ./town { Town, day, reviewer }
+
+with scenarios, test_tabs
+
+const search_box = "input[type=search]"
+
+// Mill Yard comes first.
+fn with_proposals(count: Int) -> List<Town> {
+  town = Town()
+  List.filled_by(count, i => if i == 0 {
+    copy town
+  } else {
+    town.with_proposal("Plot {i}", day("2027-04-07"))
+  })
+}
+
+test "a search can still be cleared after the board has shrunk to five" {
+  play(() => {
+    cases = with_proposals(6)
+    tab = cases[0].pat.open_tab("/")
+    tab.type(css(search_box), "Mill Yard")
+    cases[5].archive()
+    wait(5s)
+    tab.type(css(search_box), "")
+    wait(1s)
+    expect tab.count(css(".row-link")) == 5
+  })
+}
+
+test "a department's worklist opens at its second looks, whatever page the last was on" {
+  play(() => {
+    town = with_proposals(13).remove(0)
+    town.score(reviewer(:parks), :tree_cover, 6, ["L-101"])
+    town.revise(["L-101"])
+    tab = town.pat.open_tab("/worklist")
+    tab.click("Next page")
+    tab.click("Parks 26")
+    expect tab.is_visible("Second look")
+  })
+}
