@@ -42,3 +42,24 @@ test "a department's worklist opens at its second looks, whatever page the last 
     expect tab.is_visible("Second look")
   })
 }
+
+test "as the board shrinks, a row is only ever hidden by a control that's on the screen" {
+  set_time_limit(2m)
+  play(() => {
+    var cases = with_proposals(12)
+    tab = cases[0].pat.open_tab("/")
+    tab.type("Rows per page", "10")
+    (search, turns_page) = each(("Mill Yard", false), ("Plot", true), ("", true), ("", false))
+    tab.type(css(search_box), search)
+    wait(1s)
+    if turns_page { tab.click("Next page") }
+    while cases.size > 1 {
+      cases.remove(1).archive()
+      wait(5s)
+      is_searching = tab.count(css(search_box)) == 1 and tab.value(css(search_box)) != ""
+      expect tab.count(css(".row-link")) == cases.size
+        or is_searching
+        or tab.is_visible("Next page")
+    }
+  })
+}
