@@ -21,7 +21,9 @@ pub view BoardTable(rows: List<BoardRow>) {
   live table = data_table.table(rows, row => row.id, @columns, default_sort: "hearing")
 
   <div class="stack">
-    if rows.size > 5 { <div class="row"><data_table.Search table={@table}/></div> }
+    if rows.size > 5 or not @table.shown_query.search.is_empty() {
+      <div class="row"><data_table.Search table={@table}/></div>
+    }
     <data_table.Table table={@table} label="Proposals" class="board">
       view cell(row, field) {
         match field {

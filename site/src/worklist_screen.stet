@@ -40,7 +40,9 @@ view WorklistScreen(edit department: Department? = none) at "/worklist" in Shell
         <span class="badge">"{jobs_for(item, @rows).size}"</span>
       }
     </tabs.Tabs>
-    <tabs.Panel id="departments"><JobTable jobs={jobs_for(@shown, @rows)}/></tabs.Panel>
+    <tabs.Panel id="departments">
+      <JobTable key={@shown} jobs={jobs_for(@shown, @rows)}/>
+    </tabs.Panel>
   </div>
 }
 
