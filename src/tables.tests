@@ -1,8 +1,8 @@
 // Searching and paging through the tables.
-import test_tabs { css }
+import test_tabs { BrowserTab, css }
 import server/scenarios { wait }
 import ./main { play }
-import ./town { Town, day, reviewer }
+import ./town { Town, admin_with_samples, day, reviewer }
 
 with scenarios, test_tabs
 
@@ -61,5 +61,19 @@ test "as the board shrinks, a row is only ever hidden by a control that's on the
         or is_searching
         or tab.is_visible("Next page")
     }
+  })
+}
+
+// Returns the first cell of each row that's found.
+fn found(tab: BrowserTab, search: Str) -> List<Text> {
+  tab.type(css(search_box), search)
+  wait(1s)
+  tab.texts(css("tbody tr > :first-child"))
+}
+
+test "searching the board for a status finds the proposals that show it" {
+  play(() => {
+    tab = admin_with_samples().open_tab("/")
+    expect found(tab, "Ready to certify") == ["Orchard Commons Sample · 240 Pippin Road"]
   })
 }
