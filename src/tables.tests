@@ -1,7 +1,9 @@
 // Searching and paging through the tables.
 import test_tabs { BrowserTab, css }
 import server/scenarios { wait }
+import ../share/schedule { Department }
 import ./main { play }
+import ./people { invited }
 import ./town { Town, admin_with_samples, day, reviewer }
 
 with scenarios, test_tabs
@@ -75,5 +77,24 @@ test "searching the board for a status finds the proposals that show it" {
   play(() => {
     tab = admin_with_samples().open_tab("/")
     expect found(tab, "Ready to certify") == ["Orchard Commons Sample · 240 Pippin Road"]
+  })
+}
+
+test "each row of the board and of the people is found by the words in any of its text cells" {
+  set_time_limit(2m)
+  play(() => {
+    admin = admin_with_samples()
+    for i, department in Department.all { _ = invited("staff-{i}", :reviewer, department) }
+    admin.send(Server.people.invite("Pat", "pat@example.com", :planner))
+    admin.send(Server.people.set_disabled(invited("ann").1, true))
+
+    (screen, columns) = each<(Str, List<Int>)>(("/", [1, 8]), ("/people", [1, 2, 3]))
+    tab = admin.open_tab(screen)
+    rows = found(tab, "")
+    cells = columns.map(column => tab.texts(css("tbody tr > :nth-child({column})")))
+    expect rows.size >= 6
+    for texts in cells {
+      for i, text in texts { expect found(tab, text.replace("·", "")).has(rows[i]) }
+    }
   })
 }
