@@ -1,49 +1,59 @@
 // Each proposal's points against its target.
+import fields
 import extra/data_table
 import ../../src/board { BoardRow }
 import ./dates { HearingDate }
 import ./paging { Paging }
 import ./points { PointsBar, StageBadge }
 
+// The search reads fields and not cells, so these hold the words that a row is shown with.
+data Line { row: BoardRow, case: Text, status: Text }
+
+Line is fields.Fields
+
+fn line_for(row: BoardRow) -> Line {
+  Line { row, case: if row.is_sample { "Sample" } else { row.id }, status: row.stage.label }
+}
+
 pub view BoardTable(rows: List<BoardRow>) {
   live columns = [
-    data_table.column("name", "Proposal", cell_class: "wrap", also_shows: [
-      "id", "address", "applicant",
+    data_table.column("row.name", "Proposal", cell_class: "wrap", also_shows: [
+      "case", "row.id", "row.address", "row.applicant",
     ]),
-    data_table.column("hearing", "Hearing"),
+    data_table.column("row.hearing", "Hearing"),
     data_table.column("bar", "Points", cell_class: "bar-cell", has_data: false),
-    data_table.column("tally.firm", "Firm", searchable: false),
-    data_table.column("tally.doubtful", "Doubtful", searchable: false),
-    data_table.column("tally.unreviewed", "Unreviewed", searchable: false),
-    data_table.column("tally.target", "Target", searchable: false),
-    data_table.column("stage", "Status", cell_class: "card-top"),
+    data_table.column("row.tally.firm", "Firm", searchable: false),
+    data_table.column("row.tally.doubtful", "Doubtful", searchable: false),
+    data_table.column("row.tally.unreviewed", "Unreviewed", searchable: false),
+    data_table.column("row.tally.target", "Target", searchable: false),
+    data_table.column("row.stage", "Status", cell_class: "card-top", also_shows: ["status"]),
   ]
-  live table = data_table.table(rows, row => row.id, @columns, default_sort: "hearing")
+  live table =
+    data_table.table(rows.map(line_for), line => line.row.id, @columns, default_sort: "row.hearing")
 
   <div class="stack">
     if rows.size > 5 or not @table.shown_query.search.is_empty() {
       <div class="row"><data_table.Search table={@table}/></div>
     }
     <data_table.Table table={@table} label="Proposals" class="board">
-      view cell(row, field) {
+      view cell(line, field) {
+        row = line.row
         match field {
-          "name" => <span class="two-lines">
+          "row.name" => <span class="two-lines">
             <a class="row-link" href="/proposals/{row.id}">{row.name}</a>
-            <small>
-              if row.is_sample { "Sample" } else { {row.id} } " · {row.address}"
-            </small>
+            <small>"{line.case} · {row.address}"</small>
           </span>
-          "hearing" => <HearingDate
+          "row.hearing" => <HearingDate
             day={row.hearing}
             is_settled={row.is_archived or row.stage is :certified}
           />
           "bar" => <PointsBar tally={row.tally}/>
-          "stage" => <StageBadge stage={row.stage}/>
-          "tally.firm" => <b class="count">"{row.tally.firm}"</b>
-          "tally.doubtful" if row.tally.doubtful > 0 => <b class="count in-doubt">
+          "row.stage" => <StageBadge stage={row.stage}/>
+          "row.tally.firm" => <b class="count">"{row.tally.firm}"</b>
+          "row.tally.doubtful" if row.tally.doubtful > 0 => <b class="count in-doubt">
             "{row.tally.doubtful}"
           </b>
-          else => <span class="count">{@table.cell_text(row, field)}</span>
+          else => <span class="count">{@table.cell_text(line, field)}</span>
         }
       }
     </data_table.Table>

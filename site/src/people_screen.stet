@@ -1,4 +1,5 @@
 // The list of accounts, for planners and admins. Anyone else's query is refused.
+import fields
 import icons { Icon }
 import extra/data_table
 import widgets/menus
@@ -10,16 +11,33 @@ import ./departments { job_title }
 import ./invitation_form { InvitationForm }
 import ./layout { Shell }
 
+// The search reads fields and not cells, so these hold the words that a person is shown with.
+data Line { person: Person, job: Text, badges: List<Text> }
+
+Line is fields.Fields
+
+fn line_for(person: Person) -> Line {
+  var badges = List<Text>()
+  if person.is_invited { badges.push("Invited") }
+  if person.is_disabled { badges.push("Disabled") }
+  Line { person, job: job_title(person.role, person.department), badges }
+}
+
 view PeopleScreen() at "/people" in Shell {
   live everyone = await Server.people.list()
   live me = await Server.account.me()
   live columns = [
-    data_table.column("name", "Name"),
-    data_table.column("email", "Email"),
-    data_table.column("role", "Role", also_shows: ["department"]),
+    data_table.column("person.name", "Name"),
+    data_table.column("person.email", "Email"),
+    data_table.column("person.role", "Role", also_shows: ["job", "badges"]),
     data_table.actions_column("Changes"),
   ]
-  live table = data_table.table(@everyone, person => person.id, @columns, default_sort: "-role")
+  live table = data_table.table(
+    @everyone.map(line_for),
+    line => line.person.id,
+    @columns,
+    default_sort: "-person.role",
+  )
   var is_inviting = false
 
   <title>"People"</title>
@@ -30,17 +48,19 @@ view PeopleScreen() at "/people" in Shell {
     <button class="primary" on.click={@is_inviting = true}>"Invite someone"</button>
   </header>
   <data_table.DataTable table={@table} label="People">
-    view cell(person, field) {
+    view cell(line, field) {
+      person = line.person
       match field {
-        "role" => {
-          {job_title(person.role, person.department)}
-          if person.is_invited { " " <span class="badge">"Invited"</span> }
-          if person.is_disabled { " " <span class="badge danger">"Disabled"</span> }
+        "person.role" => {
+          {line.job}
+          for badge in line.badges {
+            " " <span class="badge" class.danger={badge == "Disabled"}>{badge}</span>
+          }
         }
         "actions" => if person.may_change {
           <PersonMenu person={person} is_admin={@me.powers.is_admin}/>
         }
-        else => "{@table.cell_text(person, field)}"
+        else => "{@table.cell_text(line, field)}"
       }
     }
   </data_table.DataTable>
