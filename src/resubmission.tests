@@ -151,6 +151,17 @@ test "sheet numbers count whether they're pasted or left typed in the field" wit
   })
 }
 
+test "new sheets that are pasted with a word processor's line breaks are all added" with test_tabs {
+  play(() => {
+    town = Town()
+    tab = town.pat.open_tab("/proposals/{town.id}")
+    tab.click("Record resubmission")
+    tab.paste("New sheets, one to a line", "S-1 Beams\u{2028}S-2 Slabs")
+    tab.click("Record it")
+    expect town.file().sheets[4..].map(it => it.title) == ["Beams", "Slabs"]
+  })
+}
+
 test "a planner is stopped if a colleague records a resubmission while their form is open"
     with test_tabs {
   play(() => {
