@@ -32,3 +32,28 @@ test "whatever is pasted, each sheet that's read has a number and a title" (inde
   titles = parse("A-1 {index}", "sheets") catch _ { return }
   expect titles.all((number, title) => not number.is_blank() and not title.is_blank())
 }
+
+// These are all that Unicode counts as the end of a line.
+table LineEnd     | text: Str {
+  line_feed       | "\n"
+  windows         | "\r\n"
+  carriage_return | "\r"
+  vertical_tab    | "\u{b}"
+  form_feed       | "\u{c}"
+  next_line       | "\u{85}"
+  line            | "\u{2028}"
+  paragraph       | "\u{2029}"
+}
+
+test "however its lines end, an index gives each of its sheets, and a mistake's line" (
+  ends: List<LineEnd>,
+) {
+  var index = "", titles = Map<Text, Text>()
+  for i, end in ends {
+    index.add("A-{i} Floor {i}{end.text}")
+    titles["A-{i}"] = "Floor {i}"
+  }
+
+  expect parse(index, "sheets") == titles
+  expect parse("{index}Roof", "sheets") fails e and e.message.starts_with("Line {ends.size + 1} ")
+}
