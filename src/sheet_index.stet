@@ -12,7 +12,7 @@ pub fn parse(index: Str, field: Str) -> Map<Text, Text> {
   claim if succeeds { result.size <= max_sheets }
 
   var titles = Map<Text, Text>()
-  for i, line in index.lines() {
+  for i, line in lines_of(index) {
     if unicode.trim(line).is_empty() { continue }
     (number, title) = parse_line(line) else fail calls.invalid(
       "Line {i + 1} needs a sheet number and then a short title, as in “A-101 Ground floor”.",
@@ -32,6 +32,14 @@ pub fn parse(index: Str, field: Str) -> Map<Text, Text> {
 
 pub fn too_many_sheets(field: Str) -> calls.CallError {
   calls.invalid("A drawing set can have up to {max_sheets} sheets.", field: field)
+}
+
+// A word processor or a PDF may end a line in any of these ways.
+fn lines_of(index: Str) -> List<Text> {
+  plain = index.replace("\r\n", "\n")
+  unicode
+    .split_where(plain, c => c is '\n'..='\r' | '\u{85}' | '\u{2028}' | '\u{2029}')
+    .map(line => Text(line))
 }
 
 fn parse_line(line: Str) -> (Text, Text)? {

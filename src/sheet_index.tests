@@ -54,6 +54,11 @@ test "however its lines end, an index gives each of its sheets, and a mistake's 
     titles["A-{i}"] = "Floor {i}"
   }
 
+  if ends.size > 500 {
+    expect parse(index, "sheets") fails e and e.message.contains("up to 500")
+    return
+  }
+
   expect parse(index, "sheets") == titles
   expect parse("{index}Roof", "sheets") fails e and e.message.starts_with("Line {ends.size + 1} ")
 }
