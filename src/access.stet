@@ -57,6 +57,8 @@ pub spec fn State.saved(self, id: Str) -> Proposal? { @proposals.row(id) }
 
 pub spec fn State.version(self, id: Text) -> Int { @history.count_in(:under(id)) }
 
+pub spec fn State.entry(self, key: (Text, Int)) -> Entry? { @history.row(key) }
+
 pub spec fn State.is_visible(self, user: User, id: Str) -> Bool {
   @saved(id) is some(proposal) and (is_staff(user) or proposal.details.applicant_id == user.id)
 }
@@ -98,13 +100,16 @@ pub fn State.proposal_for(self, user: User, id: Str) -> Proposal {
   fail calls.not_found("There's no such proposal on your board.")
 }
 
-// The oldest comes first.
-pub fn State.history_for(self, user: User, id: Str) -> List<Entry> {
+// Each entry, with its key. The oldest comes first.
+pub fn State.history_for(self, user: User, id: Str) -> List<((Text, Int), Entry)> {
   claim succeeds == @is_visible(user, id)
   claim if succeeds { result.size == @version(id) }
+  claim if succeeds {
+    every (key, entry) in result { key.0 == id and identical(@entry(key), some(entry)) }
+  }
 
   _ = @proposal_for(user, id)
-  @history.all().under(id).values()
+  @history.all().under(id).to_list()
 }
 
 // This goes up with every change to the proposal.

@@ -78,6 +78,8 @@ fn board_row(db: State, id: Str, proposal: Proposal) -> BoardRow {
 spec fn BoardRow.is_true_to(self, db: State, proposal: Proposal) -> Bool {
   is_certified = proposal.certificate is not none
   @name == proposal.details.name
+    and @address == proposal.details.address
+    and @applicant == db.name_of(proposal.details.applicant_id)
     and @hearing == proposal.details.hearing
     and @is_archived == proposal.is_archived
     and @tally == proposal.tally()

@@ -72,11 +72,13 @@ pub spec fn CaseFile.is_true_to(self, db: State) -> Bool {
   db.saved(@id) is some(proposal)
     and @version == db.version(@id)
     and @details == proposal.details
+    and @applicant == db.name_of(proposal.details.applicant_id)
     and @submission == proposal.drawings.submission
     and @is_archived == proposal.is_archived
     and @tally == proposal.tally()
     and @stage == proposal.stage()
-    and (@certified is none) == (proposal.certificate is none)
+    and @certified?.planner == proposal.certificate.map(it => db.name_of(it.planner_id))
+    and @certified?.at == proposal.certificate?.at
     and @scorecard.map(row => row.criterion) == Criterion.all
     and (every row in @scorecard { row.is_true_to(db, proposal) })
 }

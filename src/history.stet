@@ -3,7 +3,7 @@ import zone
 import extra/text_order
 import server/backend { User }
 import ./drawings { Changes }
-import ./event { Event }
+import ./event { Entry, Event }
 import ./proposal { Details }
 import ./state { State }
 
@@ -15,10 +15,17 @@ export query lines(user: User, db: State, id: Text) -> List<HistoryLine> {
   claim succeeds == db.is_visible(user, id)
   claim if succeeds { result.size == db.version(id) }
 
+  // Nobody is told of what was done to another proposal, or that the wrong person did it.
+  claim if succeeds {
+    every line in result {
+      db.entry((id, line.number)) is some(entry) and line.is_true_to(db, entry)
+    }
+  }
+
   var history = List<HistoryLine>()
-  for number, entry in db.history_for(user, id) {
+  for (key, entry) in db.history_for(user, id) {
     history.push(HistoryLine {
-      number,
+      number: key.1,
       at: entry.at,
       who: db.name_of(entry.user_id),
       action: action_of(entry.event),
@@ -27,6 +34,13 @@ export query lines(user: User, db: State, id: Text) -> List<HistoryLine> {
   }
 
   history.reversed()
+}
+
+spec fn HistoryLine.is_true_to(self, db: State, entry: Entry) -> Bool {
+  @at == entry.at
+    and @who == db.name_of(entry.user_id)
+    and @action == action_of(entry.event)
+    and @detail == detail_of(entry.event)
 }
 
 fn action_of(event: Event) -> Text {
