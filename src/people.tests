@@ -1,5 +1,5 @@
 import test_tabs { css, open_tab }
-import server/scenarios { TestClient, anonymous, checkpoint }
+import server/scenarios { TestClient, anonymous, checkpoint, start }
 import ./account { mailed_code, signed_in }
 import ./main { play }
 import ./people
@@ -118,6 +118,25 @@ test "a proposal's applicant can't be put on the staff" with scenarios {
   play(() => {
     hiring = Server.people.set_role(Town().ann_id, each(:reviewer, :planner), :parks)
     expect signed_in("admin").send(hiring) fails e and e.message.contains("a proposal's applicant")
+  })
+}
+
+test "nor can they get there by a second invitation, the archive or the server's settings"
+    with scenarios {
+  play(() => {
+    (town, admin) = (Town(), signed_in("admin"))
+    admin.send(Server.people.invite("bo", "bo@example.com", :applicant))
+    _ = admin.send(Server.planning.open(mill_yard(id_of(admin, "bo")), sheets))
+    town.archive()
+    for hiring in [
+      Server.people.invite("bo", "bo@example.com", :reviewer, :parks),
+      Server.people.set_role(town.ann_id, :planner),
+    ] {
+      expect admin.send(hiring) fails e and e.message.contains("a proposal's applicant")
+    }
+
+    start(["ADMIN_EMAIL=ann@example.com"])
+    expect town.ann.send(Server.account.me()).role == :applicant
   })
 }
 
