@@ -1,9 +1,13 @@
 # Notes
 
 ## Open questions
-- **Does a doubtful score of zero stop certification?** The brief says that no *points* may be doubtful, and such a score has none, so it doesn't. Its department is still asked to look again.
+- **Does a doubtful score of zero stop certification?** The brief says that no *points* may be doubtful, and such a score has none, so it doesn't. Its department is asked to look again until the proposal is certified, and after that the score stays marked as doubtful, in the hearing room too.
 - **What if drawings arrive after certification?** The brief doesn't say. A certified proposal is locked, and a planner has to reopen it, with a reason that the applicant can read.
 - **Is there one planner to a case?** The brief speaks of "the case planner". Here any planner may act on any proposal, so that they can cover for each other, and the history says who did.
+- **Should a reviewer always say which revision they read?** They're only asked about a sheet that has changed since they cited it, or since they opened the proposal. Someone who read an old print, and opens the proposal after the resubmission, cites the new revision unasked. The alternative is a confirmation for every revised sheet.
+- **May a certificate change hands?** A planner can rename a certified proposal, rewrite its summary or give it to another applicant, and it stays certified. The alternative is to reopen it first.
+- **May someone be given a proposal that they've scored?** A reviewer who has left the staff can, and their scores stay firm. The alternative is to refuse, or to withdraw those scores.
+- **Is a bare number a sheet number?** It's taken for one, since some sets are numbered 1, 2, 3. So an index that's pasted with its row numbers, as in "1 A-101 Ground floor", opens with a sheet "1". The alternative is to require a letter.
 
 ## Rules that always hold
 ### Who may see and do what

@@ -36,18 +36,19 @@ Loading the samples is exempt from the rules about who scores, what they cite, a
 - A planner who has seen the latest submission can record any resubmission of an uncertified proposal that makes sense, and no other. That's one that names some sheet, revises or withdraws only sheets in the set, doesn't do both to one, adds only new ones, and leaves 1 to 500. Its revised and new sheets get the new revision, its withdrawn ones go, and the rest stay as they were.
 - A planner whose screen is up to date can certify an uncertified proposal exactly when its firm points reach the target and none are doubtful. They can reopen any that's certified, and archive any or put it back.
 - Each of those changes, and an edit of the details, touches only its own part of one proposal, and saves one history entry that's true of it.
-- Opening a proposal never replaces another, and starts it with no scores and 1 to 500 sheets.
+- A proposal opens with no scores and 1 to 500 sheets. That its case number is unused is checked on every call.
 
 **Proved of what today's queries send:**
-- The staff's board has every proposal, and an applicant's has all of their own and no others. Those that are archived are in the archive instead. The same people, and nobody else, get a proposal's case file and history. An agenda has just that day's proposals that aren't archived.
-- Firm points are those of the scores whose sheets are all current, and the rest of what's been awarded is doubtful. Unreviewed points are the top steps of the criteria with no score. Each of the five statuses is sent just when those figures and the certificate call for it.
+- The staff's board has every proposal, and an applicant's has all of their own and no others. Those that are archived are in the archive instead. The same people, and nobody else, get a proposal's case file and history. Each line of a history comes from an entry of that proposal's, with its time and its author. An agenda has just that day's proposals that aren't archived.
+- Firm points are those of the scores whose sheets are all current, and the rest of what's been awarded is doubtful. Unreviewed points are the top steps of the criteria with no score. Each of the five statuses is sent just when the scores and the certificate call for it, and no proposal is called short of a target that the looks still due could reach.
 - An uncertified proposal asks for one second look at each doubtful score, with its reviewer and changed sheets, one first look at each criterion with no score, and nothing else. Their points add up to its doubtful and its unreviewed points. A certified one asks for none. A case file marks the same scores as doubtful.
 - Adding a staff note makes no difference to a board, a case file, a history, an agenda or what someone is told of their account. An applicant who asks for notes gets the same refusal whatever is saved, and someone else's case file or history is refused just as a missing one is (src/privacy.stet). This says nothing of how long a reply takes.
 - Only one function can look inside a saved staff note, and it never does for an applicant.
 
 **Only tested:**
 - Everything that the page does with those answers, including its figures and bars, grouping the looks by department, its buttons and the hearing display.
-- The words of the history and of each refusal, people's names, the table of sheets, and a note's text and author.
+- Which revision the score form cites for a sheet that the reviewer names.
+- The words and the order of the history, the words of each refusal, the names that people are given, the table of sheets, and a note's proposal, text and author.
 - The schedule's own numbers, and which department has each criterion.
 - Reading a pasted sheet index, which new proposals and edits are accepted, and that their sheets and edited details are saved as entered.
 - That a staff note shows in no mutation's reply to an applicant, and that someone else's proposal changes nothing else that they're sent.
