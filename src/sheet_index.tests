@@ -18,6 +18,12 @@ test "a line that isn't a sheet is pointed out" {
     and e.field == "sheets"
 }
 
+test "what can't be seen counts as blank, whether it's a title or a line" {
+  unseen = each("\u{200d}", "\u{200b} \u{200b}")
+  expect parse("A-1 {unseen}", "sheets") fails e and e.message.starts_with("Line 1 needs")
+  expect parse("A-1 Plan\n{unseen}\nA-2 Roof", "sheets").keys() == ["A-1", "A-2"]
+}
+
 test "a sheet can't be listed twice, even in another case" {
   expect parse("A-101 Plan\na-101 Roof", "sheets") fails e and e.message == "A-101 is listed twice."
 }
