@@ -13,7 +13,7 @@ pub fn parse(index: Str, field: Str) -> Map<Text, Text> {
 
   var titles = Map<Text, Text>()
   for i, line in lines_of(index) {
-    if unicode.trim(line).is_empty() { continue }
+    if line.is_blank() { continue }
     (number, title) = parse_line(line) else fail calls.invalid(
       "Line {i + 1} needs a sheet number and then a short title, as in “A-101 Ground floor”.",
       field: field,
@@ -47,7 +47,10 @@ fn parse_line(line: Str) -> (Text, Text)? {
   spaced = line.replace("\t", " ").replace("\u{a0}", " ")
   (first_word, rest) = unicode.trim(spaced).cut(' ')
   (number, title) = (first_word.upper_ascii(), unicode.trim(try rest))
-  if not is_sheet_number(number) or title.char_count() > max_title_size { return none }
+  if not is_sheet_number(number) or title.is_blank() or title.char_count() > max_title_size {
+    return none
+  }
+
   (number, Text(title))
 }
 
