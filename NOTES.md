@@ -1,11 +1,6 @@
 # Notes
 
 ## Open questions
-- **Does a doubtful score of zero stop certification?** The brief says that no *points* may be doubtful, and such a score has none, so it doesn't. Its department is asked to look again until the proposal is certified, and after that the score stays marked as doubtful, in the hearing room too.
-- **What if drawings arrive after certification?** The brief doesn't say. A certified proposal is locked, and a planner has to reopen it, with a reason that the applicant can read.
-- **Is there one planner to a case?** The brief speaks of "the case planner". Here any planner may act on any proposal, so that they can cover for each other, and the history says who did.
-- **Should a reviewer always say which revision they read?** They're only asked about a sheet that has changed since they cited it, or since they opened the proposal. Someone who read an old print, and opens the proposal after the resubmission, cites the new revision unasked. The alternative is a confirmation for every revised sheet.
-- **May a certificate change hands?** A planner can rename a certified proposal, rewrite its summary or give it to another applicant, and it stays certified. The alternative is to reopen it first.
 - **May someone be given a proposal that they've scored?** A reviewer who has left the staff can, and their scores stay firm. The alternative is to refuse, or to withdraw those scores.
 - **Is a bare number a sheet number?** It's taken for one, since some sets are numbered 1, 2, 3. So an index that's pasted with its row numbers, as in "1 A-101 Ground floor", opens with a sheet "1". The alternative is to require a letter.
 
@@ -29,7 +24,7 @@
 
 ### Certification
 7. A planner can certify a proposal exactly when its firm points reach the target and none are doubtful.
-8. While a proposal is certified, nobody can change its scores, drawings, address, floor area or target.
+8. While a proposal is certified, nobody can change its scores, its drawings or any of its details but its hearing date.
 
 ### Privacy and the record
 9. An applicant sees only their own proposals.
@@ -38,6 +33,9 @@
 
 ## Other rules that you'd notice
 - Unreviewed points are the most that the criteria with no score could still earn. They don't stop certification.
+- A doubtful score of zero doesn't stop certification either. While the proposal is certified, its scorecard and the hearing display label that score "Not rescored". After reopening it's "Doubtful" again, and back on the worklist.
+- A certified proposal can still be archived, put back and given notes. For anything that's locked, a planner reopens it, with a reason that the applicant can read.
+- Any planner may act on any proposal.
 - A sheet's revision is the number of the submission that last changed it, so it can go from 1 to 3.
 - Nobody overwrites a score, records a resubmission or certifies from a screen that's out of date. They're told, and can try again.
 - A reviewer cites the drawings as they were when they opened the proposal. To cite a sheet that has changed or arrived since, they have to say that they've checked it.

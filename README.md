@@ -8,7 +8,7 @@ A scoreboard for the invented town of Wrenfield, where a building proposal earns
 
 Open http://127.0.0.1:8081, sign in, and press **Load six sample cases**. Under **People**, invite a planner, and a reviewer or two, since only reviewers can score. With no mail settings, each invitation's link is printed in the terminal. To see a sample as its applicant would, invite an applicant and give them the proposal with **Edit**. `stet run --watch` and the tests need Node 22.15 or later.
 
-Anyone can join as an applicant, and sees no proposal until a planner opens one for them. Admins give out the other roles, and can demote or disable each other. The app keeps sheet numbers and revisions, and not the drawings themselves.
+Anyone can join as an applicant, and sees no proposal until a planner opens one for them. Admins give out the other roles, and can demote or disable each other. The app keeps sheet numbers and revisions, and not the drawings themselves, so it can't tell which print a reviewer read. Someone who reads an old print, and opens the proposal only after the resubmission, cites the new revision without being asked.
 
 ## Reading it
 
