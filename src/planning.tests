@@ -37,6 +37,24 @@ test "a proposal starts with its sheets, in order and at their first revision" {
   })
 }
 
+test "an index with row numbers is refused wherever it's pasted, but sheets can be 1, 2 and 3" {
+  play(() => {
+    var town = Town()
+    (details, numbered) = (mill_yard(town.ann_id), "A-100 Site\n2. a-101 Plan")
+    refusal = "Line 2 begins with a row number. Leave out the row numbers."
+    expect town.pat.send(Server.planning.open(details, numbered)) fails e
+      and (e.message, e.field) == (refusal, "sheets")
+    expect town.pat.send(Server.board.rows()).size == 1
+
+    expect town.resubmit(Transmittal { added: numbered }) fails e
+      and (e.message, e.field) == (refusal, "added")
+    expect town.file().submission == 1
+
+    town.id = town.pat.send(Server.planning.open(details, "1 Cover\n2 Site plan\n3 2nd floor"))
+    expect town.file().sheets.map(it => it.number) == ["1", "2", "3"]
+  })
+}
+
 test "a proposal that's given to another applicant is hidden from the first" {
   play(() => {
     (Town { pat, ann, ann_id, id }, (bo, bo_id)) = (Town(), invited("bo"))
