@@ -68,3 +68,50 @@ test "however its lines end, an index gives each of its sheets, and a mistake's 
   expect parse(index, "sheets") == titles
   expect parse("{index}Roof", "sheets") fails e and e.message.starts_with("Line {ends.size + 1} ")
 }
+
+// What may come between the columns of an index.
+table Gap        | text: Str {
+  space          | " "
+  spaces         | "   "
+  tab            | "\t"
+  no_break_space | "\u{a0}"
+  mixed          | " \u{2003}\t"
+}
+
+table Prefix | text: Str {
+  capital    | "A-"
+  small      | "l"
+  dotted     | "Sk1."
+}
+
+type Lines = Int where 0 <= it <= 5
+
+test "a lettered sheet is read under its own number, or else its row number is pointed out" (
+  lines_before: Lines,
+  row: u64,
+  has_dot: Bool,
+  prefix: Prefix,
+  serial: u16,
+  gap: Gap,
+) {
+  earlier = List.filled_by(lines_before, i => "G-{i} Notes\n").join("")
+  sheet = "{prefix.text}{serial}"
+  expect parse("{earlier}{sheet}{gap.text}Plan", "sheets").get(sheet.upper_ascii()) == "Plan"
+
+  row_number = "{row}{if has_dot { "." } else { "" }}"
+  title = each("", "Plan", "x".repeat(100))
+  expect parse("{earlier}{row_number}{gap.text}{sheet}{gap.text}{title}", "sheets") fails e
+    and e.message == "Line {lines_before + 1} begins with a row number. Leave out the row numbers."
+}
+
+test "a set that's really numbered 1, 2, 3 keeps its numbers" (serial: u32, gap: Gap) {
+  number = "{serial}{each("", ".")}"
+  title = each("Cover", "Site plan", "2nd floor", "101 Plan", "Plan A-101", "A-101, enlarged")
+  expect parse("{number}{gap.text}{title}", "sheets").get(number) == title
+}
+
+test "only digits, with or without a final dot, are taken for a row number" {
+  number = each("1.2", "1A", "1-", "1..", "A-1")
+  expect parse("{number} L2 plan", "sheets").get(number) == "L2 plan"
+  expect parse("4 L2 plan", "sheets") fails e and e.message.ends_with("Leave out the row numbers.")
+}
