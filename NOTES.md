@@ -2,7 +2,6 @@
 
 ## Open questions
 - **May someone be given a proposal that they've scored?** A reviewer who has left the staff can, and their scores stay firm. The alternative is to refuse, or to withdraw those scores.
-- **Is a bare number a sheet number?** It's taken for one, since some sets are numbered 1, 2, 3. So an index that's pasted with its row numbers, as in "1 A-101 Ground floor", opens with a sheet "1". The alternative is to require a letter.
 
 ## Rules that always hold
 ### Who may see and do what

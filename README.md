@@ -10,6 +10,8 @@ Open http://127.0.0.1:8081, sign in, and press **Load six sample cases**. Under 
 
 Anyone can join as an applicant, and sees no proposal until a planner opens one for them. Admins give out the other roles, and can demote or disable each other. The app keeps sheet numbers and revisions, and not the drawings themselves, so it can't tell which print a reviewer read. Someone who reads an old print, and opens the proposal only after the resubmission, cites the new revision without being asked.
 
+Paste a sheet index without its row numbers. Some sets really are numbered 1, 2, 3, so a line is refused for this only if its first word is all digits, with or without a final dot, and its second is a sheet number that begins with a letter. "4 L2 plan" is refused too, so write that one as "4 Level 2 plan".
+
 ## Reading it
 
 [NOTES.md](NOTES.md) has the rules. The points schedule is share/schedule.stet, and src/proposal.stet and src/drawings.stet work out what's firm and what may be certified. src/state.stet lists the rules that every change has to pass, and src/access.stet says who may see and do what. The screens are in site/src/.

@@ -14,6 +14,13 @@ pub fn parse(index: Str, field: Str) -> Map<Text, Text> {
   var titles = Map<Text, Text>()
   for i, line in lines_of(index) {
     if line.is_blank() { continue }
+    if has_row_number(line) {
+      fail calls.invalid(
+        "Line {i + 1} begins with a row number. Leave out the row numbers.",
+        field: field,
+      )
+    }
+
     (number, title) = parse_line(line) else fail calls.invalid(
       "Line {i + 1} needs a sheet number and then a short title, as in “A-101 Ground floor”.",
       field: field,
@@ -40,6 +47,16 @@ fn lines_of(index: Str) -> List<Text> {
   unicode
     .split_where(plain, c => c is '\n'..='\r' | '\u{85}' | '\u{2028}' | '\u{2029}')
     .map(line => Text(line))
+}
+
+// Some sets really are numbered 1, 2, 3, so it's the second word that gives a row number away.
+fn has_row_number(line: Str) -> Bool {
+  [first, second, ..] = unicode.words(line) else return false
+  (digits, number) = (first.strip_suffix(".") else first, second.upper_ascii())
+  not digits.is_empty()
+    and digits.bytes.all(c => c.is_digit())
+    and is_sheet_number(number)
+    and number[0] is 'A'..='Z'
 }
 
 fn parse_line(line: Str) -> (Text, Text)? {
