@@ -1,9 +1,9 @@
-import test_tabs { css }
+import test_tabs { BrowserTab, css }
 import server/scenarios { wait }
 import ./account { signed_in }
 import ./main { play }
 import ./people { invited }
-import ./town { Town, mill_yard, reviewer, sheets }
+import ./town { Town, day, mill_yard, reviewer, sheets }
 import ./planning
 
 with scenarios
@@ -54,5 +54,34 @@ test "a reviewer's open page is sent no more notes once they've left the staff" 
     wait(5s)
     expect not tab.received_text().contains("Counsel")
     expect not tab.is_visible("The survey looks old.")
+  })
+}
+
+const field = "Note for the staff"
+
+fn notices(tab: BrowserTab) -> Text { tab.texts(css("#notices")).join("") }
+
+test "a half-written note waits in its field while its author looks at the history" with test_tabs {
+  play(() => {
+    town = Town()
+    _ = town.with_proposal("Kiln Court", day("2027-04-07"))
+    tab = town.pat.open_tab("/proposals/{town.id}?tab=notes")
+    tab.type(field, "Call counsel")
+    tab.click("Add note")
+    wait(3h)
+    tab.type(field, "The soil report is missing")
+    tab.click("History")
+    tab.click("Staff notes 1")
+    expect tab.value(field) == "The soil report is missing" and notices(tab) == ""
+
+    tab.click("Add note")
+    expect tab.value(field) == ""
+    expect tab.texts(css(".notes p")) == ["The soil report is missing", "Call counsel"]
+
+    tab.type(field, "Ask Parks")
+    tab.click("Board")
+    tab.click("Kiln Court")
+    tab.click("Staff notes")
+    expect tab.value(field) == "" and not tab.screen().contains("Ask Parks")
   })
 }
