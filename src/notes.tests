@@ -1,6 +1,6 @@
-import test_tabs { BrowserTab, css }
+import test_tabs { BrowserTab, TabStorageArea, css }
 import server/scenarios { wait }
-import ./account { signed_in }
+import ./account { sign_in_by_form, signed_in }
 import ./main { play }
 import ./people { invited }
 import ./town { Town, day, mill_yard, reviewer, sheets }
@@ -83,5 +83,84 @@ test "a half-written note waits in its field while its author looks at the histo
     tab.click("Kiln Court")
     tab.click("Staff notes")
     expect tab.value(field) == "" and not tab.screen().contains("Ask Parks")
+  })
+}
+
+type Section = scores | drawings | history | notes
+
+type Move = write | send | look_at(Section) | edit_details | switch_proposal | colleague_acts
+
+type Moves = List<Move> where it.size <= 10
+
+fn open_section(tab: BrowserTab, section: Section) {
+  tab.click(css("[role=tab]:nth-child({Int(section) + 1})"))
+}
+
+test "wherever its author goes, a draft is in its own proposal's field, and nowhere else" (
+  moves: Moves,
+) with test_tabs {
+  set_time_limit(3m)
+  play(() => {
+    mill = Town()
+    cases = [copy mill, mill.with_proposal("Kiln Court", day("2027-04-07"))]
+    tab = mill.pat.open_tab("/proposals/{mill.id}?tab=notes")
+    var drafts: List<Text> = ["", ""], place = 0
+
+    // Each kind of move is made with a draft waiting, whatever is drawn.
+    opening: List<Move> = [
+      :write, :look_at(:drawings), :edit_details, :colleague_acts, :switch_proposal, :write,
+      :switch_proposal, :send, :switch_proposal,
+    ]
+    for i, move in opening + moves {
+      match move {
+        :write => {
+          drafts[place] = "Draft {i}."
+          tab.type(field, drafts[place])
+        }
+        :send => if not drafts[place].is_empty() {
+          tab.click("Add note")
+          expect tab.texts(css(".notes p"))[0] == drafts[place]
+          drafts[place] = ""
+        }
+        :look_at(section) => open_section(tab, section)
+        :edit_details => {
+          tab.click("Edit")
+          tab.type("Summary", "Edit {i}.")
+          tab.click("Save")
+        }
+        :switch_proposal => {
+          place = 1 - place
+          tab.click("Board")
+          tab.click(cases[place].file().details.name)
+        }
+        :colleague_acts => {
+          cases[place].revise(["C-101"])
+          mill.pat.send(Server.notes.add(cases[place].id, "Note {i}."))
+          wait(5s)
+        }
+      }
+
+      open_section(tab, :notes)
+      expect tab.value(field) == drafts[place] and notices(tab) == ""
+    }
+  })
+}
+
+test "a draft isn't stored on the device, or left for whoever signs in next" with test_tabs {
+  play(() => {
+    (town, _) = (Town(), reviewer(:parks))
+    tab = town.pat.open_tab("/proposals/{town.id}?tab=notes")
+    tab.type(field, "Ask counsel")
+    tab.click("History")
+    wait(5s)
+    for area in TabStorageArea.all {
+      expect tab.stored_keys(area).all(key => tab.stored(area, key)?.contains("counsel") != true)
+    }
+
+    tab.click("Sign out")
+    sign_in_by_form(tab, "parks", "a-password")
+    tab.click("Mill Yard")
+    tab.click("Staff notes")
+    expect tab.value(field) == "" and notices(tab) == ""
   })
 }
