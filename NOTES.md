@@ -44,6 +44,7 @@
 - A resubmission can't be undone. If a sheet was named by mistake, its reviewers confirm their scores.
 - A set has 1 to 500 sheets. A sheet number has up to 12 letters, digits, hyphens and dots, with at least one digit, and is saved in capitals.
 - A reviewer has one department. If they move or leave their scores stand, and anyone in the department can change them. Planners and admins can't score.
+- A half-written staff note waits in its own proposal's field, with no notice, until it's added or the page is reloaded or closed. It isn't stored on the device.
 - The applicant can read each reviewer's name and finding.
 - A proposal has one applicant. While it's theirs, they can't be put on the staff or have their invitation withdrawn.
 - Case numbers run in order, so an applicant can tell how many proposals came before theirs.

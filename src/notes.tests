@@ -100,18 +100,24 @@ test "wherever its author goes, a draft is in its own proposal's field, and nowh
   moves: Moves,
 ) with test_tabs {
   set_time_limit(3m)
+  check_drafts([Move.write] + moves)
+}
+
+test "drafts on two proposals outlast each kind of move" with test_tabs {
+  set_time_limit(2m)
+  check_drafts([
+    :write, :look_at(:drawings), :edit_details, :colleague_acts, :switch_proposal, :write,
+    :switch_proposal, :send, :switch_proposal,
+  ])
+}
+
+fn check_drafts(moves: [Move]) {
   play(() => {
     mill = Town()
     cases = [copy mill, mill.with_proposal("Kiln Court", day("2027-04-07"))]
     tab = mill.pat.open_tab("/proposals/{mill.id}?tab=notes")
     var drafts: List<Text> = ["", ""], place = 0
-
-    // Each kind of move is made with a draft waiting, whatever is drawn.
-    opening: List<Move> = [
-      :write, :look_at(:drawings), :edit_details, :colleague_acts, :switch_proposal, :write,
-      :switch_proposal, :send, :switch_proposal,
-    ]
-    for i, move in opening + moves {
+    for i, move in moves {
       match move {
         :write => {
           drafts[place] = "Draft {i}."

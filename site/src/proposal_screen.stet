@@ -71,7 +71,12 @@ view ProposalScreen(id: Text, edit tab: Tab = :scores) at "/proposals/{id}" in S
         />
         :drawings => <SheetTable file={@file}/>
         :history => <HistoryList lines={@lines}/>
-        :notes => <StaffNotes id={id}/>
+        :notes => {}
+      }
+
+      // This is hidden and not removed, or Stet would quote a half-written note in a notice.
+      if @me.powers.is_staff {
+        <div hidden={@shown is not :notes}><StaffNotes id={id}/></div>
       }
     </tabs.Panel>
   </div>

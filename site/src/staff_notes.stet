@@ -3,19 +3,31 @@ import avatar { Avatar }
 import widgets/relative_time { RelativeTime }
 import ../../src/notes
 
+// The notes that haven't been sent, by case number. They're kept here so that they outlast a visit
+// to the Edit screen, and only in memory, since they're confidential.
+var drafts = Map<Text, Text>()
+
 pub view StaffNotes(id: Text) {
   live listed = Server.notes.list(id)
 
   <div class="notes stack">
+    // allow(unchecked-edit): the field starts from a draft, and not from a saved note.
     <form
       on.submit={
         await Server.notes.add(id, form)
-        form.reset()
+        _ = @drafts.swap_remove(id)
       }
     >
       <div>
         <label>
-          "Note for the staff" <textarea name="text" required data-never-store=""></textarea>
+          "Note for the staff"
+          <textarea
+            name="text"
+            required
+            data-never-store=""
+            value={@drafts.get(id) else ""}
+            on.input={@drafts[id] = value}
+          ></textarea>
         </label>
       </div>
       <div class="row">
