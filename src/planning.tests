@@ -1,9 +1,10 @@
 import test_tabs { css }
 import server/scenarios { anonymous }
-import ./account { UserName, joined }
+import ./account { UserName, joined, signed_in }
 import ./board
 import ./case_file
 import ./hearing
+import ./history
 import ./main { play }
 import ./people { invited }
 import ./town { Town, day, mill_yard, reviewer, sheets }
@@ -78,6 +79,25 @@ test "a proposal can't be handed to someone on the staff, or to nobody" {
       expect town.pat.send(Server.planning.amend(town.id, handing_over)) fails e
         and e.message == "Choose an applicant from the list."
     }
+  })
+}
+
+test "a former reviewer isn't given a proposal while one of its scores is theirs" {
+  play(() => {
+    (town, (rae, rae_id)) = (Town(), invited("rae", :reviewer, :parks))
+    town.score(rae, :open_space, 10, ["A-101"])
+    signed_in("admin").send(Server.people.set_role(rae_id, :applicant))
+    refusal = "They gave this proposal its score for Public open space, so they can't be its applicant until that's replaced or withdrawn."
+    lines = town.pat.send(Server.history.lines(town.id))
+    expect town.give_to(rae_id) fails e and (e.message, e.field) == (refusal, "applicant_id")
+    expect town.pat.send(Server.history.lines(town.id)) == lines
+
+    town.revise(["A-101"])
+    expect town.give_to(rae_id) fails e and e.message == refusal
+
+    town.score(reviewer(:parks), :open_space, 10, ["A-101"])
+    town.give_to(rae_id)
+    expect town.file().applicant == "rae"
   })
 }
 

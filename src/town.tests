@@ -112,10 +112,17 @@ pub fn Town.archive(self) {
   @pat.send(Server.planning.set_archived(@id, @version(), true))
 }
 
-pub fn Town.move_hearing(self, hearing: time.Date) {
+// Edits Mill Yard from a form that's up to date.
+pub fn Town.amend(self, change: fn(edit Details)) {
   was = @file().details
-  _ = @pat.send(Server.planning.amend(@id, Edit.of(was, Details { ..was, hearing })))
+  var now = copy was
+  change(edit now)
+  _ = @pat.send(Server.planning.amend(@id, Edit.of(was, now)))
 }
+
+pub fn Town.move_hearing(self, hearing: time.Date) { @amend(it => { it.hearing = hearing }) }
+
+pub fn Town.give_to(self, applicant_id: Str) { @amend(it => { it.applicant_id = applicant_id }) }
 
 pub fn Town.reopen(self) {
   @pat.send(Server.certifying.reopen(@id, @version(), "New drawings came."))
