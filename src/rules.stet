@@ -75,6 +75,15 @@ fn cites_named_sheet(score: Score, event: Event?) -> Bool {
     and score.citations.any(it => named.revised.has(it.sheet) or named.withdrawn.has(it.sheet))
 }
 
+// A proposal that was given to its scorer before this rule can still be worked on.
+fn new_applicants_have_no_score(before: State, after: State) -> Bool {
+  all_edited_proposals(before, after, (was, now) => {
+    applicant_id = now.details.applicant_id
+    applicant_id == was.details.applicant_id
+      or now.scores.all((_, score) => score.reviewer_id != applicant_id)
+  })
+}
+
 // Tests each score that has been given, changed or withdrawn, on its proposal as that is now.
 fn all_changed_scores(
   before: State,

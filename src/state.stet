@@ -98,6 +98,12 @@ pub State is saved_state.Stored {
     )
     proved require kept_named_sheets
 
+    kept_arms_length = tx.keeps_rule(
+      "nobody is given a proposal that carries a score of their own",
+      new_applicants_have_no_score(before, after),
+    )
+    proved require kept_arms_length
+
     kept_recorded = tx.keeps_rule(
       "each change to a proposal is in its history",
       changes_are_recorded(before, after, tx),

@@ -129,6 +129,12 @@ test "a firm score turns doubtful just when a resubmission names a sheet that it
   expect broken_by_resubmitting(cited, :archived).contains(rule)
 }
 
+test "nobody is given a proposal that carries a score of their own, firm or doubtful" {
+  expect broken_by("pat", :planner, it => { it.details.applicant_id = "bo" }) == ""
+  expect broken_by("pat", :planner, it => { it.details.applicant_id = each("rae", "hal") })
+    .contains("score of their own")
+}
+
 test "each change to a proposal is in its history, under the name of whoever made it" {
   blames_another = each(false, true)
   expect broken_rule("pat", :planner, db => {
