@@ -1,7 +1,7 @@
 # Notes
 
 ## Open questions
-- **May someone be given a proposal that they've scored?** A reviewer who has left the staff can, and their scores stay firm. The alternative is to refuse, or to withdraw those scores.
+None.
 
 ## Rules that always hold
 ### Who may see and do what
@@ -20,15 +20,16 @@
 4. A score is firm while every sheet that it cites is current. Otherwise it's doubtful.
 5. A resubmission puts in doubt the scores that cite a sheet it revises or withdraws, and no others. Nothing else puts a score in doubt.
 6. A doubtful score never turns firm by itself. Its department has to score it again.
+7. Nobody is given a proposal that carries a score of their own, firm or doubtful.
 
 ### Certification
-7. A planner can certify a proposal exactly when its firm points reach the target and none are doubtful.
-8. While a proposal is certified, nobody can change its scores, its drawings or any of its details but its hearing date.
+8. A planner can certify a proposal exactly when its firm points reach the target and none are doubtful.
+9. While a proposal is certified, nobody can change its scores, its drawings or any of its details but its hearing date.
 
 ### Privacy and the record
-9. An applicant sees only their own proposals.
-10. An applicant never sees a staff note, and can't tell that there is one. Nor does the hearing display show one.
-11. Every change to a proposal is in its history, under the name of whoever made it, and a certificate is in the name of whoever gave it. No proposal, history entry or staff note is ever removed, and no entry or note is rewritten.
+10. An applicant sees only their own proposals.
+11. An applicant never sees a staff note, and can't tell that there is one. Nor does the hearing display show one.
+12. Every change to a proposal is in its history, under the name of whoever made it, and a certificate is in the name of whoever gave it. No proposal, history entry or staff note is ever removed, and no entry or note is rewritten.
 
 ## Other rules that you'd notice
 - Unreviewed points are the most that the criteria with no score could still earn. They don't stop certification.

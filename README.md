@@ -27,6 +27,7 @@ The proofs are about calls that return, so they don't rule out a panic. They tak
 - Only a reviewer in a criterion's department changes its score, and in their own name. A new score is on the schedule, and cites one or more sheets, all of them current.
 - Only a planner or an admin changes anything else about a proposal, or sets someone else's name. Only an admin sets a department.
 - A firm score turns doubtful just when a resubmission revises or withdraws a sheet that it cites, and the history names that sheet. A doubtful score never turns firm without being replaced.
+- A proposal is never handed to someone who gave one of the scores that it carries, firm or doubtful.
 - No proposal is certified with too few firm points, with any that are doubtful, or in another planner's name. While it's certified, its scores, drawings, address, floor area and target don't change.
 - Each change to a proposal adds a history entry, and every new entry is in the caller's name.
 - No proposal, history entry or note is removed, no entry or note is rewritten, and only the staff add notes.

@@ -196,7 +196,20 @@ pub fn Proposal.reopen(edit self) {
 
 pub fn Proposal.amend(edit self, details: Details) {
   if not details.has_same_terms(@details) { @check_open() }
+  if details.applicant_id != @details.applicant_id { @check_has_no_score_by(details.applicant_id) }
   @details = details
+}
+
+// A reviewer who leaves the staff becomes an applicant, and their scores stand.
+fn Proposal.check_has_no_score_by(self, applicant_id: Str) {
+  for criterion, score in @scores {
+    if score.reviewer_id == applicant_id {
+      fail calls.invalid(
+        "They gave this proposal its score for {criterion.title}, so they can't be its applicant until that's replaced or withdrawn.",
+        field: "applicant_id",
+      )
+    }
+  }
 }
 
 fn Proposal.check_open(self) {

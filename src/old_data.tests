@@ -1,0 +1,46 @@
+// Saved data still opens, even where today's rules would refuse it. old_data/ is a store that was
+// written before those rules, with these proposals:
+// - DP-0001 was given to Rae, who had scored its open space.
+// - DP-0002 and DP-0003 have hearings in the years 1 and 9999.
+// - DP-0004 was opened for Ann while she was disabled, from an index with row numbers.
+import server/scenarios
+import ./account { signed_in }
+import ./main { play_on }
+import ./people { invited }
+import ./town { Town, day, reviewer }
+import ./planning { Transmittal }
+
+with scenarios
+
+const saved_files = embed "old_data/"
+
+// The admin stands in for both Pat and Ann, whose passwords only worked when this was saved.
+pub fn play_old(id: Str, scene: fn(Town)) {
+  paths = saved_files.map(((name, _)) => Text("data/{name}"))
+  files = List.filled_by(paths.size, i => (paths[i][..], saved_files[i].1))
+  play_on(files, () => {
+    admin = signed_in("admin")
+    scene(Town { pat: admin, ann: admin, ann_id: "", id })
+  })
+}
+
+test "a proposal that was given to its scorer can still be edited, scored and handed on" {
+  play_old("DP-0001", town => {
+    file = town.file()
+    expect file.applicant == "rae" and file.scorecard.any(row => row.reviewer == "rae")
+    town.move_hearing(day("2027-04-07"))
+    town.score(reviewer(:parks), :tree_cover, 6, ["L-101"])
+    expect town.points() == [16, 0, 75]
+    town.give_to(invited("bo").1)
+    expect town.give_to(file.details.applicant_id) fails e and e.field == "applicant_id"
+  })
+}
+
+test "sheets that were saved under their row numbers can be replaced" {
+  play_old("DP-0004", town => {
+    expect town.file().sheets.map(it => "{it.number}|{it.title}")
+      == ["1|A-101 Plan", "2|A-102 Roof"]
+    town.resubmit(Transmittal { withdrawn: ["1", "2"], added: "A-101 Plan\nA-102 Roof" })
+    expect town.file().sheets.map(it => it.number) == ["A-101", "A-102"]
+  })
+}

@@ -1,0 +1,2 @@
+
+1988008814 23279 35 2 5492
