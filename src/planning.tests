@@ -101,6 +101,25 @@ test "a former reviewer isn't given a proposal while one of its scores is theirs
   })
 }
 
+const disabled_refusal = "That applicant's account is disabled. Enable it, or choose someone else."
+
+test "a disabled applicant gets no other proposal, but their own can still be edited" {
+  play(() => {
+    (town, (_, bo_id)) = (Town(), invited("bo"))
+    opening = Server.planning.open(mill_yard(bo_id), sheets)
+    bos = Town { ..town, id: town.pat.send(opening) }
+    town.pat.send(Server.people.set_disabled(bo_id, true))
+    expect town.pat.send(opening) fails e
+      and (e.message, e.field) == (disabled_refusal, "applicant_id")
+    expect town.give_to(bo_id) fails e
+      and (e.message, e.field) == (disabled_refusal, "applicant_id")
+
+    bos.move_hearing(day("2027-04-07"))
+    expect town.pat.send(Server.board.rows()).map(it => "{it.applicant} {it.hearing}")
+      == ["ann 2027-03-17", "bo 2027-04-07"]
+  })
+}
+
 test "an edit from a form that's out of date doesn't undo another" {
   play(() => {
     town = Town()
