@@ -23,6 +23,8 @@ export mutation open(
       and 1 <= opened.drawings.sheets.size <= 500
   }
 
+  claim if succeeds { is_active_applicant(old tx, details.applicant_id) }
+
   state.check_may_plan(user)
   check_applicant(tx, details.applicant_id)
   titles = sheet_index.parse(sheets, "sheets")
@@ -52,6 +54,10 @@ export mutation amend(
         :amended(saved.details, result),
       )
     }
+  }
+
+  claim if succeeds and old db.saved(id)?.details.applicant_id != result.applicant_id {
+    is_active_applicant(old tx, result.applicant_id)
   }
 
   var proposal = db.proposal_to_plan(user, id)
@@ -160,6 +166,12 @@ export mutation set_archived(
   seen_version.check_unchanged(db.version_for(user, id))
   proposal.is_archived = is_archived
   db.record(tx, id, proposal, if is_archived { :archived } else { :restored })
+}
+
+spec fn is_active_applicant(tx: Tx, id: Str) -> Bool {
+  tx.members.get(id) is some(member)
+    and member.role == Role.applicant.rank()
+    and not member.disabled
 }
 
 fn check_applicant(tx: Tx, id: Str) {

@@ -120,9 +120,13 @@ pub fn Town.amend(self, change: fn(edit Details)) {
   _ = @pat.send(Server.planning.amend(@id, Edit.of(was, now)))
 }
 
-pub fn Town.move_hearing(self, hearing: time.Date) { @amend(it => { it.hearing = hearing }) }
+pub fn Town.move_hearing(self, hearing: time.Date) {
+  @amend(it => { it.hearing = hearing })
+}
 
-pub fn Town.give_to(self, applicant_id: Str) { @amend(it => { it.applicant_id = applicant_id }) }
+pub fn Town.give_to(self, applicant_id: Str) {
+  @amend(it => { it.applicant_id = applicant_id })
+}
 
 pub fn Town.reopen(self) {
   @pat.send(Server.certifying.reopen(@id, @version(), "New drawings came."))
