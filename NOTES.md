@@ -48,6 +48,7 @@ None.
 - A half-written staff note waits in its own proposal's field, with no notice, until it's added or the page is reloaded or closed. It isn't stored on the device.
 - The applicant can read each reviewer's name and finding.
 - A proposal has one applicant. While it's theirs, they can't be put on the staff or have their invitation withdrawn.
+- A disabled applicant can't be given a proposal, new or old. One that's already theirs can still be edited.
 - Case numbers run in order, so an applicant can tell how many proposals came before theirs.
 - "Short of target" means that full marks at every first and second look that's due wouldn't reach it. While any points are doubtful, the status is "Points in doubt" instead.
 - A certified proposal is on no worklist. Archiving a proposal takes it off the board, the worklists and the agenda, and changes nothing else.

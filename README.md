@@ -39,6 +39,7 @@ Loading the samples is exempt from the rules about who scores, what they cite, a
 - A planner who has seen the latest submission can record any resubmission of an uncertified proposal that makes sense, and no other. That's one that names some sheet, revises or withdraws only sheets in the set, doesn't do both to one, adds only new ones, and leaves 1 to 500. Its revised and new sheets get the new revision, its withdrawn ones go, and the rest stay as they were.
 - A planner whose screen is up to date can certify an uncertified proposal exactly when its firm points reach the target and none are doubtful. They can reopen any that's certified, and archive any or put it back.
 - Each of those changes, and an edit of the details, touches only its own part of one proposal, and saves one history entry that's true of it.
+- A proposal is only opened for, or handed to, an applicant whose account isn't disabled.
 - A proposal opens with no scores and 1 to 500 sheets. That its case number is unused is checked on every call.
 
 **Proved of what today's queries send:**

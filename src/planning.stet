@@ -175,7 +175,17 @@ spec fn is_active_applicant(tx: Tx, id: Str) -> Bool {
 }
 
 fn check_applicant(tx: Tx, id: Str) {
-  if tx.members.get(id)?.role != Role.applicant.rank() {
+  claim succeeds == is_active_applicant(tx, id)
+
+  member = tx.members.get(id)
+  if member?.role != Role.applicant.rank() {
     fail calls.invalid("Choose an applicant from the list.", field: "applicant_id")
+  }
+
+  if member?.disabled == true {
+    fail calls.invalid(
+      "That applicant's account is disabled. Enable it, or choose someone else.",
+      field: "applicant_id",
+    )
   }
 }
