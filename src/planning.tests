@@ -1,4 +1,4 @@
-import test_tabs { css }
+import test_tabs { BrowserTab, css }
 import server/scenarios { anonymous }
 import ./account { UserName, joined, signed_in }
 import ./board
@@ -120,6 +120,24 @@ test "a disabled applicant gets no other proposal, but their own can still be ed
   })
 }
 
+test "a new or changed hearing date has to be in the years 2000 to 2099" {
+  play(() => {
+    town = Town()
+    refusal = "Enter a date in the years 2000 to 2099."
+    for hearing in ["0027-02-01", "1999-12-31", "2100-01-01"].map(it => day(it)) {
+      expect town.with_proposal("Kiln Court", hearing) fails e
+        and (e.message, e.field) == (refusal, "hearing")
+      expect town.move_hearing(hearing) fails e and (e.message, e.field) == (refusal, "hearing")
+    }
+
+    for hearing in ["2000-01-01", "2099-12-31"].map(it => day(it)) {
+      town.move_hearing(hearing)
+      expect town.file().details.hearing == hearing
+      expect town.with_proposal("Kiln Court", hearing).file().details.hearing == hearing
+    }
+  })
+}
+
 test "an edit from a form that's out of date doesn't undo another" {
   play(() => {
     town = Town()
@@ -164,6 +182,43 @@ test "a hearing in a mistyped year breaks no screen" with test_tabs {
       tab.visit(screen)
       expect tab.is_visible("Mill Yard")
     }
+  })
+}
+
+// Fills in the form for a new proposal, or opens Mill Yard's. Returns the button that sends it.
+fn valid_form(tab: BrowserTab, is_new: Bool) -> Text {
+  if not is_new {
+    tab.visit("/proposals/DP-0001/edit")
+    return "Save"
+  }
+
+  tab.visit("/new")
+  tab.type("Name", "Kiln Court")
+  tab.type("Site address", "9 Kiln Road")
+  tab.type("Applicant", "ann@example.com (ann)")
+  tab.type("Hearing date", "2027-04-07")
+  tab.type("Base floor area (sq ft)", "31999")
+  tab.type("Extra floor area sought", "20% more, for 55 points")
+  tab.type("Drawing sheets", "A-10 Roof")
+  "Open proposal"
+}
+
+// The message that's shown at this field, if it's the only one on the screen.
+fn refusal_at(tab: BrowserTab, field: Str) -> Text? {
+  [message] = tab.texts(css(".field-error, .form-error")) else return none
+  if tab.attribute(field, "aria-invalid") == "true" { message } else { none }
+}
+
+test "a hearing in a mistyped year is refused at its field" with test_tabs {
+  play(() => {
+    tab = Town().pat.open_tab("/")
+    button = valid_form(tab, each(true, false))
+    tab.type("Hearing date", each("1999-12-31", "2100-01-01"))
+    tab.click(button)
+    expect refusal_at(tab, "Hearing date") == "Enter a date in the years 2000 to 2099."
+    tab.type("Hearing date", "2099-12-31")
+    tab.click(button)
+    expect tab.is_visible("Dec 31, 2099")
   })
 }
 
