@@ -3,6 +3,7 @@
 // - DP-0001 was given to Rae, who had scored its open space.
 // - DP-0002 and DP-0003 have hearings in the years 1 and 9999.
 // - DP-0004 was opened for Ann while she was disabled, from an index with row numbers.
+import test_tabs
 import server/scenarios
 import ./account { signed_in }
 import ./main { play_on }
@@ -42,5 +43,24 @@ test "sheets that were saved under their row numbers can be replaced" {
       == ["1|A-101 Plan", "2|A-102 Roof"]
     town.resubmit(Transmittal { withdrawn: ["1", "2"], added: "A-101 Plan\nA-102 Roof" })
     expect town.file().sheets.map(it => it.number) == ["A-101", "A-102"]
+  })
+}
+
+test "a hearing in a mistyped year breaks no screen, and stops no other edit" with test_tabs {
+  (id, name, hearing) =
+    each(("DP-0002", "Kiln Court", "0001-01-01"), ("DP-0003", "Rope Walk", "9999-12-31"))
+  play_old(id, town => {
+    tab = town.pat.open_tab("/proposals/{id}?tab=history")
+    expect tab.is_visible("pat edited the details")
+    for screen in ["/", "/worklist", "/hearings", "/hearings/{hearing}"] {
+      tab.visit(screen)
+      expect tab.is_visible(name)
+    }
+
+    tab.visit("/proposals/{id}/edit")
+    tab.type("Summary", "Nine homes.")
+    tab.click("Save")
+    expect tab.is_visible("Nine homes.") and town.file().details.hearing == day(hearing)
+    town.move_hearing(day("2027-04-07"))
   })
 }

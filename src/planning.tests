@@ -171,20 +171,6 @@ test "the largest drawing set can be opened, cited and revised whole" {
 
 // ## Through the page
 
-test "a hearing in a mistyped year breaks no screen" with test_tabs {
-  play(() => {
-    (town, hearing) = (Town(), day(each("0001-01-01", "9999-12-31")))
-    was = town.file().details
-    _ = town.pat.send(Server.planning.amend(town.id, Edit.of(was, Details { ..was, hearing })))
-    tab = town.pat.open_tab("/proposals/{town.id}?tab=history")
-    expect tab.is_visible("pat edited the details")
-    for screen in ["/", "/worklist", "/hearings", "/hearings/{hearing}"] {
-      tab.visit(screen)
-      expect tab.is_visible("Mill Yard")
-    }
-  })
-}
-
 // Fills in the form for a new proposal, or opens Mill Yard's. Returns the button that sends it.
 fn valid_form(tab: BrowserTab, is_new: Bool) -> Text {
   if not is_new {

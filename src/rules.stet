@@ -24,8 +24,18 @@ fn only_planners_plan(before: State, after: State, tx: Tx) -> Bool {
 
 fn without_scores(proposal: Proposal) -> Proposal { Proposal { ..proposal, scores: Map() } }
 
-// This is the one exception to the rules about who scores, what they cite and who is named on the
-// record. Once a sample has arrived, it's like any other proposal.
+// This isn't on the date's type, since a date that was saved before this rule has to stay readable.
+fn new_hearings_are_plausible(before: State, after: State, tx: Tx) -> Bool {
+  after.proposals.all_changes(before.proposals, (_, was, now) => {
+    hearing = now?.details.hearing else return true
+    was?.details.hearing == hearing
+      or 2000 <= hearing.year <= 2099
+      or is_sample_arriving(before, tx, now)
+  })
+}
+
+// This is the one exception to the rules about hearing dates, who scores, what they cite and who is
+// named on the record. Once a sample has arrived, it's like any other proposal.
 fn is_sample_arriving(before: State, tx: Tx, proposal: Proposal?) -> Bool {
   proposal?.is_sample == true
     and before.proposals.size() == 0

@@ -76,6 +76,12 @@ pub State is saved_state.Stored {
     )
     proved require kept_planning
 
+    kept_hearings = tx.keeps_rule(
+      "a new or changed hearing date is in the years 2000 to 2099",
+      new_hearings_are_plausible(before, after, tx),
+    )
+    proved require kept_hearings
+
     kept_departments = tx.keeps_rule(
       "reviewers score only their department's criteria, in their own name",
       departments_score_their_own(before, after, tx),

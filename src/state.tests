@@ -2,7 +2,7 @@
 // would notice if a rule were weakened or removed.
 import ./drawings { Changes, Citation, Sheet }
 import ./proposal { Certificate }
-import ./town { changes_to, new_proposal, score_of }
+import ./town { changes_to, day, new_proposal, score_of }
 
 // Ann has one proposal, whose case number is "1", and whose sheet C-101 has been revised. Rae, of
 // Parks, has scored its tree cover. Hal, of Housing, has a doubtful score on a withdrawn sheet.
@@ -83,6 +83,18 @@ test "only a planner opens or changes a proposal" {
   expect broken_by("rae", role, is_certified: true, it => { it.certificate = none })
     .contains("only a planner")
   expect broken_by("pat", :planner, it => { it.details.bonus = :large }) == ""
+}
+
+test "a new or changed hearing date is in the years 2000 to 2099" {
+  (date, is_allowed) =
+    each(("1999-12-31", false), ("2000-01-01", true), ("2099-12-31", true), ("2100-01-01", false))
+  rule = if is_allowed { "" } else { "a new or changed hearing date is in the years 2000 to 2099" }
+  expect broken_by("pat", :planner, it => { it.details.hearing = day(date) }) == rule
+
+  var proposal = new_proposal()
+  proposal.details.hearing = day(date)
+  expect broken_rule("pat", :planner, db => { _ = db.add_proposal(proposal, entry_by("pat")) })
+    == rule
 }
 
 test "reviewers score only their department's criteria, in their own name" {
