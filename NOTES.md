@@ -39,7 +39,7 @@ None.
 - A sheet's revision is the number of the submission that last changed it, so it can go from 1 to 3.
 - Nobody overwrites a score, records a resubmission or certifies from a screen that's out of date. They're told, and can try again.
 - A reviewer cites the drawings as they were when they opened the proposal. To cite a sheet that has changed or arrived since, they have to say that they've checked it.
-- A hearing date that has passed is flagged, and stops nothing.
+- A new or changed hearing date has to be in the years 2000 to 2099. One that has passed is flagged, and stops nothing.
 - The hearing display stays on its proposal when the agenda changes. If that one is archived or postponed, it goes on to the next. It shows two of a score's sheets, changed ones first, and counts the rest.
 - A new sheet puts nothing in doubt. A sheet that's withdrawn and sent again is a new revision.
 - A resubmission can't be undone. If a sheet was named by mistake, its reviewers confirm their scores.
@@ -49,6 +49,7 @@ None.
 - The applicant can read each reviewer's name and finding.
 - A proposal has one applicant. While it's theirs, they can't be put on the staff or have their invitation withdrawn.
 - A disabled applicant can't be given a proposal, new or old. One that's already theirs can still be edited.
+- What was saved before a rule came in still opens, and is only held to that rule when it's changed.
 - Case numbers run in order, so an applicant can tell how many proposals came before theirs.
 - "Short of target" means that full marks at every first and second look that's due wouldn't reach it. While any points are doubtful, the status is "Points in doubt" instead.
 - A certified proposal is on no worklist. Archiving a proposal takes it off the board, the worklists and the agenda, and changes nothing else.

@@ -28,11 +28,12 @@ The proofs are about calls that return, so they don't rule out a panic. They tak
 - Only a planner or an admin changes anything else about a proposal, or sets someone else's name. Only an admin sets a department.
 - A firm score turns doubtful just when a resubmission revises or withdraws a sheet that it cites, and the history names that sheet. A doubtful score never turns firm without being replaced.
 - A proposal is never handed to someone who gave one of the scores that it carries, firm or doubtful.
+- A new or changed hearing date is in the years 2000 to 2099.
 - No proposal is certified with too few firm points, with any that are doubtful, or in another planner's name. While it's certified, its scores, drawings, address, floor area and target don't change.
 - Each change to a proposal adds a history entry, and every new entry is in the caller's name.
 - No proposal, history entry or note is removed, no entry or note is rewritten, and only the staff add notes.
 
-Loading the samples is exempt from the rules about who scores, what they cite, and who is named in the history or on a certificate. That a sample has earned its certificate is checked each time they're loaded.
+Loading the samples is exempt from the rules about hearing dates, who scores, what they cite, and who is named in the history or on a certificate. That a sample has earned its certificate is checked each time they're loaded.
 
 **Proved of today's mutations,** by the claims on each. A new one needs its own.
 - A score is accepted exactly when a reviewer in its department gives it, having seen the score that it replaces, the proposal is uncertified, and it's on the schedule and cites one or more sheets, all current. Its points, sheets and finding are saved as entered, and nothing else on the board changes. A refused score changes nothing. Such a reviewer can withdraw a score too, and only that one goes.

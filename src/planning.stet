@@ -1,5 +1,6 @@
 // What a planner does to a proposal.
 import calls { Edit, Seen }
+import time
 import server/backend { Tx, User }
 import ./drawings { Changes, Drawings }
 import ./event { Entry }
@@ -27,6 +28,7 @@ export mutation open(
 
   state.check_may_plan(user)
   check_applicant(tx, details.applicant_id)
+  check_hearing(details.hearing)
   titles = sheet_index.parse(sheets, "sheets")
   if titles.size == 0 {
     fail calls.invalid("List at least one sheet.", field: "sheets")
@@ -65,6 +67,7 @@ export mutation amend(
   details = change.over(was)
   if details == was { return details }
   if details.applicant_id != was.applicant_id { check_applicant(tx, details.applicant_id) }
+  if details.hearing != was.hearing { check_hearing(details.hearing) }
 
   proposal.amend(details)
   db.record(tx, id, proposal, :amended(was, details))
@@ -187,5 +190,11 @@ fn check_applicant(tx: Tx, id: Str) {
       "That applicant's account is disabled. Enable it, or choose someone else.",
       field: "applicant_id",
     )
+  }
+}
+
+fn check_hearing(day: time.Date) {
+  if day.year < 2000 or day.year > 2099 {
+    fail calls.invalid("Enter a date in the years 2000 to 2099.", field: "hearing")
   }
 }
