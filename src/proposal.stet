@@ -202,6 +202,8 @@ pub fn Proposal.amend(edit self, details: Details) {
 
 // A reviewer who leaves the staff becomes an applicant, and their scores stand.
 fn Proposal.check_has_no_score_by(self, applicant_id: Str) {
+  claim succeeds == @scores.all((_, score) => score.reviewer_id != applicant_id)
+
   for criterion, score in @scores {
     if score.reviewer_id == applicant_id {
       fail calls.invalid(
