@@ -208,6 +208,20 @@ test "a hearing in a mistyped year is refused at its field" with test_tabs {
   })
 }
 
+test "a name or an address of only spaces is asked for, and a long one is given its limit"
+    with test_tabs {
+  play(() => {
+    tab = Town().pat.open_tab("/")
+    (button, field) = (valid_form(tab, each(true, false)), each("Name", "Site address"))
+    tab.type(field, "   ")
+    tab.click(button)
+    expect refusal_at(tab, field) == "Enter something here."
+    tab.type(field, "W".repeat(101))
+    tab.click(button)
+    expect refusal_at(tab, field) == "Enter up to 100 characters."
+  })
+}
+
 test "a planner opens a proposal, corrects a mistake in its index, and edits it" with test_tabs {
   play(() => {
     tab = Town().pat.open_tab("/")
