@@ -29,7 +29,7 @@ The proofs are about calls that return, so they don't rule out a panic. They tak
 - A firm score turns doubtful just when a resubmission revises or withdraws a sheet that it cites, and the history names that sheet. A doubtful score never turns firm without being replaced.
 - A proposal is never handed to someone who gave one of the scores that it carries, firm or doubtful.
 - A new or changed hearing date is in the years 2000 to 2099.
-- No proposal is certified with too few firm points, with any that are doubtful, or in another planner's name. While it's certified, its scores, drawings, address, floor area and target don't change.
+- No proposal is certified with too few firm points, with any that are doubtful, or in another planner's name. While it's certified, its scores and drawings don't change, and nor does any of its details but the hearing date.
 - Each change to a proposal adds a history entry, and every new entry is in the caller's name.
 - No proposal, history entry or note is removed, no entry or note is rewritten, and only the staff add notes.
 

@@ -4,10 +4,13 @@ import server/scenarios { wait }
 import ./account { signed_in }
 import ./history
 import ./main { play }
+import ./notes
+import ./people { invited }
 import ./planning
 import ./proposal { Details }
 import ./scoring
 import ./town { Town, day, reviewer }
+import ./board
 
 with scenarios
 
@@ -82,6 +85,10 @@ test "a certified proposal is locked until it's reopened, though its hearing can
       Details { ..was, bonus: :large },
       Details { ..was, floor_area: 90_000 },
       Details { ..was, address: "Elsewhere" },
+      Details { ..was, name: "Mill Court" },
+      Details { ..was, summary: "" },
+      Details { ..was, applicant_id: invited("bo").1 },
+      Details { ..was, name: "Mill Court", hearing: day("2027-05-05") },
     ] {
       expect town.pat.send(Server.planning.amend(town.id, Edit.of(was, now))) fails e
         and e.message == locked
@@ -97,6 +104,20 @@ test "a certified proposal is locked until it's reopened, though its hearing can
     expect town.reopen() fails e and e.message == "This proposal is already open."
     town.revise(["L-101"])
     expect town.points() == [30, 10, 55]
+  })
+}
+
+test "any planner can give a certified proposal a note, archive it, put it back and reopen it" {
+  play(() => {
+    var town = Town()
+    _ = town.reach_target()
+    town.certify()
+    town.pat = invited("max", :planner).0
+    town.pat.send(Server.notes.add(town.id, "Tell the clerk."))
+    town.archive()
+    town.pat.send(Server.planning.set_archived(town.id, town.version(), false))
+    expect town.pat.send(Server.board.rows()).map(it => it.stage) == [:certified]
+    town.reopen()
   })
 }
 

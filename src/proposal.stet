@@ -21,11 +21,6 @@ pub data Details {
   hearing: time.Date,
 }
 
-// The terms are the details that a certificate vouches for.
-fn Details.has_same_terms(self, other: Details) -> Bool {
-  @address == other.address and @floor_area == other.floor_area and @bonus == other.bonus
-}
-
 pub data Certificate { planner_id: Text, at: Moment }
 
 pub data Proposal {
@@ -195,7 +190,8 @@ pub fn Proposal.reopen(edit self) {
 }
 
 pub fn Proposal.amend(edit self, details: Details) {
-  if not details.has_same_terms(@details) { @check_open() }
+  // A certificate vouches for every detail but the hearing date.
+  if details != (Details { ..@details, hearing: details.hearing }) { @check_open() }
   if details.applicant_id != @details.applicant_id { @check_has_no_score_by(details.applicant_id) }
   @details = details
 }

@@ -135,9 +135,7 @@ fn certified_stay_put(before: State, after: State) -> Bool {
     was.certificate is none
       or (was.scores == now.scores
         and was.drawings == now.drawings
-        and was.details.address == now.details.address
-        and was.details.floor_area == now.details.floor_area
-        and was.details.bonus == now.details.bonus)
+        and was.details == Details { ..now.details, hearing: was.details.hearing })
   })
 }
 

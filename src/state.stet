@@ -12,7 +12,7 @@ import server/saved_state
 import server/store
 import ../share/schedule { Criterion, Department }
 import ./event { Entry, Event }
-import ./proposal { Proposal }
+import ./proposal { Details, Proposal }
 import ./roles { Role }
 import ./score { Score }
 import ./texts { Message }

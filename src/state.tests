@@ -198,14 +198,17 @@ test "a certified proposal is locked" {
   raes = score_of(10, ["L-101"])
   expect broken_by("rae", :reviewer, is_certified: true, it => { it.scores[:tree_cover] = raes })
     .contains(rule)
-  expect broken_by("pat", :planner, is_certified: true, it => match each(0..4) {
+  expect broken_by("pat", :planner, is_certified: true, it => match each(0..7) {
     0 => it.drawings.submission = 3
     1 => it.details.address = "Elsewhere"
     2 => it.details.floor_area = 9
+    3 => it.details.name = "Mill"
+    4 => it.details.summary = ""
+    5 => it.details.applicant_id = "bo"
     else => it.details.bonus = :large
   }).contains(rule)
 
-  expect broken_by("pat", :planner, is_certified: true, it => { it.details.name = "Mill" }) == ""
+  expect broken_by("pat", :planner, is_certified: true, it => { it.details.hearing = day("2027-05-05") }) == ""
 }
 
 test "only the staff add notes, and nobody rewrites one" {

@@ -1,5 +1,5 @@
 // Scenes in which several people act at once, or the server fails under them.
-import calls { Seen }
+import calls { Edit, Seen }
 import random
 import sim
 import tasks
@@ -79,6 +79,27 @@ test "of a certification and a resubmission that race, exactly one is saved" (se
     } else {
       expect town.file().stage == :in_doubt
     }
+  })
+}
+
+test "of a certification and a change of applicant that race, exactly one is saved" (
+  seed: sim.Seed,
+) {
+  play(() => {
+    (town, (_, bo_id)) = (Town(), invited("bo"))
+    _ = town.reach_target()
+    (max, version) = (invited("max", :planner).0, town.version())
+    handing_over = Edit.of(mill_yard(town.ann_id), mill_yard(bo_id))
+    saved = race(seed, 2, i => if i == 0 {
+      town.pat.post_call(Server.certifying.certify(town.id, version))
+    } else {
+      max.post_call(Server.planning.amend(town.id, handing_over))
+    })
+
+    expect saved[0] != saved[1]
+    file = town.file()
+    expect (file.stage, file.applicant)
+      == if saved[0] { (:certified, "ann") } else { (:ready, "bo") }
   })
 }
 

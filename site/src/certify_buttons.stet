@@ -13,7 +13,7 @@ pub view CertifyButtons(file: CaseFile) {
   fn certify() {
     is_sure = await dialog.confirm(
       "Certify {file.details.name}?",
-      detail: "It has {file.tally.firm} firm points against a target of {file.tally.target}. Its scores and drawings will be locked.",
+      detail: "It has {file.tally.firm} firm points against a target of {file.tally.target}. Its scores, drawings and details will be locked, though its hearing can still move.",
       accept: "Certify it",
     )
     if is_sure { await Server.certifying.certify(file.id, @decision.seen) }
@@ -37,7 +37,7 @@ pub view CertifyButtons(file: CaseFile) {
       >
         <hgroup>
           <h2>"Reopen {file.details.name}?"</h2>
-          <p>"This cancels its certificate, and unlocks its scores and drawings."</p>
+          <p>"This cancels its certificate, and unlocks its scores, drawings and details."</p>
         </hgroup>
         <div>
           <label>
