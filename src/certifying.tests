@@ -9,7 +9,7 @@ import ./people { invited }
 import ./planning
 import ./proposal { Details }
 import ./scoring
-import ./town { Town, day, reviewer }
+import ./town { Town, day, mill_yard, reviewer }
 import ./board
 
 with scenarios
@@ -185,6 +185,53 @@ test "Certify waits for spare points that are in doubt, and a planner can think 
     expect tab.has_text(css("dialog"), "It has 45 firm points against a target of 40.")
     tab.click("Cancel")
     expect town.file().certified is none
+  })
+}
+
+test "a doubtful zero is “Not rescored” while the proposal is certified, and doubtful again after"
+    with test_tabs {
+  play(() => {
+    (town, parks, design, _) = (Town(), reviewer(:parks), reviewer(:design), invited("bo"))
+    town.score(reviewer(:housing), :affordable_homes, 20, ["A-101"])
+    town.score(parks, :open_space, 15, ["A-101"])
+    town.score(parks, :tree_cover, 10, ["A-101"])
+    town.score(design, :heritage, 0, ["A-201"])
+    town.revise(["A-201"])
+    town.certify()
+    scorecard = town.ann.open_tab("/proposals/{town.id}")
+    display = town.pat.open_tab("/hearings/2027-03-17")
+    worklist = design.open_tab("/worklist")
+    (badge, tile) = (css(".criterion.is-doubtful h4"), css(".tile.is-doubtful p"))
+    expect scorecard.texts(badge) == ["Heritage Not rescored"]
+    expect display.texts(tile) == ["0 of 7 Not rescored"]
+    expect worklist.is_visible("This department is up to date.")
+
+    tab = town.pat.open_tab("/proposals/{town.id}")
+    for (field, text) in [
+      ("Name", "Mill Court"),
+      ("Summary", "None."),
+      ("Applicant", "bo@example.com (bo)"),
+    ] {
+      tab.click("Edit")
+      tab.type(field, text)
+      tab.click("Save")
+      expect tab.is_visible("This proposal is certified, so a planner has to reopen it first.")
+      tab.click("Cancel")
+    }
+
+    tab.click("Edit")
+    tab.type("Hearing date", "2027-04-07")
+    tab.click("Save")
+    expect town.file().details == Details { ..mill_yard(town.ann_id), hearing: day("2027-04-07") }
+
+    town.reopen()
+    wait(5s)
+    display.visit("/hearings/2027-04-07")
+    expect scorecard.texts(badge) == ["Heritage Doubtful"]
+    expect display.texts(tile) == ["0 of 7 Doubtful"]
+    expect worklist.has_text(css("tbody tr", showing: "Heritage"), "Second look")
+    town.amend(it => { it.name = "Mill Court" })
+    expect town.file().details.name == "Mill Court"
   })
 }
 

@@ -208,7 +208,9 @@ test "a certified proposal is locked" {
     else => it.details.bonus = :large
   }).contains(rule)
 
-  expect broken_by("pat", :planner, is_certified: true, it => { it.details.hearing = day("2027-05-05") }) == ""
+  expect broken_by("pat", :planner, is_certified: true, it => {
+    it.details.hearing = day("2027-05-05")
+  }) == ""
 }
 
 test "only the staff add notes, and nobody rewrites one" {

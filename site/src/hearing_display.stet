@@ -9,6 +9,7 @@ import ../../src/drawings { Citation }
 import ../../src/hearing
 import ./departments { DepartmentName }
 import ./layout { Layout }
+import ./points { doubt_label }
 import ./sheet_tag { SheetTag }
 import ./standing { Standing }
 
@@ -103,7 +104,7 @@ view Tile(file: CaseFile, row: ScoreRow) {
       <p>
         <b>"{score.points}"</b>
         " of {row.criterion.most()}"
-        if @is_doubtful { <em>" Doubtful"</em> }
+        if @is_doubtful { <em>" {doubt_label(file.stage)}"</em> }
       </p>
       <div>
         for citation in sheets_shown(score.citations, row.superseded) key citation.sheet {

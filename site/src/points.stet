@@ -32,6 +32,11 @@ pub view StageBadge(stage: Stage) {
   <span class="stage badge {tone(stage)}">{stage.label}</span>
 }
 
+// Only a zero can be doubtful under a certificate, and to call it that would invite a challenge.
+pub fn doubt_label(stage: Stage) -> Text {
+  if stage is :certified { "Not rescored" } else { "Doubtful" }
+}
+
 table tone(stage: Stage) -> Literal {
   :in_review => ""
   :in_doubt  => "warning"

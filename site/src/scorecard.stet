@@ -3,6 +3,7 @@ import locale
 import ../../share/schedule { Department }
 import ../../src/case_file { CaseFile, ScoreRow }
 import ./departments { DepartmentName }
+import ./points { doubt_label }
 import ./score_form { ScoreButtons }
 import ./sheet_tag { SheetTag }
 
@@ -42,7 +43,7 @@ view CriterionRow(file: CaseFile, row: ScoreRow, known_submission: Int, may_scor
         if row.score is none {
           <span class="badge">"Unreviewed"</span>
         } else if @is_doubtful {
-          <span class="badge warning">"Doubtful"</span>
+          <span class="badge warning">{doubt_label(file.stage)}</span>
         } else {
           <span class="badge success">"Firm"</span>
         }
