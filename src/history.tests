@@ -3,8 +3,8 @@ import server/scenarios
 import ./account { joined }
 import ./main { play }
 import ./planning { Transmittal }
-import ./scoring
-import ./town { Town, day, mill_yard, reviewer }
+import ./scoring { Award }
+import ./town { Town, award, day, mill_yard, reviewer }
 
 with scenarios
 
@@ -38,6 +38,28 @@ test "the history says who did what, to the applicant and to no stranger" {
         "pat opened the proposal with 4 sheets|",
       ]
     expect joined("bo").send(Server.history.lines(town.id)) fails e and e.kind is :not_found
+  })
+}
+
+test "the history keeps a replaced score's finding, and is true to the certificate" {
+  play(() => {
+    (town, parks) = (Town(), reviewer(:parks))
+    for (points, finding) in [(3, "Six trees."), (10, "Twenty trees.")] {
+      given = Award { ..award(points, ["L-101"]), finding }
+      parks.send(Server.scoring.score(town.id, :tree_cover, town.seen(:tree_cover), given))
+    }
+
+    town.score(reviewer(:housing), :affordable_homes, 20, ["A-201"])
+    town.score(parks, :open_space, 15, ["A-101"])
+    town.certify()
+    expect town.ann.send(Server.history.lines(town.id)).map(it => "{it.action}|{it.detail}") == [
+      "certified the proposal, with 45 points against a target of 40|",
+      "gave 15 points for Public open space|Relied on A-101 rev 1.",
+      "gave 20 points for Affordable homes|Relied on A-201 rev 1.",
+      "gave 10 points for Tree cover|Relied on L-101 rev 1. Twenty trees.",
+      "gave 3 points for Tree cover|Relied on L-101 rev 1. Six trees.",
+      "opened the proposal with 4 sheets|",
+    ]
   })
 }
 

@@ -77,6 +77,9 @@ test "a half-written note waits in its field while its author looks at the histo
     tab.click("Add note")
     expect tab.value(field) == ""
     expect tab.texts(css(".notes p")) == ["The soil report is missing", "Call counsel"]
+    expect tab.texts(css(".notes time")) == ["now", "3 hours ago"]
+    [later, earlier] = town.pat.send(Server.notes.list(town.id)) else panic("there are two notes")
+    expect 3h <= later.at - earlier.at < 3h + 1m
 
     tab.type(field, "Ask Parks")
     tab.click("Board")
