@@ -122,10 +122,12 @@ test "however the agenda changes, the display stays on its item, or else goes on
   })
 }
 
+pub const projectors = [(1920, 1080), (1280, 720), (1024, 768), (3840, 2160)]
+
 // Nobody in the room can scroll, and the clicker's keys move through the agenda.
-fn shows_every_score(tab: BrowserTab, width: Int, height: Int) -> Bool {
+pub fn shows_every_score(tab: BrowserTab, width: Int, height: Int) -> Bool {
   tab.resize(width, height)
-  boxes = tab.bounding_boxes(css(".tile p, .tile small, h1, nav [aria-current]"))
+  boxes = tab.bounding_boxes(css(".tile, .tile p, .tile small, h1, nav [aria-current]"))
   tab.count(css(".tile p")) == 10
     and boxes.all(it => it.x + it.width <= F64(width) and it.y + it.height <= F64(height))
 }
@@ -161,9 +163,7 @@ test "the longest names, agenda and lists of sheets fit on any projector" {
     town.revise(plans[494..].list())
 
     tab = town.pat.open_tab("/hearings/{hearing}")
-    for (width, height) in [(1920, 1080), (1280, 720), (1024, 768), (3840, 2160)] {
-      expect shows_every_score(tab, width, height)
-    }
+    for (width, height) in projectors { expect shows_every_score(tab, width, height) }
 
     // The sheets that put a score in doubt are shown before the rest.
     expect tab.texts(css(".sheet-tag b")) == ["A-794", "A-795", "A-794", "A-795", "A-300", "A-301"]

@@ -1,8 +1,15 @@
 // The widest text that people can enter, with nowhere to break it.
-import test_tabs { BrowserTab, css }
-import server/scenarios
+import test_tabs { BrowserTab, css, role }
+import server/scenarios { TestClient, wait }
+import ./certifying
+import ./drawings { Citation }
+import ./hearing { projectors, shows_every_score }
 import ./main { play }
-import ./town { Town, day }
+import ./notes
+import ./people { invited }
+import ./planning { Transmittal }
+import ./scoring { Award }
+import ./town { Town, day, reviewer, unscored }
 
 with scenarios, test_tabs
 
@@ -21,5 +28,138 @@ test "a name of 100 W's leaves every status on the board, and fits its own scree
     expect not scrolls_sideways(tab)
     tab.visit("/proposals/{town.id}")
     expect not scrolls_sideways(tab)
+  })
+}
+
+fn wide(size: Int) -> Text { "W".repeat(size) }
+
+const wide_sheets: List<Text> = ["WWWWWWWWWWW1", "WWWWWWWWWWW2", "WWWWWWWWWWW3"]
+
+// Every text is at its limit, in two proposals. The one that's returned has a doubtful score and a
+// note, and the other is certified. Also returns their reviewer.
+fn widest_town() -> (Town, TestClient) {
+  (town, (parks, _)) = (Town(), invited("rae", :reviewer, :parks, calls_self: wide(100)))
+  (_, applicant_id) = invited("w".repeat(64), calls_self: wide(100))
+  pat = invited("max", :planner, calls_self: wide(100)).0
+  certified = Town { ..town, pat }
+  open = certified.with_proposal("Kiln Court", day("2027-03-17"))
+  for case in [copy certified, copy open] {
+    case.amend(it => {
+      (it.name, it.address, it.summary) = (wide(100), wide(100), wide(1_000))
+      it.applicant_id = applicant_id
+    })
+
+    case.amend(it => { it.name = "M".repeat(100) })  // The history quotes the old name.
+
+    case.resubmit(Transmittal { added: wide_sheets.map(it => "{it} {wide(100)}").join("\n") })
+  }
+
+  citations = wide_sheets.map(sheet => Citation { sheet, revision: 2 })
+  for (case, points) in [(open, 15), (certified, 0)] {
+    given = Award { points, citations, finding: wide(1_000) }
+    parks.send(Server.scoring.score(case.id, :open_space, unscored(), given))
+    case.revise(wide_sheets)
+  }
+
+  (housing, design) = (reviewer(:housing), reviewer(:design))
+  certified.score(housing, :affordable_homes, 20, ["A-201"])
+  certified.score(housing, :family_homes, 8, ["A-201"])
+  certified.score(design, :heritage, 7, ["A-201"])
+  certified.score(parks, :tree_cover, 10, wide_sheets)
+  certified.certify()
+  pat.send(Server.certifying.reopen(certified.id, certified.version(), wide(2_000)))
+  certified.certify()
+  open.score(parks, :tree_cover, 10, ["L-101"])
+  pat.send(Server.notes.add(open.id, wide(2_000)))
+  (open, parks)
+}
+
+// The widths at which something on the screen is too wide for its place.
+fn spills(tab: BrowserTab) -> List<Int> {
+  boxes = css("html, div:has(> table), header, main, dialog, form, .card, [role=listbox]")
+  [1280, 1024, 800, 390].filter(width => {
+    tab.resize(width, 800)
+    tab.overflows_horizontally(boxes)
+  })
+}
+
+test "the widest text wraps on every screen and in every dialog, from a desk to a phone" {
+  set_time_limit(5m)
+  play(() => {
+    (town, parks) = widest_town()
+    (pat, open, certified) = (town.pat, "/proposals/{town.id}", "/proposals/DP-0001")
+    var faults = List<Text>()
+    visits: List<(TestClient, Text, List<Text>)> = [
+      (pat, "/", []),
+      (parks, "/worklist", []),
+      (pat, "/hearings", []),
+      (pat, "/people", []),
+      (pat, "/new", []),
+      (pat, "/account", []),
+      (pat, open, []),
+      (pat, open, ["Drawings"]),
+      (pat, open, ["Staff notes 1"]),
+      (pat, open, ["Edit"]),
+      (pat, open, ["Record resubmission", "Revised sheets"]),
+      (pat, open, ["Record resubmission", "Revised sheets", role(:option, "L-101 Planting")]),
+      (parks, open, ["Look again: Public open space"]),
+      (pat, certified, ["History"]),
+      (pat, certified, ["Reopen"]),
+    ]
+    for (person, screen, buttons) in visits {
+      tab = person.open_tab(screen)
+      for button in buttons { tab.click(button) }
+      for width in spills(tab) { faults.push("{screen} {buttons.join(", ")} at {width}") }
+      tab.close()
+    }
+
+    expect faults == []
+  })
+}
+
+test "a mistyped sheet number, a sheet's tooltip and the question before certifying wrap too" {
+  set_time_limit(3m)
+  play(() => {
+    (town, parks) = widest_town()
+    for (person, button, field, submit) in [
+      (parks, "Change: Tree cover", "Sheets you relied on", "Save score"),
+      (town.pat, "Record resubmission", "Revised sheets", "Record it"),
+    ] {
+      tab = person.open_tab("/proposals/{town.id}")
+      tab.click(button)
+      tab.type(field, "M".repeat(99))
+      tab.press("enter")
+      tab.press("tab")
+      tab.click(submit)
+      expect tab.has_text(css(".form-error"), "M".repeat(99)) and spills(tab) == []
+    }
+
+    (Town { ..town, id: "DP-0001" }).reopen()
+    tab = town.pat.open_tab("/proposals/DP-0001")
+    tab.hover(css(".superseded:first-child"))
+    wait(1s)
+    expect tab.has_text(css("[role=tooltip]"), wide(100))
+    expect not tab.overflows_horizontally(css("html, [role=tooltip]"))
+    tab.click("Certify")
+    expect spills(tab) == []
+  })
+}
+
+test "the hearing display still fits on any projector" {
+  set_time_limit(3m)
+  play(() => {
+    town = widest_town().0
+    town.amend(it => { it.name = wide(32) })  // This is the longest that's set in large type.
+    town.score(invited("ray", :reviewer, :parks).0, :tree_cover, 10, wide_sheets)
+    tab = town.pat.open_tab("/hearings/2027-03-17")
+    for item in ["Certified", "Points in doubt"] {
+      expect tab.is_visible(item)
+      for (width, height) in projectors {
+        expect shows_every_score(tab, width, height)
+        expect not tab.overflows_horizontally(css("html, .tile"))
+      }
+
+      tab.press("right")
+    }
   })
 }

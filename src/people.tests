@@ -14,9 +14,10 @@ pub fn invited(
   name: Str,
   role: Role = :applicant,
   department: Department = :parks,
+  calls_self: Str? = none,
 ) -> (TestClient, Text) {
   (admin, since) = (signed_in("admin"), checkpoint())
-  admin.send(Server.people.invite(name, "{name}@example.com", role, department))
+  admin.send(Server.people.invite(calls_self else name, "{name}@example.com", role, department))
   anonymous().send(Server.reset.set_password(mailed_code(name, since), "a-password"))
   (signed_in(name), id_of(admin, name))
 }
