@@ -13,6 +13,9 @@
   --unreviewed: light-dark(#c5ced8, #4d5866);
 }
 
+/* What people enter may have no space to break at. */
+body { overflow-wrap: anywhere }
+
 h1 { font-size: 2rem }
 h2 { font-size: 1.3rem }
 h3 { font-family: var(--font-sans) }
@@ -21,6 +24,9 @@ h3 { font-family: var(--font-sans) }
 .stats, .facts { margin-bottom: 1.75rem }
 
 .me { display: flex; align-items: center; gap: .5rem; color: inherit; text-decoration: none }
+.me .wide-only { max-width: 18rem; white-space: normal }
+.shell > header { min-height: min-content }
+.brand { overflow-wrap: normal }
 .me small { display: block; line-height: 1.1; color: var(--muted-foreground) }
 .department { display: inline-flex; align-items: center; gap: .4em; white-space: nowrap }
 h2 .department svg { color: var(--primary-text) }
@@ -46,7 +52,9 @@ h2 .department svg { color: var(--primary-text) }
 .pair { display: grid; gap: 1rem; grid-template-columns: repeat(auto-fit, minmax(14rem, 1fr)) }
 dialog.roomy { width: 38rem }
 .sheet-picker { display: grid; gap: .4rem }
-.chip .sheet-tag { padding: 0; border: 0; background: none; font-size: 1em }
+.sheet-picker [role=listbox] { max-width: min(35rem, 90vw) }
+.sheet-picker :is([role=option], .chip), .alert button { max-width: 100%; height: auto; white-space: normal }
+.chip .sheet-tag { padding: 0; border: 0; background: none; font-size: 1em; white-space: normal }
 .sheet-index { min-height: 6rem; max-height: 20rem }
 
 @media print { .no-print { display: none } }

@@ -4,7 +4,7 @@
   flex-direction: column;
   gap: 1em;
   min-height: 100dvh;
-  padding: 1.2em 2.2em 1.8em;
+  padding: 1.2em 2.2em .8em;
   background: #0e1b2a;
   color: var(--foreground);
   font-size: max(14px, min(1.3vw, 2.15vh));
@@ -25,7 +25,7 @@ nav button[aria-current] { flex: none; background: var(--border); color: var(--f
 .heading { display: flex; flex-wrap: wrap; gap: .5em 2em; justify-content: space-between; align-items: end }
 .heading > div { flex: 1 1 20em }
 .heading p { color: var(--muted-foreground) }
-h1 { font-size: 3.2em; line-height: 1.15; overflow-wrap: anywhere }
+h1 { font-size: 3.2em; line-height: 1.15 }
 h1.long { font-size: 1.8em }
 .request { text-align: end }
 .request b { display: block; font: 600 2.2em/1.3 var(--font-heading); color: var(--foreground) }
@@ -42,6 +42,16 @@ h3 { font-size: 1em }
 .is-firm p b { color: var(--foreground) }
 .is-doubtful p :is(b, em) { color: var(--doubtful-text) }
 .tile div { display: flex; flex-wrap: wrap; gap: .25em; align-items: baseline }
+
+/* Nobody in the room can scroll, so the heading is cut short before a score is pushed off the screen.
+   Only a window that's too low for the smallest type scrolls. */
+@media (width > 50rem) {
+  .display { height: max(100dvh, 46.5em) }
+  .heading { flex-wrap: nowrap; min-height: 4.4em }
+  .heading > div { display: flex; flex-direction: column; align-self: stretch; justify-content: safe end; overflow: hidden }
+  .heading > div > * { display: -webkit-box; flex: none; overflow: hidden; -webkit-box-orient: vertical; -webkit-line-clamp: 2 }
+  .heading h1.long { -webkit-line-clamp: 3 }
+}
 
 @media (max-width: 50rem) {
   nav { flex-wrap: wrap; min-width: auto }

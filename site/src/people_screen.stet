@@ -27,8 +27,8 @@ view PeopleScreen() at "/people" in Shell {
   live everyone = await Server.people.list()
   live me = await Server.account.me()
   live columns = [
-    data_table.column("person.name", "Name"),
-    data_table.column("person.email", "Email"),
+    data_table.column("person.name", "Name", cell_class: "wrap"),
+    data_table.column("person.email", "Email", cell_class: "wrap"),
     data_table.column("person.role", "Role", also_shows: ["job", "badges"]),
     data_table.actions_column("Changes"),
   ]

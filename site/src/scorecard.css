@@ -8,7 +8,7 @@ ul { display: grid; gap: .25rem; margin: 0; padding: 0; list-style: none }
 .is-doubtful .badge { box-shadow: inset 0 0 0 1px var(--doubtful) }
 .score { flex: 0 0 4.25rem; margin: 0; text-align: end; white-space: nowrap; color: var(--muted-foreground) }
 .score b { font: 600 1.6rem/1 var(--font-heading); color: var(--foreground) }
-.grounds { display: grid; flex: 1 1 12rem; gap: .3rem; overflow-wrap: anywhere }
+.grounds { display: grid; flex: 1 1 12rem; gap: .3rem }
 .grounds > * { margin: 0 }
 h4 { font: 600 1rem/1.5 var(--font-sans) }
 h4 .badge { margin-left: .35rem }

@@ -5,7 +5,7 @@ import ../../src/case_file { CaseFile }
 pub view SheetTable(file: CaseFile) {
   live columns = [
     data_table.column("number", "Sheet"),
-    data_table.column("title", "Title"),
+    data_table.column("title", "Title", cell_class: "wrap"),
     data_table.column("revision", "Revision", width: 120, cell_class: "revision"),
     data_table.column("cited_for", "Cited for", cell_class: "wrap"),
   ]
