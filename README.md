@@ -40,7 +40,7 @@ Loading the samples is exempt from the rules about hearing dates, who scores, wh
 - A planner who has seen the latest submission can record any resubmission of an uncertified proposal that makes sense, and no other. That's one that names some sheet, revises or withdraws only sheets in the set, doesn't do both to one, adds only new ones, and leaves 1 to 500. Its revised and new sheets get the new revision, its withdrawn ones go, and the rest stay as they were.
 - A planner whose screen is up to date can certify an uncertified proposal exactly when its firm points reach the target and none are doubtful. They can reopen any that's certified, and archive any or put it back.
 - Each of those changes, and an edit of the details, touches only its own part of one proposal, and saves one history entry that's true of it.
-- A proposal is only opened for, or handed to, an applicant whose account isn't disabled.
+- A planner can open a proposal for someone, or hand one to them, only if they're an applicant whose account isn't disabled.
 - A proposal opens with no scores and 1 to 500 sheets. That its case number is unused is checked on every call.
 
 **Proved of what today's queries send:**
@@ -51,19 +51,20 @@ Loading the samples is exempt from the rules about hearing dates, who scores, wh
 - Only one function can look inside a saved staff note, and it never does for an applicant.
 
 **Only tested:**
-- Everything that the page does with those answers, including its figures and bars, grouping the looks by department, its buttons and the hearing display.
+- Everything that the page does with those answers, including its figures and bars, grouping the looks by department, its buttons and the hearing display. So are the label "Not rescored", the wrapping of long text, and keeping a half-written note.
 - Which revision the score form cites for a sheet that the reviewer names.
-- The words and the order of the history, the words of each refusal, the names that people are given, the table of sheets, and a note's proposal, text and author.
+- The words and the order of the history, the words of each refusal, the names that people are given, the table of sheets, and a note's proposal, text, author and time.
 - The schedule's own numbers, and which department has each criterion.
-- Reading a pasted sheet index, which new proposals and edits are accepted, and that their sheets and edited details are saved as entered.
+- Reading a pasted sheet index, that valid new proposals and edits are accepted, and that their sheets and edited details are saved as entered.
 - That a staff note shows in no mutation's reply to an applicant, and that someone else's proposal changes nothing else that they're sent.
 - That a proposal's applicant is never on the staff.
+- That data which today's rules would refuse still opens, and can be edited (src/old_data.tests).
 - People acting at once, lost replies, crashes and restarts.
 - Accounts and invitations.
 
 ## Stet's parts
 
-The page uses Stet's look, data_table, MultiSelect, dialog, tabs, menus, toasts, tooltips, relative_time, avatar and icons. It leaves two that might have fitted. The applicant is chosen with a plain select, since combobox's SelectField edits an optional, and a proposal always has an applicant. The display's agenda isn't tabs, since a clicker's keys have to work wherever the focus is, and mustn't wrap round from the last item to the first.
+The page uses Stet's look, data_table, MultiSelect, dialog, tabs, menus, toasts, tooltips, relative_time, avatar and icons. It leaves three that might have fitted. The applicant is chosen with a plain select, since combobox's SelectField edits an optional, and a proposal always has an applicant. The display's agenda isn't tabs, since a clicker's keys have to work wherever the focus is, and mustn't wrap round from the last item to the first. A half-written staff note isn't kept by drafts.Autosave, since that would store it on the device.
 
 ## Putting it online
 Stet's pages are experimental.
