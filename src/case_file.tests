@@ -34,7 +34,7 @@ test "the screen shows each total, and which sheet put each score in doubt" {
 
     tab.click("Drawings")
     expect tab.texts(css("td.revision")) == ["1", "1", "2"]
-    expect tab.texts(css("td.wrap"))
+    expect tab.texts(css("tbody td:last-child"))
       == ["Public open space, Stormwater", "Affordable homes", "Tree cover"]
   })
 }
