@@ -10,7 +10,7 @@ None.
 | Visitor | The sign-in form | Joins, as an applicant |
 | Applicant | The points schedule, and their own proposals with their scores, drawings and history | Nothing to a proposal |
 | Reviewer | Every proposal, the staff notes, the worklist and the hearing display | Scores their own department's criteria, and writes staff notes |
-| Planner | The same, and the list of people | Opens, edits, certifies, reopens and archives proposals, records resubmissions, writes staff notes, and invites and disables applicants |
+| Planner | The same, and the list of people | Opens, edits, certifies, reopens and archives proposals, records resubmissions and indexes, writes staff notes, and invites and disables applicants |
 | Admin | The same as a planner | All that a planner does. Also gives out roles and departments, and loads the sample cases |
 
 ### Scores
@@ -18,25 +18,38 @@ None.
 2. Every score is a step of the points schedule, and cites at least one sheet.
 3. A score that cites a superseded sheet is refused, and the board stays as it was.
 4. A score is firm while every sheet that it cites is current. Otherwise it's doubtful.
-5. A resubmission puts in doubt the scores that cite a sheet it revises or withdraws, and no others. Nothing else puts a score in doubt.
+5. A resubmission, by hand or from an index, puts in doubt the scores that cite a sheet it revises or withdraws, and no others. Nothing else puts a score in doubt.
 6. A doubtful score never turns firm by itself. Its department has to score it again.
 7. Nobody is given a proposal that carries a score of their own, firm or doubtful.
 
 ### Certification
 8. A planner can certify a proposal exactly when its firm points reach the target and none are doubtful.
-9. While a proposal is certified, nobody can change its scores, its drawings or any of its details but its hearing date.
+9. While a proposal is certified, nobody can change its scores, its drawings (with their marks and titles) or any of its details but its hearing date.
 
 ### Privacy and the record
 10. An applicant sees only their own proposals.
 11. An applicant never sees a staff note, and can't tell that there is one. Nor does the hearing display show one.
 12. Every change to a proposal is in its history, under the name of whoever made it, and a certificate is in the name of whoever gave it. No proposal, history entry or staff note is ever removed, and no entry or note is rewritten.
 
+### Marks and indexes
+13. A sheet never changes or loses its mark while a score that cites it stays firm.
+14. A sheet that an index lists with a different mark is revised, whatever the planner says. One that has no mark yet only takes the index's once the planner has said whether it has changed.
+15. The changes that an index saves are exactly those that its preview showed. If the drawings have changed in any way since the preview, it's refused.
+16. A history line never gains a mark that was learned after it.
+
 ## Other rules that you'd notice
 - Unreviewed points are the most that the criteria with no score could still earn. They don't stop certification.
 - A doubtful score of zero doesn't stop certification either. While the proposal is certified, its scorecard and the hearing display label that score "Not rescored". After reopening it's "Doubtful" again, and back on the worklist.
 - A certified proposal can still be archived, put back and given notes. For anything that's locked, a planner reopens it, with a reason that the applicant can read.
 - Any planner may act on any proposal.
-- A sheet's revision is the number of the submission that last changed it, so it can go from 1 to 3.
+- "rev" is the architect's mark. A revision with no mark is shown by the submission that brought it, as "sub 3". Marks have no order, and 01 differs from 1.
+- Once two revisions of a sheet share a mark, each is shown with its submission, as "rev B (sub 1)", in earlier history lines too.
+- Sheets that were saved before marks came in have none, whatever their titles say. Nor has a sheet that's revised by hand, until an index gives it one.
+- In an index, a sheet that isn't in the set is new. One that's left out is withdrawn if the index is the whole set, and otherwise stays. One with the same mark is unchanged, unless the planner calls it revised. Every listed sheet takes the index's title.
+- An index that only gives titles or first marks takes no submission number. One that changes nothing can be previewed, so that a sheet can be called revised, but can't be saved.
+- The preview warns of an old index whenever a sheet would go back to a mark that it had before, even if it has been withdrawn or revised by hand since.
+- An answer about a sheet with no mark is asked for again if that sheet is revised, or its pasted mark is edited, before the index is saved.
+- A score that's given during a preview doesn't stop the index being saved. The preview's list of points follows the scores as they come in.
 - Nobody overwrites a score, records a resubmission or certifies from a screen that's out of date. They're told, and can try again.
 - A reviewer cites the drawings as they were when they opened the proposal. To cite a sheet that has changed or arrived since, they have to say that they've checked it.
 - A new or changed hearing date has to be in the years 2000 to 2099. One that has passed is flagged, and stops nothing.
