@@ -3,6 +3,10 @@
 // - DP-0001 was given to Rae, who had scored its open space.
 // - DP-0002 and DP-0003 have hearings in the years 1 and 9999.
 // - DP-0004 was opened for Ann while she was disabled, from an index with row numbers.
+//
+// unmarked_data/ is one from before sheets had marks:
+// - DP-0001 is Mill Yard, with 45 firm points.
+// - DP-0002 was opened with the line "A-101 Site plan Rev B".
 import test_tabs
 import server/scenarios
 import ./account { signed_in }
@@ -13,10 +17,15 @@ import ./planning { Transmittal }
 
 with scenarios
 
-const saved_files = embed "old_data/"
+const old_files = embed "old_data/"
+const unmarked_files = embed "unmarked_data/"
+
+pub fn play_old(id: Str, scene: fn(Town)) { play_saved(old_files, id, scene) }
+
+pub fn play_unmarked(id: Str, scene: fn(Town)) { play_saved(unmarked_files, id, scene) }
 
 // The admin stands in for both Pat and Ann, whose passwords only worked when this was saved.
-pub fn play_old(id: Str, scene: fn(Town)) {
+fn play_saved(saved_files: [(Str, [u8])], id: Str, scene: fn(Town)) {
   paths = saved_files.map(((name, _)) => Text("data/{name}"))
   files = List.filled_by(paths.size, i => (paths[i][..], saved_files[i].1))
   play_on(files, () => {
@@ -62,5 +71,12 @@ test "a hearing in a mistyped year breaks no screen, and stops no other edit" wi
     tab.click("Save")
     expect tab.is_visible("Nine homes.") and town.file().details.hearing == day(hearing)
     town.move_hearing(day("2027-04-07"))
+  })
+}
+
+test "sheets that were saved before marks keep their whole titles, and their scores" {
+  play_unmarked("DP-0001", town => {
+    expect town.points() == [45, 0, 46]
+    expect (Town { ..town, id: "DP-0002" }).file().sheets.map(it => it.title) == ["Site plan Rev B"]
   })
 }

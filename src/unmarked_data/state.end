@@ -1,0 +1,2 @@
+
+2062463575 25586 42 2 5492
