@@ -1,9 +1,11 @@
 // A proposal's drawing set, and how a resubmission changes it.
 import calls
-import ./sheet_index
+import ../share/marks { Mark }
+import ./sheet_index { Listing }
 
-// `revision` is the number of the submission that last changed the sheet.
-pub data Sheet { title: Text, revision: Int }
+// `revision` is the number of the submission that last changed the sheet, and `mark` is what the
+// architect calls that revision.
+pub data Sheet { title: Text, revision: Int, mark: Mark? = none }
 
 // A sheet as a reviewer saw it.
 pub data Citation { sheet: Text, revision: Int }
@@ -13,13 +15,20 @@ pub data Drawings { submission: Int, sheets: Map<Text, Sheet> }
   where sheets.all((_, sheet) => sheet.revision <= submission)
 
 // The sheets that a resubmission changes. `added` has each new sheet's title, by its number.
-pub data Changes { revised: Set<Text>, withdrawn: Set<Text>, added: Map<Text, Text> }
+pub data Changes {
+  revised: Set<Text>,
+  withdrawn: Set<Text>,
+  added: Map<Text, Text>,
+  added_marks: Map<Text, Mark> = Map(),
+}
 
-pub fn Drawings.new(titles: Map<Text, Text>) -> Drawings {
-  claim result.submission == 1 and result.sheets.size == titles.size
-  claim every number: Text { result.sheets.get(number) == issued(titles, number, 1) }
+pub fn Drawings.new(listing: Listing) -> Drawings {
+  claim result.submission == 1 and result.sheets.size == listing.titles.size
+  claim every number: Text {
+    result.sheets.get(number) == issued(listing.titles, listing.marks, number, 1)
+  }
 
-  Drawings { submission: 1, sheets: first_issued(titles, 1) }
+  Drawings { submission: 1, sheets: first_issued(listing.titles, listing.marks, 1) }
 }
 
 pub fn Drawings.is_current(self, citation: Citation) -> Bool {
@@ -60,7 +69,7 @@ pub fn Drawings.after(self, changes: Changes) -> Drawings {
 
   @check_fits(changes)
   submission = @submission + 1
-  var sheets = first_issued(changes.added, submission)
+  var sheets = first_issued(changes.added, changes.added_marks, submission)
   for number, sheet in @sheets {
     invariant sheets.size + _rest.keys().count(it => not changes.withdrawn.has(it))
       == @size_after(changes)
@@ -70,8 +79,11 @@ pub fn Drawings.after(self, changes: Changes) -> Drawings {
     }
 
     if changes.withdrawn.has(number) { continue }
-    revision = if changes.revised.has(number) { submission } else { sheet.revision }
-    sheets[number] = Sheet { title: sheet.title, revision }
+    sheets[number] = if changes.revised.has(number) {
+      Sheet { ..sheet, revision: submission, mark: none }
+    } else {
+      sheet
+    }
   }
 
   if sheets.size == 0 { fail calls.invalid("At least one sheet has to be left.") }
@@ -110,19 +122,29 @@ pub spec fn Drawings.follow_from(self, before: Drawings, changes: Changes) -> Bo
 }
 
 spec fn Drawings.sheet_after(self, changes: Changes, number: Text, submission: Int) -> Sheet? {
-  sheet = @sheets.get(number) else return issued(changes.added, number, submission)
+  sheet =
+    @sheets.get(number) else return issued(changes.added, changes.added_marks, number, submission)
   if changes.withdrawn.has(number) { return none }
-  if changes.revised.has(number) { Sheet { ..sheet, revision: submission } } else { sheet }
+  if changes.revised.has(number) {
+    Sheet { title: sheet.title, revision: submission, mark: none }
+  } else {
+    sheet
+  }
 }
 
-spec fn issued(titles: Map<Text, Text>, number: Text, revision: Int) -> Sheet? {
-  Sheet { title: try titles.get(number), revision }
+spec fn issued(
+  titles: Map<Text, Text>,
+  marks: Map<Text, Mark>,
+  number: Text,
+  revision: Int,
+) -> Sheet? {
+  Sheet { title: try titles.get(number), revision, mark: marks.get(number) }
 }
 
 fn Drawings.check_fits(self, changes: Changes) {
   claim succeeds == @fits(changes)
 
-  Changes { revised, withdrawn, added } = changes
+  Changes { revised, withdrawn, added, .. } = changes
   if revised.size + withdrawn.size + added.size == 0 {
     fail calls.invalid("Name at least one sheet that has changed.")
   }
@@ -148,18 +170,24 @@ fn Drawings.check_fits(self, changes: Changes) {
   }
 }
 
-fn first_issued(titles: Map<Text, Text>, revision: Int) -> Map<Text, Sheet> {
+fn first_issued(
+  titles: Map<Text, Text>,
+  marks: Map<Text, Mark>,
+  revision: Int,
+) -> Map<Text, Sheet> {
   claim result.size == titles.size
-  claim every number: Text { result.get(number) == issued(titles, number, revision) }
+  claim every number: Text {
+    result.get(number) == issued(titles, marks, number, revision)
+  }
 
   var sheets = Map<Text, Sheet>()
   for number, title in titles {
     invariant sheets.size + _rest.size() == titles.size
     invariant every done: Text {
-      sheets.get(done) == if _rest.has(done) { none } else { issued(titles, done, revision) }
+      sheets.get(done) == if _rest.has(done) { none } else { issued(titles, marks, done, revision) }
     }
 
-    sheets[number] = Sheet { title, revision }
+    sheets[number] = Sheet { title, revision, mark: marks.get(number) }
   }
 
   sheets

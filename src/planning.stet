@@ -29,13 +29,13 @@ export mutation open(
   state.check_may_plan(user)
   check_applicant(tx, details.applicant_id)
   check_hearing(details.hearing)
-  titles = sheet_index.parse(sheets, "sheets")
-  if titles.size == 0 {
+  listing = sheet_index.parse(sheets, "sheets")
+  if listing.titles.size == 0 {
     fail calls.invalid("List at least one sheet.", field: "sheets")
   }
 
-  opening = Entry { at: tx.now, user_id: tx.user_id, event: :opened(titles.size) }
-  db.add_proposal(Proposal { details, drawings: Drawings(titles) }, opening)
+  opening = Entry { at: tx.now, user_id: tx.user_id, event: :opened(listing.titles.size) }
+  db.add_proposal(Proposal { details, drawings: Drawings(listing) }, opening)
 }
 
 export mutation amend(
@@ -85,10 +85,12 @@ fn Transmittal.changes(self) -> Changes {
     }
   }
 
+  listing = sheet_index.parse(@added, "added")
   Changes {
     revised: Set.of(@revised),
     withdrawn: Set.of(@withdrawn),
-    added: sheet_index.parse(@added, "added"),
+    added: listing.titles,
+    added_marks: listing.marks,
   }
 }
 

@@ -1,17 +1,22 @@
-// Reads a list of sheets as it's pasted from a drawing set's index, such as "A-101 Ground floor".
+// Reads a list of sheets as it's pasted from a drawing set's index, such as "A-101 Ground floor"
+// or "A-101 Ground floor Rev C".
 import calls
 import unicode
+import ../share/marks { Mark }
 
 pub const max_sheets = 500
 
 const max_number_size = 12
 const max_title_size = 100
 
-// Returns each sheet's title, by its number. A mistake is reported at the form's field `field`.
-pub fn parse(index: Str, field: Str) -> Map<Text, Text> {
-  claim if succeeds { result.size <= max_sheets }
+// Each sheet's title, and its mark if it has one, by its number.
+pub data Listing { titles: Map<Text, Text>, marks: Map<Text, Mark> }
 
-  var titles = Map<Text, Text>()
+// A mistake is reported at the form's field `field`.
+pub fn parse(index: Str, field: Str) -> Listing {
+  claim if succeeds { result.titles.size <= max_sheets }
+
+  var titles = Map<Text, Text>(), marks = Map<Text, Mark>()
   for i, line in lines_of(index) {
     if line.is_blank() { continue }
     if has_row_number(line) {
@@ -21,7 +26,8 @@ pub fn parse(index: Str, field: Str) -> Map<Text, Text> {
       )
     }
 
-    (number, title) = parse_line(line) else fail calls.invalid(
+    (unmarked, ending) = split_mark(unicode.trim(line))
+    (number, title) = parse_line(unmarked) else fail calls.invalid(
       "Line {i + 1} needs a sheet number and then a short title, as in “A-101 Ground floor”.",
       field: field,
     )
@@ -32,9 +38,10 @@ pub fn parse(index: Str, field: Str) -> Map<Text, Text> {
 
     if titles.size == max_sheets { fail too_many_sheets(field) }
     titles[number] = title
+    if ending is some(mark) { marks[number] = mark }
   }
 
-  titles
+  Listing { titles, marks }
 }
 
 pub fn too_many_sheets(field: Str) -> calls.CallError {
@@ -57,6 +64,19 @@ fn has_row_number(line: Str) -> Bool {
     and digits.bytes.all(c => c.is_digit())
     and is_sheet_number(number)
     and number[0] is 'A'..='Z'
+}
+
+// Takes the mark off the end of a line, if it follows the word "Rev" or the line's second tab.
+fn split_mark(line: Str) -> (Str, Mark?) {
+  (before, ending) = unicode.split_suffix_where(line, c => c is 'A'..='Z' | 'a'..='z' | '0'..='9')
+  mark = Mark.of(ending.upper_ascii()) else return (line, none)
+  rest = unicode.trim(before)
+  if unicode.words(rest).last() is some(word) and word.lower_ascii() is "rev" | "rev." {
+    return (rest[..rest.size - word.size], mark)
+  }
+
+  is_third_column = before.bytes.count(c => c == '\t') == 2 and before[rest.size..].has('\t')
+  if is_third_column { (rest, mark) } else { (line, none) }
 }
 
 fn parse_line(line: Str) -> (Text, Text)? {

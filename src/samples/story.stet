@@ -41,10 +41,10 @@ pub type Story {
 }
 
 pub fn Story.new(opened: time.Date, details: Details, sheets: Str) -> Story {
-  titles = sheet_index.parse(sheets, "")
-  proposal = Proposal { details, drawings: Drawings(titles), is_sample: true }
+  listing = sheet_index.parse(sheets, "")
+  proposal = Proposal { details, drawings: Drawings(listing), is_sample: true }
   var story = Story { proposal, clock: opened.start_of_day() + 15h }
-  story.log(:planner, :opened(titles.size))
+  story.log(:planner, :opened(listing.titles.size))
   story
 }
 
