@@ -2,6 +2,7 @@
 import fields
 import extra/text_order
 import server/backend { User }
+import ../share/marks { Mark }
 import ../share/schedule { Criterion }
 import ../share/tally { Stage, Tally }
 import ./proposal { Details, Proposal }
@@ -21,6 +22,7 @@ pub data CaseFile {
   certified: Certified?,
   scorecard: List<ScoreRow>,
   sheets: List<SheetRow>,
+  marks: Map<Text, Map<Int, Mark>>,  // by sheet number, and then by submission
 }
 
 pub data Certified { planner: Text, at: Moment }
@@ -33,7 +35,13 @@ pub data ScoreRow {
   superseded: List<Text> = [],
 }
 
-pub data SheetRow { key number: Text, title: Text, revision: Int, cited_for: Text }
+pub data SheetRow {
+  key number: Text,
+  title: Text,
+  revision: Int,
+  revision_name: Text,
+  cited_for: Text,
+}
 
 pub SheetRow is fields.Fields
 
@@ -65,6 +73,7 @@ pub fn CaseFile.new(db: State, user: User, id: Str) -> CaseFile {
     }),
     scorecard: scorecard(db, proposal),
     sheets: sheet_rows(proposal),
+    marks: Map.of(proposal.drawings.sheets.keys(), it => (it, proposal.drawings.marks_of(it))),
   }
 }
 
@@ -118,6 +127,7 @@ fn sheet_rows(proposal: Proposal) -> List<SheetRow> {
     number,
     title: sheet.title,
     revision: sheet.revision,
+    revision_name: proposal.drawings.revision_name(number, sheet.revision),
     cited_for: criteria_citing(proposal, number).map(it => Text(it.title)).join(", "),
   })
 

@@ -29,11 +29,11 @@ test "the screen shows each total, and which sheet put each score in doubt" {
     expect tab.texts(css(".score"))[..4] == ["20 / 20", "– / 8", "10 / 15", "10 / 10"]
     expect tab.texts(css("h4 .badge"))[..4] == ["Firm", "Unreviewed", "Firm", "Doubtful"]
     expect tab.texts(css(".is-doubtful .sheet-tag"))
-      == ["L-101 rev 1 → 2", "A-101 rev 1", "C-101 withdrawn"]
+      == ["L-101 sub 1 → sub 2", "A-101 sub 1", "C-101 withdrawn"]
     expect tab.texts(css(".superseded b")) == ["L-101", "C-101"]
 
     tab.click("Drawings")
-    expect tab.texts(css("td.revision")) == ["1", "1", "2"]
+    expect tab.texts(css("td.revision")) == ["sub 1", "sub 1", "sub 2"]
     expect tab.texts(css("tbody td:last-child"))
       == ["Public open space, Stormwater", "Affordable homes", "Tree cover"]
   })

@@ -1,6 +1,6 @@
 // A proposal's drawing set, and how a resubmission changes it.
 import calls
-import ../share/marks { Mark }
+import ../share/marks { Mark, revision_in }
 import ./sheet_index { Listing }
 
 // `revision` is the number of the submission that last changed the sheet, and `mark` is what the
@@ -11,8 +11,13 @@ pub data Sheet { title: Text, revision: Int, mark: Mark? = none }
 pub data Citation { sheet: Text, revision: Int }
 
 // The current sheets, by number. `submission` counts from 1.
-pub data Drawings { submission: Int, sheets: Map<Text, Sheet> }
-  where sheets.all((_, sheet) => sheet.revision <= submission)
+pub data Drawings {
+  submission: Int,
+  sheets: Map<Text, Sheet>,
+
+  // The marks of the revisions that have been superseded, by sheet number and then by submission.
+  earlier_marks: Map<Text, Map<Int, Mark>> = Map(),
+} where sheets.all((_, sheet) => sheet.revision <= submission)
 
 // The sheets that a resubmission changes. `added` has each new sheet's title, by its number.
 pub data Changes {
@@ -41,9 +46,46 @@ pub fn Drawings.check_current(self, citation: Citation) {
   sheet = @sheets.get(citation.sheet) else fail not_in_set(citation.sheet)
   if sheet.revision != citation.revision {
     fail calls.invalid(
-      "{citation.sheet} is now at revision {sheet.revision}, so nothing was saved. Check that revision, and cite it instead."
+      "{citation.sheet} is now at {@revision_name(citation.sheet, sheet.revision)}, so nothing was saved. Check that revision, and cite it instead."
     )
   }
+}
+
+// The mark of each revision that a sheet has had, by submission.
+pub fn Drawings.marks_of(self, number: Text) -> Map<Int, Mark> {
+  var known = @earlier_marks.get(number) else Map()
+  if @sheets.get(number) is some(sheet) and sheet.mark is some(mark) {
+    known[sheet.revision] = mark
+  }
+
+  known
+}
+
+pub fn Drawings.revision_name(self, number: Text, submission: Int) -> Text {
+  known = @marks_of(number)
+  revision_in(known, submission).name(known)
+}
+
+// The current marks of these sheets, by number.
+pub fn Drawings.marks_cited(self, citations: [Citation]) -> Map<Text, Mark> {
+  var cited = Map<Text, Mark>()
+  for citation in citations {
+    if @sheets.get(citation.sheet)?.mark is some(mark) { cited[citation.sheet] = mark }
+  }
+
+  cited
+}
+
+// What `earlier_marks` becomes when `sheets` take the place of the current ones.
+pub fn Drawings.marks_before(self, sheets: Map<Text, Sheet>) -> Map<Text, Map<Int, Mark>> {
+  var earlier = copy @earlier_marks
+  for number, sheet in @sheets {
+    if sheet.mark is some(mark) and sheets.get(number)?.revision != sheet.revision {
+      earlier.get_or_insert(number, Map())[sheet.revision] = mark
+    }
+  }
+
+  earlier
 }
 
 // Returns the set as a resubmission leaves it.
@@ -88,7 +130,7 @@ pub fn Drawings.after(self, changes: Changes) -> Drawings {
 
   if sheets.size == 0 { fail calls.invalid("At least one sheet has to be left.") }
   if sheets.size > sheet_index.max_sheets { fail sheet_index.too_many_sheets("added") }
-  Drawings { submission, sheets }
+  Drawings { ..self, submission, earlier_marks: @marks_before(sheets), sheets }
 }
 
 pub spec fn Changes.supersedes(self, number: Text) -> Bool {

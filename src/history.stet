@@ -2,7 +2,8 @@
 import zone
 import extra/text_order
 import server/backend { User }
-import ./drawings { Changes }
+import ../share/marks { Revision }
+import ./drawings { Changes, Drawings }
 import ./event { Entry, Event }
 import ./proposal { Details }
 import ./state { State }
@@ -18,10 +19,13 @@ export query lines(user: User, db: State, id: Text) -> List<HistoryLine> {
   // Nobody is told of what was done to another proposal, or that the wrong person did it.
   claim if succeeds {
     every line in result {
-      db.entry((id, line.number)) is some(entry) and line.is_true_to(db, entry)
+      db.entry((id, line.number)) is some(entry)
+        and db.saved(id) is some(proposal)
+        and line.is_true_to(db, entry, proposal.drawings)
     }
   }
 
+  drawings = db.proposal_for(user, id).drawings
   var history = List<HistoryLine>()
   for (key, entry) in db.history_for(user, id) {
     history.push(HistoryLine {
@@ -29,18 +33,18 @@ export query lines(user: User, db: State, id: Text) -> List<HistoryLine> {
       at: entry.at,
       who: db.name_of(entry.user_id),
       action: action_of(entry.event),
-      detail: detail_of(entry.event),
+      detail: detail_of(entry.event, drawings),
     })
   }
 
   history.reversed()
 }
 
-spec fn HistoryLine.is_true_to(self, db: State, entry: Entry) -> Bool {
+spec fn HistoryLine.is_true_to(self, db: State, entry: Entry, drawings: Drawings) -> Bool {
   @at == entry.at
     and @who == db.name_of(entry.user_id)
     and @action == action_of(entry.event)
-    and @detail == detail_of(entry.event)
+    and @detail == detail_of(entry.event, drawings)
 }
 
 fn action_of(event: Event) -> Text {
@@ -59,12 +63,17 @@ fn action_of(event: Event) -> Text {
   }
 }
 
-fn detail_of(event: Event) -> Text {
+// Every mark comes from the event. The drawings only say which marks two revisions have shared.
+fn detail_of(event: Event, drawings: Drawings) -> Text {
   match event {
     :amended(was, now) => amendments(was, now).join(" ")
     :scored(_, score) => {
-      cited = score.citations.map(it => "{it.sheet} rev {it.revision}").join(", ")
-      Text("Relied on {cited}. {score.finding}".trim())
+      cited = score.citations.map(it => {
+        revision = Revision { submission: it.revision, mark: score.marks_then.get(it.sheet) }
+        "{it.sheet} {revision.name(drawings.marks_of(it.sheet))}"
+      })
+
+      Text("Relied on {cited.join(", ")}. {score.finding}".trim())
     }
     :resubmitted(_, changes, _) => changed_sheets(changes).join(" ")
     :reopened(reason) => reason

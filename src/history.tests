@@ -33,8 +33,8 @@ test "the history says who did what, to the applicant and to no stranger" {
         "parks withdrew the score for Tree cover|",
         "pat recorded submission 3, which put 10 points in doubt|Revised: A-201, L-101. Withdrawn: C-101. New: C-102.",
         "pat recorded submission 2, which put 6 points in doubt|Revised: L-101.",
-        "parks gave 10 points for Public open space|Relied on A-101 rev 1, C-101 rev 1.",
-        "parks gave 6 points for Tree cover|Relied on L-101 rev 1.",
+        "parks gave 10 points for Public open space|Relied on A-101 sub 1, C-101 sub 1.",
+        "parks gave 6 points for Tree cover|Relied on L-101 sub 1.",
         "pat opened the proposal with 4 sheets|",
       ]
     expect joined("bo").send(Server.history.lines(town.id)) fails e and e.kind is :not_found
@@ -54,10 +54,10 @@ test "the history keeps a replaced score's finding, and is true to the certifica
     town.certify()
     expect town.ann.send(Server.history.lines(town.id)).map(it => "{it.action}|{it.detail}") == [
       "certified the proposal, with 45 points against a target of 40|",
-      "gave 15 points for Public open space|Relied on A-101 rev 1.",
-      "gave 20 points for Affordable homes|Relied on A-201 rev 1.",
-      "gave 10 points for Tree cover|Relied on L-101 rev 1. Twenty trees.",
-      "gave 3 points for Tree cover|Relied on L-101 rev 1. Six trees.",
+      "gave 15 points for Public open space|Relied on A-101 sub 1.",
+      "gave 20 points for Affordable homes|Relied on A-201 sub 1.",
+      "gave 10 points for Tree cover|Relied on L-101 sub 1. Twenty trees.",
+      "gave 3 points for Tree cover|Relied on L-101 sub 1. Six trees.",
       "opened the proposal with 4 sheets|",
     ]
   })

@@ -74,9 +74,11 @@ test "a hearing in a mistyped year breaks no screen, and stops no other edit" wi
   })
 }
 
-test "sheets that were saved before marks keep their whole titles, and their scores" {
+test "sheets that were saved before marks have none, and keep their whole titles and their scores" {
   play_unmarked("DP-0001", town => {
     expect town.points() == [45, 0, 46]
-    expect (Town { ..town, id: "DP-0002" }).file().sheets.map(it => it.title) == ["Site plan Rev B"]
+    expect town.history()[0] == "gave 5 points for Stormwater|Relied on C-101 sub 1."
+    expect (Town { ..town, id: "DP-0002" }).file().sheets.map(it => "{it.title}|{it.revision_name}")
+      == ["Site plan Rev B|sub 1"]
   })
 }

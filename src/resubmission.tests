@@ -37,7 +37,7 @@ test "a score on a superseded sheet is refused, and nothing changes" {
       town.seen(:tree_cover),
       award(10, ["A-101", "L-101"]),
     )
-    expect parks.send(scoring) fails e and e.message.starts_with("L-101 is now at revision 2")
+    expect parks.send(scoring) fails e and e.message.starts_with("L-101 is now at sub 2")
     expect town.file() == before
   })
 }

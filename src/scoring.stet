@@ -49,6 +49,7 @@ export mutation score(
     finding: award.finding,
     reviewer_id: user.id,
     scored_at: tx.now,
+    marks_then: proposal.drawings.marks_cited(award.citations),
   }
 
   proposal.set_score(criterion, given)

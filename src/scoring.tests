@@ -129,10 +129,10 @@ test "a sheet that's revised while the form is open isn't cited until it's been 
     wait(5s)
     pick_sheet(tab, "Sheets you relied on", "A-101 Site plan")
     tab.click("Save score")
-    expect tab.has_text(css("dialog"), "L-101 is now at revision 2, so nothing was saved.")
+    expect tab.has_text(css("dialog"), "L-101 is now at sub 2, so nothing was saved.")
     expect town.points() == [0, 0, 100]
 
-    tab.click("I've checked L-101 rev 2")
+    tab.click("I've checked L-101 sub 2")
     tab.click("Save score")
     expect town.points() == [6, 0, 90] and tab.is_visible("Twelve oaks.")
   })
@@ -157,10 +157,10 @@ test "looking again starts from the old score" with test_tabs {
     town.revise(["L-101"])
     tab = parks.open_tab("/proposals/{town.id}")
     tab.click("Look again: Tree cover")
-    tab.click("I've checked L-101 rev 2")
+    tab.click("I've checked L-101 sub 2")
     tab.click("Save score")
     expect town.points() == [3, 0, 90]
-    expect tab.texts(css(".sheet-tag")) == ["A-101 rev 1", "L-101 rev 2"]
+    expect tab.texts(css(".sheet-tag")) == ["A-101 sub 1", "L-101 sub 2"]
   })
 }
 
@@ -220,7 +220,7 @@ test "a sheet that's revised before it's picked isn't cited until it's been chec
     pick_sheet(tab, "Sheets you relied on", "L-101 Planting")
     tab.click("Save score")
     expect town.points() == [0, 0, 100]
-    expect tab.has_text(css("dialog"), "L-101 is now at revision 2, so nothing was saved.")
+    expect tab.has_text(css("dialog"), "L-101 is now at sub 2, so nothing was saved.")
     expect tab.is_visible("L-101 has changed since you opened this proposal.")
   })
 }
@@ -237,7 +237,7 @@ test "a colleague's points aren't saved with the sheets of the score that they r
     wait(5s)
     tab.click("Save score")
     tab.click("Save score")
-    expect town.points() == [3, 0, 90] and tab.texts(css(".sheet-tag")) == ["L-101 rev 1"]
+    expect town.points() == [3, 0, 90] and tab.texts(css(".sheet-tag")) == ["L-101 sub 1"]
   })
 }
 
@@ -313,7 +313,7 @@ test "whenever a drawing reaches an open screen, no score rests on it until it's
 
     if arrival is not :unrelated {
       expect town.points() == [0, 0, 100]
-      tab.click("I've checked {arrival.sheet} rev {town.file().submission}")
+      tab.click("I've checked {arrival.sheet} sub {town.file().submission}")
       tab.click("Save score")
     }
 

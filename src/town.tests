@@ -1,6 +1,6 @@
 // The people and the proposal that most scenes begin with.
 import calls { Edit, Seen }
-import test_tabs { BrowserTab, role }
+import test_tabs { BrowserTab, css, role }
 import time
 import server/scenarios { TestClient }
 import ../share/schedule { Criterion, Department, Points }
@@ -8,6 +8,7 @@ import ./account { signed_in }
 import ./case_file { CaseFile }
 import ./certifying
 import ./drawings { Changes, Citation, Drawings }
+import ./history
 import ./people { invited }
 import ./planning { Transmittal }
 import ./proposal { Details, Proposal }
@@ -20,9 +21,9 @@ import ./texts { Line }
 // Pat is a planner, and Ann has applied to build Mill Yard, whose case number is `id`.
 pub data Town { pat: TestClient, ann: TestClient, ann_id: Text, id: Text }
 
-pub fn Town.new() -> Town {
+pub fn Town.new(index: Str = sheets) -> Town {
   ((pat, _), (ann, ann_id)) = (invited("pat", :planner), invited("ann"))
-  id = pat.send(Server.planning.open(mill_yard(ann_id), sheets))
+  id = pat.send(Server.planning.open(mill_yard(ann_id), index))
   Town { pat, ann, ann_id, id }
 }
 
@@ -52,6 +53,9 @@ pub fn mill_yard(applicant_id: Str) -> Details {
 }
 
 pub const sheets = "L-101 Planting\nA-101 Site plan\nA-201 Homes\nC-101 Drainage"
+
+pub const marked_sheets =
+  "A-101 Site plan Rev B\nA-201 Homes Rev A\nL-101 Planting Rev A\nC-101 Drainage Rev P1"
 
 pub fn Town.file(self) -> CaseFile { @pat.send(Server.case_file.get(@id)) }
 
@@ -102,6 +106,27 @@ pub fn Town.reach_target(self) -> TestClient {
   @score(parks, :open_space, 10, ["A-101"])
   @score(parks, :tree_cover, 10, ["L-101"])
   parks
+}
+
+// Mill Yard with marks, and 45 firm points. Also returns the Parks reviewer.
+pub fn marked_town() -> (Town, TestClient) {
+  town = Town(marked_sheets)
+  parks = town.reach_target()
+  town.score(reviewer(:environment), :stormwater, 5, ["C-101"])
+  (town, parks)
+}
+
+// Each cited sheet as the scorecard shows it, in the order of the schedule.
+pub fn Town.tags(self) -> List<Text> {
+  tab = @pat.open_tab("/proposals/{@id}")
+  tags = tab.texts(css(".sheet-tag"))
+  tab.close()
+  tags
+}
+
+// The newest comes first.
+pub fn Town.history(self) -> List<Text> {
+  @pat.send(Server.history.lines(@id)).map(it => "{it.action}|{it.detail}")
 }
 
 pub fn Town.version(self) -> Seen<Int> { Seen.of(@file().version) }

@@ -9,7 +9,7 @@ import ../../src/scoring { Award }
 import ../../src/texts { Remark }
 import ./layout { FormButtons, FormDialog }
 import ./sheet_picker { SheetPicker }
-import ./sheet_tag { SheetTag, current_citation, unchecked }
+import ./sheet_tag { SheetTag, current_citation, revision_label, unchecked }
 
 // `known_submission` was the latest when the reviewer opened the proposal.
 pub view ScoreButtons(file: CaseFile, row: ScoreRow, known_submission: Int) {
@@ -160,7 +160,7 @@ view CitationsField(file: CaseFile, known_submission: Int, edit citations: List<
             }
           </span>
           <button type="button" class="small end" on.click={@citations[i] = current}>
-            "I've checked {current.sheet} rev {current.revision}"
+            "I've checked {current.sheet} {revision_label(file, current, current.revision)}"
           </button>
         </div>
       }

@@ -1,4 +1,5 @@
 // A cited sheet, and whether it's still current.
+import ../../share/marks { change_name, revision_in }
 import ../../src/case_file { CaseFile }
 import ../../src/drawings { Citation }
 
@@ -19,10 +20,17 @@ pub view SheetTag(file: CaseFile, citation: Citation) {
       none if citation.revision == unchecked => " unknown"
       none => " withdrawn"
       some(_) if citation.revision == unchecked => " unchecked"
-      some(revision) if revision != citation.revision => " rev {citation.revision} → {revision}"
-      else => " rev {citation.revision}"
+      some(revision) => " {revision_label(file, citation, revision)}"
     }
   </span>
+}
+
+// Names the cited revision, and then the current one if that's another.
+pub fn revision_label(file: CaseFile, citation: Citation, current: Int) -> Text {
+  known = file.marks.get(citation.sheet) else Map()
+  cited = revision_in(known, citation.revision)
+  if current == citation.revision { return cited.name(known) }
+  change_name(cited, revision_in(known, current), known)
 }
 
 // Returns none if the sheet isn't in the set.

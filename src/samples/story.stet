@@ -62,7 +62,15 @@ pub fn Story.score(
       else panic("a sample cites its own sheets"),
   })
 
-  given = Score { points, citations, finding, reviewer_id: reviewer.id(), scored_at: @clock }
+  given = Score {
+    points,
+    citations,
+    finding,
+    reviewer_id: reviewer.id(),
+    scored_at: @clock,
+    marks_then: @proposal.drawings.marks_cited(citations),
+  }
+
   @proposal.set_score(criterion, given)
   @log(reviewer, :scored(criterion, given))
 }
