@@ -17,6 +17,7 @@ pub data Drawings {
 
   // The marks of the revisions that have been superseded, by sheet number and then by submission.
   earlier_marks: Map<Text, Map<Int, Mark>> = Map(),
+  index_count: Int = 0,  // An index may change titles or marks, and take no submission number.
 } where sheets.all((_, sheet) => sheet.revision <= submission)
 
 // The sheets that a resubmission changes. `added` has each new sheet's title, by its number.

@@ -4,6 +4,7 @@ import time
 import ../share/schedule { Bonus, Criterion, Points }
 import ../share/tally { Stage, Tally }
 import ./drawings { Changes, Drawings }
+import ./marked_index { Index }
 import ./score { Score }
 import ./texts { Line, Remark }
 
@@ -154,6 +155,56 @@ pub fn Proposal.resubmit(edit self, changes: Changes) -> Int {
   @check_open()
   firm_before = @tally().firm
   @drawings = @drawings.after(changes)
+  firm_before - @tally().firm
+}
+
+// The drawings as an index would leave them, with the answers that it has so far.
+pub fn Proposal.drawings_after(self, index: Index) -> Drawings {
+  claim succeeds == (@certificate is none and index.fits(@drawings))
+  claim if succeeds { index.leads_to(@drawings, result) }
+
+  @check_open()
+  index.applied_to(@drawings)
+}
+
+// Returns how many firm points this puts in doubt.
+pub fn Proposal.take_index(edit self, index: Index) -> Int {
+  claim succeeds
+    == (old @certificate is none
+      and index.fits(old @drawings)
+      and index.is_answered(old @drawings)
+      and index.changes_something(old @drawings))
+  claim identical(self, Proposal { ..old self, drawings: @drawings })
+  claim if fails { identical(self, old self) } else { index.leads_to(old @drawings, @drawings) }
+  claim if succeeds { result == @tally().doubtful - old @tally().doubtful }
+  claim if succeeds {
+    every _, score in @scores {
+      score.is_firm(@drawings) == (score.is_firm(old @drawings) and (every cited in score.citations {
+        not index.revises(old @drawings, cited.sheet) and not index.withdraws(old @drawings, cited.sheet)
+      }))
+    }
+  }
+
+  // Nobody's points stay firm on a print that the architect has marked as another.
+  claim if succeeds {
+    every _, score in @scores {
+      every cited in score.citations {
+        if old @drawings.sheets.get(cited.sheet)?.mark is some(mark)
+            and index.sheets.get(cited.sheet) is some(listed) and listed.mark != mark {
+          not score.is_firm(@drawings)
+        }
+      }
+    }
+  }
+
+  after = @drawings_after(index)
+  index.check_answered(@drawings)
+  if after.sheets == @drawings.sheets {
+    fail calls.invalid("This index changes nothing, so it wasn't saved.")
+  }
+
+  firm_before = @tally().firm
+  @drawings = after
   firm_before - @tally().firm
 }
 

@@ -13,7 +13,7 @@ const max_title_size = 100
 pub data Listing { titles: Map<Text, Text>, marks: Map<Text, Mark> }
 
 // A mistake is reported at the form's field `field`.
-pub fn parse(index: Str, field: Str) -> Listing {
+pub fn parse(index: Str, field: Str, needs_marks: Bool = false) -> Listing {
   claim if succeeds { result.titles.size <= max_sheets }
 
   var titles = Map<Text, Text>(), marks = Map<Text, Mark>()
@@ -32,6 +32,13 @@ pub fn parse(index: Str, field: Str) -> Listing {
       field: field,
     )
 
+    if needs_marks and ending is none {
+      fail calls.invalid(
+        "Line {i + 1} needs to end with a mark, as in “A-101 Ground floor Rev B”.",
+        field: field,
+      )
+    }
+
     if titles.has(number) {
       fail calls.invalid("{number} is listed twice.", field: field)
     }
@@ -42,6 +49,19 @@ pub fn parse(index: Str, field: Str) -> Listing {
   }
 
   Listing { titles, marks }
+}
+
+pub data Listed { title: Text, mark: Mark }
+
+// The same, for an index in which every line needs a mark.
+pub fn parse_marked(index: Str, field: Str) -> Map<Text, Listed> {
+  listing = parse(index, field, needs_marks: true)
+  var sheets = Map<Text, Listed>()
+  for number, title in listing.titles {
+    sheets[number] = Listed { title, mark: listing.marks.get(number) else panic("each has a mark") }
+  }
+
+  sheets
 }
 
 pub fn too_many_sheets(field: Str) -> calls.CallError {

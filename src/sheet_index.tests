@@ -166,3 +166,9 @@ test "however it's spaced, any mark is read back in capitals" (serial: MarkNumbe
     expect read_line(line) == ("Plan", mark.upper_ascii())
   }
 }
+
+test "in a marked index, a line with no mark is pointed out" {
+  expect parse_marked("A-1 Plan Rev B\n\nA-2 Roof{each("", " B", " Rev ABCDE")}", "index") fails e
+    and e.message.starts_with("Line 3 needs to end with a mark")
+    and e.field == "index"
+}

@@ -1,0 +1,156 @@
+// What an architect's index does to a drawing set, going by its marks.
+import calls
+import ../share/marks { Mark }
+import ./drawings { Drawings, Sheet }
+import ./sheet_index { Listed }
+
+// Has a sheet with no mark changed between this revision and the print that has this mark? An
+// answer only counts for the same three, so it lapses if the sheet or the index moves on.
+pub data Question { key sheet: Text, revision: Int, mark: Mark }
+
+// An index, and what the planner says of it. An answer is true if its sheet has changed.
+pub data Index {
+  sheets: Map<Text, Listed>,
+  is_whole_set: Bool,
+  called_revised: Set<Text> = Set(),
+  answers: Map<Question, Bool> = Map(),
+}
+
+// Returns the set as this index leaves it. A sheet that's still to be answered only takes its
+// title.
+pub fn Index.applied_to(self, drawings: Drawings) -> Drawings {
+  claim succeeds == @fits(drawings)
+  claim if succeeds {
+    @leads_to(drawings, result) and 1 <= result.sheets.size <= 500
+  }
+
+  if @sheets.size == 0 {
+    fail calls.invalid("List at least one sheet.", field: "index")
+  }
+
+  for number in @called_revised {
+    if not @sheets.has(number) {
+      fail calls.invalid("{number} isn't in this index, so it can't be called revised.")
+    }
+  }
+
+  var sheets = if @is_whole_set { Map<Text, Sheet>() } else { copy drawings.sheets }
+  for number, listed in @sheets { sheets[number] = @sheet_for(drawings, number, listed) }
+  if sheets.size > sheet_index.max_sheets { fail sheet_index.too_many_sheets("index") }
+
+  is_resubmission = sheets.any((_, sheet) => sheet.revision > drawings.submission)
+    or drawings.sheets.any((number, _) => not sheets.has(number))
+  Drawings {
+    submission: if is_resubmission { drawings.submission + 1 } else { drawings.submission },
+    earlier_marks: drawings.marks_before(sheets),
+    sheets,
+    index_count: drawings.index_count + 1,
+  }
+}
+
+fn Index.sheet_for(self, drawings: Drawings, number: Text, listed: Listed) -> Sheet {
+  Listed { title, mark } = listed
+  issued = Sheet { title, revision: drawings.submission + 1, mark }
+  sheet = drawings.sheets.get(number) else return issued
+  if @called_revised.has(number) { return issued }
+  has_changed = match sheet.mark {
+    some(current) => current != mark
+    none => @answers.get(Question { sheet: number, revision: sheet.revision, mark })
+      else return Sheet { ..sheet, title }
+  }
+
+  if has_changed { issued } else { Sheet { ..sheet, title, mark } }
+}
+
+// One for each listed sheet that can't be compared, whether or not it's been answered.
+pub fn Index.questions(self, drawings: Drawings) -> List<Question> {
+  claim every question: Question { result.has(question) == @asks(drawings, question) }
+
+  var questions = List<Question>()
+  for number, listed in @sheets {
+    sheet = drawings.sheets.get(number) else continue
+    if sheet.mark is none and not @called_revised.has(number) {
+      questions.push(Question { sheet: number, revision: sheet.revision, mark: listed.mark })
+    }
+  }
+
+  questions
+}
+
+pub fn Index.check_answered(self, drawings: Drawings) {
+  claim succeeds == @is_answered(drawings)
+
+  waiting = @questions(drawings).filter(it => not @answers.has(it))
+  if waiting.first() is some(first) {
+    others = if waiting.size > 1 { ", and the same for {waiting.size - 1} more" } else { "" }
+    fail calls.invalid("Say whether {first.sheet} has changed{others}.")
+  }
+}
+
+// ## The rules, for the claims
+
+pub spec fn Index.fits(self, drawings: Drawings) -> Bool {
+  added = @sheets.keys().count(number => not drawings.sheets.has(number))
+  size_after = if @is_whole_set { @sheets.size } else { drawings.sheets.size + added }
+  @sheets.size > 0
+    and size_after <= 500
+    and (every number in @called_revised { @sheets.has(number) })
+}
+
+spec fn Index.asks(self, drawings: Drawings, question: Question) -> Bool {
+  drawings.sheets.get(question.sheet) is some(sheet)
+    and sheet.mark is none
+    and sheet.revision == question.revision
+    and @sheets.get(question.sheet)?.mark == question.mark
+    and not @called_revised.has(question.sheet)
+}
+
+pub spec fn Index.is_answered(self, drawings: Drawings) -> Bool {
+  every question: Question { not @asks(drawings, question) or @answers.has(question) }
+}
+
+spec fn Index.adds(self, drawings: Drawings, number: Text) -> Bool {
+  @sheets.has(number) and not drawings.sheets.has(number)
+}
+
+pub spec fn Index.withdraws(self, drawings: Drawings, number: Text) -> Bool {
+  @is_whole_set and drawings.sheets.has(number) and not @sheets.has(number)
+}
+
+pub spec fn Index.revises(self, drawings: Drawings, number: Text) -> Bool {
+  (some(sheet), some(listed)) = (drawings.sheets.get(number), @sheets.get(number)) else return false
+  question = Question { sheet: number, revision: sheet.revision, mark: listed.mark }
+  (sheet.mark is not none and sheet.mark != listed.mark)
+    or (sheet.mark is none and @answers.get(question) == true)
+    or @called_revised.has(number)
+}
+
+pub spec fn Index.changes_something(self, drawings: Drawings) -> Bool {
+  any number: Text { not @leaves(drawings, number, drawings.sheets.get(number)) }
+}
+
+pub spec fn Index.leads_to(self, before: Drawings, after: Drawings) -> Bool {
+  is_resubmission = any number: Text {
+    @adds(before, number) or @revises(before, number) or @withdraws(before, number)
+  }
+
+  after.submission == (if is_resubmission { before.submission + 1 } else { before.submission })
+    and after.index_count == before.index_count + 1
+    and (every number: Text { @leaves(before, number, after.sheets.get(number)) })
+}
+
+spec fn Index.leaves(self, before: Drawings, number: Text, now: Sheet?) -> Bool {
+  was = before.sheets.get(number)
+  if @withdraws(before, number) { return now is none }
+  listed = @sheets.get(number) else return now == was
+  sheet = now else return false
+  question = Question { sheet: number, revision: sheet.revision, mark: listed.mark }
+  is_waiting = @asks(before, question) and not @answers.has(question)
+  sheet.title == listed.title
+    and (if is_waiting { sheet.mark is none } else { sheet.mark == listed.mark })
+    and if @adds(before, number) or @revises(before, number) {
+      sheet.revision == before.submission + 1
+    } else {
+      was?.revision == sheet.revision
+    }
+}
