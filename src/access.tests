@@ -5,13 +5,14 @@ import server/two_worlds
 import ../share/schedule { Criterion, Department }
 import ./account { joined, signed_in }
 import ./certifying
+import ./indexing { Comparison }
 import ./main { play }
 import ./notes
 import ./people { invited }
 import ./planning
 import ./proposal { Details }
 import ./scoring
-import ./town { Town, award, mill_yard, sheets, unscored }
+import ./town { Town, award, mill_yard, only_sent, sheets, unscored }
 
 // This fails if a user can see or change what's another's, or use what's only for staff. It finds
 // each export by itself.
@@ -71,6 +72,11 @@ test "an applicant can't tell that someone else has a proposal" with scenarios {
 fn try_planning(applicant: TestClient, applicant_id: Str, id: Str) {
   for outsider in [copy applicant, anonymous()] {
     _ = outsider.post_call(Server.planning.open(mill_yard(applicant_id), sheets))
+    pasted = only_sent("A-101 Site plan Rev C")
+    _ = outsider.post_call(Server.indexing.preview(id, pasted))
+    _ = outsider.post_call(
+      Server.indexing.record(id, Seen.of(Comparison { edition: 1, differences: Map() }), pasted)
+    )
     _ = outsider.post_call(Server.certifying.certify(id, Seen.of(1)))
     _ = outsider.post_call(Server.certifying.reopen(id, Seen.of(1), "Why not?"))
   }
@@ -82,8 +88,7 @@ const only_for_admins = """
   /_calls/people/withdraw /_calls/people/set_disabled
   """
 
-const not_for_reviewers =
-  "/_calls/people/* /_calls/planning/* /_calls/certifying/* /_calls/sample_data/*"
+const not_for_reviewers = "/_calls/people/* /_calls/planning/* /_calls/indexing/* /_calls/certifying/* /_calls/sample_data/*"
 
 // This is called for each of two applicants, on one server. If the test can't make an export work,
 // it prints a line to add here, and a release waits for that.
@@ -107,7 +112,7 @@ fn set_up_users(name: Str) -> Customer {
     staff: [copy admin, copy planner, copy reviewer],  // They may see every applicant's data.
     staff_only: [
       "/_calls/people/*", "/_calls/planning/*", "/_calls/scoring/*", "/_calls/certifying/*",
-      "/_calls/notes/*", "/_calls/hearing/*", "/_calls/sample_data/*",
+      "/_calls/indexing/*", "/_calls/notes/*", "/_calls/hearing/*", "/_calls/sample_data/*",
     ],
     refused: [
       (signed_out, "/_calls/account/me"),
@@ -125,6 +130,7 @@ fn set_up_users(name: Str) -> Customer {
 fn work_on(town: Town, scorers: [TestClient]) {
   parks = scorers[Int(Department.parks)]
   town.revise(["C-101"])
+  town.record(only_sent("S-101 Beams Rev A"))
   town.score(parks, :tree_cover, 10, ["L-101"])
   (version, seen) = (town.file().version, town.seen(:tree_cover))
 

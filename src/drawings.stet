@@ -37,6 +37,9 @@ pub fn Drawings.new(listing: Listing) -> Drawings {
   Drawings { submission: 1, sheets: first_issued(listing.titles, listing.marks, 1) }
 }
 
+// This goes up with every change to the drawings.
+pub fn Drawings.edition(self) -> Int { @submission + @index_count }
+
 pub fn Drawings.is_current(self, citation: Citation) -> Bool {
   @sheets.get(citation.sheet) is some(sheet) and sheet.revision == citation.revision
 }

@@ -1,5 +1,6 @@
 // What a proposal's history saves.
 import ../share/schedule { Criterion }
+import ./differences { Difference }
 import ./drawings { Changes }
 import ./proposal { Details }
 import ./score { Score }
@@ -16,3 +17,4 @@ pub type Event =
   | reopened(reason: Text)
   | archived
   | restored
+  | indexed(submission: Int?, differences: Map<Text, Difference>, points_doubted: Int)

@@ -3,6 +3,7 @@ import zone
 import extra/text_order
 import server/backend { User }
 import ../share/marks { Revision }
+import ./differences
 import ./drawings { Changes, Drawings }
 import ./event { Entry, Event }
 import ./proposal { Details }
@@ -55,6 +56,9 @@ fn action_of(event: Event) -> Text {
     :unscored(criterion) => "withdrew the score for {criterion.title}"
     :resubmitted(submission, _, points) =>
       "recorded submission {submission}, which put {points} points in doubt"
+    :indexed(some(submission), _, points) =>
+      "recorded submission {submission} from an index, which put {points} points in doubt"
+    :indexed(none, _, _) => "recorded an index that only gave titles or first marks"
     :certified(points, target) =>
       "certified the proposal, with {points} points against a target of {target}"
     :reopened(_) => "reopened the proposal"
@@ -76,6 +80,9 @@ fn detail_of(event: Event, drawings: Drawings) -> Text {
       Text("Relied on {cited.join(", ")}. {score.finding}".trim())
     }
     :resubmitted(_, changes, _) => changed_sheets(changes).join(" ")
+    :indexed(_, found, _) => differences.sections(found, drawings)
+      .map(it => "{it.label}: {it.sheets.join(", ")}.")
+      .join(" ")
     :reopened(reason) => reason
     else => ""
   }

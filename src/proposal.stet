@@ -179,9 +179,12 @@ pub fn Proposal.take_index(edit self, index: Index) -> Int {
   claim if succeeds { result == @tally().doubtful - old @tally().doubtful }
   claim if succeeds {
     every _, score in @scores {
-      score.is_firm(@drawings) == (score.is_firm(old @drawings) and (every cited in score.citations {
-        not index.revises(old @drawings, cited.sheet) and not index.withdraws(old @drawings, cited.sheet)
-      }))
+      score.is_firm(@drawings)
+        == (score.is_firm(old @drawings)
+          and (every cited in score.citations {
+            not index.revises(old @drawings, cited.sheet)
+              and not index.withdraws(old @drawings, cited.sheet)
+          }))
     }
   }
 
@@ -190,7 +193,8 @@ pub fn Proposal.take_index(edit self, index: Index) -> Int {
     every _, score in @scores {
       every cited in score.citations {
         if old @drawings.sheets.get(cited.sheet)?.mark is some(mark)
-            and index.sheets.get(cited.sheet) is some(listed) and listed.mark != mark {
+            and index.sheets.get(cited.sheet) is some(listed)
+            and listed.mark != mark {
           not score.is_firm(@drawings)
         }
       }

@@ -8,6 +8,7 @@ import ./case_file
 import ./certifying
 import ./hearing
 import ./history
+import ./indexing
 import ./notes
 import ./people
 import ./planning
@@ -30,6 +31,7 @@ pub fn add(edit router: backend.Router) {
   certifying.add_routes(edit router)
   hearing.add_routes(edit router)
   history.add_routes(edit router)
+  indexing.add_routes(edit router)
   notes.add_routes(edit router)
   people.add_routes(edit router)
   planning.add_routes(edit router)

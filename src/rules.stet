@@ -81,8 +81,26 @@ fn doubts_follow_named_sheets(before: State, after: State) -> Bool {
 }
 
 fn cites_named_sheet(score: Score, event: Event?) -> Bool {
-  event is some(:resubmitted(_, named, _))
-    and score.citations.any(it => named.revised.has(it.sheet) or named.withdrawn.has(it.sheet))
+  match event {
+    some(:resubmitted(_, named, _)) =>
+      score.citations.any(it => named.revised.has(it.sheet) or named.withdrawn.has(it.sheet))
+    some(:indexed(_, named, _)) =>
+      score.citations.any(it => named.get(it.sheet) is some(difference) and difference.supersedes())
+    else => false
+  }
+}
+
+fn firm_scores_keep_their_marks(before: State, after: State) -> Bool {
+  all_edited_proposals(before, after, (was, now) => {
+    was.scores.all((_, score) => {
+      not score.is_firm(was.drawings)
+        or not score.is_firm(now.drawings)
+        or score.citations.all(it => {
+          mark = was.drawings.sheets.get(it.sheet)?.mark
+          mark is none or now.drawings.sheets.get(it.sheet)?.mark == mark
+        })
+    })
+  })
 }
 
 // A proposal that was given to its scorer before this rule can still be worked on.
@@ -107,6 +125,14 @@ fn all_changed_scores(
     Criterion.all.all(criterion => {
       was?.score_for(criterion) == proposal.score_for(criterion) or rule(proposal, criterion)
     })
+  })
+}
+
+// ## Drawings
+
+fn editions_advance(before: State, after: State) -> Bool {
+  all_edited_proposals(before, after, (was, now) => {
+    now.drawings == was.drawings or now.drawings.edition() > was.drawings.edition()
   })
 }
 

@@ -104,6 +104,12 @@ pub State is saved_state.Stored {
     )
     proved require kept_named_sheets
 
+    kept_marks = tx.keeps_rule(
+      "a sheet keeps its mark while a score that cites it stays firm",
+      firm_scores_keep_their_marks(before, after),
+    )
+    proved require kept_marks
+
     kept_arms_length = tx.keeps_rule(
       "nobody is given a proposal that carries a score of their own",
       new_applicants_have_no_score(before, after),
@@ -139,6 +145,12 @@ pub State is saved_state.Stored {
 
     kept_locked = tx.keeps_rule("a certified proposal is locked", certified_stay_put(before, after))
     proved require kept_locked
+
+    kept_editions = tx.keeps_rule(
+      "each change to the drawings makes earlier previews out of date",
+      editions_advance(before, after),
+    )
+    proved require kept_editions
 
     kept_notes = tx.keeps_rule(
       "only the staff add notes, and nobody rewrites one",

@@ -1,15 +1,19 @@
 // These tests break each rule in rules.stet on purpose. The mutations never do, so nothing else
 // would notice if a rule were weakened or removed.
+import ../share/marks { Mark }
+import ./differences
 import ./drawings { Changes, Citation, Sheet }
 import ./proposal { Certificate }
 import ./town { changes_to, day, new_proposal, score_of }
 
 // Ann has one proposal, whose case number is "1", and whose sheet C-101 has been revised. Rae, of
-// Parks, has scored its tree cover. Hal, of Housing, has a doubtful score on a withdrawn sheet.
+// Parks, has scored its tree cover on L-101 rev A. Hal, of Housing, has a doubtful score on a
+// withdrawn sheet.
 fn one_proposal(is_certified: Bool) -> State {
   var db = State {}
   var proposal = new_proposal()
   _ = proposal.resubmit(changes_to(["C-101"]))
+  proposal.drawings.sheets["L-101"] = Sheet { title: "Planting", revision: 1, mark: "A" }
   proposal.scores[:tree_cover] = score_of(6, ["L-101"])
   proposal.scores[:family_homes] = score_of(4, ["A-9"], "hal")
   if is_certified { proposal.certificate = certificate() }
@@ -141,6 +145,35 @@ test "a firm score turns doubtful just when a resubmission names a sheet that it
   expect broken_by_resubmitting(cited, :archived).contains(rule)
 }
 
+fn indexed(changes: Changes) -> Event {
+  was = (one_proposal(false).proposals.get("1") else panic("Ann has a proposal")).drawings
+  :indexed(3, differences.between(was, was.after(changes)), 0)
+}
+
+test "an index puts a firm score in doubt just when its entry supersedes a sheet that it cites" {
+  uncited = changes_to(["A-101"])
+  cited = each(changes_to(["L-101"]), Changes { ..changes_to([]), withdrawn: Set.of(["L-101"]) })
+  expect broken_by_resubmitting(cited, indexed(cited)) == ""
+  expect broken_by_resubmitting(uncited, indexed(uncited)) == ""
+  expect broken_by_resubmitting(cited, indexed(uncited)).contains("names a sheet")
+  expect broken_by_resubmitting(uncited, indexed(cited)).contains("names a sheet")
+}
+
+test "a sheet keeps its mark while a score that cites it stays firm" {
+  rule = "a sheet keeps its mark while a score that cites it stays firm"
+  (mark, broken) = each<(Mark?, Str)>((some("A"), ""), (some("B"), rule), (none, rule))
+  expect broken_by("pat", :planner, it => {
+    it.drawings.sheets["L-101"] = Sheet { title: "Trees", revision: 1, mark }
+    it.drawings.index_count += 1
+  }) == broken
+}
+
+test "each change to the drawings makes earlier previews out of date" {
+  retitled = Sheet { title: "Flats", revision: 1 }
+  expect broken_by("pat", :planner, it => { it.drawings.sheets["A-201"] = retitled })
+    .contains("out of date")
+}
+
 test "nobody is given a proposal that carries a score of their own, firm or doubtful" {
   expect broken_by("pat", :planner, it => { it.details.applicant_id = "bo" }) == ""
   expect broken_by("pat", :planner, it => { it.details.applicant_id = each("rae", "hal") })
@@ -198,13 +231,15 @@ test "a certified proposal is locked" {
   raes = score_of(10, ["L-101"])
   expect broken_by("rae", :reviewer, is_certified: true, it => { it.scores[:tree_cover] = raes })
     .contains(rule)
-  expect broken_by("pat", :planner, is_certified: true, it => match each(0..7) {
+  expect broken_by("pat", :planner, is_certified: true, it => match each(0..9) {
     0 => it.drawings.submission = 3
     1 => it.details.address = "Elsewhere"
     2 => it.details.floor_area = 9
     3 => it.details.name = "Mill"
     4 => it.details.summary = ""
     5 => it.details.applicant_id = "bo"
+    6 => it.drawings.sheets["A-201"] = Sheet { title: "Flats", revision: 1 }
+    7 => it.drawings.sheets["A-201"] = Sheet { title: "Homes", revision: 1, mark: "A" }
     else => it.details.bonus = :large
   }).contains(rule)
 

@@ -7,12 +7,15 @@ import server/scenarios { Reply, kill, start, wait }
 import ./account { signed_in }
 import ./certifying
 import ./history
+import ./indexing
 import ./main { play }
 import ./notes
 import ./people { invited }
 import ./planning
 import ./scoring
-import ./town { Town, award, mill_yard, reviewer, revising, sheets, unscored }
+import ./town {
+  Town, award, marked_town, mill_yard, only_sent, reviewer, revising, sheets, unscored,
+}
 
 with scenarios
 
@@ -82,6 +85,31 @@ test "of a certification and a resubmission that race, exactly one is saved" (se
   })
 }
 
+test "of an index and a colleague's index, resubmission or certificate, exactly one is saved" (
+  seed: sim.Seed,
+) {
+  set_time_limit(2m)
+  play(() => {
+    (town, (max, _)) = (marked_town().0, invited("max", :planner))
+    (pats, maxs) = (only_sent("A-101 Site plan Rev C"), only_sent("A-201 Typical homes Rev A"))
+    recording = Server.indexing.record(town.id, Seen.of(town.preview(pats).comparison), pats)
+    rivals = [
+      Server.indexing.record(town.id, Seen.of(town.preview(maxs).comparison), maxs),
+      Server.planning.resubmit(town.id, Seen.of(1), revising(["C-101"])),
+      Server.certifying.certify(town.id, town.version()),
+    ]
+    rival = each(0..3)
+    saved = race(seed, 2, i => if i == 0 {
+      town.pat.post_call(recording)
+    } else {
+      max.post_call(rivals[rival])
+    })
+
+    expect saved[0] != saved[1]
+    expect town.points()[1] == if saved[0] { 10 } else if rival == 1 { 5 } else { 0 }
+  })
+}
+
 test "of a certification and a change of applicant that race, exactly one is saved" (
   seed: sim.Seed,
 ) {
@@ -135,6 +163,8 @@ test "a restart keeps everything, and case numbers carry on" {
     town = Town()
     _ = town.reach_target()
     town.revise(["C-101"])
+    town.record(town.answered(only_sent("A-101 Site plan Rev B\nC-101 Drains Rev 2"), []))
+    town.record(only_sent("C-101 Drains Rev 3"))
     town.certify()
     town.pat.send(Server.notes.add(town.id, "Tell the clerk."))
     (file, lines) = (town.file(), town.pat.send(Server.history.lines(town.id)))

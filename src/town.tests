@@ -9,6 +9,7 @@ import ./case_file { CaseFile }
 import ./certifying
 import ./drawings { Changes, Citation, Drawings }
 import ./history
+import ./indexing { PastedIndex, Preview }
 import ./people { invited }
 import ./planning { Transmittal }
 import ./proposal { Details, Proposal }
@@ -98,6 +99,25 @@ pub fn Town.resubmit(self, transmittal: Transmittal) {
 pub fn Town.revise(self, numbers: List<Text>) { @resubmit(revising(numbers)) }
 
 pub fn revising(numbers: List<Text>) -> Transmittal { Transmittal { revised: numbers } }
+
+pub fn whole_set(text: Str) -> PastedIndex { PastedIndex { text, is_whole_set: true } }
+
+pub fn only_sent(text: Str) -> PastedIndex { PastedIndex { text, is_whole_set: false } }
+
+pub fn Town.preview(self, pasted: PastedIndex) -> Preview {
+  @pat.send(Server.indexing.preview(@id, pasted))
+}
+
+// Previews an index, and saves it.
+pub fn Town.record(self, pasted: PastedIndex) {
+  @pat.send(Server.indexing.record(@id, Seen.of(@preview(pasted).comparison), pasted))
+}
+
+// Answers every question. Only the sheets in `changed` have.
+pub fn Town.answered(self, pasted: PastedIndex, changed: [Text]) -> PastedIndex {
+  answers = Map.of(@preview(pasted).questions, it => (it, changed.has(it.sheet)))
+  PastedIndex { ..pasted, answers }
+}
 
 // Gives Mill Yard exactly 40 points, none of which rest on C-101. Returns the Parks reviewer.
 pub fn Town.reach_target(self) -> TestClient {
