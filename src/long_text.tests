@@ -136,6 +136,9 @@ test "a mistyped sheet number, a sheet's tooltip and the question before certify
 
     (Town { ..town, id: "DP-0001" }).reopen()
     tab = town.pat.open_tab("/proposals/DP-0001")
+
+    // If hovering had to scroll, a late scroll event would hide the tooltip.
+    tab.resize(1280, 2600)
     tab.hover(css(".superseded:first-child"))
     wait(1s)
     expect tab.has_text(css("[role=tooltip]"), wide(100))
