@@ -46,7 +46,7 @@ test "only a planner is offered the planner's buttons" {
       tab = person.open_tab("/")
       expect tab.is_visible("New proposal") == is_planner
       tab.click("Mill Yard")
-      for label in ["Edit", "Archive", "Record resubmission", "Certify"] {
+      for label in ["Edit", "Archive", "Record resubmission", "Paste an index", "Certify"] {
         expect tab.is_visible(label) == is_planner
       }
     }

@@ -2,7 +2,7 @@
 import test_tabs { css }
 import server/scenarios
 import ./main { play }
-import ./town { Town, day }
+import ./town { Town, day, index_field }
 
 with scenarios, test_tabs
 
@@ -16,6 +16,7 @@ test "a click beside a form doesn't throw away what's been typed in it, and Esca
     for (person, screen, button, field) in [
       (parks, case, "Score: Tree cover", "Finding, which the applicant can read"),
       (town.pat, case, "Record resubmission", "New sheets, one to a line"),
+      (town.pat, case, "Paste an index", index_field),
       (town.pat, "/proposals/{town.id}", "Reopen", "Reason, which the applicant can read"),
       (town.pat, "/people", "Invite someone", "Their name"),
     ] {

@@ -51,7 +51,6 @@ pub data Preview {
 
   // These have sheet numbers.
   superseded: List<Text>,
-  with_same_mark: List<Text>,
   with_earlier_mark: List<Text>,
 }
 
@@ -83,7 +82,6 @@ export query preview(user: User, db: State, id: Text, pasted: PastedIndex) -> Pr
       - questions.count(it => not found.has(it.sheet)),
     questions,
     superseded: found.keys().filter(it => found.get(it)?.supersedes() == true),
-    with_same_mark: numbers.filter(it => index.has_same_mark(before, it)),
     with_earlier_mark: numbers.filter(it => index.has_earlier_mark(before, it)),
     comparison: Comparison { edition: before.edition(), differences: found },
   }

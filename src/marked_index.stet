@@ -87,14 +87,10 @@ pub fn Index.check_answered(self, drawings: Drawings) {
   }
 }
 
-pub fn Index.has_same_mark(self, drawings: Drawings, number: Text) -> Bool {
-  @sheets.get(number) is some(listed) and drawings.sheets.get(number)?.mark == listed.mark
-}
-
 // If a sheet goes back to a mark that it had before, the index may be an old one.
 pub fn Index.has_earlier_mark(self, drawings: Drawings, number: Text) -> Bool {
   @sheets.get(number) is some(listed)
-    and not @has_same_mark(drawings, number)
+    and drawings.sheets.get(number)?.mark != listed.mark
     and drawings.marks_of(number).any((_, mark) => mark == listed.mark)
 }
 

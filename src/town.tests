@@ -208,3 +208,25 @@ pub fn pick_sheet(tab: BrowserTab, field: Str, sheet: Str) {
   tab.type(field, sheet)
   tab.click(role(:option, sheet))
 }
+
+pub const index_field = "The index, with a sheet's number, title and mark on each line"
+
+pub fn choose_extent(tab: BrowserTab, is_whole_set: Bool) {
+  tab.click(
+    if is_whole_set {
+      "The whole set. A sheet that's left out is withdrawn."
+    } else {
+      "Only the sheets sent. A sheet that's left out stays as it is."
+    }
+  )
+}
+
+// Returns Pat's tab, once she has pressed Preview.
+pub fn Town.open_preview(self, pasted: PastedIndex) -> BrowserTab {
+  tab = @pat.open_tab("/proposals/{@id}")
+  tab.click("Paste an index")
+  tab.type(index_field, pasted.text)
+  choose_extent(tab, pasted.is_whole_set)
+  tab.click("Preview")
+  tab
+}

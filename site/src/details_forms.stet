@@ -31,11 +31,11 @@ view NewProposalScreen() at "/new" in Shell {
           class="sheet-index"
           name="sheets"
           required
-          placeholder="A-101 Site plan"
+          placeholder="A-101 Site plan Rev A"
         ></textarea>
       </label>
       <small class="muted">
-        "Paste the drawing index, with a sheet's number and title on each line."
+        "Paste the drawing index, with a sheet's number and title on each line, and its revision mark if it has one."
       </small>
     </div>
     <FormButtons submit="Open proposal" on.cancel={router.push("/")}/>

@@ -9,6 +9,7 @@ import ../../src/history
 import ../../src/planning
 import ./certify_buttons { CertifyButtons }
 import ./history_list { HistoryList }
+import ./index_form { IndexButton }
 import ./layout { Shell }
 import ./resubmission_form { ResubmissionButton }
 import ./scorecard { Scorecard }
@@ -119,5 +120,6 @@ view PlannerButtons(file: CaseFile) {
     </button>
     <a class="button ghost" href="/proposals/{file.id}/edit"><Icon name={icons.pencil}/>"Edit"</a>
     <ResubmissionButton file={file}/>
+    <IndexButton file={file}/>
   </div>
 }

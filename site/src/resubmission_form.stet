@@ -60,7 +60,7 @@ view ResubmissionForm(file: CaseFile, on.save: Transmittal, on.cancel) {
     <div>
       <label>
         "New sheets, one to a line"
-        <textarea name="added" placeholder="A-205 Roof terrace"></textarea>
+        <textarea name="added" placeholder="A-205 Roof terrace Rev A"></textarea>
       </label>
     </div>
     <Impact file={file} changed={@revised + @withdrawn}/>
@@ -68,7 +68,7 @@ view ResubmissionForm(file: CaseFile, on.save: Transmittal, on.cancel) {
   </form>
 }
 
-view Impact(file: CaseFile, changed: List<Text>) {
+pub view Impact(file: CaseFile, changed: List<Text>) {
   live affected = file.scorecard.filter(row => {
     row.superseded.is_empty()
       and row.score is some(score)

@@ -1,0 +1,89 @@
+// What an index would do to a proposal's drawings, and what the planner has to say first.
+import ../../src/case_file { CaseFile }
+import ../../src/indexing { Preview }
+import ../../src/marked_index { Question }
+import ./resubmission_form { Impact }
+
+// An answer is true if its sheet has changed. `on.answer` has all of the answers so far.
+pub view Questions(
+  file: CaseFile,
+  questions: List<Question>,
+  answers: Map<Question, Bool>,
+  on.answer: Map<Question, Bool>,
+) {
+  live titles = Map.of(file.sheets, sheet => (sheet.number, sheet.title))
+
+  fn answer(asked: [Question], has_changed: Bool) {
+    var given = copy answers
+    for question in asked { given[question] = has_changed }
+    on.answer(given)
+  }
+
+  <hgroup>
+    <h3>"Have these sheets changed?"</h3>
+    <p>"They have no mark yet to compare. Either way, each takes the index's."</p>
+  </hgroup>
+  if questions.size > 1 {
+    <div class="row">
+      <button type="button" class="small" on.click={answer(questions, true)}>
+        "All have changed"
+      </button>
+      <button type="button" class="small" on.click={answer(questions, false)}>
+        "All are unchanged"
+      </button>
+    </div>
+  }
+  <ul class="list questions">
+    for question in questions {
+      <li>
+        <div>
+          "{question.sheet} {@titles.get(question.sheet) else ""}"
+          <small>"We have sub {question.revision}, and the index has rev {question.mark}."</small>
+        </div>
+        <span class="segmented">
+          for has_changed in [true, false] {
+            label = if has_changed { "Changed" } else { "Unchanged" }
+            <button
+              type="button"
+              class="small"
+              aria-label="{label}: {question.sheet}"
+              aria-pressed={answers.get(question) == has_changed}
+              on.click={answer([question], has_changed)}
+            >
+              {label}
+            </button>
+          }
+        </span>
+      </li>
+    }
+  </ul>
+}
+
+pub view Changes(file: CaseFile, preview: Preview) {
+  <hgroup>
+    <h3>
+      if preview.submission is some(number) { "Submission {number}" } else { "No new submission" }
+    </h3>
+    <p>
+      if preview.sections.is_empty() and preview.questions.is_empty() {
+        "This index changes nothing."
+      } else {
+        "Recording this can't be undone."
+      }
+    </p>
+  </hgroup>
+  if not preview.with_earlier_mark.is_empty() {
+    <p class="alert warning">
+      "This index may be an old one. It goes back to an earlier mark for {preview.with_earlier_mark.join(", ")}."
+    </p>
+  }
+  <dl class="changes">
+    for section in preview.sections {
+      <dt>{section.label}</dt>
+      for sheet in section.sheets { <dd>{sheet}</dd> }
+    }
+    <dt>"Unchanged"</dt>
+    <dd>{preview.unchanged_count.with_noun("other sheet", "other sheets")}</dd>
+  </dl>
+  <Impact file={file} changed={preview.superseded}/>
+}

@@ -1,0 +1,165 @@
+// Scenes in which a planner pastes an index into the page.
+import test_tabs { BrowserTab, css }
+import server/scenarios { wait }
+import ./indexing { second_index, standing }
+import ./main { play }
+import ./old_data { play_unmarked }
+import ./people { invited }
+import ./town {
+  Town, choose_extent, index_field, marked_sheets, marked_town, only_sent, pick_sheet, reviewer,
+  whole_set,
+}
+
+with scenarios, test_tabs
+
+fn changes(tab: BrowserTab) -> List<Text> { tab.texts(css(".changes > *")) }
+
+fn answers(tab: BrowserTab) -> List<Text> { tab.texts(css(".questions [aria-pressed=true]")) }
+
+test "the preview shows what the index then does, and the next index starts blank" {
+  play(() => {
+    town = marked_town().0
+    tab = town.open_preview(whole_set(second_index))
+    expect tab.texts(css("dialog h3")) == ["Submission 2"]
+    expect changes(tab) == [
+      "Revised", "A-101 rev B → C", "Withdrawn", "C-101 rev P1", "New", "L-102 rev A “Roof garden”",
+      "Retitled", "A-201 from “Homes” to “Typical homes”", "Unchanged", "1 other sheet",
+    ]
+    expect tab.is_visible("This puts 15 firm points in doubt.")
+    expect tab.texts(css(".impact li")) == [
+      "Public open space: 10 points, from parks in Parks",
+      "Stormwater: 5 points, from environment in Environment",
+    ]
+    expect not tab.has_text(css("dialog"), "old one")
+    tab.click("Record it")
+    expect standing(town) == [2, 30, 15] and tab.texts(css(".figures dd")) == ["30", "15", "46"]
+
+    tab.click("Paste an index")
+    expect tab.value(index_field) == "" and tab.count(css("dialog input:checked")) == 0
+    tab.type(index_field, "A-101 Site plan Rev B")
+    tab.click("Preview")
+    expect tab.is_visible("Say which sheets this index lists.") and not tab.is_visible("Record it")
+    choose_extent(tab, false)
+    tab.click("Preview")
+    expect tab.is_visible(
+      "This index may be an old one. It goes back to an earlier mark for A-101."
+    )
+    tab.click("Record it")
+    expect standing(town) == [3, 30, 15]
+  })
+}
+
+test "any edit takes the preview away, so that it's never of something else" {
+  play(() => {
+    tab = marked_town().0.open_preview(whole_set(second_index))
+    match each(0..3) {
+      0 => tab.type(index_field, marked_sheets)
+      1 => choose_extent(tab, false)
+      else => pick_sheet(tab, called_field, "L-101 Planting")
+    }
+
+    expect tab.is_visible("Preview") and not tab.is_visible("Record it") and changes(tab) == []
+  })
+}
+
+const called_field = "Sheets that were revised without a new mark, if any"
+
+test "the same index again is refused, until a sheet is called revised" {
+  play(() => {
+    town = marked_town().0
+    tab = town.open_preview(whole_set(marked_sheets))
+    expect tab.is_visible("This index changes nothing.")
+    tab.click("Record it")
+    expect tab.is_visible("This index changes nothing, so it wasn't saved.")
+    tab.type(index_field, marked_sheets.replace("Planting Rev A", "Planting"))
+    tab.click("Preview")
+    expect tab.has_text(css(".field-error"), "Line 3 needs to end with a mark")
+
+    tab.type(index_field, marked_sheets)
+    pick_sheet(tab, called_field, "L-101 Planting")
+    tab.click("Preview")
+    expect changes(tab)[..2] == ["Revised", "L-101 rev A (sub 1) → A (sub 2)"]
+    tab.click("Record it")
+    expect standing(town) == [2, 35, 10]
+  })
+}
+
+test "sheets with no mark are answered singly or all at once, and none is answered for her" {
+  play_unmarked("DP-0001", town => {
+    tab = town.open_preview(whole_set(marked_sheets))
+    expect tab.count(css(".questions li")) == 4 and answers(tab) == []
+    expect tab.texts(css(".questions small"))[0] == "We have sub 1, and the index has rev B."
+    tab.click("Unchanged: A-101")
+    tab.click("Record it")
+    expect tab.is_visible("Say whether A-201 has changed, and the same for 2 more.")
+
+    tab.click("All have changed")
+    expect tab.is_visible("This puts 45 firm points in doubt.")
+    tab.click("All are unchanged")
+    expect tab.is_visible("No new submission")
+    has_changed = each(false, true)
+    if has_changed {
+      tab.click("Changed: A-201")
+      expect answers(tab) == ["Unchanged", "Changed", "Unchanged", "Unchanged"]
+      expect changes(tab)[..3] == ["Revised", "A-201 sub 1 → rev A", "Declared unchanged"]
+    }
+
+    tab.click("Record it")
+    expect standing(town) == if has_changed { [2, 25, 20] } else { [1, 45, 0] }
+  })
+}
+
+test "a colleague's index stops the save once, and the pasted text is kept" {
+  play(() => {
+    town = marked_town().0
+    tab = town.open_preview(only_sent("A-101 Site plan Rev C"))
+    (Town { ..town, pat: invited("max", :planner).0 }).record(
+      only_sent("A-201 Typical homes Rev A")
+    )
+    if each(true, false) { wait(5s) }
+    tab.click("Record it")
+    expect tab.has_text(css("dialog"), "The drawings have changed since this was previewed")
+    expect standing(town) == [1, 45, 0] and tab.value(index_field) == "A-101 Site plan Rev C"
+    tab.click("Record it")
+    expect standing(town) == [2, 35, 10] and town.file().sheets[1].title == "Typical homes"
+  })
+}
+
+test "an answer doesn't hide a colleague's change, or outlast the revision that it was about" {
+  play(() => {
+    town = Town()
+    tab = town.open_preview(only_sent("A-101 Site plan Rev B\nL-101 Planting Rev A"))
+    tab.click("Unchanged: L-101")
+    town.revise(["L-101"])
+    tab.click("Unchanged: A-101")
+    expect answers(tab) == ["Unchanged"]
+    tab.click("Changed: L-101")
+    tab.click("Record it")
+    expect tab.has_text(css("dialog"), "The drawings have changed") and standing(town)[0] == 2
+    tab.click("Record it")
+    expect town.file().sheets.map(it => it.revision_name) == ["rev B", "sub 1", "sub 1", "rev A"]
+  })
+}
+
+test "a score that's given during the preview is added to its points" {
+  play(() => {
+    town = marked_town().0
+    tab = town.open_preview(only_sent("A-101 Site plan Rev C"))
+    town.score(reviewer(:design), :heritage, 7, ["A-101"])
+    wait(5s)
+    expect tab.is_visible("This puts 17 firm points in doubt.")
+    tab.click("Record it")
+    expect standing(town) == [2, 35, 17]
+  })
+}
+
+test "an index is recorded once, whatever the network does" {
+  play(() => {
+    town = marked_town().0
+    (tab, lines) = (town.open_preview(whole_set(second_index)), town.history().size)
+    tab.set_network(each(:lost_request(1), :lost_reply(1), :repeat(5s)))
+    tab.click("Record it")
+    wait(45s)
+    expect town.history().size == lines + 1 and tab.count(css("dialog")) == 0
+  })
+}
