@@ -61,12 +61,12 @@ test "the display says who is asking for what, and which sheets each score rests
     expect tab.texts(css(".figures dd")) == ["24", "23", "50"]
     expect tab.texts(css(".tile.is-doubtful h3")) == ["Affordable homes", "Bicycle parking"]
     expect tab.texts(css(".sheet-tag")) == [
-      "G-002 sub 1",
-      "A-102 sub 1 → sub 2",
-      "L-101 sub 1",
-      "A-100 sub 1 → sub 2",
-      "C-101 sub 1",
-      "A-105 sub 1",
+      "G-002 rev A",
+      "A-102 rev A → C",
+      "L-101 rev A",
+      "A-100 rev A → B",
+      "C-101 rev P1",
+      "A-105 rev A",
     ]
   })
 }

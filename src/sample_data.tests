@@ -34,3 +34,9 @@ test "on any day of the week, the samples' histories are past and their hearings
     expect sample.proposal.details.hearing > today
   }
 }
+
+test "every sheet of every sample has a mark" {
+  for sample in cases.all(day("2027-03-01")) {
+    expect sample.proposal.drawings.sheets.all((_, sheet) => sheet.mark is not none)
+  }
+}

@@ -20,17 +20,17 @@ pub fn all(today: Date) -> List<Sample> {
 fn shifted(day: Date, days: Int) -> Date { day.plus_days(days) else panic("the clock is far out") }
 
 const sheets = """
-  G-002 Zoning and unit schedule
-  C-101 Grading and drainage
-  C-201 Streets and sidewalks
-  L-101 Open space plan
-  L-201 Planting plan
-  A-100 Basement plan
-  A-101 Ground floor plan
-  A-102 Typical floor plan
-  A-105 Roof plan
-  A-201 Street elevations
-  M-001 Energy model
+  G-002 Zoning and unit schedule Rev A
+  C-101 Grading and drainage Rev P1
+  C-201 Streets and sidewalks Rev P1
+  L-101 Open space plan Rev A
+  L-201 Planting plan Rev A
+  A-100 Basement plan Rev A
+  A-101 Ground floor plan Rev A
+  A-102 Typical floor plan Rev A
+  A-105 Roof plan Rev A
+  A-201 Street elevations Rev A
+  M-001 Energy model Rev 01
   """
 
 // It had enough points, until the courtyard was redrawn.
@@ -54,7 +54,7 @@ fn tannery_yard(next_hearing: Date) -> Story {
   story.score(:stormwater, 5, ["C-101"], "By a rain garden in the courtyard.")
   story.score(:frontage, 7, ["A-101", "A-201"], "Six shopfronts and two lobbies.")
   story.score(:heritage, 7, ["A-201"], "The drying loft of 1884 is kept whole.")
-  story.revise(["L-101", "C-101"])
+  story.resubmit("L-101 Open space plan Rev B\nC-101 Grading and drainage Rev P2")
   story.note(
     :planner,
     "The new fire lane runs through the courtyard. Please look again before the hearing.",
@@ -79,7 +79,7 @@ fn orchard_commons(next_hearing: Date) -> Story {
   story.score(:family_homes, 8, ["G-002", "A-102"], "20 of 48.")
   story.score(:open_space, 15, ["L-101"], "The orchard is a third of the site.")
   story.score(:tree_cover, 6, ["L-201"], "About 30%.")
-  story.revise(["L-201"])
+  story.resubmit("L-201 Planting plan Rev B")
   story.score(:tree_cover, 10, ["L-201"], "Two more rows of apple trees bring it to 37%.")
   story.score(:cycling, 3, ["A-100"], "52 spaces.")
   story.score(:energy, 6, ["M-001", "A-105"], "Heat pumps, and panels on the south roof.")
@@ -123,7 +123,7 @@ fn ferry_landing(next_hearing: Date) -> Story {
   story.score(:open_space, 15, ["L-101"], "The river walk and the ferry plaza.")
   story.score(:stormwater, 9, ["C-101", "A-105"], "Green roofs and a cistern.")
   story.score(:cycling, 3, ["A-100"], "280 spaces.")
-  story.revise(["A-100", "A-102"])
+  story.resubmit("A-100 Basement plan Rev B\nA-102 Typical floor plan Rev C")
   story.note(:housing, "The new plan seems to move all the affordable homes to the north tower.")
   story
 }

@@ -2,8 +2,10 @@
 // have happened.
 import time
 import ../../share/schedule { Criterion, Department, Points }
-import ../drawings { Changes, Citation, Drawings }
+import ../differences
+import ../drawings { Citation, Drawings }
 import ../event { Entry, Event }
+import ../marked_index { Index }
 import ../proposal { Certificate, Details, Proposal }
 import ../score { Score }
 import ../sheet_index
@@ -75,10 +77,12 @@ pub fn Story.score(
   @log(reviewer, :scored(criterion, given))
 }
 
-pub fn Story.revise(edit self, numbers: [Text]) {
-  changes = Changes { revised: Set.of(numbers), withdrawn: Set(), added: Map() }
-  doubted = @proposal.resubmit(changes)
-  @log(:planner, :resubmitted(@proposal.drawings.submission, changes, doubted))
+// `sent` is an index of only the sheets that the architect has revised.
+pub fn Story.resubmit(edit self, sent: Str) {
+  before = copy @proposal.drawings
+  doubted = @proposal.take_index(Index { sheets: sheet_index.parse_marked(sent, ""), is_whole_set: false })
+  found = differences.between(before, @proposal.drawings)
+  @log(:planner, :indexed(@proposal.drawings.submission, found, doubted))
 }
 
 pub fn Story.certify(edit self) {
