@@ -53,7 +53,7 @@ None.
 - Nobody overwrites a score, records a resubmission or certifies from a screen that's out of date. They're told, and can try again.
 - A reviewer cites the drawings as they were when they opened the proposal. To cite a sheet that has changed or arrived since, they have to say that they've checked it.
 - A new or changed hearing date has to be in the years 2000 to 2099. One that has passed is flagged, and stops nothing.
-- The hearing display stays on its proposal when the agenda changes. If that one is archived or postponed, it goes on to the next. It shows two of a score's sheets, changed ones first, and counts the rest. It cuts a very long name or address short so that every score fits, and every other screen wraps long text.
+- The hearing display stays on its proposal when the agenda changes. If that one is archived or postponed, it goes on to the next. It shows two of a score's sheets, changed ones first, and counts the rest. A long revision is wrapped there, and a very long one is set in smaller type. It cuts a very long name or address short so that every score fits, and every other screen wraps long text.
 - A new sheet puts nothing in doubt. A sheet that's withdrawn and sent again is a new revision.
 - A resubmission can't be undone. If a sheet was named by mistake, its reviewers confirm their scores.
 - A set has 1 to 500 sheets. A sheet number has up to 12 letters, digits, hyphens and dots, with at least one digit, and is saved in capitals.

@@ -51,6 +51,7 @@ h2 .department svg { color: var(--primary-text) }
 .page-form h1 { margin-bottom: 0 }
 .pair { display: grid; gap: 1rem; grid-template-columns: repeat(auto-fit, minmax(14rem, 1fr)) }
 dialog.roomy { width: 38rem }
+dialog.growing { margin-top: 1rem } /* If it were centered, its buttons would move as it grew. */
 .sheet-picker { display: grid; gap: .4rem }
 .sheet-picker [role=listbox] { max-width: min(35rem, 90vw) }
 .sheet-picker :is([role=option], .chip), .alert button { max-width: 100%; height: auto; white-space: normal }

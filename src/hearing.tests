@@ -126,7 +126,7 @@ test "however the agenda changes, the display stays on its item, or else goes on
   })
 }
 
-pub const projectors = [(1920, 1080), (1280, 720), (1024, 768), (3840, 2160)]
+pub const projectors = [(1920, 1080), (1280, 720), (1280, 800), (1024, 768), (3840, 2160)]
 
 // Nobody in the room can scroll, and the clicker's keys move through the agenda.
 pub fn shows_every_score(tab: BrowserTab, width: Int, height: Int) -> Bool {

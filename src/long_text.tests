@@ -1,15 +1,17 @@
 // The widest text that people can enter, with nowhere to break it.
 import test_tabs { BrowserTab, css, role }
 import server/scenarios { TestClient, wait }
+import ../share/schedule { Criterion, Department }
 import ./certifying
 import ./drawings { Citation }
 import ./hearing { projectors, shows_every_score }
+import ./indexing { PastedIndex }
 import ./main { play }
 import ./notes
 import ./people { invited }
 import ./planning { Transmittal }
 import ./scoring { Award }
-import ./town { Town, day, reviewer, unscored }
+import ./town { Town, day, only_sent, reviewer, unscored }
 
 with scenarios, test_tabs
 
@@ -164,5 +166,60 @@ test "the hearing display still fits on any projector" {
 
       tab.press("right")
     }
+  })
+}
+
+// ## The widest marks
+
+fn wide_index(title: Str, mark: Str) -> PastedIndex {
+  only_sent(wide_sheets.map(it => "{it} {title} Rev {mark}").join("\n"))
+}
+
+// Every score cites three sheets, which were rev WWWW in submission 10, and have `mark` in 11.
+fn widest_marks(mark: Str = "WWWW") -> Town {
+  town = Town()
+  town.amend(it => { (it.name, it.address) = (wide(100), wide(100)) })
+  for _ in 0..8 { town.revise(["A-101"]) }
+  town.record(wide_index(wide(100), "WWWW"))
+  for department in Department.all {
+    scorer = reviewer(department)
+    for criterion in department.criteria() {
+      town.score(scorer, criterion, criterion.most(), wide_sheets)
+    }
+  }
+
+  town.record(PastedIndex { ..wide_index(wide(100), mark), called_revised: wide_sheets })
+  town
+}
+
+test "the hearing display fits with the widest marks on every score, and cuts none short" {
+  set_time_limit(3m)
+  play(() => {
+    // Only the first is long enough to be set in smaller type.
+    (mark, label) = each(("WWWW", "rev WWWW (sub 10) → WWWW (sub 11)"), ("MMMM", "rev WWWW → MMMM"))
+    tab = widest_marks(mark).pat.open_tab("/hearings/2027-03-17")
+    expect tab.texts(css(".sheet-tag"))[0] == "WWWWWWWWWWW1 {label}"
+    for (width, height) in projectors {
+      expect shows_every_score(tab, width, height)
+      expect not tab.overflows_horizontally(css("html, .tile, .sheet-tag"))
+    }
+  })
+}
+
+test "the widest marks wrap on a proposal's screen, and in an index's preview" {
+  set_time_limit(3m)
+  play(() => {
+    town = widest_marks()
+    tab = invited("rae", :reviewer, :parks).0.open_tab("/proposals/{town.id}")
+    expect spills(tab) == []
+    tab.click("Look again: Tree cover")
+    expect spills(tab) == []
+    for screen in ["drawings", "history"] {
+      expect spills(town.pat.open_tab("/proposals/{town.id}?tab={screen}")) == []
+    }
+
+    town.revise([wide_sheets[0]])
+    previewing = town.open_preview(wide_index("M".repeat(100), "MMMM"))
+    expect previewing.count(css(".questions li")) == 1 and spills(previewing) == []
   })
 }

@@ -32,16 +32,21 @@ h1.long { font-size: 1.8em }
 
 .departments { display: grid; flex: 1; grid-auto-flow: column; grid-template: auto 1fr 1fr / repeat(5, 1fr); gap: .6em .8em }
 h2 { font-size: 1em; color: var(--muted-foreground) }
-.tile { display: grid; gap: .2em; align-content: start; padding: .7em .9em; border-top: .2em solid var(--unreviewed); border-radius: .3em; background: var(--card) }
+.tile { display: grid; gap: .2em; align-content: start; padding: .5em .9em; border-top: .2em solid var(--unreviewed); border-radius: .3em; background: var(--card) }
 .is-firm { border-color: var(--firm) }
 .is-doubtful { border-color: var(--doubtful); background: color-mix(in srgb, var(--doubtful) 14%, var(--card)) }
 h3 { font-size: 1em }
 .tile :is(p, small) { color: var(--muted-foreground) }
-.tile p b { font: 600 2.6em/1.15 var(--font-heading) }
+.tile p b { font: 600 2.6em/1 var(--font-heading) }
 .tile em { margin-left: .4em; font-style: normal }
 .is-firm p b { color: var(--foreground) }
 .is-doubtful p :is(b, em) { color: var(--doubtful-text) }
 .tile div { display: flex; flex-wrap: wrap; gap: .25em; align-items: baseline }
+
+/* A tile has room for two sheets of two lines each, and a count of the rest. */
+.tile :global(.sheet-tag) { padding-block: .05em; line-height: 1.1 }
+.tile :global(.sheet-tag.long) { font-size: .65em }
+.tile small { font-size: .8em; line-height: 1.1 }
 
 /* Nobody in the room can scroll, so the heading is cut short before a score is pushed off the screen.
    Only a window that's too low for the smallest type scrolls. */

@@ -21,7 +21,7 @@ pub view IndexButton(file: CaseFile) {
     <button on.click={@is_open = true}><Icon name={icons.clipboard_paste}/>"Paste an index"</button>
   }
   if @is_open {
-    <FormDialog class="roomy" aria-label="Index" on.close={@is_open = false}>
+    <FormDialog class="roomy growing" aria-label="Index" on.close={@is_open = false}>
       <IndexForm file={file} on.close={@is_open = false}/>
     </FormDialog>
   }

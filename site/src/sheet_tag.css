@@ -4,7 +4,6 @@
   border-radius: 3px;
   background: var(--card);
   font-size: .8em;
-  white-space: nowrap;
   color: var(--muted-foreground);
 }
 .sheet-tag b { font-weight: 600; color: var(--foreground) }

@@ -9,19 +9,21 @@ pub const unchecked = 0
 
 pub view SheetTag(file: CaseFile, citation: Citation) {
   live current = file.sheets.first_where(sheet => sheet.number == citation.sheet)
+  live label = match @current?.revision {
+    none if citation.revision == unchecked => "unknown"
+    none => "withdrawn"
+    some(_) if citation.revision == unchecked => "unchecked"
+    some(revision) => revision_label(file, citation, revision)
+  }
 
   <span
     class="sheet-tag"
+    class.long={citation.sheet.size + @label.char_count() > 31}
     class.superseded={@current?.revision != citation.revision}
     data-tip={@current?.title}
   >
     <b>{citation.sheet}</b>
-    match @current?.revision {
-      none if citation.revision == unchecked => " unknown"
-      none => " withdrawn"
-      some(_) if citation.revision == unchecked => " unchecked"
-      some(revision) => " {revision_label(file, citation, revision)}"
-    }
+    " {@label}"
   </span>
 }
 

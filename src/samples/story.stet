@@ -80,7 +80,8 @@ pub fn Story.score(
 // `sent` is an index of only the sheets that the architect has revised.
 pub fn Story.resubmit(edit self, sent: Str) {
   before = copy @proposal.drawings
-  doubted = @proposal.take_index(Index { sheets: sheet_index.parse_marked(sent, ""), is_whole_set: false })
+  doubted =
+    @proposal.take_index(Index { sheets: sheet_index.parse_marked(sent, ""), is_whole_set: false })
   found = differences.between(before, @proposal.drawings)
   @log(:planner, :indexed(@proposal.drawings.submission, found, doubted))
 }
