@@ -72,6 +72,11 @@ pub fn Drawings.revision_name(self, number: Text, submission: Int) -> Text {
 
 // The current marks of these sheets, by number.
 pub fn Drawings.marks_cited(self, citations: [Citation]) -> Map<Text, Mark> {
+  claim every number: Text {
+    result.get(number)
+      == if citations.any(it => it.sheet == number) { @sheets.get(number)?.mark } else { none }
+  }
+
   var cited = Map<Text, Mark>()
   for citation in citations {
     if @sheets.get(citation.sheet)?.mark is some(mark) { cited[citation.sheet] = mark }
@@ -162,6 +167,7 @@ spec fn Drawings.size_after(self, changes: Changes) -> Int {
 
 pub spec fn Drawings.follow_from(self, before: Drawings, changes: Changes) -> Bool {
   @submission == before.submission + 1
+    and @index_count == before.index_count
     and (every number: Text {
       @sheets.get(number) == before.sheet_after(changes, number, @submission)
     })

@@ -42,6 +42,32 @@ spec fn PastedIndex.as_read(self) -> Index? {
 // The changes that a preview shows, and the edition of the drawings that it found them in.
 pub data Comparison { edition: Int, differences: Map<Text, Difference> }
 
+spec fn Comparison.is_true_to(self, index: Index, drawings: Drawings) -> Bool {
+  @edition == drawings.edition()
+    and (every number: Text {
+      was = drawings.sheets.get(number)
+      match @differences.get(number) {
+        none => index.leaves(drawings, number, was)
+        some(it) => it.was == was and it.now != was and index.leaves(drawings, number, it.now)
+      }
+    })
+}
+
+// An index has only one outcome, so a preview is true just if it has that outcome's differences.
+proof fn only_one_is_true(
+  seen: Comparison,
+  found: Comparison,
+  index: Index,
+  before: Drawings,
+  after: Drawings,
+) {
+  require index.leads_to(before, after)
+    and differences.are_between(found.differences, before, after)
+  require found.edition == before.edition()
+  claim seen.is_true_to(index, before) == (seen == found)
+  claim if seen == found { differences.are_between(seen.differences, before, after) }
+}
+
 pub data Preview {
   comparison: Comparison,
   submission: Int?,  // This is none if the index takes no number.
@@ -64,8 +90,8 @@ export query preview(user: User, db: State, id: Text, pasted: PastedIndex) -> Pr
       and pasted.as_read() is some(read)
       and read.fits(saved.drawings))
 
-  claim if succeeds {
-    result.comparison.edition == db.saved(id)?.drawings.edition()
+  claim if succeeds and db.saved(id) is some(saved) and pasted.as_read() is some(read) {
+    result.comparison.is_true_to(read, saved.drawings)
   }
 
   proposal = db.proposal_to_plan(user, id)
@@ -95,15 +121,18 @@ export mutation record(
   seen: Seen<Comparison>,
   pasted: PastedIndex,
 ) {
-  claim if succeeds {
-    state.is_planner(user)
+  claim succeeds
+    == (state.is_planner(user)
       and old db.saved(id) is some(was)
-      and db.saved(id) is some(now)
-      and pasted.as_read() is some(read)
       and was.certificate is none
+      and pasted.as_read() is some(read)
+      and read.fits(was.drawings)
       and read.is_answered(was.drawings)
       and read.changes_something(was.drawings)
-      and read.leads_to(was.drawings, now.drawings)
+      and seen.value.is_true_to(read, was.drawings))
+
+  claim if succeeds and old db.saved(id) is some(was) and pasted.as_read() is some(read) {
+    db.saved(id) is some(now) and read.leads_to(was.drawings, now.drawings)
   }
 
   claim if fails { identical(db, old db) }
@@ -135,12 +164,16 @@ export mutation record(
     message: "The drawings have changed since this was previewed, so nothing was saved. Check the preview again.",
   )
 
-  doubted = proposal.take_index(pasted.read())
+  index = pasted.read()
+  doubted = proposal.take_index(index)
+  found = Comparison {
+    edition: before.edition(),
+    differences: differences.between(before, proposal.drawings),
+  }
+
+  proof only_one_is_true(seen.value, found, index, before, proposal.drawings)
   seen.check_unchanged(
-    Comparison {
-      edition: before.edition(),
-      differences: differences.between(before, proposal.drawings),
-    },
+    found,
     message: "The preview didn't show these changes, so nothing was saved. Check it again.",
   )
 

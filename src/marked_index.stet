@@ -35,7 +35,20 @@ pub fn Index.applied_to(self, drawings: Drawings) -> Drawings {
   }
 
   var sheets = if @is_whole_set { Map<Text, Sheet>() } else { copy drawings.sheets }
-  for number, listed in @sheets { sheets[number] = @sheet_for(drawings, number, listed) }
+  for number, listed in @sheets {
+    invariant sheets.size + _rest.keys().count(it => @is_whole_set or not drawings.sheets.has(it))
+      == @size_after(drawings)
+    invariant every other: Text {
+      if _rest.has(other) {
+        sheets.has(other) == (not @is_whole_set and drawings.sheets.has(other))
+      } else {
+        @leaves(drawings, other, sheets.get(other))
+      }
+    }
+
+    sheets[number] = @sheet_for(drawings, number, listed)
+  }
+
   if sheets.size > sheet_index.max_sheets { fail sheet_index.too_many_sheets("index") }
 
   is_resubmission = sheets.any((_, sheet) => sheet.revision > drawings.submission)
@@ -68,6 +81,10 @@ pub fn Index.questions(self, drawings: Drawings) -> List<Question> {
 
   var questions = List<Question>()
   for number, listed in @sheets {
+    invariant every question: Question {
+      questions.has(question) == (@asks(drawings, question) and not _rest.has(question.sheet))
+    }
+
     sheet = drawings.sheets.get(number) else continue
     if sheet.mark is none and not @called_revised.has(number) {
       questions.push(Question { sheet: number, revision: sheet.revision, mark: listed.mark })
@@ -97,11 +114,14 @@ pub fn Index.has_earlier_mark(self, drawings: Drawings, number: Text) -> Bool {
 // ## The rules, for the claims
 
 pub spec fn Index.fits(self, drawings: Drawings) -> Bool {
-  added = @sheets.keys().count(number => not drawings.sheets.has(number))
-  size_after = if @is_whole_set { @sheets.size } else { drawings.sheets.size + added }
   @sheets.size > 0
-    and size_after <= 500
+    and @size_after(drawings) <= 500
     and (every number in @called_revised { @sheets.has(number) })
+}
+
+spec fn Index.size_after(self, drawings: Drawings) -> Int {
+  added = @sheets.keys().count(number => not drawings.sheets.has(number))
+  if @is_whole_set { @sheets.size } else { drawings.sheets.size + added }
 }
 
 spec fn Index.asks(self, drawings: Drawings, question: Question) -> Bool {
@@ -146,7 +166,7 @@ pub spec fn Index.leads_to(self, before: Drawings, after: Drawings) -> Bool {
     and (every number: Text { @leaves(before, number, after.sheets.get(number)) })
 }
 
-spec fn Index.leaves(self, before: Drawings, number: Text, now: Sheet?) -> Bool {
+pub spec fn Index.leaves(self, before: Drawings, number: Text, now: Sheet?) -> Bool {
   was = before.sheets.get(number)
   if @withdraws(before, number) { return now is none }
   listed = @sheets.get(number) else return now == was

@@ -37,6 +37,8 @@ export mutation score(
     db.saved(id) is some(now)
       and now.scores.get(criterion) is some(saved)
       and award.is_saved_as(saved)
+      and saved.reviewer_id == user.id
+      and saved.marks_then == now.drawings.marks_cited(award.citations)
       and changes_only(old db, id, now, criterion)
       and db.has_recorded(old db, id, now, :scored(criterion, saved))
   }
@@ -90,7 +92,7 @@ spec fn changes_only(before: State, id: Text, now: Proposal, criterion: Criterio
   before.saved(id) is some(was)
     and identical(now, Proposal { ..was, scores: now.scores })
     and (every other: Criterion {
-      other == criterion or now.scores.get(other) == was.scores.get(other)
+      other == criterion or identical(now.scores.get(other), was.scores.get(other))
     })
 }
 

@@ -61,6 +61,7 @@ view IndexForm(file: CaseFile, on.close) {
   }
 
   fn save(shown: Preview) {
+    // allow(unchecked-edit): no refresh changes the preview, so the server's check is enough.
     seen = Seen.of(Comparison { ..shown.comparison, edition: @seen_edition })
     await Server.indexing.record(file.id, seen, @pasted) catch error {
       if error.code == "changed_elsewhere" { await show_preview() }
