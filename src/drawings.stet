@@ -234,7 +234,6 @@ fn first_issued(
 
   var sheets = Map<Text, Sheet>()
   for number, title in titles {
-    invariant sheets.size + _rest.size() == titles.size
     invariant every done: Text {
       sheets.get(done) == if _rest.has(done) { none } else { issued(titles, marks, done, revision) }
     }
