@@ -163,3 +163,20 @@ test "an index is recorded once, whatever the network does" {
     expect town.history().size == lines + 1 and tab.count(css("dialog")) == 0
   })
 }
+
+test "500 sheets with no mark are answered at once, and then only their changes are listed" {
+  set_time_limit(3m)
+  play(() => {
+    town = Town(List.filled_by(500, i => "A-{i} Plan").join("\n"))
+    var lines = List.filled_by(500, i => Text("A-{i} Plan Rev A"))
+    tab = town.open_preview(whole_set(lines.join("\n")))
+    tab.click("All are unchanged")
+    tab.click("Record it")
+
+    for i in [7, 100, 499] { lines[i] = "A-{i} Plan Rev B" }
+    expect changes(town.open_preview(whole_set(lines.join("\n")))) == [
+      "Revised", "A-7 rev A → B", "A-100 rev A → B", "A-499 rev A → B", "Unchanged",
+      "497 other sheets",
+    ]
+  })
+}
