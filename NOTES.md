@@ -49,6 +49,7 @@ None.
 - An index that only gives titles or first marks takes no submission number. One that changes nothing can be previewed, so that a sheet can be called revised, but can't be saved.
 - The preview warns of an old index whenever a sheet would go back to a mark that it had before, even if it has been withdrawn or revised by hand since.
 - An answer about a sheet with no mark is asked for again if that sheet is revised, or its pasted mark is edited, before the index is saved.
+- An index that takes no submission number doesn't stop a colleague who is naming sheets by hand.
 - A score that's given during a preview doesn't stop the index being saved. The preview's list of points follows the scores as they come in.
 - Nobody overwrites a score, records a resubmission or certifies from a screen that's out of date. They're told, and can try again.
 - A reviewer cites the drawings as they were when they opened the proposal. To cite a sheet that has changed or arrived since, they have to say that they've checked it.

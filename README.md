@@ -1,6 +1,6 @@
 # Wrenfield Development Points
 
-A scoreboard for the invented town of Wrenfield, where a building proposal earns extra floor area by scoring points for things like open space and affordable homes. Reviewers cite the drawing sheets behind each score. When a planner records a resubmission, only the points on the changed sheets become doubtful, and the board says who has to look again before the hearing. There's also a worklist for each department, a history and staff notes for each proposal, and a live display for the hearing room.
+A scoreboard for the invented town of Wrenfield, where a building proposal earns extra floor area by scoring points for things like open space and affordable homes. Reviewers cite the drawing sheets behind each score. When a planner records a resubmission, by pasting the architect's index or by naming its sheets, only the points on the changed sheets become doubtful, and the board says who has to look again before the hearing. There's also a worklist for each department, a history and staff notes for each proposal, and a live display for the hearing room.
 
 ## Starting it
 
@@ -8,13 +8,26 @@ A scoreboard for the invented town of Wrenfield, where a building proposal earns
 
 Open http://127.0.0.1:8081, sign in, and press **Load six sample cases**. Under **People**, invite a planner, and a reviewer or two, since only reviewers can score. With no mail settings, each invitation's link is printed in the terminal. To see a sample as its applicant would, invite an applicant and give them the proposal with **Edit**. `stet run --watch` and the tests need Node 22.15 or later.
 
-Anyone can join as an applicant, and sees no proposal until a planner opens one for them. Admins give out the other roles, and can demote or disable each other. The app keeps sheet numbers and revisions, and not the drawings themselves, so it can't tell which print a reviewer read. Someone who reads an old print, and opens the proposal only after the resubmission, cites the new revision without being asked.
+Anyone can join as an applicant, and sees no proposal until a planner opens one for them. Admins give out the other roles, and can demote or disable each other. The app keeps sheet numbers, titles and revision marks, and not the drawings themselves, so it can't tell which print a reviewer read. Someone who reads an old print, and opens the proposal only after the resubmission, cites the new revision without being asked.
 
 Paste a sheet index without its row numbers. Some sets really are numbered 1, 2, 3, so a line is refused for this only if its first word is all digits, with or without a final dot, and its second is a sheet number that begins with a letter. "4 L2 plan" is refused too, so write that one as "4 Level 2 plan".
 
+### Revision marks
+Wherever sheets are pasted, a line may end with the architect's mark. That's 1 to 4 letters (A to Z) and digits, and it's saved in capitals. Marks have no order, and 01 differs from 1.
+
+| Form | Example (⇥ is a tab) | Title | Mark |
+|-|-|-|-|
+| After the word "Rev", in any case, with or without a dot | `A-101 Site plan rev. b` | Site plan | B |
+| After the line's second tab | `A-201⇥Homes⇥02` | Homes | 02 |
+| Neither | `C-101 Block B` | Block B | none |
+
+The title is still required, so "A-101 Rev C" is refused, and its limit of 100 characters doesn't count the mark. Spaces and tabs at either end of a line are ignored. Anything else stays in the title and gives no mark, such as "RevB", "(Rev B)", "Rev A.1", five characters, or a mark with a date after it. A title that itself ends like a mark, or a short third column such as a paper size, is read as one.
+
+**Paste an index**, on a proposal's screen, works out a resubmission from the marks, so there every line needs one. Say whether it's the whole set or only the sheets sent, name any sheet that the architect changed without a new mark, and check the preview. It asks about each sheet that has no mark yet. **Record resubmission** is for naming the sheets by hand.
+
 ## Reading it
 
-[NOTES.md](NOTES.md) has the rules. The points schedule is share/schedule.stet, and src/proposal.stet and src/drawings.stet work out what's firm and what may be certified. src/state.stet lists the rules that every change has to pass, and src/access.stet says who may see and do what. The screens are in site/src/.
+[NOTES.md](NOTES.md) has the rules. The points schedule is share/schedule.stet, and src/proposal.stet and src/drawings.stet work out what's firm and what may be certified. src/marked_index.stet works out what an index changes, and share/marks.stet names a revision. src/state.stet lists the rules that every change has to pass, and src/access.stet says who may see and do what. The screens are in site/src/.
 
 ## What's proved, and what's tested
 
@@ -26,10 +39,12 @@ The proofs are about calls that return, so they don't rule out a panic. They tak
 **Proved for every change that the server can make,** and checked again as each is saved (src/state.stet):
 - Only a reviewer in a criterion's department changes its score, and in their own name. A new score is on the schedule, and cites one or more sheets, all of them current.
 - Only a planner or an admin changes anything else about a proposal, or sets someone else's name. Only an admin sets a department.
-- A firm score turns doubtful just when a resubmission revises or withdraws a sheet that it cites, and the history names that sheet. A doubtful score never turns firm without being replaced.
+- A firm score turns doubtful just when a resubmission, by hand or from an index, revises or withdraws a sheet that it cites, and the history names that sheet. A doubtful score never turns firm without being replaced.
+- A sheet never changes or loses its mark while a score that cites it stays firm.
+- Each change to the drawings puts every earlier preview of an index out of date.
 - A proposal is never handed to someone who gave one of the scores that it carries, firm or doubtful.
 - A new or changed hearing date is in the years 2000 to 2099.
-- No proposal is certified with too few firm points, with any that are doubtful, or in another planner's name. While it's certified, its scores and drawings don't change, and nor does any of its details but the hearing date.
+- No proposal is certified with too few firm points, with any that are doubtful, or in another planner's name. While it's certified, its scores and drawings don't change, nor their marks and titles, and nor does any of its details but the hearing date.
 - Each change to a proposal adds a history entry, and every new entry is in the caller's name.
 - No proposal, history entry or note is removed, no entry or note is rewritten, and only the staff add notes.
 
@@ -37,7 +52,8 @@ Loading the samples is exempt from the rules about hearing dates, who scores, wh
 
 **Proved of today's mutations,** by the claims on each. A new one needs its own.
 - A score is accepted exactly when a reviewer in its department gives it, having seen the score that it replaces, the proposal is uncertified, and it's on the schedule and cites one or more sheets, all current. Its points, sheets and finding are saved as entered, and nothing else on the board changes. A refused score changes nothing. Such a reviewer can withdraw a score too, and only that one goes.
-- A planner who has seen the latest submission can record any resubmission of an uncertified proposal that makes sense, and no other. That's one that names some sheet, revises or withdraws only sheets in the set, doesn't do both to one, adds only new ones, and leaves 1 to 500. Its revised and new sheets get the new revision, its withdrawn ones go, and the rest stay as they were.
+- A planner who has seen the latest submission can record by hand any resubmission of an uncertified proposal that makes sense, and no other. That's one that names some sheet, revises or withdraws only sheets in the set, doesn't do both to one, adds only new ones, and leaves 1 to 500. Its revised and new sheets get the new revision, the revised ones lose their marks, its withdrawn ones go, and the rest stay as they were.
+- Once its text has been read, a planner can record an index on an uncertified proposal exactly when it lists a sheet, lists every sheet that they call revised, leaves at most 500, has an answer for each sheet with no mark, changes something, and comes with a true preview of the drawings as they now are. Each sheet is then new, withdrawn, revised or unchanged as NOTES.md says, and each listed one has the index's title and mark. It takes a submission number just if a sheet is new, withdrawn or revised. The differences that are saved, and those in its history entry, are the ones that came with the preview. A refused index changes nothing.
 - A planner whose screen is up to date can certify an uncertified proposal exactly when its firm points reach the target and none are doubtful. They can reopen any that's certified, and archive any or put it back.
 - Each of those changes, and an edit of the details, touches only its own part of one proposal, and saves one history entry that's true of it.
 - A planner can open a proposal for someone, or hand one to them, only if they're an applicant whose account isn't disabled.
@@ -47,6 +63,7 @@ Loading the samples is exempt from the rules about hearing dates, who scores, wh
 - The staff's board has every proposal, and an applicant's has all of their own and no others. Those that are archived are in the archive instead. The same people, and nobody else, get a proposal's case file and history. Each line of a history comes from an entry of that proposal's, with its time and its author. An agenda has just that day's proposals that aren't archived.
 - Firm points are those of the scores whose sheets are all current, and the rest of what's been awarded is doubtful. Unreviewed points are the top steps of the criteria with no score. Each of the five statuses is sent just when the scores and the certificate call for it, and no proposal is called short of a target that the looks still due could reach.
 - An uncertified proposal asks for one second look at each doubtful score, with its reviewer and changed sheets, one first look at each criterion with no score, and nothing else. Their points add up to its doubtful and its unreviewed points. A certified one asks for none. A case file marks the same scores as doubtful.
+- Only a planner or an admin gets a preview of an index, and only on an uncertified proposal. The differences that it brings are just those that the index would make. Wording them for the screen is only tested.
 - Adding a staff note makes no difference to a board, a case file, a history, an agenda or what someone is told of their account. An applicant who asks for notes gets the same refusal whatever is saved, and someone else's case file or history is refused just as a missing one is (src/privacy.stet). This says nothing of how long a reply takes.
 - Only one function can look inside a saved staff note, and it never does for an applicant.
 
@@ -55,16 +72,18 @@ Loading the samples is exempt from the rules about hearing dates, who scores, wh
 - Which revision the score form cites for a sheet that the reviewer names.
 - The words and the order of the history, the words of each refusal, the names that people are given, the table of sheets, and a note's proposal, text, author and time.
 - The schedule's own numbers, and which department has each criterion.
-- Reading a pasted sheet index, that valid new proposals and edits are accepted, and that their sheets and edited details are saved as entered.
+- The name of each revision, the marks that superseded revisions had, and that a history line never gains a later mark.
+- A preview's lists, its count, its questions, its warning of an old index and whose points it puts in doubt, and that the page saves the preview that it's showing.
+- Reading a pasted sheet index and its marks, that valid new proposals and edits are accepted, and that their sheets and edited details are saved as entered.
 - That a staff note shows in no mutation's reply to an applicant, and that someone else's proposal changes nothing else that they're sent.
 - That a proposal's applicant is never on the staff.
-- That data which today's rules would refuse still opens, and can be edited (src/old_data.tests).
+- That data from before marks, or which today's rules would refuse, still opens, and can be edited (src/old_data.tests).
 - People acting at once, lost replies, crashes and restarts.
 - Accounts and invitations.
 
 ## Stet's parts
 
-The page uses Stet's look, data_table, MultiSelect, dialog, tabs, menus, toasts, tooltips, relative_time, avatar and icons. It leaves three that might have fitted. The applicant is chosen with a plain select, since combobox's SelectField edits an optional, and a proposal always has an applicant. The display's agenda isn't tabs, since a clicker's keys have to work wherever the focus is, and mustn't wrap round from the last item to the first. A half-written staff note isn't kept by drafts.Autosave, since that would store it on the device.
+The page uses Stet's look, data_table, MultiSelect, dialog, tabs, menus, toasts, tooltips, relative_time, avatar and icons. It leaves four that might have fitted. The applicant is chosen with a plain select, since combobox's SelectField edits an optional, and a proposal always has an applicant. The display's agenda isn't tabs, since a clicker's keys have to work wherever the focus is, and mustn't wrap round from the last item to the first. A half-written staff note isn't kept by drafts.Autosave, since that would store it on the device. An index's preview isn't a data_table, since paging or searching could hide a change or a question that the planner has to see.
 
 ## Putting it online
 Stet's pages are experimental.
