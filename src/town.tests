@@ -225,7 +225,7 @@ pub fn choose_extent(tab: BrowserTab, is_whole_set: Bool) {
 pub fn Town.open_preview(self, pasted: PastedIndex) -> BrowserTab {
   tab = @pat.open_tab("/proposals/{@id}")
   tab.click("Paste an index")
-  tab.type(index_field, pasted.text)
+  tab.paste(index_field, pasted.text)
   choose_extent(tab, pasted.is_whole_set)
   tab.click("Preview")
   tab
