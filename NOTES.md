@@ -1,7 +1,7 @@
 # Notes
 
 ## Open questions
-None.
+- **Should a staff note count as activity on an applicant's board?** The ticket makes a note activity and gives everyone the column, but rule 11 says that an applicant can't tell that there's a note. Rule 11 is kept: an applicant's day, name, order and "Quiet" leave notes out. So an applicant may see "Quiet" where the staff don't.
 
 ## Rules that always hold
 ### Who may see and do what
@@ -37,6 +37,11 @@ None.
 15. The changes that an index saves are exactly those that its preview showed. If the drawings have changed in any way since the preview, it's refused.
 16. A history line never gains a mark that was learned after it.
 
+### Last activity
+17. The last activity that's shown really happened on that proposal, on that day, and was done by that person.
+18. Reading, previewing or being refused never changes a proposal's last activity.
+19. A certified or archived proposal is never labeled "Quiet".
+
 ## Other rules that you'd notice
 - Unreviewed points are the most that the criteria with no score could still earn. They don't stop certification.
 - A doubtful score of zero doesn't stop certification either. While the proposal is certified, its scorecard and the hearing display label that score "Not rescored". After reopening it's "Doubtful" again, and back on the worklist.
@@ -67,3 +72,7 @@ None.
 - Case numbers run in order, so an applicant can tell how many proposals came before theirs.
 - "Short of target" means that full marks at every first and second look that's due wouldn't reach it. While any points are doubtful, the status is "Points in doubt" instead.
 - A certified proposal is on no worklist. Archiving a proposal takes it off the board, the worklists and the agenda, and changes nothing else.
+- The board and the archive show the day of each proposal's last activity, and who did it. That's the latest line of its history or, for the staff alone, its latest staff note if that's later. The column sorts by the exact time.
+- A proposal is "Quiet" once that day is 14 or more days before today, both by the viewer's calendar. The label isn't a status, and stops nothing.
+- An edit that changes nothing isn't activity. Giving the same score again is, since the score takes the new date and the history gains a line.
+- The board's search finds the name in that column, and the word "Quiet".
