@@ -7,22 +7,31 @@
 // unmarked_data/ is one from before sheets had marks:
 // - DP-0001 is Mill Yard, with 45 firm points.
 // - DP-0002 was opened with the line "A-101 Site plan Rev B".
+//
+// resubmitted_data/ is one from before the board showed last activity. Pat opened DP-0001 on
+// January 4, 2027 and wrote a note on the 5th, and Max recorded a resubmission on the 7th.
 import test_tabs
+import time
 import server/scenarios
 import ./account { signed_in }
 import ./main { play_on }
 import ./people { invited }
 import ./town { Town, day, reviewer }
 import ./planning { Transmittal }
+import ./history
+import ./notes
 
 with scenarios
 
 const old_files = embed "old_data/"
 const unmarked_files = embed "unmarked_data/"
+const resubmitted_files = embed "resubmitted_data/"
 
 pub fn play_old(id: Str, scene: fn(Town)) { play_saved(old_files, id, scene) }
 
 pub fn play_unmarked(id: Str, scene: fn(Town)) { play_saved(unmarked_files, id, scene) }
+
+pub fn play_resubmitted(scene: fn(Town)) { play_saved(resubmitted_files, "DP-0001", scene) }
 
 // The admin stands in for both Pat and Ann, whose passwords only worked when this was saved.
 fn play_saved(saved_files: [(Str, [u8])], id: Str, scene: fn(Town)) {
@@ -80,5 +89,15 @@ test "sheets that were saved before marks have none, and keep their whole titles
     expect town.history()[0] == "gave 5 points for Stormwater|Relied on C-101 sub 1."
     expect (Town { ..town, id: "DP-0002" }).file().sheets.map(it => "{it.title}|{it.revision_name}")
       == ["Site plan Rev B|sub 1"]
+  })
+}
+
+test "a proposal from before last activity keeps its history and its note" {
+  play_resubmitted(town => {
+    lines = town.pat.send(Server.history.lines(town.id))
+    expect lines.map(it => "{time.date(it.at)} {it.who}") == ["2027-01-07 Max", "2027-01-04 pat"]
+    expect town.history()[0].starts_with("recorded submission 2")
+    expect town.pat.send(Server.notes.list(town.id)).map(it => time.date(it.at))
+      == [day("2027-01-05")]
   })
 }
