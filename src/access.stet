@@ -59,6 +59,11 @@ pub spec fn State.version(self, id: Text) -> Int { @history.count_in(:under(id))
 
 pub spec fn State.entry(self, key: (Text, Int)) -> Entry? { @history.row(key) }
 
+pub spec fn State.last_entry(self, id: Text) -> Entry? {
+  count = @version(id)
+  if 1 <= count <= Int.max_value() { @history.row((id, count - 1)) } else { none }
+}
+
 pub spec fn State.is_visible(self, user: User, id: Str) -> Bool {
   @saved(id) is some(proposal) and (is_staff(user) or proposal.details.applicant_id == user.id)
 }
@@ -112,6 +117,16 @@ pub fn State.history_for(self, user: User, id: Str) -> List<((Text, Int), Entry)
   @history.all().under(id).to_list()
 }
 
+// The time and the user id of the history's last entry. The board asks this of every proposal, so
+// it copies neither the proposal nor the entry, each of which may list 500 sheets.
+pub fn State.last_change_for(self, user: User, id: Text) -> (Moment, Text)? {
+  spec last = if @is_visible(user, id) { @last_entry(id) } else { none }
+  claim result == last.map(it => (it.at, it.user_id))
+
+  if @proposals.read(id, it => may_see(user, it)) != true { return none }
+  @history.read((id, @history.count_under(id) - 1), it => (it.at, copy it.user_id))
+}
+
 // This goes up with every change to the proposal.
 pub fn State.version_for(self, user: User, id: Str) -> Int {
   claim succeeds == @is_visible(user, id)
@@ -147,6 +162,23 @@ pub fn State.notes_for(self, user: User, id: Str) -> List<Note> {
 
   @check_may_use_notes(user, id)
   @notes.all().under(id).values().filter_map(stored => open_note(user, stored))
+}
+
+pub spec fn State.last_note(self, user: User, id: Text) -> Note? {
+  count = @notes.count_in(:under(id))
+  if 1 <= count <= Int.max_value() {
+    open_note(user, try @notes.row((id, count - 1)))
+  } else {
+    none
+  }
+}
+
+// An applicant always gets none, and their notes aren't even looked for.
+pub fn State.last_note_for(self, user: User, id: Text) -> Note? {
+  claim identical(result, if is_staff(user) { @last_note(user, id) } else { none })
+
+  if not roles.is_at_least(user.role, :reviewer) { return none }
+  open_note(user, try @notes.get((id, @notes.count_under(id) - 1)))
 }
 
 // A claim in main.stet makes this the only way to look inside a saved note.

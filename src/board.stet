@@ -4,6 +4,7 @@ import time
 import server/backend { User }
 import ../share/schedule { Criterion }
 import ../share/tally { Stage, Tally }
+import ./activity { Activity }
 import ./case_file { ScoreRow }
 import ./proposal { Proposal }
 import ./state { State }
@@ -19,6 +20,7 @@ pub data BoardRow {
   tally: Tally,
   stage: Stage,
   reviews: List<Review>,
+  last_activity: Activity,
 }
 
 pub BoardRow is fields.Fields
@@ -40,6 +42,7 @@ export query rows(user: User, db: State, are_archived: Bool = false) -> List<Boa
       and row.is_archived == are_archived
       and db.saved(row.id) is some(proposal)
       and row.is_true_to(db, proposal)
+      and row.last_activity.is_latest(db, user, row.id)
   }
 
   claim succeeds and every id: Text {
@@ -50,14 +53,34 @@ export query rows(user: User, db: State, are_archived: Bool = false) -> List<Boa
 
   claim succeeds and every i in 1..result.size { result[i - 1].hearing <= result[i].hearing }
 
+  // Notes are read in a step of their own, so that privacy.stet can show that it's all they affect.
+  claim succeeds and differ_only_in_activity(result, rows_without_notes(user, db, are_archived))
+
+  listed = rows_without_notes(user, db, are_archived)
+  if not db.powers_of(user).is_staff { return listed }
+  listed.map(row => BoardRow {
+    ..row,
+    last_activity: row.last_activity.or_later_note(db, user, row.id),
+  })
+}
+
+pub fn rows_without_notes(user: User, db: State, are_archived: Bool) -> List<BoardRow> {
   db.proposals_for(user)
     .filter(((_, proposal)) => proposal.is_archived == are_archived)
-    .map(((id, proposal)) => board_row(db, id, proposal))
+    .map(((id, proposal)) => board_row(db, id, proposal, activity.last_change(db, user, id)))
     .sorted_by(row => row.hearing)
 }
 
-fn board_row(db: State, id: Str, proposal: Proposal) -> BoardRow {
+pub spec fn differ_only_in_activity(some_rows: [BoardRow], others: [BoardRow]) -> Bool {
+  some_rows.size == others.size
+    and (every i in 0..others.size {
+      identical(some_rows[i], BoardRow { ..others[i], last_activity: some_rows[i].last_activity })
+    })
+}
+
+fn board_row(db: State, id: Str, proposal: Proposal, last_activity: Activity) -> BoardRow {
   claim result.id == id and result.is_true_to(db, proposal)
+  claim result.last_activity == last_activity
 
   details = proposal.details
   is_certified = proposal.certificate is not none
@@ -72,6 +95,7 @@ fn board_row(db: State, id: Str, proposal: Proposal) -> BoardRow {
     tally: proposal.tally(),
     stage: proposal.stage(),
     reviews: if is_certified { [] } else { reviews_due(db, proposal) },
+    last_activity,
   }
 }
 

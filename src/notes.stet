@@ -1,5 +1,6 @@
 // Notes that the staff leave for each other on a proposal. They have their own table and their own
 // query, and add nothing to its history or version, so an applicant can't tell that there are any.
+// The latest one's time and author also count as activity, on the staff's boards alone.
 import server/backend { Tx, User }
 import ./state { Note, State }
 import ./texts { Message }

@@ -32,7 +32,31 @@ pub fn note_changes_no_reply(
   rows = agree(before, db, it => board.rows(reader, it, are_archived))
   file = agree(before, db, it => case_file.get(reader, it, asked))
   lines = agree(before, db, it => history.lines(reader, it, asked))
-  proof_only(me and rows and file and lines)
+
+  // A note is activity on the staff's boards.
+  proof_only(me and (rows or reader.role >= Role.reviewer.rank()) and file and lines)
+}
+
+pub fn note_changes_only_activity(
+  edit db: State,
+  edit tx: Tx,
+  author: User,
+  id: Text,
+  text: Message,
+  reader: User,
+  are_archived: Bool,
+) -> ProofOnly<Bool> fails nothing {
+  claim result
+
+  before = copy db
+  notes.add(author, edit db, edit tx, id, text) catch _ { return proof_only(true) }
+  was = board.rows(reader, before, are_archived) catch _ { return proof_only(false) }
+  now = board.rows(reader, db, are_archived) catch _ { return proof_only(false) }
+  prove identical(
+    board.rows_without_notes(reader, before, are_archived),
+    board.rows_without_notes(reader, db, are_archived),
+  )
+  proof_only(board.differ_only_in_activity(now, was))
 }
 
 pub fn note_changes_no_agenda(
