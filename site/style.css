@@ -37,13 +37,37 @@ h2 .department svg { color: var(--primary-text) }
 .two-lines { display: inline-grid }
 .two-lines small:not(.danger) { font-weight: 400; color: var(--muted-foreground) }
 .row-link { font-weight: 600 }
-@media (min-width: 75rem) { td.bar-cell { min-width: 16rem } }
+@media (min-width: 75rem) { td.bar-cell { min-width: 13rem } }
+.last-activity time { white-space: nowrap }
+.quiet { background: none; box-shadow: inset 0 0 0 1px var(--muted-foreground) } /* It isn't a status. */
+
+/* The board's nine columns need narrow gaps, and a long name mustn't squeeze the proposal's. */
+@media (width > 48rem) {
+  .board tr > :not(:first-child) { padding-inline: .5rem }
+  .board tr > :nth-child(8) { padding-left: 1.5rem }
+  .board td.wrap { min-width: 6.5rem }
+  .last-activity { max-width: 10rem }
+}
 
 /* A tablet hasn't room for the bars beside the numbers, or for all of the top bar. */
 @media (48rem < width < 68rem) {
   .board tr > :nth-child(3), .shell > header nav svg, .me .wide-only { display: none }
-  .board :is(th, td) { padding-inline: .25rem }
-  .board tr > :last-child { padding-left: 1.5rem }
+  .board tr > :not(:first-child) { padding-inline: .25rem }
+  .board tr > :nth-child(8) { padding-left: 1.5rem }
+}
+
+/* Held upright, it also needs smaller headings, and a status on two lines. */
+@media (48rem < width < 58rem) {
+  .board th { font-size: .75rem }
+  .board .stage {
+    width: min-content;
+    min-width: 4.5rem;
+    height: auto;
+    padding-block: .2rem;
+    line-height: 1.2;
+    white-space: normal;
+    overflow-wrap: normal;
+  }
 }
 
 /* Forms */

@@ -59,10 +59,12 @@ test "each figure on the board is under its own heading, and each bar says the s
     with test_tabs {
   play(() => {
     tab = admin_with_samples().open_tab("/")
-    expect tab.texts(css("thead th"))
-      == ["Proposal", "Hearing", "Points", "Firm", "Doubtful", "Unreviewed", "Target", "Status"]
+    expect tab.texts(css("thead th")) == [
+      "Proposal", "Hearing", "Points", "Firm", "Doubtful", "Unreviewed", "Target", "Status",
+      "Last activity",
+    ]
     expect tab.texts(css("tbody tr"))[3]
-      == "Ferry Landing Sample · 1 Wharf Lane Mar 24, 2027 in 23 days 24 23 50 70 Points in doubt"
+      == "Ferry Landing Sample · 1 Wharf Lane Mar 24, 2027 in 23 days 24 23 50 70 Points in doubt Feb 24, 2027 Dev Raman"
     expect tab.attribute(css("tbody tr:nth-child(4) .points-bar"), "aria-label")
       == "24 firm, 23 doubtful and 50 unreviewed points, against a target of 70"
     expect tab.texts(css(".stats dt"))

@@ -1,6 +1,6 @@
 // The widest text that people can enter, with nowhere to break it.
 import test_tabs { BrowserTab, css, role }
-import server/scenarios { TestClient, wait }
+import server/scenarios { TestClient, move_clock, wait }
 import ../share/schedule { Criterion, Department }
 import ./certifying
 import ./drawings { Citation }
@@ -11,7 +11,7 @@ import ./notes
 import ./people { invited }
 import ./planning { Transmittal }
 import ./scoring { Award }
-import ./town { Town, day, only_sent, reviewer, unscored }
+import ./town { Town, admin_with_samples, day, only_sent, reviewer, unscored }
 
 with scenarios, test_tabs
 
@@ -30,6 +30,28 @@ test "a name of 100 W's leaves every status on the board, and fits its own scree
     expect not scrolls_sideways(tab)
     tab.visit("/proposals/{town.id}")
     expect not scrolls_sideways(tab)
+  })
+}
+
+test "the last activity of someone with the longest name fits a phone, a tablet and a desktop" {
+  set_time_limit(3m)
+  play(() => {
+    (admin, max) = (admin_with_samples(), invited("max", :planner, calls_self: wide(100)).0)
+    for id in ["DP-0001", "DP-0002"] { max.send(Server.notes.add(id, "Any news?")) }
+    (Town { pat: max, ann: admin, ann_id: "", id: "DP-0003" }).archive()
+    move_clock(24h * 14)
+    for (screen, shown) in [("/", "Mar 1, 2027 Quiet"), ("/archive", "Mar 1, 2027")] {
+      tab = admin.open_tab(screen)
+
+      // Besides the ticket's three widths, these are the narrowest for each of the table's layouts.
+      for width in [390, 769, 820, 928, 1088, 1200, 1280] {
+        tab.resize(width, 800)
+        expect tab.texts(css(".last-activity"))[0] == "{shown} {wide(100)}"
+        cells = tab.bounding_boxes(css(".last-activity"))
+        expect cells.all(it => it.width >= 80.0 and it.x + it.width <= F64(width))
+        expect not scrolls_sideways(tab)
+      }
+    }
   })
 }
 

@@ -88,7 +88,7 @@ test "each row of the board and of the people is found by the words in any of it
     admin.send(Server.people.invite("Pat", "pat@example.com", :planner))
     admin.send(Server.people.set_disabled(invited("ann").1, true))
 
-    (screen, columns) = each<(Str, List<Int>)>(("/", [1, 8]), ("/people", [1, 2, 3]))
+    (screen, columns) = each<(Str, List<Int>)>(("/", [1, 8, 9]), ("/people", [1, 2, 3]))
     tab = admin.open_tab(screen)
     rows = found(tab, "")
     cells = columns.map(column => tab.texts(css("tbody tr > :nth-child({column})")))

@@ -5,6 +5,8 @@ import sim
 import tasks
 import server/scenarios { Reply, kill, start, wait }
 import ./account { signed_in }
+import ./activity { Activity }
+import ./board
 import ./certifying
 import ./history
 import ./indexing
@@ -63,6 +65,25 @@ test "a score that races a resubmission is refused or doubtful, and never firm" 
     saved = race(seed, 2, i => people[i].post_call(racing[i]))
     expect saved[1]
     if saved[0] { expect town.points() == [0, 6, 90] } else { expect town.points() == [0, 0, 100] }
+  })
+}
+
+test "of a score and a note that race, the later is the last activity, but not for the applicant" (
+  seed: sim.Seed,
+) {
+  play(() => {
+    town = Town()
+    people = [reviewer(:parks), invited("max", :planner).0]
+    racing = [
+      Server.scoring.score(town.id, :tree_cover, unscored(), award(6, ["L-101"])),
+      Server.notes.add(town.id, "Any news?"),
+    ]
+    expect race(seed, 2, i => people[i].post_call(racing[i])) == [true, true]
+    scored = Activity { at: town.pat.send(Server.history.lines(town.id))[0].at, who: "parks" }
+    noted = Activity { at: town.pat.send(Server.notes.list(town.id))[0].at, who: "max" }
+    shown = town.pat.send(Server.board.rows())[0].last_activity
+    expect (shown == scored or shown == noted) and shown.at == max(scored.at, noted.at)
+    expect town.ann.send(Server.board.rows())[0].last_activity == scored
   })
 }
 

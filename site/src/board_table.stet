@@ -1,18 +1,25 @@
 // Each proposal's points against its target.
 import fields
+import time
 import extra/data_table
 import ../../src/board { BoardRow }
 import ./dates { HearingDate }
+import ./last_activity { ActivityWords, LastActivity }
 import ./paging { Paging }
 import ./points { PointsBar, StageBadge }
 
 // The search reads fields and not cells, so these hold the words that a row is shown with.
-data Line { row: BoardRow, case: Text, status: Text }
+data Line { row: BoardRow, case: Text, status: Text, activity: ActivityWords }
 
 Line is fields.Fields
 
-fn line_for(row: BoardRow) -> Line {
-  Line { row, case: if row.is_sample { "Sample" } else { row.id }, status: row.stage.label }
+fn line_for(row: BoardRow, today: time.Date) -> Line {
+  Line {
+    row,
+    case: if row.is_sample { "Sample" } else { row.id },
+    status: row.stage.label,
+    activity: last_activity.words_for(row, today),
+  }
 }
 
 pub view BoardTable(rows: List<BoardRow>) {
@@ -27,9 +34,16 @@ pub view BoardTable(rows: List<BoardRow>) {
     data_table.column("row.tally.unreviewed", "Unreviewed", searchable: false),
     data_table.column("row.tally.target", "Target", searchable: false),
     data_table.column("row.stage", "Status", cell_class: "card-top", also_shows: ["status"]),
+    data_table.column(
+      "row.last_activity.at",
+      "Last activity",
+      cell_class: "wrap",
+      searchable: false,
+      also_shows: ["activity.day", "activity.who", "activity.label"],
+    ),
   ]
-  live table =
-    data_table.table(rows.map(line_for), line => line.row.id, @columns, default_sort: "row.hearing")
+  live lines = rows.map(row => line_for(row, dates.today))
+  live table = data_table.table(@lines, line => line.row.id, @columns, default_sort: "row.hearing")
 
   <div class="stack">
     if rows.size > 5 or not @table.shown_query.search.is_empty() {
@@ -49,6 +63,7 @@ pub view BoardTable(rows: List<BoardRow>) {
           />
           "bar" => <PointsBar tally={row.tally}/>
           "row.stage" => <StageBadge stage={row.stage}/>
+          "row.last_activity.at" => <LastActivity words={line.activity}/>
           "row.tally.firm" => <b class="count">"{row.tally.firm}"</b>
           "row.tally.doubtful" if row.tally.doubtful > 0 => <b class="count in-doubt">
             "{row.tally.doubtful}"

@@ -12,10 +12,10 @@ task follow_the_calendar {
   }
 }
 
-fn local_today() -> time.Date {
-  now = Clock.now()
-  locale.local_date(now) else time.date(now)
-}
+fn local_today() -> time.Date { day_of(Clock.now()) }
+
+// By the reader's calendar.
+pub fn day_of(moment: Moment) -> time.Date { locale.local_date(moment) else time.date(moment) }
 
 // A hearing that has passed is flagged, unless the proposal `is_settled`.
 pub view HearingDate(day: time.Date, is_settled: Bool = false) {
