@@ -75,4 +75,4 @@
 - The board and the archive show the day of each proposal's last activity, and who did it. That's the latest line of its history or, for the staff alone, its latest staff note if that's later. The column sorts by the exact time.
 - A proposal is "Quiet" once that day is 14 or more days before today, both by the viewer's calendar. The label isn't a status, and stops nothing.
 - An edit that changes nothing isn't activity. Giving the same score again is, since the score takes the new date and the history gains a line.
-- The board's search finds the name in that column, and the word "Quiet".
+- The board's search finds the day and the name in that column, and the word "Quiet".

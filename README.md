@@ -1,6 +1,6 @@
 # Wrenfield Development Points
 
-A scoreboard for the invented town of Wrenfield, where a building proposal earns extra floor area by scoring points for things like open space and affordable homes. Reviewers cite the drawing sheets behind each score. When a planner records a resubmission, by pasting the architect's index or by naming its sheets, only the points on the changed sheets become doubtful, and the board says who has to look again before the hearing. There's also a worklist for each department, a history and staff notes for each proposal, and a live display for the hearing room.
+A scoreboard for the invented town of Wrenfield, where a building proposal earns extra floor area by scoring points for things like open space and affordable homes. Reviewers cite the drawing sheets behind each score. When a planner records a resubmission, by pasting the architect's index or by naming its sheets, only the points on the changed sheets become doubtful, and the board says who has to look again before the hearing. It also shows each proposal's last activity, and labels it "Quiet" after 14 days with none. There's a worklist for each department, a history and staff notes for each proposal, and a live display for the hearing room.
 
 ## Starting it
 
@@ -27,7 +27,7 @@ The title is still required, so "A-101 Rev C" is refused, and its limit of 100 c
 
 ## Reading it
 
-[NOTES.md](NOTES.md) has the rules. The points schedule is share/schedule.stet, and src/proposal.stet and src/drawings.stet work out what's firm and what may be certified. src/marked_index.stet works out what an index changes, and share/marks.stet names a revision. src/state.stet lists the rules that every change has to pass, and src/access.stet says who may see and do what. The screens are in site/src/.
+[NOTES.md](NOTES.md) has the rules. The points schedule is share/schedule.stet, and src/proposal.stet and src/drawings.stet work out what's firm and what may be certified. src/marked_index.stet works out what an index changes, and share/marks.stet names a revision. src/activity.stet finds a proposal's last activity, and site/src/last_activity.stet says when that makes it quiet. src/state.stet lists the rules that every change has to pass, and src/access.stet says who may see and do what. The screens are in site/src/.
 
 ## What's proved, and what's tested
 
@@ -64,20 +64,25 @@ Loading the samples is exempt from the rules about hearing dates, who scores, wh
 - Firm points are those of the scores whose sheets are all current, and the rest of what's been awarded is doubtful. Unreviewed points are the top steps of the criteria with no score. Each of the five statuses is sent just when the scores and the certificate call for it, and no proposal is called short of a target that the looks still due could reach.
 - An uncertified proposal asks for one second look at each doubtful score, with its reviewer and changed sheets, one first look at each criterion with no score, and nothing else. Their points add up to its doubtful and its unreviewed points. A certified one asks for none. A case file marks the same scores as doubtful.
 - Only a planner or an admin gets a preview of an index, and only on an uncertified proposal. The differences that it brings are just those that the index would make. Wording them for the screen is only tested.
-- Adding a staff note makes no difference to a board, a case file, a history, an agenda or what someone is told of their account. An applicant who asks for notes gets the same refusal whatever is saved, and someone else's case file or history is refused just as a missing one is (src/privacy.stet). This says nothing of how long a reply takes.
+- A row's last activity has the time and the author of that proposal's last history entry or, for the staff alone, of its last note, whichever is later.
+- Adding a staff note makes no difference to an applicant's board or archive, and changes only last activity on the staff's. Nor does it make any to a case file, a history, an agenda or what someone is told of their account. An applicant who asks for notes gets the same refusal whatever is saved, and someone else's case file or history is refused just as a missing one is (src/privacy.stet). This says nothing of how long a reply takes.
 - Only one function can look inside a saved staff note, and it never does for an applicant.
 
+**Proved of the page:**
+- It never chooses the label "Quiet" for a certified or archived proposal. Given the day of its last activity and today's date, it finds any other quiet just when that day is 14 or more days before today. Working out those two days in the viewer's time zone, and drawing the label, are only tested.
+
 **Only tested:**
-- Everything that the page does with those answers, including its figures and bars, grouping the looks by department, its buttons and the hearing display. So are the label "Not rescored", the wrapping of long text, and keeping a half-written note.
+- Everything else that the page does with those answers, including its figures and bars, grouping the looks by department, its buttons and the hearing display. So are the label "Not rescored", the wrapping of long text, and keeping a half-written note.
 - Which revision the score form cites for a sheet that the reviewer names.
 - The words and the order of the history, the words of each refusal, the names that people are given, the table of sheets, and a note's proposal, text, author and time.
+- That a history entry has the time at which it was saved, that the last entry and the last note are the newest, and that reading, previewing or being refused leaves the last activity alone. Runs of steps are compared with a diary of who last saved something. The column's order and its search are tested too.
 - The schedule's own numbers, and which department has each criterion.
 - The name of each revision, the marks that superseded revisions had, and that a history line never gains a later mark.
 - A preview's lists, its count, its questions, its warning of an old index and whose points it puts in doubt, and that the page saves the preview that it's showing.
 - Reading a pasted sheet index and its marks, that valid new proposals and edits are accepted, and that their sheets and edited details are saved as entered.
 - That a staff note shows in no mutation's reply to an applicant, and that someone else's proposal changes nothing else that they're sent.
 - That a proposal's applicant is never on the staff.
-- That data from before marks, or which today's rules would refuse, still opens, and can be edited (src/old_data.tests).
+- That data from before marks or last activity, or which today's rules would refuse, still opens, and can be edited (src/old_data.tests).
 - People acting at once, lost replies, crashes and restarts.
 - Accounts and invitations.
 
