@@ -36,44 +36,53 @@ The title is still required, so "A-101 Rev C" is refused, and its limit of 100 c
 
 The proofs are about calls that return, so they don't rule out a panic. They take Stet's word for how rows are stored, and for who is signed in.
 
+The server's proofs begin with the call that reaches it, and end with its reply. They don't show that a form sends what someone meant, or that a button sends anything. [REVIEWS.md](REVIEWS.md) has cases where the page gets those wrong, such as taking a typed P-101 for FP-101.
+
 **Proved for every change that the server can make,** and checked again as each is saved (src/state.stet):
 - Only a reviewer in a criterion's department changes its score, and in their own name. A new score is on the schedule, and cites one or more sheets, all of them current.
-- Only a planner or an admin changes anything else about a proposal, or sets someone else's name. Only an admin sets a department.
+- Only a planner changes anything else about a proposal, or sets someone else's name. Only an admin sets a department. Here and below, an admin counts as a planner.
 - A firm score turns doubtful just when a resubmission, by hand or from an index, revises or withdraws a sheet that it cites, and the history names that sheet. A doubtful score never turns firm without being replaced.
 - A sheet never changes or loses its mark while a score that cites it stays firm.
 - Each change to the drawings puts every earlier preview of an index out of date.
 - A proposal is never handed to someone who gave one of the scores that it carries, firm or doubtful.
 - A new or changed hearing date is in the years 2000 to 2099.
-- No proposal is certified with too few firm points, with any that are doubtful, or in another planner's name. While it's certified, its scores and drawings don't change, nor their marks and titles, and nor does any of its details but the hearing date.
+- No proposal is certified with too few firm points, with any that are doubtful, or in another planner's name.
+- While a proposal is certified, its scores, drawings, marks, titles and details stay as they are. Only its hearing date can be edited.
 - Each change to a proposal adds a history entry, and every new entry is in the caller's name.
 - No proposal, history entry or note is removed, no entry or note is rewritten, and only the staff add notes.
 
-Loading the samples is exempt from the rules about hearing dates, who scores, what they cite, and who is named in the history or on a certificate. That a sample has earned its certificate is checked each time they're loaded.
+Loading the samples is exempt from the rules about hearing dates, new scores, new history entries and the name on a certificate. That a sample has earned its certificate is checked each time they're loaded.
 
-**Proved of today's mutations,** by the claims on each. A new one needs its own.
-- A score is accepted exactly when a reviewer in its department gives it, having seen the score that it replaces, the proposal is uncertified, and it's on the schedule and cites one or more sheets, all current. Its points, sheets and finding are saved as entered, and nothing else on the board changes. A refused score changes nothing. Such a reviewer can withdraw a score too, and only that one goes.
-- A planner who has seen the latest submission can record by hand any resubmission of an uncertified proposal that makes sense, and no other. That's one that names some sheet, revises or withdraws only sheets in the set, doesn't do both to one, adds only new ones, and leaves 1 to 500. Its revised and new sheets get the new revision, the revised ones lose their marks, its withdrawn ones go, and the rest stay as they were.
-- Once its text has been read, a planner can record an index on an uncertified proposal exactly when it lists a sheet, lists every sheet that they call revised, leaves at most 500, has an answer for each sheet with no mark, changes something, and comes with a true preview of the drawings as they now are. Each sheet is then new, withdrawn, revised or unchanged as NOTES.md says, and each listed one has the index's title and mark. It takes a submission number just if a sheet is new, withdrawn or revised. The differences that are saved, and those in its history entry, are the ones that came with the preview. A refused index changes nothing.
-- A planner whose screen is up to date can certify an uncertified proposal exactly when its firm points reach the target and none are doubtful. They can reopen any that's certified, and archive any or put it back.
+**Proved of each kind of save that the server has today.** A new kind needs claims of its own.
+- A score is accepted exactly when all of these hold: it's from a reviewer in its department, who has seen the score that it replaces; the proposal is uncertified; and it's on the schedule and cites one or more sheets, all current. Its points, sheets and finding are saved as they were sent. A refused score changes nothing.
+- Such a reviewer can also withdraw a score from an uncertified proposal. Giving or withdrawing one changes no other score.
+- A resubmission by hand is accepted exactly when it's from a planner who has seen the latest submission, the proposal is uncertified, and it makes sense. To make sense, it has no line that can't be read, names some sheet, revises or withdraws only sheets in the set, doesn't do both to one, adds only new ones, and leaves 1 to 500.
+- That resubmission gives its revised and new sheets the new revision, clears the revised ones' marks, and removes the withdrawn ones. The other sheets stay as they were.
+- An index is accepted exactly when it's from a planner, the proposal is uncertified, its preview is still true of the drawings, and it makes sense. To make sense, it has no line that can't be read, lists some sheet, lists every sheet that's called revised, has an answer for each sheet with no mark, changes something, and leaves at most 500. A refused index changes nothing.
+- That index makes each sheet new, withdrawn, revised or unchanged as NOTES.md says, and gives each listed one its title and mark. It takes a submission number exactly when a sheet is new, withdrawn or revised. The changes that it saves, and puts in the history, are the ones that came with its preview.
+- A request to certify is accepted exactly when it's from a planner who has seen the latest change, the proposal is uncertified, its firm points reach the target, and none are doubtful. Such a planner can also reopen any certified proposal, and archive any proposal or put it back.
 - Each of those changes, and an edit of the details, touches only its own part of one proposal, and saves one history entry that's true of it.
 - A planner can open a proposal for someone, or hand one to them, only if they're an applicant whose account isn't disabled.
 - A proposal opens with no scores and 1 to 500 sheets. That its case number is unused is checked on every call.
 
-**Proved of what today's queries send:**
-- The staff's board has every proposal, and an applicant's has all of their own and no others. Those that are archived are in the archive instead. The same people, and nobody else, get a proposal's case file and history. Each line of a history comes from an entry of that proposal's, with its time and its author. An agenda has just that day's proposals that aren't archived.
-- Firm points are those of the scores whose sheets are all current, and the rest of what's been awarded is doubtful. Unreviewed points are the top steps of the criteria with no score. Each of the five statuses is sent just when the scores and the certificate call for it, and no proposal is called short of a target that the looks still due could reach.
+**Proved of what the server sends today:**
+- The staff's board has every proposal, and an applicant's has all of their own and no others. Those that are archived are in the archive instead. An agenda has just that day's proposals that aren't archived.
+- The staff and a proposal's applicant get its case file and history, and nobody else does. Each line of that history comes from one of the proposal's entries, and has that entry's time and author.
+- Firm points are those of the scores whose sheets are all current, and the rest of what's been awarded is doubtful. Unreviewed points are the top steps of the criteria with no score.
+- Each of the five statuses is sent just when the scores and the certificate call for it, and no proposal is called short of a target that the looks still due could reach.
 - An uncertified proposal asks for one second look at each doubtful score, with its reviewer and changed sheets, one first look at each criterion with no score, and nothing else. Their points add up to its doubtful and its unreviewed points. A certified one asks for none. A case file marks the same scores as doubtful.
-- Only a planner or an admin gets a preview of an index, and only on an uncertified proposal. The differences that it brings are just those that the index would make. Wording them for the screen is only tested.
-- A row's last activity has the time and the author of that proposal's last history entry or, for the staff alone, of its last note, whichever is later.
-- Adding a staff note makes no difference to an applicant's board or archive, and changes only last activity on the staff's. Nor does it make any to a case file, a history, an agenda or what someone is told of their account. An applicant who asks for notes gets the same refusal whatever is saved, and someone else's case file or history is refused just as a missing one is (src/privacy.stet). This says nothing of how long a reply takes.
+- Only a planner gets a preview of an index, and only on an uncertified proposal. The changes that come with it are just those that the index would make. Wording them for the screen is only tested.
+- A proposal's last activity has the time and the author of its last history entry. For the staff alone, its last note takes that place if it's later and they can open it. That all of the staff can open every note is only tested.
+- Adding a staff note changes nothing on an applicant's board or archive, or in anyone's case file, history, agenda or account details. On the staff's board and archive, it changes only last activity.
+- An applicant who asks for notes always gets the same refusal. Someone else's case file or history is refused just as a missing one is. Neither this rule nor the one before covers how long a reply takes (src/privacy.stet).
 - Only one function can look inside a saved staff note, and it never does for an applicant.
 
 **Proved of the page:**
-- It never chooses the label "Quiet" for a certified or archived proposal. Given the day of its last activity and today's date, it finds any other quiet just when that day is 14 or more days before today. Working out those two days in the viewer's time zone, and drawing the label, are only tested.
+- It never chooses the label "Quiet" for a certified or archived proposal. Any other counts as quiet just when its last activity was 14 or more days before today. Working out those two days in the viewer's time zone, and putting the label on the quiet ones, are only tested.
 
 **Only tested:**
 - Everything else that the page does with those answers, including its figures and bars, grouping the looks by department, its buttons and the hearing display. So are the label "Not rescored", the wrapping of long text, and keeping a half-written note.
-- Which revision the score form cites for a sheet that the reviewer names.
+- Which sheet a form takes for a typed number, which revision the score form cites, and the resubmission form's warning of the points that it will put in doubt.
 - The words and the order of the history, the words of each refusal, the names that people are given, the table of sheets, and a note's proposal, text, author and time.
 - That a history entry has the time at which it was saved, that the last entry and the last note are the newest, and that reading, previewing or being refused leaves the last activity alone. Runs of steps are compared with a diary of who last saved something. The column's order and its search are tested too.
 - The schedule's own numbers, and which department has each criterion.
@@ -84,7 +93,7 @@ Loading the samples is exempt from the rules about hearing dates, who scores, wh
 - That a proposal's applicant is never on the staff.
 - That data from before marks or last activity, or which today's rules would refuse, still opens, and can be edited (src/old_data.tests).
 - People acting at once, lost replies, crashes and restarts.
-- Accounts and invitations.
+- Accounts, invitations and who may give out a role.
 
 ## Stet's parts
 
