@@ -29,3 +29,24 @@ README.md or NOTES.md names each of these gaps. I tried them, and each could hur
 - **Row numbers replace sheet numbers that are all digits.** A new proposal with `1⇥101⇥Site plan` and `2⇥201⇥Homes` opens with sheets 1 and 2, with no warning. Should the planner be asked?
 - **A reviewer who reads an old print isn't warned** if they open the proposal after its resubmission. Their score cites the new revision, and is firm. Should they have to confirm any sheet that has ever been revised?
 - **Putting a fast server clock right leaves the wrong last activity.** In a scene, Max wrote a note while the clock said January 25. It was set back to January 5, and June scored. The planner's board still showed January 25 and Max. Should the order of saving decide?
+
+## January 8, 2027, a second review, at 59dedc1
+
+I ran the built server, and looked where the review above hadn't, from Chromium and by direct calls. I tried joining, invitations, a demotion or a disabled account under an open page, two admins disabling each other, two planners editing at once, and handing a proposal over. I tried the hearing display through a changing agenda and a restart, and staff notes on a slow or dead line. I also tried odd addresses and floor areas, 3,500 index lines with odd spaces, ten scores that each cite 500 sheets, and a board of 1,500 proposals. No screen at those sizes took over a second. I couldn't try README.md's Docker and backup steps, since this machine lacks the tool that `stet deploy` needs.
+
+I found one new bug. The code hasn't changed, so the three above are still open.
+
+### Bugs, worst first
+
+**1. A staff note that fails to send is shown on the hearing display.**
+- **Input:** As a planner, go to **Hearings**, press **Open display**, close the display, and follow the link to a proposal. Under **Staff notes**, type "The applicant has misled us before." Stop the server, press **Add note**, and press the browser's Back twice, to return to the display. Start the server a minute later.
+- **Right answer:** The display shows none of the note. Rule 11 says that it never shows one, and the note's own form says "The applicant and the hearing room never see these."
+- **What it did:** The display came up by itself, with this over its scores: "This page has changed, and your text may not have been saved. You had typed: “The applicant has misled us before.”"
+- **Elsewhere:** Taking the browser offline does the same as stopping the server, and two minutes later the note was still on the display. So does pressing **Hearings** in place of Back: the note is quoted there, and stays through **Open display**. It didn't show after an outage of 20 seconds or less, or when the planner stayed on the proposal until the save had failed.
+
+**Another case of the first review's bug 1.** In a set of `A-1`, `A-2` and `A-10`, type `A-1` and press Enter in "Revised sheets", and then do so again. Only A-1 was named, but the history has "Revised: A-1, A-10", and the 20 points on A-10 became doubtful.
+
+### For the owner to decide
+
+- **Renumbering leaves a score firm on the wrong drawing.** Tree cover has 10 points on `L-101 Planting Rev A`. The architect inserts a sheet, so the next index has `L-101 Lighting Rev A` and `L-102 Planting Rev A`. As NOTES.md says, L-101 is only retitled, and the preview lists that but puts no points in doubt. A later `L-102 Planting Rev B` put none in doubt either, and I certified the proposal. Should the planner be asked about a cited sheet whose title changes?
+- **Every admin who is added by ADMIN_EMAIL is called "Admin", and no name can be changed once its account is in use.** I added a second, as README.md describes. One certified a proposal, and the other reopened and certified it. All three history lines say "Admin", so a reader can't tell whose certificate it is. Should an admin have to give a name?
