@@ -6,7 +6,7 @@ import ./main { play }
 import ./old_data { play_unmarked }
 import ./people { invited }
 import ./town {
-  Town, choose_extent, index_field, marked_sheets, marked_town, only_sent, pick_sheet, reviewer,
+  Town, called_field, choose_extent, index_field, marked_sheets, marked_town, only_sent, pick_sheet, reviewer,
   whole_set,
 }
 
@@ -61,8 +61,6 @@ test "any edit takes the preview away, so that it's never of something else" {
     expect tab.is_visible("Preview") and not tab.is_visible("Record it") and changes(tab) == []
   })
 }
-
-const called_field = "Sheets that were revised without a new mark, if any"
 
 test "the same index again is refused, until a sheet is called revised" {
   play(() => {

@@ -136,6 +136,16 @@ pub fn marked_town() -> (Town, TestClient) {
   (town, parks)
 }
 
+pub const rev_a_sheets =
+  "A-101 Site plan Rev A\nA-201 Homes Rev A\nC-101 Drainage Rev A\nL-101 Planting Rev A"
+
+// Mill Yard with just the 40 firm points that it needs.
+pub fn ready_town(index: Str = rev_a_sheets) -> Town {
+  town = Town(index)
+  _ = town.reach_target()
+  town
+}
+
 // Each cited sheet as the scorecard shows it, in the order of the schedule.
 pub fn Town.tags(self) -> List<Text> {
   tab = @pat.open_tab("/proposals/{@id}")
@@ -210,6 +220,8 @@ pub fn pick_sheet(tab: BrowserTab, field: Str, sheet: Str) {
 }
 
 pub const index_field = "The index, with a sheet's number, title and mark on each line"
+
+pub const called_field = "Sheets that were revised without a new mark, if any"
 
 pub fn choose_extent(tab: BrowserTab, is_whole_set: Bool) {
   tab.click(
