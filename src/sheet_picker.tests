@@ -2,6 +2,7 @@
 import test_tabs { BrowserTab, css, role }
 import server/scenarios
 import ./main { play }
+import ./planning { Transmittal }
 import ./town { Town, called_field, choose_extent, index_field, ready_town, rev_a_sheets, reviewer }
 
 with scenarios, test_tabs
@@ -44,8 +45,8 @@ test "an index calls P-101 revised, unless FP-101 is chosen from the list" {
     tab.click("Paste an index")
     tab.paste(index_field, plumbing_sheets)
     choose_extent(tab, false)
-    named = each("P-101", "FP-101")
-    if named == "P-101" {
+    wanted = each("P-101", "FP-101")
+    if wanted == "P-101" {
       enter(tab, called_field, "P-101")
     } else {
       tab.type(called_field, "101")
@@ -54,7 +55,7 @@ test "an index calls P-101 revised, unless FP-101 is chosen from the list" {
 
     tab.click("Preview")
     tab.click("Record it")
-    expect town.history()[0].ends_with("|Revised: {named} rev A (sub 1) → A (sub 2).")
+    expect town.history()[0].ends_with("|Revised: {wanted} rev A (sub 1) → A (sub 2).")
   })
 }
 
@@ -75,5 +76,118 @@ test "entering 2 doesn't withdraw the plan of level 2" {
     enter(tab, "Withdrawn sheets", "2")
     tab.click("Record it")
     expect town.file().sheets.map(it => it.number) == ["1", "3"]
+  })
+}
+
+// ## Any number, in any field
+
+table Plan  | number: Str | title: Str {
+  level     | "1"         | "Level 2 plan"
+  second    | "2"         | "Plan"
+  twelfth   | "12"        | "Plan"
+  site      | "A-1"       | "Key to P-101"
+  roof      | "A-10"      | "Roof"
+  sprinkler | "FP-101"    | "Pipes"
+  plumbing  | "P-101"     | "Pipes"
+}
+
+table Picker | button: Str           | label: Str {
+  cited      | "Score: Tree cover"   | "Sheets you relied on"
+  revised    | "Record resubmission" | "Revised sheets"
+  withdrawn  | "Record resubmission" | "Withdrawn sheets"
+  called     | "Paste an index"      | called_field
+}
+
+type Ending = enter | tab | comma | comma_and_enter | space_and_enter | click_away
+
+data Entry { plan: Plan, is_lower_case: Bool = false, ending: Ending = :enter }
+
+type Entries = List<Entry> where it.size <= 8
+
+fn type_entry(tab: BrowserTab, field: Str, entry: Entry) {
+  number = if entry.is_lower_case { entry.plan.number.lower_ascii() } else { entry.plan.number }
+  match entry.ending {
+    :enter => enter(tab, field, number)
+    :comma => tab.type(field, "{number},")
+    :comma_and_enter => enter(tab, field, "{number},")
+    :space_and_enter => enter(tab, field, " {number} ")
+    :tab | :click_away => {
+      tab.type(field, number)
+      if entry.ending is :tab { tab.press("tab") } else { tab.click(css("dialog h2")) }
+    }
+  }
+}
+
+// The numbers on the chips. A citation's chip goes on to name its revision.
+fn named(tab: BrowserTab) -> List<Text> {
+  tab.texts(css("dialog .chip")).map(it => Text(it.cut(' ').0))
+}
+
+fn town_of_plans() -> Town {
+  Town(Plan.all.map(it => "{it.number} {it.title}").join("\n"))
+}
+
+// `gone` is withdrawn first, and someone with an old print may still type its number.
+fn check_entries(picker: Picker, gone: Plan?, entries: [Entry]) {
+  play(() => {
+    town = town_of_plans()
+    if gone is some(plan) { town.resubmit(Transmittal { withdrawn: [plan.number] }) }
+    person = if picker is :cited { reviewer(:parks) } else { copy town.pat }
+    tab = person.open_tab("/proposals/{town.id}")
+    tab.click(picker.button)
+    var typed = Set<Text>()
+    for entry in entries {
+      type_entry(tab, picker.label, entry)
+      _ = typed.add(entry.plan.number)
+      expect named(tab) == typed.keys()
+    }
+  })
+}
+
+test "a field names just the numbers that were typed in it, however each was ended" (
+  picker: Picker,
+  gone: Plan?,
+  entries: Entries,
+) {
+  set_time_limit(3m)
+  check_entries(picker, gone, entries)
+}
+
+test "each field takes each number, whether it's in the set, withdrawn or already named" {
+  set_time_limit(3m)
+  entries = Plan.all.reversed().flat_map(plan => {
+    [Entry { plan }, Entry { plan, is_lower_case: true }, Entry { plan, ending: :comma_and_enter }]
+  })
+
+  check_entries(each(Picker.all), each<Plan?>(none, :plumbing), entries)
+}
+
+test "a number with its title, or that's named in the other field, takes no other sheet" {
+  play(() => {
+    tab = open_resubmission(town_of_plans())
+    enter(tab, "Revised sheets", "p-101 pipes")
+    enter(tab, "Withdrawn sheets", "P-101")
+    expect named(tab) == ["P-101", "P-101"]
+  })
+}
+
+test "a search finds numbers and titles, and any sheet that it lists can be chosen" {
+  play(() => {
+    tab = open_resubmission(town_of_plans())
+    enter(tab, "Revised sheets", "A-1")
+    tab.type("Revised sheets", each("A-1", "10", "roof"))
+    if each(true, false) {
+      tab.click(role(:option, "A-10 Roof"))
+    } else {
+      for _ in 0..3 {
+        if tab.texts(css("[role=option][aria-selected=true]")) != ["A-10 Roof"] {
+          tab.press("down")
+        }
+      }
+
+      tab.press("enter")
+    }
+
+    expect named(tab) == ["A-1", "A-10"]
   })
 }
