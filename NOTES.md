@@ -42,6 +42,9 @@
 18. Reading, previewing or being refused never changes a proposal's last activity.
 19. A certified or archived proposal is never labeled "Quiet".
 
+### Naming sheets
+20. A sheet's exact number, in either case, never names another sheet, unless that one is chosen from the list.
+
 ## Other rules that you'd notice
 - Unreviewed points are the most that the criteria with no score could still earn. They don't stop certification.
 - A doubtful score of zero doesn't stop certification either. While the proposal is certified, its scorecard and the hearing display label that score "Not rescored". After reopening it's "Doubtful" again, and back on the worklist.
@@ -63,6 +66,7 @@
 - A new sheet puts nothing in doubt. A sheet that's withdrawn and sent again is a new revision.
 - A resubmission can't be undone. If a sheet was named by mistake, its reviewers confirm their scores.
 - A set has 1 to 500 sheets. A sheet number has up to 12 letters, digits, hyphens and dots, with at least one digit, and is saved in capitals.
+- In a field that takes sheets, Enter takes the first row of the list. That's the typed number itself, even if it's already named or isn't in the set, since it may be a withdrawn sheet's. So "101" finds A-101, which then has to be chosen. After other words it's the first match, and in an empty field it names nothing.
 - A reviewer has one department. If they move or leave their scores stand, and anyone in the department can change them. Planners and admins can't score.
 - A half-written staff note waits in its own proposal's field, with no notice, until it's added or the page is reloaded or closed. It isn't stored on the device.
 - The applicant can read each reviewer's name and finding.

@@ -6,8 +6,8 @@ import ./main { play }
 import ./old_data { play_unmarked }
 import ./people { invited }
 import ./town {
-  Town, called_field, choose_extent, index_field, marked_sheets, marked_town, only_sent, pick_sheet, reviewer,
-  whole_set,
+  Town, called_field, choose_extent, index_field, marked_sheets, marked_town, only_sent, pick_sheet,
+  reviewer, whole_set,
 }
 
 with scenarios, test_tabs

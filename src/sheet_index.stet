@@ -3,10 +3,10 @@
 import calls
 import unicode
 import ../share/marks { Mark }
+import ../share/sheet_numbers { is_sheet_number }
 
 pub const max_sheets = 500
 
-const max_number_size = 12
 const max_title_size = 100
 
 // Each sheet's title, and its mark if it has one, by its number.
@@ -109,11 +109,4 @@ fn parse_line(line: Str) -> (Text, Text)? {
   }
 
   (number, Text(title))
-}
-
-// Asking for a digit keeps the first word of a title from being taken for its number.
-fn is_sheet_number(word: Str) -> Bool {
-  word.size <= max_number_size
-    and word.bytes.any(c => c.is_digit())
-    and word.bytes.all(c => c is 'A'..='Z' | '0'..='9' | '-' | '.')
 }
