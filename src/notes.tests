@@ -173,3 +173,57 @@ test "a draft isn't stored on the device, or left for whoever signs in next" wit
     expect tab.value(field) == "" and notices(tab) == ""
   })
 }
+
+// ## On the hearing display
+
+const secret = "The applicant has misled us before."
+
+const display = "/hearings/2027-03-17"
+
+fn shows_secret(tab: BrowserTab) -> Bool { tab.screen().contains("misled") }
+
+// Pat comes from the display, so that Back leads to it, and types a note on Mill Yard.
+fn type_secret(town: Town) -> BrowserTab {
+  tab = town.pat.open_tab(display)
+  tab.click("Close the display")
+  tab.click("Mill Yard")
+  tab.click("Staff notes")
+  tab.type(field, secret)
+  tab
+}
+
+test "a note that fails to send isn't on the display, and still waits in its field" with test_tabs {
+  set_time_limit(2m)
+  play(() => {
+    town = Town()
+    tab = type_secret(town)
+    tab.set_network(:offline)
+    tab.click("Add note")
+    goes_back = each(false, true)
+    if goes_back {
+      for _ in 0..2 { tab.back() }
+    } else {
+      tab.click("Hearings")
+    }
+
+    wait(70s)
+    tab.set_network(:ok)
+    wait(10s)
+    if not goes_back {
+      expect tab.has_text(css("body"), "your text may not have been saved")
+      tab.click("Open display for Mar 17, 2027")
+    }
+
+    expect tab.is_visible("Wrenfield Planning Board") and not shows_secret(tab)
+    wait(2m)
+    expect not shows_secret(tab)
+
+    tab.click("Close the display")
+    expect tab.has_text(css("body"), "your text may not have been saved")
+    tab.click("Mill Yard")
+    tab.click("Staff notes")
+    expect town.pat.send(Server.notes.list(town.id)) == [] and tab.value(field) == secret
+    tab.click("Add note")
+    expect tab.texts(css(".notes p")) == [secret]
+  })
+}
