@@ -1,3 +1,4 @@
+import test_server
 import test_tabs { BrowserTab, TabStorageArea, css }
 import server/scenarios { wait }
 import ./account { sign_in_by_form, signed_in }
@@ -180,6 +181,8 @@ const secret = "The applicant has misled us before."
 
 const display = "/hearings/2027-03-17"
 
+const notes_tab = css("[role=tab]:last-child")
+
 fn shows_secret(tab: BrowserTab) -> Bool { tab.screen().contains("misled") }
 
 // Pat comes from the display, so that Back leads to it, and types a note on Mill Yard.
@@ -187,7 +190,7 @@ fn type_secret(town: Town) -> BrowserTab {
   tab = town.pat.open_tab(display)
   tab.click("Close the display")
   tab.click("Mill Yard")
-  tab.click("Staff notes")
+  tab.click(notes_tab)
   tab.type(field, secret)
   tab
 }
@@ -226,4 +229,86 @@ test "a note that fails to send isn't on the display, and still waits in its fie
     tab.click("Add note")
     expect tab.texts(css(".notes p")) == [secret]
   })
+}
+
+type Turn =
+  | add_note
+  | type_again
+  | go_offline
+  | lose_replies
+  | reconnect
+  | pause
+  | go_back
+  | go_forward
+  | to_display
+  | to_notes
+  | lose_session
+
+type Turns = List<Turn> where it.size <= 10
+
+// A link may be missing, or lead nowhere yet, while the network is down.
+fn follow(tab: BrowserTab, targets: [Text]) {
+  for target in targets {
+    if tab.count(css("dialog")) == 0 and tab.is_visible(target) { tab.click(target) }
+  }
+}
+
+// The room sees whatever is at the display's address, and the display itself until it has gone.
+fn expect_nothing_projected(tab: BrowserTab) {
+  is_projected = tab.address().starts_with(display) or tab.count(css(".display")) > 0
+  expect not (is_projected and shows_secret(tab))
+}
+
+fn check_display(turns: [Turn]) {
+  play(() => {
+    (max, max_id) = invited("max", :planner)
+    town = Town { ..Town(), pat: max }
+    town.pat.send(Server.notes.add(town.id, "Counsel was misled too."))
+    tab = type_secret(town)
+    for turn in turns + [Turn.reconnect, :to_display, :pause] {
+      match turn {
+        :add_note => follow(tab, ["Add note"])
+        :type_again => if tab.count(css("dialog")) == 0 and tab.is_visible(field) {
+          tab.type(field, "We were misled.")
+        }
+        :go_offline => tab.set_network(:offline)
+        :lose_replies => tab.set_network(:lost_reply(test_server.every_time), optional: true)
+        :reconnect => tab.set_network(:ok)
+        :pause => for _ in 0..7 {
+          wait(10s)
+          expect_nothing_projected(tab)
+        }
+        :go_back => if not tab.address().starts_with(display) { tab.back() }
+        :go_forward => if tab.address().starts_with(display) { tab.forward() }
+        :to_display => follow(tab, ["Hearings", "Open display for Mar 17, 2027"])
+        :to_notes => follow(tab, ["Close the display", "Board", "Mill Yard", notes_tab])
+        :lose_session => signed_in("admin").send(Server.people.set_disabled(max_id, true))
+      }
+
+      expect_nothing_projected(tab)
+    }
+  })
+}
+
+test "whatever happens on the way there, the display shows none of any note" (turns: Turns)
+    with test_tabs {
+  set_time_limit(3m)
+  check_display(turns)
+}
+
+test "the display shows no note while it loads, fails, closes or asks for a sign-in"
+    with test_tabs {
+  set_time_limit(3m)
+  check_display(
+    each<List<Turn>>(
+      [:go_offline, :add_note, :go_back, :go_back, :pause],
+      [
+        :go_offline, :add_note, :to_display, :pause, :reconnect, :pause, :to_display, :go_offline,
+        :to_notes, :pause,
+      ],
+      [:go_offline, :add_note, :go_back, :go_back, :pause, :reconnect, :pause, :lose_session],
+      [:lose_replies, :add_note, :type_again, :go_back, :go_back, :pause],
+      [:go_back, :go_back, :go_forward, :go_forward, :to_notes],
+    )
+  )
 }
