@@ -28,7 +28,7 @@
 
 ### Privacy and the record
 10. An applicant sees only their own proposals.
-11. An applicant never sees a staff note, and can't tell that there is one. Nor does the hearing display show one.
+11. An applicant never sees a staff note, and can't tell that there is one. The hearing display never shows any of one, saved or not.
 12. Every change to a proposal is in its history, under the name of whoever made it, and a certificate is in the name of whoever gave it. No proposal, history entry or staff note is ever removed, and no entry or note is rewritten.
 
 ### Marks and indexes
@@ -69,6 +69,7 @@
 - In a field that takes sheets, Enter takes the first row of the list. That's the typed number itself, even if it's already named or isn't in the set, since it may be a withdrawn sheet's. So "101" finds A-101, which then has to be chosen. After other words it's the first match, and in an empty field it names nothing.
 - A reviewer has one department. If they move or leave their scores stand, and anyone in the department can change them. Planners and admins can't score.
 - A half-written staff note waits in its own proposal's field, with no notice, until it's added or the page is reloaded or closed. It isn't stored on the device.
+- A notice about typing that may not have been saved quotes it, so on the hearing display it's held back. The display only says "Close the display to read a message", and the notice is shown once it's closed.
 - The applicant can read each reviewer's name and finding.
 - A proposal has one applicant. While it's theirs, they can't be put on the staff or have their invitation withdrawn.
 - A disabled applicant can't be given a proposal, new or old. One that's already theirs can still be edited.

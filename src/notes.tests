@@ -1,5 +1,5 @@
 import test_server
-import test_tabs { BrowserTab, TabStorageArea, css }
+import test_tabs { BrowserTab, TabStorageArea, css, role }
 import server/scenarios { wait }
 import ./account { sign_in_by_form, signed_in }
 import ./main { play }
@@ -246,10 +246,14 @@ type Turn =
 
 type Turns = List<Turn> where it.size <= 10
 
-// A link may be missing, or lead nowhere yet, while the network is down.
-fn follow(tab: BrowserTab, targets: [Text]) {
-  for target in targets {
-    if tab.count(css("dialog")) == 0 and tab.is_visible(target) { tab.click(target) }
+// A control may be missing while the network is down, or behind the sign-in dialog.
+fn can_reach(tab: BrowserTab, target: Str) -> Bool {
+  tab.count(css("dialog")) == 0 and tab.is_visible(target)
+}
+
+fn follow(tab: BrowserTab, links: [Text]) {
+  for link in links {
+    if can_reach(tab, role(:link, link)) { tab.click(role(:link, link)) }
   }
 }
 
@@ -265,10 +269,12 @@ fn check_display(turns: [Turn]) {
     town = Town { ..Town(), pat: max }
     town.pat.send(Server.notes.add(town.id, "Counsel was misled too."))
     tab = type_secret(town)
+    var behind = 2, ahead = 0  // The tab's history has at least these.
     for turn in turns + [Turn.reconnect, :to_display, :pause] {
+      if turn is :to_display | :to_notes { ahead = 0 }
       match turn {
-        :add_note => follow(tab, ["Add note"])
-        :type_again => if tab.count(css("dialog")) == 0 and tab.is_visible(field) {
+        :add_note => if can_reach(tab, role(:button, "Add note")) { tab.click("Add note") }
+        :type_again => if can_reach(tab, css(".notes textarea")) {
           tab.type(field, "We were misled.")
         }
         :go_offline => tab.set_network(:offline)
@@ -278,10 +284,19 @@ fn check_display(turns: [Turn]) {
           wait(10s)
           expect_nothing_projected(tab)
         }
-        :go_back => if not tab.address().starts_with(display) { tab.back() }
-        :go_forward => if tab.address().starts_with(display) { tab.forward() }
+        :go_back => if behind > 0 {
+          tab.back()
+          (behind, ahead) = (behind - 1, ahead + 1)
+        }
+        :go_forward => if ahead > 0 {
+          tab.forward()
+          (behind, ahead) = (behind + 1, ahead - 1)
+        }
         :to_display => follow(tab, ["Hearings", "Open display for Mar 17, 2027"])
-        :to_notes => follow(tab, ["Close the display", "Board", "Mill Yard", notes_tab])
+        :to_notes => {
+          follow(tab, ["Close the display", "Board", "Mill Yard"])
+          if can_reach(tab, notes_tab) { tab.click(notes_tab) }
+        }
         :lose_session => signed_in("admin").send(Server.people.set_disabled(max_id, true))
       }
 
@@ -308,7 +323,7 @@ test "the display shows no note while it loads, fails, closes or asks for a sign
       ],
       [:go_offline, :add_note, :go_back, :go_back, :pause, :reconnect, :pause, :lose_session],
       [:lose_replies, :add_note, :type_again, :go_back, :go_back, :pause],
-      [:go_back, :go_back, :go_forward, :go_forward, :to_notes],
+      [:to_display, :go_back, :go_back, :go_offline, :add_note, :go_forward, :go_forward, :pause],
     )
   )
 }

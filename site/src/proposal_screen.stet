@@ -77,7 +77,7 @@ view ProposalScreen(id: Text, edit tab: Tab = :scores) at "/proposals/{id}" in S
 
       // This is hidden and not removed, or Stet would quote a half-written note in a notice.
       if @me.powers.is_staff {
-        <div hidden={@shown is not :notes}><StaffNotes id={id}/></div>
+        <div hidden={@shown is not :notes or layout.is_projected}><StaffNotes id={id}/></div>
       }
     </tabs.Panel>
   </div>
