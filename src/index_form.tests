@@ -7,7 +7,7 @@ import ./old_data { play_unmarked }
 import ./people { invited }
 import ./town {
   Town, called_field, choose_extent, index_field, marked_sheets, marked_town, only_sent, pick_sheet,
-  reviewer, whole_set,
+  ready_town, rev_a_sheets, reviewer, whole_set,
 }
 
 with scenarios, test_tabs
@@ -176,5 +176,85 @@ test "500 sheets with no mark are answered at once, and then only their changes 
       "Revised", "A-7 rev A → B", "A-100 rev A → B", "A-499 rev A → B", "Unchanged",
       "497 other sheets",
     ]
+  })
+}
+
+// ## A sheet that keeps its mark and changes its title
+
+const renumbered = "L-101 Lighting Rev A\nL-102 Planting Rev A"
+
+fn questions(tab: BrowserTab) -> List<Text> { tab.texts(css(".questions li > div")) }
+
+fn preview_instead(tab: BrowserTab, index: Str) {
+  tab.type(index_field, index)
+  tab.click("Preview")
+}
+
+test "a renumbered sheet is asked about, and its points stay firm only if it's unchanged" {
+  play(() => {
+    town = ready_town()
+    (tab, before) = (town.open_preview(only_sent(renumbered)), town.file())
+    expect questions(tab) == ["L-101 Planting The index calls it “Lighting”, and keeps rev A."]
+    tab.click("Record it")
+    expect tab.is_visible("Say whether L-101 has changed.") and town.file() == before
+
+    has_changed = each(true, false)
+    tab.click(if has_changed { "Changed: L-101" } else { "Unchanged: L-101" })
+    expect tab.has_text(css(".impact"), "This puts 10 firm points in doubt.") == has_changed
+    tab.click("Record it")
+    expect standing(town) == if has_changed { [2, 30, 10] } else { [2, 40, 0] }
+    expect town.file().sheets[3..].map(it => it.title) == ["Lighting", "Planting"]
+  })
+}
+
+test "a renumbered sheet that's called revised isn't asked about" {
+  play(() => {
+    town = ready_town()
+    tab = town.open_preview(only_sent(renumbered))
+    pick_sheet(tab, called_field, "L-101 Planting")
+    tab.click("Preview")
+    expect questions(tab) == []
+    tab.click("Record it")
+    expect standing(town) == [2, 30, 10]
+  })
+}
+
+test "a paper-size column doesn't hide a revision" {
+  play(() => {
+    town = ready_town(rev_a_sheets.replace("A-201 Homes Rev A", "A-201\tHomes Rev A\tA1"))
+    tab = town.open_preview(only_sent("A-201\tHomes Rev B\tA1"))
+    tab.click("Changed: A-201")
+    tab.click("Record it")
+    expect standing(town) == [2, 20, 20]
+  })
+}
+
+test "an answer is for one title, and a new mark needs none" {
+  play(() => {
+    town = ready_town()
+    tab = town.open_preview(only_sent("A-201 Typical homes Rev A"))
+    tab.click("Unchanged: A-201")
+    preview_instead(tab, "A-201 Car park Rev A")
+    expect questions(tab).size == 1 and answers(tab) == []
+    tab.click("Record it")
+    expect tab.is_visible("Say whether A-201 has changed.")
+
+    preview_instead(tab, "A-201 Typical homes Rev A")
+    tab.click("Unchanged: A-201")
+    tab.click("Record it")
+    expect standing(town) == [1, 40, 0] and town.file().sheets[1].title == "Typical homes"
+
+    next = town.open_preview(only_sent("A-201 Homes Rev B"))
+    expect questions(next) == []
+    next.click("Record it")
+    expect standing(town) == [2, 20, 20]
+  })
+}
+
+test "a sheet with no mark and a new title gets one question, which has both titles" {
+  play(() => {
+    tab = Town().open_preview(only_sent("L-101 Lighting Rev A"))
+    expect questions(tab)
+      == ["L-101 Planting The index calls it “Lighting”. We have sub 1, and the index has rev A."]
   })
 }
