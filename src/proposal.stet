@@ -4,7 +4,7 @@ import time
 import ../share/schedule { Bonus, Criterion, Points }
 import ../share/tally { Stage, Tally }
 import ./drawings { Changes, Drawings }
-import ./marked_index { Index }
+import ./marked_index { Index, Question }
 import ./score { Score }
 import ./texts { Line, Remark }
 
@@ -196,6 +196,21 @@ pub fn Proposal.take_index(edit self, index: Index) -> Int {
             and index.sheets.get(cited.sheet) is some(listed)
             and listed.mark != mark {
           not score.is_firm(@drawings)
+        }
+      }
+    }
+  }
+
+  // Nor on what may be another drawing, unless the planner has said that it's the same one.
+  claim if succeeds {
+    every _, score in @scores {
+      every cited in score.citations {
+        if score.is_firm(@drawings)
+            and @drawings.sheets.get(cited.sheet)?.title
+              != old @drawings.sheets.get(cited.sheet)?.title {
+          any question: Question {
+            question.sheet == cited.sheet and index.answers.get(question) == false
+          }
         }
       }
     }
