@@ -36,14 +36,15 @@
 14. A sheet that an index lists with a different mark is revised, whatever the planner says. One that has no mark yet only takes the index's once the planner has said whether it has changed.
 15. The changes that an index saves are exactly those that its preview showed. If the drawings have changed in any way since the preview, it's refused.
 16. A history line never gains a mark that was learned after it.
+17. An index never changes a sheet's title and leaves its scores firm, unless a planner has said that it's unchanged.
 
 ### Last activity
-17. The last activity that's shown really happened on that proposal, on that day, and was done by that person.
-18. Reading, previewing or being refused never changes a proposal's last activity.
-19. A certified or archived proposal is never labeled "Quiet".
+18. The last activity that's shown really happened on that proposal, on that day, and was done by that person.
+19. Reading, previewing or being refused never changes a proposal's last activity.
+20. A certified or archived proposal is never labeled "Quiet".
 
 ### Naming sheets
-20. A sheet's exact number, in either case, never names another sheet, unless that one is chosen from the list.
+21. A sheet's exact number, in either case, never names another sheet, unless that one is chosen from the list.
 
 ## Other rules that you'd notice
 - Unreviewed points are the most that the criteria with no score could still earn. They don't stop certification.
@@ -53,10 +54,11 @@
 - "rev" is the architect's mark. A revision with no mark is shown by the submission that brought it, as "sub 3". Marks have no order, and 01 differs from 1.
 - Once two revisions of a sheet share a mark, each is shown with its submission, as "rev B (sub 1)", in earlier history lines too.
 - Sheets that were saved before marks came in have none, whatever their titles say. Nor has a sheet that's revised by hand, until an index gives it one.
-- In an index, a sheet that isn't in the set is new. One that's left out is withdrawn if the index is the whole set, and otherwise stays. One with the same mark is unchanged, unless the planner calls it revised. Every listed sheet takes the index's title.
+- In an index, a sheet that isn't in the set is new. One that's left out is withdrawn if the index is the whole set, and otherwise stays. One with the same mark and title is unchanged, unless the planner calls it revised. Every listed sheet takes the index's title.
+- The preview asks once about each sheet that has no mark yet, or keeps its mark under a title that differs at all, unless it's called revised. It does so whether or not a score cites the sheet. "Changed" revises it, and "Unchanged" only gives it the index's title and mark.
 - An index that only gives titles or first marks takes no submission number. One that changes nothing can be previewed, so that a sheet can be called revised, but can't be saved.
 - The preview warns of an old index whenever a sheet would go back to a mark that it had before, even if it has been withdrawn or revised by hand since.
-- An answer about a sheet with no mark is asked for again if that sheet is revised, or its pasted mark is edited, before the index is saved.
+- An answer is asked for again if, before the index is saved, its sheet is revised, or its saved or pasted title or mark changes. It counts again if the line is put back as it was.
 - An index that takes no submission number doesn't stop a colleague who is naming sheets by hand.
 - A score that's given during a preview doesn't stop the index being saved. The preview's list of points follows the scores as they come in.
 - Nobody overwrites a score, records a resubmission or certifies from a screen that's out of date. They're told, and can try again.

@@ -23,7 +23,7 @@ Wherever sheets are pasted, a line may end with the architect's mark. That's 1 t
 
 The title is still required, so "A-101 Rev C" is refused, and its limit of 100 characters doesn't count the mark. Spaces and tabs at either end of a line are ignored. Anything else stays in the title and gives no mark, such as "RevB", "(Rev B)", "Rev A.1", five characters, or a mark with a date after it. A title that itself ends like a mark, or a short third column such as a paper size, is read as one.
 
-**Paste an index**, on a proposal's screen, works out a resubmission from the marks, so there every line needs one. Say whether it's the whole set or only the sheets sent, name any sheet that the architect changed without a new mark, and check the preview. It asks about each sheet that has no mark yet. **Record resubmission** is for naming the sheets by hand.
+**Paste an index**, on a proposal's screen, works out a resubmission from the marks, so there every line needs one. Say whether it's the whole set or only the sheets sent, name any sheet that the architect changed without a new mark, and check the preview. It asks whether a sheet has changed if it has no mark yet, or keeps its mark under another title, as when the architect renumbers or a paper size is read as the mark. A change under the same number, title and mark goes unnoticed, and no score follows a drawing to a new number. **Record resubmission** is for naming the sheets by hand.
 
 ## Reading it
 
@@ -58,8 +58,9 @@ Loading the samples is exempt from the rules about hearing dates, new scores, ne
 - Such a reviewer can also withdraw a score from an uncertified proposal. Giving or withdrawing one changes no other score.
 - A resubmission by hand is accepted exactly when it's from a planner who has seen the latest submission, the proposal is uncertified, and it makes sense. To make sense, it has no line that can't be read, names some sheet, revises or withdraws only sheets in the set, doesn't do both to one, adds only new ones, and leaves 1 to 500.
 - That resubmission gives its revised and new sheets the new revision, clears the revised ones' marks, and removes the withdrawn ones. The other sheets stay as they were.
-- An index is accepted exactly when it's from a planner, the proposal is uncertified, its preview is still true of the drawings, and it makes sense. To make sense, it has no line that can't be read, lists some sheet, lists every sheet that's called revised, has an answer for each sheet with no mark, changes something, and leaves at most 500. A refused index changes nothing.
+- An index is accepted exactly when it's from a planner, the proposal is uncertified, its preview is still true of the drawings, and it makes sense. To make sense, it has no line that can't be read, lists some sheet, lists every sheet that's called revised, has an answer for each sheet with no mark, or with the same mark and another title, that isn't called revised, changes something, and leaves at most 500. A refused index changes nothing.
 - That index makes each sheet new, withdrawn, revised or unchanged as NOTES.md says, and gives each listed one its title and mark. It takes a submission number exactly when a sheet is new, withdrawn or revised. The changes that it saves, and puts in the history, are the ones that came with its preview.
+- An index never changes a sheet's title and leaves a score on it firm, unless it comes with the answer "Unchanged" for that sheet and those two titles. That the page sends the answer that was pressed is only tested.
 - A request to certify is accepted exactly when it's from a planner who has seen the latest change, the proposal is uncertified, its firm points reach the target, and none are doubtful. Such a planner can also reopen any certified proposal, and archive any proposal or put it back.
 - Each of those changes, and an edit of the details, touches only its own part of one proposal, and saves one history entry that's true of it.
 - A planner can open a proposal for someone, or hand one to them, only if they're an applicant whose account isn't disabled.

@@ -42,7 +42,7 @@ fn take_step(town: Town, parks: TestClient, step: Step, number: Int) -> Text? {
       :score => town.score(parks, :tree_cover, 10, ["L-101"])
       :withdraw => parks.send(Server.scoring.withdraw(id, :tree_cover, town.seen(:tree_cover)))
       :resubmit => town.revise(["A-201"])
-      :index => town.record(only_sent("A-101 Site plan {number} Rev B"))
+      :index => town.retitle("A-101 Site plan {number} Rev B")
       :edit_details => town.amend(it => { it.summary = "Draft {number}." })
       :note => max.send(Server.notes.add(id, "Note {number}."))
       :certify => town.certify()

@@ -20,7 +20,8 @@ test "the preview shows what the index then does, and the next index starts blan
   play(() => {
     town = marked_town().0
     tab = town.open_preview(whole_set(second_index))
-    expect tab.texts(css("dialog h3")) == ["Submission 2"]
+    tab.click("Unchanged: A-201")
+    expect tab.texts(css("dialog h3")) == ["Have these sheets changed?", "Submission 2"]
     expect changes(tab) == [
       "Revised", "A-101 rev B → C", "Withdrawn", "C-101 rev P1", "New", "L-102 rev A “Roof garden”",
       "Retitled", "A-201 from “Homes” to “Typical homes”", "Unchanged", "1 other sheet",
@@ -111,9 +112,7 @@ test "a colleague's index stops the save once, and the pasted text is kept" {
   play(() => {
     town = marked_town().0
     tab = town.open_preview(only_sent("A-101 Site plan Rev C"))
-    (Town { ..town, pat: invited("max", :planner).0 }).record(
-      only_sent("A-201 Typical homes Rev A")
-    )
+    (Town { ..town, pat: invited("max", :planner).0 }).retitle("A-201 Typical homes Rev A")
     if each(true, false) { wait(5s) }
     tab.click("Record it")
     expect tab.has_text(css("dialog"), "The drawings have changed since this was previewed")
@@ -155,6 +154,7 @@ test "an index is recorded once, whatever the network does" {
   play(() => {
     town = marked_town().0
     (tab, lines) = (town.open_preview(whole_set(second_index)), town.history().size)
+    tab.click("Unchanged: A-201")
     tab.set_network(each(:lost_request(1), :lost_reply(1), :repeat(5s)))
     tab.click("Record it")
     wait(45s)

@@ -35,7 +35,7 @@ test "a whole set revises, retitles, adds and withdraws, and makes one history l
     expect preview.unchanged_count == 1 and preview.with_earlier_mark == []
     expect standing(town) == [1, 45, 0]
 
-    town.record(whole_set(second_index))
+    town.record(town.answered(whole_set(second_index), []))
     expect standing(town) == [2, 30, 15]
     expect town.file().sheets.map(it => "{it.number} {it.title}")
       == ["A-101 Site plan", "A-201 Typical homes", "L-101 Planting", "L-102 Roof garden"]
@@ -51,7 +51,7 @@ test "a sheet that's left out of only the sheets sent stays as it is" {
   play(() => {
     town = marked_town().0
     expect town.preview(only_sent(second_index)).unchanged_count == 2
-    town.record(only_sent(second_index))
+    town.record(town.answered(only_sent(second_index), []))
     expect standing(town) == [2, 35, 10] and town.file().sheets.size == 5
   })
 }
@@ -59,7 +59,7 @@ test "a sheet that's left out of only the sheets sent stays as it is" {
 test "an old index is warned of, and doesn't make a doubtful score firm" with test_tabs {
   play(() => {
     town = marked_town().0
-    town.record(whole_set(second_index))
+    town.record(town.answered(whole_set(second_index), []))
     expect town.preview(whole_set(marked_sheets)).with_earlier_mark == ["A-101", "C-101"]
 
     preview = town.preview(only_sent("A-101 Site plan Rev B"))
@@ -129,7 +129,8 @@ test "a sheet that was revised by hand takes its mark from a later index" with t
     expect town.tags()[2] == "L-101 rev A → sub 2"
     town.score(parks, :tree_cover, 10, ["L-101"])
     pasted = only_sent("L-101 Planting Rev B")
-    expect town.preview(pasted).questions == [Question { sheet: "L-101", revision: 2, mark: "B" }]
+    expect town.preview(pasted).questions.map(it => (it.sheet, it.saved.revision, it.listed.mark))
+      == [("L-101", 2, "B")]
     town.record(town.answered(pasted, []))
     expect standing(town) == [2, 45, 0] and town.tags()[2] == "L-101 rev B"
     expect town.history()[1] == "gave 10 points for Tree cover|Relied on L-101 sub 2."
@@ -143,8 +144,8 @@ test "a preview can't be saved after any change to the drawings, even one that w
     pasted = only_sent("A-101 Site plan Rev C")
     saving = Server.indexing.record(town.id, Seen.of(town.preview(pasted).comparison), pasted)
     change = each(0..3)
-    if change == 0 { max.revise(["C-101"]) } else { max.record(only_sent("A-201 Flats Rev A")) }
-    if change == 2 { max.record(only_sent("A-201 Homes Rev A")) }
+    if change == 0 { max.revise(["C-101"]) } else { max.retitle("A-201 Flats Rev A") }
+    if change == 2 { max.retitle("A-201 Homes Rev A") }
     before = town.file()
     expect town.pat.send(saving) fails e and e.message.starts_with("The drawings have changed")
     expect town.file() == before
@@ -160,10 +161,13 @@ test "nothing is saved but what was previewed" {
       only_sent(second_index.replace("Roof garden", "Roof")),
       PastedIndex { ..only_sent(second_index), called_revised: ["L-101"] },
     ] {
-      expect town.pat.send(Server.indexing.record(town.id, seen, other)) fails e
+      expect town.pat.send(Server.indexing.record(town.id, seen, town.answered(other, []))) fails e
         and e.message.starts_with("The preview didn't show these changes")
     }
 
+    changed = town.answered(only_sent(second_index), ["A-201"])
+    expect town.pat.send(Server.indexing.record(town.id, seen, changed)) fails e
+      and e.message.starts_with("The preview didn't show these changes")
     expect standing(town) == [1, 45, 0]
   })
 }
@@ -171,7 +175,7 @@ test "nothing is saved but what was previewed" {
 test "only a planner previews or records an index, and not on a certified proposal" {
   play(() => {
     (town, parks) = marked_town()
-    pasted = only_sent("A-201 Typical homes Rev A")
+    pasted = town.answered(only_sent("A-201 Typical homes Rev A"), [])
     seen = Seen.of(town.preview(pasted).comparison)
     town.certify()
     for (person, message) in [

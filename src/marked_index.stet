@@ -1,12 +1,11 @@
-// What an architect's index does to a drawing set, going by its marks.
+// What an architect's index does to a drawing set, going by its marks and titles.
 import calls
-import ../share/marks { Mark }
 import ./drawings { Drawings, Sheet }
 import ./sheet_index { Listed }
 
-// Has a sheet with no mark changed between this revision and the print that has this mark? An
-// answer only counts for the same three, so it lapses if the sheet or the index moves on.
-pub data Question { key sheet: Text, revision: Int, mark: Mark }
+// Has the drawing changed between the sheet that's saved and the one that's listed? An answer only
+// counts for the same two, so it lapses if a title, a mark or the revision moves on.
+pub data Question { key sheet: Text, saved: Sheet, listed: Listed }
 
 // An index, and what the planner says of it. An answer is true if its sheet has changed.
 pub data Index {
@@ -66,13 +65,18 @@ fn Index.sheet_for(self, drawings: Drawings, number: Text, listed: Listed) -> Sh
   issued = Sheet { title, revision: drawings.submission + 1, mark }
   sheet = drawings.sheets.get(number) else return issued
   if @called_revised.has(number) { return issued }
-  has_changed = match sheet.mark {
-    some(current) => current != mark
-    none => @answers.get(Question { sheet: number, revision: sheet.revision, mark })
-      else return Sheet { ..sheet, title }
-  }
-
+  has_changed = shows_change(sheet, listed)
+    else @answers.get(Question { sheet: number, saved: sheet, listed })
+    else return Sheet { ..sheet, title }
   if has_changed { issued } else { Sheet { ..sheet, title, mark } }
+}
+
+// Returns none if the index can't tell. A new title under the same mark may be a correction, or
+// another drawing that has taken the number.
+fn shows_change(saved: Sheet, listed: Listed) -> Bool? {
+  mark = try saved.mark
+  if mark != listed.mark { return true }
+  if saved.title == listed.title { false } else { none }
 }
 
 // One for each listed sheet that can't be compared, whether or not it's been answered.
@@ -86,8 +90,8 @@ pub fn Index.questions(self, drawings: Drawings) -> List<Question> {
     }
 
     sheet = drawings.sheets.get(number) else continue
-    if sheet.mark is none and not @called_revised.has(number) {
-      questions.push(Question { sheet: number, revision: sheet.revision, mark: listed.mark })
+    if shows_change(sheet, listed) is none and not @called_revised.has(number) {
+      questions.push(Question { sheet: number, saved: sheet, listed })
     }
   }
 
@@ -125,11 +129,11 @@ spec fn Index.size_after(self, drawings: Drawings) -> Int {
 }
 
 spec fn Index.asks(self, drawings: Drawings, question: Question) -> Bool {
-  drawings.sheets.get(question.sheet) is some(sheet)
-    and sheet.mark is none
-    and sheet.revision == question.revision
-    and @sheets.get(question.sheet)?.mark == question.mark
-    and not @called_revised.has(question.sheet)
+  Question { sheet, saved, listed } = question
+  drawings.sheets.get(sheet) == saved
+    and @sheets.get(sheet) == listed
+    and (saved.mark is none or (saved.mark == listed.mark and saved.title != listed.title))
+    and not @called_revised.has(sheet)
 }
 
 pub spec fn Index.is_answered(self, drawings: Drawings) -> Bool {
@@ -146,9 +150,9 @@ pub spec fn Index.withdraws(self, drawings: Drawings, number: Text) -> Bool {
 
 pub spec fn Index.revises(self, drawings: Drawings, number: Text) -> Bool {
   (some(sheet), some(listed)) = (drawings.sheets.get(number), @sheets.get(number)) else return false
-  question = Question { sheet: number, revision: sheet.revision, mark: listed.mark }
+  question = Question { sheet: number, saved: sheet, listed }
   (sheet.mark is not none and sheet.mark != listed.mark)
-    or (sheet.mark is none and @answers.get(question) == true)
+    or (@asks(drawings, question) and @answers.get(question) == true)
     or @called_revised.has(number)
 }
 
@@ -171,10 +175,11 @@ pub spec fn Index.leaves(self, before: Drawings, number: Text, now: Sheet?) -> B
   if @withdraws(before, number) { return now is none }
   listed = @sheets.get(number) else return now == was
   sheet = now else return false
-  question = Question { sheet: number, revision: sheet.revision, mark: listed.mark }
-  is_waiting = @asks(before, question) and not @answers.has(question)
+  is_waiting = was is some(saved)
+    and @asks(before, Question { sheet: number, saved, listed })
+    and not @answers.has(Question { sheet: number, saved, listed })
   sheet.title == listed.title
-    and (if is_waiting { sheet.mark is none } else { sheet.mark == listed.mark })
+    and (if is_waiting { sheet.mark == was?.mark } else { sheet.mark == listed.mark })
     and if @adds(before, number) or @revises(before, number) {
       sheet.revision == before.submission + 1
     } else {

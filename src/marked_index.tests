@@ -1,6 +1,7 @@
 // Compares runs of indexes with a model that works as a planner would on paper. It has no revision
 // numbers, but ticks off each score whose sheet has changed. There are few sheets, titles and
 // marks, so that random steps often meet.
+import ../share/marks { Mark }
 import ../share/schedule { Criterion }
 import ./drawings { Citation }
 import ./proposal { Proposal }
@@ -46,10 +47,13 @@ fn Paper.after(self, is_whole_set: Bool, lines: Map<Plan, Line>) -> Paper? {
     var page = @pages.get(plan) else Page { title: none, marks: [] }
     var is_superseded = is_whole_set and @has(plan)
     if lines.get(plan) is some(line) {
+      last_mark: Mark? = page.marks.last() else none
       if not @has(plan) or line.said is :called_revised {
         is_superseded = true
-      } else if page.marks[page.marks.size - 1] is some(mark) {
-        is_superseded = mark != line.print.mark
+      } else if last_mark is not none and last_mark != line.print.mark {
+        is_superseded = true
+      } else if last_mark is not none and page.title == Text(line.print.title) {
+        is_superseded = false
       } else {
         if line.said is :nothing { return none }
         is_superseded = line.said is :changed
@@ -76,10 +80,11 @@ fn Paper.after(self, is_whole_set: Bool, lines: Map<Plan, Line>) -> Paper? {
 fn index_of(is_whole_set: Bool, lines: Map<Plan, Line>, drawings: Drawings) -> Index {
   var index = Index { sheets: Map(), is_whole_set }
   for plan, line in lines {
-    index.sheets[plan.number] = Listed { title: line.print.title, mark: line.print.mark }
-    revision = drawings.sheets.get(plan.number)?.revision else 0
-    question = Question { sheet: plan.number, revision, mark: line.print.mark }
+    listed = Listed { title: line.print.title, mark: line.print.mark }
+    index.sheets[plan.number] = listed
     if line.said is :called_revised { _ = index.called_revised.add(plan.number) }
+    saved = drawings.sheets.get(plan.number) else continue
+    question = Question { sheet: plan.number, saved, listed }
     if line.said is :changed | :unchanged { index.answers[question] = line.said is :changed }
   }
 
@@ -135,19 +140,42 @@ test "any run of indexes, scores and revisions by hand ends as it would on paper
   }
 }
 
+fn sent(line: Str) -> Index {
+  Index { sheets: sheet_index.parse_marked(line, ""), is_whole_set: false }
+}
+
+fn declared_unchanged(line: Str, drawings: Drawings) -> Index {
+  index = sent(line)
+  Index { ..index, answers: Map.of(index.questions(drawings), it => (it, false)) }
+}
+
 test "an answer lapses if its sheet is revised, or if the index gives it another mark" {
   var drawings = new_proposal().drawings
-  var index = Index {
-    sheets: sheet_index.parse_marked("L-101 Trees Rev B", ""),
-    is_whole_set: false,
-  }
-
-  index.answers[index.questions(drawings)[0]] = false
+  var index = declared_unchanged("L-101 Trees Rev B", drawings)
   index.check_answered(drawings.after(changes_to(["A-101"])))
   if each(true, false) {
     drawings = drawings.after(changes_to(["L-101"]))
   } else {
-    index.sheets = sheet_index.parse_marked("L-101 Trees Rev C", "")
+    index.sheets = sent("L-101 Trees Rev C").sheets
+  }
+
+  expect index.check_answered(drawings) fails e and e.message == "Say whether L-101 has changed."
+}
+
+test "it also lapses if either title changes, or the saved sheet's mark or revision does" {
+  var drawings = Drawings(sheet_index.parse(each("L-101 Planting", "L-101 Planting Rev B"), ""))
+  var index = declared_unchanged("L-101 Trees Rev B", drawings)
+  index.check_answered(drawings)
+  match each(0..4) {
+    0 => index.sheets = sent("L-101 trees Rev B").sheets
+    1 => drawings = declared_unchanged("L-101 Shrubs Rev B", drawings).applied_to(drawings)
+    2 => {
+      called = Index { ..sent("L-101 Planting Rev B"), called_revised: Set.of(["L-101"]) }
+      drawings = called.applied_to(drawings)
+    }
+    else => if edit drawings.sheets.get("L-101") is some(sheet) {
+      sheet.mark = if sheet.mark is none { "B" } else { none }
+    }
   }
 
   expect index.check_answered(drawings) fails e and e.message == "Say whether L-101 has changed."

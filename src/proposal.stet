@@ -201,16 +201,18 @@ pub fn Proposal.take_index(edit self, index: Index) -> Int {
     }
   }
 
-  // Nor on what may be another drawing, unless the planner has said that it's the same one.
+  // Nor on what may be another drawing, unless the planner has said of those two titles that it's
+  // the same one.
   claim if succeeds {
     every _, score in @scores {
       every cited in score.citations {
         if score.is_firm(@drawings)
-            and @drawings.sheets.get(cited.sheet)?.title
-              != old @drawings.sheets.get(cited.sheet)?.title {
-          any question: Question {
-            question.sheet == cited.sheet and index.answers.get(question) == false
-          }
+            and old @drawings.sheets.get(cited.sheet) is some(saved)
+            and @drawings.sheets.get(cited.sheet) is some(now)
+            and now.title != saved.title {
+          index.sheets.get(cited.sheet) is some(listed)
+            and listed.title == now.title
+            and index.answers.get(Question { sheet: cited.sheet, saved, listed }) == false
         }
       }
     }

@@ -80,7 +80,7 @@ test "a note is activity for the staff alone, and an index that changes a title 
     expect column(anns) == ["Jan 20, 2027 Quiet june"]
 
     set_date("2027-02-11")
-    town.run_by("pat").record(only_sent("A-101 Site and roof plan Rev B"))
+    town.run_by("pat").retitle("A-101 Site and roof plan Rev B")
     wait(5s)
     for tab in [pats, junes, anns] { expect column(tab) == ["Feb 11, 2027 pat"] }
   })

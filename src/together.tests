@@ -112,7 +112,8 @@ test "of an index and a colleague's index, resubmission or certificate, exactly 
   set_time_limit(2m)
   play(() => {
     (town, (max, _)) = (marked_town().0, invited("max", :planner))
-    (pats, maxs) = (only_sent("A-101 Site plan Rev C"), only_sent("A-201 Typical homes Rev A"))
+    pats = only_sent("A-101 Site plan Rev C")
+    maxs = town.answered(only_sent("A-201 Typical homes Rev A"), [])
     recording = Server.indexing.record(town.id, Seen.of(town.preview(pats).comparison), pats)
     rivals = [
       Server.indexing.record(town.id, Seen.of(town.preview(maxs).comparison), maxs),

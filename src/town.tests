@@ -119,6 +119,9 @@ pub fn Town.answered(self, pasted: PastedIndex, changed: [Text]) -> PastedIndex 
   PastedIndex { ..pasted, answers }
 }
 
+// Records an index of the sheets sent, and says that those it's asked about are unchanged.
+pub fn Town.retitle(self, text: Str) { @record(@answered(only_sent(text), [])) }
+
 // Gives Mill Yard exactly 40 points, none of which rest on C-101. Returns the Parks reviewer.
 pub fn Town.reach_target(self) -> TestClient {
   parks = reviewer(:parks)

@@ -129,7 +129,6 @@ view IndexForm(file: CaseFile, on.close) {
     <form class="index-preview" aria-label="Preview" on.submit={await save(shown)}>
       if not shown.questions.is_empty() {
         <Questions
-          file={file}
           questions={shown.questions}
           answers={@answers}
           on.answer={

@@ -6,13 +6,10 @@ import ./resubmission_form { Impact }
 
 // An answer is true if its sheet has changed. `on.answer` has all of the answers so far.
 pub view Questions(
-  file: CaseFile,
   questions: List<Question>,
   answers: Map<Question, Bool>,
   on.answer: Map<Question, Bool>,
 ) {
-  live titles = Map.of(file.sheets, sheet => (sheet.number, sheet.title))
-
   fn answer(asked: [Question], has_changed: Bool) {
     var given = copy answers
     for question in asked { given[question] = has_changed }
@@ -21,7 +18,7 @@ pub view Questions(
 
   <hgroup>
     <h3>"Have these sheets changed?"</h3>
-    <p>"They have no mark yet to compare. Either way, each takes the index's."</p>
+    <p>"Their marks don't say. Either way, each takes the index's title and mark."</p>
   </hgroup>
   if questions.size > 1 {
     <div class="row">
@@ -37,8 +34,8 @@ pub view Questions(
     for question in questions {
       <li>
         <div>
-          "{question.sheet} {@titles.get(question.sheet) else ""}"
-          <small>"We have sub {question.revision}, and the index has rev {question.mark}."</small>
+          "{question.sheet} {question.saved.title}"
+          <small>{reason_for(question)}</small>
         </div>
         <span class="segmented">
           for has_changed in [true, false] {
@@ -57,6 +54,14 @@ pub view Questions(
       </li>
     }
   </ul>
+}
+
+fn reason_for(question: Question) -> Text {
+  Question { saved, listed, .. } = question
+  retitled = "The index calls it “{listed.title}”"
+  if saved.mark is not none { return "{retitled}, and keeps rev {listed.mark}." }
+  unmarked = "We have sub {saved.revision}, and the index has rev {listed.mark}."
+  if saved.title == listed.title { unmarked } else { "{retitled}. {unmarked}" }
 }
 
 pub view Changes(file: CaseFile, preview: Preview) {
