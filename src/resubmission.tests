@@ -5,7 +5,7 @@ import server/scenarios { wait }
 import ./main { play }
 import ./planning { Transmittal }
 import ./scoring
-import ./town { Town, award, pick_sheet, reviewer, revising, unscored }
+import ./town { Town, award, pick_sheet, ready_town, reviewer, revising, unscored }
 
 with scenarios
 
@@ -148,6 +148,22 @@ test "sheet numbers count whether they're pasted or left typed in the field" wit
     expect town.file().submission == 1
     tab.click("Record it")
     expect town.file().sheets.map(sheet => sheet.revision) == [2, 1, 2, 2]
+  })
+}
+
+test "the warning counts a number that's still typed in either field" with test_tabs {
+  play(() => {
+    town = ready_town()
+    tab = town.pat.open_tab("/proposals/{town.id}")
+    tab.click("Record resubmission")
+    tab.type("Revised sheets", "L-101")
+    expect tab.has_text(css(".impact"), "This puts 10 firm points in doubt.")
+    tab.type("Revised sheets", "")
+    expect tab.is_visible("No firm score rests on the sheets named so far.")
+    tab.type("Withdrawn sheets", "A-201")
+    expect tab.has_text(css(".impact"), "This puts 20 firm points in doubt.")
+    tab.click("Record it")
+    expect town.points()[..2] == [20, 20]
   })
 }
 
