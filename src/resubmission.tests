@@ -167,6 +167,61 @@ test "the warning counts a number that's still typed in either field" with test_
   })
 }
 
+table Typing | text: Str {
+  number     | "L-101"
+  lower_case | " a-201 "
+  uncited    | "C-101"
+  with_title | "A-101 Site plan"
+  lower_all  | "a-101 site plan"
+  fragment   | "101"
+  word       | "Planting"
+  two        | "A-101, A-201"
+  nothing    | ""
+}
+
+type Key = no_key | enter | down | tab
+
+data Keystrokes { is_withdrawn: Bool, typing: Typing, then: Key }
+
+type Filling = List<Keystrokes> where it.size <= 4
+
+// The save itself says what the warning should have been, unless it's refused.
+fn check_warning(filling: [Keystrokes]) {
+  play(() => {
+    town = ready_town()
+    tab = town.pat.open_tab("/proposals/{town.id}")
+    tab.click("Record resubmission")
+    for Keystrokes { is_withdrawn, typing, then } in filling {
+      field = if is_withdrawn { "Withdrawn sheets" } else { "Revised sheets" }
+      tab.type(field, typing.text)
+      if then is not :no_key { tab.press(then.name) }
+    }
+
+    warning = tab.texts(css(".impact > :first-child"))
+    tab.click(css("dialog h2"))  // An open list may be covering the button.
+    tab.click("Record it")
+    if town.file().submission == 1 { return }
+    expect warning == match town.points()[1] {
+      0 => ["No firm score rests on the sheets named so far."]
+      points => ["This puts {points} firm points in doubt."]
+    }
+  })
+}
+
+test "however the fields were filled in, the last warning is what the save does" (filling: Filling)
+    with test_tabs {
+  set_time_limit(2m)
+  check_warning(filling)
+}
+
+test "so it is for each kind of text that's left typed" with test_tabs {
+  set_time_limit(2m)
+  check_warning([
+    Keystrokes { is_withdrawn: true, typing: :uncited, then: :enter },
+    Keystrokes { is_withdrawn: false, typing: each(Typing.all), then: :no_key },
+  ])
+}
+
 test "new sheets that are pasted with a word processor's line breaks are all added" with test_tabs {
   play(() => {
     town = Town()
