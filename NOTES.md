@@ -66,6 +66,7 @@
 - A new or changed hearing date has to be in the years 2000 to 2099. One that has passed is flagged, and stops nothing.
 - The hearing display stays on its proposal when the agenda changes. If that one is archived or postponed, it goes on to the next. It shows two of a score's sheets, changed ones first, and counts the rest. A long revision is wrapped there, and a very long one is set in smaller type. It cuts a very long name or address short so that every score fits, and every other screen wraps long text.
 - A new sheet puts nothing in doubt. A sheet that's withdrawn and sent again is a new revision.
+- A number that's left typed in a field counts as named, in the warning of points in doubt too. So does a chip that's being corrected, until the correction is entered.
 - A resubmission can't be undone. If a sheet was named by mistake, its reviewers confirm their scores.
 - A set has 1 to 500 sheets. A sheet number has up to 12 letters, digits, hyphens and dots, with at least one digit, and is saved in capitals.
 - In a field that takes sheets, Enter takes the first row of the list. That's the typed number itself, even if it's already named or isn't in the set, since it may be a withdrawn sheet's. So "101" finds A-101, which then has to be chosen. After other words it's the first match, and in an empty field it names nothing.

@@ -63,6 +63,18 @@ test "any edit takes the preview away, so that it's never of something else" {
   })
 }
 
+test "a number that's left typed stops the save of a preview that didn't count it" {
+  play(() => {
+    town = ready_town()
+    tab = town.open_preview(only_sent("A-101 Site plan Rev B\nL-101 Planting Rev A"))
+    tab.type(called_field, "L-101")
+    tab.hover("Record it")
+    tab.pointer_down()
+    tab.pointer_up()
+    expect standing(town) == [1, 40, 0] and not tab.is_visible("Record it")
+  })
+}
+
 test "the same index again is refused, until a sheet is called revised" {
   play(() => {
     town = marked_town().0

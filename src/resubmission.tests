@@ -191,15 +191,21 @@ fn check_warning(filling: [Keystrokes]) {
     town = ready_town()
     tab = town.pat.open_tab("/proposals/{town.id}")
     tab.click("Record resubmission")
+    var warning = List<Text>()
     for Keystrokes { is_withdrawn, typing, then } in filling {
-      field = if is_withdrawn { "Withdrawn sheets" } else { "Revised sheets" }
-      tab.type(field, typing.text)
+      tab.type(if is_withdrawn { "Withdrawn sheets" } else { "Revised sheets" }, typing.text)
+      warning = tab.texts(css(".impact > :first-child"))
       if then is not :no_key { tab.press(then.name) }
+      if tab.count(css("dialog")) == 0 { break }  // Enter in an empty field sends the form.
     }
 
-    warning = tab.texts(css(".impact > :first-child"))
-    tab.click(css("dialog h2"))  // An open list may be covering the button.
-    tab.click("Record it")
+    if tab.count(css("dialog")) == 1 {
+      warning = tab.texts(css(".impact > :first-child"))
+      tab.click(css("dialog h2"))  // An open list may be covering the button.
+      wait(1s)  // Or the press would count as the second half of an Enter that was refused.
+      tab.click("Record it")
+    }
+
     if town.file().submission == 1 { return }
     expect warning == match town.points()[1] {
       0 => ["No firm score rests on the sheets named so far."]

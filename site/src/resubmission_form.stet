@@ -33,6 +33,10 @@ view ResubmissionForm(file: CaseFile, on.save: Transmittal, on.cancel) {
   var revised: List<Text> = []
   var withdrawn: List<Text> = []
 
+  // Pressing "Record it" leaves the field, and so names these too.
+  var typed_revised = ""
+  var typed_withdrawn = ""
+
   fn save(added: Text) {
     await on.save(Transmittal { revised: @revised, withdrawn: @withdrawn, added })
   }
@@ -49,6 +53,7 @@ view ResubmissionForm(file: CaseFile, on.save: Transmittal, on.cancel) {
       sheets={file.sheets.filter(it => not @withdrawn.has(it.number))}
       chosen={@revised}
       on.change={@revised = value}
+      on.type={@typed_revised = value}
     />
     <SheetPicker
       id="withdrawn"
@@ -56,6 +61,7 @@ view ResubmissionForm(file: CaseFile, on.save: Transmittal, on.cancel) {
       sheets={file.sheets.filter(it => not @revised.has(it.number))}
       chosen={@withdrawn}
       on.change={@withdrawn = value}
+      on.type={@typed_withdrawn = value}
     />
     <div>
       <label>
@@ -63,7 +69,7 @@ view ResubmissionForm(file: CaseFile, on.save: Transmittal, on.cancel) {
         <textarea name="added" placeholder="A-205 Roof terrace Rev A"></textarea>
       </label>
     </div>
-    <Impact file={file} changed={@revised + @withdrawn}/>
+    <Impact file={file} changed={@revised + @withdrawn + [@typed_revised, @typed_withdrawn]}/>
     <FormButtons submit="Record it" on.cancel={on.cancel()}/>
   </form>
 }

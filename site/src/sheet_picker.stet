@@ -5,13 +5,15 @@ import widgets/combobox { Option }
 import ../../share/sheet_numbers { is_sheet_number }
 import ../../src/case_file { SheetRow }
 
-// `chosen` and `on.change` have sheet numbers, and `tag` draws one that's been chosen.
+// `chosen` and `on.change` have sheet numbers, and `tag` draws one that's been chosen. `on.type` has
+// the number that's still typed, which leaving the field will add to those.
 pub view SheetPicker(
   id: HtmlName,
   label: Str,
   sheets: List<SheetRow>,
   chosen: List<Text>,
   on.change: List<Text>,
+  on.type: Text,
   tag: view(Text) = view(number) { {number} },
 ) {
   var search = ""
@@ -26,7 +28,10 @@ pub view SheetPicker(
       no_options="No sheet matches."
       options={@options}
       chosen={chosen.map(number => Option { value: number, label: number })}
-      on.search={@search = value}
+      on.search={
+        @search = value
+        on.type(number_left(value, @options))
+      }
       on.change={on.change(numbers_of(value))}
     >
       view chip(option) { tag(option.value) }
@@ -53,6 +58,12 @@ fn options_for(search: Str, sheets: [SheetRow]) -> List<Option> {
 
   // MultiSelect leaves out an option whose value is chosen, and the space keeps this one in.
   [Option { value: "{first_word} ", label }] + found.filter(it => it.value != first_word)
+}
+
+// An option's whole label stands for that option.
+fn number_left(search: Str, options: [Option]) -> Text {
+  spelled_out = options.first_where(it => text_search.equals_no_case(it.label, search.trim()))
+  as_number(spelled_out?.value else search)
 }
 
 fn numbers_of(options: [Option]) -> List<Text> {
