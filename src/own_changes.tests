@@ -1,0 +1,89 @@
+// Someone who is alone on a proposal's screen is never out of date.
+import test_tabs { BrowserTab, css }
+import server/scenarios { wait }
+import ./main { play }
+import ./town { Town, choose_extent, index_field, pick_sheet, ready_town, reviewer }
+
+with scenarios, test_tabs
+
+type Action = resubmit | index | edit_details | certify_or_reopen | archive_or_put_back
+
+data Press { action: Action, is_reply_lost: Bool = false }
+
+type Presses = List<Press> where it.size <= 6
+
+// Fills in the action's form, and returns the button that saves it. No score rests on C-101.
+fn prepare(tab: BrowserTab, town: Town, action: Action) -> Text {
+  file = town.file()
+  match action {
+    :archive_or_put_back => if file.is_archived { "Put back on the board" } else { "Archive" }
+    _ if file.certified is not none => {
+      tab.click("Reopen")
+      tab.type("Reason, which the applicant can read", "More.")
+      "Reopen it"
+    }
+    :certify_or_reopen => {
+      tab.click("Certify")
+      "Certify it"
+    }
+    :resubmit => {
+      tab.click("Record resubmission")
+      pick_sheet(tab, "Revised sheets", "C-101 Drainage")
+      "Record it"
+    }
+    :index => {
+      tab.click("Paste an index")
+      tab.paste(index_field, "S-{file.version} Beams Rev A")
+      choose_extent(tab, false)
+      tab.click("Preview")
+      "Record it"
+    }
+    :edit_details => {
+      tab.click("Edit")
+      tab.type("Summary", "Edit {file.version}.")
+      "Save"
+    }
+  }
+}
+
+fn check_each_is_saved(presses: [Press]) {
+  play(() => {
+    town = ready_town()
+    tab = town.pat.open_tab("/proposals/{town.id}")
+    for press in presses {
+      (button, lines) = (prepare(tab, town, press.action), town.history().size)
+      if press.is_reply_lost { tab.set_network(:lost_reply(1)) }
+      tab.click(button)
+      wait(if press.is_reply_lost { 10s } else { 1s })
+      expect town.history().size == lines + 1
+    }
+  })
+}
+
+test "whatever a planner has done on her screen, her next action works the first time" (
+  presses: Presses,
+) {
+  set_time_limit(2m)
+  check_each_is_saved(presses)
+}
+
+test "that's so for each pair of actions" {
+  set_time_limit(2m)
+  check_each_is_saved([Press { action: each(Action.all) }, Press { action: each(Action.all) }])
+}
+
+test "and for a reviewer who changes and withdraws one score after another" {
+  play(() => {
+    town = Town()
+    tab = town.reach_target().open_tab("/proposals/{town.id}")
+    for (verb, button) in [("Change", "Save score"), ("Withdraw", "Withdraw it")] {
+      for criterion in ["Tree cover", "Public open space"] {
+        lines = town.history().size
+        tab.click("{verb}: {criterion}")
+        tab.click(button)
+        wait(1s)
+        expect town.history().size == lines + 1
+      }
+    }
+  })
+}
