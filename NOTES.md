@@ -61,7 +61,7 @@
 - An answer is asked for again if, before the index is saved, its sheet is revised, or its saved or pasted title or mark changes. It counts again if the line is put back as it was.
 - An index that takes no submission number doesn't stop a colleague who is naming sheets by hand.
 - A score that's given during a preview doesn't stop the index being saved. The preview's list of points follows the scores as they come in.
-- Nobody overwrites a score, records a resubmission or certifies from a screen that's out of date. They're told, and can try again.
+- Nobody overwrites a score, records a resubmission or certifies from a screen that's out of date. They're told, and can try again. A change that they made on that screen never stops them, but one from their other tab or device counts as anyone else's.
 - A reviewer cites the drawings as they were when they opened the proposal. To cite a sheet that has changed or arrived since, they have to say that they've checked it.
 - A new or changed hearing date has to be in the years 2000 to 2099. One that has passed is flagged, and stops nothing.
 - The hearing display stays on its proposal when the agenda changes. If that one is archived or postponed, it goes on to the next. It shows two of a score's sheets, changed ones first, and counts the rest. A long revision is wrapped there, and a very long one is set in smaller type. It cuts a very long name or address short so that every score fits, and every other screen wraps long text.

@@ -5,7 +5,7 @@ import ./board
 import ./main { play }
 import ./notes
 import ./people { invited }
-import ./planning
+import ./planning { SubmissionNumber }
 import ./scoring
 import ./town { Town, award, day, marked_town, only_sent, revising, unscored }
 
@@ -66,7 +66,8 @@ fn take_step(town: Town, parks: TestClient, step: Step, number: Int) -> Text? {
       }
       :be_refused => {
         expect town.ann.send(Server.notes.add(id, "Hello")) fails _
-        expect max.send(Server.planning.resubmit(id, Seen.of(0), revising(["A-201"]))) fails _
+        wrong = Seen.of<SubmissionNumber>(file.submission + 1)
+        expect max.send(Server.planning.resubmit(id, wrong, revising(["A-201"]))) fails _
         expect parks.send(
           Server.scoring.score(id, :heritage, unscored(), award(7, ["A-101"]))
         ) fails _

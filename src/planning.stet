@@ -99,6 +99,10 @@ spec fn Transmittal.as_read(self) -> Changes? {
   @changes() catch _ { return none }
 }
 
+// A page takes decisions on the same type for rows of one list, where saving one changes no other.
+// A resubmission does change the proposal's version, which is an Int, so this needs its own type.
+pub type SubmissionNumber = Int where it >= 1
+
 // Without `seen_submission`, two planners could each record the same drawings, and the second would
 // undo the reviews made in between.
 export mutation resubmit(
@@ -106,7 +110,7 @@ export mutation resubmit(
   edit db: State,
   edit tx: Tx,
   id: Text,
-  seen_submission: Seen<Int>,
+  seen_submission: Seen<SubmissionNumber>,
   transmittal: Transmittal,
 ) {
   claim succeeds

@@ -3,12 +3,12 @@ import calls
 import icons { Icon }
 import widgets/toasts
 import ../../src/case_file { CaseFile }
-import ../../src/planning { Transmittal }
+import ../../src/planning { SubmissionNumber, Transmittal }
 import ./layout { FormButtons, FormDialog }
 import ./sheet_picker { SheetPicker }
 
 pub view ResubmissionButton(file: CaseFile) {
-  live decision = calls.deciding_on(file.submission)
+  live decision = calls.deciding_on<SubmissionNumber>(file.submission)
   var is_open = false
 
   if file.certified is none {
