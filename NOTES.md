@@ -1,7 +1,7 @@
 # Notes
 
 ## Open questions
-- **Should a staff note count as activity on an applicant's board?** The ticket makes a note activity and gives everyone the column, but rule 11 says that an applicant can't tell that there's a note. Rule 11 is kept: an applicant's day, name, order and "Quiet" leave notes out. So an applicant may see "Quiet" where the staff don't.
+None.
 
 ## Rules that always hold
 ### Who may see and do what
@@ -81,6 +81,6 @@
 - "Short of target" means that full marks at every first and second look that's due wouldn't reach it. While any points are doubtful, the status is "Points in doubt" instead.
 - A certified proposal is on no worklist. Archiving a proposal takes it off the board, the worklists and the agenda, and changes nothing else.
 - The board and the archive show the day of each proposal's last activity, and who did it. That's the latest line of its history or, for the staff alone, its latest staff note if that's later. The column sorts by the exact time.
-- A proposal is "Quiet" once that day is 14 or more days before today, both by the viewer's calendar. The label isn't a status, and stops nothing.
+- A proposal is "Quiet" once that day is 14 or more days before today, both by the viewer's calendar. The label isn't a status, and stops nothing. An applicant's leaves notes out, so they may see it where the staff don't.
 - An edit that changes nothing isn't activity. Giving the same score again is, since the score takes the new date and the history gains a line.
 - The board's search finds the day and the name in that column, and the word "Quiet".

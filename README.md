@@ -10,6 +10,8 @@ Open http://127.0.0.1:8081, sign in, and press **Load six sample cases**. Under 
 
 Anyone can join as an applicant, and sees no proposal until a planner opens one for them. Admins give out the other roles, and can demote or disable each other. The app keeps sheet numbers, titles and revision marks, and not the drawings themselves, so it can't tell which print a reviewer read. Someone who reads an old print, and opens the proposal only after the resubmission, cites the new revision without being asked.
 
+Every admin who is added at startup is called "Admin", and the history can't tell two apart, so invite any others by name. Setting the server's clock back can leave the wrong last activity on the board.
+
 Paste a sheet index without its row numbers. Some sets really are numbered 1, 2, 3, so a line is refused for this only if its first word is all digits, with or without a final dot, and its second is a sheet number that begins with a letter. "4 L2 plan" is refused too, so write that one as "4 Level 2 plan".
 
 ### Revision marks
@@ -36,7 +38,7 @@ The title is still required, so "A-101 Rev C" is refused, and its limit of 100 c
 
 The proofs are about calls that return, so they don't rule out a panic. They take Stet's word for how rows are stored, and for who is signed in.
 
-The server's proofs begin with the call that reaches it, and end with its reply. They don't show that a form sends what someone meant, or that a button sends anything. [REVIEWS.md](REVIEWS.md) has cases where the page gets those wrong, such as taking a typed P-101 for FP-101.
+The server's proofs begin with the call that reaches it, and end with its reply. They don't show that a form sends what someone meant, or that a button sends anything. Those are only tested.
 
 **Proved for every change that the server can make,** and checked again as each is saved (src/state.stet):
 - Only a reviewer in a criterion's department changes its score, and in their own name. A new score is on the schedule, and cites one or more sheets, all of them current.
@@ -83,7 +85,9 @@ Loading the samples is exempt from the rules about hearing dates, new scores, ne
 
 **Only tested:**
 - Everything else that the page does with those answers, including its figures and bars, grouping the looks by department, its buttons and the hearing display. So are the label "Not rescored", the wrapping of long text, and keeping a half-written note.
-- Which sheet a form takes for a typed number, which revision the score form cites, and the resubmission form's warning of the points that it will put in doubt.
+- That a field takes just the sheet whose number was typed (src/sheet_picker.tests), which revision the score form cites, and that the resubmission form's warning is what its save then does.
+- That the hearing display shows none of a note, saved or not, through outages, Back and a lost session (src/notes.tests).
+- That someone's own change doesn't stop their next action on that screen (src/own_changes.tests).
 - The words and the order of the history, the words of each refusal, the names that people are given, the table of sheets, and a note's proposal, text, author and time.
 - That a history entry has the time at which it was saved, that the last entry and the last note are the newest, and that reading, previewing or being refused leaves the last activity alone. Runs of steps are compared with a diary of who last saved something. The column's order and its search are tested too.
 - The schedule's own numbers, and which department has each criterion.

@@ -1,5 +1,7 @@
 # Reviews
 
+The four bugs below have since been fixed. The owner has settled the questions: an index now asks about a sheet whose title changes under the same mark, and README.md gives the rest as limits.
+
 ## January 8, 2027, at 9b9d9b2
 
 I ran the built server, and used it from Chromium and by direct calls. I tried the sheet fields by key and by mouse, forms that are out of date, reloaded or on a slow line, and odd indexes. I sorted 40 rows by last activity, and looked at the board in six time zones and at 20 widths from 320 to 1280 pixels. I also tried a stranger, an applicant's open page during a staff note, a repeated call, 30 races of a certificate with a resubmission, a kill and restart, a store cut short, and 500 sheets through 60 indexes. The three bugs are all in the page.
