@@ -102,7 +102,7 @@ Loading the samples is exempt from the rules about hearing dates, new scores, ne
 
 ## Stet's parts
 
-The page uses Stet's look, data_table, MultiSelect, dialog, tabs, menus, toasts, tooltips, relative_time, avatar and icons. It leaves four that might have fitted. The applicant is chosen with a plain select, since combobox's SelectField edits an optional, and a proposal always has an applicant. The display's agenda isn't tabs, since a clicker's keys have to work wherever the focus is, and mustn't wrap round from the last item to the first. A half-written staff note isn't kept by drafts.Autosave, since that would store it on the device. An index's preview isn't a data_table, since paging or searching could hide a change or a question that the planner has to see.
+The page uses Stet's look, data_table, MultiSelect, dialog, tabs, menus, toasts, notices, tooltips, relative_time, avatar and icons. It leaves four that might have fitted. The applicant is chosen with a plain select, since combobox's SelectField edits an optional, and a proposal always has an applicant. The display's agenda isn't tabs, since a clicker's keys have to work wherever the focus is, and mustn't wrap round from the last item to the first. A half-written staff note isn't kept by drafts.Autosave, since that would store it on the device. An index's preview isn't a data_table, since paging or searching could hide a change or a question that the planner has to see.
 
 ## Putting it online
 Stet's pages are experimental.

@@ -5,8 +5,8 @@ import widgets/combobox { Option }
 import ../../share/sheet_numbers { is_sheet_number }
 import ../../src/case_file { SheetRow }
 
-// `chosen` and `on.change` have sheet numbers, and `tag` draws one that's been chosen. `on.type` has
-// the number that's still typed, which leaving the field will add to those.
+// `chosen` and `on.change` have sheet numbers, and `tag` draws one that's been chosen. `on.type`
+// has the number that's still typed, which leaving the field will add to those.
 pub view SheetPicker(
   id: HtmlName,
   label: Str,
