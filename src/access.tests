@@ -5,6 +5,8 @@ import server/two_worlds
 import ../share/schedule { Criterion, Department }
 import ./account { joined, signed_in }
 import ./certifying
+import ./helpers/town { Town }
+import ./helpers/values { award, mill_yard, only_sent, sheets, unscored }
 import ./indexing { Comparison }
 import ./main { play }
 import ./notes
@@ -12,7 +14,6 @@ import ./people { invited }
 import ./planning
 import ./proposal { Details }
 import ./scoring
-import ./town { Town, award, mill_yard, only_sent, sheets, unscored }
 
 // This fails if a user can see or change what's another's, or use what's only for staff. It finds
 // each export by itself.

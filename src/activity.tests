@@ -2,12 +2,13 @@ import calls { Seen }
 import time
 import server/scenarios { TestClient, checkpoint, move_clock }
 import ./board
+import ./helpers/town { Town, marked_town }
+import ./helpers/values { award, day, only_sent, revising, unscored }
 import ./main { play }
 import ./notes
 import ./people { invited }
 import ./planning { SubmissionNumber }
 import ./scoring
-import ./town { Town, award, day, marked_town, only_sent, revising, unscored }
 
 with scenarios
 

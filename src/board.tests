@@ -1,13 +1,14 @@
 import test_tabs { css }
 import server/scenarios { wait }
 import ./account { joined, signed_in }
+import ./helpers/town { Town, admin_with_samples, reviewer }
+import ./helpers/values { day, mill_yard, sheets }
 import ./main { play }
 import ./people { invited }
 import ./planning { Transmittal }
 import ./proposal { Details }
 import ./roles { Role }
 import ./sample_data
-import ./town { Town, admin_with_samples, day, mill_yard, reviewer, sheets }
 
 with scenarios
 

@@ -2,9 +2,9 @@
 import test_tabs { css }
 import server/scenarios
 import ./account { joined }
+import ./helpers/town { Town, reviewer }
 import ./main { play }
 import ./planning { Transmittal }
-import ./town { Town, reviewer }
 
 with scenarios, test_tabs
 

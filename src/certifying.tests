@@ -2,6 +2,9 @@ import calls { Edit }
 import test_tabs { css }
 import server/scenarios { wait }
 import ./account { signed_in }
+import ./helpers/browser { pick_sheet }
+import ./helpers/town { Town, ready_town, reviewer }
+import ./helpers/values { day, mill_yard }
 import ./history
 import ./main { play }
 import ./notes
@@ -9,7 +12,6 @@ import ./people { invited }
 import ./planning
 import ./proposal { Details }
 import ./scoring
-import ./town { Town, day, mill_yard, pick_sheet, ready_town, reviewer }
 import ./board
 
 with scenarios

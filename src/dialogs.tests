@@ -1,8 +1,10 @@
 // The forms that open over a screen.
 import test_tabs { css }
 import server/scenarios
+import ./helpers/browser { index_field }
+import ./helpers/town { Town }
+import ./helpers/values { day }
 import ./main { play }
-import ./town { Town, day, index_field }
 
 with scenarios, test_tabs
 

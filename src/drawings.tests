@@ -1,4 +1,4 @@
-import ./town { changes_to }
+import ./helpers/values { changes_to }
 
 test "a pasted sheet keeps its mark until it's revised by hand" {
   opened = Drawings(sheet_index.parse("A-1 Plan Rev B\nA-2 Roof Rev C\nA-3 Site", ""))

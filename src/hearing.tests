@@ -2,11 +2,12 @@ import calls { Edit }
 import test_tabs { BrowserTab, css }
 import server/scenarios { wait }
 import ./account { signed_in }
+import ./helpers/town { Town, admin_with_samples, reviewer }
+import ./helpers/values { day }
 import ./main { play }
 import ./planning { Transmittal }
 import ./proposal { Details }
 import ./sample_data
-import ./town { Town, admin_with_samples, day, reviewer }
 
 with scenarios, test_tabs
 

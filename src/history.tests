@@ -1,10 +1,11 @@
 import calls { Edit }
 import server/scenarios
 import ./account { joined }
+import ./helpers/town { Town, reviewer }
+import ./helpers/values { award, day, mill_yard }
 import ./main { play }
 import ./planning { Transmittal }
 import ./scoring { Award }
-import ./town { Town, award, day, mill_yard, reviewer }
 
 with scenarios
 

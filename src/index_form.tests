@@ -1,14 +1,13 @@
 // Scenes in which a planner pastes an index into the page.
 import test_tabs { BrowserTab, css }
 import server/scenarios { wait }
+import ./helpers/browser { called_field, choose_extent, index_field, open_preview, pick_sheet }
+import ./helpers/town { Town, marked_town, ready_town, reviewer }
+import ./helpers/values { marked_sheets, only_sent, rev_a_sheets, whole_set }
 import ./indexing { second_index, standing }
 import ./main { play }
 import ./old_data { play_unmarked }
 import ./people { invited }
-import ./town {
-  Town, called_field, choose_extent, index_field, marked_sheets, marked_town, only_sent, pick_sheet,
-  ready_town, rev_a_sheets, reviewer, whole_set,
-}
 
 with scenarios, test_tabs
 
@@ -19,7 +18,7 @@ fn answers(tab: BrowserTab) -> List<Text> { tab.texts(css(".questions [aria-pres
 test "the preview shows what the index then does, and the next index starts blank" {
   play(() => {
     town = marked_town().0
-    tab = town.open_preview(whole_set(second_index))
+    tab = open_preview(town, whole_set(second_index))
     tab.click("Unchanged: A-201")
     expect tab.texts(css("dialog h3")) == ["Have these sheets changed?", "Submission 2"]
     expect changes(tab) == [
@@ -52,7 +51,7 @@ test "the preview shows what the index then does, and the next index starts blan
 
 test "any edit takes the preview away, so that it's never of something else" {
   play(() => {
-    tab = marked_town().0.open_preview(whole_set(second_index))
+    tab = open_preview(marked_town().0, whole_set(second_index))
     match each(0..3) {
       0 => tab.type(index_field, marked_sheets)
       1 => choose_extent(tab, false)
@@ -66,7 +65,7 @@ test "any edit takes the preview away, so that it's never of something else" {
 test "a number that's left typed stops the save of a preview that didn't count it" {
   play(() => {
     town = ready_town()
-    tab = town.open_preview(only_sent("A-101 Site plan Rev B\nL-101 Planting Rev A"))
+    tab = open_preview(town, only_sent("A-101 Site plan Rev B\nL-101 Planting Rev A"))
     tab.type(called_field, "L-101")
     tab.hover("Record it")
     tab.pointer_down()
@@ -78,7 +77,7 @@ test "a number that's left typed stops the save of a preview that didn't count i
 test "the same index again is refused, until a sheet is called revised" {
   play(() => {
     town = marked_town().0
-    tab = town.open_preview(whole_set(marked_sheets))
+    tab = open_preview(town, whole_set(marked_sheets))
     expect tab.is_visible("This index changes nothing.")
     tab.click("Record it")
     expect tab.is_visible("This index changes nothing, so it wasn't saved.")
@@ -97,7 +96,7 @@ test "the same index again is refused, until a sheet is called revised" {
 
 test "sheets with no mark are answered singly or all at once, and none is answered for her" {
   play_unmarked("DP-0001", town => {
-    tab = town.open_preview(whole_set(marked_sheets))
+    tab = open_preview(town, whole_set(marked_sheets))
     expect tab.count(css(".questions li")) == 4 and answers(tab) == []
     expect tab.texts(css(".questions small"))[0] == "We have sub 1, and the index has rev B."
     tab.click("Unchanged: A-101")
@@ -123,7 +122,7 @@ test "sheets with no mark are answered singly or all at once, and none is answer
 test "a colleague's index stops the save once, and the pasted text is kept" {
   play(() => {
     town = marked_town().0
-    tab = town.open_preview(only_sent("A-101 Site plan Rev C"))
+    tab = open_preview(town, only_sent("A-101 Site plan Rev C"))
     (Town { ..town, pat: invited("max", :planner).0 }).retitle("A-201 Typical homes Rev A")
     if each(true, false) { wait(5s) }
     tab.click("Record it")
@@ -137,7 +136,7 @@ test "a colleague's index stops the save once, and the pasted text is kept" {
 test "an answer doesn't hide a colleague's change, or outlast the revision that it was about" {
   play(() => {
     town = Town()
-    tab = town.open_preview(only_sent("A-101 Site plan Rev B\nL-101 Planting Rev A"))
+    tab = open_preview(town, only_sent("A-101 Site plan Rev B\nL-101 Planting Rev A"))
     tab.click("Unchanged: L-101")
     town.revise(["L-101"])
     tab.click("Unchanged: A-101")
@@ -153,7 +152,7 @@ test "an answer doesn't hide a colleague's change, or outlast the revision that 
 test "a score that's given during the preview is added to its points" {
   play(() => {
     town = marked_town().0
-    tab = town.open_preview(only_sent("A-101 Site plan Rev C"))
+    tab = open_preview(town, only_sent("A-101 Site plan Rev C"))
     town.score(reviewer(:design), :heritage, 7, ["A-101"])
     wait(5s)
     expect tab.is_visible("This puts 17 firm points in doubt.")
@@ -165,7 +164,7 @@ test "a score that's given during the preview is added to its points" {
 test "an index is recorded once, whatever the network does" {
   play(() => {
     town = marked_town().0
-    (tab, lines) = (town.open_preview(whole_set(second_index)), town.history().size)
+    (tab, lines) = (open_preview(town, whole_set(second_index)), town.history().size)
     tab.click("Unchanged: A-201")
     tab.set_network(each(:lost_request(1), :lost_reply(1), :repeat(5s)))
     tab.click("Record it")
@@ -179,12 +178,12 @@ test "500 sheets with no mark are answered at once, and then only their changes 
   play(() => {
     town = Town(List.filled_by(500, i => "A-{i} Plan").join("\n"))
     var lines = List.filled_by(500, i => Text("A-{i} Plan Rev A"))
-    tab = town.open_preview(whole_set(lines.join("\n")))
+    tab = open_preview(town, whole_set(lines.join("\n")))
     tab.click("All are unchanged")
     tab.click("Record it")
 
     for i in [7, 100, 499] { lines[i] = "A-{i} Plan Rev B" }
-    expect changes(town.open_preview(whole_set(lines.join("\n")))) == [
+    expect changes(open_preview(town, whole_set(lines.join("\n")))) == [
       "Revised", "A-7 rev A → B", "A-100 rev A → B", "A-499 rev A → B", "Unchanged",
       "497 other sheets",
     ]
@@ -205,7 +204,7 @@ fn preview_instead(tab: BrowserTab, index: Str) {
 test "a renumbered sheet is asked about, and its points stay firm only if it's unchanged" {
   play(() => {
     town = ready_town()
-    (tab, before) = (town.open_preview(only_sent(renumbered)), town.file())
+    (tab, before) = (open_preview(town, only_sent(renumbered)), town.file())
     expect questions(tab) == ["L-101 Planting The index calls it “Lighting”, and keeps rev A."]
     tab.click("Record it")
     expect tab.is_visible("Say whether L-101 has changed.") and town.file() == before
@@ -222,7 +221,7 @@ test "a renumbered sheet is asked about, and its points stay firm only if it's u
 test "a renumbered sheet that's called revised isn't asked about" {
   play(() => {
     town = ready_town()
-    tab = town.open_preview(only_sent(renumbered))
+    tab = open_preview(town, only_sent(renumbered))
     pick_sheet(tab, called_field, "L-101 Planting")
     tab.click("Preview")
     expect questions(tab) == []
@@ -234,7 +233,7 @@ test "a renumbered sheet that's called revised isn't asked about" {
 test "a paper-size column doesn't hide a revision" {
   play(() => {
     town = ready_town(rev_a_sheets.replace("A-201 Homes Rev A", "A-201\tHomes Rev A\tA1"))
-    tab = town.open_preview(only_sent("A-201\tHomes Rev B\tA1"))
+    tab = open_preview(town, only_sent("A-201\tHomes Rev B\tA1"))
     tab.click("Changed: A-201")
     tab.click("Record it")
     expect standing(town) == [2, 20, 20]
@@ -244,7 +243,7 @@ test "a paper-size column doesn't hide a revision" {
 test "an answer is for one title, and a new mark needs none" {
   play(() => {
     town = ready_town()
-    tab = town.open_preview(only_sent("A-201 Typical homes Rev A"))
+    tab = open_preview(town, only_sent("A-201 Typical homes Rev A"))
     tab.click("Unchanged: A-201")
     preview_instead(tab, "A-201 Car park Rev A")
     expect questions(tab).size == 1 and answers(tab) == []
@@ -256,7 +255,7 @@ test "an answer is for one title, and a new mark needs none" {
     tab.click("Record it")
     expect standing(town) == [1, 40, 0] and town.file().sheets[1].title == "Typical homes"
 
-    next = town.open_preview(only_sent("A-201 Homes Rev B"))
+    next = open_preview(town, only_sent("A-201 Homes Rev B"))
     expect questions(next) == []
     next.click("Record it")
     expect standing(town) == [2, 20, 20]
@@ -265,7 +264,7 @@ test "an answer is for one title, and a new mark needs none" {
 
 test "a sheet with no mark and a new title gets one question, which has both titles" {
   play(() => {
-    tab = Town().open_preview(only_sent("L-101 Lighting Rev A"))
+    tab = open_preview(Town(), only_sent("L-101 Lighting Rev A"))
     expect questions(tab)
       == ["L-101 Planting The index calls it “Lighting”. We have sub 1, and the index has rev A."]
   })

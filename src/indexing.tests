@@ -1,10 +1,12 @@
 // Scenes in which a planner records an architect's index.
 import test_tabs
 import server/scenarios
+import ./helpers/browser { sheet_tags }
+import ./helpers/town { Town, marked_town }
+import ./helpers/values { marked_sheets, only_sent, whole_set }
 import ./main { play }
 import ./old_data { play_unmarked }
 import ./people { invited }
-import ./town { Town, marked_sheets, marked_town, only_sent, whole_set }
 
 with scenarios
 
@@ -39,7 +41,7 @@ test "a whole set revises, retitles, adds and withdraws, and makes one history l
     expect standing(town) == [2, 30, 15]
     expect town.file().sheets.map(it => "{it.number} {it.title}")
       == ["A-101 Site plan", "A-201 Typical homes", "L-101 Planting", "L-102 Roof garden"]
-    expect town.tags() == ["A-201 rev A", "A-101 rev B → C", "L-101 rev A", "C-101 withdrawn"]
+    expect sheet_tags(town) == ["A-201 rev A", "A-101 rev B → C", "L-101 rev A", "C-101 withdrawn"]
     expect town.history()[0]
       == "recorded submission 2 from an index, which put 15 points in doubt|{listed(preview).join(". ")}."
     expect town.history()[1..] == earlier
@@ -67,7 +69,7 @@ test "an old index is warned of, and doesn't make a doubtful score firm" with te
     expect listed(preview) == ["Revised: A-101 rev C → B (sub 3)"]
     town.record(only_sent("A-101 Site plan Rev B"))
     expect standing(town) == [3, 30, 15]
-    expect town.tags()[1] == "A-101 rev B (sub 1) → B (sub 3)"
+    expect sheet_tags(town)[1] == "A-101 rev B (sub 1) → B (sub 3)"
     expect town.preview(only_sent("A-101 Site plan Rev B")).with_earlier_mark == []
   })
 }
@@ -109,12 +111,12 @@ test "sheets from before marks take theirs once each is answered, but their hist
     if each(true, false) {
       town.record(town.answered(pasted, []))
       expect standing(town) == [1, 45, 0]
-      expect town.tags() == ["A-201 rev A", "A-101 rev B", "L-101 rev A", "C-101 rev P1"]
+      expect sheet_tags(town) == ["A-201 rev A", "A-101 rev B", "L-101 rev A", "C-101 rev P1"]
       expect town.history()[0]
         == "recorded an index that only gave titles or first marks|Declared unchanged: A-101 rev B, A-201 rev A, C-101 rev P1, L-101 rev A."
     } else {
       town.record(town.answered(pasted, ["A-201"]))
-      expect standing(town) == [2, 25, 20] and town.tags()[0] == "A-201 sub 1 → rev A"
+      expect standing(town) == [2, 25, 20] and sheet_tags(town)[0] == "A-201 sub 1 → rev A"
     }
 
     expect town.history()[1..] == earlier
@@ -126,13 +128,13 @@ test "a sheet that was revised by hand takes its mark from a later index" with t
   play(() => {
     (town, parks) = marked_town()
     town.revise(["L-101"])
-    expect town.tags()[2] == "L-101 rev A → sub 2"
+    expect sheet_tags(town)[2] == "L-101 rev A → sub 2"
     town.score(parks, :tree_cover, 10, ["L-101"])
     pasted = only_sent("L-101 Planting Rev B")
     expect town.preview(pasted).questions.map(it => (it.sheet, it.saved.revision, it.listed.mark))
       == [("L-101", 2, "B")]
     town.record(town.answered(pasted, []))
-    expect standing(town) == [2, 45, 0] and town.tags()[2] == "L-101 rev B"
+    expect standing(town) == [2, 45, 0] and sheet_tags(town)[2] == "L-101 rev B"
     expect town.history()[1] == "gave 10 points for Tree cover|Relied on L-101 sub 2."
   })
 }

@@ -5,13 +5,15 @@ import ../share/schedule { Criterion, Department }
 import ./certifying
 import ./drawings { Citation }
 import ./hearing { projectors, shows_every_score }
+import ./helpers/browser { open_preview }
+import ./helpers/town { Town, admin_with_samples, reviewer }
+import ./helpers/values { day, only_sent, unscored }
 import ./indexing { PastedIndex }
 import ./main { play }
 import ./notes
 import ./people { invited }
 import ./planning { Transmittal }
 import ./scoring { Award }
-import ./town { Town, admin_with_samples, day, only_sent, reviewer, unscored }
 
 with scenarios, test_tabs
 
@@ -241,7 +243,7 @@ test "the widest marks wrap on a proposal's screen, and in an index's preview" {
     }
 
     town.revise([wide_sheets[0]])
-    previewing = town.open_preview(wide_index("M".repeat(100), "MMMM"))
+    previewing = open_preview(town, wide_index("M".repeat(100), "MMMM"))
     expect previewing.count(css(".questions li")) == 1 and spills(previewing) == []
   })
 }

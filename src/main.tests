@@ -1,4 +1,4 @@
-// Scenes run the real main on a simulated network, disk and clock. town.tests has their helpers.
+// Scenes run the real main on a simulated network, disk and clock. helpers/ has what they share.
 import server/scenarios
 import ./account { joined, signed_in }  // These and the next are for `stet eval`.
 

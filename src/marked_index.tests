@@ -4,9 +4,9 @@
 import ../share/marks { Mark }
 import ../share/schedule { Criterion }
 import ./drawings { Citation }
+import ./helpers/values { changes_to, new_proposal, score_of }
 import ./proposal { Proposal }
 import ./score { Score }
-import ./town { changes_to, new_proposal, score_of }
 
 // Each sheet has a criterion whose score cites it. Mill Yard starts without the last.
 table Plan | number: Str | criterion: Criterion {

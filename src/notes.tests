@@ -2,9 +2,10 @@ import test_server
 import test_tabs { BrowserTab, TabStorageArea, css, role }
 import server/scenarios { wait }
 import ./account { sign_in_by_form, signed_in }
+import ./helpers/town { Town, reviewer }
+import ./helpers/values { day, mill_yard, sheets }
 import ./main { play }
 import ./people { invited }
-import ./town { Town, day, mill_yard, reviewer, sheets }
 import ./planning
 
 with scenarios

@@ -14,9 +14,10 @@ import test_tabs
 import time
 import server/scenarios
 import ./account { signed_in }
+import ./helpers/town { Town, reviewer }
+import ./helpers/values { day }
 import ./main { play_on }
 import ./people { invited }
-import ./town { Town, day, reviewer }
 import ./planning { Transmittal }
 import ./history
 import ./notes

@@ -1,8 +1,9 @@
 // Someone who is alone on a proposal's screen is never out of date.
 import test_tabs { BrowserTab, css }
 import server/scenarios { wait }
+import ./helpers/browser { choose_extent, index_field, pick_sheet }
+import ./helpers/town { Town, ready_town }
 import ./main { play }
-import ./town { Town, choose_extent, index_field, pick_sheet, ready_town, reviewer }
 
 with scenarios, test_tabs
 

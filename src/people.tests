@@ -1,12 +1,13 @@
 import test_tabs { css, open_tab }
 import server/scenarios { TestClient, anonymous, checkpoint, start }
 import ./account { mailed_code, signed_in }
+import ./helpers/town { Town }
+import ./helpers/values { mill_yard, sheets }
 import ./main { play }
 import ./people
 import ./planning
 import ./reset
 import ./roles { Role }
-import ./town { Town, mill_yard, sheets }
 
 // Returns someone whom the admin has invited, and their account's id. Only a reviewer gets the
 // department.

@@ -4,10 +4,11 @@ import ./account { UserName, joined, signed_in }
 import ./board
 import ./case_file
 import ./hearing
+import ./helpers/town { Town, reviewer }
+import ./helpers/values { day, mill_yard, sheets }
 import ./history
 import ./main { play }
 import ./people { invited }
-import ./town { Town, day, mill_yard, reviewer, sheets }
 
 with scenarios
 

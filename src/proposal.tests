@@ -1,5 +1,5 @@
 import ./drawings { Citation }
-import ./town { new_proposal, score_of }
+import ./helpers/values { new_proposal, score_of }
 
 test "a new proposal has nothing but unreviewed points" {
   expect new_proposal().tally() == Tally { firm: 0, doubtful: 0, unreviewed: 100, target: 40 }

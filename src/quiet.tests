@@ -3,11 +3,13 @@ import test_tabs { BrowserTab, css, open_blank_tab }
 import time
 import server/scenarios { TestClient, checkpoint, move_clock, wait }
 import ./account { sign_in_by_form, signed_in }
+import ./helpers/browser { open_preview }
+import ./helpers/town { Town, admin_with_samples }
+import ./helpers/values { day, marked_sheets, only_sent }
 import ./main { play }
 import ./notes
 import ./old_data { play_resubmitted }
 import ./people { invited }
-import ./town { Town, admin_with_samples, day, marked_sheets, only_sent }
 
 with scenarios, test_tabs
 
@@ -92,7 +94,7 @@ test "reading, previewing, saving no change and being refused leave a proposal q
     june_scores(opened)
     set_date("2027-02-10")
     town = opened.run_by("pat")
-    tab = town.open_preview(only_sent("A-101 Site plan Rev C"))
+    tab = open_preview(town, only_sent("A-101 Site plan Rev C"))
     tab.click("Cancel")
     tab.click("History")
     tab.click("Edit")

@@ -2,10 +2,12 @@
 import calls { Seen }
 import test_tabs { css }
 import server/scenarios { wait }
+import ./helpers/browser { pick_sheet }
+import ./helpers/town { Town, ready_town, reviewer }
+import ./helpers/values { award, revising, unscored }
 import ./main { play }
 import ./planning { Transmittal }
 import ./scoring
-import ./town { Town, award, pick_sheet, ready_town, reviewer, revising, unscored }
 
 with scenarios
 

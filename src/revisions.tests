@@ -1,9 +1,11 @@
 // How each screen and refusal names a revision.
 import test_tabs { css }
 import server/scenarios
+import ./helpers/browser { sheet_tags }
+import ./helpers/town { Town, marked_town, reviewer }
+import ./helpers/values { mill_yard }
 import ./main { play }
 import ./planning { Transmittal }
-import ./town { Town, award, marked_town, mill_yard, reviewer, unscored }
 
 with scenarios, test_tabs
 
@@ -13,7 +15,7 @@ test "a proposal opens with the marks that were pasted" {
     expect town.file().sheets.map(it => it.title) == ["Site plan", "Homes", "Block B", "Planting"]
     town.score(reviewer(:parks), :tree_cover, 6, ["A-101", "A-201", "L-101", "C-101"])
     names: List<Text> = ["A-101 rev B", "A-201 rev 02", "L-101 sub 1", "C-101 sub 1"]
-    expect town.tags() == names
+    expect sheet_tags(town) == names
     expect town.history()[0] == "gave 6 points for Tree cover|Relied on {names.join(", ")}."
 
     tab = town.ann.open_tab("/proposals/{town.id}?tab=drawings")
@@ -27,7 +29,7 @@ test "a sheet that's revised by hand has no mark, and its scores keep the one th
   play(() => {
     town = marked_town().0
     town.revise(["L-101"])
-    expect town.tags() == ["A-201 rev A", "A-101 rev B", "L-101 rev A → sub 2", "C-101 rev P1"]
+    expect sheet_tags(town) == ["A-201 rev A", "A-101 rev B", "L-101 rev A → sub 2", "C-101 rev P1"]
     expect town.history().has("gave 10 points for Tree cover|Relied on L-101 rev A.")
   })
 }
@@ -37,7 +39,7 @@ test "a sheet that's withdrawn and sent again with the same mark is told apart e
     (town, parks) = marked_town()
     town.resubmit(Transmittal { withdrawn: ["L-101"] })
     town.resubmit(Transmittal { added: "L-101 Planting Rev A" })
-    expect town.tags()[2] == "L-101 rev A (sub 1) → A (sub 3)"
+    expect sheet_tags(town)[2] == "L-101 rev A (sub 1) → A (sub 3)"
     expect town.file().sheets[3].revision_name == "rev A (sub 3)"
     expect town.history().has("gave 10 points for Tree cover|Relied on L-101 rev A (sub 1).")
 
@@ -47,7 +49,7 @@ test "a sheet that's withdrawn and sent again with the same mark is told apart e
     expect tab.has_text(css("dialog"), "L-101 is now at rev A (sub 3), so nothing was saved.")
     tab.click("I've checked L-101 rev A (sub 3)")
     tab.click("Save score")
-    expect town.tags()[2] == "L-101 rev A (sub 3)"
+    expect sheet_tags(town)[2] == "L-101 rev A (sub 3)"
   })
 }
 

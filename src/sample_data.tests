@@ -2,9 +2,10 @@ import server/scenarios
 import ./account { signed_in }
 import ./board
 import ./case_file
+import ./helpers/town { Town }
+import ./helpers/values { day }
 import ./main { play }
 import ./people { invited }
-import ./town { Town, day }
 
 with scenarios
 

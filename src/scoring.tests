@@ -1,10 +1,12 @@
 import test_tabs { BrowserTab, css }
 import server/scenarios { anonymous, wait }
 import ./account { signed_in }
+import ./helpers/browser { pick_sheet }
+import ./helpers/town { Town, reviewer }
+import ./helpers/values { award, unscored }
 import ./main { play }
 import ./people { invited }
 import ./planning { Transmittal }
-import ./town { Town, award, pick_sheet, reviewer, unscored }
 
 with scenarios
 

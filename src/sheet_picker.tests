@@ -1,9 +1,11 @@
 // The fields that take sheets, in sets where one sheet's number is part of another's.
 import test_tabs { BrowserTab, css, role }
 import server/scenarios
+import ./helpers/browser { called_field, choose_extent, index_field }
+import ./helpers/town { Town, ready_town, reviewer }
+import ./helpers/values { rev_a_sheets }
 import ./main { play }
 import ./planning { Transmittal }
-import ./town { Town, called_field, choose_extent, index_field, ready_town, rev_a_sheets, reviewer }
 
 with scenarios, test_tabs
 

@@ -3,8 +3,8 @@
 import ../share/marks { Mark }
 import ./differences
 import ./drawings { Changes, Citation, Sheet }
+import ./helpers/values { changes_to, day, new_proposal, score_of }
 import ./proposal { Certificate }
-import ./town { changes_to, day, new_proposal, score_of }
 
 // Ann has one proposal, whose case number is "1", and whose sheet C-101 has been revised. Rae, of
 // Parks, has scored its tree cover on L-101 rev A. Hal, of Housing, has a doubtful score on a

@@ -2,9 +2,10 @@
 import test_tabs { BrowserTab, css }
 import server/scenarios { wait }
 import ../share/schedule { Department }
+import ./helpers/town { Town, admin_with_samples, reviewer }
+import ./helpers/values { day }
 import ./main { play }
 import ./people { invited }
-import ./town { Town, admin_with_samples, day, reviewer }
 
 with scenarios, test_tabs
 

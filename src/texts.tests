@@ -1,7 +1,8 @@
 import test_tabs { css, open_tab }
 import server/scenarios
+import ./helpers/town { Town }
+import ./helpers/values { day }
 import ./main { play }
-import ./town { Town, day }
 
 with scenarios, test_tabs
 

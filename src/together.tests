@@ -8,6 +8,8 @@ import ./account { signed_in }
 import ./activity { Activity }
 import ./board
 import ./certifying
+import ./helpers/town { Town, marked_town, reviewer }
+import ./helpers/values { award, mill_yard, only_sent, revising, sheets, unscored }
 import ./history
 import ./indexing
 import ./main { play }
@@ -15,9 +17,6 @@ import ./notes
 import ./people { invited }
 import ./planning
 import ./scoring
-import ./town {
-  Town, award, marked_town, mill_yard, only_sent, reviewer, revising, sheets, unscored,
-}
 
 with scenarios
 

@@ -1,23 +1,22 @@
-// The people and the proposal that most scenes begin with.
+// The proposal that most scenes begin with, and the server calls that they make about it.
 import calls { Edit, Seen }
-import test_tabs { BrowserTab, css, role }
 import time
 import server/scenarios { TestClient }
-import ../share/schedule { Criterion, Department, Points }
-import ./account { signed_in }
-import ./case_file { CaseFile }
-import ./certifying
-import ./drawings { Changes, Citation, Drawings }
-import ./history
-import ./indexing { PastedIndex, Preview }
-import ./people { invited }
-import ./planning { Transmittal }
-import ./proposal { Details, Proposal }
-import ./sample_data
-import ./score { Score }
-import ./scoring { Award }
-import ./sheet_index
-import ./texts { Line }
+import ../../share/schedule { Criterion, Department, Points }
+import ../account { signed_in }
+import ../case_file { CaseFile }
+import ../certifying
+import ../drawings { Citation }
+import ../history
+import ../indexing { PastedIndex, Preview }
+import ../people { invited }
+import ../planning { Transmittal }
+import ../proposal { Details }
+import ../sample_data
+import ../score { Score }
+import ../scoring { Award }
+import ../texts { Line }
+import ./values { marked_sheets, mill_yard, only_sent, rev_a_sheets, revising, sheets }
 
 // Pat is a planner, and Ann has applied to build Mill Yard, whose case number is `id`.
 pub data Town { pat: TestClient, ann: TestClient, ann_id: Text, id: Text }
@@ -40,24 +39,6 @@ pub fn admin_with_samples() -> TestClient {
   admin
 }
 
-// Its target is 40 points. A scene starts on March 1, so its hearing is 16 days away.
-pub fn mill_yard(applicant_id: Str) -> Details {
-  Details {
-    name: "Mill Yard",
-    address: "4 Mill Lane",
-    summary: "Sixty homes around a yard.",
-    applicant_id,
-    floor_area: 50_005,
-    bonus: :small,
-    hearing: day("2027-03-17"),
-  }
-}
-
-pub const sheets = "L-101 Planting\nA-101 Site plan\nA-201 Homes\nC-101 Drainage"
-
-pub const marked_sheets =
-  "A-101 Site plan Rev B\nA-201 Homes Rev A\nL-101 Planting Rev A\nC-101 Drainage Rev P1"
-
 pub fn Town.file(self) -> CaseFile { @pat.send(Server.case_file.get(@id)) }
 
 // Mill Yard's firm, doubtful and unreviewed points.
@@ -74,8 +55,6 @@ pub fn reviewer(department: Department) -> TestClient {
 pub fn Town.seen(self, criterion: Criterion) -> Seen<Score?> {
   Seen.of(@file().scorecard[Int(criterion)].score)
 }
-
-pub fn unscored() -> Seen<Score?> { Seen.of(none) }
 
 // Scores Mill Yard from a screen that's up to date.
 pub fn Town.score(self, scorer: TestClient, criterion: Criterion, points: Points, cited: [Text]) {
@@ -97,12 +76,6 @@ pub fn Town.resubmit(self, transmittal: Transmittal) {
 }
 
 pub fn Town.revise(self, numbers: List<Text>) { @resubmit(revising(numbers)) }
-
-pub fn revising(numbers: List<Text>) -> Transmittal { Transmittal { revised: numbers } }
-
-pub fn whole_set(text: Str) -> PastedIndex { PastedIndex { text, is_whole_set: true } }
-
-pub fn only_sent(text: Str) -> PastedIndex { PastedIndex { text, is_whole_set: false } }
 
 pub fn Town.preview(self, pasted: PastedIndex) -> Preview {
   @pat.send(Server.indexing.preview(@id, pasted))
@@ -139,22 +112,11 @@ pub fn marked_town() -> (Town, TestClient) {
   (town, parks)
 }
 
-pub const rev_a_sheets =
-  "A-101 Site plan Rev A\nA-201 Homes Rev A\nC-101 Drainage Rev A\nL-101 Planting Rev A"
-
 // Mill Yard with just the 40 firm points that it needs.
 pub fn ready_town(index: Str = rev_a_sheets) -> Town {
   town = Town(index)
   _ = town.reach_target()
   town
-}
-
-// Each cited sheet as the scorecard shows it, in the order of the schedule.
-pub fn Town.tags(self) -> List<Text> {
-  tab = @pat.open_tab("/proposals/{@id}")
-  tags = tab.texts(css(".sheet-tag"))
-  tab.close()
-  tags
 }
 
 // The newest comes first.
@@ -188,60 +150,4 @@ pub fn Town.give_to(self, applicant_id: Str) {
 
 pub fn Town.reopen(self) {
   @pat.send(Server.certifying.reopen(@id, @version(), "New drawings came."))
-}
-
-// This cites the sheets' first revisions.
-pub fn award(points: Points, cited: [Text]) -> Award {
-  Award { points, citations: cited.map(sheet => Citation { sheet, revision: 1 }), finding: "" }
-}
-
-pub fn score_of(points: Points, cited: [Text], reviewer_id: Str = "rae") -> Score {
-  Score {
-    points,
-    citations: award(points, cited).citations,
-    finding: "",
-    reviewer_id,
-    scored_at: Moment.epoch(),
-  }
-}
-
-// Mill Yard as it's first saved, for the tests that need no server.
-pub fn new_proposal(applicant_id: Str = "ann") -> Proposal {
-  Proposal { details: mill_yard(applicant_id), drawings: Drawings(sheet_index.parse(sheets, "")) }
-}
-
-pub fn day(text: Str) -> time.Date { time.Date.parse(text) else panic("that isn't a date") }
-
-pub fn changes_to(numbers: [Text]) -> Changes {
-  Changes { revised: Set.of(numbers), withdrawn: Set(), added: Map() }
-}
-
-// `sheet` is a number and a title.
-pub fn pick_sheet(tab: BrowserTab, field: Str, sheet: Str) {
-  tab.type(field, sheet)
-  tab.click(role(:option, sheet))
-}
-
-pub const index_field = "The index, with a sheet's number, title and mark on each line"
-
-pub const called_field = "Sheets that were revised without a new mark, if any"
-
-pub fn choose_extent(tab: BrowserTab, is_whole_set: Bool) {
-  tab.click(
-    if is_whole_set {
-      "The whole set. A sheet that's left out is withdrawn."
-    } else {
-      "Only the sheets sent. A sheet that's left out stays as it is."
-    }
-  )
-}
-
-// Returns Pat's tab, once she has pressed Preview.
-pub fn Town.open_preview(self, pasted: PastedIndex) -> BrowserTab {
-  tab = @pat.open_tab("/proposals/{@id}")
-  tab.click("Paste an index")
-  tab.paste(index_field, pasted.text)
-  choose_extent(tab, pasted.is_whole_set)
-  tab.click("Preview")
-  tab
 }

@@ -1,0 +1,72 @@
+// Plain values, which need no server.
+import calls { Seen }
+import time
+import ../../share/schedule { Points }
+import ../drawings { Changes, Citation, Drawings }
+import ../indexing { PastedIndex }
+import ../planning { Transmittal }
+import ../proposal { Details, Proposal }
+import ../score { Score }
+import ../scoring { Award }
+import ../sheet_index
+
+pub fn day(text: Str) -> time.Date { time.Date.parse(text) else panic("that isn't a date") }
+
+// ## Mill Yard
+
+// Its target is 40 points. A scene starts on March 1, so its hearing is 16 days away.
+pub fn mill_yard(applicant_id: Str) -> Details {
+  Details {
+    name: "Mill Yard",
+    address: "4 Mill Lane",
+    summary: "Sixty homes around a yard.",
+    applicant_id,
+    floor_area: 50_005,
+    bonus: :small,
+    hearing: day("2027-03-17"),
+  }
+}
+
+pub const sheets = "L-101 Planting\nA-101 Site plan\nA-201 Homes\nC-101 Drainage"
+
+pub const marked_sheets =
+  "A-101 Site plan Rev B\nA-201 Homes Rev A\nL-101 Planting Rev A\nC-101 Drainage Rev P1"
+
+pub const rev_a_sheets =
+  "A-101 Site plan Rev A\nA-201 Homes Rev A\nC-101 Drainage Rev A\nL-101 Planting Rev A"
+
+// Mill Yard as it's first saved, for the tests that need no server.
+pub fn new_proposal(applicant_id: Str = "ann") -> Proposal {
+  Proposal { details: mill_yard(applicant_id), drawings: Drawings(sheet_index.parse(sheets, "")) }
+}
+
+// ## Scores
+
+pub fn unscored() -> Seen<Score?> { Seen.of(none) }
+
+// This cites the sheets' first revisions.
+pub fn award(points: Points, cited: [Text]) -> Award {
+  Award { points, citations: cited.map(sheet => Citation { sheet, revision: 1 }), finding: "" }
+}
+
+pub fn score_of(points: Points, cited: [Text], reviewer_id: Str = "rae") -> Score {
+  Score {
+    points,
+    citations: award(points, cited).citations,
+    finding: "",
+    reviewer_id,
+    scored_at: Moment.epoch(),
+  }
+}
+
+// ## Resubmissions
+
+pub fn revising(numbers: List<Text>) -> Transmittal { Transmittal { revised: numbers } }
+
+pub fn changes_to(numbers: [Text]) -> Changes {
+  Changes { revised: Set.of(numbers), withdrawn: Set(), added: Map() }
+}
+
+pub fn whole_set(text: Str) -> PastedIndex { PastedIndex { text, is_whole_set: true } }
+
+pub fn only_sent(text: Str) -> PastedIndex { PastedIndex { text, is_whole_set: false } }
