@@ -3,17 +3,17 @@ import server/access_test { Customer }
 import server/scenarios { TestClient, anonymous }
 import server/two_worlds
 import ../share/schedule { Criterion, Department }
-import ./account { joined, signed_in }
 import ./certifying
 import ./helpers/town { Town }
+import ./helpers/users { invited, joined, signed_in }
 import ./helpers/values { award, mill_yard, only_sent, sheets, unscored }
 import ./indexing { Comparison }
 import ./main { play }
 import ./notes
-import ./people { invited }
 import ./planning
 import ./proposal { Details }
 import ./scoring
+import ./people
 
 // This fails if a user can see or change what's another's, or use what's only for staff. It finds
 // each export by itself.

@@ -3,10 +3,10 @@ import time
 import server/scenarios { TestClient, checkpoint, move_clock }
 import ./board
 import ./helpers/town { Town, marked_town }
+import ./helpers/users { invited }
 import ./helpers/values { award, day, only_sent, revising, unscored }
 import ./main { play }
 import ./notes
-import ./people { invited }
 import ./planning { SubmissionNumber }
 import ./scoring
 

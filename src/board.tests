@@ -1,10 +1,9 @@
 import test_tabs { css }
 import server/scenarios { wait }
-import ./account { joined, signed_in }
-import ./helpers/town { Town, admin_with_samples, reviewer }
+import ./helpers/town { Town }
+import ./helpers/users { admin_with_samples, invited, joined, reviewer, signed_in }
 import ./helpers/values { day, mill_yard, sheets }
 import ./main { play }
-import ./people { invited }
 import ./planning { Transmittal }
 import ./proposal { Details }
 import ./roles { Role }

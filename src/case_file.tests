@@ -1,8 +1,8 @@
 // These read a proposal's screen back, and compare it with answers worked out by hand.
 import test_tabs { css }
 import server/scenarios
-import ./account { joined }
-import ./helpers/town { Town, reviewer }
+import ./helpers/town { Town }
+import ./helpers/users { joined, reviewer }
 import ./main { play }
 import ./planning { Transmittal }
 

@@ -1,14 +1,13 @@
 import calls { Edit }
 import test_tabs { css }
 import server/scenarios { wait }
-import ./account { signed_in }
 import ./helpers/browser { pick_sheet }
-import ./helpers/town { Town, ready_town, reviewer }
+import ./helpers/town { Town, ready_town }
+import ./helpers/users { invited, reviewer, signed_in }
 import ./helpers/values { day, mill_yard }
 import ./history
 import ./main { play }
 import ./notes
-import ./people { invited }
 import ./planning
 import ./proposal { Details }
 import ./scoring

@@ -1,8 +1,9 @@
 import calls { Edit }
 import test_tabs { BrowserTab, css }
 import server/scenarios { wait }
-import ./account { signed_in }
-import ./helpers/town { Town, admin_with_samples, reviewer }
+import ./helpers/browser { projectors, shows_every_score }
+import ./helpers/town { Town }
+import ./helpers/users { admin_with_samples, reviewer, signed_in }
 import ./helpers/values { day }
 import ./main { play }
 import ./planning { Transmittal }
@@ -125,16 +126,6 @@ test "however the agenda changes, the display stays on its item, or else goes on
     wait(5s)
     expect tab.texts(css("nav [aria-current=step]")) == ["{place + 2}. {due[place]}"]
   })
-}
-
-pub const projectors = [(1920, 1080), (1280, 720), (1280, 800), (1024, 768), (3840, 2160)]
-
-// Nobody in the room can scroll, and the clicker's keys move through the agenda.
-pub fn shows_every_score(tab: BrowserTab, width: Int, height: Int) -> Bool {
-  tab.resize(width, height)
-  boxes = tab.bounding_boxes(css(".tile, .tile p, .tile small, h1, nav [aria-current]"))
-  tab.count(css(".tile p")) == 10
-    and boxes.all(it => it.x + it.width <= F64(width) and it.y + it.height <= F64(height))
 }
 
 fn floor_plans(count: Int) -> List<Text> { List.filled_by(count, i => Text("A-{i + 300}")) }

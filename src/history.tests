@@ -1,7 +1,7 @@
 import calls { Edit }
 import server/scenarios
-import ./account { joined }
-import ./helpers/town { Town, reviewer }
+import ./helpers/town { Town }
+import ./helpers/users { joined, reviewer }
 import ./helpers/values { award, day, mill_yard }
 import ./main { play }
 import ./planning { Transmittal }

@@ -2,12 +2,11 @@
 import test_tabs { BrowserTab, css }
 import server/scenarios { wait }
 import ./helpers/browser { called_field, choose_extent, index_field, open_preview, pick_sheet }
-import ./helpers/town { Town, marked_town, ready_town, reviewer }
-import ./helpers/values { marked_sheets, only_sent, rev_a_sheets, whole_set }
-import ./indexing { second_index, standing }
+import ./helpers/town { Town, marked_town, ready_town }
+import ./helpers/users { invited, reviewer }
+import ./helpers/values { marked_sheets, only_sent, rev_a_sheets, second_index, whole_set }
 import ./main { play }
 import ./old_data { play_unmarked }
-import ./people { invited }
 
 with scenarios, test_tabs
 
@@ -32,7 +31,9 @@ test "the preview shows what the index then does, and the next index starts blan
     ]
     expect not tab.has_text(css("dialog"), "old one")
     tab.click("Record it")
-    expect standing(town) == [2, 30, 15] and tab.texts(css(".figures dd")) == ["30", "15", "46"]
+    expect town.submission() == 2
+      and town.points() == [30, 15, 46]
+      and tab.texts(css(".figures dd")) == ["30", "15", "46"]
 
     tab.click("Paste an index")
     expect tab.value(index_field) == "" and tab.count(css("dialog input:checked")) == 0
@@ -45,7 +46,7 @@ test "the preview shows what the index then does, and the next index starts blan
       "This index may be an old one. It goes back to an earlier mark for A-101."
     )
     tab.click("Record it")
-    expect standing(town) == [3, 30, 15]
+    expect town.submission() == 3 and town.points() == [30, 15, 46]
   })
 }
 
@@ -70,7 +71,9 @@ test "a number that's left typed stops the save of a preview that didn't count i
     tab.hover("Record it")
     tab.pointer_down()
     tab.pointer_up()
-    expect standing(town) == [1, 40, 0] and not tab.is_visible("Record it")
+    expect town.submission() == 1
+      and town.points() == [40, 0, 55]
+      and not tab.is_visible("Record it")
   })
 }
 
@@ -90,7 +93,7 @@ test "the same index again is refused, until a sheet is called revised" {
     tab.click("Preview")
     expect changes(tab)[..2] == ["Revised", "L-101 rev A (sub 1) → A (sub 2)"]
     tab.click("Record it")
-    expect standing(town) == [2, 35, 10]
+    expect town.submission() == 2 and town.points() == [35, 10, 46]
   })
 }
 
@@ -115,7 +118,8 @@ test "sheets with no mark are answered singly or all at once, and none is answer
     }
 
     tab.click("Record it")
-    expect standing(town) == if has_changed { [2, 25, 20] } else { [1, 45, 0] }
+    expect town.submission() == if has_changed { 2 } else { 1 }
+    expect town.points() == if has_changed { [25, 20, 46] } else { [45, 0, 46] }
   })
 }
 
@@ -127,9 +131,13 @@ test "a colleague's index stops the save once, and the pasted text is kept" {
     if each(true, false) { wait(5s) }
     tab.click("Record it")
     expect tab.has_text(css("dialog"), "The drawings have changed since this was previewed")
-    expect standing(town) == [1, 45, 0] and tab.value(index_field) == "A-101 Site plan Rev C"
+    expect town.submission() == 1
+      and town.points() == [45, 0, 46]
+      and tab.value(index_field) == "A-101 Site plan Rev C"
     tab.click("Record it")
-    expect standing(town) == [2, 35, 10] and town.file().sheets[1].title == "Typical homes"
+    expect town.submission() == 2
+      and town.points() == [35, 10, 46]
+      and town.file().sheets[1].title == "Typical homes"
   })
 }
 
@@ -143,7 +151,7 @@ test "an answer doesn't hide a colleague's change, or outlast the revision that 
     expect answers(tab) == ["Unchanged"]
     tab.click("Changed: L-101")
     tab.click("Record it")
-    expect tab.has_text(css("dialog"), "The drawings have changed") and standing(town)[0] == 2
+    expect tab.has_text(css("dialog"), "The drawings have changed") and town.submission() == 2
     tab.click("Record it")
     expect town.file().sheets.map(it => it.revision_name) == ["rev B", "sub 1", "sub 1", "rev A"]
   })
@@ -157,7 +165,7 @@ test "a score that's given during the preview is added to its points" {
     wait(5s)
     expect tab.is_visible("This puts 17 firm points in doubt.")
     tab.click("Record it")
-    expect standing(town) == [2, 35, 17]
+    expect town.submission() == 2 and town.points() == [35, 17, 39]
   })
 }
 
@@ -213,7 +221,8 @@ test "a renumbered sheet is asked about, and its points stay firm only if it's u
     tab.click(if has_changed { "Changed: L-101" } else { "Unchanged: L-101" })
     expect tab.has_text(css(".impact"), "This puts 10 firm points in doubt.") == has_changed
     tab.click("Record it")
-    expect standing(town) == if has_changed { [2, 30, 10] } else { [2, 40, 0] }
+    expect town.submission() == 2
+    expect town.points() == if has_changed { [30, 10, 55] } else { [40, 0, 55] }
     expect town.file().sheets[3..].map(it => it.title) == ["Lighting", "Planting"]
   })
 }
@@ -226,7 +235,7 @@ test "a renumbered sheet that's called revised isn't asked about" {
     tab.click("Preview")
     expect questions(tab) == []
     tab.click("Record it")
-    expect standing(town) == [2, 30, 10]
+    expect town.submission() == 2 and town.points() == [30, 10, 55]
   })
 }
 
@@ -236,7 +245,7 @@ test "a paper-size column doesn't hide a revision" {
     tab = open_preview(town, only_sent("A-201\tHomes Rev B\tA1"))
     tab.click("Changed: A-201")
     tab.click("Record it")
-    expect standing(town) == [2, 20, 20]
+    expect town.submission() == 2 and town.points() == [20, 20, 55]
   })
 }
 
@@ -253,12 +262,14 @@ test "an answer is for one title, and a new mark needs none" {
     preview_instead(tab, "A-201 Typical homes Rev A")
     tab.click("Unchanged: A-201")
     tab.click("Record it")
-    expect standing(town) == [1, 40, 0] and town.file().sheets[1].title == "Typical homes"
+    expect town.submission() == 1
+      and town.points() == [40, 0, 55]
+      and town.file().sheets[1].title == "Typical homes"
 
     next = open_preview(town, only_sent("A-201 Homes Rev B"))
     expect questions(next) == []
     next.click("Record it")
-    expect standing(town) == [2, 20, 20]
+    expect town.submission() == 2 and town.points() == [20, 20, 55]
   })
 }
 

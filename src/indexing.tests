@@ -3,24 +3,15 @@ import test_tabs
 import server/scenarios
 import ./helpers/browser { sheet_tags }
 import ./helpers/town { Town, marked_town }
-import ./helpers/values { marked_sheets, only_sent, whole_set }
+import ./helpers/users { invited }
+import ./helpers/values { marked_sheets, only_sent, second_index, whole_set }
 import ./main { play }
 import ./old_data { play_unmarked }
-import ./people { invited }
 
 with scenarios
 
-pub const second_index =
-  "A-101 Site plan Rev C\nA-201 Typical homes rev a\nL-101 Planting Rev A\nL-102 Roof garden Rev A"
-
 fn listed(preview: Preview) -> List<Text> {
   preview.sections.map(it => "{it.label}: {it.sheets.join(", ")}")
-}
-
-// The submission, and the firm and the doubtful points.
-pub fn standing(town: Town) -> List<Int> {
-  file = town.file()
-  [file.submission, file.tally.firm, file.tally.doubtful]
 }
 
 test "a whole set revises, retitles, adds and withdraws, and makes one history line"
@@ -35,10 +26,10 @@ test "a whole set revises, retitles, adds and withdraws, and makes one history l
       "Retitled: A-201 from “Homes” to “Typical homes”",
     ]
     expect preview.unchanged_count == 1 and preview.with_earlier_mark == []
-    expect standing(town) == [1, 45, 0]
+    expect town.submission() == 1 and town.points() == [45, 0, 46]
 
     town.record(town.answered(whole_set(second_index), []))
-    expect standing(town) == [2, 30, 15]
+    expect town.submission() == 2 and town.points() == [30, 15, 46]
     expect town.file().sheets.map(it => "{it.number} {it.title}")
       == ["A-101 Site plan", "A-201 Typical homes", "L-101 Planting", "L-102 Roof garden"]
     expect sheet_tags(town) == ["A-201 rev A", "A-101 rev B → C", "L-101 rev A", "C-101 withdrawn"]
@@ -54,7 +45,7 @@ test "a sheet that's left out of only the sheets sent stays as it is" {
     town = marked_town().0
     expect town.preview(only_sent(second_index)).unchanged_count == 2
     town.record(town.answered(only_sent(second_index), []))
-    expect standing(town) == [2, 35, 10] and town.file().sheets.size == 5
+    expect town.submission() == 2 and town.points() == [35, 10, 46] and town.file().sheets.size == 5
   })
 }
 
@@ -68,7 +59,7 @@ test "an old index is warned of, and doesn't make a doubtful score firm" with te
     expect preview.with_earlier_mark == ["A-101"]
     expect listed(preview) == ["Revised: A-101 rev C → B (sub 3)"]
     town.record(only_sent("A-101 Site plan Rev B"))
-    expect standing(town) == [3, 30, 15]
+    expect town.submission() == 3 and town.points() == [30, 15, 46]
     expect sheet_tags(town)[1] == "A-101 rev B (sub 1) → B (sub 3)"
     expect town.preview(only_sent("A-101 Site plan Rev B")).with_earlier_mark == []
   })
@@ -92,7 +83,7 @@ test "an index that changes nothing is refused, unless a sheet is called revised
 
     expect town.file() == before
     town.record(PastedIndex { ..whole_set(marked_sheets), called_revised: ["L-101"] })
-    expect standing(town) == [2, 35, 10]
+    expect town.submission() == 2 and town.points() == [35, 10, 46]
     expect town.history()[0].ends_with("|Revised: L-101 rev A (sub 1) → A (sub 2).")
   })
 }
@@ -110,13 +101,15 @@ test "sheets from before marks take theirs once each is answered, but their hist
 
     if each(true, false) {
       town.record(town.answered(pasted, []))
-      expect standing(town) == [1, 45, 0]
+      expect town.submission() == 1 and town.points() == [45, 0, 46]
       expect sheet_tags(town) == ["A-201 rev A", "A-101 rev B", "L-101 rev A", "C-101 rev P1"]
       expect town.history()[0]
         == "recorded an index that only gave titles or first marks|Declared unchanged: A-101 rev B, A-201 rev A, C-101 rev P1, L-101 rev A."
     } else {
       town.record(town.answered(pasted, ["A-201"]))
-      expect standing(town) == [2, 25, 20] and sheet_tags(town)[0] == "A-201 sub 1 → rev A"
+      expect town.submission() == 2
+        and town.points() == [25, 20, 46]
+        and sheet_tags(town)[0] == "A-201 sub 1 → rev A"
     }
 
     expect town.history()[1..] == earlier
@@ -134,7 +127,9 @@ test "a sheet that was revised by hand takes its mark from a later index" with t
     expect town.preview(pasted).questions.map(it => (it.sheet, it.saved.revision, it.listed.mark))
       == [("L-101", 2, "B")]
     town.record(town.answered(pasted, []))
-    expect standing(town) == [2, 45, 0] and sheet_tags(town)[2] == "L-101 rev B"
+    expect town.submission() == 2
+      and town.points() == [45, 0, 46]
+      and sheet_tags(town)[2] == "L-101 rev B"
     expect town.history()[1] == "gave 10 points for Tree cover|Relied on L-101 sub 2."
   })
 }
@@ -170,7 +165,7 @@ test "nothing is saved but what was previewed" {
     changed = town.answered(only_sent(second_index), ["A-201"])
     expect town.pat.send(Server.indexing.record(town.id, seen, changed)) fails e
       and e.message.starts_with("The preview didn't show these changes")
-    expect standing(town) == [1, 45, 0]
+    expect town.submission() == 1 and town.points() == [45, 0, 46]
   })
 }
 

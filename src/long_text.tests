@@ -4,14 +4,13 @@ import server/scenarios { TestClient, move_clock, wait }
 import ../share/schedule { Criterion, Department }
 import ./certifying
 import ./drawings { Citation }
-import ./hearing { projectors, shows_every_score }
-import ./helpers/browser { open_preview }
-import ./helpers/town { Town, admin_with_samples, reviewer }
+import ./helpers/browser { open_preview, projectors, shows_every_score }
+import ./helpers/town { Town }
+import ./helpers/users { admin_with_samples, invited, reviewer }
 import ./helpers/values { day, only_sent, unscored }
 import ./indexing { PastedIndex }
 import ./main { play }
 import ./notes
-import ./people { invited }
 import ./planning { Transmittal }
 import ./scoring { Award }
 

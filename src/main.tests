@@ -1,6 +1,6 @@
 // Scenes run the real main on a simulated network, disk and clock. helpers/ has what they share.
 import server/scenarios
-import ./account { joined, signed_in }  // These and the next are for `stet eval`.
+import ./helpers/users { joined, signed_in }  // These are for `stet eval`.
 
 // Starts the server and runs a scene.
 pub fn play(scene: fn()) { play_on([], scene) }

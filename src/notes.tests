@@ -1,12 +1,13 @@
 import test_server
 import test_tabs { BrowserTab, TabStorageArea, css, role }
 import server/scenarios { wait }
-import ./account { sign_in_by_form, signed_in }
-import ./helpers/town { Town, reviewer }
+import ./helpers/browser { sign_in_by_form }
+import ./helpers/town { Town }
+import ./helpers/users { invited, reviewer, signed_in }
 import ./helpers/values { day, mill_yard, sheets }
 import ./main { play }
-import ./people { invited }
 import ./planning
+import ./people
 
 with scenarios
 

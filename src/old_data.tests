@@ -13,11 +13,10 @@
 import test_tabs
 import time
 import server/scenarios
-import ./account { signed_in }
-import ./helpers/town { Town, reviewer }
+import ./helpers/town { Town }
+import ./helpers/users { invited, reviewer, signed_in }
 import ./helpers/values { day }
 import ./main { play_on }
-import ./people { invited }
 import ./planning { Transmittal }
 import ./history
 import ./notes

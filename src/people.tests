@@ -1,32 +1,12 @@
 import test_tabs { css, open_tab }
 import server/scenarios { TestClient, anonymous, checkpoint, start }
-import ./account { mailed_code, signed_in }
 import ./helpers/town { Town }
+import ./helpers/users { id_of, invited, mailed_code, signed_in }
 import ./helpers/values { mill_yard, sheets }
 import ./main { play }
 import ./people
 import ./planning
 import ./reset
-import ./roles { Role }
-
-// Returns someone whom the admin has invited, and their account's id. Only a reviewer gets the
-// department.
-pub fn invited(
-  name: Str,
-  role: Role = :applicant,
-  department: Department = :parks,
-  calls_self: Str? = none,
-) -> (TestClient, Text) {
-  (admin, since) = (signed_in("admin"), checkpoint())
-  admin.send(Server.people.invite(calls_self else name, "{name}@example.com", role, department))
-  anonymous().send(Server.reset.set_password(mailed_code(name, since), "a-password"))
-  (signed_in(name), id_of(admin, name))
-}
-
-fn id_of(staff: TestClient, name: Str) -> Text {
-  everyone = staff.send(Server.people.list())
-  copy (everyone.first_where(it => it.email == "{name}@example.com") else panic("not listed")).id
-}
 
 test "an admin invites someone as a planner, demotes them, and disables them"
     with scenarios, test_tabs {

@@ -1,14 +1,15 @@
 import test_tabs { BrowserTab, css }
 import server/scenarios { anonymous }
-import ./account { UserName, joined, signed_in }
+import ./account { UserName }
 import ./board
 import ./case_file
 import ./hearing
-import ./helpers/town { Town, reviewer }
+import ./helpers/town { Town }
+import ./helpers/users { invited, joined, reviewer, signed_in }
 import ./helpers/values { day, mill_yard, sheets }
 import ./history
 import ./main { play }
-import ./people { invited }
+import ./people
 
 with scenarios
 
@@ -50,7 +51,7 @@ test "an index with row numbers is refused wherever it's pasted, but sheets can 
 
     expect town.resubmit(Transmittal { added: numbered }) fails e
       and (e.message, e.field) == (refusal, "added")
-    expect town.file().submission == 1
+    expect town.submission() == 1
 
     town.id = town.pat.send(Server.planning.open(details, "1 Cover\n2 Site plan\n3 2nd floor"))
     expect town.file().sheets.map(it => it.number) == ["1", "2", "3"]

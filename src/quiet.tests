@@ -2,14 +2,13 @@
 import test_tabs { BrowserTab, css, open_blank_tab }
 import time
 import server/scenarios { TestClient, checkpoint, move_clock, wait }
-import ./account { sign_in_by_form, signed_in }
-import ./helpers/browser { open_preview }
-import ./helpers/town { Town, admin_with_samples }
+import ./helpers/browser { open_preview, sign_in_by_form }
+import ./helpers/town { Town }
+import ./helpers/users { admin_with_samples, invited, signed_in }
 import ./helpers/values { day, marked_sheets, only_sent }
 import ./main { play }
 import ./notes
 import ./old_data { play_resubmitted }
-import ./people { invited }
 
 with scenarios, test_tabs
 

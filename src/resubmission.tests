@@ -3,7 +3,8 @@ import calls { Seen }
 import test_tabs { css }
 import server/scenarios { wait }
 import ./helpers/browser { pick_sheet }
-import ./helpers/town { Town, ready_town, reviewer }
+import ./helpers/town { Town, ready_town }
+import ./helpers/users { reviewer }
 import ./helpers/values { award, revising, unscored }
 import ./main { play }
 import ./planning { Transmittal }
@@ -90,7 +91,7 @@ test "a resubmission that makes no sense is explained" {
       expect town.resubmit(mistake) fails e and e.message == message
     }
 
-    expect town.file().submission == 1
+    expect town.submission() == 1
   })
 }
 
@@ -147,7 +148,7 @@ test "sheet numbers count whether they're pasted or left typed in the field" wit
     tab.paste("Revised sheets", "a-101, A-101, C-101")
     tab.type("Revised sheets", "L-101")
     if each(true, false) { tab.press("enter") }
-    expect town.file().submission == 1
+    expect town.submission() == 1
     tab.click("Record it")
     expect town.file().sheets.map(sheet => sheet.revision) == [2, 1, 2, 2]
   })
@@ -208,7 +209,7 @@ fn check_warning(filling: [Keystrokes]) {
       tab.click("Record it")
     }
 
-    if town.file().submission == 1 { return }
+    if town.submission() == 1 { return }
     expect warning == match town.points()[1] {
       0 => ["No firm score rests on the sheets named so far."]
       points => ["This puts {points} firm points in doubt."]
@@ -251,7 +252,7 @@ test "a planner is stopped if a colleague records a resubmission while their for
     town.revise(["A-201"])
     wait(5s)
     tab.click("Record it")
-    expect tab.has_text(css("dialog"), "has changed since") and town.file().submission == 2
+    expect tab.has_text(css("dialog"), "has changed since") and town.submission() == 2
   })
 }
 
@@ -264,6 +265,6 @@ test "a resubmission is recorded once, whatever the network does" with test_tabs
     tab.set_network(each(:lost_request(1), :lost_reply(1), :repeat(5s)))
     tab.click("Record it")
     wait(45s)
-    expect town.file().submission == 2 and not tab.is_visible("Record it")
+    expect town.submission() == 2 and not tab.is_visible("Record it")
   })
 }

@@ -2,7 +2,8 @@
 import test_tabs { css }
 import server/scenarios
 import ./helpers/browser { sheet_tags }
-import ./helpers/town { Town, marked_town, reviewer }
+import ./helpers/town { Town, marked_town }
+import ./helpers/users { reviewer }
 import ./helpers/values { mill_yard }
 import ./main { play }
 import ./planning { Transmittal }

@@ -1,11 +1,10 @@
 import server/scenarios
-import ./account { signed_in }
 import ./board
 import ./case_file
 import ./helpers/town { Town }
+import ./helpers/users { invited, signed_in }
 import ./helpers/values { day }
 import ./main { play }
-import ./people { invited }
 
 with scenarios
 

@@ -1,12 +1,12 @@
 import test_tabs { BrowserTab, css }
 import server/scenarios { anonymous, wait }
-import ./account { signed_in }
 import ./helpers/browser { pick_sheet }
-import ./helpers/town { Town, reviewer }
+import ./helpers/town { Town }
+import ./helpers/users { invited, reviewer, signed_in }
 import ./helpers/values { award, unscored }
 import ./main { play }
-import ./people { invited }
 import ./planning { Transmittal }
+import ./people
 
 with scenarios
 
@@ -315,7 +315,7 @@ test "whenever a drawing reaches an open screen, no score rests on it until it's
 
     if arrival is not :unrelated {
       expect town.points() == [0, 0, 100]
-      tab.click("I've checked {arrival.sheet} sub {town.file().submission}")
+      tab.click("I've checked {arrival.sheet} sub {town.submission()}")
       tab.click("Save score")
     }
 

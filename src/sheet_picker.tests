@@ -2,7 +2,8 @@
 import test_tabs { BrowserTab, css, role }
 import server/scenarios
 import ./helpers/browser { called_field, choose_extent, index_field }
-import ./helpers/town { Town, ready_town, reviewer }
+import ./helpers/town { Town, ready_town }
+import ./helpers/users { reviewer }
 import ./helpers/values { rev_a_sheets }
 import ./main { play }
 import ./planning { Transmittal }

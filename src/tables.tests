@@ -2,10 +2,11 @@
 import test_tabs { BrowserTab, css }
 import server/scenarios { wait }
 import ../share/schedule { Department }
-import ./helpers/town { Town, admin_with_samples, reviewer }
+import ./helpers/town { Town }
+import ./helpers/users { admin_with_samples, invited, reviewer }
 import ./helpers/values { day }
 import ./main { play }
-import ./people { invited }
+import ./people
 
 with scenarios, test_tabs
 

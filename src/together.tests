@@ -4,19 +4,19 @@ import random
 import sim
 import tasks
 import server/scenarios { Reply, kill, start, wait }
-import ./account { signed_in }
 import ./activity { Activity }
 import ./board
 import ./certifying
-import ./helpers/town { Town, marked_town, reviewer }
+import ./helpers/town { Town, marked_town }
+import ./helpers/users { invited, reviewer, signed_in }
 import ./helpers/values { award, mill_yard, only_sent, revising, sheets, unscored }
 import ./history
 import ./indexing
 import ./main { play }
 import ./notes
-import ./people { invited }
 import ./planning
 import ./scoring
+import ./people
 
 with scenarios
 
@@ -174,7 +174,7 @@ test "a resubmission is saved once, with its history, even if the server crashes
     recording = Server.planning.resubmit(town.id, Seen.of(1), revising(["L-101"]))
     _ = simulate(() => same_call.post_call(recording))
     same_call.send(recording)
-    expect town.points() == [30, 10, 55] and town.file().submission == 2
+    expect town.points() == [30, 10, 55] and town.submission() == 2
     expect town.pat.send(Server.history.lines(town.id)).size == 5
   })
 }

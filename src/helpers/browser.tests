@@ -1,7 +1,36 @@
 // Steps that someone takes in a browser, and what they read there.
 import test_tabs { BrowserTab, css, role }
+import server/scenarios { checkpoint }
+import ../../share/joining { anyone_may_join }
 import ../indexing { PastedIndex }
 import ./town { Town }
+import ./users { invited, mailed_code }
+
+// ## Accounts
+
+pub fn join_by_form(tab: BrowserTab, name: Str) {
+  if not anyone_may_join {
+    _ = invited(name)
+    return sign_in_by_form(tab, name, "a-password")
+  }
+
+  tab.click("Create an account")
+  tab.type("Email", "{name}@example.com")
+  tab.type("Name", name)
+  tab.type("Password", "a-password")
+  since = checkpoint()
+  tab.click("Join")
+  tab.type("Code", mailed_code(name, since))
+  tab.click("Join")
+}
+
+pub fn sign_in_by_form(tab: BrowserTab, name: Str, password: Str) {
+  tab.type("Email", "{name}@example.com")
+  tab.type("Password", password)
+  tab.click("Sign in")
+}
+
+// ## A proposal's screen
 
 // Each cited sheet as the scorecard shows it, in the order of the schedule.
 pub fn sheet_tags(town: Town) -> List<Text> {
@@ -39,4 +68,16 @@ pub fn open_preview(town: Town, pasted: PastedIndex) -> BrowserTab {
   choose_extent(tab, pasted.is_whole_set)
   tab.click("Preview")
   tab
+}
+
+// ## The hearing display
+
+pub const projectors = [(1920, 1080), (1280, 720), (1280, 800), (1024, 768), (3840, 2160)]
+
+// Nobody in the room can scroll, and the clicker's keys move through the agenda.
+pub fn shows_every_score(tab: BrowserTab, width: Int, height: Int) -> Bool {
+  tab.resize(width, height)
+  boxes = tab.bounding_boxes(css(".tile, .tile p, .tile small, h1, nav [aria-current]"))
+  tab.count(css(".tile p")) == 10
+    and boxes.all(it => it.x + it.width <= F64(width) and it.y + it.height <= F64(height))
 }

@@ -2,20 +2,18 @@
 import calls { Edit, Seen }
 import time
 import server/scenarios { TestClient }
-import ../../share/schedule { Criterion, Department, Points }
-import ../account { signed_in }
+import ../../share/schedule { Criterion, Points }
 import ../case_file { CaseFile }
 import ../certifying
 import ../drawings { Citation }
 import ../history
 import ../indexing { PastedIndex, Preview }
-import ../people { invited }
 import ../planning { Transmittal }
 import ../proposal { Details }
-import ../sample_data
 import ../score { Score }
 import ../scoring { Award }
 import ../texts { Line }
+import ./users { invited, reviewer }
 import ./values { marked_sheets, mill_yard, only_sent, rev_a_sheets, revising, sheets }
 
 // Pat is a planner, and Ann has applied to build Mill Yard, whose case number is `id`.
@@ -33,23 +31,14 @@ pub fn Town.with_proposal(self, name: Line, hearing: time.Date) -> Town {
   Town { ..self, id: @pat.send(Server.planning.open(details, sheets)) }
 }
 
-pub fn admin_with_samples() -> TestClient {
-  admin = signed_in("admin")
-  admin.send(Server.sample_data.load())
-  admin
-}
-
 pub fn Town.file(self) -> CaseFile { @pat.send(Server.case_file.get(@id)) }
+
+pub fn Town.submission(self) -> Int { @file().submission }
 
 // Mill Yard's firm, doubtful and unreviewed points.
 pub fn Town.points(self) -> List<Int> {
   tally = @file().tally
   [tally.firm, tally.doubtful, tally.unreviewed]
-}
-
-// The reviewer is named after their department.
-pub fn reviewer(department: Department) -> TestClient {
-  invited(department.name, :reviewer, department).0
 }
 
 pub fn Town.seen(self, criterion: Criterion) -> Seen<Score?> {
@@ -72,7 +61,7 @@ pub fn Town.score(self, scorer: TestClient, criterion: Criterion, points: Points
 }
 
 pub fn Town.resubmit(self, transmittal: Transmittal) {
-  @pat.send(Server.planning.resubmit(@id, Seen.of(@file().submission), transmittal))
+  @pat.send(Server.planning.resubmit(@id, Seen.of(@submission()), transmittal))
 }
 
 pub fn Town.revise(self, numbers: List<Text>) { @resubmit(revising(numbers)) }

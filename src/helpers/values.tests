@@ -61,6 +61,10 @@ pub fn score_of(points: Points, cited: [Text], reviewer_id: Str = "rae") -> Scor
 
 // ## Resubmissions
 
+// Against `marked_sheets`, this revises A-101, retitles A-201, adds L-102 and leaves out C-101.
+pub const second_index =
+  "A-101 Site plan Rev C\nA-201 Typical homes rev a\nL-101 Planting Rev A\nL-102 Roof garden Rev A"
+
 pub fn revising(numbers: List<Text>) -> Transmittal { Transmittal { revised: numbers } }
 
 pub fn changes_to(numbers: [Text]) -> Changes {
