@@ -46,9 +46,9 @@ test "an applicant can't tell that their proposal has a staff note" with scenari
   two_worlds.run(play, worlds => {
     town = Town()
     _ = worlds.secretly(
-      owner: town.pat,
+      owner: town.planner,
       outsiders: [copy town.ann, anonymous()],
-      () => town.pat.post_call(Server.notes.add(town.id, "Counsel has doubts.")),
+      () => town.planner.post_call(Server.notes.add(town.id, "Counsel has doubts.")),
     )
     town.revise(["L-101"])  // A later change mustn't leave a gap that shows.
     try_planning(town.ann, town.ann_id, town.id)
@@ -61,9 +61,9 @@ test "an applicant can't tell that someone else has a proposal" with scenarios {
     (town, (_, bo_id)) = (Town(), invited("bo"))
     kiln_court = Details { ..mill_yard(bo_id), name: "Kiln Court" }
     _ = worlds.secretly(
-      owner: town.pat,
+      owner: town.planner,
       outsiders: [copy town.ann, anonymous()],
-      () => town.pat.post_call(Server.planning.open(kiln_court, sheets)),
+      () => town.planner.post_call(Server.planning.open(kiln_court, sheets)),
     )
     try_planning(town.ann, bo_id, "DP-0002")
   })
@@ -107,7 +107,7 @@ fn set_up_users(name: Str) -> Customer {
   id = pat.send(
     Server.planning.open(Details { ..mill_yard(applicant_id), name: "{name} Yard" }, sheets)
   )
-  work_on(Town { pat, ann: applicant, ann_id: applicant_id, id }, scorers)
+  work_on(Town.existing(pat, id), scorers)
   Customer {
     people: [applicant],
     staff: [copy admin, copy planner, copy reviewer],  // They may see every applicant's data.
@@ -143,8 +143,8 @@ fn work_on(town: Town, scorers: [TestClient]) {
   }
 
   scored_version = version + 1 + Criterion.all.size
-  town.pat.send(Server.certifying.certify(town.id, Seen.of(scored_version)))
-  town.pat.send(
+  town.planner.send(Server.certifying.certify(town.id, Seen.of(scored_version)))
+  town.planner.send(
     Server.certifying.reopen(town.id, Seen.of(scored_version + 1), "New drawings came.")
   )
 }

@@ -3,7 +3,7 @@ import time
 import server/scenarios { TestClient, checkpoint, move_clock }
 import ./board
 import ./helpers/town { Town, marked_town }
-import ./helpers/users { invited }
+import ./helpers/users { planner }
 import ./helpers/values { award, day, only_sent, revising, unscored }
 import ./main { play }
 import ./notes
@@ -35,9 +35,9 @@ type Step =
 
 type Steps = List<Step> where it.size <= 10
 
-// Returns the name of whoever saved something, or none if nothing was. `town.pat` is Max here.
+// Returns the name of whoever saved something, or none if nothing was. Max runs this town.
 fn take_step(town: Town, parks: TestClient, step: Step, number: Int) -> Text? {
-  (max, id, file) = (town.pat, town.id, town.file())
+  (max, id, file) = (town.planner, town.id, town.file())
   {
     match step {
       :score => town.score(parks, :tree_cover, 10, ["L-101"])
@@ -89,9 +89,9 @@ fn check_against_diary(steps: [Step]) -> Int {
   var saved_count = 0
   play(() => {
     (opened, parks) = marked_town()
-    town = Town { ..opened, pat: invited("max", :planner).0 }
+    town = opened.run_by(planner("max"))
     other_id = opened.with_proposal("Kiln Court", day("2027-04-07")).id
-    other = sent_to(town.pat, other_id)
+    other = sent_to(town.planner, other_id)
     var for_staff = Text("2027-03-01 environment"), for_ann = copy for_staff
     for i, step in steps {
       move_clock(24h)
@@ -101,12 +101,16 @@ fn check_against_diary(steps: [Step]) -> Int {
         saved_count += 1
       }
 
-      for (viewer, expected) in [(town.pat, for_staff), (parks, for_staff), (town.ann, for_ann)] {
+      for (viewer, expected) in [
+        (town.planner, for_staff),
+        (parks, for_staff),
+        (town.ann, for_ann),
+      ] {
         sent = sent_to(viewer, town.id)
         expect "{time.date(sent.at)} {sent.who}" == expected
       }
 
-      expect sent_to(town.pat, other_id) == other
+      expect sent_to(town.planner, other_id) == other
     }
   })
 

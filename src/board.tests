@@ -13,9 +13,9 @@ with scenarios
 
 test "an applicant's board has only their own proposals" with test_tabs {
   play(() => {
-    Town { pat, ann, .. } = Town()
-    expect pat.open_tab("/").texts(css(".row-link")) == ["Mill Yard"]
-    expect ann.open_tab("/").texts(css(".row-link")) == ["Mill Yard"]
+    town = Town()
+    expect town.planner.open_tab("/").texts(css(".row-link")) == ["Mill Yard"]
+    expect town.ann.open_tab("/").texts(css(".row-link")) == ["Mill Yard"]
     expect joined("bo").open_tab("/").count(css(".row-link")) == 0
   })
 }
@@ -155,7 +155,7 @@ test "spare doubtful points hold a proposal back, and a doubtful zero only asks 
     _ = town.reach_target()
     town.score(reviewer(:environment), :stormwater, points, ["C-101"])
     town.revise(["C-101"])
-    tab = town.pat.open_tab("/")
+    tab = town.planner.open_tab("/")
     expect tab.texts(css(".stats dd"))[1] == ready_count
     expect tab.texts(css(".second-looks a > span")) == ["Stormwater {points} points"]
   })
@@ -186,10 +186,10 @@ test "a proposal isn't called short while a second look at a zero could get it t
 test "a hearing that has passed is flagged, and isn't taken for the next" with test_tabs {
   play(() => {
     town = Town()
-    _ = town.pat.send(
+    _ = town.planner.send(
       Server.planning.open(Details { ..mill_yard(town.ann_id), hearing: day("2027-03-01") }, sheets)
     )
-    tab = town.pat.open_tab("/")
+    tab = town.planner.open_tab("/")
     expect tab.texts(css(".hearing-date small")) == ["today", "in 16 days"]
     expect tab.count(css(".hearing-date .danger")) == 0
       and tab.texts(css(".stats dd"))[3] == "Mar 1"
@@ -204,7 +204,7 @@ test "a hearing that has passed is flagged, and isn't taken for the next" with t
 test "a hearing that has passed isn't flagged once its proposal is certified" with test_tabs {
   play(() => {
     heard = Town().with_proposal("Kiln Court", day("2027-02-26"))
-    tab = heard.pat.open_tab("/")
+    tab = heard.planner.open_tab("/")
     expect tab.texts(css(".hearing-date .danger")) == ["3 days ago"]
     _ = heard.reach_target()
     heard.certify()

@@ -42,7 +42,11 @@ test "the screen shows each total, and which sheet put each score in doubt" {
 test "only a planner is offered the planner's buttons" {
   play(() => {
     town = Town()
-    for (person, is_planner) in [(town.pat, true), (town.ann, false), (reviewer(:parks), false)] {
+    for (person, is_planner) in [
+      (town.planner, true),
+      (town.ann, false),
+      (reviewer(:parks), false),
+    ] {
       tab = person.open_tab("/")
       expect tab.is_visible("New proposal") == is_planner
       tab.click("Mill Yard")

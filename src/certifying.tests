@@ -3,7 +3,7 @@ import test_tabs { css }
 import server/scenarios { wait }
 import ./helpers/browser { pick_sheet }
 import ./helpers/town { Town, ready_town }
-import ./helpers/users { invited, reviewer, signed_in }
+import ./helpers/users { invited, planner, reviewer, signed_in }
 import ./helpers/values { day, mill_yard }
 import ./history
 import ./main { play }
@@ -53,7 +53,7 @@ test "only a planner certifies or reopens, and only what they've seen" {
     parks = town.reach_target()
     outdated = town.version()
     town.revise(["C-101"])
-    expect town.pat.send(Server.certifying.certify(town.id, outdated)) fails e
+    expect town.planner.send(Server.certifying.certify(town.id, outdated)) fails e
       and e.message == changed_meanwhile
     others = [copy town.ann, parks]
     for other in others {
@@ -62,7 +62,7 @@ test "only a planner certifies or reopens, and only what they've seen" {
     }
 
     town.certify()
-    expect town.pat.send(Server.certifying.reopen(town.id, outdated, "Why")) fails e
+    expect town.planner.send(Server.certifying.reopen(town.id, outdated, "Why")) fails e
       and e.message == changed_meanwhile
     for other in others {
       expect other.send(Server.certifying.reopen(town.id, town.version(), "Why")) fails e
@@ -91,11 +91,11 @@ test "a certified proposal is locked until it's reopened, though its hearing can
       Details { ..was, applicant_id: invited("bo").1 },
       Details { ..was, name: "Mill Court", hearing: day("2027-05-05") },
     ] {
-      expect town.pat.send(Server.planning.amend(town.id, Edit.of(was, now))) fails e
+      expect town.planner.send(Server.planning.amend(town.id, Edit.of(was, now))) fails e
         and e.message == locked
     }
 
-    _ = town.pat.send(Server.planning.amend(town.id, Edit.of(was, Details {
+    _ = town.planner.send(Server.planning.amend(town.id, Edit.of(was, Details {
       ..was,
       hearing: day("2027-05-05"),
     })))
@@ -113,11 +113,11 @@ test "any planner can give a certified proposal a note, archive it, put it back 
     var town = Town()
     _ = town.reach_target()
     town.certify()
-    town.pat = invited("max", :planner).0
-    town.pat.send(Server.notes.add(town.id, "Tell the clerk."))
+    town = town.run_by(planner("max"))
+    town.planner.send(Server.notes.add(town.id, "Tell the clerk."))
     town.archive()
-    town.pat.send(Server.planning.set_archived(town.id, town.version(), false))
-    expect town.pat.send(Server.board.rows()).map(it => it.stage) == [:certified]
+    town.planner.send(Server.planning.set_archived(town.id, town.version(), false))
+    expect town.planner.send(Server.board.rows()).map(it => it.stage) == [:certified]
     town.reopen()
   })
 }
@@ -126,13 +126,13 @@ test "a hearing date that has passed stops neither scoring nor certification" {
   play(() => {
     var town = Town()
     was = town.file().details
-    _ = town.pat.send(Server.planning.amend(town.id, Edit.of(was, Details {
+    _ = town.planner.send(Server.planning.amend(town.id, Edit.of(was, Details {
       ..was,
       hearing: day("2027-03-02"),
     })))
 
     wait(72h)
-    town.pat = signed_in("pat")
+    town = town.run_by(signed_in("pat"))
     _ = town.reach_target()
     town.certify()
   })
@@ -144,7 +144,7 @@ test "Certify is offered once the target is reached, and the history shows what 
     with test_tabs {
   play(() => {
     town = Town()
-    tab = town.pat.open_tab("/proposals/{town.id}")
+    tab = town.planner.open_tab("/proposals/{town.id}")
     expect tab.is_disabled("Certify")
     _ = town.reach_target()
     tab.reload()
@@ -173,7 +173,7 @@ test "Certify waits for spare points that are in doubt, and a planner can think 
     _ = town.reach_target()
     town.score(environment, :stormwater, 5, ["C-101"])
     town.revise(["C-101"])
-    tab = town.pat.open_tab("/proposals/{town.id}")
+    tab = town.planner.open_tab("/proposals/{town.id}")
     expect tab.is_disabled("Certify")
     expect tab.is_visible("Its firm points reach the target, but 5 points are still doubtful.")
 
@@ -200,14 +200,14 @@ test "a doubtful zero is “Not rescored” while the proposal is certified, and
     town.revise(["A-201"])
     town.certify()
     scorecard = town.ann.open_tab("/proposals/{town.id}")
-    display = town.pat.open_tab("/hearings/2027-03-17")
+    display = town.planner.open_tab("/hearings/2027-03-17")
     worklist = design.open_tab("/worklist")
     (badge, tile) = (css(".criterion.is-doubtful h4"), css(".tile.is-doubtful p"))
     expect scorecard.texts(badge) == ["Heritage Not rescored"]
     expect display.texts(tile) == ["0 of 7 Not rescored"]
     expect worklist.is_visible("This department is up to date.")
 
-    tab = town.pat.open_tab("/proposals/{town.id}")
+    tab = town.planner.open_tab("/proposals/{town.id}")
     for (field, text) in [
       ("Name", "Mill Court"),
       ("Summary", "None."),
@@ -240,7 +240,7 @@ test "a score that changes while a planner is confirming isn't certified unseen"
   play(() => {
     town = Town()
     parks = town.reach_target()
-    tab = town.pat.open_tab("/proposals/{town.id}")
+    tab = town.planner.open_tab("/proposals/{town.id}")
     tab.click("Certify")
     town.score(parks, :open_space, 15, ["A-101"])
     wait(5s)
@@ -254,9 +254,9 @@ test "the certificate and each line of the history have their own dates" with te
     var town = Town()
     _ = town.reach_target()
     wait(48h)
-    town.pat = signed_in("pat")
+    town = town.run_by(signed_in("pat"))
     town.certify()
-    tab = town.pat.open_tab("/proposals/{town.id}?tab=history")
+    tab = town.planner.open_tab("/proposals/{town.id}?tab=history")
     expect tab.has_text(css(".verdict"), "pat certified it on Mar 3, 2027")
     expect tab.texts(css(".history time")).map(it => Text(it.cut(',').0))
       == ["Mar 3", "Mar 1", "Mar 1", "Mar 1", "Mar 1"]
@@ -267,7 +267,7 @@ test "a resubmission that overtakes a certification stops it" with test_tabs {
   play(() => {
     town = Town()
     _ = town.reach_target()
-    tab = town.pat.open_tab("/proposals/{town.id}")
+    tab = town.planner.open_tab("/proposals/{town.id}")
     tab.click("Certify")
     tab.set_network(:late_request(2s))
     tab.click("Certify it")
@@ -281,7 +281,7 @@ test "a resubmission that overtakes a certification stops it" with test_tabs {
 test "a planner's own resubmission doesn't stop her certifying or archiving" with test_tabs {
   play(() => {
     town = ready_town()
-    tab = town.pat.open_tab("/proposals/{town.id}")
+    tab = town.planner.open_tab("/proposals/{town.id}")
     tab.click("Record resubmission")
     pick_sheet(tab, "Revised sheets", "C-101 Drainage")
     tab.click("Record it")
@@ -299,8 +299,8 @@ test "a planner's own resubmission doesn't stop her certifying or archiving" wit
 test "a colleague's resubmission while she's confirming does stop her" with test_tabs {
   play(() => {
     town = ready_town()
-    max = Town { ..town, pat: invited("max", :planner).0 }
-    tab = town.pat.open_tab("/proposals/{town.id}")
+    max = town.run_by(planner("max"))
+    tab = town.planner.open_tab("/proposals/{town.id}")
     if each(false, true) {
       tab.click("Record resubmission")
       pick_sheet(tab, "Revised sheets", "C-101 Drainage")

@@ -17,10 +17,10 @@ test "a click beside a form doesn't throw away what's been typed in it, and Esca
     case = "/proposals/{town.with_proposal("Kiln Court", day("2027-04-07")).id}"
     for (person, screen, button, field) in [
       (parks, case, "Score: Tree cover", "Finding, which the applicant can read"),
-      (town.pat, case, "Record resubmission", "New sheets, one to a line"),
-      (town.pat, case, "Paste an index", index_field),
-      (town.pat, "/proposals/{town.id}", "Reopen", "Reason, which the applicant can read"),
-      (town.pat, "/people", "Invite someone", "Their name"),
+      (town.planner, case, "Record resubmission", "New sheets, one to a line"),
+      (town.planner, case, "Paste an index", index_field),
+      (town.planner, "/proposals/{town.id}", "Reopen", "Reason, which the applicant can read"),
+      (town.planner, "/people", "Invite someone", "Their name"),
     ] {
       tab = person.open_tab(screen)
       tab.click(button)

@@ -95,7 +95,7 @@ test "the display doesn't go back to the first item when the one that's showing 
     town = Town()
     heard = town.with_proposal("Kiln Court", day("2027-03-17"))
     _ = town.with_proposal("Rope Walk", day("2027-03-17"))
-    tab = town.pat.open_tab("/hearings/2027-03-17")
+    tab = town.planner.open_tab("/hearings/2027-03-17")
     tab.press("right")
     heard.archive()
     wait(5s)
@@ -109,7 +109,7 @@ test "however the agenda changes, the display stays on its item, or else goes on
     (town, hearing) = (Town(), day("2027-04-07"))
     var due: List<Text> = ["Kiln Court", "Rope Walk", "Tide Mill"]
     cases = Map.of(due, name => (name, town.with_proposal(name, hearing)))
-    tab = town.pat.open_tab("/hearings/{hearing}")
+    tab = town.planner.open_tab("/hearings/{hearing}")
     var place = each(0..3)
     for _ in 0..place { tab.press("right") }
 
@@ -135,7 +135,7 @@ test "a score that cites every floor of a tower leaves the others on the screen"
     (town, plans) = (Town(), floor_plans(14))
     town.resubmit(Transmittal { added: plans.map(it => Text("{it} Floor plan")).join("\n") })
     town.score(reviewer(:housing), :affordable_homes, 20, plans)
-    expect shows_every_score(town.pat.open_tab("/hearings/2027-03-17"), 1920, 1080)
+    expect shows_every_score(town.planner.open_tab("/hearings/2027-03-17"), 1920, 1080)
   })
 }
 
@@ -146,7 +146,7 @@ test "the longest names, agenda and lists of sheets fit on any projector" {
     (town, plans) = (Town().with_proposal(name, hearing), floor_plans(496))
     for _ in 0..20 { _ = town.with_proposal(name, hearing) }
     was = town.file().details
-    _ = town.pat.send(Server.planning.amend(town.id, Edit.of(was, Details {
+    _ = town.planner.send(Server.planning.amend(town.id, Edit.of(was, Details {
       ..was,
       address: name,
     })))
@@ -158,7 +158,7 @@ test "the longest names, agenda and lists of sheets fit on any projector" {
     town.score(parks, :open_space, 15, plans[..3])
     town.revise(plans[494..].list())
 
-    tab = town.pat.open_tab("/hearings/{hearing}")
+    tab = town.planner.open_tab("/hearings/{hearing}")
     for (width, height) in projectors { expect shows_every_score(tab, width, height) }
 
     // The sheets that put a score in doubt are shown before the rest.
@@ -172,7 +172,7 @@ test "today's hearing is listed first, and one that has passed last" {
     town = Town()
     _ = town.with_proposal("Kiln Court", day("2027-02-28"))
     _ = town.with_proposal("Rope Walk", day("2027-03-01"))
-    expect town.pat.open_tab("/hearings").texts(css("ol a"))
+    expect town.planner.open_tab("/hearings").texts(css("ol a"))
       == ["Rope Walk", "Mill Yard", "Kiln Court"]
   })
 }
@@ -180,7 +180,7 @@ test "today's hearing is listed first, and one that has passed last" {
 test "the display follows the board, and is only for the staff to open" {
   play(() => {
     town = Town()
-    tab = town.pat.open_tab("/hearings/2027-03-17")
+    tab = town.planner.open_tab("/hearings/2027-03-17")
     _ = town.reach_target()
     wait(5s)
     expect tab.texts(css(".figures dd")) == ["40", "0", "55"] and tab.is_visible("Ready to certify")

@@ -24,7 +24,7 @@ test "the history says who did what, to the applicant and to no stranger" {
     parks.send(Server.scoring.withdraw(town.id, :tree_cover, town.seen(:tree_cover)))
     was = town.file().details
     for now in [copy was, Details { ..was, bonus: :large, hearing: day("2027-04-07") }] {
-      _ = town.pat.send(Server.planning.amend(town.id, Edit.of(was, now)))
+      _ = town.planner.send(Server.planning.amend(town.id, Edit.of(was, now)))
     }
 
     expect town.ann.send(Server.history.lines(town.id))

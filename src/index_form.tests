@@ -3,7 +3,7 @@ import test_tabs { BrowserTab, css }
 import server/scenarios { wait }
 import ./helpers/browser { called_field, choose_extent, index_field, open_preview, pick_sheet }
 import ./helpers/town { Town, marked_town, ready_town }
-import ./helpers/users { invited, reviewer }
+import ./helpers/users { planner, reviewer }
 import ./helpers/values { marked_sheets, only_sent, rev_a_sheets, second_index, whole_set }
 import ./main { play }
 import ./old_data { play_unmarked }
@@ -127,7 +127,7 @@ test "a colleague's index stops the save once, and the pasted text is kept" {
   play(() => {
     town = marked_town().0
     tab = open_preview(town, only_sent("A-101 Site plan Rev C"))
-    (Town { ..town, pat: invited("max", :planner).0 }).retitle("A-201 Typical homes Rev A")
+    town.run_by(planner("max")).retitle("A-201 Typical homes Rev A")
     if each(true, false) { wait(5s) }
     tab.click("Record it")
     expect tab.has_text(css("dialog"), "The drawings have changed since this was previewed")

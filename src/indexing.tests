@@ -3,7 +3,7 @@ import test_tabs
 import server/scenarios
 import ./helpers/browser { sheet_tags }
 import ./helpers/town { Town, marked_town }
-import ./helpers/users { invited }
+import ./helpers/users { planner }
 import ./helpers/values { marked_sheets, only_sent, second_index, whole_set }
 import ./main { play }
 import ./old_data { play_unmarked }
@@ -137,14 +137,14 @@ test "a sheet that was revised by hand takes its mark from a later index" with t
 test "a preview can't be saved after any change to the drawings, even one that was undone" {
   play(() => {
     town = marked_town().0
-    max = Town { ..town, pat: invited("max", :planner).0 }
+    max = town.run_by(planner("max"))
     pasted = only_sent("A-101 Site plan Rev C")
     saving = Server.indexing.record(town.id, Seen.of(town.preview(pasted).comparison), pasted)
     change = each(0..3)
     if change == 0 { max.revise(["C-101"]) } else { max.retitle("A-201 Flats Rev A") }
     if change == 2 { max.retitle("A-201 Homes Rev A") }
     before = town.file()
-    expect town.pat.send(saving) fails e and e.message.starts_with("The drawings have changed")
+    expect town.planner.send(saving) fails e and e.message.starts_with("The drawings have changed")
     expect town.file() == before
   })
 }
@@ -158,12 +158,13 @@ test "nothing is saved but what was previewed" {
       only_sent(second_index.replace("Roof garden", "Roof")),
       PastedIndex { ..only_sent(second_index), called_revised: ["L-101"] },
     ] {
-      expect town.pat.send(Server.indexing.record(town.id, seen, town.answered(other, []))) fails e
-        and e.message.starts_with("The preview didn't show these changes")
+      expect town.planner.send(
+        Server.indexing.record(town.id, seen, town.answered(other, []))
+      ) fails e and e.message.starts_with("The preview didn't show these changes")
     }
 
     changed = town.answered(only_sent(second_index), ["A-201"])
-    expect town.pat.send(Server.indexing.record(town.id, seen, changed)) fails e
+    expect town.planner.send(Server.indexing.record(town.id, seen, changed)) fails e
       and e.message.starts_with("The preview didn't show these changes")
     expect town.submission() == 1 and town.points() == [45, 0, 46]
   })
@@ -178,7 +179,7 @@ test "only a planner previews or records an index, and not on a certified propos
     for (person, message) in [
       (town.ann, "Only a planner can do that."),
       (parks, "Only a planner can do that."),
-      (town.pat, "This proposal is certified, so a planner has to reopen it first."),
+      (town.planner, "This proposal is certified, so a planner has to reopen it first."),
     ] {
       expect person.send(Server.indexing.preview(town.id, pasted)) fails e and e.message == message
       expect person.send(Server.indexing.record(town.id, seen, pasted)) fails e
@@ -201,7 +202,7 @@ test "of 500 sheets, just the three that changed are listed, and there's no room
     refusal = "A drawing set can have up to 500 sheets."
     expect town.preview(one_more) fails e and e.message == refusal
     saving = Server.indexing.record(town.id, Seen.of(preview.comparison), one_more)
-    expect town.pat.send(saving) fails e and e.message == refusal
+    expect town.planner.send(saving) fails e and e.message == refusal
   })
 }
 

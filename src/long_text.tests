@@ -24,7 +24,7 @@ test "a name of 100 W's leaves every status on the board, and fits its own scree
   play(() => {
     town = Town().with_proposal("W".repeat(100), day("2027-04-07"))
     town.amend(it => { it.address = "M".repeat(100) })
-    tab = town.pat.open_tab("/")
+    tab = town.planner.open_tab("/")
     tab.resize(1280, 800)
     statuses = tab.bounding_boxes(css(".stage"))
     expect statuses.size == 2 and statuses.all(it => it.x + it.width <= 1280.0)
@@ -39,12 +39,12 @@ test "the last activity of someone with the longest name fits a phone, a tablet 
   play(() => {
     (admin, max) = (admin_with_samples(), invited("max", :planner, calls_self: wide(100)).0)
     for id in ["DP-0001", "DP-0002"] { max.send(Server.notes.add(id, "Any news?")) }
-    (Town { pat: max, ann: admin, ann_id: "", id: "DP-0003" }).archive()
+    Town.existing(max, "DP-0003").archive()
     move_clock(24h * 14)
     for (screen, shown) in [("/", "Mar 1, 2027 Quiet"), ("/archive", "Mar 1, 2027")] {
       tab = admin.open_tab(screen)
 
-      // Besides the ticket's three widths, these are the narrowest for each of the table's layouts.
+      // 390, 820 and 1280 are common screens. The rest are the narrowest for each of the layouts.
       for width in [390, 769, 820, 928, 1088, 1200, 1280] {
         tab.resize(width, 800)
         expect tab.texts(css(".last-activity"))[0] == "{shown} {wide(100)}"
@@ -65,8 +65,8 @@ const wide_sheets: List<Text> = ["WWWWWWWWWWW1", "WWWWWWWWWWW2", "WWWWWWWWWWW3"]
 fn widest_town() -> (Town, TestClient) {
   (town, (parks, _)) = (Town(), invited("rae", :reviewer, :parks, calls_self: wide(100)))
   (_, applicant_id) = invited("w".repeat(64), calls_self: wide(100))
-  pat = invited("max", :planner, calls_self: wide(100)).0
-  certified = Town { ..town, pat }
+  max = invited("max", :planner, calls_self: wide(100)).0
+  certified = town.run_by(max)
   open = certified.with_proposal("Kiln Court", day("2027-03-17"))
   for case in [copy certified, copy open] {
     case.amend(it => {
@@ -92,10 +92,10 @@ fn widest_town() -> (Town, TestClient) {
   certified.score(design, :heritage, 7, ["A-201"])
   certified.score(parks, :tree_cover, 10, wide_sheets)
   certified.certify()
-  pat.send(Server.certifying.reopen(certified.id, certified.version(), wide(2_000)))
+  max.send(Server.certifying.reopen(certified.id, certified.version(), wide(2_000)))
   certified.certify()
   open.score(parks, :tree_cover, 10, ["L-101"])
-  pat.send(Server.notes.add(open.id, wide(2_000)))
+  max.send(Server.notes.add(open.id, wide(2_000)))
   (open, parks)
 }
 
@@ -112,24 +112,24 @@ test "the widest text wraps on every screen and in every dialog, from a desk to 
   set_time_limit(5m)
   play(() => {
     (town, parks) = widest_town()
-    (pat, open, certified) = (town.pat, "/proposals/{town.id}", "/proposals/DP-0001")
+    (max, open, certified) = (town.planner, "/proposals/{town.id}", "/proposals/DP-0001")
     var faults = List<Text>()
     visits: List<(TestClient, Text, List<Text>)> = [
-      (pat, "/", []),
+      (max, "/", []),
       (parks, "/worklist", []),
-      (pat, "/hearings", []),
-      (pat, "/people", []),
-      (pat, "/new", []),
-      (pat, "/account", []),
-      (pat, open, []),
-      (pat, open, ["Drawings"]),
-      (pat, open, ["Staff notes 1"]),
-      (pat, open, ["Edit"]),
-      (pat, open, ["Record resubmission", "Revised sheets"]),
-      (pat, open, ["Record resubmission", "Revised sheets", role(:option, "L-101 Planting")]),
+      (max, "/hearings", []),
+      (max, "/people", []),
+      (max, "/new", []),
+      (max, "/account", []),
+      (max, open, []),
+      (max, open, ["Drawings"]),
+      (max, open, ["Staff notes 1"]),
+      (max, open, ["Edit"]),
+      (max, open, ["Record resubmission", "Revised sheets"]),
+      (max, open, ["Record resubmission", "Revised sheets", role(:option, "L-101 Planting")]),
       (parks, open, ["Look again: Public open space"]),
-      (pat, certified, ["History"]),
-      (pat, certified, ["Reopen"]),
+      (max, certified, ["History"]),
+      (max, certified, ["Reopen"]),
     ]
     for (person, screen, buttons) in visits {
       tab = person.open_tab(screen)
@@ -148,7 +148,7 @@ test "a mistyped sheet number, a sheet's tooltip and the question before certify
     (town, parks) = widest_town()
     for (person, button, field, submit) in [
       (parks, "Change: Tree cover", "Sheets you relied on", "Save score"),
-      (town.pat, "Record resubmission", "Revised sheets", "Record it"),
+      (town.planner, "Record resubmission", "Revised sheets", "Record it"),
     ] {
       tab = person.open_tab("/proposals/{town.id}")
       tab.click(button)
@@ -160,7 +160,7 @@ test "a mistyped sheet number, a sheet's tooltip and the question before certify
     }
 
     (Town { ..town, id: "DP-0001" }).reopen()
-    tab = town.pat.open_tab("/proposals/DP-0001")
+    tab = town.planner.open_tab("/proposals/DP-0001")
 
     // If hovering had to scroll, a late scroll event would hide the tooltip.
     tab.resize(1280, 2600)
@@ -179,7 +179,7 @@ test "the hearing display still fits on any projector" {
     town = widest_town().0
     town.amend(it => { it.name = wide(32) })  // This is the longest that's set in large type.
     town.score(invited("ray", :reviewer, :parks).0, :tree_cover, 10, wide_sheets)
-    tab = town.pat.open_tab("/hearings/2027-03-17")
+    tab = town.planner.open_tab("/hearings/2027-03-17")
     for item in ["Certified", "Points in doubt"] {
       expect tab.is_visible(item)
       for (width, height) in projectors {
@@ -220,7 +220,7 @@ test "the hearing display fits with the widest marks on every score, and cuts no
   play(() => {
     // Only the first is long enough to be set in smaller type.
     (mark, label) = each(("WWWW", "rev WWWW (sub 10) → WWWW (sub 11)"), ("MMMM", "rev WWWW → MMMM"))
-    tab = widest_marks(mark).pat.open_tab("/hearings/2027-03-17")
+    tab = widest_marks(mark).planner.open_tab("/hearings/2027-03-17")
     expect tab.texts(css(".sheet-tag"))[0] == "WWWWWWWWWWW1 {label}"
     for (width, height) in projectors {
       expect shows_every_score(tab, width, height)
@@ -238,7 +238,7 @@ test "the widest marks wrap on a proposal's screen, and in an index's preview" {
     tab.click("Look again: Tree cover")
     expect spills(tab) == []
     for screen in ["drawings", "history"] {
-      expect spills(town.pat.open_tab("/proposals/{town.id}?tab={screen}")) == []
+      expect spills(town.planner.open_tab("/proposals/{town.id}?tab={screen}")) == []
     }
 
     town.revise([wide_sheets[0]])

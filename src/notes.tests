@@ -14,9 +14,9 @@ with scenarios
 test "the staff share a proposal's notes, and its applicant's page never gets one" with test_tabs {
   play(() => {
     town = Town()
-    other_id = town.pat.send(Server.planning.open(mill_yard(town.ann_id), sheets))
-    town.pat.send(Server.notes.add(other_id, "About another case."))
-    town.pat.send(Server.notes.add(town.id, "Counsel has doubts."))
+    other_id = town.planner.send(Server.planning.open(mill_yard(town.ann_id), sheets))
+    town.planner.send(Server.notes.add(other_id, "About another case."))
+    town.planner.send(Server.notes.add(town.id, "Counsel has doubts."))
     anns = town.ann.open_tab("/proposals/{town.id}?tab=notes")
     tab = reviewer(:parks).open_tab("/proposals/{town.id}")
     tab.click("Staff notes 1")
@@ -38,7 +38,8 @@ test "an applicant can neither read nor write notes, even on their own proposal"
     refusal = "Only the town's staff can do that."
     expect town.ann.send(Server.notes.list(town.id)) fails e and e.message == refusal
     expect town.ann.send(Server.notes.add(town.id, "Hello")) fails e and e.message == refusal
-    expect town.pat.send(Server.notes.add("DP-0002", "Too soon")) fails e and e.kind is :not_found
+    expect town.planner.send(Server.notes.add("DP-0002", "Too soon")) fails e
+      and e.kind is :not_found
   })
 }
 
@@ -46,14 +47,14 @@ test "a reviewer's open page is sent no more notes once they've left the staff" 
   play(() => {
     (town, admin, (rae, rae_id)) = (Town(), signed_in("admin"), invited("rae", :reviewer))
     tab = rae.open_tab("/proposals/{town.id}?tab=notes")
-    town.pat.send(Server.notes.add(town.id, "The survey looks old."))
+    town.planner.send(Server.notes.add(town.id, "The survey looks old."))
     wait(5s)
     expect tab.received_text().contains("The survey")
 
     admin.send(
       each(Server.people.set_role(rae_id, :applicant), Server.people.set_disabled(rae_id, true))
     )
-    town.pat.send(Server.notes.add(town.id, "Counsel has doubts."))
+    town.planner.send(Server.notes.add(town.id, "Counsel has doubts."))
     wait(5s)
     expect not tab.received_text().contains("Counsel")
     expect not tab.is_visible("The survey looks old.")
@@ -68,7 +69,7 @@ test "a half-written note waits in its field while its author looks at the histo
   play(() => {
     town = Town()
     _ = town.with_proposal("Kiln Court", day("2027-04-07"))
-    tab = town.pat.open_tab("/proposals/{town.id}?tab=notes")
+    tab = town.planner.open_tab("/proposals/{town.id}?tab=notes")
     tab.type(field, "Call counsel")
     tab.click("Add note")
     wait(3h)
@@ -81,7 +82,8 @@ test "a half-written note waits in its field while its author looks at the histo
     expect tab.value(field) == ""
     expect tab.texts(css(".notes p")) == ["The soil report is missing", "Call counsel"]
     expect tab.texts(css(".notes time")) == ["now", "3 hours ago"]
-    [later, earlier] = town.pat.send(Server.notes.list(town.id)) else panic("there are two notes")
+    [later, earlier] =
+      town.planner.send(Server.notes.list(town.id)) else panic("there are two notes")
     expect 3h <= later.at - earlier.at < 3h + 1m
 
     tab.type(field, "Ask Parks")
@@ -121,7 +123,7 @@ fn check_drafts(moves: [Move]) {
   play(() => {
     mill = Town()
     cases = [copy mill, mill.with_proposal("Kiln Court", day("2027-04-07"))]
-    tab = mill.pat.open_tab("/proposals/{mill.id}?tab=notes")
+    tab = mill.planner.open_tab("/proposals/{mill.id}?tab=notes")
     var drafts: List<Text> = ["", ""], place = 0
     for i, move in moves {
       match move {
@@ -147,7 +149,7 @@ fn check_drafts(moves: [Move]) {
         }
         :colleague_acts => {
           cases[place].revise(["C-101"])
-          mill.pat.send(Server.notes.add(cases[place].id, "Note {i}."))
+          mill.planner.send(Server.notes.add(cases[place].id, "Note {i}."))
           wait(5s)
         }
       }
@@ -161,7 +163,7 @@ fn check_drafts(moves: [Move]) {
 test "a draft isn't stored on the device, or left for whoever signs in next" with test_tabs {
   play(() => {
     (town, _) = (Town(), reviewer(:parks))
-    tab = town.pat.open_tab("/proposals/{town.id}?tab=notes")
+    tab = town.planner.open_tab("/proposals/{town.id}?tab=notes")
     tab.type(field, "Ask counsel")
     tab.click("History")
     wait(5s)
@@ -187,9 +189,9 @@ const notes_tab = css("[role=tab]:last-child")
 
 fn shows_secret(tab: BrowserTab) -> Bool { tab.screen().contains("misled") }
 
-// Pat comes from the display, so that Back leads to it, and types a note on Mill Yard.
+// The planner comes from the display, so that Back leads to it, and types a note on Mill Yard.
 fn type_secret(town: Town) -> BrowserTab {
-  tab = town.pat.open_tab(display)
+  tab = town.planner.open_tab(display)
   tab.click("Close the display")
   tab.click("Mill Yard")
   tab.click(notes_tab)
@@ -227,7 +229,7 @@ test "a note that fails to send isn't on the display, and still waits in its fie
     expect tab.has_text(css("body"), "your text may not have been saved")
     tab.click("Mill Yard")
     tab.click("Staff notes")
-    expect town.pat.send(Server.notes.list(town.id)) == [] and tab.value(field) == secret
+    expect town.planner.send(Server.notes.list(town.id)) == [] and tab.value(field) == secret
     tab.click("Add note")
     expect tab.texts(css(".notes p")) == [secret]
   })
@@ -268,8 +270,8 @@ fn expect_nothing_projected(tab: BrowserTab) {
 fn check_display(turns: [Turn]) {
   play(() => {
     (max, max_id) = invited("max", :planner)
-    town = Town { ..Town(), pat: max }
-    town.pat.send(Server.notes.add(town.id, "Counsel was misled too."))
+    town = Town().run_by(max)
+    town.planner.send(Server.notes.add(town.id, "Counsel was misled too."))
     tab = type_secret(town)
     var behind = 2, ahead = 0  // The tab's history has at least these.
     for turn in turns + [Turn.reconnect, :to_display, :pause] {

@@ -33,14 +33,11 @@ pub fn play_unmarked(id: Str, scene: fn(Town)) { play_saved(unmarked_files, id, 
 
 pub fn play_resubmitted(scene: fn(Town)) { play_saved(resubmitted_files, "DP-0001", scene) }
 
-// The admin stands in for both Pat and Ann, whose passwords only worked when this was saved.
+// The admin stands in for Pat, whose password only worked when this was saved.
 fn play_saved(saved_files: [(Str, [u8])], id: Str, scene: fn(Town)) {
   paths = saved_files.map(((name, _)) => Text("data/{name}"))
   files = List.filled_by(paths.size, i => (paths[i][..], saved_files[i].1))
-  play_on(files, () => {
-    admin = signed_in("admin")
-    scene(Town { pat: admin, ann: admin, ann_id: "", id })
-  })
+  play_on(files, () => scene(Town.existing(signed_in("admin"), id)))
 }
 
 test "a proposal that was given to its scorer can still be edited, scored and handed on" {
@@ -68,7 +65,7 @@ test "a hearing in a mistyped year breaks no screen, and stops no other edit" wi
   (id, name, hearing) =
     each(("DP-0002", "Kiln Court", "0001-01-01"), ("DP-0003", "Rope Walk", "9999-12-31"))
   play_old(id, town => {
-    tab = town.pat.open_tab("/proposals/{id}?tab=history")
+    tab = town.planner.open_tab("/proposals/{id}?tab=history")
     expect tab.is_visible("pat edited the details")
     for screen in ["/", "/worklist", "/hearings", "/hearings/{hearing}"] {
       tab.visit(screen)
@@ -94,10 +91,10 @@ test "sheets that were saved before marks have none, and keep their whole titles
 
 test "a proposal from before last activity keeps its history and its note" {
   play_resubmitted(town => {
-    lines = town.pat.send(Server.history.lines(town.id))
+    lines = town.planner.send(Server.history.lines(town.id))
     expect lines.map(it => "{time.date(it.at)} {it.who}") == ["2027-01-07 Max", "2027-01-04 pat"]
     expect town.history()[0].starts_with("recorded submission 2")
-    expect town.pat.send(Server.notes.list(town.id)).map(it => time.date(it.at))
+    expect town.planner.send(Server.notes.list(town.id)).map(it => time.date(it.at))
       == [day("2027-01-05")]
   })
 }

@@ -50,7 +50,7 @@ fn prepare(tab: BrowserTab, town: Town, action: Action) -> Text {
 fn check_each_is_saved(presses: [Press]) {
   play(() => {
     town = ready_town()
-    tab = town.pat.open_tab("/proposals/{town.id}")
+    tab = town.planner.open_tab("/proposals/{town.id}")
     for press in presses {
       (button, lines) = (prepare(tab, town, press.action), town.history().size)
       if press.is_reply_lost { tab.set_network(:lost_reply(1)) }

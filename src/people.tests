@@ -125,7 +125,7 @@ test "nor can they get there by a second invitation, the archive or the server's
 test "a planner can disable an applicant and enable them again, but is offered no roles"
     with scenarios, test_tabs {
   play(() => {
-    tab = Town().pat.open_tab("/people")
+    tab = Town().planner.open_tab("/people")
     for (choice, is_disabled) in [("Disable", true), ("Enable", false)] {
       tab.click("Change ann@example.com")
       expect tab.count(css("[role=menuitemradio]")) == 0

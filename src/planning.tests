@@ -15,7 +15,7 @@ with scenarios
 
 test "only a planner opens a proposal, and only for an applicant" {
   play(() => {
-    Town { pat, ann, ann_id, id } = Town()
+    Town { planner: pat, ann, ann_id, id } = Town()
     (rae, rae_id) = invited("rae", :reviewer)
     opening = Server.planning.open(mill_yard(ann_id), sheets)
     expect ann.send(opening) fails e and e.message == "Only a planner can do that."
@@ -35,7 +35,7 @@ test "a proposal starts with its sheets, in order and at their first revision" {
     town = Town()
     expect town.file().sheets.map(it => "{it.number} {it.revision}")
       == ["A-101 1", "A-201 1", "C-101 1", "L-101 1"]
-    expect town.pat.send(Server.planning.open(mill_yard(town.ann_id), " \n")) fails e
+    expect town.planner.send(Server.planning.open(mill_yard(town.ann_id), " \n")) fails e
       and e.message == "List at least one sheet."
   })
 }
@@ -45,22 +45,22 @@ test "an index with row numbers is refused wherever it's pasted, but sheets can 
     var town = Town()
     (details, numbered) = (mill_yard(town.ann_id), "A-100 Site\n2. a-101 Plan")
     refusal = "Line 2 begins with a row number. Leave out the row numbers."
-    expect town.pat.send(Server.planning.open(details, numbered)) fails e
+    expect town.planner.send(Server.planning.open(details, numbered)) fails e
       and (e.message, e.field) == (refusal, "sheets")
-    expect town.pat.send(Server.board.rows()).size == 1
+    expect town.planner.send(Server.board.rows()).size == 1
 
     expect town.resubmit(Transmittal { added: numbered }) fails e
       and (e.message, e.field) == (refusal, "added")
     expect town.submission() == 1
 
-    town.id = town.pat.send(Server.planning.open(details, "1 Cover\n2 Site plan\n3 2nd floor"))
+    town.id = town.planner.send(Server.planning.open(details, "1 Cover\n2 Site plan\n3 2nd floor"))
     expect town.file().sheets.map(it => it.number) == ["1", "2", "3"]
   })
 }
 
 test "a proposal that's given to another applicant is hidden from the first" {
   play(() => {
-    (Town { pat, ann, ann_id, id }, (bo, bo_id)) = (Town(), invited("bo"))
+    (Town { planner: pat, ann, ann_id, id }, (bo, bo_id)) = (Town(), invited("bo"))
     expect bo.send(Server.case_file.get(id)) fails e and e.kind is :not_found
     handing_over = Server.planning.amend(id, Edit.of(mill_yard(ann_id), mill_yard(bo_id)))
     for other in [copy ann, copy bo, invited("rae", :reviewer).0] {
@@ -78,7 +78,7 @@ test "a proposal can't be handed to someone on the staff, or to nobody" {
     (town, (_, rae_id)) = (Town(), invited("rae", :reviewer))
     for wrong_id in [rae_id, "nobody"] {
       handing_over = Edit.of(mill_yard(town.ann_id), mill_yard(wrong_id))
-      expect town.pat.send(Server.planning.amend(town.id, handing_over)) fails e
+      expect town.planner.send(Server.planning.amend(town.id, handing_over)) fails e
         and e.message == "Choose an applicant from the list."
     }
   })
@@ -90,9 +90,9 @@ test "a former reviewer isn't given a proposal while one of its scores is theirs
     town.score(rae, :open_space, 10, ["A-101"])
     signed_in("admin").send(Server.people.set_role(rae_id, :applicant))
     refusal = "They gave this proposal its score for Public open space, so they can't be its applicant until that's replaced or withdrawn."
-    lines = town.pat.send(Server.history.lines(town.id))
+    lines = town.planner.send(Server.history.lines(town.id))
     expect town.give_to(rae_id) fails e and (e.message, e.field) == (refusal, "applicant_id")
-    expect town.pat.send(Server.history.lines(town.id)) == lines
+    expect town.planner.send(Server.history.lines(town.id)) == lines
 
     town.revise(["A-101"])
     expect town.give_to(rae_id) fails e and e.message == refusal
@@ -109,15 +109,15 @@ test "a disabled applicant gets no other proposal, but their own can still be ed
   play(() => {
     (town, (_, bo_id)) = (Town(), invited("bo"))
     opening = Server.planning.open(mill_yard(bo_id), sheets)
-    bos = Town { ..town, id: town.pat.send(opening) }
-    town.pat.send(Server.people.set_disabled(bo_id, true))
-    expect town.pat.send(opening) fails e
+    bos = Town { ..town, id: town.planner.send(opening) }
+    town.planner.send(Server.people.set_disabled(bo_id, true))
+    expect town.planner.send(opening) fails e
       and (e.message, e.field) == (disabled_refusal, "applicant_id")
     expect town.give_to(bo_id) fails e
       and (e.message, e.field) == (disabled_refusal, "applicant_id")
 
     bos.move_hearing(day("2027-04-07"))
-    expect town.pat.send(Server.board.rows()).map(it => "{it.applicant} {it.hearing}")
+    expect town.planner.send(Server.board.rows()).map(it => "{it.applicant} {it.hearing}")
       == ["ann 2027-03-17", "bo 2027-04-07"]
   })
 }
@@ -144,12 +144,12 @@ test "an edit from a form that's out of date doesn't undo another" {
   play(() => {
     town = Town()
     was = town.file().details
-    _ = town.pat.send(Server.planning.amend(town.id, Edit.of(was, Details {
+    _ = town.planner.send(Server.planning.amend(town.id, Edit.of(was, Details {
       ..was,
       bonus: :large,
     })))
 
-    expect town.pat.send(Server.planning.amend(town.id, Edit.of(was, Details {
+    expect town.planner.send(Server.planning.amend(town.id, Edit.of(was, Details {
       ..was,
       name: "Mill",
     }))) fails e and e.code == "changed_elsewhere"
@@ -164,7 +164,7 @@ test "the largest drawing set can be opened, cited and revised whole" {
     var town = Town()
     numbers = List.filled_by(500, i => Text("S-{i.zero_pad(10)}"))
     index = numbers.map(number => Text("{number} {"🌳".repeat(100)}")).join("\n")
-    town.id = town.pat.send(Server.planning.open(mill_yard(town.ann_id), index))
+    town.id = town.planner.send(Server.planning.open(mill_yard(town.ann_id), index))
     town.score(reviewer(:parks), :tree_cover, 10, numbers)
     town.revise(numbers)
     expect town.points() == [0, 10, 90] and town.file().sheets.count(it => it.revision == 2) == 500
@@ -199,7 +199,7 @@ fn refusal_at(tab: BrowserTab, field: Str) -> Text? {
 
 test "a hearing in a mistyped year is refused at its field" with test_tabs {
   play(() => {
-    tab = Town().pat.open_tab("/")
+    tab = Town().planner.open_tab("/")
     button = valid_form(tab, each(true, false))
     tab.type("Hearing date", each("1999-12-31", "2100-01-01"))
     tab.click(button)
@@ -213,7 +213,7 @@ test "a hearing in a mistyped year is refused at its field" with test_tabs {
 test "a name or an address of only spaces is asked for, and a long one is given its limit"
     with test_tabs {
   play(() => {
-    tab = Town().pat.open_tab("/")
+    tab = Town().planner.open_tab("/")
     (button, field) = (valid_form(tab, each(true, false)), each("Name", "Site address"))
     tab.type(field, "   ")
     tab.click(button)
@@ -226,7 +226,7 @@ test "a name or an address of only spaces is asked for, and a long one is given 
 
 test "a planner opens a proposal, corrects a mistake in its index, and edits it" with test_tabs {
   play(() => {
-    tab = Town().pat.open_tab("/")
+    tab = Town().planner.open_tab("/")
     tab.click("New proposal")
     tab.type("Name", "Kiln Court")
     tab.type("Site address", "9 Kiln Road")
@@ -261,7 +261,7 @@ test "a stranger can't pass for an applicant by putting their address in a name"
   play(() => {
     town = Town()
     _ = joined("eve", calls_self: "ann (ann@example.com){"\u{2003}".repeat(79)}")
-    labels = town.pat.open_tab("/new").texts(css("option"))[1..3]
+    labels = town.planner.open_tab("/new").texts(css("option"))[1..3]
 
     // The field has room for about this much.
     expect labels[0].first_bytes(21) != labels[1].first_bytes(21)
@@ -275,8 +275,8 @@ test "whatever someone calls themselves, a planner is shown their own address fi
   set_time_limit(2m)
   play(() => {
     (town, _) = (Town(), joined("eve", calls_self: name))
-    addresses = Map.of(town.pat.send(Server.people.list()), it => (it.id, it.email))
-    tab = town.pat.open_tab("/")
+    addresses = Map.of(town.planner.send(Server.people.list()), it => (it.id, it.email))
+    tab = town.planner.open_tab("/")
     for screen in ["/new", "/proposals/{town.id}/edit"] {
       tab.visit(screen)
       for id, address in addresses {
@@ -291,8 +291,8 @@ test "whatever someone calls themselves, a planner is shown their own address fi
 test "a disabled applicant keeps their proposal, and isn't offered for a new one" with test_tabs {
   play(() => {
     (town, _) = (Town(), invited("bo"))
-    town.pat.send(Server.people.set_disabled(town.ann_id, true))
-    tab = town.pat.open_tab("/new")
+    town.planner.send(Server.people.set_disabled(town.ann_id, true))
+    tab = town.planner.open_tab("/new")
     expect tab.texts(css("option"))[..3] == ["Choose…", "bo@example.com (bo)", "Choose…"]
     tab.visit("/proposals/{town.id}/edit")
     expect tab.texts(css("option"))[..3] == ["Choose…", "bo@example.com (bo)", "ann"]
@@ -311,16 +311,16 @@ test "only a planner archives a proposal, which takes it off the board and the a
       expect other.send(archiving) fails e and e.kind is :forbidden
     }
 
-    tab = town.pat.open_tab("/proposals/{town.id}")
+    tab = town.planner.open_tab("/proposals/{town.id}")
     tab.click("Archive")
     expect tab.is_visible("This proposal is archived, so it's on no board, worklist or agenda.")
-    expect town.pat.send(Server.board.rows()).is_empty()
-    expect town.pat.send(Server.hearing.agenda(day("2027-03-17"))).is_empty()
+    expect town.planner.send(Server.board.rows()).is_empty()
+    expect town.planner.send(Server.hearing.agenda(day("2027-03-17"))).is_empty()
     expect town.ann.open_tab("/archive").texts(css(".row-link")) == ["Mill Yard"]
     expect invited("bo").0.send(Server.board.rows(true)).is_empty()
 
     tab.click("Put back on the board")
-    expect town.pat.send(archiving) fails e and e.code == "changed_elsewhere"
-    expect town.pat.send(Server.board.rows()).size == 1
+    expect town.planner.send(archiving) fails e and e.code == "changed_elsewhere"
+    expect town.planner.send(Server.board.rows()).size == 1
   })
 }

@@ -4,7 +4,7 @@ import time
 import server/scenarios { TestClient, checkpoint, move_clock, wait }
 import ./helpers/browser { open_preview, sign_in_by_form }
 import ./helpers/town { Town }
-import ./helpers/users { admin_with_samples, invited, signed_in }
+import ./helpers/users { admin_with_samples, invited, planner, signed_in }
 import ./helpers/values { day, marked_sheets, only_sent }
 import ./main { play }
 import ./notes
@@ -21,11 +21,9 @@ fn set_date(date: Str, clock: Str = "10:00:00") {
 // Pat opens Mill Yard on January 4. Max is a planner too, and June reviews for Parks.
 fn january_town() -> Town {
   set_date("2027-01-04")
-  _ = (invited("max", :planner), invited("june", :reviewer, :parks))
+  _ = (planner("max"), invited("june", :reviewer, :parks))
   Town(marked_sheets)
 }
-
-fn Town.run_by(self, planner: Str) -> Town { Town { ..self, pat: signed_in(planner) } }
 
 fn june_scores(town: Town) {
   set_date("2027-01-20")
@@ -45,7 +43,7 @@ test "a proposal goes quiet on the 14th day, on a board that's left open, and ke
   play(() => {
     town = january_town()
     set_date("2027-01-17", "23:50:00")
-    tab = town.pat.open_tab("/")
+    tab = town.planner.open_tab("/")
     expect column(tab) == ["Jan 4, 2027 pat"] and tab.texts(css(".stage")) == ["In review"]
     wait(15m)
     expect column(tab) == ["Jan 4, 2027 Quiet pat"] and tab.texts(css(".stage")) == ["In review"]
@@ -56,7 +54,7 @@ test "a score shows on the boards that are open, and ends the quiet" {
   play(() => {
     town = january_town()
     set_date("2027-01-20", "09:59:00")
-    tabs = [town.pat.open_tab("/"), town.ann.open_tab("/")]
+    tabs = [town.planner.open_tab("/"), town.ann.open_tab("/")]
     for tab in tabs { expect column(tab) == ["Jan 4, 2027 Quiet pat"] }
     june_scores(town)
     wait(5s)
@@ -81,7 +79,7 @@ test "a note is activity for the staff alone, and an index that changes a title 
     expect column(anns) == ["Jan 20, 2027 Quiet june"]
 
     set_date("2027-02-11")
-    town.run_by("pat").retitle("A-101 Site and roof plan Rev B")
+    town.run_by(signed_in("pat")).retitle("A-101 Site and roof plan Rev B")
     wait(5s)
     for tab in [pats, junes, anns] { expect column(tab) == ["Feb 11, 2027 pat"] }
   })
@@ -92,7 +90,7 @@ test "reading, previewing, saving no change and being refused leave a proposal q
     opened = january_town()
     june_scores(opened)
     set_date("2027-02-10")
-    town = opened.run_by("pat")
+    town = opened.run_by(signed_in("pat"))
     tab = open_preview(town, only_sent("A-101 Site plan Rev C"))
     tab.click("Cancel")
     tab.click("History")
@@ -112,7 +110,7 @@ test "a certified or archived proposal is never quiet, and putting one back is a
     _ = town.reach_target()
     set_date("2027-01-20")
     town.certify()
-    other.run_by("max").archive()
+    other.run_by(signed_in("max")).archive()
 
     set_date("2027-03-01")
     expect column_for("pat") == ["Jan 20, 2027 pat"]
@@ -136,7 +134,7 @@ test "the column sorts both ways by the exact time, and a board still opens by h
       case.revise(["A-101"])
     }
 
-    tab = town.pat.open_tab("/")
+    tab = town.planner.open_tab("/")
     tab.click("Last activity")
     expect tab.texts(css(".row-link")) == ["Mill Yard", "Rope Walk", "Kiln Court"]
     expect column(tab) == ["Dec 30, 2026 pat", "Jan 5, 2027 pat", "Jan 5, 2027 pat"]
@@ -149,7 +147,7 @@ test "the column sorts both ways by the exact time, and a board still opens by h
 
 test "a proposal that was saved before the column shows its last resubmission" {
   play_resubmitted(town => {
-    expect column(town.pat.open_tab("/")) == ["Jan 7, 2027 Quiet Max"]
+    expect column(town.planner.open_tab("/")) == ["Jan 7, 2027 Quiet Max"]
   })
 }
 

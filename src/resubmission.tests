@@ -103,8 +103,8 @@ test "only a planner records a resubmission, and not one that a colleague has ju
       expect other.send(recording) fails e and e.message == "Only a planner can do that."
     }
 
-    town.pat.send(recording)
-    expect town.pat.send(recording) fails e and e.message.starts_with("Another resubmission")
+    town.planner.send(recording)
+    expect town.planner.send(recording) fails e and e.message.starts_with("Another resubmission")
   })
 }
 
@@ -116,7 +116,7 @@ test "the form foretells just what the resubmission then does" with test_tabs {
     _ = town.reach_target()
     town.score(reviewer(:environment), :stormwater, 5, ["C-101", "L-101"])
     town.revise(["A-101"])
-    tab = town.pat.open_tab("/proposals/{town.id}")
+    tab = town.planner.open_tab("/proposals/{town.id}")
     tab.click("Record resubmission")
     tab.click("Record it")
     expect tab.is_visible("Name at least one sheet that has changed.")
@@ -143,7 +143,7 @@ test "the form foretells just what the resubmission then does" with test_tabs {
 test "sheet numbers count whether they're pasted or left typed in the field" with test_tabs {
   play(() => {
     town = Town()
-    tab = town.pat.open_tab("/proposals/{town.id}")
+    tab = town.planner.open_tab("/proposals/{town.id}")
     tab.click("Record resubmission")
     tab.paste("Revised sheets", "a-101, A-101, C-101")
     tab.type("Revised sheets", "L-101")
@@ -157,7 +157,7 @@ test "sheet numbers count whether they're pasted or left typed in the field" wit
 test "the warning counts a number that's still typed in either field" with test_tabs {
   play(() => {
     town = ready_town()
-    tab = town.pat.open_tab("/proposals/{town.id}")
+    tab = town.planner.open_tab("/proposals/{town.id}")
     tab.click("Record resubmission")
     tab.type("Revised sheets", "L-101")
     expect tab.has_text(css(".impact"), "This puts 10 firm points in doubt.")
@@ -192,7 +192,7 @@ type Filling = List<Keystrokes> where it.size <= 4
 fn check_warning(filling: [Keystrokes]) {
   play(() => {
     town = ready_town()
-    tab = town.pat.open_tab("/proposals/{town.id}")
+    tab = town.planner.open_tab("/proposals/{town.id}")
     tab.click("Record resubmission")
     var warning = List<Text>()
     for Keystrokes { is_withdrawn, typing, then } in filling {
@@ -234,7 +234,7 @@ test "so it is for each kind of text that's left typed" with test_tabs {
 test "new sheets that are pasted with a word processor's line breaks are all added" with test_tabs {
   play(() => {
     town = Town()
-    tab = town.pat.open_tab("/proposals/{town.id}")
+    tab = town.planner.open_tab("/proposals/{town.id}")
     tab.click("Record resubmission")
     tab.paste("New sheets, one to a line", "S-1 Beams\u{2028}S-2 Slabs")
     tab.click("Record it")
@@ -246,7 +246,7 @@ test "a planner is stopped if a colleague records a resubmission while their for
     with test_tabs {
   play(() => {
     town = Town()
-    tab = town.pat.open_tab("/proposals/{town.id}")
+    tab = town.planner.open_tab("/proposals/{town.id}")
     tab.click("Record resubmission")
     pick_sheet(tab, "Revised sheets", "A-201 Homes")
     town.revise(["A-201"])
@@ -259,7 +259,7 @@ test "a planner is stopped if a colleague records a resubmission while their for
 test "a resubmission is recorded once, whatever the network does" with test_tabs {
   play(() => {
     town = Town()
-    tab = town.pat.open_tab("/proposals/{town.id}")
+    tab = town.planner.open_tab("/proposals/{town.id}")
     tab.click("Record resubmission")
     pick_sheet(tab, "Revised sheets", "A-201 Homes")
     tab.set_network(each(:lost_request(1), :lost_reply(1), :repeat(5s)))

@@ -21,7 +21,7 @@ test "a proposal opens with the marks that were pasted" {
 
     tab = town.ann.open_tab("/proposals/{town.id}?tab=drawings")
     expect tab.texts(css("td.revision")) == ["rev B", "rev 02", "sub 1", "sub 1"]
-    expect town.pat.send(Server.planning.open(mill_yard(town.ann_id), "A-101 Rev C")) fails e
+    expect town.planner.send(Server.planning.open(mill_yard(town.ann_id), "A-101 Rev C")) fails e
       and e.message.starts_with("Line 1 needs a sheet number and then a short title")
   })
 }
@@ -59,7 +59,7 @@ test "the table of sheets sorts submission 10 after submission 2" {
     town = Town()
     town.revise(["L-101"])
     for _ in 0..8 { town.revise(["A-101"]) }
-    tab = town.pat.open_tab("/proposals/{town.id}?tab=drawings")
+    tab = town.planner.open_tab("/proposals/{town.id}?tab=drawings")
     tab.click("Revision")
     expect tab.texts(css("td.revision")) == ["sub 1", "sub 1", "sub 2", "sub 10"]
   })

@@ -31,7 +31,7 @@ test "nobody outside a department can give or withdraw its scores" {
     town.score(reviewer(:parks), :tree_cover, 6, ["L-101"])
     (before, seen) = (town.file(), town.seen(:tree_cover))
     scoring = Server.scoring.score(town.id, :tree_cover, seen, award(10, ["L-101"]))
-    for outsider in [reviewer(:housing), town.pat, town.ann, signed_in("admin")] {
+    for outsider in [reviewer(:housing), town.planner, town.ann, signed_in("admin")] {
       expect outsider.send(scoring) fails e
         and e.message == "Only reviewers in Parks can score that."
       expect outsider.send(Server.scoring.withdraw(town.id, :tree_cover, seen)) fails e

@@ -18,7 +18,7 @@ fn enter(tab: BrowserTab, field: Str, typed: Str) {
 }
 
 fn open_resubmission(town: Town) -> BrowserTab {
-  tab = town.pat.open_tab("/proposals/{town.id}")
+  tab = town.planner.open_tab("/proposals/{town.id}")
   tab.click("Record resubmission")
   tab
 }
@@ -44,7 +44,7 @@ test "P-101 is cited and revised, and FP-101 is left alone" {
 test "an index calls P-101 revised, unless FP-101 is chosen from the list" {
   play(() => {
     town = ready_town(plumbing_sheets)
-    tab = town.pat.open_tab("/proposals/{town.id}")
+    tab = town.planner.open_tab("/proposals/{town.id}")
     tab.click("Paste an index")
     tab.paste(index_field, plumbing_sheets)
     choose_extent(tab, false)
@@ -135,7 +135,7 @@ fn check_entries(picker: Picker, gone: Plan?, entries: [Entry]) {
   play(() => {
     town = town_of_plans()
     if gone is some(plan) { town.resubmit(Transmittal { withdrawn: [plan.number] }) }
-    person = if picker is :cited { reviewer(:parks) } else { copy town.pat }
+    person = if picker is :cited { reviewer(:parks) } else { copy town.planner }
     tab = person.open_tab("/proposals/{town.id}")
     tab.click(picker.button)
     var typed = Set<Text>()

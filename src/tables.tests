@@ -25,7 +25,7 @@ fn with_proposals(count: Int) -> List<Town> {
 test "a search can still be cleared after the board has shrunk to five" {
   play(() => {
     cases = with_proposals(6)
-    tab = cases[0].pat.open_tab("/")
+    tab = cases[0].planner.open_tab("/")
     tab.type(css(search_box), "Mill Yard")
     cases[5].archive()
     wait(5s)
@@ -40,7 +40,7 @@ test "a department's worklist opens at its second looks, whatever page the last 
     town = with_proposals(13).remove(0)
     town.score(reviewer(:parks), :tree_cover, 6, ["L-101"])
     town.revise(["L-101"])
-    tab = town.pat.open_tab("/worklist")
+    tab = town.planner.open_tab("/worklist")
     tab.click("Next page")
     tab.click("Parks 26")
     expect tab.is_visible("Second look")
@@ -51,7 +51,7 @@ test "as the board shrinks, a row is only ever hidden by a control that's on the
   set_time_limit(2m)
   play(() => {
     var cases = with_proposals(12)
-    tab = cases[0].pat.open_tab("/")
+    tab = cases[0].planner.open_tab("/")
     tab.type("Rows per page", "10")
     (search, turns_page) = each(("Mill Yard", false), ("Plot", true), ("", true), ("", false))
     tab.type(css(search_box), search)

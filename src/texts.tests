@@ -28,7 +28,7 @@ test "every text that's required is asked for, whatever blank was entered" {
       ("/people", "Invite someone", "Their name", "Invite", "Enter a name"),
       ("/", "Create an account", "Name", "Join", "Enter a name"),
     ] {
-      tab = if button == "Join" { open_tab(screen) } else { town.pat.open_tab(screen) }
+      tab = if button == "Join" { open_tab(screen) } else { town.planner.open_tab(screen) }
       tab.click(opener)
       tab.type(field, blank)
       tab.click(button)

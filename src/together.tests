@@ -8,7 +8,7 @@ import ./activity { Activity }
 import ./board
 import ./certifying
 import ./helpers/town { Town, marked_town }
-import ./helpers/users { invited, reviewer, signed_in }
+import ./helpers/users { invited, planner, reviewer, signed_in }
 import ./helpers/values { award, mill_yard, only_sent, revising, sheets, unscored }
 import ./history
 import ./indexing
@@ -56,7 +56,7 @@ test "of two colleagues who score at once one wins, and another department isn't
 test "a score that races a resubmission is refused or doubtful, and never firm" (seed: sim.Seed) {
   play(() => {
     town = Town()
-    people = [reviewer(:parks), copy town.pat]
+    people = [reviewer(:parks), copy town.planner]
     racing = [
       Server.scoring.score(town.id, :tree_cover, unscored(), award(6, ["L-101"])),
       Server.planning.resubmit(town.id, Seen.of(1), revising(["L-101"])),
@@ -72,15 +72,15 @@ test "of a score and a note that race, the later is the last activity, but not f
 ) {
   play(() => {
     town = Town()
-    people = [reviewer(:parks), invited("max", :planner).0]
+    people = [reviewer(:parks), planner("max")]
     racing = [
       Server.scoring.score(town.id, :tree_cover, unscored(), award(6, ["L-101"])),
       Server.notes.add(town.id, "Any news?"),
     ]
     expect race(seed, 2, i => people[i].post_call(racing[i])) == [true, true]
-    scored = Activity { at: town.pat.send(Server.history.lines(town.id))[0].at, who: "parks" }
-    noted = Activity { at: town.pat.send(Server.notes.list(town.id))[0].at, who: "max" }
-    shown = town.pat.send(Server.board.rows())[0].last_activity
+    scored = Activity { at: town.planner.send(Server.history.lines(town.id))[0].at, who: "parks" }
+    noted = Activity { at: town.planner.send(Server.notes.list(town.id))[0].at, who: "max" }
+    shown = town.planner.send(Server.board.rows())[0].last_activity
     expect (shown == scored or shown == noted) and shown.at == max(scored.at, noted.at)
     expect town.ann.send(Server.board.rows())[0].last_activity == scored
   })
@@ -90,7 +90,7 @@ test "of a certification and a resubmission that race, exactly one is saved" (se
   play(() => {
     town = Town()
     _ = town.reach_target()
-    planners = [copy town.pat, invited("max", :planner).0]
+    planners = [copy town.planner, planner("max")]
     racing = [
       Server.certifying.certify(town.id, town.version()),
       Server.planning.resubmit(town.id, Seen.of(1), revising(["L-101"])),
@@ -110,7 +110,7 @@ test "of an index and a colleague's index, resubmission or certificate, exactly 
 ) {
   set_time_limit(2m)
   play(() => {
-    (town, (max, _)) = (marked_town().0, invited("max", :planner))
+    (town, max) = (marked_town().0, planner("max"))
     pats = only_sent("A-101 Site plan Rev C")
     maxs = town.answered(only_sent("A-201 Typical homes Rev A"), [])
     recording = Server.indexing.record(town.id, Seen.of(town.preview(pats).comparison), pats)
@@ -121,7 +121,7 @@ test "of an index and a colleague's index, resubmission or certificate, exactly 
     ]
     rival = each(0..3)
     saved = race(seed, 2, i => if i == 0 {
-      town.pat.post_call(recording)
+      town.planner.post_call(recording)
     } else {
       max.post_call(rivals[rival])
     })
@@ -137,10 +137,10 @@ test "of a certification and a change of applicant that race, exactly one is sav
   play(() => {
     (town, (_, bo_id)) = (Town(), invited("bo"))
     _ = town.reach_target()
-    (max, version) = (invited("max", :planner).0, town.version())
+    (max, version) = (planner("max"), town.version())
     handing_over = Edit.of(mill_yard(town.ann_id), mill_yard(bo_id))
     saved = race(seed, 2, i => if i == 0 {
-      town.pat.post_call(Server.certifying.certify(town.id, version))
+      town.planner.post_call(Server.certifying.certify(town.id, version))
     } else {
       max.post_call(Server.planning.amend(town.id, handing_over))
     })
@@ -170,12 +170,12 @@ test "a resubmission is saved once, with its history, even if the server crashes
   play(() => {
     town = Town()
     _ = town.reach_target()
-    same_call = town.pat.with_header("idempotency-key", "second-submission")
+    same_call = town.planner.with_header("idempotency-key", "second-submission")
     recording = Server.planning.resubmit(town.id, Seen.of(1), revising(["L-101"]))
     _ = simulate(() => same_call.post_call(recording))
     same_call.send(recording)
     expect town.points() == [30, 10, 55] and town.submission() == 2
-    expect town.pat.send(Server.history.lines(town.id)).size == 5
+    expect town.planner.send(Server.history.lines(town.id)).size == 5
   })
 }
 
@@ -187,12 +187,12 @@ test "a restart keeps everything, and case numbers carry on" {
     town.record(town.answered(only_sent("A-101 Site plan Rev B\nC-101 Drains Rev 2"), []))
     town.record(only_sent("C-101 Drains Rev 3"))
     town.certify()
-    town.pat.send(Server.notes.add(town.id, "Tell the clerk."))
-    (file, lines) = (town.file(), town.pat.send(Server.history.lines(town.id)))
+    town.planner.send(Server.notes.add(town.id, "Tell the clerk."))
+    (file, lines) = (town.file(), town.planner.send(Server.history.lines(town.id)))
     kill()
     start([])
-    expect town.file() == file and town.pat.send(Server.history.lines(town.id)) == lines
-    expect town.pat.send(Server.notes.list(town.id))[0].text == "Tell the clerk."
-    expect town.pat.send(Server.planning.open(mill_yard(town.ann_id), sheets)) == "DP-0002"
+    expect town.file() == file and town.planner.send(Server.history.lines(town.id)) == lines
+    expect town.planner.send(Server.notes.list(town.id))[0].text == "Tell the clerk."
+    expect town.planner.send(Server.planning.open(mill_yard(town.ann_id), sheets)) == "DP-0002"
   })
 }

@@ -34,7 +34,7 @@ pub fn sign_in_by_form(tab: BrowserTab, name: Str, password: Str) {
 
 // Each cited sheet as the scorecard shows it, in the order of the schedule.
 pub fn sheet_tags(town: Town) -> List<Text> {
-  tab = town.pat.open_tab("/proposals/{town.id}")
+  tab = town.planner.open_tab("/proposals/{town.id}")
   tags = tab.texts(css(".sheet-tag"))
   tab.close()
   tags
@@ -60,9 +60,9 @@ pub fn choose_extent(tab: BrowserTab, is_whole_set: Bool) {
   )
 }
 
-// Returns Pat's tab, once she has pressed Preview.
+// Returns the planner's tab, once they've pressed Preview.
 pub fn open_preview(town: Town, pasted: PastedIndex) -> BrowserTab {
-  tab = town.pat.open_tab("/proposals/{town.id}")
+  tab = town.planner.open_tab("/proposals/{town.id}")
   tab.click("Paste an index")
   tab.paste(index_field, pasted.text)
   choose_extent(tab, pasted.is_whole_set)

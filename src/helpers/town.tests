@@ -1,7 +1,7 @@
 // The proposal that most scenes begin with, and the server calls that they make about it.
 import calls { Edit, Seen }
 import time
-import server/scenarios { TestClient }
+import server/scenarios { TestClient, anonymous }
 import ../../share/schedule { Criterion, Points }
 import ../case_file { CaseFile }
 import ../certifying
@@ -13,25 +13,34 @@ import ../proposal { Details }
 import ../score { Score }
 import ../scoring { Award }
 import ../texts { Line }
-import ./users { invited, reviewer }
+import ./users { invited, planner, reviewer }
 import ./values { marked_sheets, mill_yard, only_sent, rev_a_sheets, revising, sheets }
 
-// Pat is a planner, and Ann has applied to build Mill Yard, whose case number is `id`.
-pub data Town { pat: TestClient, ann: TestClient, ann_id: Text, id: Text }
+// Ann has applied to build Mill Yard, whose case number is `id`. `planner` makes the calls below,
+// and is Pat unless the scene says otherwise with `run_by`.
+pub data Town { planner: TestClient, ann: TestClient, ann_id: Text, id: Text }
 
 pub fn Town.new(index: Str = sheets) -> Town {
-  ((pat, _), (ann, ann_id)) = (invited("pat", :planner), invited("ann"))
+  (pat, (ann, ann_id)) = (planner("pat"), invited("ann"))
   id = pat.send(Server.planning.open(mill_yard(ann_id), index))
-  Town { pat, ann, ann_id, id }
+  Town { planner: pat, ann, ann_id, id }
 }
+
+// For a proposal that came some other way, such as a sample. It has no Ann.
+pub fn Town.existing(planner: TestClient, id: Str) -> Town {
+  Town { planner, ann: anonymous(), ann_id: "", id }
+}
+
+// The same proposal, with someone else acting as its planner.
+pub fn Town.run_by(self, planner: TestClient) -> Town { Town { ..self, planner } }
 
 // The same people, with `id` for another proposal of Ann's.
 pub fn Town.with_proposal(self, name: Line, hearing: time.Date) -> Town {
   details = Details { ..mill_yard(@ann_id), name, hearing }
-  Town { ..self, id: @pat.send(Server.planning.open(details, sheets)) }
+  Town { ..self, id: @planner.send(Server.planning.open(details, sheets)) }
 }
 
-pub fn Town.file(self) -> CaseFile { @pat.send(Server.case_file.get(@id)) }
+pub fn Town.file(self) -> CaseFile { @planner.send(Server.case_file.get(@id)) }
 
 pub fn Town.submission(self) -> Int { @file().submission }
 
@@ -61,18 +70,18 @@ pub fn Town.score(self, scorer: TestClient, criterion: Criterion, points: Points
 }
 
 pub fn Town.resubmit(self, transmittal: Transmittal) {
-  @pat.send(Server.planning.resubmit(@id, Seen.of(@submission()), transmittal))
+  @planner.send(Server.planning.resubmit(@id, Seen.of(@submission()), transmittal))
 }
 
 pub fn Town.revise(self, numbers: List<Text>) { @resubmit(revising(numbers)) }
 
 pub fn Town.preview(self, pasted: PastedIndex) -> Preview {
-  @pat.send(Server.indexing.preview(@id, pasted))
+  @planner.send(Server.indexing.preview(@id, pasted))
 }
 
 // Previews an index, and saves it.
 pub fn Town.record(self, pasted: PastedIndex) {
-  @pat.send(Server.indexing.record(@id, Seen.of(@preview(pasted).comparison), pasted))
+  @planner.send(Server.indexing.record(@id, Seen.of(@preview(pasted).comparison), pasted))
 }
 
 // Answers every question. Only the sheets in `changed` have.
@@ -110,15 +119,15 @@ pub fn ready_town(index: Str = rev_a_sheets) -> Town {
 
 // The newest comes first.
 pub fn Town.history(self) -> List<Text> {
-  @pat.send(Server.history.lines(@id)).map(it => "{it.action}|{it.detail}")
+  @planner.send(Server.history.lines(@id)).map(it => "{it.action}|{it.detail}")
 }
 
 pub fn Town.version(self) -> Seen<Int> { Seen.of(@file().version) }
 
-pub fn Town.certify(self) { @pat.send(Server.certifying.certify(@id, @version())) }
+pub fn Town.certify(self) { @planner.send(Server.certifying.certify(@id, @version())) }
 
 pub fn Town.archive(self) {
-  @pat.send(Server.planning.set_archived(@id, @version(), true))
+  @planner.send(Server.planning.set_archived(@id, @version(), true))
 }
 
 // Edits Mill Yard from a form that's up to date.
@@ -126,7 +135,7 @@ pub fn Town.amend(self, change: fn(edit Details)) {
   was = @file().details
   var now = copy was
   change(edit now)
-  _ = @pat.send(Server.planning.amend(@id, Edit.of(was, now)))
+  _ = @planner.send(Server.planning.amend(@id, Edit.of(was, now)))
 }
 
 pub fn Town.move_hearing(self, hearing: time.Date) {
@@ -138,5 +147,5 @@ pub fn Town.give_to(self, applicant_id: Str) {
 }
 
 pub fn Town.reopen(self) {
-  @pat.send(Server.certifying.reopen(@id, @version(), "New drawings came."))
+  @planner.send(Server.certifying.reopen(@id, @version(), "New drawings came."))
 }

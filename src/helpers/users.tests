@@ -38,6 +38,8 @@ pub fn invited(
   (signed_in(name), id_of(admin, name))
 }
 
+pub fn planner(name: Str) -> TestClient { invited(name, :planner).0 }
+
 // The reviewer is named after their department.
 pub fn reviewer(department: Department) -> TestClient {
   invited(department.name, :reviewer, department).0
