@@ -63,7 +63,7 @@ test "an applicant can't tell that someone else has a proposal" with scenarios {
     _ = worlds.secretly(
       owner: town.planner,
       outsiders: [copy town.ann, anonymous()],
-      () => town.planner.post_call(Server.planning.open(kiln_court, sheets)),
+      () => town.planner.post_call(Server.planning.open(kiln_court, sheets())),
     )
     try_planning(town.ann, bo_id, "DP-0002")
   })
@@ -72,7 +72,7 @@ test "an applicant can't tell that someone else has a proposal" with scenarios {
 // The outsiders send the calls that two_worlds can't make up arguments for.
 fn try_planning(applicant: TestClient, applicant_id: Str, id: Str) {
   for outsider in [copy applicant, anonymous()] {
-    _ = outsider.post_call(Server.planning.open(mill_yard(applicant_id), sheets))
+    _ = outsider.post_call(Server.planning.open(mill_yard(applicant_id), sheets()))
     pasted = only_sent("A-101 Site plan Rev C")
     _ = outsider.post_call(Server.indexing.preview(id, pasted))
     _ = outsider.post_call(
@@ -105,7 +105,7 @@ fn set_up_users(name: Str) -> Customer {
   (leaver, leaver_id) = invited("left-{name}", :planner)
 
   id = pat.send(
-    Server.planning.open(Details { ..mill_yard(applicant_id), name: "{name} Yard" }, sheets)
+    Server.planning.open(Details { ..mill_yard(applicant_id), name: "{name} Yard" }, sheets())
   )
   work_on(Town.existing(pat, id), scorers)
   Customer {

@@ -2,8 +2,8 @@ import calls { Seen }
 import time
 import server/scenarios { TestClient, checkpoint, move_clock }
 import ./board
-import ./helpers/town { Town, marked_town }
-import ./helpers/users { planner }
+import ./helpers/town { Town, fully_cited_town }
+import ./helpers/users { planner, signed_in }
 import ./helpers/values { award, day, only_sent, revising, unscored }
 import ./main { play }
 import ./notes
@@ -88,7 +88,7 @@ fn take_step(town: Town, parks: TestClient, step: Step, number: Int) -> Text? {
 fn check_against_diary(steps: [Step]) -> Int {
   var saved_count = 0
   play(() => {
-    (opened, parks) = marked_town()
+    (opened, parks) = (fully_cited_town(), signed_in("parks"))
     town = opened.run_by(planner("max"))
     other_id = opened.with_proposal("Kiln Court", day("2027-04-07")).id
     other = sent_to(town.planner, other_id)

@@ -187,7 +187,10 @@ test "a hearing that has passed is flagged, and isn't taken for the next" with t
   play(() => {
     town = Town()
     _ = town.planner.send(
-      Server.planning.open(Details { ..mill_yard(town.ann_id), hearing: day("2027-03-01") }, sheets)
+      Server.planning.open(
+        Details { ..mill_yard(town.ann_id), hearing: day("2027-03-01") },
+        sheets(),
+      )
     )
     tab = town.planner.open_tab("/")
     expect tab.texts(css(".hearing-date small")) == ["today", "in 16 days"]

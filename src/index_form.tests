@@ -2,9 +2,9 @@
 import test_tabs { BrowserTab, css }
 import server/scenarios { wait }
 import ./helpers/browser { called_field, choose_extent, index_field, open_preview, pick_sheet }
-import ./helpers/town { Town, marked_town, ready_town }
+import ./helpers/town { Town, fully_cited_town, ready_town }
 import ./helpers/users { planner, reviewer }
-import ./helpers/values { marked_sheets, only_sent, rev_a_sheets, second_index, whole_set }
+import ./helpers/values { only_sent, second_index, sheets, whole_set }
 import ./main { play }
 import ./old_data { play_unmarked }
 
@@ -16,7 +16,7 @@ fn answers(tab: BrowserTab) -> List<Text> { tab.texts(css(".questions [aria-pres
 
 test "the preview shows what the index then does, and the next index starts blank" {
   play(() => {
-    town = marked_town().0
+    town = fully_cited_town()
     tab = open_preview(town, whole_set(second_index))
     tab.click("Unchanged: A-201")
     expect tab.texts(css("dialog h3")) == ["Have these sheets changed?", "Submission 2"]
@@ -52,9 +52,9 @@ test "the preview shows what the index then does, and the next index starts blan
 
 test "any edit takes the preview away, so that it's never of something else" {
   play(() => {
-    tab = open_preview(marked_town().0, whole_set(second_index))
+    tab = open_preview(fully_cited_town(), whole_set(second_index))
     match each(0..3) {
-      0 => tab.type(index_field, marked_sheets)
+      0 => tab.type(index_field, sheets(:mixed))
       1 => choose_extent(tab, false)
       else => pick_sheet(tab, called_field, "L-101 Planting")
     }
@@ -79,16 +79,16 @@ test "a number that's left typed stops the save of a preview that didn't count i
 
 test "the same index again is refused, until a sheet is called revised" {
   play(() => {
-    town = marked_town().0
-    tab = open_preview(town, whole_set(marked_sheets))
+    town = fully_cited_town()
+    tab = open_preview(town, whole_set(sheets(:mixed)))
     expect tab.is_visible("This index changes nothing.")
     tab.click("Record it")
     expect tab.is_visible("This index changes nothing, so it wasn't saved.")
-    tab.type(index_field, marked_sheets.replace("Planting Rev A", "Planting"))
+    tab.type(index_field, sheets(:mixed).replace("Planting Rev A", "Planting"))
     tab.click("Preview")
     expect tab.has_text(css(".field-error"), "Line 3 needs to end with a mark")
 
-    tab.type(index_field, marked_sheets)
+    tab.type(index_field, sheets(:mixed))
     pick_sheet(tab, called_field, "L-101 Planting")
     tab.click("Preview")
     expect changes(tab)[..2] == ["Revised", "L-101 rev A (sub 1) → A (sub 2)"]
@@ -99,7 +99,7 @@ test "the same index again is refused, until a sheet is called revised" {
 
 test "sheets with no mark are answered singly or all at once, and none is answered for her" {
   play_unmarked("DP-0001", town => {
-    tab = open_preview(town, whole_set(marked_sheets))
+    tab = open_preview(town, whole_set(sheets(:mixed)))
     expect tab.count(css(".questions li")) == 4 and answers(tab) == []
     expect tab.texts(css(".questions small"))[0] == "We have sub 1, and the index has rev B."
     tab.click("Unchanged: A-101")
@@ -125,7 +125,7 @@ test "sheets with no mark are answered singly or all at once, and none is answer
 
 test "a colleague's index stops the save once, and the pasted text is kept" {
   play(() => {
-    town = marked_town().0
+    town = fully_cited_town()
     tab = open_preview(town, only_sent("A-101 Site plan Rev C"))
     town.run_by(planner("max")).retitle("A-201 Typical homes Rev A")
     if each(true, false) { wait(5s) }
@@ -159,7 +159,7 @@ test "an answer doesn't hide a colleague's change, or outlast the revision that 
 
 test "a score that's given during the preview is added to its points" {
   play(() => {
-    town = marked_town().0
+    town = fully_cited_town()
     tab = open_preview(town, only_sent("A-101 Site plan Rev C"))
     town.score(reviewer(:design), :heritage, 7, ["A-101"])
     wait(5s)
@@ -171,7 +171,7 @@ test "a score that's given during the preview is added to its points" {
 
 test "an index is recorded once, whatever the network does" {
   play(() => {
-    town = marked_town().0
+    town = fully_cited_town()
     (tab, lines) = (open_preview(town, whole_set(second_index)), town.history().size)
     tab.click("Unchanged: A-201")
     tab.set_network(each(:lost_request(1), :lost_reply(1), :repeat(5s)))
@@ -241,7 +241,7 @@ test "a renumbered sheet that's called revised isn't asked about" {
 
 test "a paper-size column doesn't hide a revision" {
   play(() => {
-    town = ready_town(rev_a_sheets.replace("A-201 Homes Rev A", "A-201\tHomes Rev A\tA1"))
+    town = ready_town(sheets(:rev_a).replace("A-201 Homes Rev A", "A-201\tHomes Rev A\tA1"))
     tab = open_preview(town, only_sent("A-201\tHomes Rev B\tA1"))
     tab.click("Changed: A-201")
     tab.click("Record it")

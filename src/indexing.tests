@@ -2,9 +2,9 @@
 import test_tabs
 import server/scenarios
 import ./helpers/browser { sheet_tags }
-import ./helpers/town { Town, marked_town }
-import ./helpers/users { planner }
-import ./helpers/values { marked_sheets, only_sent, second_index, whole_set }
+import ./helpers/town { Town, fully_cited_town }
+import ./helpers/users { planner, signed_in }
+import ./helpers/values { only_sent, second_index, sheets, whole_set }
 import ./main { play }
 import ./old_data { play_unmarked }
 
@@ -17,7 +17,7 @@ fn listed(preview: Preview) -> List<Text> {
 test "a whole set revises, retitles, adds and withdraws, and makes one history line"
     with test_tabs {
   play(() => {
-    town = marked_town().0
+    town = fully_cited_town()
     (preview, earlier) = (town.preview(whole_set(second_index)), town.history())
     expect listed(preview) == [
       "Revised: A-101 rev B → C",
@@ -42,7 +42,7 @@ test "a whole set revises, retitles, adds and withdraws, and makes one history l
 
 test "a sheet that's left out of only the sheets sent stays as it is" {
   play(() => {
-    town = marked_town().0
+    town = fully_cited_town()
     expect town.preview(only_sent(second_index)).unchanged_count == 2
     town.record(town.answered(only_sent(second_index), []))
     expect town.submission() == 2 and town.points() == [35, 10, 46] and town.file().sheets.size == 5
@@ -51,9 +51,9 @@ test "a sheet that's left out of only the sheets sent stays as it is" {
 
 test "an old index is warned of, and doesn't make a doubtful score firm" with test_tabs {
   play(() => {
-    town = marked_town().0
+    town = fully_cited_town()
     town.record(town.answered(whole_set(second_index), []))
-    expect town.preview(whole_set(marked_sheets)).with_earlier_mark == ["A-101", "C-101"]
+    expect town.preview(whole_set(sheets(:mixed))).with_earlier_mark == ["A-101", "C-101"]
 
     preview = town.preview(only_sent("A-101 Site plan Rev B"))
     expect preview.with_earlier_mark == ["A-101"]
@@ -67,11 +67,11 @@ test "an old index is warned of, and doesn't make a doubtful score firm" with te
 
 test "an index that changes nothing is refused, unless a sheet is called revised" {
   play(() => {
-    town = marked_town().0
+    town = fully_cited_town()
     before = town.file()
     for (mistake, message) in [
-      (whole_set(marked_sheets), "This index changes nothing"),
-      (whole_set(marked_sheets.replace("Planting Rev A", "Planting")), "Line 3 needs to end with"),
+      (whole_set(sheets(:mixed)), "This index changes nothing"),
+      (whole_set(sheets(:mixed).replace("Planting Rev A", "Planting")), "Line 3 needs to end with"),
       (whole_set(" \n"), "List at least one sheet."),
       (
         PastedIndex { ..only_sent("A-101 Site plan Rev C"), called_revised: ["L-101"] },
@@ -82,7 +82,7 @@ test "an index that changes nothing is refused, unless a sheet is called revised
     }
 
     expect town.file() == before
-    town.record(PastedIndex { ..whole_set(marked_sheets), called_revised: ["L-101"] })
+    town.record(PastedIndex { ..whole_set(sheets(:mixed)), called_revised: ["L-101"] })
     expect town.submission() == 2 and town.points() == [35, 10, 46]
     expect town.history()[0].ends_with("|Revised: L-101 rev A (sub 1) → A (sub 2).")
   })
@@ -91,7 +91,7 @@ test "an index that changes nothing is refused, unless a sheet is called revised
 test "sheets from before marks take theirs once each is answered, but their history doesn't"
     with test_tabs {
   play_unmarked("DP-0001", town => {
-    (pasted, earlier) = (whole_set(marked_sheets), town.history())
+    (pasted, earlier) = (whole_set(sheets(:mixed)), town.history())
     expect town.preview(pasted).unchanged_count == 0
     expect town.record(pasted) fails e
       and e.message == "Say whether A-101 has changed, and the same for 3 more."
@@ -119,7 +119,7 @@ test "sheets from before marks take theirs once each is answered, but their hist
 
 test "a sheet that was revised by hand takes its mark from a later index" with test_tabs {
   play(() => {
-    (town, parks) = marked_town()
+    (town, parks) = (fully_cited_town(), signed_in("parks"))
     town.revise(["L-101"])
     expect sheet_tags(town)[2] == "L-101 rev A → sub 2"
     town.score(parks, :tree_cover, 10, ["L-101"])
@@ -136,7 +136,7 @@ test "a sheet that was revised by hand takes its mark from a later index" with t
 
 test "a preview can't be saved after any change to the drawings, even one that was undone" {
   play(() => {
-    town = marked_town().0
+    town = fully_cited_town()
     max = town.run_by(planner("max"))
     pasted = only_sent("A-101 Site plan Rev C")
     saving = Server.indexing.record(town.id, Seen.of(town.preview(pasted).comparison), pasted)
@@ -151,7 +151,7 @@ test "a preview can't be saved after any change to the drawings, even one that w
 
 test "nothing is saved but what was previewed" {
   play(() => {
-    town = marked_town().0
+    town = fully_cited_town()
     seen = Seen.of(town.preview(only_sent(second_index)).comparison)
     for other in [
       whole_set(second_index),
@@ -172,7 +172,7 @@ test "nothing is saved but what was previewed" {
 
 test "only a planner previews or records an index, and not on a certified proposal" {
   play(() => {
-    (town, parks) = marked_town()
+    (town, parks) = (fully_cited_town(), signed_in("parks"))
     pasted = town.answered(only_sent("A-201 Typical homes Rev A"), [])
     seen = Seen.of(town.preview(pasted).comparison)
     town.certify()

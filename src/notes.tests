@@ -14,7 +14,7 @@ with scenarios
 test "the staff share a proposal's notes, and its applicant's page never gets one" with test_tabs {
   play(() => {
     town = Town()
-    other_id = town.planner.send(Server.planning.open(mill_yard(town.ann_id), sheets))
+    other_id = town.planner.send(Server.planning.open(mill_yard(town.ann_id), sheets()))
     town.planner.send(Server.notes.add(other_id, "About another case."))
     town.planner.send(Server.notes.add(town.id, "Counsel has doubts."))
     anns = town.ann.open_tab("/proposals/{town.id}?tab=notes")

@@ -89,7 +89,7 @@ test "an invitation can be withdrawn, unless a proposal would lose its applicant
       pat.send(Server.people.invite(name, "{name}@example.com", :applicant))
     }
 
-    _ = pat.send(Server.planning.open(mill_yard(id_of(pat, "ann")), sheets))
+    _ = pat.send(Server.planning.open(mill_yard(id_of(pat, "ann")), sheets()))
     pat.send(Server.people.withdraw(id_of(pat, "bo")))
     expect pat.send(Server.people.withdraw(id_of(pat, "ann"))) fails e
       and e.message.contains("a proposal's applicant")
@@ -108,7 +108,7 @@ test "nor can they get there by a second invitation, the archive or the server's
   play(() => {
     (town, admin) = (Town(), signed_in("admin"))
     admin.send(Server.people.invite("bo", "bo@example.com", :applicant))
-    _ = admin.send(Server.planning.open(mill_yard(id_of(admin, "bo")), sheets))
+    _ = admin.send(Server.planning.open(mill_yard(id_of(admin, "bo")), sheets()))
     town.archive()
     for hiring in [
       Server.people.invite("bo", "bo@example.com", :reviewer, :parks),

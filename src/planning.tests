@@ -17,12 +17,12 @@ test "only a planner opens a proposal, and only for an applicant" {
   play(() => {
     Town { planner: pat, ann, ann_id, id } = Town()
     (rae, rae_id) = invited("rae", :reviewer)
-    opening = Server.planning.open(mill_yard(ann_id), sheets)
+    opening = Server.planning.open(mill_yard(ann_id), sheets())
     expect ann.send(opening) fails e and e.message == "Only a planner can do that."
     expect rae.send(opening) fails e and e.message == "Only a planner can do that."
     expect anonymous().send(opening) fails e and e.kind is :signed_out
     for wrong_id in [rae_id, "nobody"] {
-      expect pat.send(Server.planning.open(mill_yard(wrong_id), sheets)) fails e
+      expect pat.send(Server.planning.open(mill_yard(wrong_id), sheets())) fails e
         and e.message == "Choose an applicant from the list."
     }
 
@@ -108,7 +108,7 @@ const disabled_refusal = "That applicant's account is disabled. Enable it, or ch
 test "a disabled applicant gets no other proposal, but their own can still be edited" {
   play(() => {
     (town, (_, bo_id)) = (Town(), invited("bo"))
-    opening = Server.planning.open(mill_yard(bo_id), sheets)
+    opening = Server.planning.open(mill_yard(bo_id), sheets())
     bos = Town { ..town, id: town.planner.send(opening) }
     town.planner.send(Server.people.set_disabled(bo_id, true))
     expect town.planner.send(opening) fails e

@@ -5,7 +5,7 @@ import server/scenarios { TestClient, checkpoint, move_clock, wait }
 import ./helpers/browser { open_preview, sign_in_by_form }
 import ./helpers/town { Town }
 import ./helpers/users { admin_with_samples, invited, planner, signed_in }
-import ./helpers/values { day, marked_sheets, only_sent }
+import ./helpers/values { day, only_sent, sheets }
 import ./main { play }
 import ./notes
 import ./old_data { play_resubmitted }
@@ -22,7 +22,7 @@ fn set_date(date: Str, clock: Str = "10:00:00") {
 fn january_town() -> Town {
   set_date("2027-01-04")
   _ = (planner("max"), invited("june", :reviewer, :parks))
-  Town(marked_sheets)
+  Town(sheets(:mixed))
 }
 
 fn june_scores(town: Town) {

@@ -2,8 +2,8 @@
 import test_tabs { css }
 import server/scenarios
 import ./helpers/browser { sheet_tags }
-import ./helpers/town { Town, marked_town }
-import ./helpers/users { reviewer }
+import ./helpers/town { Town, fully_cited_town }
+import ./helpers/users { reviewer, signed_in }
 import ./helpers/values { mill_yard }
 import ./main { play }
 import ./planning { Transmittal }
@@ -28,7 +28,7 @@ test "a proposal opens with the marks that were pasted" {
 
 test "a sheet that's revised by hand has no mark, and its scores keep the one that they cited" {
   play(() => {
-    town = marked_town().0
+    town = fully_cited_town()
     town.revise(["L-101"])
     expect sheet_tags(town) == ["A-201 rev A", "A-101 rev B", "L-101 rev A → sub 2", "C-101 rev P1"]
     expect town.history().has("gave 10 points for Tree cover|Relied on L-101 rev A.")
@@ -37,7 +37,7 @@ test "a sheet that's revised by hand has no mark, and its scores keep the one th
 
 test "a sheet that's withdrawn and sent again with the same mark is told apart everywhere" {
   play(() => {
-    (town, parks) = marked_town()
+    (town, parks) = (fully_cited_town(), signed_in("parks"))
     town.resubmit(Transmittal { withdrawn: ["L-101"] })
     town.resubmit(Transmittal { added: "L-101 Planting Rev A" })
     expect sheet_tags(town)[2] == "L-101 rev A (sub 1) → A (sub 3)"

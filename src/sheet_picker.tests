@@ -4,13 +4,13 @@ import server/scenarios
 import ./helpers/browser { called_field, choose_extent, index_field }
 import ./helpers/town { Town, ready_town }
 import ./helpers/users { reviewer }
-import ./helpers/values { rev_a_sheets }
+import ./helpers/values { sheets }
 import ./main { play }
 import ./planning { Transmittal }
 
 with scenarios, test_tabs
 
-const plumbing_sheets = "{rev_a_sheets}\nFP-101 Sprinklers Rev A\nP-101 Plumbing Rev A"
+const plumbing_sheets = "{sheets(:rev_a)}\nFP-101 Sprinklers Rev A\nP-101 Plumbing Rev A"
 
 fn enter(tab: BrowserTab, field: Str, typed: Str) {
   tab.type(field, typed)

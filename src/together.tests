@@ -7,7 +7,7 @@ import server/scenarios { Reply, kill, start, wait }
 import ./activity { Activity }
 import ./board
 import ./certifying
-import ./helpers/town { Town, marked_town }
+import ./helpers/town { Town, fully_cited_town }
 import ./helpers/users { invited, planner, reviewer, signed_in }
 import ./helpers/values { award, mill_yard, only_sent, revising, sheets, unscored }
 import ./history
@@ -110,7 +110,7 @@ test "of an index and a colleague's index, resubmission or certificate, exactly 
 ) {
   set_time_limit(2m)
   play(() => {
-    (town, max) = (marked_town().0, planner("max"))
+    (town, max) = (fully_cited_town(), planner("max"))
     pats = only_sent("A-101 Site plan Rev C")
     maxs = town.answered(only_sent("A-201 Typical homes Rev A"), [])
     recording = Server.indexing.record(town.id, Seen.of(town.preview(pats).comparison), pats)
@@ -158,7 +158,7 @@ test "nobody is put on the staff and given a proposal at once" (seed: sim.Seed) 
     saved = race(seed, 2, i => if i == 0 {
       admin.post_call(Server.people.set_role(bo_id, :reviewer, :parks))
     } else {
-      admin.post_call(Server.planning.open(mill_yard(bo_id), sheets))
+      admin.post_call(Server.planning.open(mill_yard(bo_id), sheets()))
     })
 
     expect saved[0] != saved[1]
@@ -193,6 +193,6 @@ test "a restart keeps everything, and case numbers carry on" {
     start([])
     expect town.file() == file and town.planner.send(Server.history.lines(town.id)) == lines
     expect town.planner.send(Server.notes.list(town.id))[0].text == "Tell the clerk."
-    expect town.planner.send(Server.planning.open(mill_yard(town.ann_id), sheets)) == "DP-0002"
+    expect town.planner.send(Server.planning.open(mill_yard(town.ann_id), sheets())) == "DP-0002"
   })
 }

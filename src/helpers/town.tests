@@ -14,16 +14,32 @@ import ../score { Score }
 import ../scoring { Award }
 import ../texts { Line }
 import ./users { invited, planner, reviewer }
-import ./values { marked_sheets, mill_yard, only_sent, rev_a_sheets, revising, sheets }
+import ./values { mill_yard, only_sent, revising, sheets }
+
+// ## Starting a scene
 
 // Ann has applied to build Mill Yard, whose case number is `id`. `planner` makes the calls below,
 // and is Pat unless the scene says otherwise with `run_by`.
 pub data Town { planner: TestClient, ann: TestClient, ann_id: Text, id: Text }
 
-pub fn Town.new(index: Str = sheets) -> Town {
+pub fn Town.new(index: Str = sheets()) -> Town {
   (pat, (ann, ann_id)) = (planner("pat"), invited("ann"))
   id = pat.send(Server.planning.open(mill_yard(ann_id), index))
   Town { planner: pat, ann, ann_id, id }
+}
+
+// Mill Yard with just the 40 firm points that it needs.
+pub fn ready_town(index: Str = sheets(:rev_a)) -> Town {
+  town = Town(index)
+  _ = town.reach_target()
+  town
+}
+
+// The same with mixed marks, and 5 more points on C-101, so that every sheet is cited.
+pub fn fully_cited_town() -> Town {
+  town = ready_town(sheets(:mixed))
+  town.score(reviewer(:environment), :stormwater, 5, ["C-101"])
+  town
 }
 
 // For a proposal that came some other way, such as a sample. It has no Ann.
@@ -31,14 +47,16 @@ pub fn Town.existing(planner: TestClient, id: Str) -> Town {
   Town { planner, ann: anonymous(), ann_id: "", id }
 }
 
-// The same proposal, with someone else acting as its planner.
-pub fn Town.run_by(self, planner: TestClient) -> Town { Town { ..self, planner } }
-
 // The same people, with `id` for another proposal of Ann's.
 pub fn Town.with_proposal(self, name: Line, hearing: time.Date) -> Town {
   details = Details { ..mill_yard(@ann_id), name, hearing }
-  Town { ..self, id: @planner.send(Server.planning.open(details, sheets)) }
+  Town { ..self, id: @planner.send(Server.planning.open(details, sheets())) }
 }
+
+// The same proposal, with someone else acting as its planner.
+pub fn Town.run_by(self, planner: TestClient) -> Town { Town { ..self, planner } }
+
+// ## Reading
 
 pub fn Town.file(self) -> CaseFile { @planner.send(Server.case_file.get(@id)) }
 
@@ -50,9 +68,18 @@ pub fn Town.points(self) -> List<Int> {
   [tally.firm, tally.doubtful, tally.unreviewed]
 }
 
+// The newest comes first.
+pub fn Town.history(self) -> List<Text> {
+  @planner.send(Server.history.lines(@id)).map(it => "{it.action}|{it.detail}")
+}
+
+pub fn Town.version(self) -> Seen<Int> { Seen.of(@file().version) }
+
 pub fn Town.seen(self, criterion: Criterion) -> Seen<Score?> {
   Seen.of(@file().scorecard[Int(criterion)].score)
 }
+
+// ## Scoring
 
 // Scores Mill Yard from a screen that's up to date.
 pub fn Town.score(self, scorer: TestClient, criterion: Criterion, points: Points, cited: [Text]) {
@@ -68,6 +95,17 @@ pub fn Town.score(self, scorer: TestClient, criterion: Criterion, points: Points
     finding: "",
   }))
 }
+
+// Gives Mill Yard exactly 40 points, none of which rest on C-101. Returns the Parks reviewer.
+pub fn Town.reach_target(self) -> TestClient {
+  parks = reviewer(:parks)
+  @score(reviewer(:housing), :affordable_homes, 20, ["A-201"])
+  @score(parks, :open_space, 10, ["A-101"])
+  @score(parks, :tree_cover, 10, ["L-101"])
+  parks
+}
+
+// ## Resubmitting
 
 pub fn Town.resubmit(self, transmittal: Transmittal) {
   @planner.send(Server.planning.resubmit(@id, Seen.of(@submission()), transmittal))
@@ -93,42 +131,7 @@ pub fn Town.answered(self, pasted: PastedIndex, changed: [Text]) -> PastedIndex 
 // Records an index of the sheets sent, and says that those it's asked about are unchanged.
 pub fn Town.retitle(self, text: Str) { @record(@answered(only_sent(text), [])) }
 
-// Gives Mill Yard exactly 40 points, none of which rest on C-101. Returns the Parks reviewer.
-pub fn Town.reach_target(self) -> TestClient {
-  parks = reviewer(:parks)
-  @score(reviewer(:housing), :affordable_homes, 20, ["A-201"])
-  @score(parks, :open_space, 10, ["A-101"])
-  @score(parks, :tree_cover, 10, ["L-101"])
-  parks
-}
-
-// Mill Yard with marks, and 45 firm points. Also returns the Parks reviewer.
-pub fn marked_town() -> (Town, TestClient) {
-  town = Town(marked_sheets)
-  parks = town.reach_target()
-  town.score(reviewer(:environment), :stormwater, 5, ["C-101"])
-  (town, parks)
-}
-
-// Mill Yard with just the 40 firm points that it needs.
-pub fn ready_town(index: Str = rev_a_sheets) -> Town {
-  town = Town(index)
-  _ = town.reach_target()
-  town
-}
-
-// The newest comes first.
-pub fn Town.history(self) -> List<Text> {
-  @planner.send(Server.history.lines(@id)).map(it => "{it.action}|{it.detail}")
-}
-
-pub fn Town.version(self) -> Seen<Int> { Seen.of(@file().version) }
-
-pub fn Town.certify(self) { @planner.send(Server.certifying.certify(@id, @version())) }
-
-pub fn Town.archive(self) {
-  @planner.send(Server.planning.set_archived(@id, @version(), true))
-}
+// ## The planner's other calls
 
 // Edits Mill Yard from a form that's up to date.
 pub fn Town.amend(self, change: fn(edit Details)) {
@@ -146,6 +149,12 @@ pub fn Town.give_to(self, applicant_id: Str) {
   @amend(it => { it.applicant_id = applicant_id })
 }
 
+pub fn Town.certify(self) { @planner.send(Server.certifying.certify(@id, @version())) }
+
 pub fn Town.reopen(self) {
   @planner.send(Server.certifying.reopen(@id, @version(), "New drawings came."))
+}
+
+pub fn Town.archive(self) {
+  @planner.send(Server.planning.set_archived(@id, @version(), true))
 }

@@ -27,17 +27,26 @@ pub fn mill_yard(applicant_id: Str) -> Details {
   }
 }
 
-pub const sheets = "L-101 Planting\nA-101 Site plan\nA-201 Homes\nC-101 Drainage"
+pub type Marks = unmarked | rev_a | mixed
 
-pub const marked_sheets =
-  "A-101 Site plan Rev B\nA-201 Homes Rev A\nL-101 Planting Rev A\nC-101 Drainage Rev P1"
+// Its sheets, as they'd be pasted. They aren't in the order of their numbers.
+pub fn sheets(marks: Marks = :unmarked) -> Text {
+  listed = [
+    ("A-101 Site plan", "B"), ("A-201 Homes", "A"), ("L-101 Planting", "A"),
+    ("C-101 Drainage", "P1"),
+  ]
+  lines = listed.map(((sheet, mixed_mark)) => match marks {
+    :unmarked => Text(sheet)
+    :rev_a => "{sheet} Rev A"
+    :mixed => "{sheet} Rev {mixed_mark}"
+  })
 
-pub const rev_a_sheets =
-  "A-101 Site plan Rev A\nA-201 Homes Rev A\nC-101 Drainage Rev A\nL-101 Planting Rev A"
+  lines.join("\n")
+}
 
 // Mill Yard as it's first saved, for the tests that need no server.
 pub fn new_proposal(applicant_id: Str = "ann") -> Proposal {
-  Proposal { details: mill_yard(applicant_id), drawings: Drawings(sheet_index.parse(sheets, "")) }
+  Proposal { details: mill_yard(applicant_id), drawings: Drawings(sheet_index.parse(sheets(), "")) }
 }
 
 // ## Scores
@@ -61,7 +70,7 @@ pub fn score_of(points: Points, cited: [Text], reviewer_id: Str = "rae") -> Scor
 
 // ## Resubmissions
 
-// Against `marked_sheets`, this revises A-101, retitles A-201, adds L-102 and leaves out C-101.
+// Against `sheets(:mixed)`, this revises A-101, retitles A-201, adds L-102 and leaves out C-101.
 pub const second_index =
   "A-101 Site plan Rev C\nA-201 Typical homes rev a\nL-101 Planting Rev A\nL-102 Roof garden Rev A"
 
