@@ -1,8 +1,7 @@
 import calls { Edit }
 import test_tabs { css }
 import server/scenarios { wait }
-import ./helpers/browser { pick_sheet }
-import ./helpers/town { Town, ready_town }
+import ./helpers/town { Town }
 import ./helpers/users { invited, planner, reviewer, signed_in }
 import ./helpers/values { day, mill_yard }
 import ./history
@@ -275,42 +274,5 @@ test "a resubmission that overtakes a certification stops it" with test_tabs {
     wait(10s)
     expect tab.has_text(css("body"), "This can't be certified. It needs 10 more firm points")
     expect town.file().certified is none and tab.is_disabled("Certify")
-  })
-}
-
-test "a planner's own resubmission doesn't stop her certifying or archiving" with test_tabs {
-  play(() => {
-    town = ready_town()
-    tab = town.planner.open_tab("/proposals/{town.id}")
-    tab.click("Record resubmission")
-    pick_sheet(tab, "Revised sheets", "C-101 Drainage")
-    tab.click("Record it")
-    if each(true, false) {
-      tab.click("Certify")
-      tab.click("Certify it")
-      expect town.file().stage == :certified
-    } else {
-      tab.click("Archive")
-      expect town.file().is_archived
-    }
-  })
-}
-
-test "a colleague's resubmission while she's confirming does stop her" with test_tabs {
-  play(() => {
-    town = ready_town()
-    max = town.run_by(planner("max"))
-    tab = town.planner.open_tab("/proposals/{town.id}")
-    if each(false, true) {
-      tab.click("Record resubmission")
-      pick_sheet(tab, "Revised sheets", "C-101 Drainage")
-      tab.click("Record it")
-    }
-
-    tab.click("Certify")
-    max.revise(["C-101"])
-    if each(true, false) { wait(5s) }
-    tab.click("Certify it")
-    expect tab.has_text(css("body"), "has changed since") and town.file().certified is none
   })
 }

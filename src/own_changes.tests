@@ -1,8 +1,9 @@
-// Someone who is alone on a proposal's screen is never out of date.
+// Someone's own changes never put their screen out of date, though a colleague's still do.
 import test_tabs { BrowserTab, css }
 import server/scenarios { wait }
 import ./helpers/browser { choose_extent, index_field, pick_sheet }
 import ./helpers/town { Town, ready_town }
+import ./helpers/users { planner }
 import ./main { play }
 
 with scenarios, test_tabs
@@ -86,5 +87,35 @@ test "and for a reviewer who changes and withdraws one score after another" {
         expect town.history().size == lines + 1
       }
     }
+  })
+}
+
+test "a planner's own resubmission doesn't stop her certifying or archiving" {
+  play(() => {
+    town = ready_town()
+    tab = town.planner.open_tab("/proposals/{town.id}")
+    tab.click(prepare(tab, town, :resubmit))
+    if each(true, false) {
+      tab.click("Certify")
+      tab.click("Certify it")
+      expect town.file().stage == :certified
+    } else {
+      tab.click("Archive")
+      expect town.file().is_archived
+    }
+  })
+}
+
+test "a colleague's resubmission while she's confirming does stop her" {
+  play(() => {
+    town = ready_town()
+    max = town.run_by(planner("max"))
+    tab = town.planner.open_tab("/proposals/{town.id}")
+    if each(false, true) { tab.click(prepare(tab, town, :resubmit)) }
+    tab.click("Certify")
+    max.revise(["C-101"])
+    if each(true, false) { wait(5s) }
+    tab.click("Certify it")
+    expect tab.has_text(css("body"), "has changed since") and town.file().certified is none
   })
 }

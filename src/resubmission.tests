@@ -2,7 +2,7 @@
 import calls { Seen }
 import test_tabs { css }
 import server/scenarios { wait }
-import ./helpers/browser { pick_sheet }
+import ./helpers/browser { open_resubmission, pick_sheet }
 import ./helpers/town { Town, ready_town }
 import ./helpers/users { reviewer }
 import ./helpers/values { award, revising, unscored }
@@ -116,8 +116,7 @@ test "the form foretells just what the resubmission then does" with test_tabs {
     _ = town.reach_target()
     town.score(reviewer(:environment), :stormwater, 5, ["C-101", "L-101"])
     town.revise(["A-101"])
-    tab = town.planner.open_tab("/proposals/{town.id}")
-    tab.click("Record resubmission")
+    tab = open_resubmission(town)
     tab.click("Record it")
     expect tab.is_visible("Name at least one sheet that has changed.")
     expect tab.texts(css("dialog h2")) == ["Submission 3"]
@@ -143,8 +142,7 @@ test "the form foretells just what the resubmission then does" with test_tabs {
 test "sheet numbers count whether they're pasted or left typed in the field" with test_tabs {
   play(() => {
     town = Town()
-    tab = town.planner.open_tab("/proposals/{town.id}")
-    tab.click("Record resubmission")
+    tab = open_resubmission(town)
     tab.paste("Revised sheets", "a-101, A-101, C-101")
     tab.type("Revised sheets", "L-101")
     if each(true, false) { tab.press("enter") }
@@ -157,8 +155,7 @@ test "sheet numbers count whether they're pasted or left typed in the field" wit
 test "the warning counts a number that's still typed in either field" with test_tabs {
   play(() => {
     town = ready_town()
-    tab = town.planner.open_tab("/proposals/{town.id}")
-    tab.click("Record resubmission")
+    tab = open_resubmission(town)
     tab.type("Revised sheets", "L-101")
     expect tab.has_text(css(".impact"), "This puts 10 firm points in doubt.")
     tab.type("Revised sheets", "")
@@ -192,8 +189,7 @@ type Filling = List<Keystrokes> where it.size <= 4
 fn check_warning(filling: [Keystrokes]) {
   play(() => {
     town = ready_town()
-    tab = town.planner.open_tab("/proposals/{town.id}")
-    tab.click("Record resubmission")
+    tab = open_resubmission(town)
     var warning = List<Text>()
     for Keystrokes { is_withdrawn, typing, then } in filling {
       tab.type(if is_withdrawn { "Withdrawn sheets" } else { "Revised sheets" }, typing.text)
@@ -234,8 +230,7 @@ test "so it is for each kind of text that's left typed" with test_tabs {
 test "new sheets that are pasted with a word processor's line breaks are all added" with test_tabs {
   play(() => {
     town = Town()
-    tab = town.planner.open_tab("/proposals/{town.id}")
-    tab.click("Record resubmission")
+    tab = open_resubmission(town)
     tab.paste("New sheets, one to a line", "S-1 Beams\u{2028}S-2 Slabs")
     tab.click("Record it")
     expect town.file().sheets[4..].map(it => it.title) == ["Beams", "Slabs"]
@@ -246,8 +241,7 @@ test "a planner is stopped if a colleague records a resubmission while their for
     with test_tabs {
   play(() => {
     town = Town()
-    tab = town.planner.open_tab("/proposals/{town.id}")
-    tab.click("Record resubmission")
+    tab = open_resubmission(town)
     pick_sheet(tab, "Revised sheets", "A-201 Homes")
     town.revise(["A-201"])
     wait(5s)
@@ -259,8 +253,7 @@ test "a planner is stopped if a colleague records a resubmission while their for
 test "a resubmission is recorded once, whatever the network does" with test_tabs {
   play(() => {
     town = Town()
-    tab = town.planner.open_tab("/proposals/{town.id}")
-    tab.click("Record resubmission")
+    tab = open_resubmission(town)
     pick_sheet(tab, "Revised sheets", "A-201 Homes")
     tab.set_network(each(:lost_request(1), :lost_reply(1), :repeat(5s)))
     tab.click("Record it")

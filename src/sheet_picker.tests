@@ -1,7 +1,7 @@
 // The fields that take sheets, in sets where one sheet's number is part of another's.
 import test_tabs { BrowserTab, css, role }
 import server/scenarios
-import ./helpers/browser { called_field, choose_extent, index_field }
+import ./helpers/browser { called_field, choose_extent, index_field, open_resubmission }
 import ./helpers/town { Town, ready_town }
 import ./helpers/users { reviewer }
 import ./helpers/values { sheets }
@@ -15,12 +15,6 @@ const plumbing_sheets = "{sheets(:rev_a)}\nFP-101 Sprinklers Rev A\nP-101 Plumbi
 fn enter(tab: BrowserTab, field: Str, typed: Str) {
   tab.type(field, typed)
   tab.press("enter")
-}
-
-fn open_resubmission(town: Town) -> BrowserTab {
-  tab = town.planner.open_tab("/proposals/{town.id}")
-  tab.click("Record resubmission")
-  tab
 }
 
 test "P-101 is cited and revised, and FP-101 is left alone" {

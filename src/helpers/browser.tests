@@ -1,28 +1,9 @@
 // Steps that someone takes in a browser, and what they read there.
 import test_tabs { BrowserTab, css, role }
-import server/scenarios { checkpoint }
-import ../../share/joining { anyone_may_join }
 import ../indexing { PastedIndex }
 import ./town { Town }
-import ./users { invited, mailed_code }
 
 // ## Accounts
-
-pub fn join_by_form(tab: BrowserTab, name: Str) {
-  if not anyone_may_join {
-    _ = invited(name)
-    return sign_in_by_form(tab, name, "a-password")
-  }
-
-  tab.click("Create an account")
-  tab.type("Email", "{name}@example.com")
-  tab.type("Name", name)
-  tab.type("Password", "a-password")
-  since = checkpoint()
-  tab.click("Join")
-  tab.type("Code", mailed_code(name, since))
-  tab.click("Join")
-}
 
 pub fn sign_in_by_form(tab: BrowserTab, name: Str, password: Str) {
   tab.type("Email", "{name}@example.com")
@@ -44,6 +25,13 @@ pub fn sheet_tags(town: Town) -> List<Text> {
 pub fn pick_sheet(tab: BrowserTab, field: Str, sheet: Str) {
   tab.type(field, sheet)
   tab.click(role(:option, sheet))
+}
+
+// Returns the planner's tab, with the form open.
+pub fn open_resubmission(town: Town) -> BrowserTab {
+  tab = town.planner.open_tab("/proposals/{town.id}")
+  tab.click("Record resubmission")
+  tab
 }
 
 pub const index_field = "The index, with a sheet's number, title and mark on each line"
