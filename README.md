@@ -96,7 +96,7 @@ Loading the samples is exempt from the rules about hearing dates, new scores, ne
 - Reading a pasted sheet index and its marks, that valid new proposals and edits are accepted, and that their sheets and edited details are saved as entered.
 - That a staff note shows in no mutation's reply to an applicant, and that someone else's proposal changes nothing else that they're sent.
 - That a proposal's applicant is never on the staff.
-- That data from before marks or last activity, or which today's rules would refuse, still opens, and can be edited (src/old_data.tests).
+- That data from before marks or last activity, or which today's rules would refuse, still opens, and can be edited (src/old_stores.tests).
 - People acting at once, lost replies, crashes and restarts.
 - Accounts, invitations and who may give out a role.
 

@@ -2,11 +2,11 @@
 import test_tabs { BrowserTab, css }
 import server/scenarios { wait }
 import ./helpers/browser { called_field, choose_extent, index_field, open_preview, pick_sheet }
+import ./helpers/stores { before_marks, play_saved }
 import ./helpers/town { Town, fully_cited_town, ready_town }
 import ./helpers/users { planner, reviewer }
 import ./helpers/values { only_sent, second_index, sheets, whole_set }
 import ./main { play }
-import ./old_data { play_unmarked }
 
 with scenarios, test_tabs
 
@@ -98,7 +98,7 @@ test "the same index again is refused, until a sheet is called revised" {
 }
 
 test "sheets with no mark are answered singly or all at once, and none is answered for her" {
-  play_unmarked("DP-0001", town => {
+  play_saved(before_marks, "DP-0001", town => {
     tab = open_preview(town, whole_set(sheets(:mixed)))
     expect tab.count(css(".questions li")) == 4 and answers(tab) == []
     expect tab.texts(css(".questions small"))[0] == "We have sub 1, and the index has rev B."

@@ -2,11 +2,11 @@
 import test_tabs
 import server/scenarios
 import ./helpers/browser { sheet_tags }
+import ./helpers/stores { before_marks, play_saved }
 import ./helpers/town { Town, fully_cited_town }
 import ./helpers/users { planner, signed_in }
 import ./helpers/values { only_sent, second_index, sheets, whole_set }
 import ./main { play }
-import ./old_data { play_unmarked }
 
 with scenarios
 
@@ -90,7 +90,7 @@ test "an index that changes nothing is refused, unless a sheet is called revised
 
 test "sheets from before marks take theirs once each is answered, but their history doesn't"
     with test_tabs {
-  play_unmarked("DP-0001", town => {
+  play_saved(before_marks, "DP-0001", town => {
     (pasted, earlier) = (whole_set(sheets(:mixed)), town.history())
     expect town.preview(pasted).unchanged_count == 0
     expect town.record(pasted) fails e

@@ -3,12 +3,12 @@ import test_tabs { BrowserTab, css, open_blank_tab }
 import time
 import server/scenarios { TestClient, checkpoint, move_clock, wait }
 import ./helpers/browser { open_preview, sign_in_by_form }
+import ./helpers/stores { before_last_activity, play_saved }
 import ./helpers/town { Town }
 import ./helpers/users { admin_with_samples, invited, planner, signed_in }
 import ./helpers/values { day, only_sent, sheets }
 import ./main { play }
 import ./notes
-import ./old_data { play_resubmitted }
 
 with scenarios, test_tabs
 
@@ -146,7 +146,7 @@ test "the column sorts both ways by the exact time, and a board still opens by h
 }
 
 test "a proposal that was saved before the column shows its last resubmission" {
-  play_resubmitted(town => {
+  play_saved(before_last_activity, "DP-0001", town => {
     expect column(town.planner.open_tab("/")) == ["Jan 7, 2027 Quiet Max"]
   })
 }
