@@ -1,6 +1,6 @@
 import test_tabs { css }
 import server/scenarios { wait }
-import ./helpers/town { Town }
+import ./helpers/town { Town, ready_town }
 import ./helpers/users { admin_with_samples, invited, joined, reviewer, signed_in }
 import ./helpers/values { day, mill_yard, sheets }
 import ./main { play }
@@ -71,6 +71,26 @@ test "each figure on the board is under its own heading, and each bar says the s
       == ["Awaiting certification", "Ready to certify", "Doubtful points", "Next hearing"]
     expect tab.texts(css(".stage.success")) == ["Ready to certify"]
     expect tab.texts(css(".stage.danger")) == ["Short of target"]
+  })
+}
+
+test "a tablet leaves out the column of bars, and no other" with test_tabs {
+  set_time_limit(2m)
+  play(() => {
+    tab = ready_town().planner.open_tab("/")
+    headings: List<Text> = [
+      "Proposal", "Hearing", "Points", "Firm", "Doubtful", "Unreviewed", "Target", "Status",
+      "Last activity",
+    ]
+    for (width, has_bars) in [(1280, true), (1024, false), (820, false)] {
+      tab.resize(width, 800)
+      expect tab.texts(css("thead th")) == headings.filter(it => has_bars or it != "Points")
+      expect tab.is_visible(css("tbody .points-bar")) == has_bars
+
+      // Each cell is still under its heading.
+      expect tab.bounding_boxes(css("tbody tr > *")).map(it => it.x)
+        == tab.bounding_boxes(css("thead th")).map(it => it.x)
+    }
   })
 }
 

@@ -3,10 +3,11 @@ import test_tabs
 import server/scenarios
 import ./helpers/browser { sheet_tags }
 import ./helpers/stores { before_marks, play_saved }
-import ./helpers/town { Town, fully_cited_town }
+import ./helpers/town { Town, fully_cited_town, ready_town }
 import ./helpers/users { planner, signed_in }
-import ./helpers/values { only_sent, second_index, sheets, whole_set }
+import ./helpers/values { mill_yard, only_sent, second_index, sheets, whole_set }
 import ./main { play }
+import ./planning
 
 with scenarios
 
@@ -85,6 +86,33 @@ test "an index that changes nothing is refused, unless a sheet is called revised
     town.record(PastedIndex { ..whole_set(sheets(:mixed)), called_revised: ["L-101"] })
     expect town.submission() == 2 and town.points() == [35, 10, 46]
     expect town.history()[0].ends_with("|Revised: L-101 rev A (sub 1) → A (sub 2).")
+  })
+}
+
+test "a sheet that an index doesn't list can't be called revised" {
+  play(() => {
+    pasted = PastedIndex { ..only_sent("A-101 Site plan Rev B"), called_revised: ["A-201"] }
+    expect ready_town().preview(pasted) fails e
+      and e.message == "A-201 isn't in this index, so it can't be called revised."
+  })
+}
+
+test "a missing mark is reported before a later mistake, but only in an index" {
+  play(() => {
+    town = ready_town()
+    twice = "A-101 is listed twice."
+    untitled = "Line 2 needs a sheet number and then a short title, as in “A-101 Ground floor”."
+    for (text, unmarked_line, as_new_sheets) in [
+      ("A-101 Site plan Rev B\nA-201 Homes\nA-101 Site plan Rev B", 2, twice),
+      ("A-101 Site plan Rev B\nA-101 Site plan", 2, twice),
+      ("A-101 Site plan\nHomes", 1, untitled),
+    ] {
+      expect town.preview(only_sent(text)) fails e
+        and e.message
+          == "Line {unmarked_line} needs to end with a mark, as in “A-101 Ground floor Rev B”."
+      expect town.planner.send(Server.planning.open(mill_yard(town.ann_id), text)) fails e
+        and e.message == as_new_sheets
+    }
   })
 }
 

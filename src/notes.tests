@@ -222,6 +222,7 @@ test "a note that fails to send isn't on the display, and still waits in its fie
     }
 
     expect tab.is_visible("Wrenfield Planning Board") and not shows_secret(tab)
+    expect tab.is_visible("Close the display to read a message.")
     wait(2m)
     expect not shows_secret(tab)
 

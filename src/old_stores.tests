@@ -1,12 +1,15 @@
 // Saved data still opens, even where today's rules would refuse it. helpers/stores.tests says
 // what's in each store.
-import test_tabs
+import test_tabs { css }
 import time
-import server/scenarios
-import ./helpers/stores { before_entry_checks, before_last_activity, before_marks, play_saved }
+import server/scenarios { kill, start }
+import ./helpers/browser { open_preview, sheet_table }
+import ./helpers/stores {
+  before_entry_checks, before_last_activity, before_marks, before_one_sheet_shape, play_saved,
+}
 import ./helpers/town { Town }
 import ./helpers/users { invited, reviewer }
-import ./helpers/values { day }
+import ./helpers/values { day, only_sent }
 import ./history
 import ./notes
 import ./planning { Transmittal }
@@ -69,5 +72,27 @@ test "a proposal from before last activity keeps its history and its note" {
     expect town.history()[0].starts_with("recorded submission 2")
     expect town.planner.send(Server.notes.list(town.id)).map(it => time.date(it.at))
       == [day("2027-01-05")]
+  })
+}
+
+test "a resubmission that saved titles and marks apart reads the same, and an index can follow it"
+    with test_tabs {
+  play_saved(before_one_sheet_shape, "DP-0001", town => {
+    by_hand = "recorded submission 2, which put 10 points in doubt|Revised: L-101. Withdrawn: C-101. New: S-2, S-10."
+    expect town.history()[0] == by_hand and town.points() == [30, 10, 55]
+    expect sheet_table(town)
+      == ["A-101 rev A", "A-201 rev A", "L-101 sub 2", "S-2 sub 2", "S-10 rev P1"]
+
+    tab = open_preview(town, only_sent("S-2 Beams Rev A\nS-10 Slabs Rev P2"))
+    expect tab.texts(css(".questions li > div"))
+      == ["S-2 Beams We have sub 2, and the index has rev A."]
+    tab.click("Unchanged: S-2")
+    tab.click("Record it")
+    kill()
+    start([])
+    expect town.history()[..2] == [
+      "recorded submission 3 from an index, which put 0 points in doubt|Revised: S-10 rev P1 → P2. Declared unchanged: S-2 rev A.",
+      by_hand,
+    ]
   })
 }

@@ -2,7 +2,7 @@
 import calls { Seen }
 import test_tabs { css }
 import server/scenarios { wait }
-import ./helpers/browser { open_resubmission, pick_sheet }
+import ./helpers/browser { open_resubmission, pick_sheet, sheet_table }
 import ./helpers/town { Town, ready_town }
 import ./helpers/users { reviewer }
 import ./helpers/values { award, revising, unscored }
@@ -136,6 +136,22 @@ test "the form foretells just what the resubmission then does" with test_tabs {
     expect tab.texts(css(".figures dd")) == ["10", "35", "46"]
     expect tab.texts(css(".facts dd"))[4] == "Submission 3"
     expect town.file().sheets.map(it => it.number) == ["A-101", "A-201", "C-102", "L-101"]
+  })
+}
+
+test "one resubmission revises, withdraws and adds sheets, with a mark or without" with test_tabs {
+  play(() => {
+    town = ready_town()
+    tab = open_resubmission(town)
+    pick_sheet(tab, "Revised sheets", "L-101 Planting")
+    pick_sheet(tab, "Withdrawn sheets", "C-101 Drainage")
+    tab.paste("New sheets, one to a line", "S-10 Slabs Rev p1\nS-2 Beams")
+    tab.click("Record it")
+    expect town.history()[0]
+      == "recorded submission 2, which put 10 points in doubt|Revised: L-101. Withdrawn: C-101. New: S-2, S-10."
+    expect sheet_table(town)
+      == ["A-101 rev A", "A-201 rev A", "L-101 sub 2", "S-2 sub 2", "S-10 rev P1"]
+    expect town.points() == [30, 10, 55]
   })
 }
 

@@ -76,6 +76,40 @@ test "entering 2 doesn't withdraw the plan of level 2" {
   })
 }
 
+// ## The list
+
+fn rows(tab: BrowserTab) -> List<Text> { tab.texts(css("[role=option]")) }
+
+test "an empty field's first row names nothing, and a title's words name their sheet" {
+  play(() => {
+    town = ready_town()
+    tab = open_resubmission(town)
+    tab.click("Revised sheets")
+    expect rows(tab)
+      == ["Choose a sheet", "A-101 Site plan", "A-201 Homes", "C-101 Drainage", "L-101 Planting"]
+    if each(true, false) { tab.press("enter") } else { tab.click(role(:option, "Choose a sheet")) }
+    expect named(tab) == [] and tab.count(css(".form-error")) == 0 and town.submission() == 1
+
+    tab.type("Revised sheets", "zebra")
+    expect tab.is_visible("No sheet matches.") and rows(tab) == []
+    enter(tab, "Revised sheets", "planting")
+    expect named(tab) == ["L-101"] and tab.is_visible("This puts 10 firm points in doubt.")
+  })
+}
+
+test "part of a number is listed as typed, and is refused if it's taken that way" {
+  play(() => {
+    town = ready_town()
+    tab = open_resubmission(town)
+    tab.type("Revised sheets", "101")
+    expect rows(tab) == ["“101”, as typed", "A-101 Site plan", "C-101 Drainage", "L-101 Planting"]
+    tab.press("enter")
+    tab.click("Record it")
+    expect tab.is_visible("101 isn't in the current drawing set, so nothing was saved.")
+    expect town.submission() == 1
+  })
+}
+
 // ## Any number, in any field
 
 table Plan  | number: Str | title: Str {

@@ -21,6 +21,14 @@ pub fn sheet_tags(town: Town) -> List<Text> {
   tags
 }
 
+// Each row of the table of sheets, as its number and its revision.
+pub fn sheet_table(town: Town) -> List<Text> {
+  tab = town.planner.open_tab("/proposals/{town.id}?tab=drawings")
+  (numbers, revisions) = (tab.texts(css("tbody tr > :first-child")), tab.texts(css("td.revision")))
+  tab.close()
+  List.filled_by(numbers.size, i => "{numbers[i]} {revisions[i]}")
+}
+
 // `sheet` is a number and a title.
 pub fn pick_sheet(tab: BrowserTab, field: Str, sheet: Str) {
   tab.type(field, sheet)

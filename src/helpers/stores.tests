@@ -17,6 +17,10 @@ pub const before_marks = embed "../old_stores/2_before_marks/"
 // resubmission on the 7th.
 pub const before_last_activity = embed "../old_stores/3_before_last_activity/"
 
+// This is from when a resubmission saved its new sheets' titles and marks in two maps. DP-0001 was
+// `ready_town()`, until Pat revised L-101, withdrew C-101, and added S-10 rev P1 and S-2.
+pub const before_one_sheet_shape = embed "../old_stores/4_before_one_sheet_shape/"
+
 // Starts the server on one of those, and runs a scene about its proposal `id`. The admin stands in
 // for Pat, whose password only worked when the store was saved.
 pub fn play_saved(store: [(Str, [u8])], id: Str, scene: fn(Town)) {

@@ -1,0 +1,2 @@
+
+680945413 17562 32 2 5781
