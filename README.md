@@ -29,7 +29,7 @@ The title is still required, so "A-101 Rev C" is refused, and its limit of 100 c
 
 ## Reading it
 
-[NOTES.md](NOTES.md) has the rules. The points schedule is share/schedule.stet, and src/proposal.stet and src/drawings.stet work out what's firm and what may be certified. src/marked_index.stet works out what an index changes, and share/marks.stet names a revision. src/activity.stet finds a proposal's last activity, and site/src/last_activity.stet says when that makes it quiet. src/state.stet lists the rules that every change has to pass, and src/access.stet says who may see and do what. The screens are in site/src/.
+[NOTES.md](NOTES.md) has the rules. The points schedule is share/schedule.stet, and src/proposal.stet and src/drawings.stet work out what's firm and what may be certified. src/index_comparing.stet works out what an index changes, and share/marks.stet names a revision. src/activity.stet finds a proposal's last activity, and site/src/last_activity.stet says when that makes it quiet. src/state.stet lists the rules that every change has to pass, and src/access.stet says who may see and do what. The screens are in site/src/.
 
 ## What's proved, and what's tested
 

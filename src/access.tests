@@ -7,13 +7,13 @@ import ./certifying
 import ./helpers/town { Town }
 import ./helpers/users { invited, joined, signed_in }
 import ./helpers/values { award, mill_yard, only_sent, sheets, unscored }
-import ./indexing { Comparison }
+import ./index_saving { Comparison }
 import ./main { play }
 import ./notes
+import ./people
 import ./planning
 import ./proposal { Details }
 import ./scoring
-import ./people
 
 // This fails if a user can see or change what's another's, or use what's only for staff. It finds
 // each export by itself.
@@ -74,9 +74,9 @@ fn try_planning(applicant: TestClient, applicant_id: Str, id: Str) {
   for outsider in [copy applicant, anonymous()] {
     _ = outsider.post_call(Server.planning.open(mill_yard(applicant_id), sheets()))
     pasted = only_sent("A-101 Site plan Rev C")
-    _ = outsider.post_call(Server.indexing.preview(id, pasted))
+    _ = outsider.post_call(Server.index_saving.preview(id, pasted))
     _ = outsider.post_call(
-      Server.indexing.record(id, Seen.of(Comparison { edition: 1, differences: Map() }), pasted)
+      Server.index_saving.record(id, Seen.of(Comparison { edition: 1, differences: Map() }), pasted)
     )
     _ = outsider.post_call(Server.certifying.certify(id, Seen.of(1)))
     _ = outsider.post_call(Server.certifying.reopen(id, Seen.of(1), "Why not?"))
@@ -89,7 +89,7 @@ const only_for_admins = """
   /_calls/people/withdraw /_calls/people/set_disabled
   """
 
-const not_for_reviewers = "/_calls/people/* /_calls/planning/* /_calls/indexing/* /_calls/certifying/* /_calls/sample_data/*"
+const not_for_reviewers = "/_calls/people/* /_calls/planning/* /_calls/index_saving/* /_calls/certifying/* /_calls/sample_data/*"
 
 // This is called for each of two applicants, on one server. If the test can't make an export work,
 // it prints a line to add here, and a release waits for that.
@@ -113,7 +113,7 @@ fn set_up_users(name: Str) -> Customer {
     staff: [copy admin, copy planner, copy reviewer],  // They may see every applicant's data.
     staff_only: [
       "/_calls/people/*", "/_calls/planning/*", "/_calls/scoring/*", "/_calls/certifying/*",
-      "/_calls/indexing/*", "/_calls/notes/*", "/_calls/hearing/*", "/_calls/sample_data/*",
+      "/_calls/index_saving/*", "/_calls/notes/*", "/_calls/hearing/*", "/_calls/sample_data/*",
     ],
     refused: [
       (signed_out, "/_calls/account/me"),

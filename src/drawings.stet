@@ -1,7 +1,7 @@
 // A proposal's drawing set, and how a resubmission changes it.
 import calls
 import ../share/marks { Mark, revision_in }
-import ./sheet_index { Listing }
+import ./sheet_parsing { Listing }
 
 // `revision` is the number of the submission that last changed the sheet, and `mark` is what the
 // architect calls that revision.
@@ -138,7 +138,7 @@ pub fn Drawings.after(self, changes: Changes) -> Drawings {
   }
 
   if sheets.size == 0 { fail calls.invalid("At least one sheet has to be left.") }
-  if sheets.size > sheet_index.max_sheets { fail sheet_index.too_many_sheets("added") }
+  if sheets.size > sheet_parsing.max_sheets { fail sheet_parsing.too_many_sheets("added") }
   Drawings { ..self, submission, earlier_marks: @marks_before(sheets), sheets }
 }
 

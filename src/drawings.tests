@@ -1,7 +1,7 @@
 import ./helpers/values { changes_to }
 
 test "a pasted sheet keeps its mark until it's revised by hand" {
-  opened = Drawings(sheet_index.parse("A-1 Plan Rev B\nA-2 Roof Rev C\nA-3 Site", ""))
+  opened = Drawings(sheet_parsing.parse("A-1 Plan Rev B\nA-2 Roof Rev C\nA-3 Site", ""))
   changes = Changes {
     ..changes_to(["A-2"]),
     added: Map.of(["A-4"], it => (Text(it), Text("Yard"))),

@@ -8,7 +8,7 @@ import ./helpers/browser { open_preview, projectors, shows_every_score }
 import ./helpers/town { Town }
 import ./helpers/users { admin_with_samples, invited, reviewer }
 import ./helpers/values { day, only_sent, unscored }
-import ./indexing { PastedIndex }
+import ./index_saving { PastedIndex }
 import ./main { play }
 import ./notes
 import ./planning { Transmittal }

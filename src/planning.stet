@@ -6,7 +6,7 @@ import ./drawings { Changes, Drawings }
 import ./event { Entry }
 import ./proposal { Details, Proposal }
 import ./roles { Role }
-import ./sheet_index
+import ./sheet_parsing
 import ./state { State }
 
 // `sheets` has a line for each sheet. Returns the new proposal's case number.
@@ -29,7 +29,7 @@ export mutation open(
   state.check_may_plan(user)
   check_applicant(tx, details.applicant_id)
   check_hearing(details.hearing)
-  listing = sheet_index.parse(sheets, "sheets")
+  listing = sheet_parsing.parse(sheets, "sheets")
   if listing.titles.size == 0 {
     fail calls.invalid("List at least one sheet.", field: "sheets")
   }
@@ -85,7 +85,7 @@ fn Transmittal.changes(self) -> Changes {
     }
   }
 
-  listing = sheet_index.parse(@added, "added")
+  listing = sheet_parsing.parse(@added, "added")
   Changes {
     revised: Set.of(@revised),
     withdrawn: Set.of(@withdrawn),

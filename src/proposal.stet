@@ -4,7 +4,7 @@ import time
 import ../share/schedule { Bonus, Criterion, Points }
 import ../share/tally { Stage, Tally }
 import ./drawings { Changes, Drawings }
-import ./marked_index { Index, Question }
+import ./index_comparing { Index, Question }
 import ./score { Score }
 import ./texts { Line, Remark }
 

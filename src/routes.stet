@@ -8,7 +8,7 @@ import ./case_file
 import ./certifying
 import ./hearing
 import ./history
-import ./indexing
+import ./index_saving
 import ./notes
 import ./people
 import ./planning
@@ -31,7 +31,7 @@ pub fn add(edit router: backend.Router) {
   certifying.add_routes(edit router)
   hearing.add_routes(edit router)
   history.add_routes(edit router)
-  indexing.add_routes(edit router)
+  index_saving.add_routes(edit router)
   notes.add_routes(edit router)
   people.add_routes(edit router)
   planning.add_routes(edit router)

@@ -11,12 +11,12 @@ import ./helpers/town { Town, fully_cited_town }
 import ./helpers/users { invited, planner, reviewer, signed_in }
 import ./helpers/values { award, mill_yard, only_sent, revising, sheets, unscored }
 import ./history
-import ./indexing
+import ./index_saving
 import ./main { play }
 import ./notes
+import ./people
 import ./planning
 import ./scoring
-import ./people
 
 with scenarios
 
@@ -113,9 +113,9 @@ test "of an index and a colleague's index, resubmission or certificate, exactly 
     (town, max) = (fully_cited_town(), planner("max"))
     pats = only_sent("A-101 Site plan Rev C")
     maxs = town.answered(only_sent("A-201 Typical homes Rev A"), [])
-    recording = Server.indexing.record(town.id, Seen.of(town.preview(pats).comparison), pats)
+    recording = Server.index_saving.record(town.id, Seen.of(town.preview(pats).comparison), pats)
     rivals = [
-      Server.indexing.record(town.id, Seen.of(town.preview(maxs).comparison), maxs),
+      Server.index_saving.record(town.id, Seen.of(town.preview(maxs).comparison), maxs),
       Server.planning.resubmit(town.id, Seen.of(1), revising(["C-101"])),
       Server.certifying.certify(town.id, town.version()),
     ]

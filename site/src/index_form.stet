@@ -3,8 +3,8 @@ import calls { Seen }
 import icons { Icon }
 import widgets/toasts
 import ../../src/case_file { CaseFile }
-import ../../src/indexing { Comparison, PastedIndex, Preview }
-import ../../src/marked_index { Question }
+import ../../src/index_comparing { Question }
+import ../../src/index_saving { Comparison, PastedIndex, Preview }
 import ./index_preview { Changes, Questions }
 import ./layout { FormButtons, FormDialog }
 import ./sheet_picker { SheetPicker }
@@ -45,14 +45,14 @@ view IndexForm(file: CaseFile, on.close) {
   }
 
   fn show_preview() {
-    shown = await Server.indexing.preview(file.id, @pasted)
+    shown = await Server.index_saving.preview(file.id, @pasted)
     @seen_edition = shown.comparison.edition
     @preview = shown
   }
 
   action follow_answers() {
     restart if running
-    @preview = await Server.indexing.preview(file.id, @pasted)
+    @preview = await Server.index_saving.preview(file.id, @pasted)
   }
 
   fn drop_preview() {
@@ -63,7 +63,7 @@ view IndexForm(file: CaseFile, on.close) {
   fn save(shown: Preview) {
     // allow(unchecked-edit): no refresh changes the preview, so the server's check is enough.
     seen = Seen.of(Comparison { ..shown.comparison, edition: @seen_edition })
-    await Server.indexing.record(file.id, seen, @pasted) catch error {
+    await Server.index_saving.record(file.id, seen, @pasted) catch error {
       if error.code == "changed_elsewhere" { await show_preview() }
       fail error
     }

@@ -1,7 +1,7 @@
 // What an index would do to a proposal's drawings, and what the planner has to say first.
 import ../../src/case_file { CaseFile }
-import ../../src/indexing { Preview }
-import ../../src/marked_index { Question }
+import ../../src/index_comparing { Question }
+import ../../src/index_saving { Preview }
 import ./resubmission_form { Impact }
 
 // An answer is true if its sheet has changed. `on.answer` has all of the answers so far.

@@ -1,6 +1,6 @@
 // Steps that someone takes in a browser, and what they read there.
 import test_tabs { BrowserTab, css, role }
-import ../indexing { PastedIndex }
+import ../index_saving { PastedIndex }
 import ./town { Town }
 
 // ## Accounts

@@ -7,7 +7,7 @@ import ../case_file { CaseFile }
 import ../certifying
 import ../drawings { Citation }
 import ../history
-import ../indexing { PastedIndex, Preview }
+import ../index_saving { PastedIndex, Preview }
 import ../planning { Transmittal }
 import ../proposal { Details }
 import ../score { Score }
@@ -114,12 +114,12 @@ pub fn Town.resubmit(self, transmittal: Transmittal) {
 pub fn Town.revise(self, numbers: List<Text>) { @resubmit(revising(numbers)) }
 
 pub fn Town.preview(self, pasted: PastedIndex) -> Preview {
-  @planner.send(Server.indexing.preview(@id, pasted))
+  @planner.send(Server.index_saving.preview(@id, pasted))
 }
 
 // Previews an index, and saves it.
 pub fn Town.record(self, pasted: PastedIndex) {
-  @planner.send(Server.indexing.record(@id, Seen.of(@preview(pasted).comparison), pasted))
+  @planner.send(Server.index_saving.record(@id, Seen.of(@preview(pasted).comparison), pasted))
 }
 
 // Answers every question. Only the sheets in `changed` have.

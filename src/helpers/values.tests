@@ -3,12 +3,12 @@ import calls { Seen }
 import time
 import ../../share/schedule { Points }
 import ../drawings { Changes, Citation, Drawings }
-import ../indexing { PastedIndex }
+import ../index_saving { PastedIndex }
 import ../planning { Transmittal }
 import ../proposal { Details, Proposal }
 import ../score { Score }
 import ../scoring { Award }
-import ../sheet_index
+import ../sheet_parsing
 
 pub fn day(text: Str) -> time.Date { time.Date.parse(text) else panic("that isn't a date") }
 
@@ -46,7 +46,10 @@ pub fn sheets(marks: Marks = :unmarked) -> Text {
 
 // Mill Yard as it's first saved, for the tests that need no server.
 pub fn new_proposal(applicant_id: Str = "ann") -> Proposal {
-  Proposal { details: mill_yard(applicant_id), drawings: Drawings(sheet_index.parse(sheets(), "")) }
+  Proposal {
+    details: mill_yard(applicant_id),
+    drawings: Drawings(sheet_parsing.parse(sheets(), "")),
+  }
 }
 
 // ## Scores

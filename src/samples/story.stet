@@ -5,10 +5,10 @@ import ../../share/schedule { Criterion, Department, Points }
 import ../differences
 import ../drawings { Citation, Drawings }
 import ../event { Entry, Event }
-import ../marked_index { Index }
+import ../index_comparing { Index }
 import ../proposal { Certificate, Details, Proposal }
 import ../score { Score }
-import ../sheet_index
+import ../sheet_parsing
 import ../state { Note, Sample, UserName }
 import ../texts { Message, Remark }
 
@@ -43,7 +43,7 @@ pub type Story {
 }
 
 pub fn Story.new(opened: time.Date, details: Details, sheets: Str) -> Story {
-  listing = sheet_index.parse(sheets, "")
+  listing = sheet_parsing.parse(sheets, "")
   proposal = Proposal { details, drawings: Drawings(listing), is_sample: true }
   var story = Story { proposal, clock: opened.start_of_day() + 15h }
   story.log(:planner, :opened(listing.titles.size))
@@ -80,8 +80,11 @@ pub fn Story.score(
 // `sent` is an index of only the sheets that the architect has revised.
 pub fn Story.resubmit(edit self, sent: Str) {
   before = copy @proposal.drawings
-  doubted =
-    @proposal.take_index(Index { sheets: sheet_index.parse_marked(sent, ""), is_whole_set: false })
+  doubted = @proposal.take_index(Index {
+    sheets: sheet_parsing.parse_marked(sent, ""),
+    is_whole_set: false,
+  })
+
   found = differences.between(before, @proposal.drawings)
   @log(:planner, :indexed(@proposal.drawings.submission, found, doubted))
 }

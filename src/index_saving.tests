@@ -167,7 +167,7 @@ test "a preview can't be saved after any change to the drawings, even one that w
     town = fully_cited_town()
     max = town.run_by(planner("max"))
     pasted = only_sent("A-101 Site plan Rev C")
-    saving = Server.indexing.record(town.id, Seen.of(town.preview(pasted).comparison), pasted)
+    saving = Server.index_saving.record(town.id, Seen.of(town.preview(pasted).comparison), pasted)
     change = each(0..3)
     if change == 0 { max.revise(["C-101"]) } else { max.retitle("A-201 Flats Rev A") }
     if change == 2 { max.retitle("A-201 Homes Rev A") }
@@ -187,12 +187,12 @@ test "nothing is saved but what was previewed" {
       PastedIndex { ..only_sent(second_index), called_revised: ["L-101"] },
     ] {
       expect town.planner.send(
-        Server.indexing.record(town.id, seen, town.answered(other, []))
+        Server.index_saving.record(town.id, seen, town.answered(other, []))
       ) fails e and e.message.starts_with("The preview didn't show these changes")
     }
 
     changed = town.answered(only_sent(second_index), ["A-201"])
-    expect town.planner.send(Server.indexing.record(town.id, seen, changed)) fails e
+    expect town.planner.send(Server.index_saving.record(town.id, seen, changed)) fails e
       and e.message.starts_with("The preview didn't show these changes")
     expect town.submission() == 1 and town.points() == [45, 0, 46]
   })
@@ -209,8 +209,9 @@ test "only a planner previews or records an index, and not on a certified propos
       (parks, "Only a planner can do that."),
       (town.planner, "This proposal is certified, so a planner has to reopen it first."),
     ] {
-      expect person.send(Server.indexing.preview(town.id, pasted)) fails e and e.message == message
-      expect person.send(Server.indexing.record(town.id, seen, pasted)) fails e
+      expect person.send(Server.index_saving.preview(town.id, pasted)) fails e
+        and e.message == message
+      expect person.send(Server.index_saving.record(town.id, seen, pasted)) fails e
         and e.message == message
     }
   })
@@ -229,7 +230,7 @@ test "of 500 sheets, just the three that changed are listed, and there's no room
     one_more = only_sent("B-1 Plan Rev A")
     refusal = "A drawing set can have up to 500 sheets."
     expect town.preview(one_more) fails e and e.message == refusal
-    saving = Server.indexing.record(town.id, Seen.of(preview.comparison), one_more)
+    saving = Server.index_saving.record(town.id, Seen.of(preview.comparison), one_more)
     expect town.planner.send(saving) fails e and e.message == refusal
   })
 }

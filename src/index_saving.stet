@@ -1,12 +1,12 @@
-// A planner previews an architect's index, and then records it.
+// A planner previews an architect's index, and then saves it.
 import calls { Seen }
 import extra/text_order
 import server/backend { Tx, User }
 import ./differences { Difference, Section }
 import ./drawings { Drawings }
-import ./marked_index { Index, Question }
+import ./index_comparing { Index, Question }
 import ./proposal { Proposal }
-import ./sheet_index
+import ./sheet_parsing
 import ./state { State }
 
 // What a planner enters. An answer is true if its sheet has changed.
@@ -27,7 +27,7 @@ fn PastedIndex.read(self) -> Index {
   }
 
   Index {
-    sheets: sheet_index.parse_marked(@text, "index"),
+    sheets: sheet_parsing.parse_marked(@text, "index"),
     is_whole_set: @is_whole_set,
     called_revised: Set.of(@called_revised),
     answers: @answers,

@@ -141,7 +141,7 @@ test "any run of indexes, scores and revisions by hand ends as it would on paper
 }
 
 fn sent(line: Str) -> Index {
-  Index { sheets: sheet_index.parse_marked(line, ""), is_whole_set: false }
+  Index { sheets: sheet_parsing.parse_marked(line, ""), is_whole_set: false }
 }
 
 fn declared_unchanged(line: Str, drawings: Drawings) -> Index {
@@ -163,7 +163,7 @@ test "an answer lapses if its sheet is revised, or if the index gives it another
 }
 
 test "it also lapses if either title changes, or the saved sheet's mark or revision does" {
-  var drawings = Drawings(sheet_index.parse(each("L-101 Planting", "L-101 Planting Rev B"), ""))
+  var drawings = Drawings(sheet_parsing.parse(each("L-101 Planting", "L-101 Planting Rev B"), ""))
   var index = declared_unchanged("L-101 Trees Rev B", drawings)
   index.check_answered(drawings)
   match each(0..4) {

@@ -1,7 +1,7 @@
-// What an architect's index does to a drawing set, going by its marks and titles.
+// Compares an architect's index with a drawing set, by marks and titles, to find what it changes.
 import calls
 import ./drawings { Drawings, Sheet }
-import ./sheet_index { Listed }
+import ./sheet_parsing { Listed }
 
 // Has the drawing changed between the sheet that's saved and the one that's listed? An answer only
 // counts for the same two, so it lapses if a title, a mark or the revision moves on.
@@ -48,7 +48,7 @@ pub fn Index.applied_to(self, drawings: Drawings) -> Drawings {
     sheets[number] = @sheet_for(drawings, number, listed)
   }
 
-  if sheets.size > sheet_index.max_sheets { fail sheet_index.too_many_sheets("index") }
+  if sheets.size > sheet_parsing.max_sheets { fail sheet_parsing.too_many_sheets("index") }
 
   is_resubmission = sheets.any((_, sheet) => sheet.revision > drawings.submission)
     or drawings.sheets.any((number, _) => not sheets.has(number))
