@@ -20,7 +20,8 @@ pub data Drawings {
   index_count: Int = 0,  // An index may change titles or marks, and take no submission number.
 } where sheets.all((_, sheet) => sheet.revision <= submission)
 
-// The sheets that a resubmission changes. `added` has each new sheet's title, by its number.
+// The sheets that a resubmission by hand changes. `added` has each new sheet's title, by its
+// number.
 pub data Changes {
   revised: Set<Text>,
   withdrawn: Set<Text>,

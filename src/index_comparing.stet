@@ -5,14 +5,16 @@ import ./sheet_parsing { Listed }
 
 // Has the drawing changed between the sheet that's saved and the one that's listed? An answer only
 // counts for the same two, so it lapses if a title, a mark or the revision moves on.
-pub data Question { key sheet: Text, saved: Sheet, listed: Listed }
+pub data Question { key number: Text, saved: Sheet, listed: Listed }
 
-// An index, and what the planner says of it. An answer is true if its sheet has changed.
+pub type Answer = changed | unchanged
+
+// An index, and what the planner says of it.
 pub data Index {
   sheets: Map<Text, Listed>,
   is_whole_set: Bool,
   called_revised: Set<Text> = Set(),
-  answers: Map<Question, Bool> = Map(),
+  answers: Map<Question, Answer> = Map(),
 }
 
 // Returns the set as this index leaves it. A sheet that's still to be answered only takes its
@@ -63,20 +65,28 @@ pub fn Index.applied_to(self, drawings: Drawings) -> Drawings {
 fn Index.sheet_for(self, drawings: Drawings, number: Text, listed: Listed) -> Sheet {
   Listed { title, mark } = listed
   issued = Sheet { title, revision: drawings.submission + 1, mark }
-  sheet = drawings.sheets.get(number) else return issued
+  saved = drawings.sheets.get(number) else return issued
   if @called_revised.has(number) { return issued }
-  has_changed = shows_change(sheet, listed)
-    else @answers.get(Question { sheet: number, saved: sheet, listed })
-    else return Sheet { ..sheet, title }
-  if has_changed { issued } else { Sheet { ..sheet, title, mark } }
+  match likeness(saved, listed) {
+    :same => saved
+    :other_mark => issued
+    :unclear => match @answers.get(Question { number, saved, listed }) {
+      some(:changed) => issued
+      some(:unchanged) => Sheet { ..saved, title, mark }
+      none => Sheet { ..saved, title }
+    }
+  }
 }
 
-// Returns none if the index can't tell. A new title under the same mark may be a correction, or
-// another drawing that has taken the number.
-fn shows_change(saved: Sheet, listed: Listed) -> Bool? {
-  mark = try saved.mark
-  if mark != listed.mark { return true }
-  if saved.title == listed.title { false } else { none }
+// What a listed sheet's mark and title show by themselves. If that's unclear, the planner is asked.
+type Likeness = same | other_mark | unclear
+
+fn likeness(saved: Sheet, listed: Listed) -> Likeness {
+  mark = saved.mark else return :unclear
+  if mark != listed.mark { return :other_mark }
+
+  // A new title may be a correction, or another drawing that has taken the number.
+  if saved.title == listed.title { :same } else { :unclear }
 }
 
 // One for each listed sheet that can't be compared, whether or not it's been answered.
@@ -86,12 +96,12 @@ pub fn Index.questions(self, drawings: Drawings) -> List<Question> {
   var questions = List<Question>()
   for number, listed in @sheets {
     invariant every question: Question {
-      questions.has(question) == (@asks(drawings, question) and not _rest.has(question.sheet))
+      questions.has(question) == (@asks(drawings, question) and not _rest.has(question.number))
     }
 
-    sheet = drawings.sheets.get(number) else continue
-    if shows_change(sheet, listed) is none and not @called_revised.has(number) {
-      questions.push(Question { sheet: number, saved: sheet, listed })
+    saved = drawings.sheets.get(number) else continue
+    if likeness(saved, listed) is :unclear and not @called_revised.has(number) {
+      questions.push(Question { number, saved, listed })
     }
   }
 
@@ -104,7 +114,7 @@ pub fn Index.check_answered(self, drawings: Drawings) {
   waiting = @questions(drawings).filter(it => not @answers.has(it))
   if waiting.first() is some(first) {
     others = if waiting.size > 1 { ", and the same for {waiting.size - 1} more" } else { "" }
-    fail calls.invalid("Say whether {first.sheet} has changed{others}.")
+    fail calls.invalid("Say whether {first.number} has changed{others}.")
   }
 }
 
@@ -129,11 +139,11 @@ spec fn Index.size_after(self, drawings: Drawings) -> Int {
 }
 
 spec fn Index.asks(self, drawings: Drawings, question: Question) -> Bool {
-  Question { sheet, saved, listed } = question
-  drawings.sheets.get(sheet) == saved
-    and @sheets.get(sheet) == listed
+  Question { number, saved, listed } = question
+  drawings.sheets.get(number) == saved
+    and @sheets.get(number) == listed
     and (saved.mark is none or (saved.mark == listed.mark and saved.title != listed.title))
-    and not @called_revised.has(sheet)
+    and not @called_revised.has(number)
 }
 
 pub spec fn Index.is_answered(self, drawings: Drawings) -> Bool {
@@ -150,9 +160,9 @@ pub spec fn Index.withdraws(self, drawings: Drawings, number: Text) -> Bool {
 
 pub spec fn Index.revises(self, drawings: Drawings, number: Text) -> Bool {
   (some(sheet), some(listed)) = (drawings.sheets.get(number), @sheets.get(number)) else return false
-  question = Question { sheet: number, saved: sheet, listed }
+  question = Question { number, saved: sheet, listed }
   (sheet.mark is not none and sheet.mark != listed.mark)
-    or (@asks(drawings, question) and @answers.get(question) == true)
+    or (@asks(drawings, question) and @answers.get(question) == Answer.changed)
     or @called_revised.has(number)
 }
 
@@ -176,8 +186,8 @@ pub spec fn Index.leaves(self, before: Drawings, number: Text, now: Sheet?) -> B
   listed = @sheets.get(number) else return now == was
   sheet = now else return false
   is_waiting = was is some(saved)
-    and @asks(before, Question { sheet: number, saved, listed })
-    and not @answers.has(Question { sheet: number, saved, listed })
+    and @asks(before, Question { number, saved, listed })
+    and not @answers.has(Question { number, saved, listed })
   sheet.title == listed.title
     and (if is_waiting { sheet.mark == was?.mark } else { sheet.mark == listed.mark })
     and if @adds(before, number) or @revises(before, number) {

@@ -84,8 +84,9 @@ fn index_of(is_whole_set: Bool, lines: Map<Plan, Line>, drawings: Drawings) -> I
     index.sheets[plan.number] = listed
     if line.said is :called_revised { _ = index.called_revised.add(plan.number) }
     saved = drawings.sheets.get(plan.number) else continue
-    question = Question { sheet: plan.number, saved, listed }
-    if line.said is :changed | :unchanged { index.answers[question] = line.said is :changed }
+    question = Question { number: plan.number, saved, listed }
+    if line.said is :changed { index.answers[question] = :changed }
+    if line.said is :unchanged { index.answers[question] = :unchanged }
   }
 
   index
@@ -146,7 +147,7 @@ fn sent(line: Str) -> Index {
 
 fn declared_unchanged(line: Str, drawings: Drawings) -> Index {
   index = sent(line)
-  Index { ..index, answers: Map.of(index.questions(drawings), it => (it, false)) }
+  Index { ..index, answers: Map.of(index.questions(drawings), it => (it, Answer.unchanged)) }
 }
 
 test "an answer lapses if its sheet is revised, or if the index gives it another mark" {

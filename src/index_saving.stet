@@ -4,17 +4,17 @@ import extra/text_order
 import server/backend { Tx, User }
 import ./differences { Difference, Section }
 import ./drawings { Drawings }
-import ./index_comparing { Index, Question }
+import ./index_comparing { Answer, Index, Question }
 import ./proposal { Proposal }
 import ./sheet_parsing
 import ./state { State }
 
-// What a planner enters. An answer is true if its sheet has changed.
+// What a planner enters.
 pub data PastedIndex {
   text: Text,
   is_whole_set: Bool,
   called_revised: List<Text> = [],
-  answers: Map<Question, Bool> = Map(),
+  answers: Map<Question, Answer> = Map(),
 }
 
 fn PastedIndex.read(self) -> Index {
@@ -99,13 +99,13 @@ export query preview(user: User, db: State, id: Text, pasted: PastedIndex) -> Pr
   (before, after) = (proposal.drawings, proposal.drawings_after(index))
   found = differences.between(before, after)
   var questions = index.questions(before), numbers = index.sheets.keys()
-  text_order.sort_by(edit questions, it => it.sheet)
+  text_order.sort_by(edit questions, it => it.number)
   text_order.sort_by(edit numbers, it => it)
   Preview {
     submission: submission_taken(before, after),
     sections: differences.sections(found, after),
     unchanged_count: after.sheets.count((number, _) => not found.has(number))
-      - questions.count(it => not found.has(it.sheet)),
+      - questions.count(it => not found.has(it.number)),
     questions,
     superseded: found.keys().filter(it => found.get(it)?.supersedes() == true),
     with_earlier_mark: numbers.filter(it => index.has_earlier_mark(before, it)),

@@ -124,7 +124,7 @@ test "sheets from before marks take theirs once each is answered, but their hist
     expect town.record(pasted) fails e
       and e.message == "Say whether A-101 has changed, and the same for 3 more."
     var all_but_one = town.answered(pasted, [])
-    all_but_one.answers.retain((question, _) => question.sheet != "C-101")
+    all_but_one.answers.retain((question, _) => question.number != "C-101")
     expect town.record(all_but_one) fails e and e.message == "Say whether C-101 has changed."
 
     if each(true, false) {
@@ -152,7 +152,7 @@ test "a sheet that was revised by hand takes its mark from a later index" with t
     expect sheet_tags(town)[2] == "L-101 rev A → sub 2"
     town.score(parks, :tree_cover, 10, ["L-101"])
     pasted = only_sent("L-101 Planting Rev B")
-    expect town.preview(pasted).questions.map(it => (it.sheet, it.saved.revision, it.listed.mark))
+    expect town.preview(pasted).questions.map(it => (it.number, it.saved.revision, it.listed.mark))
       == [("L-101", 2, "B")]
     town.record(town.answered(pasted, []))
     expect town.submission() == 2

@@ -4,7 +4,7 @@ import time
 import ../share/schedule { Bonus, Criterion, Points }
 import ../share/tally { Stage, Tally }
 import ./drawings { Changes, Drawings }
-import ./index_comparing { Index, Question }
+import ./index_comparing { Answer, Index, Question }
 import ./score { Score }
 import ./texts { Line, Remark }
 
@@ -212,7 +212,8 @@ pub fn Proposal.take_index(edit self, index: Index) -> Int {
             and now.title != saved.title {
           index.sheets.get(cited.sheet) is some(listed)
             and listed.title == now.title
-            and index.answers.get(Question { sheet: cited.sheet, saved, listed }) == false
+            and index.answers.get(Question { number: cited.sheet, saved, listed })
+              == Answer.unchanged
         }
       }
     }

@@ -38,7 +38,7 @@ test "the status turns at the target itself" {
 }
 
 // ## Against a model
-// The model has no revisions. It works as a planner would on paper, by marking each score that
+// The model has no revisions. It works as a planner would on paper, by flagging each score that
 // names a changed sheet. There are few sheets and topics, so that random steps often meet.
 
 table Plan | number: Str {
@@ -63,23 +63,24 @@ type Move =
   | certify
   | reopen
 
-data Mark { plans: List<Plan>, is_doubtful: Bool = false }
+// A score, as the model keeps it.
+data Card { plans: List<Plan>, is_doubtful: Bool = false }
 
 data Paper {
-  marks: Map<Topic, Mark> = Map(),
+  cards: Map<Topic, Card> = Map(),
   removed: Set<Plan> = Set(),
   is_certified: Bool = false,
 }
 
 fn Paper.points(self, are_doubtful: Bool) -> Int {
-  Topic.all.sum(it => if @marks.get(it)?.is_doubtful == are_doubtful { Int(it.points) } else { 0 })
+  Topic.all.sum(it => if @cards.get(it)?.is_doubtful == are_doubtful { Int(it.points) } else { 0 })
 }
 
 fn Paper.allows(self, move: Move) -> Bool {
   if @is_certified { return move is :reopen }
   match move {
     :score(_, a, b) => not @removed.has(a) and not @removed.has(b)
-    :unscore(topic) => @marks.has(topic)
+    :unscore(topic) => @cards.has(topic)
     :revise(plan) | :remove(plan) => not @removed.has(plan)
     :restore(plan) => @removed.has(plan)
     :certify => @points(false) >= 40 and @points(true) == 0
@@ -90,13 +91,13 @@ fn Paper.allows(self, move: Move) -> Bool {
 fn Paper.make(edit self, move: Move) {
   if move is :revise(plan) | :remove(plan) {
     for topic in Topic.all {
-      if edit @marks.get(topic) is some(mark) and mark.plans.has(plan) { mark.is_doubtful = true }
+      if edit @cards.get(topic) is some(card) and card.plans.has(plan) { card.is_doubtful = true }
     }
   }
 
   match move {
-    :score(topic, a, b) => @marks[topic] = Mark { plans: [a, b] }
-    :unscore(topic) => _ = @marks.swap_remove(topic)
+    :score(topic, a, b) => @cards[topic] = Card { plans: [a, b] }
+    :unscore(topic) => _ = @cards.swap_remove(topic)
     :revise(_) => {}
     :remove(plan) => _ = @removed.add(plan)
     :restore(plan) => _ = @removed.swap_remove(plan)

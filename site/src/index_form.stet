@@ -3,9 +3,9 @@ import calls { Seen }
 import icons { Icon }
 import widgets/toasts
 import ../../src/case_file { CaseFile }
-import ../../src/index_comparing { Question }
+import ../../src/index_comparing { Answer, Question }
 import ../../src/index_saving { Comparison, PastedIndex, Preview }
-import ./index_preview { Changes, Questions }
+import ./index_preview { Outcome, Questions }
 import ./layout { FormButtons, FormDialog }
 import ./sheet_picker { SheetPicker }
 
@@ -31,7 +31,7 @@ view IndexForm(file: CaseFile, on.close) {
   var text = ""
   var extent: Extent? = none
   var called_revised: List<Text> = []
-  var answers = Map<Question, Bool>()
+  var answers = Map<Question, Answer>()
   var preview: Preview? = none
 
   // Each answer redraws the preview, but mustn't slip in a colleague's change unannounced.
@@ -137,7 +137,7 @@ view IndexForm(file: CaseFile, on.close) {
           }
         />
       }
-      <Changes file={file} preview={shown}/>
+      <Outcome file={file} preview={shown}/>
       <FormButtons submit="Record it" on.cancel={on.close()}/>
     </form>
   }

@@ -1,18 +1,18 @@
 // What an index would do to a proposal's drawings, and what the planner has to say first.
 import ../../src/case_file { CaseFile }
-import ../../src/index_comparing { Question }
+import ../../src/index_comparing { Answer, Question }
 import ../../src/index_saving { Preview }
 import ./resubmission_form { Impact }
 
-// An answer is true if its sheet has changed. `on.answer` has all of the answers so far.
+// `on.answer` has all of the answers so far.
 pub view Questions(
   questions: List<Question>,
-  answers: Map<Question, Bool>,
-  on.answer: Map<Question, Bool>,
+  answers: Map<Question, Answer>,
+  on.answer: Map<Question, Answer>,
 ) {
-  fn answer(asked: [Question], has_changed: Bool) {
+  fn give(answer: Answer, asked: [Question]) {
     var given = copy answers
-    for question in asked { given[question] = has_changed }
+    for question in asked { given[question] = answer }
     on.answer(given)
   }
 
@@ -22,10 +22,10 @@ pub view Questions(
   </hgroup>
   if questions.size > 1 {
     <div class="row">
-      <button type="button" class="small" on.click={answer(questions, true)}>
+      <button type="button" class="small" on.click={give(:changed, questions)}>
         "All have changed"
       </button>
-      <button type="button" class="small" on.click={answer(questions, false)}>
+      <button type="button" class="small" on.click={give(:unchanged, questions)}>
         "All are unchanged"
       </button>
     </div>
@@ -34,18 +34,18 @@ pub view Questions(
     for question in questions {
       <li>
         <div>
-          "{question.sheet} {question.saved.title}"
+          "{question.number} {question.saved.title}"
           <small>{reason_for(question)}</small>
         </div>
         <span class="segmented">
-          for has_changed in [true, false] {
-            label = if has_changed { "Changed" } else { "Unchanged" }
+          for (answer, label) in [(Answer.changed, "Changed"), (Answer.unchanged, "Unchanged")]
+              key answer {
             <button
               type="button"
               class="small"
-              aria-label="{label}: {question.sheet}"
-              aria-pressed={answers.get(question) == has_changed}
-              on.click={answer([question], has_changed)}
+              aria-label="{label}: {question.number}"
+              aria-pressed={answers.get(question) == answer}
+              on.click={give(answer, [question])}
             >
               {label}
             </button>
@@ -64,7 +64,8 @@ fn reason_for(question: Question) -> Text {
   if saved.title == listed.title { unmarked } else { "{retitled}. {unmarked}" }
 }
 
-pub view Changes(file: CaseFile, preview: Preview) {
+// What recording the index would do, with the answers so far.
+pub view Outcome(file: CaseFile, preview: Preview) {
   <hgroup>
     <h3>
       if preview.submission is some(number) { "Submission {number}" } else { "No new submission" }

@@ -7,6 +7,7 @@ import ../case_file { CaseFile }
 import ../certifying
 import ../drawings { Citation }
 import ../history
+import ../index_comparing { Answer }
 import ../index_saving { PastedIndex, Preview }
 import ../planning { Transmittal }
 import ../proposal { Details }
@@ -124,7 +125,10 @@ pub fn Town.record(self, pasted: PastedIndex) {
 
 // Answers every question. Only the sheets in `changed` have.
 pub fn Town.answered(self, pasted: PastedIndex, changed: [Text]) -> PastedIndex {
-  answers = Map.of(@preview(pasted).questions, it => (it, changed.has(it.sheet)))
+  answers = Map.of(@preview(pasted).questions, it => {
+    (it, if changed.has(it.number) { Answer.changed } else { Answer.unchanged })
+  })
+
   PastedIndex { ..pasted, answers }
 }
 
