@@ -1,7 +1,8 @@
 // A proposal's drawing set, and how a resubmission changes it.
 import calls
+import server/store
 import ../share/marks { Mark, revision_in }
-import ./sheet_parsing { Listing }
+import ./sheet_parsing { Listed }
 
 // `revision` is the number of the submission that last changed the sheet, and `mark` is what the
 // architect calls that revision.
@@ -20,22 +21,44 @@ pub data Drawings {
   index_count: Int = 0,  // An index may change titles or marks, and take no submission number.
 } where sheets.all((_, sheet) => sheet.revision <= submission)
 
-// The sheets that a resubmission by hand changes. `added` has each new sheet's title, by its
-// number.
-pub data Changes {
+// The sheets that a resubmission by hand changes, by number. The history saves this.
+pub data Changes { revised: Set<Text>, withdrawn: Set<Text>, added: Map<Text, Listed<Mark?>> }
+
+pub Changes is store.Row {
+  version = 2
+
+  fn upgrade(take saved: ChangesV1) -> Changes {
+    claim result.revised == saved.revised and result.withdrawn == saved.withdrawn
+    claim every number: Text {
+      result.added.get(number)?.title == saved.added.get(number)
+        and (not saved.added.has(number)
+          or result.added.get(number)?.mark == saved.added_marks.get(number))
+    }
+
+    var added = Map<Text, Listed<Mark?>>()
+    for number, title in saved.added {
+      added[number] = Listed { title, mark: saved.added_marks.get(number) }
+    }
+
+    Changes { revised: saved.revised, withdrawn: saved.withdrawn, added }
+  }
+}
+
+// Older stores have this, with the new sheets' titles in `added`. The oldest have no marks.
+data ChangesV1 {
   revised: Set<Text>,
   withdrawn: Set<Text>,
   added: Map<Text, Text>,
   added_marks: Map<Text, Mark> = Map(),
 }
 
-pub fn Drawings.new(listing: Listing) -> Drawings {
-  claim result.submission == 1 and result.sheets.size == listing.titles.size
-  claim every number: Text {
-    result.sheets.get(number) == issued(listing.titles, listing.marks, number, 1)
-  }
+pub ChangesV1 is store.Row
 
-  Drawings { submission: 1, sheets: first_issued(listing.titles, listing.marks, 1) }
+pub fn Drawings.new(listing: Map<Text, Listed<Mark?>>) -> Drawings {
+  claim result.submission == 1 and result.sheets.size == listing.size
+  claim every number: Text { result.sheets.get(number) == issued(listing, number, 1) }
+
+  Drawings { submission: 1, sheets: first_issued(listing, 1) }
 }
 
 // This goes up with every change to the drawings.
@@ -121,7 +144,7 @@ pub fn Drawings.after(self, changes: Changes) -> Drawings {
 
   @check_fits(changes)
   submission = @submission + 1
-  var sheets = first_issued(changes.added, changes.added_marks, submission)
+  var sheets = first_issued(changes.added, submission)
   for number, sheet in @sheets {
     invariant sheets.size + _rest.keys().count(it => not changes.withdrawn.has(it))
       == @size_after(changes)
@@ -175,8 +198,7 @@ pub spec fn Drawings.follow_from(self, before: Drawings, changes: Changes) -> Bo
 }
 
 spec fn Drawings.sheet_after(self, changes: Changes, number: Text, submission: Int) -> Sheet? {
-  sheet =
-    @sheets.get(number) else return issued(changes.added, changes.added_marks, number, submission)
+  sheet = @sheets.get(number) else return issued(changes.added, number, submission)
   if changes.withdrawn.has(number) { return none }
   if changes.revised.has(number) {
     Sheet { title: sheet.title, revision: submission, mark: none }
@@ -185,19 +207,15 @@ spec fn Drawings.sheet_after(self, changes: Changes, number: Text, submission: I
   }
 }
 
-spec fn issued(
-  titles: Map<Text, Text>,
-  marks: Map<Text, Mark>,
-  number: Text,
-  revision: Int,
-) -> Sheet? {
-  Sheet { title: try titles.get(number), revision, mark: marks.get(number) }
+spec fn issued(listing: Map<Text, Listed<Mark?>>, number: Text, revision: Int) -> Sheet? {
+  listed = try listing.get(number)
+  Sheet { title: listed.title, revision, mark: listed.mark }
 }
 
 fn Drawings.check_fits(self, changes: Changes) {
   claim succeeds == @fits(changes)
 
-  Changes { revised, withdrawn, added, .. } = changes
+  Changes { revised, withdrawn, added } = changes
   if revised.size + withdrawn.size + added.size == 0 {
     fail calls.invalid("Name at least one sheet that has changed.")
   }
@@ -223,23 +241,17 @@ fn Drawings.check_fits(self, changes: Changes) {
   }
 }
 
-fn first_issued(
-  titles: Map<Text, Text>,
-  marks: Map<Text, Mark>,
-  revision: Int,
-) -> Map<Text, Sheet> {
-  claim result.size == titles.size
-  claim every number: Text {
-    result.get(number) == issued(titles, marks, number, revision)
-  }
+fn first_issued(listing: Map<Text, Listed<Mark?>>, revision: Int) -> Map<Text, Sheet> {
+  claim result.size == listing.size
+  claim every number: Text { result.get(number) == issued(listing, number, revision) }
 
   var sheets = Map<Text, Sheet>()
-  for number, title in titles {
+  for number, listed in listing {
     invariant every done: Text {
-      sheets.get(done) == if _rest.has(done) { none } else { issued(titles, marks, done, revision) }
+      sheets.get(done) == if _rest.has(done) { none } else { issued(listing, done, revision) }
     }
 
-    sheets[number] = Sheet { title, revision, mark: marks.get(number) }
+    sheets[number] = Sheet { title: listed.title, revision, mark: listed.mark }
   }
 
   sheets

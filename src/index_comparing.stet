@@ -1,17 +1,18 @@
 // Compares an architect's index with a drawing set, by marks and titles, to find what it changes.
 import calls
+import ../share/marks { Mark }
 import ./drawings { Drawings, Sheet }
 import ./sheet_parsing { Listed }
 
 // Has the drawing changed between the sheet that's saved and the one that's listed? An answer only
 // counts for the same two, so it lapses if a title, a mark or the revision moves on.
-pub data Question { key number: Text, saved: Sheet, listed: Listed }
+pub data Question { key number: Text, saved: Sheet, listed: Listed<Mark> }
 
 pub type Answer = changed | unchanged
 
 // An index, and what the planner says of it.
 pub data Index {
-  sheets: Map<Text, Listed>,
+  sheets: Map<Text, Listed<Mark>>,
   is_whole_set: Bool,
   called_revised: Set<Text> = Set(),
   answers: Map<Question, Answer> = Map(),
@@ -62,7 +63,7 @@ pub fn Index.applied_to(self, drawings: Drawings) -> Drawings {
   }
 }
 
-fn Index.sheet_for(self, drawings: Drawings, number: Text, listed: Listed) -> Sheet {
+fn Index.sheet_for(self, drawings: Drawings, number: Text, listed: Listed<Mark>) -> Sheet {
   Listed { title, mark } = listed
   issued = Sheet { title, revision: drawings.submission + 1, mark }
   saved = drawings.sheets.get(number) else return issued
@@ -81,7 +82,7 @@ fn Index.sheet_for(self, drawings: Drawings, number: Text, listed: Listed) -> Sh
 // What a listed sheet's mark and title show by themselves. If that's unclear, the planner is asked.
 type Likeness = same | other_mark | unclear
 
-fn likeness(saved: Sheet, listed: Listed) -> Likeness {
+fn likeness(saved: Sheet, listed: Listed<Mark>) -> Likeness {
   mark = saved.mark else return :unclear
   if mark != listed.mark { return :other_mark }
 

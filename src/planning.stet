@@ -30,11 +30,11 @@ export mutation open(
   check_applicant(tx, details.applicant_id)
   check_hearing(details.hearing)
   listing = sheet_parsing.parse(sheets, "sheets")
-  if listing.titles.size == 0 {
+  if listing.size == 0 {
     fail calls.invalid("List at least one sheet.", field: "sheets")
   }
 
-  opening = Entry { at: tx.now, user_id: tx.user_id, event: :opened(listing.titles.size) }
+  opening = Entry { at: tx.now, user_id: tx.user_id, event: :opened(listing.size) }
   db.add_proposal(Proposal { details, drawings: Drawings(listing) }, opening)
 }
 
@@ -85,13 +85,8 @@ fn Transmittal.changes(self) -> Changes {
     }
   }
 
-  listing = sheet_parsing.parse(@added, "added")
-  Changes {
-    revised: Set.of(@revised),
-    withdrawn: Set.of(@withdrawn),
-    added: listing.titles,
-    added_marks: listing.marks,
-  }
+  added = sheet_parsing.parse(@added, "added")
+  Changes { revised: Set.of(@revised), withdrawn: Set.of(@withdrawn), added }
 }
 
 // This is none if the list of new sheets can't be read.

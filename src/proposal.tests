@@ -1,5 +1,6 @@
 import ./drawings { Citation }
 import ./helpers/values { new_proposal, score_of }
+import ./sheet_parsing { Listed }
 
 test "a new proposal has nothing but unreviewed points" {
   expect new_proposal().tally() == Tally { firm: 0, doubtful: 0, unreviewed: 100, target: 40 }
@@ -121,7 +122,7 @@ fn make(edit proposal: Proposal, move: Move) {
     :reopen => return proposal.reopen()
     :revise(plan) => _ = changes.revised.add(plan.number)
     :remove(plan) => _ = changes.withdrawn.add(plan.number)
-    :restore(plan) => changes.added[plan.number] = "Plan"
+    :restore(plan) => changes.added[plan.number] = Listed { title: "Plan", mark: none }
   }
 
   _ = proposal.resubmit(changes)

@@ -9,14 +9,36 @@ pub const max_sheets = 500
 
 const max_title_size = 100
 
-// Each sheet's title, and its mark if it has one, by its number.
-pub data Listing { titles: Map<Text, Text>, marks: Map<Text, Mark> }
+// A sheet as it's pasted. `M` is `Mark` where every line needs a mark, and otherwise `Mark?`.
+pub data Listed<M> { title: Text, mark: M }
 
-// A mistake is reported at the form's field `field`.
-pub fn parse(index: Str, field: Str, needs_marks: Bool = false) -> Listing {
-  claim if succeeds { result.titles.size <= max_sheets }
+// Returns each sheet by its number. A mistake is reported at the form's field `field`.
+pub fn parse(index: Str, field: Str) -> Map<Text, Listed<Mark?>> {
+  claim if succeeds { result.size <= max_sheets }
 
-  var titles = Map<Text, Text>(), marks = Map<Text, Mark>()
+  parse_lines(index, field, (ending, _) => copy ending)
+}
+
+// The same, for an index in which every line needs a mark.
+pub fn parse_marked(index: Str, field: Str) -> Map<Text, Listed<Mark>> {
+  parse_lines(index, field, (ending, line_number) => {
+    copy (ending else fail calls.invalid(
+      "Line {line_number} needs to end with a mark, as in “A-101 Ground floor Rev B”.",
+      field: field,
+    ))
+  })
+}
+
+// `read_mark` gets each line's mark and number as it comes, so the first mistake is the one
+// reported.
+fn parse_lines<M: Owned + Copy>(
+  index: Str,
+  field: Str,
+  read_mark: fn(Mark?, Int) -> M fails calls.CallError,
+) -> Map<Text, Listed<M>> {
+  claim if succeeds { result.size <= max_sheets }
+
+  var sheets = Map<Text, Listed<M>>()
   for i, line in lines_of(index) {
     if line.is_blank() { continue }
     if has_row_number(line) {
@@ -32,33 +54,13 @@ pub fn parse(index: Str, field: Str, needs_marks: Bool = false) -> Listing {
       field: field,
     )
 
-    if needs_marks and ending is none {
-      fail calls.invalid(
-        "Line {i + 1} needs to end with a mark, as in “A-101 Ground floor Rev B”.",
-        field: field,
-      )
-    }
-
-    if titles.has(number) {
+    mark = read_mark(ending, i + 1)
+    if sheets.has(number) {
       fail calls.invalid("{number} is listed twice.", field: field)
     }
 
-    if titles.size == max_sheets { fail too_many_sheets(field) }
-    titles[number] = title
-    if ending is some(mark) { marks[number] = mark }
-  }
-
-  Listing { titles, marks }
-}
-
-pub data Listed { title: Text, mark: Mark }
-
-// The same, for an index in which every line needs a mark.
-pub fn parse_marked(index: Str, field: Str) -> Map<Text, Listed> {
-  listing = parse(index, field, needs_marks: true)
-  var sheets = Map<Text, Listed>()
-  for number, title in listing.titles {
-    sheets[number] = Listed { title, mark: listing.marks.get(number) else panic("each has a mark") }
+    if sheets.size == max_sheets { fail too_many_sheets(field) }
+    sheets[number] = Listed { title, mark }
   }
 
   sheets

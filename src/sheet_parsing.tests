@@ -1,6 +1,10 @@
+// Each sheet's title, by its number.
+fn titles_in(index: Str) -> Map<Text, Text> {
+  Map.of(parse(index, "sheets").map((number, listed) => (number, listed.title)), it => it)
+}
+
 test "an index is read as people paste it" {
-  titles =
-    parse("a-101  Ground floor \r\n\n L1.02\tPlanting\nC-1\u{a0}Café terrace", "sheets").titles
+  titles = titles_in("a-101  Ground floor \r\n\n L1.02\tPlanting\nC-1\u{a0}Café terrace")
   expect titles.keys() == ["A-101", "L1.02", "C-1"]
   expect titles.values() == ["Ground floor", "Planting", "Café terrace"]
 }
@@ -22,7 +26,7 @@ test "a line that isn't a sheet is pointed out" {
 test "what can't be seen counts as blank, whether it's a title or a line" {
   unseen = each("\u{200d}", "\u{200b} \u{200b}")
   expect parse("A-1 {unseen}", "sheets") fails e and e.message.starts_with("Line 1 needs")
-  expect parse("A-1 Plan\n{unseen}\nA-2 Roof", "sheets").titles.keys() == ["A-1", "A-2"]
+  expect titles_in("A-1 Plan\n{unseen}\nA-2 Roof").keys() == ["A-1", "A-2"]
 }
 
 test "a sheet can't be listed twice, even in another case" {
@@ -31,12 +35,12 @@ test "a sheet can't be listed twice, even in another case" {
 
 test "a set has up to 500 sheets" {
   index = List.filled_by(500, i => "A-{i} Plan").join("\n")
-  expect parse(index, "sheets").titles.size == 500
+  expect titles_in(index).size == 500
   expect parse("{index}\nB-1 Plan", "sheets") fails e and e.message.contains("up to 500")
 }
 
 test "whatever is pasted, each sheet that's read has a number and a title" (index: Text) {
-  Listing { titles, .. } = parse("A-1 {index}", "sheets") catch _ { return }
+  titles = titles_in("A-1 {index}") catch _ { return }
   expect titles.all((number, title) => not number.is_blank() and not title.is_blank())
 }
 
@@ -66,7 +70,7 @@ test "however its lines end, an index gives each of its sheets, and a mistake's 
     return
   }
 
-  expect parse(index, "sheets").titles == titles
+  expect titles_in(index) == titles
   expect parse("{index}Roof", "sheets") fails e and e.message.starts_with("Line {ends.size + 1} ")
 }
 
@@ -97,7 +101,7 @@ test "a lettered sheet is read under its own number, or else its row number is p
 ) {
   earlier = List.filled_by(lines_before, i => "G-{i} Notes\n").join("")
   sheet = "{prefix.text}{serial}"
-  expect parse("{earlier}{sheet}{gap.text}Plan", "sheets").titles.get(sheet.upper_ascii()) == "Plan"
+  expect titles_in("{earlier}{sheet}{gap.text}Plan").get(sheet.upper_ascii()) == "Plan"
 
   row_number = "{row}{if has_dot { "." } else { "" }}"
   title = each("", "Plan", "x".repeat(100))
@@ -108,12 +112,12 @@ test "a lettered sheet is read under its own number, or else its row number is p
 test "a set that's really numbered 1, 2, 3 keeps its numbers" (serial: u32, gap: Gap) {
   number = "{serial}{each("", ".")}"
   title = each("Cover", "Site plan", "2nd floor", "101 Plan", "Plan A-101", "A-101, enlarged")
-  expect parse("{number}{gap.text}{title}", "sheets").titles.get(number) == title
+  expect titles_in("{number}{gap.text}{title}").get(number) == title
 }
 
 test "only digits, with or without a final dot, are taken for a row number" {
   number = each("1.2", "1A", "1-", "1..", "A-1")
-  expect parse("{number} L2 plan", "sheets").titles.get(number) == "L2 plan"
+  expect titles_in("{number} L2 plan").get(number) == "L2 plan"
   expect parse("4 L2 plan", "sheets") fails e and e.message.ends_with("Leave out the row numbers.")
 }
 
@@ -121,8 +125,8 @@ test "only digits, with or without a final dot, are taken for a row number" {
 
 // The title and the mark, which is "" if there's none.
 fn read_line(line: Str) -> (Text, Text) {
-  listing = parse(line, "sheets")
-  (listing.titles.values()[0], listing.marks.values().first() else "")
+  listed = parse(line, "sheets").values()[0]
+  (listed.title, listed.mark else "")
 }
 
 test "a mark follows the word Rev or the second tab, and anything else is part of the title" {

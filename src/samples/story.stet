@@ -46,7 +46,7 @@ pub fn Story.new(opened: time.Date, details: Details, sheets: Str) -> Story {
   listing = sheet_parsing.parse(sheets, "")
   proposal = Proposal { details, drawings: Drawings(listing), is_sample: true }
   var story = Story { proposal, clock: opened.start_of_day() + 15h }
-  story.log(:planner, :opened(listing.titles.size))
+  story.log(:planner, :opened(listing.size))
   story
 }
 
