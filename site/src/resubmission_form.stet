@@ -29,16 +29,20 @@ pub view ResubmissionButton(file: CaseFile) {
   }
 }
 
-view ResubmissionForm(file: CaseFile, on.save: Transmittal, on.cancel) {
-  var revised: List<Text> = []
-  var withdrawn: List<Text> = []
+// The sheet numbers in one field. Pressing "Record it" leaves the field, which moves `typed` into
+// `chosen` before the save.
+data SheetField { chosen: List<Text> = [], typed: Text? = none }
 
-  // Pressing "Record it" leaves the field, and so names these too.
-  var typed_revised = ""
-  var typed_withdrawn = ""
+fn SheetField.named(self) -> List<Text> {
+  if @typed is some(number) { @chosen + [number] } else { @chosen }
+}
+
+view ResubmissionForm(file: CaseFile, on.save: Transmittal, on.cancel) {
+  var revised = SheetField {}
+  var withdrawn = SheetField {}
 
   fn save(added: Text) {
-    await on.save(Transmittal { revised: @revised, withdrawn: @withdrawn, added })
+    await on.save(Transmittal { revised: @revised.chosen, withdrawn: @withdrawn.chosen, added })
   }
 
   // allow(unchecked-edit): no field here starts from a saved value.
@@ -50,18 +54,18 @@ view ResubmissionForm(file: CaseFile, on.save: Transmittal, on.cancel) {
     <SheetPicker
       id="revised"
       label="Revised sheets"
-      sheets={file.sheets.filter(it => not @withdrawn.has(it.number))}
-      chosen={@revised}
-      on.change={@revised = value}
-      on.type={@typed_revised = value}
+      sheets={file.sheets.filter(it => not @withdrawn.chosen.has(it.number))}
+      chosen={@revised.chosen}
+      on.change={@revised.chosen = value}
+      on.type={@revised.typed = value}
     />
     <SheetPicker
       id="withdrawn"
       label="Withdrawn sheets"
-      sheets={file.sheets.filter(it => not @revised.has(it.number))}
-      chosen={@withdrawn}
-      on.change={@withdrawn = value}
-      on.type={@typed_withdrawn = value}
+      sheets={file.sheets.filter(it => not @revised.chosen.has(it.number))}
+      chosen={@withdrawn.chosen}
+      on.change={@withdrawn.chosen = value}
+      on.type={@withdrawn.typed = value}
     />
     <div>
       <label>
@@ -69,7 +73,7 @@ view ResubmissionForm(file: CaseFile, on.save: Transmittal, on.cancel) {
         <textarea name="added" placeholder="A-205 Roof terrace Rev A"></textarea>
       </label>
     </div>
-    <Impact file={file} changed={@revised + @withdrawn + [@typed_revised, @typed_withdrawn]}/>
+    <Impact file={file} changed={@revised.named() + @withdrawn.named()}/>
     <FormButtons submit="Record it" on.cancel={on.cancel()}/>
   </form>
 }

@@ -6,18 +6,18 @@ import ../../share/sheet_numbers { is_sheet_number }
 import ../../src/case_file { SheetRow }
 
 // `chosen` and `on.change` have sheet numbers, and `tag` draws one that's been chosen. `on.type`
-// has the number that's still typed, which leaving the field will add to those.
+// has the number that leaving the field would add to those, if there is one.
 pub view SheetPicker(
   id: HtmlName,
   label: Str,
   sheets: List<SheetRow>,
   chosen: List<Text>,
   on.change: List<Text>,
-  on.type: Text,
+  on.type: Text?,
   tag: view(Text) = view(number) { {number} },
 ) {
   var search = ""
-  live options = options_for(@search, sheets)
+  live options = with_safe_first_row(sheets_matching(@search, sheets), @search)
 
   <div class="sheet-picker">
     <label for={id}>{label}</label>
@@ -30,44 +30,67 @@ pub view SheetPicker(
       chosen={chosen.map(number => Option { value: number, label: number })}
       on.search={
         @search = value
-        on.type(number_left(value, @options))
+        on.type(number_on_leaving(value, @options))
       }
-      on.change={on.change(numbers_of(value))}
+      on.change={on.change(Set.of(value.filter_map(number_named_by)).into_list())}
     >
       view chip(option) { tag(option.value) }
     </combobox.MultiSelect>
   </div>
 }
 
-// Enter takes the first option, so that's only a guess if the search is for words. Even a number
-// that isn't in the set comes first, since it may be a withdrawn sheet's.
-fn options_for(search: Str, sheets: [SheetRow]) -> List<Option> {
-  found = sheets
+// ## The list
+
+fn sheets_matching(search: Str, sheets: [SheetRow]) -> List<Option> {
+  sheets
     .map(sheet => Option { value: sheet.number, label: "{sheet.number} {sheet.title}" })
     .filter(option => text_search.contains(option.label, search))
-  if found.is_empty() { return found }
+}
 
-  typed = as_number(search)
+// Enter takes the list's first row, so that mustn't be a sheet that only resembles a typed number.
+// With no list, MultiSelect takes the text as it is.
+fn with_safe_first_row(take found: List<Option>, search: Str) -> List<Option> {
+  if found.is_empty() { return found }
+  first = first_row(found, as_number(search)) else return found
+  number = number_named_by(first)
+  [first] + found.filter(it => it.value != number)
+}
+
+// Returns none if the search is for a title's words, where the first match will do.
+fn first_row(found: [Option], typed: Str) -> Option? {
+  if typed.is_empty() { return prompt }
   first_word = typed.cut(' ').0
-  label = match found.first_where(it => it.value == first_word) {
-    some(own) => copy own.label
-    none if typed.is_empty() => "Choose a sheet"
-    none if is_sheet_number(typed) => "“{typed}”, as typed"
-    none => return found
+  if found.first_where(it => it.value == first_word) is some(own) {
+    return always_listed(own.value, own.label)
   }
 
-  // MultiSelect leaves out an option whose value is chosen, and the space keeps this one in.
-  [Option { value: "{first_word} ", label }] + found.filter(it => it.value != first_word)
+  // This number isn't on offer, but it may be a withdrawn sheet's.
+  if is_sheet_number(typed) { always_listed(typed, "“{typed}”, as typed") } else { none }
 }
 
-// An option's whole label stands for that option.
-fn number_left(search: Str, options: [Option]) -> Text {
-  spelled_out = options.first_where(it => text_search.equals_no_case(it.label, search.trim()))
-  as_number(spelled_out?.value else search)
+// MultiSelect hides a row whose value is already chosen, and Enter would then take the next. No
+// chosen number ends in a space, so this row stays.
+fn always_listed(number: Str, label: Str) -> Option { Option { value: "{number} ", label } }
+
+// ## What's named
+
+// This heads the list while nothing is typed, so that Enter has a row that names no sheet.
+const prompt = Option { value: " ", label: "Choose a sheet" }
+
+fn number_named_by(option: Option) -> Text? {
+  if option == prompt { none } else { as_number(option.value) }
 }
 
-fn numbers_of(options: [Option]) -> List<Text> {
-  Set.of(options.map(it => as_number(it.value)).filter(it => not it.is_empty())).into_list()
+// This predicts MultiSelect, which doesn't say what it will do with text that's left in the field.
+// It takes the row whose whole label that is, or else the text itself. resubmission.tests checks
+// the prediction against what's then saved.
+fn number_on_leaving(search: Str, options: [Option]) -> Text? {
+  text = search.trim()
+  if text.is_empty() { return none }
+  match options.first_where(it => text_search.equals_no_case(it.label, text)) {
+    some(row) => number_named_by(row)
+    none => as_number(text)
+  }
 }
 
 fn as_number(typed: Str) -> Text { typed.trim().upper_ascii() }
