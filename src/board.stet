@@ -168,7 +168,7 @@ spec fn Review.is_true_to(self, db: State, proposal: Proposal) -> Bool {
 
 // Returns none for a firm score.
 fn review_of(row: ScoreRow) -> Review? {
-  if row.score is not none and row.superseded.is_empty() { return none }
+  if row.score is not none and not row.is_doubtful { return none }
   Review {
     criterion: row.criterion,
     is_second_look: row.score is not none,

@@ -32,6 +32,7 @@ pub data ScoreRow {
   key criterion: Criterion,
   score: Score? = none,
   reviewer: Text = "",
+  is_doubtful: Bool = false,
   superseded: List<Text> = [],
 }
 
@@ -105,15 +106,20 @@ pub fn score_row(db: State, proposal: Proposal, criterion: Criterion) -> ScoreRo
   score = proposal.score_for(criterion) else return ScoreRow { criterion }
   superseded =
     score.citations.filter(it => not proposal.drawings.is_current(it)).map(it => it.sheet)
-  ScoreRow { criterion, reviewer: db.name_of(score.reviewer_id), score, superseded }
+  ScoreRow {
+    criterion,
+    reviewer: db.name_of(score.reviewer_id),
+    score,
+    is_doubtful: not superseded.is_empty(),
+    superseded,
+  }
 }
 
-// The page takes a score for doubtful if `superseded` has anything in it, so that has to agree with
-// the tally.
 pub spec fn ScoreRow.is_true_to(self, db: State, proposal: Proposal) -> Bool {
   score = proposal.scores.get(@criterion) else return self == ScoreRow { criterion: @criterion }
   @score == score
     and @reviewer == db.name_of(score.reviewer_id)
+    and @is_doubtful == proposal.is_in_doubt(@criterion)
     and @superseded.is_empty() != proposal.is_in_doubt(@criterion)
     and (every number: Text {
       @superseded.has(number) == (any cited in score.citations {

@@ -92,19 +92,17 @@ view AgendaItem(file: CaseFile) {
 }
 
 view Tile(file: CaseFile, row: ScoreRow) {
-  live is_doubtful = not row.superseded.is_empty()
-
   <div
     class="tile"
-    class.is-firm={row.score is not none and not @is_doubtful}
-    class.is-doubtful={@is_doubtful}
+    class.is-firm={row.score is not none and not row.is_doubtful}
+    class.is-doubtful={row.is_doubtful}
   >
     <h3>{row.criterion.title}</h3>
     if row.score is some(score) {
       <p>
         <b>"{score.points}"</b>
         " of {row.criterion.most()}"
-        if @is_doubtful { <em>" {doubt_label(file.stage)}"</em> }
+        if row.is_doubtful { <em>" {doubt_label(file.stage)}"</em> }
       </p>
       <div>
         for citation in sheets_shown(score.citations, row.superseded) key citation.sheet {

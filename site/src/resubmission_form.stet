@@ -80,8 +80,8 @@ view ResubmissionForm(file: CaseFile, on.save: Transmittal, on.cancel) {
 
 pub view Impact(file: CaseFile, changed: List<Text>) {
   live affected = file.scorecard.filter(row => {
-    row.superseded.is_empty()
-      and row.score is some(score)
+    row.score is some(score)
+      and not row.is_doubtful
       and score.citations.any(it => changed.has(it.sheet))
   })
 

@@ -14,10 +14,9 @@ import ./sheet_tag { SheetTag, current_citation, revision_label, unchecked }
 // `known_submission` was the latest when the reviewer opened the proposal.
 pub view ScoreButtons(file: CaseFile, row: ScoreRow, known_submission: Int) {
   live decision = calls.deciding_on(row.score)
-  live is_doubtful = not row.superseded.is_empty()
   live verb = if row.score is none {
     "Score"
-  } else if @is_doubtful {
+  } else if row.is_doubtful {
     "Look again"
   } else {
     "Change"
@@ -44,7 +43,7 @@ pub view ScoreButtons(file: CaseFile, row: ScoreRow, known_submission: Int) {
       }
       <button
         class="small"
-        class.primary={@is_doubtful}
+        class.primary={row.is_doubtful}
         aria-label="{@verb}: {row.criterion.title}"
         on.click={@is_scoring = true}
       >

@@ -27,9 +27,7 @@ pub view Scorecard(file: CaseFile, known_submission: Int, own_department: Depart
 }
 
 view CriterionRow(file: CaseFile, row: ScoreRow, known_submission: Int, may_score: Bool) {
-  live is_doubtful = not row.superseded.is_empty()
-
-  <li class="criterion" class.is-doubtful={@is_doubtful}>
+  <li class="criterion" class.is-doubtful={row.is_doubtful}>
     <p class="score">
       <b>
         if row.score is some(score) { "{score.points}" } else { "–" }
@@ -42,7 +40,7 @@ view CriterionRow(file: CaseFile, row: ScoreRow, known_submission: Int, may_scor
         " "
         if row.score is none {
           <span class="badge">"Unreviewed"</span>
-        } else if @is_doubtful {
+        } else if row.is_doubtful {
           <span class="badge warning">{doubt_label(file.stage)}</span>
         } else {
           <span class="badge success">"Firm"</span>
