@@ -12,7 +12,7 @@ limits src/main.stet
 // The sites that the page may load from or send to. It checks each address against this as it runs (stet doc NEEDS, Pages).
 limits site
   may connect to self
-  // Use layout.FormDialog, since a stray click closes this one and loses what was typed.
+  // Use form_parts.FormDialog, since a stray click closes this one and loses what was typed.
   nobody may use dialog.Dialog
 
 ui site/

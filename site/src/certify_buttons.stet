@@ -4,7 +4,7 @@ import icons { Icon }
 import widgets/dialog
 import ../../src/case_file { CaseFile }
 import ../../src/certifying
-import ./layout { FormButtons, FormDialog }
+import ./form_parts { FormButtons, FormDialog }
 
 pub view CertifyButtons(file: CaseFile) {
   live decision = calls.deciding_on(file.version)

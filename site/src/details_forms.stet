@@ -6,7 +6,8 @@ import ../../src/case_file { CaseFile }
 import ../../src/people { Person }
 import ../../src/planning
 import ../../src/proposal { Details }
-import ./layout { Field, FormButtons, Shell }
+import ./form_parts { Field, FormButtons }
+import ./layout { Shell }
 
 view NewProposalScreen() at "/new" in Shell {
   live everyone = await Server.people.list()

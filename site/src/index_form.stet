@@ -5,8 +5,8 @@ import widgets/toasts
 import ../../src/case_file { CaseFile }
 import ../../src/index_comparing { Answer, Question }
 import ../../src/index_saving { Comparison, PastedIndex, Preview }
+import ./form_parts { FormButtons, FormDialog }
 import ./index_preview { Outcome, Questions }
-import ./layout { FormButtons, FormDialog }
 import ./sheet_picker { SheetPicker }
 
 table Extent | label: Str             | hint: Str {

@@ -2,7 +2,7 @@
 import ../../src/case_file { CaseFile }
 import ../../src/index_comparing { Answer, Question }
 import ../../src/index_saving { Preview }
-import ./resubmission_form { Impact }
+import ./impact { Impact }
 
 // `on.answer` has all of the answers so far.
 pub view Questions(

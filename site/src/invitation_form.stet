@@ -4,7 +4,7 @@ import ../../share/schedule { Department }
 import ../../src/people
 import ../../src/roles { Role }
 import ./departments { job_title }
-import ./layout { Field, FormButtons, FormDialog }
+import ./form_parts { Field, FormButtons, FormDialog }
 
 pub view InvitationForm(is_admin: Bool, on.close) {
   var role = Role.applicant

@@ -1,4 +1,4 @@
-// What the screens share.
+// The frames that go around the screens.
 import avatar { Avatar }
 import icons { Icon }
 import notices { Notices }
@@ -87,20 +87,4 @@ pub view Lobby(children: view()) in Layout { <main class="flow narrow">children(
 
 fn current_if(section: Str) -> Literal? {
   if (router.segments().first() else "") == section { "page" } else { none }
-}
-
-// An input and its label. If what's typed is refused, Stet puts the reason after the label, inside
-// the div.
-pub view Field(label: Str, ...input) {<div><label>{label} <input .../></label></div>}
-
-// Escape closes this, and a click outside doesn't.
-pub view FormDialog(on.close, children: view(), ...dialog) {
-  <dialog.AlertDialog role="dialog" on.close={on.close()} ...>children()</dialog.AlertDialog>
-}
-
-pub view FormButtons(submit: Str, on.cancel) {
-  <footer>
-    <button type="button" on.click={on.cancel()}>"Cancel"</button>
-    <button class="primary">{submit}</button>
-  </footer>
 }

@@ -4,7 +4,8 @@ import icons { Icon }
 import widgets/toasts
 import ../../src/case_file { CaseFile }
 import ../../src/planning { SubmissionNumber, Transmittal }
-import ./layout { FormButtons, FormDialog }
+import ./form_parts { FormButtons, FormDialog }
+import ./impact { Impact }
 import ./sheet_picker { SheetPicker }
 
 pub view ResubmissionButton(file: CaseFile) {
@@ -76,29 +77,4 @@ view ResubmissionForm(file: CaseFile, on.save: Transmittal, on.cancel) {
     <Impact file={file} changed={@revised.named() + @withdrawn.named()}/>
     <FormButtons submit="Record it" on.cancel={on.cancel()}/>
   </form>
-}
-
-pub view Impact(file: CaseFile, changed: List<Text>) {
-  live affected = file.scorecard.filter(row => {
-    row.score is some(score)
-      and not row.is_doubtful
-      and score.citations.any(it => changed.has(it.sheet))
-  })
-
-  live points = @affected.sum(row => Int(row.score?.points else 0))
-
-  <div class="alert impact" class.warning={not @affected.is_empty()} role="status">
-    if @affected.is_empty() {
-      <p>"No firm score rests on the sheets named so far."</p>
-    } else {
-      <strong>"This puts {@points} firm points in doubt."</strong>
-      <ul>
-        for row in @affected {
-          <li>
-            "{row.criterion.title}: {row.score?.points else 0} points, from {row.reviewer} in {row.criterion.department.title}"
-          </li>
-        }
-      </ul>
-    }
-  </div>
 }

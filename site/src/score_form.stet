@@ -7,7 +7,7 @@ import ../../src/case_file { CaseFile, ScoreRow }
 import ../../src/drawings { Citation }
 import ../../src/scoring { Award }
 import ../../src/texts { Remark }
-import ./layout { FormButtons, FormDialog }
+import ./form_parts { FormButtons, FormDialog }
 import ./sheet_picker { SheetPicker }
 import ./sheet_tag { SheetTag, current_citation, revision_label, unchecked }
 
