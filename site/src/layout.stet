@@ -1,19 +1,14 @@
 // The frames that go around the screens.
 import avatar { Avatar }
 import icons { Icon }
-import notices { Notices }
 import router
 import widgets/dialog
 import widgets/toasts
 import widgets/tooltips
 import ../../src/account
 import ./departments { job_title }
+import ./hearing_privacy { HeldNotices }
 import ./sign_in { SignInAgain }
-
-// The hearing room may be watching. An outage can leave the last screen, or an error, at the
-// display's address, and can leave the display up at the next screen's.
-pub live is_projected =
-  router.segments() is ["hearings", _] or router.shown_url().starts_with("/hearings/")
 
 // Goes around every screen.
 pub view Layout(children: view()) {
@@ -22,16 +17,7 @@ pub view Layout(children: view()) {
 
   // An invisible screen keeps its typing and its scroll position.
   <div class.signed-out={Server.session_ended}>children()</div>
-
-  // Stet quotes unsaved typing, which may be a staff note. It shows the notice as usual once this
-  // has gone, and any other kind at once.
-  if @is_projected {
-    <Notices status class="dark held-notices">
-      view show(notice) {
-        if notice.kind is :text_removed | :unsaved_work { "Close the display to read a message." }
-      }
-    </Notices>
-  }
+  <HeldNotices/>
 
   // The last title wins, and the screen's may be private.
   if Server.session_ended { <title>"Sign in again"</title> }

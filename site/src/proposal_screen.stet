@@ -8,6 +8,7 @@ import ../../src/case_file { CaseFile }
 import ../../src/history
 import ../../src/planning
 import ./certify_buttons { CertifyButtons }
+import ./hearing_privacy { NeverProjected }
 import ./history_list { HistoryList }
 import ./index_form { IndexButton }
 import ./layout { Shell }
@@ -75,9 +76,9 @@ view ProposalScreen(id: Text, edit tab: Tab = :scores) at "/proposals/{id}" in S
         :notes => {}
       }
 
-      // This is hidden and not removed, or Stet would quote a half-written note in a notice.
+      // The notes stay drawn behind the other tabs, so that a half-written one isn't disturbed.
       if @me.powers.is_staff {
-        <div hidden={@shown is not :notes or layout.is_projected}><StaffNotes id={id}/></div>
+        <NeverProjected is_shown={@shown is :notes}><StaffNotes id={id}/></NeverProjected>
       }
     </tabs.Panel>
   </div>
