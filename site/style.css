@@ -41,19 +41,21 @@ h2 .department svg { color: var(--primary-text) }
 .last-activity time { white-space: nowrap }
 .quiet { background: none; box-shadow: inset 0 0 0 1px var(--muted-foreground) } /* It isn't a status. */
 
-/* The board's nine columns need narrow gaps, and a long name mustn't squeeze the proposal's. */
+/* The board's nine columns need narrow gaps, and a long name mustn't squeeze the proposal's.
+   data_table gives a heading no class, so two are found by their places in board_table.stet. */
 @media (width > 48rem) {
   .board tr > :not(:first-child) { padding-inline: .5rem }
-  .board tr > :nth-child(8) { padding-left: 1.5rem }
+  .board tr > :nth-child(8) { padding-left: 1.5rem } /* Status */
   .board td.wrap { min-width: 6.5rem }
   .last-activity { max-width: 10rem }
 }
 
 /* A tablet hasn't room for the bars beside the numbers, or for all of the top bar. */
 @media (48rem < width < 68rem) {
-  .board tr > :nth-child(3), .shell > header nav svg, .me .wide-only { display: none }
+  .board tr > :nth-child(3) { display: none } /* Points, which has the bars */
+  .shell > header nav svg, .me .wide-only { display: none }
   .board tr > :not(:first-child) { padding-inline: .25rem }
-  .board tr > :nth-child(8) { padding-left: 1.5rem }
+  .board tr > :nth-child(8) { padding-left: 1.5rem } /* Status */
 }
 
 /* Held upright, it also needs smaller headings, and a status on two lines. */

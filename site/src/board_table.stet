@@ -23,6 +23,7 @@ fn line_for(row: BoardRow, today: time.Date) -> Line {
 }
 
 pub view BoardTable(rows: List<BoardRow>) {
+  // style.css finds Points and Status by their places, third and eighth.
   live columns = [
     data_table.column("row.name", "Proposal", cell_class: "wrap", also_shows: [
       "case", "row.id", "row.address", "row.applicant",
