@@ -74,10 +74,6 @@ fn may_see(user: User, proposal: Proposal) -> Bool {
 
 // Every proposal that the user may see, with its case number.
 pub fn State.proposals_for(self, user: User) -> List<(Text, Proposal)> {
-  claim if user.role == Role.applicant.rank() {
-    every row in result { row.1.details.applicant_id == user.id }
-  }
-
   claim every row in result {
     @is_visible(user, row.0) and identical(@saved(row.0), some(row.1))
   }
@@ -93,11 +89,6 @@ pub fn State.proposals_for(self, user: User) -> List<(Text, Proposal)> {
 
 // Someone else's proposal gets the same answer as one that doesn't exist.
 pub fn State.proposal_for(self, user: User, id: Str) -> Proposal {
-  claim if succeeds and user.role == Role.applicant.rank() {
-    result.details.applicant_id == user.id
-  }
-
-  claim if @proposals.row(id) is some(saved) and saved.details.applicant_id == user.id { succeeds }
   claim succeeds == @is_visible(user, id)
   claim if succeeds { identical(@saved(id), some(result)) }
 

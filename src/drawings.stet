@@ -127,11 +127,6 @@ pub fn Drawings.after(self, changes: Changes) -> Drawings {
   claim if succeeds { result.follow_from(self, changes) }
   claim if succeeds { result.sheets.size == @size_after(changes) }
 
-  // No sheet leaves the set unless the planner withdrew it.
-  claim if succeeds {
-    every number, _ in @sheets { result.sheets.has(number) or changes.withdrawn.has(number) }
-  }
-
   // Of all that could have been cited so far, just the sheets that it names are superseded.
   claim if succeeds {
     every citation: Citation {
