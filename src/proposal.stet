@@ -33,6 +33,8 @@ pub data Proposal {
   is_sample: Bool = false,
 }
   // No score cites a revision that's still to come, or it would turn firm when that arrived.
+  // Where it isn't proved, this is checked as the code runs. That's one pass over ten scores at
+  // most, which each cite up to 500 sheets, and no more than adding them up takes.
   where scores.all((_, score) => score.citations.all(it => it.revision <= drawings.submission))
 
 // ## Adding up
@@ -128,9 +130,12 @@ pub fn Proposal.set_score(edit self, criterion: Criterion, score: Score) {
 
   if score.citations.is_empty() { fail calls.invalid("Cite at least one sheet.") }
   for citation in score.citations { @drawings.check_current(citation) }
+
+  // allow(slow-guard): Proposal's `where` is worth its one pass over the citations.
   @scores[criterion] = score
 }
 
+// allow(slow-guard): Proposal's `where` is worth its one pass over the citations.
 pub fn Proposal.withdraw_score(edit self, criterion: Criterion) {
   @check_open()
   _ = @scores.swap_remove(criterion) else fail calls.invalid("There's no score to withdraw.")
@@ -227,6 +232,8 @@ pub fn Proposal.take_index(edit self, index: Index) -> Int {
 
   firm_before = @tally().firm
   @drawings = after
+
+  // allow(slow-guard): Proposal's `where` is worth its one pass over the citations.
   firm_before - @tally().firm
 }
 
