@@ -94,8 +94,11 @@ spec fn Transmittal.as_read(self) -> Changes? {
   @changes() catch _ { return none }
 }
 
-// A page takes decisions on the same type for rows of one list, where saving one changes no other.
-// A resubmission does change the proposal's version, which is an Int, so this needs its own type.
+// Don't replace this with Int. On a proposal's screen, `calls.deciding_on` watches the submission
+// number for the resubmission form, and the version, an Int, for Certify and Archive. It takes two
+// values of one type for unrelated rows of a list. If both were Ints, it would blame a colleague
+// when a planner's own resubmission changed the version, and stop her next Certify or Archive.
+// own_changes.tests would catch that.
 pub type SubmissionNumber = Int where it >= 1
 
 // Without `seen_submission`, two planners could each record the same drawings, and the second would

@@ -8,15 +8,15 @@ import router
 live is_projected =
   router.segments() is ["hearings", _] or router.shown_url().starts_with("/hearings/")
 
-// After Back in an outage, a proposal's screen stays up at the display's address, so its notes go in
-// this. What's inside is hidden and never removed, or Stet would quote a half-written note in a
+// After Back in an outage, a proposal's screen stays up at the display's address, so its notes go
+// in this. What's inside is hidden and never removed, or Stet would quote a half-written note in a
 // notice.
 pub view NeverProjected(is_shown: Bool, children: view()) {
   <div hidden={not is_shown or @is_projected}>children()</div>
 }
 
-// Stet's notices quote unsaved typing, which may be a staff note. This stands in for those until the
-// display is closed, and Stet shows any other kind at once.
+// Stet's notices quote unsaved typing, which may be a staff note. This stands in for those until
+// the display is closed, and Stet shows any other kind at once.
 pub view HeldNotices() {
   if @is_projected {
     <Notices status class="dark held-notices">
