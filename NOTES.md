@@ -46,10 +46,9 @@ None.
 - "Short of target" means that full marks at every first and second look that's due wouldn't reach it. While any points are doubtful, the status is "Points in doubt" instead.
 - A certified proposal is on no worklist. To unlock it, a planner reopens it, with a reason that the applicant can read.
 - Any proposal, even a certified one, can be given notes, archived and put back. Archiving only takes it off the board, the worklists and the agenda.
-- A new or changed hearing date has to be in the years 2000 to 2099. One that has passed is flagged, and stops nothing.
+- A hearing date that has passed is flagged, and stops nothing.
 
 ### Sheets and revisions
-- A set has 1 to 500 sheets. A sheet number has up to 12 letters, digits, hyphens and dots, with at least one digit, and is saved in capitals.
 - A revision is shown by its mark, as "rev B", or if it has none by the submission that brought it, as "sub 3". Once two revisions of a sheet share a mark, each is shown with both, as "rev B (sub 1)", in earlier history lines too.
 - A sheet that's revised by hand has no mark until an index gives it one. Nor has one that was saved before marks came in, whatever its title says.
 - A resubmission can't be undone. If a sheet was named by mistake, its reviewers confirm their scores.
@@ -58,7 +57,7 @@ None.
 
 ### Indexes
 - A listed sheet that isn't in the set is new, and one with the same mark and title is unchanged unless the planner calls it revised. Every listed sheet takes the index's title and mark. A sheet that's left out is withdrawn if the index is the whole set, and otherwise stays.
-- The preview asks once about each sheet that has no mark yet, or keeps its mark under a title that differs at all, whether or not a score cites it. "Changed" revises it, and "Unchanged" doesn't. A sheet that's called revised isn't asked about.
+- When the preview asks about a sheet, "Changed" revises it, and "Unchanged" doesn't. It asks once, however slightly the title differs, and whether or not a score cites the sheet. It doesn't ask about one that's called revised.
 - An answer is asked for again if, before the index is saved, its sheet is revised, or its saved or pasted title or mark changes. It counts again if the line is put back as it was.
 - An index that only gives titles or first marks takes no submission number. One that changes nothing can be previewed, so that a sheet can be called revised, but can't be saved.
 - The preview warns of an old index whenever a sheet would go back to a mark that it had before, even if it has been withdrawn or revised by hand since.
@@ -82,5 +81,4 @@ None.
 ### People and old data
 - If a reviewer moves or leaves, their scores stand, and anyone in the department can change them.
 - A proposal has one applicant. While it's theirs, they can't be put on the staff or have their invitation withdrawn. If they're disabled it can still be edited, but they can't be given another, new or old.
-- Case numbers run in order, so an applicant can tell how many proposals came before theirs.
 - What was saved before a rule came in still opens, and is only held to that rule when it's changed.
