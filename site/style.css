@@ -84,6 +84,17 @@ dialog.growing { margin-top: 1rem } /* If it were centered, its buttons would mo
 .chip .sheet-tag { padding: 0; border: 0; background: none; font-size: 1em; white-space: normal }
 .sheet-index { min-height: 6rem; max-height: 20rem }
 
+/* However many notices are held back from the hearing room, it's told once, in the margin.
+   This can't go beside hearing_privacy.stet, whose own styles wouldn't reach what Stet draws. */
+.held-notices > * {
+  position: fixed;
+  inset: auto 0 0 auto;
+  padding: 0 .6em;
+  background: var(--background);
+  color: var(--muted-foreground);
+  font-size: .8rem;
+}
+
 @media print { .no-print { display: none } }
 
 /* Signing in */

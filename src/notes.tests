@@ -236,6 +236,22 @@ test "a note that fails to send isn't on the display, and still waits in its fie
   })
 }
 
+test "the display says that there's a message where the room can see it" with test_tabs {
+  set_time_limit(2m)
+  play(() => {
+    tab = type_secret(Town())
+    tab.resize(1280, 720)
+    tab.set_network(:offline)
+    tab.click("Add note")
+    for _ in 0..2 { tab.back() }
+    wait(70s)
+    tab.set_network(:ok)
+    wait(10s)
+    expect tab.is_visible("Close the display to read a message.") and not shows_secret(tab)
+    expect tab.bounding_boxes(css(".held-notices > *")).all(it => it.y + it.height <= 720.0)
+  })
+}
+
 type Turn =
   | add_note
   | type_again
