@@ -67,7 +67,7 @@ Spaces and tabs at either end of a line are ignored. The title is always require
 
 A rule under **Proved for every change** holds for anything that the server can save, including code that's added later, and is checked again at each save (src/state.stet). One under **Proved of today's code** covers the calls that exist now, and a new call needs claims of its own. An admin counts as a planner throughout.
 
-The proofs are about calls that return, so they don't rule out a panic. They take Stet's word for how rows are stored, and for who is signed in. The server's proofs begin with the call that reaches it, and end with its reply. So that a form sends what someone meant, that a button sends anything, that a screen shows what it was sent, and the words of each refusal are only tested.
+The proofs are about calls that return, so they don't rule out a panic. They take Stet's word for how rows are stored, and for who is signed in. The server's proofs begin with the call that reaches it, and end with its reply. They don't show that a form sends what someone meant, that a button sends anything, or that a screen shows what it was sent. Those are only tested, and so are the words of each refusal.
 
 Loading the samples is exempt from the rules about hearing dates, new scores, new history entries and the name on a certificate. That a sample has earned its certificate is checked each time they're loaded.
 
@@ -77,7 +77,7 @@ Loading the samples is exempt from the rules about hearing dates, new scores, ne
 - A new score is on the schedule, and cites one or more sheets, all of them current.
 
 **Proved of today's code**
-- Such a score is accepted exactly when it's from such a reviewer, who has seen the score that it replaces, and the proposal is uncertified. Its points, sheets and finding are saved as they were sent, and a refused score changes nothing.
+- A score is accepted exactly when it meets those two rules, its reviewer has seen the score that it replaces, and the proposal is uncertified. Its points, sheets and finding are saved as they were sent, and a refused score changes nothing.
 - That reviewer can also withdraw a score from an uncertified proposal. Giving or withdrawing one changes no other score.
 
 **Only tested.** Tests check the schedule's own numbers, which department has each criterion, and which revision the score form cites.
@@ -107,7 +107,7 @@ Loading the samples is exempt from the rules about hearing dates, new scores, ne
 - A proposal's last activity has the time and the author of its last history entry. For the staff alone, its last note takes that place if it's later and they can open it.
 - The page never chooses the label "Quiet" for a certified or archived proposal. Any other counts as quiet just when its last activity was 14 or more days before today.
 
-**Only tested.** Tests check the figures and bars, the grouping of looks by department, the label "Not rescored", the hearing display, and the wrapping of long text. For last activity, they check that the last entry and note are the newest, and that reading, previewing or being refused leaves it alone. They also check working out its days in the viewer's time zone, putting "Quiet" on the quiet ones, and that column's order and search.
+**Only tested.** Tests check the figures and bars, the grouping of looks by department, the label "Not rescored", the hearing display, and the wrapping of long text. For last activity, they check that the last entry and note are the newest, and that reading, previewing or being refused leaves it alone. They also check that its days go by the viewer's time zone, that "Quiet" is put on the quiet ones, and that its column sorts and can be searched.
 
 ### When a proposal is certified
 **Proved for every change**
@@ -147,6 +147,7 @@ None of that covers how long a reply takes (src/privacy.stet).
 **Proved of today's code**
 - Scoring, resubmitting, editing, certifying, reopening and archiving each touch only their own part of one proposal, and save one history entry that's true of it.
 - Each line of a history comes from one of that proposal's entries, and has that entry's time and author.
+- Converting an earlier version's resubmission keeps the sheets that it named, with their titles and marks.
 
 **Only tested.** Tests check the history's words and order, that an entry has the time at which it was saved, and that a line never gains a later mark. They check a note's proposal, text, author and time. They check that data from four earlier versions still opens, even where today's rules would refuse it. They also try people acting at once, lost replies, crashes and restarts, and check that someone's own change doesn't stop their next action.
 
